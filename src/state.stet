@@ -1,9 +1,10 @@
 // The stored data, and the rules that every change to it has to follow.
 import tzdata
 import unicode
-import server/private_rows { Private }
+import server/private_rows { Private, Reader }
 import server/saved_state { Tx }
 import server/store
+import ./skills { Skills }
 
 pub type Name = Text
   where not unicode.trim(it).is_empty() and it.char_count() <= 80, "must be 1 to 80 characters"
@@ -20,9 +21,41 @@ pub UnitIndexes is store.Indexes<Text, Private<Unit>> {
   }
 }
 
+pub type Role = manager | charge | nurse
+
+// Someone on a unit's staff. They need no account to take turns. The row stays when they leave,
+// since old shifts name them.
+pub data Person {
+  name: Name,
+  role: Role,
+  skills: Skills = [],
+  account_id: Text? = none,
+  has_left: Bool = false,
+} where not has_left or account_id is none
+
+pub data StaffIndexes {
+  account: store.Index<(Text, Text)>,  // by account and unit
+  managers: store.Index<Text>,         // those who can log in, by unit
+  current: store.Index<Text>,          // by unit
+}
+
+pub StaffIndexes is store.Indexes<(Text, Text), Private<Person>> {
+  fn add_keys(edit self, key: (Text, Text), stored: Private<Person>) {
+    person = stored.read_for_index(@account)
+    if not person.has_left { @current.add(key.0) }
+    if person.account_id is some(account_id) {
+      @account.add_unique((account_id, key.0))
+      if person.role is :manager { @managers.add(key.0) }
+    }
+  }
+}
+
 // Each row's owner is its unit's id.
 pub type State {
   pub units: store.Table<Text, Private<Unit>, store.InMemory, UnitIndexes> = store.Table(),
+  // by unit and id
+  pub staff: store.Table<(Text, Text), Private<Person>, store.InMemory, StaffIndexes> =
+    store.Table(),
 }
 
 pub State is store.Tables
@@ -33,12 +66,51 @@ pub State is saved_state.Stored {
   keeps_members = true
 
   fn rules(before: State, after: State, edit tx: Tx) {
-    State { units } = after  // A new table won't compile until it's listed here.
+    State { units, staff } = after  // A new table won't compile until it's listed here.
+
+    // Whoever creates a unit is its first manager.
+    only_managers = units.all_changes(before.units, (unit, _, _) => {
+      before.may_manage(tx.user_id, private_rows.read_as(unit))
+    })
+      and staff.all_changes(before.staff, ((unit, _), _, _) => {
+        before.may_manage(tx.user_id, private_rows.read_as(unit))
+      })
+
+    tx.guard_rule("only a manager changes a unit or its staff", only_managers)
+
+    // A request may break the rest. They have messages, so it gets 409 and not 500.
+    tx.guard_rule(
+      "a unit keeps a manager",
+      staff.all_changes(
+        before.staff,
+        ((unit, _), _, _) => staff.count_by(it => it.managers, unit) > 0,
+      ),
+      message: "A unit needs a manager who can log in.",
+    )
 
     tx.guard_rule(
       "an account creates at most 50 units",
       units.count_by(it => it.creator, tx.user_id) <= 50,
       message: "You have created too many units.",
     )
+
+    staff_fits = staff.all_changes(before.staff, ((unit, _), _, _) => {
+      staff.count_by(it => it.current, unit) <= 500 and staff.count_under(unit) <= 10_000
+    })
+
+    tx.guard_rule(
+      "a unit has at most 500 staff, and 10,000 with those who have left",
+      staff_fits,
+      message: "This unit has too many staff.",
+    )
   }
+}
+
+fn State.role_of(self, account_id: Str, unit: Reader) -> Role? {
+  (_, stored) = try @staff.find(it => it.account, (account_id, unit.owner))
+  stored.read(unit)?.role
+}
+
+fn State.may_manage(self, account_id: Str, unit: Reader) -> Bool {
+  not @units.has(unit.owner) or @role_of(account_id, unit) == :manager
 }

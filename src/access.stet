@@ -1,0 +1,66 @@
+// Who may do what. Handlers look inside rows only through a Viewer, and don't test roles
+// themselves.
+import error
+import server/http
+import server/private_rows { Private, Reader }
+import ./state { Person, Role, State, Unit }
+
+// Someone on a unit's staff who is making a request.
+pub check Viewer { reader: Reader, pub readonly person_id: Text, role: Role }
+
+pub type Action = look | manage
+
+table may(role: Role, action: Action) -> Bool {
+  :manager | _     => true
+  _        | :look => true
+  _        | _     => false
+}
+
+// Anyone who isn't on the staff gets 404, as if the unit didn't exist.
+pub fn viewer_for(state: State, caller: http.SignedIn<Text>, unit: Str, action: Action) -> Viewer {
+  claim if succeeds { result.reader.owner == unit and may(result.role, action) }
+  claim if succeeds {
+    state.staff.find(it => it.account, (caller.id, unit)) is not none
+  }
+
+  ((_, person_id), stored) = error.found(state.staff.find(it => it.account, (caller.id, unit)))
+  reader = private_rows.read_as(unit)
+  role = error.found(stored.read(reader)).role
+  if not may(role, action) {
+    fail error.forbidden("your role can't do that", code: "not_allowed")
+  }
+
+  Viewer { reader, person_id, role }
+}
+
+pub fn Viewer.unit_id(self) -> Str { @reader.owner }
+
+pub fn Viewer.key(self, id: Str) -> (Text, Text) { (@unit_id(), id) }
+
+pub fn Viewer.open<T: Copy>(self, stored: Private<T>) -> T {
+  stored.read(@reader) else panic("a row is stored under the unit that owns it")
+}
+
+pub fn Viewer.seal<T>(self, take row: T) -> Private<T> { Private(@unit_id(), row) }
+
+pub fn Viewer.unit(self, state: State) -> Unit {
+  @open(state.units.get(@unit_id()) else panic("a unit with staff exists"))
+}
+
+// Fails with 404 unless they're on the staff now.
+pub fn Viewer.person(self, state: State, id: Str) -> Person {
+  person = @open(error.found(state.staff.get(@key(id))))
+  if person.has_left { fail error.not_found() }
+  person
+}
+
+// The current staff, with their ids, in the order that they were added.
+pub fn Viewer.staff(self, state: State) -> List<(Text, Person)> {
+  var found = List<(Text, Person)>()
+  for row in state.staff.all().under(@unit_id()) {
+    person = @open(row.value())
+    if not person.has_left { found.push((row.key().1, person)) }
+  }
+
+  found
+}

@@ -1,0 +1,55 @@
+// What the scenes share. They run the real server on a simulated network, disk and clock, which
+// starts on 2027-03-01, just after 09:00 UTC.
+import json
+import server/scenarios { Reply, TestClient, anonymous, as_user }
+import ./main
+
+pub fn with_server(scene: fn()) { scenarios.run(main.main, scene) }
+
+pub fn sign_up(name: Str) -> TestClient {
+  as_user(name).with_login(anonymous().post("/join", "name={name}&password={name}+password", :form))
+}
+
+// A unit, with the ids of its staff by name.
+pub data Ward { manager: TestClient, path: Text, ids: Map<Text, Text> }
+
+pub fn new_ward(manager_name: Str = "mia") -> Ward {
+  manager = sign_up(manager_name)
+  body = json.object()
+    .put("name", "ICU of {manager_name}")
+    .put("time_zone", "America/Chicago")
+    .put("manager_name", manager_name)
+    .finish()
+  unit = manager.post("/units", body)
+  ids = Map.of_pairs([(copy manager_name, unit.text_at("you"))])
+  Ward { manager, path: "/units/{unit.text_at("id")}", ids }
+}
+
+pub fn Ward.id(self, name: Str) -> Text { @ids.get(name) else panic("nobody has that name") }
+
+// Adds a nurse who has no account.
+pub fn Ward.hire(edit self, name: Str, skills: List<Text> = []) {
+  body = json.object().put("name", name).put("skills", skills).finish()
+  @ids[name] = @manager.post("{@path}/staff", body).text_at("id")
+}
+
+// Adds someone who has an account, and returns them signed in.
+pub fn Ward.hire_user(
+  edit self,
+  name: Str,
+  role: Str = "nurse",
+  skills: List<Text> = [],
+) -> TestClient {
+  client = sign_up(name)
+  body = json.object()
+    .put("name", name)
+    .put("role", role)
+    .put("skills", skills)
+    .put("account", name)
+    .finish()
+  @ids[name] = @manager.post("{@path}/staff", body).text_at("id")
+  client
+}
+
+// A refusal's status and code, such as "409 already_on_staff".
+pub fn refusal(reply: Reply) -> Text { "{reply.status()} {reply.text_at("error")}" }

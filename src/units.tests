@@ -1,0 +1,35 @@
+import server/scenarios { anonymous, kill, start }
+import ./helpers { new_ward, sign_up, with_server }
+
+const icu = `{"name":"ICU","time_zone":"UTC","manager_name":"Mia"}`
+
+test "a unit needs an account, a name and a real time zone" with scenarios {
+  with_server(() => {
+    mia = sign_up("mia")
+    expect anonymous().post("/units", icu).status() == 401
+    expect mia.post("/units", icu.replace("ICU", " ")).status() == 400
+    expect mia.post("/units", icu.replace("UTC", "Mars")).status() == 400
+    expect mia.post("/units", icu.replace("UTC", "Asia/Tokyo")).text_at("name") == "ICU"
+  })
+}
+
+test "an account creates at most 50 units, even across a crash" with scenarios {
+  with_server(() => {
+    mia = sign_up("mia")
+    for _ in 0..50 { expect mia.post("/units", icu).status() == 201 }
+    kill()
+    start([])
+    expect mia.post("/units", icu).status() == 409
+  })
+}
+
+test "a unit is seen only by its staff" with scenarios {
+  with_server(() => {
+    var ward = new_ward()
+    (ann, stranger) = (ward.hire_user("ann"), new_ward("zed").manager)
+    expect ann.get(ward.path).text_at("you") == ward.id("ann")
+    expect ann.get("/units").text_at("units.0.name") == "ICU of mia"
+    expect stranger.get(ward.path).status() == 404
+    expect stranger.get("/units").int_at("units.size") == 1
+  })
+}
