@@ -3,17 +3,19 @@
 import error
 import server/http
 import server/private_rows { Private, Reader }
-import ./state { Person, Role, State, Unit }
+import ./calendar { ShiftId }
+import ./state { Person, Role, Shift, State, Unit }
 
 // Someone on a unit's staff who is making a request.
 pub check Viewer { reader: Reader, pub readonly person_id: Text, role: Role }
 
-pub type Action = look | manage
+pub type Action = look | run_shift | manage
 
 table may(role: Role, action: Action) -> Bool {
-  :manager | _     => true
-  _        | :look => true
-  _        | _     => false
+  :manager | _          => true
+  :charge  | :run_shift => true
+  _        | :look      => true
+  _        | _          => false
 }
 
 // Anyone who isn't on the staff gets 404, as if the unit didn't exist.
@@ -54,6 +56,10 @@ pub fn Viewer.person(self, state: State, id: Str) -> Person {
   person
 }
 
+pub fn Viewer.employs(self, state: State, id: Str) -> Bool {
+  state.staff.get(@key(id)) is some(stored) and not @open(stored).has_left
+}
+
 // The current staff, with their ids, in the order that they were added.
 pub fn Viewer.staff(self, state: State) -> List<(Text, Person)> {
   var found = List<(Text, Person)>()
@@ -63,4 +69,11 @@ pub fn Viewer.staff(self, state: State) -> List<(Text, Person)> {
   }
 
   found
+}
+
+pub fn Viewer.shift_key(self, id: ShiftId) -> (Text, Int) { (@unit_id(), id.position()) }
+
+// Returns none until the shift has been given a roster.
+pub fn Viewer.shift(self, state: State, id: ShiftId) -> Shift? {
+  @open(try state.shifts.get(@shift_key(id)))
 }

@@ -53,3 +53,21 @@ pub fn Ward.hire_user(
 
 // A refusal's status and code, such as "409 already_on_staff".
 pub fn refusal(reply: Reply) -> Text { "{reply.status()} {reply.text_at("error")}" }
+
+// The `name` of each item of a list in a reply.
+pub fn names(reply: Reply, list: Str) -> List<Text> {
+  List.filled_by(reply.int_at("{list}.size"), at => reply.text_at("{list}.{at}.name"))
+}
+
+pub const today = "2027-03-01/day"
+pub const tomorrow = "2027-03-02/day"
+
+pub fn Ward.shift(self, shift: Str) -> Text { "{@path}/shifts/{shift}" }
+
+pub fn Ward.roster_of(self, nurses: [Str]) -> Text {
+  json.object().put("roster", nurses.map(name => @id(name))).finish()
+}
+
+pub fn Ward.schedule(self, shift: Str, nurses: [Str]) {
+  expect @manager.put(@shift(shift), @roster_of(nurses)).status() == 200
+}

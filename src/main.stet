@@ -10,6 +10,7 @@ import server/members
 import server/private_rows
 import server/saved_state
 import ./access
+import ./shifts
 import ./staff
 import ./accounts
 import ./state { database, State }
@@ -22,6 +23,7 @@ fn add_routes(edit router: http.Router<Text>) {
   accounts.add_routes(edit router)
   units.add_routes(edit router)
   staff.add_routes(edit router)
+  shifts.add_routes(edit router)
   router.health("/healthz", () => true)
 }
 

@@ -50,12 +50,20 @@ pub StaffIndexes is store.Indexes<(Text, Text), Private<Person>> {
   }
 }
 
+// The ids of those who are to work a shift.
+pub type Roster = List<Text>
+  where it.size <= 200 and Set.of(it).size == it.size, "must name up to 200 people, once each"
+
+pub data Shift { roster: Roster = [] }
+
 // Each row's owner is its unit's id.
 pub type State {
   pub units: store.Table<Text, Private<Unit>, store.InMemory, UnitIndexes> = store.Table(),
   // by unit and id
   pub staff: store.Table<(Text, Text), Private<Person>, store.InMemory, StaffIndexes> =
     store.Table(),
+  // by unit and the shift's position
+  pub shifts: store.Table<(Text, Int), Private<Shift>> = store.Table(),
 }
 
 pub State is store.Tables
@@ -66,7 +74,7 @@ pub State is saved_state.Stored {
   keeps_members = true
 
   fn rules(before: State, after: State, edit tx: Tx) {
-    State { units, staff } = after  // A new table won't compile until it's listed here.
+    State { units, staff, shifts } = after  // A new table won't compile until it's listed here.
 
     // Whoever creates a unit is its first manager.
     only_managers = units.all_changes(before.units, (unit, _, _) => {
@@ -77,6 +85,12 @@ pub State is saved_state.Stored {
       })
 
     tx.guard_rule("only a manager changes a unit or its staff", only_managers)
+
+    only_staff = shifts.all_changes(before.shifts, ((unit, _), _, _) => {
+      before.role_of(tx.user_id, private_rows.read_as(unit)) is not none
+    })
+
+    tx.guard_rule("only a unit's staff change its shifts", only_staff)
 
     // A request may break the rest. They have messages, so it gets 409 and not 500.
     tx.guard_rule(
@@ -102,6 +116,12 @@ pub State is saved_state.Stored {
       "a unit has at most 500 staff, and 10,000 with those who have left",
       staff_fits,
       message: "This unit has too many staff.",
+    )
+
+    tx.guard_rule(
+      "a unit has at most 50,000 shifts",
+      shifts.all_changes(before.shifts, ((unit, _), _, _) => shifts.count_under(unit) <= 50_000),
+      message: "This unit has too many shifts.",
     )
   }
 }

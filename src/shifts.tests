@@ -1,0 +1,31 @@
+import server/scenarios
+import ./helpers { names, new_ward, refusal, today, with_server }
+
+test "a charge nurse sets the roster, and any nurse reads it" with scenarios {
+  with_server(() => {
+    var ward = new_ward()
+    (cat, ann) = (ward.hire_user("cat", "charge"), ward.hire_user("ann"))
+    expect ann.get(ward.shift(today)).status() == 404
+    expect ann.put(ward.shift(today), ward.roster_of(["ann"])).status() == 403
+    expect cat.put(ward.shift(today), ward.roster_of(["cat", "ann"])).status() == 200
+    expect names(ann.get(ward.shift(today)), "roster") == ["cat", "ann"]
+    expect ann.get(ward.shift(each("2027-03-01/night", "2027-03-01/noon", "2027-02-30/day")))
+        .status()
+      == 404
+  })
+}
+
+test "a roster names only the unit's own staff, once each" with scenarios {
+  with_server(() => {
+    var ward = new_ward()
+    ward.hire("ann")
+    expect ward.manager.put(ward.shift(today), ward.roster_of(["ann", "ann"])).status() == 400
+
+    stranger = new_ward("zed").roster_of(["zed"])
+    expect refusal(ward.manager.put(ward.shift(today), stranger)) == "400 unknown_nurse"
+
+    _ = ward.manager.delete("{ward.path}/staff/{ward.id("ann")}")
+    expect refusal(ward.manager.put(ward.shift(today), ward.roster_of(["ann"])))
+      == "400 unknown_nurse"
+  })
+}
