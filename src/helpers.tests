@@ -71,3 +71,8 @@ pub fn Ward.roster_of(self, nurses: [Str]) -> Text {
 pub fn Ward.schedule(self, shift: Str, nurses: [Str]) {
   expect @manager.put(@shift(shift), @roster_of(nurses)).status() == 200
 }
+
+pub fn Ward.require_skill(self, skill: Str, count: Int) {
+  body = "\{\"minimums\":[{json.object().put("skill", skill).put("count", count).finish()}]}"
+  expect @manager.patch(@path, body).status() == 200
+}

@@ -6,6 +6,7 @@ import server/http { Request, Response, SignedIn }
 import server/verbs { Verbs }
 import ./access { Viewer }
 import ./calendar { Period, ShiftId }
+import ./skills { Shortfall }
 import ./state { database, Roster, Shift, State }
 
 pub fn add_routes(edit router: http.Router<Text>) {
@@ -21,11 +22,25 @@ pub fn named(state: State, viewer: Viewer, id: Str) -> Named {
   Named { id, name: viewer.open(stored).name }
 }
 
-pub data ShiftView is Json { shift: ShiftId, roster: List<Named> }
+// The ids of those on the roster who are still on the staff.
+pub fn present(state: State, viewer: Viewer, shift: Shift) -> List<Text> {
+  shift.roster.filter(nurse => viewer.employs(state, nurse))
+}
+
+pub fn shortfalls(state: State, viewer: Viewer, shift: Shift) -> List<Shortfall> {
+  nurses = present(state, viewer, shift).map(nurse => viewer.person(state, nurse).skills)
+  skills.shortfalls(nurses, viewer.unit(state).minimums)
+}
+
+pub data ShiftView is Json { shift: ShiftId, roster: List<Named>, shortfalls: List<Shortfall> }
 
 pub fn view_of(state: State, viewer: Viewer, id: ShiftId) -> ShiftView {
   shift = error.found(viewer.shift(state, id))
-  ShiftView { shift: id, roster: shift.roster.map(nurse => named(state, viewer, nurse)) }
+  ShiftView {
+    shift: id,
+    roster: shift.roster.map(nurse => named(state, viewer, nurse)),
+    shortfalls: shortfalls(state, viewer, shift),
+  }
 }
 
 fn show(

@@ -29,3 +29,17 @@ test "a roster names only the unit's own staff, once each" with scenarios {
       == "400 unknown_nurse"
   })
 }
+
+test "a shift shows the skills that it lacks, without counting those who have left" with scenarios {
+  with_server(() => {
+    var ward = new_ward()
+    for name in ["ann", "bo", "off"] { ward.hire(name, ["vent"]) }
+    ward.require_skill("vent", 2)
+    ward.schedule(today, ["ann", "bo"])
+    expect ward.manager.get(ward.shift(today)).json_at("shortfalls") == "[]"
+
+    _ = ward.manager.delete("{ward.path}/staff/{ward.id("bo")}")
+    expect ward.manager.get(ward.shift(today)).json_at("shortfalls")
+      == `[{"skill":"vent","needed":2,"present":1}]`
+  })
+}

@@ -4,14 +4,14 @@ import unicode
 import server/private_rows { Private, Reader }
 import server/saved_state { Tx }
 import server/store
-import ./skills { Skills }
+import ./skills { Minimums, Skills }
 
 pub type Name = Text
   where not unicode.trim(it).is_empty() and it.char_count() <= 80, "must be 1 to 80 characters"
 
 pub type TimeZone = Text where tzdata.tzif(it) is not none, "must be a name like America/Chicago"
 
-pub data Unit { name: Name, time_zone: TimeZone, created_by: Text }
+pub data Unit { name: Name, time_zone: TimeZone, created_by: Text, minimums: Minimums = [] }
 
 pub data UnitIndexes { creator: store.Index<Text> }
 

@@ -4,19 +4,21 @@ import server/http { Created, Reply, Request, Response, SignedIn }
 import server/private_rows { Private }
 import server/verbs { Verbs }
 import ./access
+import ./skills { Minimums }
 import ./state { database, Name, Person, TimeZone, Unit }
 
 pub fn add_routes(edit router: http.Router<Text>) {
   router.write("POST /units", create)
   router.read("GET /units", list)
   router.read("GET /units/:unit", show)
+  router.write("PATCH /units/:unit", change)
 }
 
 // `you` is the caller's id on the unit's staff.
-data UnitView is Json { id: Text, name: Text, time_zone: Text, you: Text }
+data UnitView is Json { id: Text, name: Text, time_zone: Text, minimums: Minimums, you: Text }
 
 fn view_of(id: Str, unit: Unit, you: Str) -> UnitView {
-  UnitView { id, name: unit.name, time_zone: unit.time_zone, you }
+  UnitView { id, name: unit.name, time_zone: unit.time_zone, minimums: unit.minimums, you }
 }
 
 data NewUnit is Json { name: Name, time_zone: TimeZone, manager_name: Name }
@@ -52,5 +54,28 @@ fn show(caller: SignedIn<Text>, request: Request, unit: Str) -> UnitView {
   database.read(request, state => {
     viewer = access.viewer_for(state, caller, unit, :look)
     view_of(unit, viewer.unit(state), viewer.person_id)
+  })
+}
+
+data Settings is Json { name: Name, time_zone: TimeZone, minimums: Minimums }
+
+fn change(
+  caller: SignedIn<Text>,
+  request: Request,
+  unit: Str,
+  patch: http.Patch<Settings>,
+) -> Response {
+  database.write(request, caller, (state, _) => {
+    viewer = access.viewer_for(state, caller, unit, :manage)
+    current = viewer.unit(state)
+    Settings { name, time_zone, minimums } = patch.applied_to(Settings {
+      name: current.name,
+      time_zone: current.time_zone,
+      minimums: current.minimums,
+    })
+
+    changed = Unit { ..current, name, time_zone, minimums }
+    state.units.put(unit, viewer.seal(changed))
+    http.json_of(200, view_of(unit, changed, viewer.person_id))
   })
 }

@@ -33,3 +33,15 @@ test "a unit is seen only by its staff" with scenarios {
     expect stranger.get("/units").int_at("units.size") == 1
   })
 }
+
+test "only a manager sets minimums, one for each skill" with scenarios {
+  with_server(() => {
+    var ward = new_ward()
+    vent = `{"minimums":[{"skill":"vent","count":2}]}`
+    twice = `{"minimums":[{"skill":"vent","count":2},{"skill":"vent","count":1}]}`
+    expect ward.hire_user("cat", "charge").patch(ward.path, vent).status() == 403
+    expect ward.manager.patch(ward.path, each(twice, vent.replace("2", "0"))).status() == 400
+    expect ward.manager.patch(ward.path, vent).status() == 200
+    expect ward.manager.patch(ward.path, `{"name":"SICU"}`).int_at("minimums.0.count") == 2
+  })
+}
