@@ -1,9 +1,11 @@
 // Who may do what. Handlers look inside rows only through a Viewer, and don't test roles
 // themselves.
 import error
+import time
 import server/http
 import server/private_rows { Private, Reader }
 import ./calendar { ShiftId }
+import ./rotation { Exemption, Kind }
 import ./state { Person, Role, Shift, State, Unit }
 
 // Someone on a unit's staff who is making a request.
@@ -18,6 +20,10 @@ table may(role: Role, action: Action) -> Bool {
   _        | _          => false
 }
 
+fn not_allowed() -> error.Error {
+  error.forbidden("your role can't do that", code: "not_allowed")
+}
+
 // Anyone who isn't on the staff gets 404, as if the unit didn't exist.
 pub fn viewer_for(state: State, caller: http.SignedIn<Text>, unit: Str, action: Action) -> Viewer {
   claim if succeeds { result.reader.owner == unit and may(result.role, action) }
@@ -28,9 +34,7 @@ pub fn viewer_for(state: State, caller: http.SignedIn<Text>, unit: Str, action: 
   ((_, person_id), stored) = error.found(state.staff.find(it => it.account, (caller.id, unit)))
   reader = private_rows.read_as(unit)
   role = error.found(stored.read(reader)).role
-  if not may(role, action) {
-    fail error.forbidden("your role can't do that", code: "not_allowed")
-  }
+  if not may(role, action) { fail not_allowed() }
 
   Viewer { reader, person_id, role }
 }
@@ -69,6 +73,23 @@ pub fn Viewer.staff(self, state: State) -> List<(Text, Person)> {
   }
 
   found
+}
+
+// A reason may be medical, so only a manager and the nurse may list these.
+pub fn Viewer.exemptions(self, state: State, nurse: Str) -> List<(Text, Exemption)> {
+  claim if succeeds { @role is :manager or @person_id == nurse }
+
+  if @person_id != nurse and not may(@role, :manage) { fail not_allowed() }
+  state.exemptions.all()
+    .under(@key(nurse))
+    .to_list()
+    .map((((_, _, id), stored)) => (copy id, @open(stored)))
+}
+
+// Anyone on the staff may know this much, since it explains a skip.
+pub fn Viewer.is_exempt(self, state: State, nurse: Str, kind: Kind, date: time.Date) -> Bool {
+  exemptions = state.exemptions.all().under(@key(nurse)).values().map(stored => @open(stored))
+  rotation.is_exempt(exemptions, kind, date)
 }
 
 pub fn Viewer.shift_key(self, id: ShiftId) -> (Text, Int) { (@unit_id(), id.position()) }

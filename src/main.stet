@@ -11,6 +11,7 @@ import server/private_rows
 import server/saved_state
 import ./access
 import ./shifts
+import ./exemptions
 import ./staff
 import ./accounts
 import ./state { database, State }
@@ -24,6 +25,7 @@ fn add_routes(edit router: http.Router<Text>) {
   units.add_routes(edit router)
   staff.add_routes(edit router)
   shifts.add_routes(edit router)
+  exemptions.add_routes(edit router)
   router.health("/healthz", () => true)
 }
 

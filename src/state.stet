@@ -1,9 +1,11 @@
 // The stored data, and the rules that every change to it has to follow.
+import time
 import tzdata
 import unicode
 import server/private_rows { Private, Reader }
 import server/saved_state { Tx }
 import server/store
+import ./rotation { Exemption }
 import ./skills { Minimums, Skills }
 
 pub type Name = Text
@@ -12,6 +14,11 @@ pub type Name = Text
 pub type TimeZone = Text where tzdata.tzif(it) is not none, "must be a name like America/Chicago"
 
 pub data Unit { name: Name, time_zone: TimeZone, created_by: Text, minimums: Minimums = [] }
+
+pub fn Unit.date_at(self, moment: Moment) -> time.Date {
+  zone = tzdata.load(@time_zone) else panic("a TimeZone is in the database")
+  zone.to_local(moment).date
+}
 
 pub data UnitIndexes { creator: store.Index<Text> }
 
@@ -62,6 +69,8 @@ pub type State {
   // by unit and id
   pub staff: store.Table<(Text, Text), Private<Person>, store.InMemory, StaffIndexes> =
     store.Table(),
+  // by unit, nurse and id
+  pub exemptions: store.Table<(Text, Text, Text), Private<Exemption>> = store.Table(),
   // by unit and the shift's position
   pub shifts: store.Table<(Text, Int), Private<Shift>> = store.Table(),
 }
@@ -74,7 +83,8 @@ pub State is saved_state.Stored {
   keeps_members = true
 
   fn rules(before: State, after: State, edit tx: Tx) {
-    State { units, staff, shifts } = after  // A new table won't compile until it's listed here.
+    // A new table won't compile until it's listed here.
+    State { units, staff, exemptions, shifts } = after
 
     // Whoever creates a unit is its first manager.
     only_managers = units.all_changes(before.units, (unit, _, _) => {
@@ -83,8 +93,11 @@ pub State is saved_state.Stored {
       and staff.all_changes(before.staff, ((unit, _), _, _) => {
         before.may_manage(tx.user_id, private_rows.read_as(unit))
       })
+      and exemptions.all_changes(before.exemptions, ((unit, _, _), _, _) => {
+        before.may_manage(tx.user_id, private_rows.read_as(unit))
+      })
 
-    tx.guard_rule("only a manager changes a unit or its staff", only_managers)
+    tx.guard_rule("only a manager changes a unit, its staff or their exemptions", only_managers)
 
     only_staff = shifts.all_changes(before.shifts, ((unit, _), _, _) => {
       before.role_of(tx.user_id, private_rows.read_as(unit)) is not none
@@ -116,6 +129,15 @@ pub State is saved_state.Stored {
       "a unit has at most 500 staff, and 10,000 with those who have left",
       staff_fits,
       message: "This unit has too many staff.",
+    )
+
+    tx.guard_rule(
+      "a nurse has at most 100 exemptions",
+      exemptions.all_changes(
+        before.exemptions,
+        ((unit, nurse, _), _, _) => exemptions.count_under((unit, nurse)) <= 100,
+      ),
+      message: "This nurse has too many exemptions. Delete some that have expired.",
     )
 
     tx.guard_rule(

@@ -1,0 +1,31 @@
+import server/scenarios { hour, wait }
+import ./helpers { new_ward, refusal, with_server }
+
+test "only a manager grants an exemption, and only they and the nurse see why" with scenarios {
+  with_server(() => {
+    var ward = new_ward()
+    (ann, cat) = (ward.hire_user("ann"), ward.hire_user("cat", "charge"))
+    path = "{ward.path}/staff/{ward.id("ann")}/exemptions"
+    light_duty = `{"through":"2027-03-31","reason":"light duty"}`
+    expect ann.post(path, light_duty).status() == 403 and cat.post(path, light_duty).status() == 403
+
+    id = ward.manager.post(path, light_duty).text_at("id")
+    expect ann.get(path).text_at("exemptions.0.reason") == "light duty"
+    expect cat.get(path).status() == 403 and cat.delete("{path}/{id}").status() == 403
+
+    expect ward.manager.delete("{path}/{id}").status() == 204
+    expect ward.manager.get(path).int_at("exemptions.size") == 0
+  })
+}
+
+test "an exemption has to end, and starts on the unit's own date" with scenarios {
+  with_server(() => {
+    ward = new_ward()
+    path = "{ward.path}/staff/{ward.id("mia")}/exemptions"
+    expect ward.manager.post(path, `{"reason":"forever"}`).status() == 400
+    expect refusal(ward.manager.post(path, `{"through":"2027-02-28"}`)) == "400 ends_before_start"
+
+    wait(18 * hour)  // It's March 2 in UTC, but not yet in Chicago.
+    expect ward.manager.post(path, `{"through":"2027-03-01"}`).text_at("from") == "2027-03-01"
+  })
+}
