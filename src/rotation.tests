@@ -7,3 +7,87 @@ test "an exemption covers its first and last days, and only its kind" {
   expect not is_exempt(floats, :stay_home, march(3))
   expect is_exempt([Exemption { ..floats[0], kind: none }], each(Kind.all), march(3))
 }
+
+fn on(day: Int) -> ShiftId { ShiftId { date: march(day), period: :day } }
+fn mark(day: Int, event: Event) -> Mark { Mark { shift: on(day), kind: :float, event } }
+
+fn floats(rules: TurnRules = TurnRules {}) -> Rotation {
+  Rotation { rules, kind: :float, date: march(31) }
+}
+
+fn nurse(id: Str, history: [Mark]) -> Nurse {
+  Nurse {
+    id,
+    skills: [],
+    is_exempt: false,
+    has_offered: false,
+    standing: floats().standing(history),
+  }
+}
+
+fn ids(nurses: [Nurse], order: Order) -> List<Text> {
+  line_up(nurses, order).map(one => copy one.id)
+}
+
+test "a debt dates from the first skip, and one turn pays it" {
+  skips = [mark(3, :deferred), mark(1, :completed), mark(2, :deferred)]
+  expect floats().standing(skips).owes_since == on(2)
+  expect floats().standing([mark(4, each(Event.canceled, Event.waived))] + skips).owes_since
+    == on(2)
+  expect floats().standing([mark(each(3, 4), :completed)] + skips).owes_since is none
+}
+
+test "a turn is recent for as many days as the rules say" {
+  history = [mark(20, :completed), mark(21, :completed), mark(22, :assigned)]
+  standing = floats(TurnRules { recent_days: 10 }).standing(history)
+  expect standing.completed == 1 and standing.assigned == 1 and standing.last_turn == on(22)
+}
+
+test "staying home counts as floating only in a shared rotation" {
+  history = [Mark { shift: on(1), kind: :stay_home, event: :completed }]
+  expect floats().standing(history).completed == 0
+  expect floats(TurnRules { shared_rotation: true }).standing(history).completed == 1
+}
+
+test "a shift waives at most one turn" {
+  expect floats().standing([mark(1, :waived), mark(1, :waived), mark(2, :waived)]).waived == 2
+}
+
+test "volunteers go first, then the oldest debts, and then the rules decide" {
+  nurses = [
+    nurse("once", [mark(9, :completed)]),
+    nurse("twice", [mark(1, :completed), mark(2, :waived)]),
+    nurse("never-b", []),
+    nurse("never-a", [mark(9, :canceled)]),
+    nurse("new-debt", [mark(8, :deferred)]),
+    nurse("old-debt", [mark(5, :completed), mark(7, :deferred)]),
+    Nurse { ..nurse("willing", [mark(20, :completed)]), has_offered: true },
+  ]
+
+  front: List<Text> = ["willing", "old-debt", "new-debt", "never-a", "never-b"]
+  expect ids(nurses, :longest_ago) == front + ["twice", "once"]
+  expect ids(nurses, :fewest_recent) == front + ["once", "twice"]
+}
+
+test "an exempt nurse's offer and debt wait until the exemption ends" {
+  owing = nurse("a", [mark(5, :completed), mark(6, :deferred)])
+  exempt = Nurse { ..owing, is_exempt: true, has_offered: true }
+  expect ids([exempt, nurse("b", [])], :longest_ago) == ["b", "a"]
+}
+
+type MarchDay = Int where 1 <= it <= 31
+
+test "canceled turns, and marks from before the look back, change nothing" (
+  rules: TurnRules,
+  entries: List<(MarchDay, Kind, Event)>,
+) {
+  rotation = floats(rules)
+  history = entries.map(((day, kind, event)) => Mark { shift: on(day), kind, event })
+  standing = rotation.standing(history)
+  expect rotation.standing(history.filter(one => one.event is not :canceled)) == standing
+
+  newest_first = history.sorted_by(one => -one.shift.position())
+  if newest_first.find_where(one => rotation.looks_back_to(one)) is some(at) {
+    expect rotation.standing(newest_first[..at + 1]) == standing
+  }
+}

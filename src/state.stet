@@ -5,7 +5,7 @@ import unicode
 import server/private_rows { Private, Reader }
 import server/saved_state { Tx }
 import server/store
-import ./rotation { Exemption }
+import ./rotation { Exemption, TurnRules }
 import ./skills { Minimums, Skills }
 
 pub type Name = Text
@@ -13,7 +13,13 @@ pub type Name = Text
 
 pub type TimeZone = Text where tzdata.tzif(it) is not none, "must be a name like America/Chicago"
 
-pub data Unit { name: Name, time_zone: TimeZone, created_by: Text, minimums: Minimums = [] }
+pub data Unit {
+  name: Name,
+  time_zone: TimeZone,
+  created_by: Text,
+  minimums: Minimums = [],
+  turn_rules: TurnRules = TurnRules {},
+}
 
 pub fn Unit.date_at(self, moment: Moment) -> time.Date {
   zone = tzdata.load(@time_zone) else panic("a TimeZone is in the database")

@@ -4,6 +4,7 @@ import server/http { Created, Reply, Request, Response, SignedIn }
 import server/private_rows { Private }
 import server/verbs { Verbs }
 import ./access
+import ./rotation { TurnRules }
 import ./skills { Minimums }
 import ./state { database, Name, Person, TimeZone, Unit }
 
@@ -15,10 +16,18 @@ pub fn add_routes(edit router: http.Router<Text>) {
 }
 
 // `you` is the caller's id on the unit's staff.
-data UnitView is Json { id: Text, name: Text, time_zone: Text, minimums: Minimums, you: Text }
+data UnitView is Json {
+  id: Text,
+  name: Text,
+  time_zone: Text,
+  minimums: Minimums,
+  turn_rules: TurnRules,
+  you: Text,
+}
 
 fn view_of(id: Str, unit: Unit, you: Str) -> UnitView {
-  UnitView { id, name: unit.name, time_zone: unit.time_zone, minimums: unit.minimums, you }
+  Unit { name, time_zone, minimums, turn_rules, .. } = unit
+  UnitView { id, name, time_zone, minimums, turn_rules, you }
 }
 
 data NewUnit is Json { name: Name, time_zone: TimeZone, manager_name: Name }
@@ -57,7 +66,7 @@ fn show(caller: SignedIn<Text>, request: Request, unit: Str) -> UnitView {
   })
 }
 
-data Settings is Json { name: Name, time_zone: TimeZone, minimums: Minimums }
+data Settings is Json { name: Name, time_zone: TimeZone, minimums: Minimums, turn_rules: TurnRules }
 
 fn change(
   caller: SignedIn<Text>,
@@ -67,14 +76,16 @@ fn change(
 ) -> Response {
   database.write(request, caller, (state, _) => {
     viewer = access.viewer_for(state, caller, unit, :manage)
-    current = viewer.unit(state)
-    Settings { name, time_zone, minimums } = patch.applied_to(Settings {
-      name: current.name,
-      time_zone: current.time_zone,
-      minimums: current.minimums,
-    })
+    Unit { name, time_zone, created_by, minimums, turn_rules } = viewer.unit(state)
+    new = patch.applied_to(Settings { name, time_zone, minimums, turn_rules })
+    changed = Unit {
+      name: new.name,
+      time_zone: new.time_zone,
+      created_by,
+      minimums: new.minimums,
+      turn_rules: new.turn_rules,
+    }
 
-    changed = Unit { ..current, name, time_zone, minimums }
     state.units.put(unit, viewer.seal(changed))
     http.json_of(200, view_of(unit, changed, viewer.person_id))
   })

@@ -45,3 +45,14 @@ test "only a manager sets minimums, one for each skill" with scenarios {
     expect ward.manager.patch(ward.path, `{"name":"SICU"}`).int_at("minimums.0.count") == 2
   })
 }
+
+test "changing one turn rule keeps the others" with scenarios {
+  with_server(() => {
+    ward = new_ward()
+    expect ward.manager.patch(ward.path, `{"turn_rules":{"recent_days":0}}`).status() == 400
+    _ = ward.manager.patch(ward.path, `{"turn_rules":{"order":"fewest_recent"}}`)
+    _ = ward.manager.patch(ward.path, `{"turn_rules":{"recent_days":30}}`)
+    expect ward.manager.get(ward.path).json_at("turn_rules")
+      == `{"order":"fewest_recent","recent_days":30,"shared_rotation":false}`
+  })
+}
