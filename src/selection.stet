@@ -1,5 +1,6 @@
 // Chooses who goes from a line of nurses, while keeping the skills that the shift needs.
 import ./rotation { Nurse, Order }
+import ./search { Candidate, Proposal }
 import ./skills { Headcount, Minimum }
 
 // `skills` are those that would fall short without the nurse.
@@ -7,6 +8,9 @@ pub data Essential { skills: List<Text>, owes_turn: Bool }
 
 pub type Outcome = goes | exempt | essential(Essential) | not_reached
 pub data Decision { nurse: Nurse, outcome: Outcome }
+
+// If `is_exhaustive` is false, some other group might have filled more places.
+pub data Choice { decisions: List<Decision>, is_exhaustive: Bool }
 
 pub data AlreadyShort {}
 
@@ -21,53 +25,52 @@ spec fn staying(decisions: [Decision], skill: Str) -> Int {
 spec fn going(decisions: [Decision]) -> Int { decisions.count(one => one.outcome is :goes) }
 
 // `line` is everyone who is present, with whoever is due first at the front.
-pub fn choose(
-  line: [Nurse],
-  minimums: [Minimum],
-  wanted: Headcount,
-  order: Order,
-) -> List<Decision> {
+pub fn choose(line: [Nurse], minimums: [Minimum], wanted: Headcount, order: Order) -> Choice {
   claim fails == any minimum in minimums { holders(line, minimum.skill) < minimum.count }
   claim if succeeds {
-    result.size == line.size and every at in 0..line.size { result[at].nurse == line[at] }
+    result.decisions.size == line.size
+      and every at in 0..line.size { result.decisions[at].nurse == line[at] }
   }
 
   // The unit keeps its required skills.
   claim if succeeds {
-    every minimum in minimums { staying(result, minimum.skill) >= minimum.count }
+    every minimum in minimums { staying(result.decisions, minimum.skill) >= minimum.count }
   }
 
   // No more go than were asked for, and fewer only if everyone else was skipped.
-  claim if succeeds { going(result) <= wanted }
-  claim if succeeds and going(result) < wanted {
-    every one in result { one.outcome is not :not_reached }
+  claim if succeeds { going(result.decisions) <= wanted }
+  claim if succeeds and going(result.decisions) < wanted {
+    every one in result.decisions { one.outcome is not :not_reached }
   }
 
   // Nobody goes ahead of someone who was passed over without a reason.
   claim if succeeds {
-    every behind in 0..result.size {
+    every behind in 0..result.decisions.size {
       every ahead in 0..behind {
-        if result[behind].outcome is :goes { result[ahead].outcome is not :not_reached }
+        if result.decisions[behind].outcome is :goes {
+          result.decisions[ahead].outcome is not :not_reached
+        }
       }
     }
   }
 
   // An exempt nurse neither goes nor comes to owe a turn, and nobody else is let off as exempt.
   claim if succeeds {
-    every one in result {
+    every one in result.decisions {
       one.outcome is :not_reached or one.nurse.is_exempt == (one.outcome is :exempt)
     }
   }
 
   // An essential nurse still owes the turn, unless it was only theirs because they offered.
   claim if succeeds {
-    every one in result {
+    every one in result.decisions {
       if one.outcome is :essential(why) and not one.nurse.has_offered { why.owes_turn }
     }
   }
 
   if minimums.any(minimum => spare(line, minimum) < 0) { fail AlreadyShort {} }
-  picked = pick(line, minimums, wanted)
+  proposal = propose(line, minimums, wanted)
+  picked = pick(line, minimums, wanted, proposal.places)
   is_filled = picked.count(one => one.outcome is :goes) == wanted
   last_pick = picked.find_last_where(one => one.outcome is :goes) else 0
   scarce = minimums.filter(minimum => {
@@ -92,7 +95,7 @@ pub fn choose(
     decisions.push(Decision { nurse: one.nurse, outcome })
   }
 
-  decisions
+  Choice { decisions, is_exhaustive: is_filled or proposal.is_complete }
 }
 
 // How many nurses with the skill could leave. It's negative if there are already too few.
@@ -100,8 +103,23 @@ fn spare(line: [Nurse], minimum: Minimum) -> Int {
   line.count(nurse => nurse.skills.has(minimum.skill)) - minimum.count
 }
 
-// Marks who goes, and leaves the rest as not reached.
-fn pick(line: [Nurse], minimums: [Minimum], wanted: Headcount) -> List<Decision> {
+fn propose(line: [Nurse], minimums: [Minimum], wanted: Headcount) -> Proposal {
+  var candidates = List<Candidate>()
+  for place, nurse in line {
+    if nurse.is_exempt { continue }
+    var needs = List<Int>()
+    for need, minimum in minimums {
+      if nurse.skills.has(minimum.skill) { needs.push(need) }
+    }
+
+    candidates.push(Candidate { place, needs })
+  }
+
+  search.propose(candidates, minimums.map(minimum => spare(line, minimum)), wanted)
+}
+
+// Marks who goes, and leaves the rest as not reached. It's safe whichever places are proposed.
+fn pick(line: [Nurse], minimums: [Minimum], wanted: Headcount, proposed: [Int]) -> List<Decision> {
   proved require every minimum in minimums { holders(line, minimum.skill) >= minimum.count }
   claim result.size == line.size and every at in 0..line.size { result[at].nurse == line[at] }
   claim every minimum in minimums { staying(result, minimum.skill) >= minimum.count }
@@ -124,7 +142,8 @@ fn pick(line: [Nurse], minimums: [Minimum], wanted: Headcount) -> List<Decision>
       if nurse.skills.has(minimums[i].skill) { spares[i] - 1 } else { spares[i] }
     })
 
-    goes = sent < wanted and not nurse.is_exempt and left.all(count => count >= 0)
+    goes =
+      proposed.has(at) and sent < wanted and not nurse.is_exempt and left.all(count => count >= 0)
     decisions.push(Decision { nurse, outcome: if goes { :goes } else { :not_reached } })
     if goes {
       spares = left

@@ -1,5 +1,6 @@
+import random
 import ./rotation { Standing }
-import ./skills { Skills }
+import ./skills { Skill, Skills }
 
 // With no history, nurses are due in the order of their ids.
 fn nurse(id: Str, skills: Skills = []) -> Nurse {
@@ -10,7 +11,7 @@ fn nurse(id: Str, skills: Skills = []) -> Nurse {
 fn one_of(skill: Str) -> Minimum { Minimum { skill, count: 1 } }
 
 fn outcomes(line: [Nurse], minimums: [Minimum], wanted: Headcount) -> List<Outcome> {
-  choose(line, minimums, wanted, :longest_ago).map(one => copy one.outcome)
+  choose(line, minimums, wanted, :longest_ago).decisions.map(one => copy one.outcome)
 }
 
 fn needed_for(skill: Str, owes_turn: Bool = true) -> Outcome {
@@ -48,4 +49,58 @@ test "an essential volunteer owes a turn only if it was due anyway" {
     == [needed_for("vent"), :goes]
   expect outcomes([Nurse { ..late, has_offered: true }, nurse("b")], [one_of("vent")], 1)
     == [needed_for("vent", owes_turn: false), :goes]
+}
+
+test "a nurse with two scarce skills stays, if that fills every place" {
+  line = [nurse("a", ["ecmo", "vent"]), nurse("b", ["ecmo"]), nurse("c", ["vent"])]
+  both = Outcome.essential(Essential { skills: ["ecmo", "vent"], owes_turn: true })
+  expect outcomes(line, [one_of("ecmo"), one_of("vent")], 2) == [both, :goes, :goes]
+}
+
+// A plain model, which tries every group. It prefers the largest, and then the one that's nearest
+// the front.
+fn best_group(line: [Nurse], minimums: [Minimum], wanted: Int) -> List<Bool>? {
+  var best: List<Bool>? = none
+  for bits in 0..(1 << line.size) {
+    goes = List.filled_by(line.size, at => ((bits >> at) & 1) == 1)
+    var stay = List<Nurse>(), is_allowed = goes.count(it => it) <= wanted
+    for at, one in line {
+      if not goes[at] { stay.push(one) } else if one.is_exempt { is_allowed = false }
+    }
+
+    is_safe =
+      minimums.all(needed => stay.count(one => one.skills.has(needed.skill)) >= needed.count)
+    is_better =
+      best.map(other => (goes.count(it => it), goes) > (other.count(it => it), other)) else true
+    if is_allowed and is_safe and is_better { best = goes }
+  }
+
+  best
+}
+
+test "it chooses the same nurses as trying every group" {
+  var rng = random.new(1)
+  for _ in 0..600 {
+    all_skills: List<Skill> = ["a", "b", "c", "d"]
+    line = List.filled_by(1 + rng.below(8), at => {
+      Nurse {
+        ..nurse("{at}", all_skills.filter(_ => rng.below(2) == 0)),
+        is_exempt: rng.below(8) == 0,
+      }
+    })
+
+    // Mostly with just one or two to spare, which is where the choice is hard.
+    minimums = all_skills.filter_map(skill => {
+      spare = if rng.below(40) == 0 { -1 } else { [0, 1, 1, 1, 2, 2][rng.below(6)] }
+      count = line.count(one => one.skills.has(skill)) - spare
+      Minimum { skill, count: try Headcount.of(count) }
+    })
+
+    wanted = 1 + rng.below(4)
+    if best_group(line, minimums, wanted) is some(goes) {
+      expect outcomes(line, minimums, wanted).map(outcome => outcome is :goes) == goes
+    } else {
+      expect outcomes(line, minimums, wanted) fails AlreadyShort {}
+    }
+  }
 }
