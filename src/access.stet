@@ -6,7 +6,7 @@ import server/http
 import server/private_rows { Private, Reader }
 import ./calendar { ShiftId }
 import ./rotation { Exemption, Kind }
-import ./state { Person, Role, Shift, State, Unit }
+import ./state { Person, Role, Selection, Shift, State, Unit }
 
 // Someone on a unit's staff who is making a request.
 pub check Viewer { reader: Reader, pub readonly person_id: Text, role: Role }
@@ -97,4 +97,17 @@ pub fn Viewer.shift_key(self, id: ShiftId) -> (Text, Int) { (@unit_id(), id.posi
 // Returns none until the shift has been given a roster.
 pub fn Viewer.shift(self, state: State, id: ShiftId) -> Shift? {
   @open(try state.shifts.get(@shift_key(id)))
+}
+
+pub fn Viewer.selection(self, state: State, id: Str) -> Selection {
+  @open(error.found(state.selections.get(@key(id))))
+}
+
+pub fn Viewer.mark_key(
+  self,
+  nurse: Str,
+  shift: ShiftId,
+  selection: Str,
+) -> (Text, Text, Int, Text) {
+  (@unit_id(), nurse, shift.position(), selection)
 }

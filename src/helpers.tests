@@ -76,3 +76,29 @@ pub fn Ward.require_skill(self, skill: Str, count: Int) {
   body = "\{\"minimums\":[{json.object().put("skill", skill).put("count", count).finish()}]}"
   expect @manager.patch(@path, body).status() == 200
 }
+
+// Five nurses who are due in this order, and all work today. Only Ann knows ECMO, which is
+// required.
+pub fn icu() -> Ward {
+  var ward = new_ward()
+  ward.hire("ann", ["ecmo", "vent"])
+  ward.hire("bo", ["vent"])
+  ward.hire("cy")
+  ward.hire("di", ["vent"])
+  ward.hire("ed")
+  ward.require_skill("ecmo", 1)
+  ward.schedule(today, ["ann", "bo", "cy", "di", "ed"])
+  ward
+}
+
+pub fn Ward.exempt(self, name: Str, through: Str) {
+  body = json.object().put("through", through).finish()
+  expect @manager.post("{@path}/staff/{@id(name)}/exemptions", body).status() == 201
+}
+
+pub fn Ward.select(self, shift: Str, count: Int, kind: Str = "float") -> Reply {
+  @manager.post(
+    "{@shift(shift)}/selections",
+    json.object().put("kind", kind).put("count", count).finish(),
+  )
+}

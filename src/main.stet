@@ -12,6 +12,7 @@ import server/saved_state
 import ./access
 import ./shifts
 import ./exemptions
+import ./selections
 import ./staff
 import ./accounts
 import ./state { database, State }
@@ -26,6 +27,7 @@ fn add_routes(edit router: http.Router<Text>) {
   staff.add_routes(edit router)
   shifts.add_routes(edit router)
   exemptions.add_routes(edit router)
+  selections.add_routes(edit router)
   router.health("/healthz", () => true)
 }
 

@@ -6,6 +6,7 @@ import server/http { Request, Response, SignedIn }
 import server/verbs { Verbs }
 import ./access { Viewer }
 import ./calendar { Period, ShiftId }
+import ./lines
 import ./skills { Shortfall }
 import ./state { database, Roster, Shift, State }
 
@@ -22,24 +23,29 @@ pub fn named(state: State, viewer: Viewer, id: Str) -> Named {
   Named { id, name: viewer.open(stored).name }
 }
 
-// The ids of those on the roster who are still on the staff.
-pub fn present(state: State, viewer: Viewer, shift: Shift) -> List<Text> {
-  shift.roster.filter(nurse => viewer.employs(state, nurse))
-}
-
-pub fn shortfalls(state: State, viewer: Viewer, shift: Shift) -> List<Shortfall> {
-  nurses = present(state, viewer, shift).map(nurse => viewer.person(state, nurse).skills)
+pub fn shortfalls(state: State, viewer: Viewer, present: [Text]) -> List<Shortfall> {
+  nurses = present.map(nurse => viewer.person(state, nurse).skills)
   skills.shortfalls(nurses, viewer.unit(state).minimums)
 }
 
-pub data ShiftView is Json { shift: ShiftId, roster: List<Named>, shortfalls: List<Shortfall> }
+pub data ShiftView is Json {
+  shift: ShiftId,
+  roster: List<Named>,
+  present: List<Named>,
+  shortfalls: List<Shortfall>,
+  selections: List<Text>,
+}
 
 pub fn view_of(state: State, viewer: Viewer, id: ShiftId) -> ShiftView {
   shift = error.found(viewer.shift(state, id))
+  present = lines.present(state, viewer, id, shift)
+  selection_keys = state.selections.all_with_key(it => it.shift, viewer.shift_key(id)).keys()
   ShiftView {
     shift: id,
     roster: shift.roster.map(nurse => named(state, viewer, nurse)),
-    shortfalls: shortfalls(state, viewer, shift),
+    present: present.map(nurse => named(state, viewer, nurse)),
+    shortfalls: shortfalls(state, viewer, present),
+    selections: selection_keys.map(key => copy key.1),
   }
 }
 
@@ -76,8 +82,19 @@ fn set_roster(
       )
     }
 
+    for nurse in shift.roster {
+      if not new.roster.has(nurse) { check_has_no_turn(state, viewer, nurse, id) }
+    }
+
     shift.roster = new.roster
     state.shifts.put(viewer.shift_key(id), viewer.seal(shift))
     http.json_of(200, view_of(state, viewer, id))
   })
+}
+
+// A nurse who has a turn on a shift can't be taken off it.
+pub fn check_has_no_turn(state: State, viewer: Viewer, nurse: Str, shift: ShiftId) {
+  if lines.is_away(state, viewer, nurse, shift) {
+    fail error.conflict("that nurse has been sent away for this shift", code: "has_turn")
+  }
 }

@@ -5,8 +5,9 @@ import unicode
 import server/private_rows { Private, Reader }
 import server/saved_state { Tx }
 import server/store
-import ./rotation { Exemption, TurnRules }
-import ./skills { Minimums, Skills }
+import ./calendar { ShiftId }
+import ./rotation { Exemption, Kind, Mark, TurnRules }
+import ./skills { Headcount, Minimums, Skills }
 
 pub type Name = Text
   where not unicode.trim(it).is_empty() and it.char_count() <= 80, "must be 1 to 80 characters"
@@ -69,6 +70,32 @@ pub type Roster = List<Text>
 
 pub data Shift { roster: Roster = [] }
 
+pub type PickReason = volunteered | owed_turn | next_in_line
+pub data Pick { nurse: Text, reason: PickReason }
+
+pub type SkipReason = essential | exempt
+pub data Skip { nurse: Text, reason: SkipReason, skills: List<Text> = [], owes_turn: Bool = false }
+
+// What was decided, and why. How far each turn has got is in the nurse's mark.
+pub data Selection {
+  shift: ShiftId,
+  kind: Kind,
+  wanted: Headcount,
+  made_by: Text,
+  made_at: Moment,
+  picks: List<Pick>,
+  skips: List<Skip>,
+  is_exhaustive: Bool,
+}
+
+pub data SelectionIndexes { shift: store.Index<(Text, Int)> }
+
+pub SelectionIndexes is store.Indexes<(Text, Text), Private<Selection>> {
+  fn add_keys(edit self, key: (Text, Text), stored: Private<Selection>) {
+    @shift.add((key.0, stored.read_for_index(@shift).shift.position()))
+  }
+}
+
 // Each row's owner is its unit's id.
 pub type State {
   pub units: store.Table<Text, Private<Unit>, store.InMemory, UnitIndexes> = store.Table(),
@@ -79,6 +106,11 @@ pub type State {
   pub exemptions: store.Table<(Text, Text, Text), Private<Exemption>> = store.Table(),
   // by unit and the shift's position
   pub shifts: store.Table<(Text, Int), Private<Shift>> = store.Table(),
+  // by unit and id
+  pub selections: store.Table<(Text, Text), Private<Selection>, store.InMemory, SelectionIndexes> =
+    store.Table(),
+  // by unit, nurse, the shift's position and the selection's id
+  pub marks: store.Table<(Text, Text, Int, Text), Private<Mark>> = store.Table(),
 }
 
 pub State is store.Tables
@@ -90,7 +122,7 @@ pub State is saved_state.Stored {
 
   fn rules(before: State, after: State, edit tx: Tx) {
     // A new table won't compile until it's listed here.
-    State { units, staff, exemptions, shifts } = after
+    State { units, staff, exemptions, shifts, selections, marks } = after
 
     // Whoever creates a unit is its first manager.
     only_managers = units.all_changes(before.units, (unit, _, _) => {
@@ -110,6 +142,15 @@ pub State is saved_state.Stored {
     })
 
     tx.guard_rule("only a unit's staff change its shifts", only_staff)
+
+    only_in_charge = selections.all_changes(before.selections, ((unit, _), _, _) => {
+      before.may_run_shifts(tx.user_id, private_rows.read_as(unit))
+    })
+      and marks.all_changes(before.marks, ((unit, _, _, _), _, _) => {
+        before.may_run_shifts(tx.user_id, private_rows.read_as(unit))
+      })
+
+    tx.guard_rule("only a charge nurse or a manager sends people away", only_in_charge)
 
     // A request may break the rest. They have messages, so it gets 409 and not 500.
     tx.guard_rule(
@@ -151,6 +192,17 @@ pub State is saved_state.Stored {
       shifts.all_changes(before.shifts, ((unit, _), _, _) => shifts.count_under(unit) <= 50_000),
       message: "This unit has too many shifts.",
     )
+
+    selections_fit = selections.all_changes(before.selections, ((unit, _), _, stored) => {
+      made = stored?.read(private_rows.read_as(unit)) else return true
+      selections.count_by(it => it.shift, (unit, made.shift.position())) <= 200
+    })
+
+    tx.guard_rule(
+      "a shift has at most 200 selections",
+      selections_fit,
+      message: "This shift has too many selections.",
+    )
   }
 }
 
@@ -161,4 +213,8 @@ fn State.role_of(self, account_id: Str, unit: Reader) -> Role? {
 
 fn State.may_manage(self, account_id: Str, unit: Reader) -> Bool {
   not @units.has(unit.owner) or @role_of(account_id, unit) == :manager
+}
+
+fn State.may_run_shifts(self, account_id: Str, unit: Reader) -> Bool {
+  @role_of(account_id, unit) is some(:manager | :charge)
 }

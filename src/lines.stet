@@ -1,0 +1,49 @@
+// Reads who is present on a shift and where each of them stands, for rotation.stet to put in order.
+import ./access { Viewer }
+import ./calendar { ShiftId }
+import ./rotation { Kind, Mark, Nurse, Rotation, Standing }
+import ./state { Shift, State }
+
+// Whether the nurse has been sent to float or stay home for this shift.
+pub fn is_away(state: State, viewer: Viewer, nurse: Str, shift: ShiftId) -> Bool {
+  marks = state.marks.all().under((viewer.unit_id(), nurse, shift.position())).values()
+  marks.any(stored => viewer.open(stored).is_taken())
+}
+
+// The ids of those on the roster who haven't left the staff or been sent away.
+pub fn present(state: State, viewer: Viewer, id: ShiftId, shift: Shift) -> List<Text> {
+  shift.roster.filter(
+    nurse => viewer.employs(state, nurse) and not is_away(state, viewer, nurse, id)
+  )
+}
+
+fn standing(state: State, viewer: Viewer, nurse: Str, rotation: Rotation) -> Standing {
+  var history = List<Mark>()
+  for row in state.marks.all().under(viewer.key(nurse)).reversed() {
+    mark = viewer.open(row.value())
+    history.push(mark)
+    if rotation.looks_back_to(mark) { break }
+  }
+
+  rotation.standing(history)
+}
+
+// Puts these nurses in line for one kind of turn on a shift.
+pub fn line_for(
+  state: State,
+  viewer: Viewer,
+  shift: ShiftId,
+  kind: Kind,
+  ids: [Text],
+) -> List<Nurse> {
+  rules = viewer.unit(state).turn_rules
+  nurses = ids.map(id => Nurse {
+    id,
+    skills: viewer.person(state, id).skills,
+    is_exempt: viewer.is_exempt(state, id, kind, shift.date),
+    has_offered: false,
+    standing: standing(state, viewer, id, Rotation { rules, kind, date: shift.date }),
+  })
+
+  rotation.line_up(nurses, rules.order)
+}

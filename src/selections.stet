@@ -1,0 +1,92 @@
+// The routes that choose who goes.
+import json { Json }
+import time
+import server/http { Created, Reply, Request, Response, SignedIn }
+import server/verbs { Verbs }
+import ./access { Viewer }
+import ./calendar { Period, ShiftId }
+import ./rotation { Event, Kind }
+import ./shifts { Named, named }
+import ./skills { Headcount }
+import ./state { database, PickReason, SkipReason, State }
+import ./turns
+
+pub fn add_routes(edit router: http.Router<Text>) {
+  router.write("POST /units/:unit/shifts/:date/:period/selections", select)
+  router.read("GET /units/:unit/selections/:id", show)
+}
+
+data PickView { id: Text, name: Text, reason: PickReason, status: Event }
+data SkipView { id: Text, name: Text, reason: SkipReason, skills: List<Text>, owes_turn: Bool }
+
+data SelectionView is Json {
+  id: Text,
+  shift: ShiftId,
+  kind: Kind,
+  count: Int,
+  made_by: Named,
+  made_at: Moment,
+  going: List<PickView>,
+  skipped: List<SkipView>,
+  unfilled: Int,
+  exhaustive: Bool,
+}
+
+fn view_of(state: State, viewer: Viewer, id: Str) -> SelectionView {
+  made = viewer.selection(state, id)
+  going = made.picks.map(pick => PickView {
+    id: pick.nurse,
+    name: named(state, viewer, pick.nurse).name,
+    reason: pick.reason,
+    status: turns.status(state, viewer, id, made, pick.nurse),
+  })
+
+  skipped = made.skips.map(skip => SkipView {
+    id: skip.nurse,
+    name: named(state, viewer, skip.nurse).name,
+    reason: skip.reason,
+    skills: skip.skills,
+    owes_turn: skip.owes_turn,
+  })
+
+  SelectionView {
+    id,
+    shift: made.shift,
+    kind: made.kind,
+    count: made.wanted,
+    made_by: named(state, viewer, made.made_by),
+    made_at: made.made_at,
+    going,
+    skipped,
+    unfilled: made.wanted - made.picks.size,
+    exhaustive: made.is_exhaustive,
+  }
+}
+
+data Wanted is Json { kind: Kind, count: Headcount }
+
+fn select(
+  caller: SignedIn<Text>,
+  request: Request,
+  unit: Str,
+  date: time.Date,
+  period: Period,
+  wanted: Wanted,
+) -> Response {
+  database.write(request, caller, (state, tx) => {
+    viewer = access.viewer_for(state, caller, unit, :run_shift)
+    id = turns.select(
+      edit state,
+      edit tx,
+      viewer,
+      ShiftId { date, period },
+      wanted.kind,
+      wanted.count,
+    )
+    Created(view_of(state, viewer, id)).respond()
+  })
+}
+
+fn show(caller: SignedIn<Text>, request: Request, unit: Str, id: Str) -> SelectionView {
+  database.read(request, state => view_of(state, access.viewer_for(state, caller, unit, :look), id))
+}

@@ -1,0 +1,87 @@
+import tasks
+import server/scenarios
+import ./helpers { icu, names, refusal, today, tomorrow, with_server }
+
+test "a selection returns names, and a reason for each skip" with scenarios {
+  with_server(() => {
+    ward = icu()
+    ward.exempt("bo", "2027-03-01")
+    reply = ward.select(today, 2)
+    expect names(reply, "going") == ["cy", "di"] and reply.int_at("unfilled") == 0
+    expect reply.text_at("going.0.reason") == "next_in_line"
+    expect reply.json_at("skipped.0")
+      == "\{\"id\":\"{ward.id("ann")}\","
+        + `"name":"ann","reason":"essential","skills":["ecmo"],"owes_turn":true}`
+    expect reply.json_at("skipped.1")
+      == "\{\"id\":\"{ward.id("bo")}\","
+        + `"name":"bo","reason":"exempt","skills":[],"owes_turn":false}`
+
+    shift = ward.manager.get(ward.shift(today))
+    expect names(shift, "present") == ["ann", "bo", "ed"]
+    saved = ward.manager.get("{ward.path}/selections/{shift.text_at("selections.0")}")
+    expect saved.json_at("skipped") == reply.json_at("skipped")
+  })
+}
+
+test "the essential nurse goes once they can be spared, and the exempt one doesn't catch up"
+    with scenarios {
+  with_server(() => {
+    var ward = icu()
+    _ = ward.manager.patch(ward.path, each(`{}`, `{"turn_rules":{"order":"fewest_recent"}}`))
+    ward.exempt("bo", "2027-03-01")
+    expect names(ward.select(today, 1), "going") == ["cy"]
+
+    ward.hire("flo", ["ecmo"])
+    ward.schedule(tomorrow, ["flo", "ed", "di", "cy", "bo", "ann"])
+    reply = ward.select(tomorrow, 4)
+    expect names(reply, "going") == ["ann", "di", "ed", "bo"] and names(reply, "skipped") == ["flo"]
+    expect reply.text_at("going.0.reason") == "owed_turn"
+  })
+}
+
+test "a second selection counts only those who are still there" with scenarios {
+  with_server(() => {
+    ward = icu()
+    ward.require_skill("vent", 1)
+    expect names(ward.select(today, 2), "going") == ["ann", "bo"]
+
+    reply = ward.select(today, 3, "stay_home")
+    expect names(reply, "going") == ["cy", "ed"] and names(reply, "skipped") == ["di"]
+    expect reply.int_at("unfilled") == 1
+  })
+}
+
+test "charge nurses who select at the same moment can't empty a skill between them" with scenarios {
+  with_server(() => {
+    ward = icu()
+    ward.require_skill("vent", 1)
+    replies = simulate(only: [], () => tasks.map_index(3, _ => ward.select(today, 2)))
+    expect replies.flat_map(reply => names(reply, "going")).sorted() == ["ann", "bo", "cy", "ed"]
+    expect names(ward.manager.get(ward.shift(today)), "present") == ["di"]
+  })
+}
+
+test "a selection needs a charge nurse, and a roster that's near and not already short"
+    with scenarios {
+  with_server(() => {
+    var ward = icu()
+    (path, one) = ("{ward.shift(today)}/selections", `{"kind":"float","count":1}`)
+    expect ward.hire_user("flo").post(path, one).status() == 403
+    expect ward.hire_user("cat", "charge").post(path, one).status() == 201
+    expect ward.select(today, 0).status() == 400 and ward.select(tomorrow, 1).status() == 404
+
+    ward.schedule("2027-03-03/day", ["ann", "bo"])
+    expect refusal(ward.select("2027-03-03/day", 1)) == "409 too_early"
+    ward.schedule(tomorrow, ["bo", "cy"])
+    expect refusal(ward.select(tomorrow, 1)) == "409 below_minimum"
+  })
+}
+
+test "a nurse who has been sent away stays on the roster" with scenarios {
+  with_server(() => {
+    ward = icu()
+    expect names(ward.select(today, 1), "going") == ["bo"]
+    expect refusal(ward.manager.put(ward.shift(today), ward.roster_of(["ann", "cy"])))
+      == "409 has_turn"
+  })
+}
