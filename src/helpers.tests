@@ -102,3 +102,8 @@ pub fn Ward.select(self, shift: Str, count: Int, kind: Str = "float") -> Reply {
     json.object().put("kind", kind).put("count", count).finish(),
   )
 }
+
+// `verb` is "complete" or "cancel".
+pub fn Ward.settle(self, selection: Reply, name: Str, verb: Str) -> Reply {
+  @manager.post("{@path}/selections/{selection.text_at("id")}/turns/{@id(name)}/{verb}", "")
+}

@@ -36,6 +36,7 @@ type Search {
 }
 
 // Tries the ways to add some of `later` to the group, earliest first.
+// allow(may-not-terminate): `later` is shorter at each level, and a shift has at most 200 nurses.
 fn Search.extend(edit self, line: [Candidate], later: [Int]) {
   if @group.size > @best.size { @best = @group }
 

@@ -1,4 +1,4 @@
-// The routes that choose who goes.
+// The routes that choose who goes, and record whether they went.
 import json { Json }
 import time
 import server/http { Created, Reply, Request, Response, SignedIn }
@@ -14,6 +14,9 @@ import ./turns
 pub fn add_routes(edit router: http.Router<Text>) {
   router.write("POST /units/:unit/shifts/:date/:period/selections", select)
   router.read("GET /units/:unit/selections/:id", show)
+  router.write("POST /units/:unit/selections/:id/cancel", cancel)
+  router.write("POST /units/:unit/selections/:id/turns/:nurse/complete", complete_turn)
+  router.write("POST /units/:unit/selections/:id/turns/:nurse/cancel", cancel_turn)
 }
 
 data PickView { id: Text, name: Text, reason: PickReason, status: Event }
@@ -30,6 +33,7 @@ data SelectionView is Json {
   skipped: List<SkipView>,
   unfilled: Int,
   exhaustive: Bool,
+  canceled: Bool,
 }
 
 fn view_of(state: State, viewer: Viewer, id: Str) -> SelectionView {
@@ -46,7 +50,7 @@ fn view_of(state: State, viewer: Viewer, id: Str) -> SelectionView {
     name: named(state, viewer, skip.nurse).name,
     reason: skip.reason,
     skills: skip.skills,
-    owes_turn: skip.owes_turn,
+    owes_turn: skip.owes_turn and not made.is_canceled,
   })
 
   SelectionView {
@@ -60,6 +64,7 @@ fn view_of(state: State, viewer: Viewer, id: Str) -> SelectionView {
     skipped,
     unfilled: made.wanted - made.picks.size,
     exhaustive: made.is_exhaustive,
+    canceled: made.is_canceled,
   }
 }
 
@@ -89,4 +94,40 @@ fn select(
 
 fn show(caller: SignedIn<Text>, request: Request, unit: Str, id: Str) -> SelectionView {
   database.read(request, state => view_of(state, access.viewer_for(state, caller, unit, :look), id))
+}
+
+fn cancel(caller: SignedIn<Text>, request: Request, unit: Str, id: Str) -> Response {
+  database.write(request, caller, (state, _) => {
+    viewer = access.viewer_for(state, caller, unit, :run_shift)
+    turns.cancel_selection(edit state, viewer, id)
+    http.json_of(200, view_of(state, viewer, id))
+  })
+}
+
+fn complete_turn(
+  caller: SignedIn<Text>,
+  request: Request,
+  unit: Str,
+  id: Str,
+  nurse: Str,
+) -> Response {
+  database.write(request, caller, (state, tx) => {
+    viewer = access.viewer_for(state, caller, unit, :run_shift)
+    turns.complete(edit state, viewer, id, nurse, tx.now)
+    http.json_of(200, view_of(state, viewer, id))
+  })
+}
+
+fn cancel_turn(
+  caller: SignedIn<Text>,
+  request: Request,
+  unit: Str,
+  id: Str,
+  nurse: Str,
+) -> Response {
+  database.write(request, caller, (state, _) => {
+    viewer = access.viewer_for(state, caller, unit, :run_shift)
+    turns.cancel(edit state, viewer, id, nurse)
+    http.json_of(200, view_of(state, viewer, id))
+  })
 }

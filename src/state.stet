@@ -6,7 +6,7 @@ import server/private_rows { Private, Reader }
 import server/saved_state { Tx }
 import server/store
 import ./calendar { ShiftId }
-import ./rotation { Exemption, Kind, Mark, TurnRules }
+import ./rotation { Event, Exemption, Kind, Mark, TurnRules }
 import ./skills { Headcount, Minimums, Skills }
 
 pub type Name = Text
@@ -86,7 +86,10 @@ pub data Selection {
   picks: List<Pick>,
   skips: List<Skip>,
   is_exhaustive: Bool,
+  is_canceled: Bool = false,
 }
+
+pub fn Selection.has_picked(self, nurse: Str) -> Bool { @picks.any(pick => pick.nurse == nurse) }
 
 pub data SelectionIndexes { shift: store.Index<(Text, Int)> }
 
@@ -152,6 +155,15 @@ pub State is saved_state.Stored {
 
     tx.guard_rule("only a charge nurse or a manager sends people away", only_in_charge)
 
+    settled_is_final = marks.all_changes(before.marks, ((unit, _, _, _), old_row, new_row) => {
+      reader = private_rows.read_as(unit)
+      may_become(old_row?.read(reader)?.event, new_row?.read(reader)?.event)
+    })
+
+    kept_settled_is_final =
+      tx.keeps_rule("a turn is assigned, and then completed or canceled for good", settled_is_final)
+    proved require kept_settled_is_final
+
     // A request may break the rest. They have messages, so it gets 409 and not 500.
     tx.guard_rule(
       "a unit keeps a manager",
@@ -204,6 +216,22 @@ pub State is saved_state.Stored {
       message: "This shift has too many selections.",
     )
   }
+}
+
+// None is a mark that doesn't exist.
+pub fn may_become(from: Event?, to: Event?) -> Bool {
+  match from {
+    none => to is not some(:completed)
+    some(:assigned) => to is some(:assigned | :completed | :canceled)
+    some(:completed | :canceled) => to == from
+    some(:deferred | :waived) => to == from or to is none
+  }
+}
+
+pub type MarkKey = (Text, Text, Int, Text)
+
+pub spec fn State.event_at(self, key: MarkKey) -> Event? {
+  @marks.row(key)?.read(private_rows.read_as(key.0))?.event
 }
 
 fn State.role_of(self, account_id: Str, unit: Reader) -> Role? {

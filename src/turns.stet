@@ -8,7 +8,7 @@ import ./lines
 import ./rotation { Event, Kind, Mark, Nurse }
 import ./selection { Decision }
 import ./skills { Headcount }
-import ./state { Pick, PickReason, Selection, Skip, State }
+import ./state { MarkKey, may_become, Pick, PickReason, Selection, Skip, State }
 
 // Chooses up to `wanted` more nurses from those who are present, and returns the selection's id.
 pub fn select(
@@ -19,6 +19,8 @@ pub fn select(
   kind: Kind,
   wanted: Headcount,
 ) -> Text {
+  claim every key: MarkKey { may_become((old state).event_at(key), state.event_at(key)) }
+
   unit = viewer.unit(state)
   present = lines.present(state, viewer, shift, error.found(viewer.shift(state, shift)))
   if time.days_between(unit.date_at(tx.now), shift.date) > 1 {
@@ -48,13 +50,6 @@ pub fn select(
       })
       :not_reached => {}
     }
-
-    if event_for(decision) is some(event) {
-      state.marks.insert(
-        viewer.mark_key(nurse.id, shift, id),
-        viewer.seal(Mark { shift, kind, event }),
-      )
-    }
   }
 
   made = Selection {
@@ -69,7 +64,33 @@ pub fn select(
   }
 
   state.selections.insert(viewer.key(id), viewer.seal(made))
+  add_marks(edit state, viewer, id, shift, kind, choice.decisions)
   id
+}
+
+fn add_marks(
+  edit state: State,
+  viewer: Viewer,
+  id: Str,
+  shift: ShiftId,
+  kind: Kind,
+  decisions: [Decision],
+) {
+  claim every key: MarkKey { may_become((old state).event_at(key), state.event_at(key)) }
+
+  for decision in decisions {
+    invariant every key: MarkKey {
+      if (old state).event_at(key) is some(earlier) {
+        state.event_at(key) == earlier
+      } else {
+        state.event_at(key) != :completed
+      }
+    }
+
+    event = event_for(decision) else continue
+    mark = Mark { shift, kind, event }
+    state.marks.insert(viewer.mark_key(decision.nurse.id, shift, id), viewer.seal(mark))
+  }
 }
 
 // What a decision adds to the nurse's history.
@@ -102,4 +123,59 @@ pub fn status(state: State, viewer: Viewer, id: Str, made: Selection, nurse: Str
   stored =
     state.marks.get(viewer.mark_key(nurse, made.shift, id)) else panic("every pick has a mark")
   viewer.open(stored).event
+}
+
+// Completing a turn again changes nothing.
+pub fn complete(edit state: State, viewer: Viewer, id: Str, nurse: Str, now: Moment) {
+  made = viewer.selection(state, id)
+  if not made.has_picked(nurse) { fail error.not_found() }
+  if viewer.unit(state).date_at(now) < made.shift.date {
+    fail error.conflict("a turn can't be completed before the day of its shift", code: "too_early")
+  }
+
+  settle(edit state, viewer, viewer.mark_key(nurse, made.shift, id), :completed)
+}
+
+// Canceling a selection's last turn cancels the selection too, since nobody went.
+pub fn cancel(edit state: State, viewer: Viewer, id: Str, nurse: Str) {
+  made = viewer.selection(state, id)
+  if not made.has_picked(nurse) { fail error.not_found() }
+  settle(edit state, viewer, viewer.mark_key(nurse, made.shift, id), :canceled)
+  if made.picks.all(pick => status(state, viewer, id, made, pick.nurse) is :canceled) {
+    cancel_selection(edit state, viewer, id)
+  }
+}
+
+// Leaves everyone standing as if the selection had never been made.
+pub fn cancel_selection(edit state: State, viewer: Viewer, id: Str) {
+  made = viewer.selection(state, id)
+  for pick in made.picks {
+    invariant every key: MarkKey { may_become((old state).event_at(key), state.event_at(key)) }
+
+    settle(edit state, viewer, viewer.mark_key(pick.nurse, made.shift, id), :canceled)
+  }
+
+  for skip in made.skips {
+    invariant every other: MarkKey {
+      may_become((old state).event_at(other), state.event_at(other))
+    }
+
+    key = viewer.mark_key(skip.nurse, made.shift, id)
+    if state.marks.get(key) is some(stored) and viewer.open(stored).event is :deferred | :waived {
+      state.marks.remove(key)
+    }
+  }
+
+  state.selections.put(viewer.key(id), viewer.seal(Selection { ..made, is_canceled: true }))
+}
+
+fn settle(edit state: State, viewer: Viewer, key: MarkKey, ending: Event) {
+  mark = viewer.open(state.marks.get(key) else panic("every pick has a mark"))
+  if mark.event == ending { return }
+  match mark.event {
+    :assigned => state.marks.put(key, viewer.seal(Mark { ..mark, event: ending }))
+    :completed => fail error.conflict("the turn has been completed", code: "already_completed")
+    :canceled => fail error.conflict("the turn has been canceled", code: "already_canceled")
+    :deferred | :waived => panic("a pick's mark is a turn")
+  }
 }
