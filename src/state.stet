@@ -1,4 +1,6 @@
 // The stored data, and the rules that every change to it has to follow.
+part safety
+
 import time
 import tzdata
 import unicode
@@ -163,6 +165,26 @@ pub State is saved_state.Stored {
     kept_settled_is_final =
       tx.keeps_rule("a turn is assigned, and then completed or canceled for good", settled_is_final)
     proved require kept_settled_is_final
+
+    keeps_skills = selections.all_changes(before.selections, ((unit, _), old_row, new_row) => {
+      reader = private_rows.read_as(unit)
+      made = new_row?.read(reader) else return false
+      old_row is not none or after.keeps_minimums(reader, made.shift.position())
+    })
+
+    tx.guard_rule("a selection leaves its shift with the required skills", keeps_skills)
+
+    marks_are_fair = marks.all_changes(before.marks, (key, old_row, new_row) => {
+      reader = private_rows.read_as(key.0)
+      mark = new_row?.read(reader) else return true
+      after.live_turns(reader, key.1, key.2) <= 1
+        and (old_row is not none or after.allows_new_mark(before, reader, key, mark))
+    })
+
+    tx.guard_rule(
+      "a turn or a debt goes only to a nurse who is present and not exempt",
+      marks_are_fair,
+    )
 
     // A request may break the rest. They have messages, so it gets 409 and not 500.
     tx.guard_rule(

@@ -1,0 +1,41 @@
+// The tests behind the rules that keep patients and nurses safe. They work from the stored rows
+// alone, and share no code with the selection, so that they'd catch a mistake in what it was given.
+part of state
+
+// Whether a new mark comes with a new selection for its shift, is of someone on the roster, and
+// agrees with their exemptions.
+fn State.allows_new_mark(self, before: State, unit: Reader, key: MarkKey, mark: Mark) -> Bool {
+  (_, nurse, position, id) = key
+  made = @selections.get((unit.owner, id))?.read(unit) else return false
+  shift = @shifts.get((unit.owner, position))?.read(unit) else return false
+  is_exempt = @exemptions.all().under((unit.owner, nurse)).values().any(stored => {
+    exemption = stored.read(unit) else return false
+    exemption.from <= mark.shift.date <= exemption.through
+      and (exemption.kind else mark.kind) == mark.kind
+  })
+
+  not before.selections.has((unit.owner, id))
+    and made.shift == mark.shift
+    and mark.shift.position() == position
+    and shift.roster.has(nurse)
+    and is_exempt == (mark.event is :waived)
+}
+
+// How many of the nurse's turns on a shift haven't been canceled.
+fn State.live_turns(self, unit: Reader, nurse: Str, position: Int) -> Int {
+  marks = @marks.all().under((unit.owner, nurse, position)).values()
+  marks.count(stored => stored.read(unit)?.event is some(:assigned | :completed))
+}
+
+fn State.keeps_minimums(self, unit: Reader, position: Int) -> Bool {
+  settings = @units.get(unit.owner)?.read(unit) else return false
+  shift = @shifts.get((unit.owner, position))?.read(unit) else return false
+  var holders = Map<Text, Int>()
+  for nurse in shift.roster {
+    person = @staff.get((unit.owner, nurse))?.read(unit) else return false
+    if person.has_left or @live_turns(unit, nurse, position) > 0 { continue }
+    for skill in Set.of(person.skills) { holders.increment(skill) }
+  }
+
+  settings.minimums.all(minimum => (holders.get(minimum.skill) else 0) >= minimum.count)
+}

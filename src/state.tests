@@ -1,0 +1,128 @@
+// These tests break the rules in `State.rules` on purpose. The routes never do, so nothing else
+// would notice if a rule were weakened or removed.
+
+fn march_first() -> ShiftId {
+  ShiftId { date: time.Date.of(2027, 3, 1) else panic("that's a date"), period: :day }
+}
+
+// Everyone's id is also their account's. Ann is essential, Bo is exempt, and Cy has floated.
+fn icu() -> State {
+  var state = State {}
+  minimums: Minimums = [skills.Minimum { skill: "ecmo", count: 1 }]
+  state.units.put("icu", Private("icu", Unit {
+    name: "ICU",
+    time_zone: "UTC",
+    created_by: "mia",
+    minimums,
+  }))
+
+  state.hire("mia", :manager)
+  state.hire("cat", :charge)
+  state.hire("ann", :nurse, ["ecmo"])
+  for id in ["bo", "cy", "di"] { state.hire(id, :nurse) }
+  date = march_first().date
+  state.exemptions.put(("icu", "bo", "e"), Private("icu", Exemption {
+    from: date,
+    through: date,
+    kind: none,
+    reason: "",
+  }))
+
+  state.shifts.put(("icu", march_first().position()), Private("icu", Shift {
+    roster: ["ann", "bo", "cy", "di"],
+  }))
+
+  state.select("old", "cy", :completed)
+  state
+}
+
+fn State.hire(edit self, id: Name, role: Role, skills: Skills = []) {
+  @staff.put(("icu", id), Private("icu", Person { name: id, role, skills, account_id: id }))
+}
+
+fn State.mark(edit self, selection: Str, nurse: Str, event: Event) {
+  shift = march_first()
+  @marks.put(("icu", nurse, shift.position(), selection), Private("icu", Mark {
+    shift,
+    kind: :float,
+    event,
+  }))
+}
+
+fn State.select(edit self, id: Str, nurse: Str, event: Event) {
+  made = Selection {
+    shift: march_first(),
+    kind: :float,
+    wanted: 1,
+    made_by: "cat",
+    made_at: Moment.epoch(),
+    picks: [],
+    skips: [],
+    is_exhaustive: true,
+  }
+
+  @selections.put(("icu", id), Private("icu", made))
+  @mark(id, nurse, event)
+}
+
+fn is_allowed(account_id: Str, make_edit: fn(edit State)) -> Bool {
+  before = icu()
+  var after = copy before, tx = saved_state.fake_tx(account_id, Moment.epoch())
+  make_edit(edit after)
+  saved_state.run_rules(before, after, edit tx)
+  tx.broken_rule is none
+}
+
+test "each role changes only what it may" {
+  who = each("mia", "cat", "ann", "stranger", "")
+  expect is_allowed(who, state => state.hire("ed", :nurse)) == (who == "mia")
+  expect is_allowed(who, state => state.units.remove("icu")) == (who == "mia")
+  expect is_allowed(who, state => state.exemptions.remove(("icu", "bo", "e"))) == (who == "mia")
+  expect is_allowed(who, state => state.select("new", "di", :assigned)) == (who is "mia" | "cat")
+  expect is_allowed(who, state => state.shifts.put(("icu", 1), Private("icu", Shift {})))
+    == (who is "mia" | "cat" | "ann")
+}
+
+test "an essential nurse can't be sent away" {
+  expect is_allowed("cat", state => state.select("new", "ann", :deferred))
+  expect not is_allowed("cat", state => state.select("new", "ann", :assigned))
+  expect not is_allowed("cat", state => state.mark("old", "ann", :assigned))
+}
+
+test "an exempt nurse neither goes nor owes, and nobody else's turn is waived" {
+  expect is_allowed("cat", state => state.select("new", "bo", :waived))
+  expect not is_allowed(
+    "cat",
+    state => state.select("new", "bo", each(Event.assigned, Event.deferred)),
+  )
+  expect not is_allowed("cat", state => state.select("new", "di", :waived))
+}
+
+test "only someone who is present gets a turn" {
+  expect not is_allowed("cat", state => state.select("new", each("cy", "mia"), :assigned))
+}
+
+test "a turn starts as assigned, and a completed one stays" {
+  expect not is_allowed("cat", state => state.select("new", "di", :completed))
+  expect not is_allowed(
+    "cat",
+    state => state.mark("old", "cy", each(Event.assigned, Event.canceled)),
+  )
+  expect not is_allowed("cat", state => state.marks.clear())
+}
+
+test "a canceled turn can't come back" {
+  expect may_become(:canceled, :canceled) and not may_become(:canceled, none)
+  expect not may_become(:canceled, each(Event.assigned, Event.completed))
+}
+
+test "a unit has at most 500 staff, and a nurse 100 exemptions" {
+  extra = each(0, 1)
+  expect is_allowed("mia", state => for n in 0..494 + extra { state.hire("{n}", :nurse) })
+    == (extra == 0)
+
+  exemption = icu().exemptions.get(("icu", "bo", "e")) else panic("Bo is exempt")
+  expect is_allowed("mia", state => {
+    for n in 0..100 + extra { state.exemptions.put(("icu", "di", "{n}"), exemption) }
+  }) == (extra == 0)
+}
