@@ -13,6 +13,7 @@ import ./access
 import ./shifts
 import ./exemptions
 import ./selections
+import ./standings
 import ./staff
 import ./accounts
 import ./state { database, State }
@@ -28,6 +29,7 @@ fn add_routes(edit router: http.Router<Text>) {
   shifts.add_routes(edit router)
   exemptions.add_routes(edit router)
   selections.add_routes(edit router)
+  standings.add_routes(edit router)
   router.health("/healthz", () => true)
 }
 

@@ -99,7 +99,7 @@ pub fn choose(line: [Nurse], minimums: [Minimum], wanted: Headcount, order: Orde
 }
 
 // How many nurses with the skill could leave. It's negative if there are already too few.
-fn spare(line: [Nurse], minimum: Minimum) -> Int {
+pub fn spare(line: [Nurse], minimum: Minimum) -> Int {
   line.count(nurse => nurse.skills.has(minimum.skill)) - minimum.count
 }
 

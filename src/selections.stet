@@ -8,6 +8,7 @@ import ./calendar { Period, ShiftId }
 import ./rotation { Event, Kind }
 import ./shifts { Named, named }
 import ./skills { Headcount }
+import ./standings { OrderView }
 import ./state { database, PickReason, SkipReason, State }
 import ./turns
 
@@ -34,6 +35,7 @@ data SelectionView is Json {
   unfilled: Int,
   exhaustive: Bool,
   canceled: Bool,
+  tomorrow: OrderView? = none,  // only in the reply that makes the selection
 }
 
 fn view_of(state: State, viewer: Viewer, id: Str) -> SelectionView {
@@ -88,7 +90,9 @@ fn select(
       wanted.kind,
       wanted.count,
     )
-    Created(view_of(state, viewer, id)).respond()
+    next_day = date.plus_days(1) else panic("a selection is never for a date that far ahead")
+    tomorrow = standings.order_for(state, viewer, ShiftId { date: next_day, period }, wanted.kind)
+    Created(SelectionView { ..view_of(state, viewer, id), tomorrow }).respond()
   })
 }
 
