@@ -39,6 +39,11 @@ pub fn viewer_for(state: State, caller: http.SignedIn<Text>, unit: Str, action: 
   Viewer { reader, person_id, role }
 }
 
+// Nurses act for themselves, and whoever runs a shift may act for anyone.
+pub fn Viewer.permit_for_any_of(self, nurses: [Str]) {
+  if not nurses.has(@person_id) and not may(@role, :run_shift) { fail not_allowed() }
+}
+
 pub fn Viewer.unit_id(self) -> Str { @reader.owner }
 
 pub fn Viewer.key(self, id: Str) -> (Text, Text) { (@unit_id(), id) }

@@ -37,11 +37,12 @@ pub fn line_for(
   ids: [Text],
 ) -> List<Nurse> {
   rules = viewer.unit(state).turn_rules
+  offers = (viewer.shift(state, shift) else Shift {}).offers
   nurses = ids.map(id => Nurse {
     id,
     skills: viewer.person(state, id).skills,
     is_exempt: viewer.is_exempt(state, id, kind, shift.date),
-    has_offered: false,
+    has_offered: offers.any(offer => offer.nurse == id and offer.kind == kind),
     standing: standing(state, viewer, id, Rotation { rules, kind, date: shift.date }),
   })
 

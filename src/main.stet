@@ -14,6 +14,7 @@ import ./shifts
 import ./exemptions
 import ./selections
 import ./standings
+import ./volunteers
 import ./staff
 import ./accounts
 import ./state { database, State }
@@ -30,6 +31,7 @@ fn add_routes(edit router: http.Router<Text>) {
   exemptions.add_routes(edit router)
   selections.add_routes(edit router)
   standings.add_routes(edit router)
+  volunteers.add_routes(edit router)
   router.health("/healthz", () => true)
 }
 

@@ -7,6 +7,7 @@ import server/verbs { Verbs }
 import ./access { Viewer }
 import ./calendar { Period, ShiftId }
 import ./lines
+import ./rotation { Kind }
 import ./skills { Shortfall }
 import ./state { database, Roster, Shift, State }
 
@@ -28,11 +29,14 @@ pub fn shortfalls(state: State, viewer: Viewer, present: [Text]) -> List<Shortfa
   skills.shortfalls(nurses, viewer.unit(state).minimums)
 }
 
+pub data VolunteerView { id: Text, name: Text, kind: Kind }
+
 pub data ShiftView is Json {
   shift: ShiftId,
   roster: List<Named>,
   present: List<Named>,
   shortfalls: List<Shortfall>,
+  volunteers: List<VolunteerView>,
   selections: List<Text>,
 }
 
@@ -45,6 +49,13 @@ pub fn view_of(state: State, viewer: Viewer, id: ShiftId) -> ShiftView {
     roster: shift.roster.map(nurse => named(state, viewer, nurse)),
     present: present.map(nurse => named(state, viewer, nurse)),
     shortfalls: shortfalls(state, viewer, present),
+    volunteers: shift.offers.map(offer => {
+      VolunteerView {
+        id: offer.nurse,
+        name: named(state, viewer, offer.nurse).name,
+        kind: offer.kind,
+      }
+    }),
     selections: selection_keys.map(key => copy key.1),
   }
 }
@@ -86,13 +97,19 @@ fn set_roster(
       if not new.roster.has(nurse) { check_has_no_turn(state, viewer, nurse, id) }
     }
 
-    shift.roster = new.roster
+    shift.set_roster(new.roster)
     state.shifts.put(viewer.shift_key(id), viewer.seal(shift))
     http.json_of(200, view_of(state, viewer, id))
   })
 }
 
-// A nurse who has a turn on a shift can't be taken off it.
+pub fn check_is_on_roster(shift: Shift, nurse: Str) {
+  if not shift.roster.has(nurse) {
+    fail error.conflict("that nurse isn't on this shift's roster", code: "not_on_roster")
+  }
+}
+
+// A nurse who has a turn on a shift can't be taken off it, or offer to take another.
 pub fn check_has_no_turn(state: State, viewer: Viewer, nurse: Str, shift: ShiftId) {
   if lines.is_away(state, viewer, nurse, shift) {
     fail error.conflict("that nurse has been sent away for this shift", code: "has_turn")

@@ -70,7 +70,15 @@ pub StaffIndexes is store.Indexes<(Text, Text), Private<Person>> {
 pub type Roster = List<Text>
   where it.size <= 200 and Set.of(it).size == it.size, "must name up to 200 people, once each"
 
-pub data Shift { roster: Roster = [] }
+pub data Offer { nurse: Text, kind: Kind }
+
+pub data Shift { roster: Roster = [], offers: List<Offer> = [] }
+
+// An offer ends when its nurse is taken off the roster.
+pub fn Shift.set_roster(edit self, take roster: Roster) {
+  @offers.retain(offer => roster.has(offer.nurse))
+  @roster = roster
+}
 
 pub type PickReason = volunteered | owed_turn | next_in_line
 pub data Pick { nurse: Text, reason: PickReason }
