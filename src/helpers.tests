@@ -107,3 +107,21 @@ pub fn Ward.select(self, shift: Str, count: Int, kind: Str = "float") -> Reply {
 pub fn Ward.settle(self, selection: Reply, name: Str, verb: Str) -> Reply {
   @manager.post("{@path}/selections/{selection.text_at("id")}/turns/{@id(name)}/{verb}", "")
 }
+
+fn shift_json(shift: Str) -> json.Writer {
+  (date, period) = shift.cut('/')
+  json.object().put("date", date).put("period", period else panic("a shift has a period"))
+}
+
+pub fn Ward.swap_body(self, shift: Str, from: Str, to: Str, in_return: Str? = none) -> Text {
+  body = json.object().object("shift", shift_json(shift)).put("from", @id(from)).put("to", @id(to))
+  if in_return is some(other) {
+    body.object("in_return", shift_json(other)).finish()
+  } else {
+    body.finish()
+  }
+}
+
+pub fn Ward.swap(self, shift: Str, from: Str, to: Str, in_return: Str? = none) -> Reply {
+  @manager.post("{@path}/swaps", @swap_body(shift, from, to, in_return))
+}

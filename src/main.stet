@@ -15,6 +15,7 @@ import ./exemptions
 import ./selections
 import ./standings
 import ./volunteers
+import ./swaps
 import ./staff
 import ./accounts
 import ./state { database, State }
@@ -32,6 +33,7 @@ fn add_routes(edit router: http.Router<Text>) {
   selections.add_routes(edit router)
   standings.add_routes(edit router)
   volunteers.add_routes(edit router)
+  swaps.add_routes(edit router)
   router.health("/healthz", () => true)
 }
 

@@ -30,6 +30,7 @@ pub fn shortfalls(state: State, viewer: Viewer, present: [Text]) -> List<Shortfa
 }
 
 pub data VolunteerView { id: Text, name: Text, kind: Kind }
+pub data SwapView { from: Named, to: Named, recorded_by: Named, recorded_at: Moment }
 
 pub data ShiftView is Json {
   shift: ShiftId,
@@ -37,6 +38,7 @@ pub data ShiftView is Json {
   present: List<Named>,
   shortfalls: List<Shortfall>,
   volunteers: List<VolunteerView>,
+  swaps: List<SwapView>,
   selections: List<Text>,
 }
 
@@ -55,6 +57,12 @@ pub fn view_of(state: State, viewer: Viewer, id: ShiftId) -> ShiftView {
         name: named(state, viewer, offer.nurse).name,
         kind: offer.kind,
       }
+    }),
+    swaps: shift.swaps.map(swap => SwapView {
+      from: named(state, viewer, swap.from),
+      to: named(state, viewer, swap.to),
+      recorded_by: named(state, viewer, swap.recorded_by),
+      recorded_at: swap.recorded_at,
     }),
     selections: selection_keys.map(key => copy key.1),
   }

@@ -72,7 +72,10 @@ pub type Roster = List<Text>
 
 pub data Offer { nurse: Text, kind: Kind }
 
-pub data Shift { roster: Roster = [], offers: List<Offer> = [] }
+// `to` works the shift in place of `from`.
+pub data Swap { from: Text, to: Text, recorded_by: Text, recorded_at: Moment }
+
+pub data Shift { roster: Roster = [], offers: List<Offer> = [], swaps: List<Swap> = [] }
 
 // An offer ends when its nurse is taken off the roster.
 pub fn Shift.set_roster(edit self, take roster: Roster) {
@@ -233,6 +236,17 @@ pub State is saved_state.Stored {
       "a unit has at most 50,000 shifts",
       shifts.all_changes(before.shifts, ((unit, _), _, _) => shifts.count_under(unit) <= 50_000),
       message: "This unit has too many shifts.",
+    )
+
+    swaps_fit = shifts.all_changes(before.shifts, ((unit, _), _, stored) => {
+      shift = stored?.read(private_rows.read_as(unit)) else return true
+      shift.swaps.size <= 500
+    })
+
+    tx.guard_rule(
+      "a shift has at most 500 swaps",
+      swaps_fit,
+      message: "This shift has too many swaps.",
     )
 
     selections_fit = selections.all_changes(before.selections, ((unit, _), _, stored) => {
