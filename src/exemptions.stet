@@ -5,6 +5,7 @@ import time
 import server/http { Created, Reply, Request, Response, SignedIn }
 import server/verbs { Verbs }
 import ./access
+import ./lines
 import ./rotation { Exemption, Kind, Reason }
 import ./state { database }
 
@@ -58,6 +59,14 @@ fn grant(
 
     id = tx.new_id()
     exemption = Exemption { from, through: new.through, kind: new.kind, reason: new.reason }
+    if lines.assigned_turns(state, viewer, nurse)
+        .any(turn => rotation.is_exempt([exemption], turn.kind, turn.shift.date)) {
+      fail error.conflict(
+        "the nurse has a turn in that time, so cancel or complete it first",
+        code: "has_turn",
+      )
+    }
+
     state.exemptions.insert((unit, nurse, id), viewer.seal(exemption))
     Created(view_of(id, exemption)).respond()
   })

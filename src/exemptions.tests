@@ -1,5 +1,5 @@
 import server/scenarios { hour, wait }
-import ./helpers { new_ward, refusal, with_server }
+import ./helpers { icu, new_ward, refusal, tomorrow, with_server }
 
 test "only a manager grants an exemption, and only they and the nurse see why" with scenarios {
   with_server(() => {
@@ -27,5 +27,20 @@ test "an exemption has to end, and starts on the unit's own date" with scenarios
 
     wait(18 * hour)  // It's March 2 in UTC, but not yet in Chicago.
     expect ward.manager.post(path, `{"through":"2027-03-01"}`).text_at("from") == "2027-03-01"
+  })
+}
+
+test "an exemption can't be granted over a turn that's still assigned" with scenarios {
+  with_server(() => {
+    ward = icu()
+    ward.schedule(tomorrow, ["ann", "bo"])
+    early = ward.select(tomorrow, 1)
+    path = "{ward.path}/staff/{ward.id("bo")}/exemptions"
+    expect refusal(ward.manager.post(path, `{"through":"2027-03-02"}`)) == "409 has_turn"
+    expect ward.manager.post(path, `{"through":"2027-03-01"}`).status() == 201
+    expect ward.manager.post(path, `{"through":"2027-03-02","kind":"stay_home"}`).status() == 201
+
+    _ = ward.settle(early, "bo", "cancel")
+    expect ward.manager.post(path, `{"through":"2027-03-02"}`).status() == 201
   })
 }

@@ -10,6 +10,12 @@ pub fn is_away(state: State, viewer: Viewer, nurse: Str, shift: ShiftId) -> Bool
   marks.any(stored => viewer.open(stored).is_taken())
 }
 
+// The nurse's turns that are still to be completed or canceled.
+pub fn assigned_turns(state: State, viewer: Viewer, nurse: Str) -> List<Mark> {
+  marks = state.marks.all().under(viewer.key(nurse)).values().map(stored => viewer.open(stored))
+  marks.filter(mark => mark.event is :assigned)
+}
+
 // The ids of those on the roster who haven't left the staff or been sent away.
 pub fn present(state: State, viewer: Viewer, id: ShiftId, shift: Shift) -> List<Text> {
   shift.roster.filter(
