@@ -1,0 +1,118 @@
+// Tests of the whole server: what survives a failure, and who may use each route.
+import json
+import tasks
+import server/access_test { Customer }
+import server/request_search
+import server/scenarios { Reply, served_routes }
+import ./helpers { icu, names, new_ward, today, tomorrow, with_server, Ward }
+
+fn select_and_complete(ward: Ward) -> List<Reply> {
+  keyed = Ward { ..ward, manager: ward.manager.with_header("idempotency-key", "first") }
+  made = keyed.select(today, 1)
+  if made.end is :status(201) { [made, ward.settle(made, "bo", "complete")] } else { [made] }
+}
+
+// Each run has a different crash, power loss, full disk or failed sync inside `simulate`.
+test "whatever fails, an acknowledged float is kept, and a retry doesn't count it twice"
+    with scenarios {
+  set_time_limit(5m)
+  with_server(() => {
+    ward = icu()
+    replies = simulate(() => select_and_complete(ward))
+    history = "{ward.path}/staff/{ward.id("bo")}/history"
+    if replies[0].end is :status(201) {
+      expect ward.manager.get(history).int_at("history.size") == 1
+    }
+
+    if replies.get(1)?.end is some(:status(200)) {
+      expect ward.manager.get(history).text_at("history.0.event") == "completed"
+    }
+
+    expect select_and_complete(ward).map(reply => reply.status()) == [201, 200]
+    expect names(ward.manager.get(ward.shift(today)), "present") == ["ann", "cy", "di", "ed"]
+    order = ward.manager.get("{ward.shift(tomorrow)}/order/float")
+    expect order.text_at("order.0.standing.owes_since.date") == "2027-03-01"
+    expect order.text_at("order.4.name") == "bo" and order.int_at("order.4.standing.completed") == 1
+  })
+}
+
+// One unit with each role, and a request to each route. The tests below find the routes themselves.
+fn set_up_customer(name: Str) -> Customer {
+  var ward = new_ward(name)
+  (cat, ann, bo, cy, di, spare) =
+    ("{name}-cat", "{name}-ann", "{name}-bo", "{name}-cy", "{name}-di", "{name}-spare")
+  (charge, nurse) = (ward.hire_user(cat, "charge", ["ecmo"]), ward.hire_user(ann))
+  leaver = ward.hire_user(spare, "manager")
+  for other in [bo, cy, di] { ward.hire(other) }
+  ward.require_skill("ecmo", 1)
+  ward.schedule(today, [cat, ann, bo, cy])
+  ward.schedule(tomorrow, [cat, ann, bo])
+  ward.exempt(cy, "2027-03-05")
+  _ = ward.settle(ward.select(today, 1), ann, "cancel")
+  _ = ward.settle(ward.select(today, 2), bo, "complete")
+  _ = ward.swap(tomorrow, bo, di)
+  _ = ward.swap(tomorrow, di, bo)
+  _ = nurse.put("{ward.shift(tomorrow)}/volunteers/float/{ward.id(ann)}", "")
+  _ = ward.select(tomorrow, 1, "stay_home")
+  _ = ward.manager.patch(ward.path, json.object().put("name", "SICU of {name}").finish())
+  Customer {
+    people: [ward.manager, charge, nurse],
+    leavers: [
+      (leaver, ward.manager.new_request("DELETE", "{ward.path}/staff/{ward.id(spare)}", "")),
+    ],
+    refused: [
+      (charge, "POST PATCH DELETE /units/:unit/staff/*"),
+      (charge, "PATCH /units/:unit"),
+      (nurse, "POST /units/:unit/selections/*"),
+      (nurse, "PUT /units/:unit/shifts/:date/:period"),
+      (nurse, "POST /units/:unit/shifts/:date/:period/selections"),
+    ],
+  }
+}
+
+test "each route keeps units apart" with scenarios {
+  set_time_limit(10m)
+
+  // A nurse may work on two units, so a manager may let any account into their own, by its name.
+  access_test.run(with_server, set_up_customer, [
+    :shared_input("POST /units/:unit/staff", "account"),
+    :shared_input("PATCH /units/:unit/staff/:id", "account"),
+  ])
+}
+
+// This fails if a generated request breaks a rule in state.stet, panics or gets a 500.
+test "no sequence of requests breaks a rule" (seed: request_search.Seed) with scenarios {
+  request_search.run(with_server, seed, set_up_customer)
+}
+
+test "every route under a unit answers a stranger as if the unit didn't exist" with scenarios {
+  with_server(() => {
+    var ward = icu()
+    ward.hire("flo")
+    stranger = new_ward("zed").manager
+    selection = ward.select(today, 1).text_at("id")
+    routes = served_routes().filter(((_, path)) => path.starts_with("/units/:unit"))
+    expect routes.size >= 20
+    for (method, pattern) in routes {
+      body = match pattern.cut_last('/').1 {
+        some("staff") => `{"name":"Zed"}`
+        some("exemptions") => `{"through":"2027-09-01"}`
+        some(":period") => ward.roster_of(["ann", "bo"])
+        some("selections") => `{"kind":"float","count":1}`
+        some("swaps") => ward.swap_body(today, "cy", "flo")
+        _ => `{}`
+      }
+
+      path = pattern
+        .replace(":date/:period", today)
+        .replace(":kind", "float")
+        .replace(":nurse", ward.id("bo"))
+        .replace("selections/:id", "selections/{selection}")
+        .replace(":id", ward.id("bo"))
+      sent = if method == "GET" { "" } else { body }
+      real = stranger.call(method, path.replace("/units/:unit", ward.path), sent)
+      expect real.status() == 404
+      expect real.body == stranger.call(method, path.replace(":unit", "unknown"), sent).body
+    }
+  })
+}
