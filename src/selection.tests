@@ -104,3 +104,17 @@ test "it chooses the same nurses as trying every group" {
     }
   }
 }
+
+test "the search doesn't give up on shifts of an ordinary size" {
+  var rng = random.new(2)
+  all_skills: List<Skill> = ["a", "b", "c", "d", "e", "f", "g", "h"]
+  for _ in 0..300 {
+    line = List.filled_by(40, at => nurse("{at}", all_skills.filter(_ => rng.below(2) == 0)))
+    minimums = all_skills.filter_map(skill => {
+      count = line.count(one => one.skills.has(skill)) - rng.below(4)
+      Minimum { skill, count: try Headcount.of(count) }
+    })
+
+    expect choose(line, minimums, 1 + rng.below(8), :longest_ago).is_exhaustive
+  }
+}

@@ -1,0 +1,116 @@
+// Runs the built server with the largest unit that it allows: 500 staff, 200 on each shift, and 30
+// skills that are tangled enough to make the search give up. Set DAYS to 365 for a full year.
+import exec
+import json { Json }
+import random
+import settings
+import time
+import web
+import /src/calendar { Period }
+
+data Joined is Json { token: Text }
+data Made is Json { id: Text }
+data Tomorrow { order: List<Made> }
+
+data Selection is Json {
+  id: Text,
+  going: List<Made>,
+  skipped: List<Made>,
+  exhaustive: Bool,
+  tomorrow: Tomorrow?,
+}
+
+data Shortfall { skill: Text }
+data Shift is Json { present: List<Made>, shortfalls: List<Shortfall> }
+data Minimum is Json { skill: Text, count: Int }
+
+// Starts the server, and waits until it says that it's ready.
+fn start() -> exec.Child {
+  program = settings.program("PROGRAM") else panic("PROGRAM isn't set")
+  options = exec.Start { output: :pipe, error: :inherit, overrides: exec.any_environment() }
+  :started(server) = exec.start(program, options) else panic("the server didn't start")
+  if Exec.stream(server, :output)?.next() is none { panic("the server didn't start") }
+  server
+}
+
+fn send(api: web.Client, method: Str, path: Url, body: Str) {
+  _ = api.request(path, web.Request { method, body: :bytes("application/json", body) })
+}
+
+fn skill_name(number: Int) -> Text { "{number}".pad_start(40, 's') }
+
+// Each nurse has about a third of the skills. Returns the unit's id and the nurses'.
+fn set_up_unit(api: web.Client, edit rng: random.Rng) -> (Text, List<Text>) {
+  unit = api.post_json<Made>("/units", `{"name":"ICU","time_zone":"UTC","manager_name":"Mia"}`).id
+  minimums = List.filled_by(30, number => Minimum { skill: skill_name(number), count: 30 })
+  rules = json.object().put("order", "fewest_recent").put("recent_days", 365)
+  send(
+    api,
+    "PATCH",
+    "/units/{unit}",
+    json.object().put("minimums", minimums).object("turn_rules", rules).finish(),
+  )
+
+  var nurses = List<Text>()
+  for number in 0..499 {
+    skills = List.filled_by(30, skill_name).filter(_ => rng.below(3) == 0)
+    body = json.object().put("name", "{number}".pad_start(80, 'n')).put("skills", skills).finish()
+    nurses.push(api.post_json<Made>("/units/{unit}/staff", body).id)
+  }
+
+  (unit, nurses)
+}
+
+fn main() {
+  url = settings.url("URL") else panic("URL isn't set")
+  days = (Env.get("DAYS") else "10").to_int() else panic("DAYS isn't a number")
+  var api = web.Client { site: web.site(url) }, server = start(), rng = random.new(1)
+  token = api.post_json<Joined>("/join", `{"name":"mia","password":"a long password"}`).token
+  api.auth = web.bearer_from_secret(copy token, url)
+  (unit, all_nurses) = set_up_unit(api, edit rng)
+
+  var nurses = all_nurses, last = "", slowest = 0s, gave_up = false
+  today = time.date(Clock.now())
+  for days_ago in reverse 0..days {
+    date = today.plus_days(-days_ago) else panic("that's a date")
+    for period in Period.all {
+      rng.shuffle(edit nurses)
+      send(
+        api,
+        "PUT",
+        "/units/{unit}/shifts/{date}/{period.name}",
+        json.object().put("roster", copy nurses[..200]).finish(),
+      )
+      began = Clock.monotonic()
+      made = api.post_json<Selection>(
+        "/units/{unit}/shifts/{date}/{period.name}/selections",
+        `{"kind":"float","count":200}`,
+      )
+      slowest = max(slowest, Clock.monotonic() - began)
+      if made.going.is_empty() or made.going.size + made.skipped.size != 200 {
+        panic("someone has no outcome")
+      }
+
+      if made.tomorrow?.order.size != 499 { panic("tomorrow's order isn't the whole staff") }
+
+      shift = api.get_json<Shift>("/units/{unit}/shifts/{date}/{period.name}")
+      if not shift.shortfalls.is_empty() or shift.present.size != made.skipped.size {
+        panic("the shift is short")
+      }
+
+      send(api, "POST", "/units/{unit}/selections/{made.id}/turns/{made.going[0].id}/complete", "")
+      last = made.id
+      if not made.exhaustive { gave_up = true }
+    }
+  }
+
+  if not gave_up { panic("the search never reached its limit") }
+  Console.print("The slowest selection took {slowest}.")
+
+  // It's really on the disk.
+  saved = api.get("/units/{unit}/selections/{last}").body
+  _ = exec.stop(server, :kill, 0s)
+  server = start()
+  if api.get("/units/{unit}/selections/{last}").body != saved { panic("the selection is lost") }
+  if exec.stop(server, :term, 10s) is not :exited(0) { panic("the server didn't stop cleanly") }
+}
