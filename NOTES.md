@@ -12,15 +12,52 @@
 4. **Does a volunteer who can't be spared owe a turn?** Only if their own turn had come anyway.
    Otherwise offering to help would cost them their place.
 5. **What if too few can be spared?** As many go as safely can, and the reply says how many places
-   are unfilled.
+   are unfilled. Every essential nurse who was present then owes a turn.
+6. **Does a skipped nurse still owe if the float that went in their place is canceled?** Only while
+   someone from that selection still goes. Once all of its turns are canceled, nobody was due.
+7. **Can a turn that was completed by mistake be undone?** Not today. Completing is final.
 
 ## Rules that must always hold
 
 1. A selection never leaves my shift below its required skills.
-2. If I'm skipped for being essential, I still owe the turn, until I take it.
+2. If I'm skipped for being essential, I still owe the turn, until I take it or the selection is
+   canceled.
 3. While I'm exempt, I'm never sent away and I build up no debt.
 4. Each turn that I complete counts once, and a canceled one never counts.
 5. I'm only chosen if I'm present, and never ahead of someone who is due before me, unless the
    selection gives the reason that they were skipped.
 6. Only my unit can see its records. Only its managers set rules and exemptions, and only they and
    its charge nurses send people away.
+
+## Other rules
+
+- A nurse who has several skills counts toward each minimum. To keep a charge nurse on the unit,
+  require a skill such as `charge`.
+- The nurse who is first in line is skipped as essential if keeping them lets more places be filled.
+- A second selection on a shift sends that many more. It doesn't replace the first.
+- A selection can be made for any past shift, or up to tomorrow's. A turn can't be completed before
+  its shift's date. Dates are in the unit's time zone, and a night shift has the date that it starts.
+- A standing includes turns that are already recorded for later shifts.
+- A volunteer's turn counts like any other, and pays a debt.
+- Under `fewest_recent`, a new hire or someone back from leave goes more often until they catch up,
+  since a turn is only waived for an exempt nurse who is on the roster. Under `longest_ago` they go once.
+- An exemption covers its first and last dates. It doesn't change selections that were already made,
+  and is refused if it covers a turn that's still assigned.
+- An exempt nurse can't volunteer. Colleagues see that they're exempt, but not the reason.
+- An offer needs a place on the roster, and ends with it. Withdrawing it doesn't cancel a turn.
+- Either nurse can record a swap alone, and the shift shows who did. Turns and debts stay with each nurse.
+- A nurse who has a turn on a shift can't be swapped out or taken off its roster.
+- Once a shift has sent anyone away, a swap that would leave it shorter of a required skill is refused.
+  A change to the roster, such as a sick call, or to skills or minimums is accepted, and the shift
+  shows the shortfall.
+- Tomorrow's order is for the same period and kind. Until that shift has a roster, it lists all of the
+  staff but the managers.
+- Anyone can make an account or a unit, and a manager adds an account to the staff without its consent.
+  Accounts can't be deleted, and a forgotten password means linking the nurse to a new one.
+- Someone who leaves the staff loses access, is no longer present on any roster, and stays in old
+  selections. A unit always keeps a manager who can log in.
+- A skill is up to 40 lower-case letters, digits and hyphens. A name is up to 80 characters, and an
+  exemption's reason up to 200.
+- An account creates at most 50 units. A unit has at most 500 staff (10,000 with those who have left),
+  30 minimums and 50,000 shifts. A nurse has at most 30 skills and 100 exemptions. A shift has at most
+  200 nurses, 200 selections and 500 swaps.

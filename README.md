@@ -2,3 +2,113 @@
 
 An HTTP service that tells charge nurses who is due to work on another unit or stay home, while
 keeping the skills that their own shift needs.
+
+## Running it
+
+    stet build
+    tmp/main
+
+It listens on 127.0.0.1:8080 and keeps its data in `data/`. `HOST`, `PORT` and `DATA` change those,
+and `HOSTS` lists the names that it answers to. In another shell:
+
+```sh
+call() { curl -s -X "$1" "127.0.0.1:8080$2" -H "Authorization: Bearer $TOKEN" --json "${3:-}"; }
+field() { python3 -c "import json, sys; print(json.load(sys.stdin)['$1'])"; }
+
+TOKEN=$(curl -s 127.0.0.1:8080/join --json '{"name":"mia","password":"a long password"}' | field token)
+UNIT=/units/$(call POST /units '{"name":"ICU","time_zone":"UTC","manager_name":"Mia"}' | field id)
+call PATCH $UNIT '{"minimums":[{"skill":"ecmo","count":1}]}'
+ANN=$(call POST $UNIT/staff '{"name":"Ann","skills":["ecmo"]}' | field id)
+BO=$(call POST $UNIT/staff '{"name":"Bo"}' | field id)
+
+SHIFT=$UNIT/shifts/$(date -u +%F)/day
+call PUT $SHIFT "{\"roster\":[\"$ANN\",\"$BO\"]}"
+MADE=$UNIT/selections/$(call POST $SHIFT/selections '{"kind":"float","count":1}' | field id)
+call POST $MADE/turns/$BO/complete
+```
+
+Ann was due, but is the only one who knows ECMO. So Bo is in `going`, and Ann is in `skipped` with
+`"reason":"essential"` and `"owes_turn":true`.
+
+## Whose turn it is
+
+Those who are present line up in this order:
+
+1. Volunteers, in the order below.
+2. Those who owe a turn, with the oldest debt first.
+3. Everyone else, by the unit's `turn_rules`. A tie goes to whoever was added to the staff first.
+
+| Turn rule | Default | Meaning |
+|-|-|-|
+| `order` | `longest_ago` | Whoever's last turn was longest ago. `fewest_recent` first compares the number of recent turns |
+| `recent_days` | 90 | How many days a turn stays recent, up to 365 |
+| `shared_rotation` | false | Whether floating and staying home are one line, and not two |
+
+A selection fills as many places as it safely can, from as near the front as it can. A nurse who is
+passed over is either `essential`, and owes the turn, or `exempt`, and has it waived. A waived turn
+moves the nurse back like any other. If too few can be spared, `unfilled` says by how many. If the
+shift is already below a minimum, the selection is refused.
+
+A turn starts as `assigned`, which holds the nurse's place, and ends as `completed` or `canceled`.
+
+## Routes
+
+Bodies are JSON. `POST /join` and `POST /login` take `{name, password}` and return a bearer `token`,
+which `POST /logout` ends. Send an `idempotency-key` header to make any write safe to retry. An error
+is `{error, message}`.
+
+`POST /units` takes `{name, time_zone, manager_name}`, and makes the caller the unit's first manager.
+`GET /units` lists the caller's units. The rest are under `/units/:unit`, where SHIFT stands for
+`/shifts/:date/:period`. A period is `day`, `evening` or `night`, and a kind is `float` or
+`stay_home`. Nurses are named by their ids on the staff. A manager can do all that a charge nurse can.
+
+| Route | Who | Body or reply |
+|-|-|-|
+| `GET` the unit | staff | Its settings, and the caller's id as `you` |
+| `PATCH` the unit | manager | Any of `{name, time_zone, minimums: [{skill, count}], turn_rules}` |
+| `GET /staff` | staff | |
+| `POST /staff` | manager | `{name, role?, skills?, account?}`. A role is `nurse`, `charge` or `manager`. `account` is the name that they log in with, if they do |
+| `PATCH`, `DELETE /staff/:nurse` | manager | Any of the same fields |
+| `GET /staff/:nurse/history` | staff | Turns and skips, latest first |
+| `GET /staff/:nurse/exemptions` | manager, that nurse | |
+| `POST /staff/:nurse/exemptions` | manager | `{through, from?, kind?, reason?}`. By default it starts today and covers both kinds |
+| `DELETE /staff/:nurse/exemptions/:id` | manager | |
+| `PUT SHIFT` | charge | `{roster: [nurse]}` |
+| `GET SHIFT` | staff | The roster, who is present, skill shortfalls, volunteers, swaps and selections |
+| `GET SHIFT/order/:kind` | staff | The line, with each nurse's standing and any `likely_skip` |
+| `PUT`, `DELETE SHIFT/volunteers/:kind/:nurse` | charge, that nurse | |
+| `POST /swaps` | charge, either nurse | `{shift: {date, period}, from, to, in_return?}`. `to` works `shift`, and `from` works the shift `in_return` |
+| `POST SHIFT/selections` | charge | `{kind, count}`. Returns `going`, `skipped`, `unfilled` and `tomorrow` |
+| `GET /selections/:id` | staff | |
+| `POST /selections/:id/turns/:nurse/complete`, or `/cancel` | charge | |
+| `POST /selections/:id/cancel` | charge | Cancels its turns, and undoes its skips |
+
+The lists of units and of history have `next` when there's more, to send back as `?from=`.
+
+## What's proved, and what isn't
+
+**Proved, for any line of nurses and any minimums:**
+- Those who stay meet every minimum, and the choice is refused only if the line was already short.
+- No more go than were asked for, and everyone ahead of a nurse who goes either goes too or is skipped.
+- An exempt nurse never goes and is never given a debt. An essential one who didn't volunteer always is.
+- The line has volunteers first, and then those who owe a turn.
+
+**Proved, for any history of a nurse:**
+- Their count of completed turns has each recent one once, and nothing else. A canceled turn is never
+  taken as their last.
+- They owe a turn exactly when they were deferred, and have no turn assigned or completed since.
+
+**Proved, for every route:** a turn that's completed or canceled never changes again. The compiler
+also checks that a unit's rows are opened only by the lookup of the caller on its staff, and by the
+checks below.
+
+**Checked as it runs:** that a nurse who is skipped as essential is really needed. And, from the stored
+rows before anything is saved, that a selection keeps the minimums, that a turn or a debt goes only to
+someone on the roster who isn't exempt, that nobody has two turns on a shift, and that only the right
+roles change settings, exemptions and turns.
+
+**Only tested:** reading the line and each history from the store, the rest of the order, tomorrow's
+order, volunteering, swaps, replies, keeping units apart on each route, and surviving crashes. So is
+finding the best group, which is compared with trying every one. That search is bounded. If it gives up
+with places unfilled, as it can with 200 nurses and 30 tight minimums, the reply has
+`"exhaustive":false`, and the group is still safe.

@@ -1,4 +1,14 @@
 // Whose Turn to Float tells charge nurses who is due to work on another unit or stay home.
+//
+// What must never happen, and what stops it:
+// - A selection leaves a shift below its skills, or sends an exempt nurse. See the claims on
+//   `selection.choose`, and the rules in state.stet that check what's saved.
+// - An essential nurse's debt is lost, or an exempt nurse gains one. See the claims on
+//   `selection.choose`, `turns.event_for` and `Rotation.standing`.
+// - A turn counts twice, or counts once it's canceled. See the claims on `Rotation.standing`, and
+//   the proved rule in state.stet.
+// - Someone reads another unit's rows, or does more than their role allows. See the claim below,
+//   access.stet and the rules in state.stet.
 
 import cores
 import settings
