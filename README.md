@@ -38,6 +38,8 @@ Those who are present line up in this order:
 2. Those who owe a turn, with the oldest debt first.
 3. Everyone else, by the unit's `turn_rules`. A tie goes to whoever was added to the staff first.
 
+An exempt nurse always lines up with everyone else.
+
 | Turn rule | Default | Meaning |
 |-|-|-|
 | `order` | `longest_ago` | Whoever's last turn was longest ago. `fewest_recent` first compares the number of recent turns |
@@ -91,7 +93,7 @@ The lists of units and of history have `next` when there's more, to send back as
 - Those who stay meet every minimum, and the choice is refused only if the line was already short.
 - No more go than were asked for, and everyone ahead of a nurse who goes either goes too or is skipped.
 - An exempt nurse never goes and is never given a debt. An essential one who didn't volunteer always is.
-- The line has volunteers first, and then those who owe a turn.
+- The line has volunteers first, and then those who owe a turn, unless they're exempt.
 
 **Proved, for any history of a nurse:**
 - Their count of completed turns has each recent one once, and nothing else. A canceled turn is never

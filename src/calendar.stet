@@ -20,4 +20,7 @@ pub fn ShiftId.position(self) -> Int { @date.day_number() * 10 + @period.order }
 pub proof fn positions_follow_time(a: ShiftId, b: ShiftId) {
   claim if a.date.day_number() < b.date.day_number() { a.position() < b.position() }
   claim if a.position() == b.position() { a.period == b.period }
+  claim if a.date == b.date and a.period != b.period and (a.period is :day or b.period is :night) {
+    a.position() < b.position()
+  }
 }

@@ -167,16 +167,17 @@ pub fn Nurse.rank(self, order: Order) -> (Int, Int, Int, Text) {
   (@debt()?.position() else Int.max_value(), turns, position_of(@standing.last_turn), @id)
 }
 
+spec fn tier(nurse: Nurse) -> Int {
+  if nurse.is_exempt { return 3 }
+  if nurse.has_offered { 1 } else if nurse.standing.owes_since is not none { 2 } else { 3 }
+}
+
 pub fn line_up(nurses: [Nurse], order: Order) -> List<Nurse> {
   claim is_permutation(result, nurses)
 
   // Volunteers come first, and then those who owe a turn.
   claim every behind in 0..result.size {
-    every ahead in 0..behind {
-      result[ahead].is_volunteer()
-        or (not result[behind].is_volunteer()
-          and (result[ahead].debt() is not none or result[behind].debt() is none))
-    }
+    every ahead in 0..behind { tier(result[ahead]) <= tier(result[behind]) }
   }
 
   nurses.sorted_by(nurse => (not nurse.is_volunteer(), nurse.rank(order)))
