@@ -50,6 +50,8 @@ fn hand_over(edit state: State, viewer: Viewer, id: ShiftId, swap: Swap) {
   }
 
   var after = copy before
+
+  // allow(slow-guard): it checks a roster of at most 200, once for each swap.
   after.set_roster(before.roster.map(nurse => if nurse == swap.from {
     copy swap.to
   } else {
