@@ -91,8 +91,9 @@ pub fn icu() -> Ward {
   ward
 }
 
-pub fn Ward.exempt(self, name: Str, through: Str) {
-  body = json.object().put("through", through).finish()
+// By default it starts today and covers both kinds.
+pub fn Ward.exempt(self, name: Str, through: Str, from: Str? = none, kind: Str? = none) {
+  body = json.object().put("through", through).put("from", from).put("kind", kind).finish()
   expect @manager.post("{@path}/staff/{@id(name)}/exemptions", body).status() == 201
 }
 
