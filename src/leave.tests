@@ -1,6 +1,7 @@
 // Nurses who are exempt, and aren't on the roster. Days are numbered from 2027-02-01, so they're
 // all in the past.
 import json
+import random
 import server/scenarios { Reply }
 import ./helpers { names, new_ward, with_server, Ward }
 
@@ -8,8 +9,13 @@ fn date(day: Int) -> Text { "2027-02-{day.zero_pad(2)}" }
 fn shift(day: Int) -> Text { "{date(day)}/day" }
 
 // The nurses are added in this order. Any in `with_ecmo` have that skill, which is then required.
-fn ward_of(nurses: [Str], order: Str = "fewest_recent", with_ecmo: [Str] = []) -> Ward {
-  var ward = new_ward()
+fn ward_of(
+  nurses: [Str],
+  order: Str = "fewest_recent",
+  with_ecmo: [Str] = [],
+  manager: Str = "mia",
+) -> Ward {
+  var ward = new_ward(manager)
   rules = json.object().object("turn_rules", json.object().put("order", order)).finish()
   expect ward.manager.patch(ward.path, rules).status() == 200
   for name in nurses {
@@ -138,5 +144,89 @@ test "a turn that's waived on leave pays no earlier debt" with scenarios {
     ward.schedule(shift(3), ["ann", "bo", "cy"])
     made = ward.select(shift(3), 1)
     expect names(made, "going") == ["ann"] and made.text_at("going.0.reason") == "owed_turn"
+  })
+}
+
+type TeamSize = Int where 2 <= it <= 5
+type LeaveDays = Int where 1 <= it <= 12
+
+test "after any leave, each nurse floats once before anyone floats again" (
+  size: TeamSize,
+  who: u8,
+  days_before: TeamSize,
+  days_away: LeaveDays,
+) with scenarios {
+  set_time_limit(5m)
+  with_server(() => {
+    all_names = ["ann", "bo", "cy", "di", "ed"]
+    team = all_names[..size]
+    (ward, away, back) = (ward_of(team), team[who % size], days_before + days_away + 1)
+    ward.exempt(away, date(back - 1), from: date(days_before + 1))
+    for day in 1..back {
+      _ = float_one(ward, day, team.filter(name => day <= days_before or name != away))
+    }
+
+    expect List.filled_by(size, at => float_one(ward, back + at, team)).sorted()
+      == team.map(name => copy name)
+  })
+}
+
+// Each nurse's name and standing, in the order of a shift that has no roster.
+fn standings(ward: Ward, kind: Str) -> List<Text> {
+  reply = ward.manager.get("{ward.shift(shift(28))}/order/{kind}")
+  List.filled_by(reply.int_at("order.size"), at => {
+    "{reply.text_at("order.{at}.name")} {reply.json_at("order.{at}.standing")}"
+  })
+}
+
+// Two units get the same requests, but only the first keeps its exempt nurses on the roster. Those
+// with a required skill work in both, since it counts only while they're there.
+test "everyone stands the same whether or not those who are exempt are on the roster"
+    with scenarios {
+  set_time_limit(5m)
+  (order, is_shared) = (each("longest_ago", "fewest_recent"), each(false, true))
+  var rng = random.new(if is_shared { 1 } else { 2 })
+  with_server(() => {
+    (team, with_ecmo) = (["ann", "bo", "cy", "di", "ed", "flo"], ["bo", "ed"])
+    wards = ["mia", "zed"].map(manager => ward_of(team, order, with_ecmo, manager))
+    rules = json.object().put("order", order).put("shared_rotation", is_shared)
+    settings = json.object().object("turn_rules", rules).finish()
+    for ward in wards {
+      expect ward.manager.patch(ward.path, settings).status() == 200
+    }
+
+    for day in 1..=27 {
+      kind = if rng.below(3) == 0 { "stay_home" } else { "float" }
+      exempt = team.filter(_ => rng.below(3) == 0)
+      working = team.filter(name => exempt.has(name) or name == "bo" or rng.below(4) > 0)
+      offers = working.filter(name => not exempt.has(name) and rng.below(8) == 0)
+      wards[0].schedule(shift(day), working)
+      wards[1].schedule(
+        shift(day),
+        working.filter(name => with_ecmo.has(name) or not exempt.has(name)),
+      )
+
+      for ward in wards {
+        for name in exempt { ward.exempt(name, date(day), from: date(day), kind: kind) }
+        for name in offers {
+          offer = "{ward.shift(shift(day))}/volunteers/{kind}/{ward.id(name)}"
+          expect ward.manager.put(offer, "").status() == 204
+        }
+      }
+
+      for _ in 0..=rng.below(2) {
+        count = 1 + rng.below(2)
+        made = wards.map(ward => ward.select(shift(day), count, kind))
+        expect names(made[1], "going") == names(made[0], "going")
+        for name in names(made[0], "going") {
+          verb = if rng.below(4) == 0 { "cancel" } else { "complete" }
+          for at, ward in wards { expect ward.settle(made[at], name, verb).status() == 200 }
+        }
+
+        expect standings(wards[1], kind) == standings(wards[0], kind)
+      }
+    }
+
+    for name in team { expect events(wards[1], name) == events(wards[0], name) }
   })
 }

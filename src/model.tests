@@ -17,7 +17,7 @@ data Worker {
   tallies: Map<Text, Tally> = Map(),
 }
 
-// Someone who is present. The lowest `due` is first when nobody volunteers.
+// Someone's place in line. The lowest `due` is first when nobody volunteers.
 data Waiting { at: Int, offered: Bool, is_exempt: Bool, due: (Int, Int, Int, Int) }
 
 data Model { workers: List<Worker>, counts_turns: Bool, is_shared: Bool }
@@ -77,7 +77,7 @@ fn date_of(today: Int) -> time.Date {
 }
 
 // Makes one selection in both, settles its turns at random, and takes those who went out of
-// `present`.
+// `present`. Those in `absent` aren't on the roster.
 fn Model.select(
   edit self,
   ward: Ward,
@@ -85,6 +85,7 @@ fn Model.select(
   today: Int,
   kind: Str,
   edit present: List<Int>,
+  absent: [Int],
   offers: [Int],
 ) {
   (line, count) = (@line(today, kind, present, offers), 1 + rng.below(2))
@@ -103,6 +104,12 @@ fn Model.select(
   skipped = line[..reached].filter(one => not going.has(one))
   expect names(reply, "going") == @names_of(going) and names(reply, "skipped") == @names_of(skipped)
 
+  // Someone who is absent can't offer, so they're never ahead of a volunteer.
+  waived_absent = @line(today, kind, absent, []).filter(one => {
+    one.is_exempt
+      and (going.size < count or (not going[count - 1].offered and one.due < going[count - 1].due))
+  })
+
   went = going.filter(_ => rng.below(4) > 0)
   for one in going {
     verb = if went.has(one) { "complete" } else { "cancel" }
@@ -117,7 +124,7 @@ fn Model.select(
     })
   }
 
-  for one in skipped {
+  for one in skipped + waived_absent {
     was_due = not one.offered
       or going.size < count
       or going.any(other => not other.offered and one.due < other.due)
@@ -166,6 +173,7 @@ test "a month of selections agrees with the model" with scenarios {
     for today in 1..=28 {
       shift = "{date_of(today)}/day"
       var present = [0, 1, 2, 3, 4, 5, 6].filter(_ => rng.below(5) > 0)
+      absent = [0, 1, 2, 3, 4, 5, 6].filter(at => not present.has(at))
       ward.schedule(shift, present.map(at => "n{at}").map(name => name[..]))
 
       kind = if rng.below(3) == 0 { "stay_home" } else { "float" }
@@ -183,7 +191,7 @@ test "a month of selections agrees with the model" with scenarios {
       }
 
       for _ in 0..=rng.below(2) {
-        model.select(ward, edit rng, today, kind, edit present, offers)
+        model.select(ward, edit rng, today, kind, edit present, absent, offers)
       }
 
       wait(day)
