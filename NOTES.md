@@ -22,7 +22,7 @@
 1. A selection never leaves my shift below its required skills.
 2. If I'm skipped for being essential, I still owe the turn, until I take it or the selection is
    canceled.
-3. While I'm exempt, I'm never sent away and I build up no debt.
+3. While I'm exempt, I'm never sent away and I build up no debt, whether or not I'm on the roster.
 4. Each turn that I complete counts once, and a canceled one never counts.
 5. I'm only chosen if I'm present, and never ahead of someone who is due before me, unless the
    selection gives the reason that they were skipped.
@@ -39,8 +39,12 @@
   its shift's date. Dates are in the unit's time zone, and a night shift has the date that it starts.
 - A standing includes turns that are already recorded for later shifts.
 - A volunteer's turn counts like any other, and pays a debt.
-- Under `fewest_recent`, a new hire or someone back from leave goes more often until they catch up,
-  since a turn is only waived for an exempt nurse who is on the roster. Under `longest_ago` they go once.
+- Under `fewest_recent`, a new hire or someone who was absent without an exemption goes more often
+  until they catch up. Under `longest_ago` they go once.
+- A nurse who is on the roster and has already been sent away has nothing waived by a later selection
+  on that shift, even if they're exempt from its kind.
+- Two selections on a shift may each show a waived turn in a nurse's history. It counts once, and
+  lasts until both are canceled.
 - An exemption covers its first and last dates. It doesn't change selections that were already made,
   and is refused if it covers a turn that's still assigned.
 - An exempt nurse can't volunteer. Colleagues see that they're exempt, but not the reason.

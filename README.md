@@ -51,6 +51,15 @@ passed over is either `essential`, and owes the turn, or `exempt`, and has it wa
 moves the nurse back like any other. If too few can be spared, `unfilled` says by how many. If the
 shift is already below a minimum, the selection is refused.
 
+Someone on the staff who is exempt and isn't on the roster, such as a nurse on leave, has a turn
+waived just when they would on it: if their place in line is ahead of the last nurse who goes, or
+places are left unfilled. It shows in their history and standing, and canceling the selection undoes
+it. They aren't in `skipped` or in that shift's line, and their skills count toward no minimum.
+Nothing is waived for someone who is absent without an exemption, or has left the staff.
+
+**Enter an exemption before the selections that it covers.** Selections that were already made stay
+as they are, so an exemption that's entered late waives nothing for them.
+
 A turn starts as `assigned`, which holds the nurse's place, and ends as `completed` or `canceled`.
 
 ## Routes

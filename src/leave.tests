@@ -2,8 +2,9 @@
 // all in the past.
 import json
 import random
+import tasks
 import server/scenarios { Reply }
-import ./helpers { names, new_ward, with_server, Ward }
+import ./helpers { names, new_ward, refusal, with_server, Ward }
 
 fn date(day: Int) -> Text { "2027-02-{day.zero_pad(2)}" }
 fn shift(day: Int) -> Text { "{date(day)}/day" }
@@ -144,6 +145,64 @@ test "a turn that's waived on leave pays no earlier debt" with scenarios {
     ward.schedule(shift(3), ["ann", "bo", "cy"])
     made = ward.select(shift(3), 1)
     expect names(made, "going") == ["ann"] and made.text_at("going.0.reason") == "owed_turn"
+  })
+}
+
+test "the skills of a nurse on leave don't meet a minimum" with scenarios {
+  with_server(() => {
+    ward = ward_of(["ann", "bo"], with_ecmo: ["ann"])
+    ward.exempt("ann", date(1), from: date(1))
+    ward.schedule(shift(1), ["bo"])
+    expect refusal(ward.select(shift(1), 1)) == "409 below_minimum"
+    expect events(ward, "ann").is_empty()
+  })
+}
+
+test "nothing is waived for someone who has left, or by an exemption that's entered late"
+    with scenarios {
+  with_server(() => {
+    ward = ward_of(everyone)
+    ward.exempt("ann", date(1), from: date(1))
+    expect ward.manager.delete("{ward.path}/staff/{ward.id("ann")}").status() == 204
+    expect float_one(ward, 1, ["cy", "di"]) == "cy"
+
+    // Ann's history is no longer shown, but the store's rules would have refused a mark of hers.
+    ward.exempt("bo", date(1), from: date(1))
+    expect events(ward, "bo").is_empty()
+  })
+}
+
+test "two selections on a shift waive one turn, which lasts until both are canceled"
+    with scenarios {
+  with_server(() => {
+    ward = ward_of(everyone)
+    ward.exempt("ann", date(1), from: date(1))
+    ward.schedule(shift(1), ["bo", "cy", "di"])
+    for made in simulate(only: [], () => tasks.map_index(2, _ => ward.select(shift(1), 2))) {
+      expect standings(ward, "float")
+        .any(one => one.starts_with(`ann {"completed":0,"assigned":0,"waived":1,`))
+      expect ward.manager.post("{ward.path}/selections/{made.text_at("id")}/cancel", "").status()
+        == 200
+    }
+
+    expect events(ward, "ann").is_empty()
+  })
+}
+
+test "canceling undoes a waived turn after the leave is revoked and the nurse is on the roster"
+    with scenarios {
+  with_server(() => {
+    ward = ward_of(everyone)
+    ward.exempt("ann", date(1), from: date(1))
+    ward.schedule(shift(1), ["bo", "cy", "di"])
+    made = ward.select(shift(1), 1)
+
+    exemptions = "{ward.path}/staff/{ward.id("ann")}/exemptions"
+    leave = ward.manager.get(exemptions).text_at("exemptions.0.id")
+    expect ward.manager.delete("{exemptions}/{leave}").status() == 204
+    ward.schedule(shift(1), everyone)
+    expect events(ward, "ann") == waived_on([1])
+    expect ward.settle(made, "bo", "cancel").status() == 200 and events(ward, "ann").is_empty()
   })
 }
 

@@ -34,23 +34,48 @@ fn standing(state: State, viewer: Viewer, nurse: Str, rotation: Rotation) -> Sta
   rotation.standing(history)
 }
 
-// Puts these nurses in line for one kind of turn on a shift.
+// The ids of the staff who are exempt from this kind of turn on a shift, and aren't on its roster.
+pub fn exempt_absent(
+  state: State,
+  viewer: Viewer,
+  id: ShiftId,
+  shift: Shift,
+  kind: Kind,
+) -> List<Text> {
+  staff = viewer.staff(state).map(((nurse, _)) => copy nurse)
+  staff.filter(
+    nurse => not shift.roster.has(nurse) and viewer.is_exempt(state, nurse, kind, id.date)
+  )
+}
+
+// Puts these nurses in line for one kind of turn on a shift. Those in `absent` have to be exempt.
 pub fn line_for(
   state: State,
   viewer: Viewer,
   shift: ShiftId,
   kind: Kind,
   ids: [Text],
+  absent: [Text] = [],
 ) -> List<Nurse> {
   rules = viewer.unit(state).turn_rules
   offers = (viewer.shift(state, shift) else Shift {}).offers
+  turns = Rotation { rules, kind, date: shift.date }
   nurses = ids.map(id => Nurse {
     id,
     skills: viewer.person(state, id).skills,
     is_exempt: viewer.is_exempt(state, id, kind, shift.date),
     has_offered: offers.any(offer => offer.nurse == id and offer.kind == kind),
-    standing: standing(state, viewer, id, Rotation { rules, kind, date: shift.date }),
+    standing: standing(state, viewer, id, turns),
   })
 
-  rotation.line_up(nurses, rules.order)
+  absentees = absent.map(id => Nurse {
+    id,
+    skills: [],
+    is_exempt: true,
+    is_absent: true,
+    has_offered: false,
+    standing: standing(state, viewer, id, turns),
+  })
+
+  rotation.line_up(nurses + absentees, rules.order)
 }

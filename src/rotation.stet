@@ -146,7 +146,16 @@ fn position_of(shift: ShiftId?) -> Int { shift?.position() else Int.min_value() 
 
 // ## The line
 
-pub data Nurse { id: Text, skills: Skills, is_exempt: Bool, has_offered: Bool, standing: Standing }
+// Someone who is absent lines up only while they're exempt, so that their turn can come and be
+// waived. They bring no skills to the shift.
+pub data Nurse {
+  id: Text,
+  skills: Skills,
+  is_exempt: Bool,
+  is_absent: Bool = false,
+  has_offered: Bool,
+  standing: Standing,
+} where not is_absent or (is_exempt and skills.is_empty())
 
 // An exemption sets aside an offer and a debt. They would otherwise keep the nurse at the front, to
 // have a turn waived on every shift.

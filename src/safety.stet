@@ -2,12 +2,13 @@
 // alone, and share no code with the selection, so that they'd catch a mistake in what it was given.
 part of state
 
-// Whether a new mark comes with a new selection for its shift, is of someone on the roster, and
-// agrees with their exemptions.
+// Whether a new mark comes with a new selection for its shift, is of someone on the staff, and
+// agrees with their exemptions. Unless it's waived, they have to be on the roster.
 fn State.allows_new_mark(self, before: State, unit: Reader, key: MarkKey, mark: Mark) -> Bool {
   (_, nurse, position, id) = key
   made = @selections.get((unit.owner, id))?.read(unit) else return false
   shift = @shifts.get((unit.owner, position))?.read(unit) else return false
+  person = @staff.get((unit.owner, nurse))?.read(unit) else return false
   is_exempt = @exemptions.all().under((unit.owner, nurse)).values().any(stored => {
     exemption = stored.read(unit) else return false
     exemption.from <= mark.shift.date <= exemption.through
@@ -17,7 +18,8 @@ fn State.allows_new_mark(self, before: State, unit: Reader, key: MarkKey, mark: 
   not before.selections.has((unit.owner, id))
     and made.shift == mark.shift
     and mark.shift.position() == position
-    and shift.roster.has(nurse)
+    and not person.has_left
+    and (mark.event is :waived or shift.roster.has(nurse))
     and is_exempt == (mark.event is :waived)
 }
 

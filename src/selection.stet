@@ -24,7 +24,8 @@ spec fn staying(decisions: [Decision], skill: Str) -> Int {
 
 spec fn going(decisions: [Decision]) -> Int { decisions.count(one => one.outcome is :goes) }
 
-// `line` is everyone who is present, with whoever is due first at the front.
+// `line` is everyone who is present or is absent and exempt, with whoever is due first at the
+// front.
 pub fn choose(line: [Nurse], minimums: [Minimum], wanted: Headcount, order: Order) -> Choice {
   claim fails == any minimum in minimums { holders(line, minimum.skill) < minimum.count }
   claim if succeeds {

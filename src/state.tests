@@ -102,6 +102,18 @@ test "only someone who is present gets a turn" {
   expect not is_allowed("cat", state => state.select("new", each("cy", "mia"), :assigned))
 }
 
+test "off the roster, a turn is waived only for someone who is exempt and still on the staff" {
+  (nurse, has_left, event) = (each("bo", "di"), each(false, true), each(Event.all))
+  expect is_allowed("mia", state => {
+    state.shifts.put(("icu", march_first().position()), Private("icu", Shift {
+      roster: ["ann", "cy"],
+    }))
+
+    state.staff.put(("icu", nurse), Private("icu", Person { name: nurse, role: :nurse, has_left }))
+    state.select("new", nurse, event)
+  }) == (nurse == "bo" and not has_left and event is :waived)
+}
+
 test "a turn starts as assigned, and a completed one stays" {
   expect not is_allowed("cat", state => state.select("new", "di", :completed))
   expect not is_allowed(

@@ -22,7 +22,7 @@ pub fn select(
   claim every key: MarkKey { may_become((old state).event_at(key), state.event_at(key)) }
 
   unit = viewer.unit(state)
-  present = lines.present(state, viewer, shift, error.found(viewer.shift(state, shift)))
+  scheduled = error.found(viewer.shift(state, shift))
   if time.days_between(unit.date_at(tx.now), shift.date) > 1 {
     fail error.conflict(
       "a selection can't be made before the day before its shift",
@@ -30,17 +30,20 @@ pub fn select(
     )
   }
 
-  line = lines.line_for(state, viewer, shift, kind, present)
+  present = lines.present(state, viewer, shift, scheduled)
+  absent = lines.exempt_absent(state, viewer, shift, scheduled, kind)
+  line = lines.line_for(state, viewer, shift, kind, present, absent)
   choice = selection.choose(line, unit.minimums, wanted, unit.turn_rules.order) catch _ {
     fail error.conflict("the shift is already below a skill minimum", code: "below_minimum")
   }
 
   id = tx.new_id()
-  var picks = List<Pick>(), skips = List<Skip>()
+  var picks = List<Pick>(), skips = List<Skip>(), waived_absent = List<Text>()
   for decision in choice.decisions {
     nurse = decision.nurse
     match decision.outcome {
       :goes => picks.push(Pick { nurse: nurse.id, reason: reason_to_pick(nurse) })
+      :exempt if nurse.is_absent => waived_absent.push(nurse.id)
       :exempt => skips.push(Skip { nurse: nurse.id, reason: :exempt })
       :essential(why) => skips.push(Skip {
         nurse: nurse.id,
@@ -61,6 +64,7 @@ pub fn select(
     picks,
     skips,
     is_exhaustive: choice.is_exhaustive,
+    waived_absent,
   }
 
   state.selections.insert(viewer.key(id), viewer.seal(made))
@@ -155,12 +159,12 @@ pub fn cancel_selection(edit state: State, viewer: Viewer, id: Str) {
     settle(edit state, viewer, viewer.mark_key(pick.nurse, made.shift, id), :canceled)
   }
 
-  for skip in made.skips {
+  for nurse in made.skips.map(skip => copy skip.nurse) + made.waived_absent {
     invariant every other: MarkKey {
       may_become((old state).event_at(other), state.event_at(other))
     }
 
-    key = viewer.mark_key(skip.nurse, made.shift, id)
+    key = viewer.mark_key(nurse, made.shift, id)
     if state.marks.get(key) is some(stored) and viewer.open(stored).event is :deferred | :waived {
       state.marks.remove(key)
     }
