@@ -28,6 +28,7 @@
    selection gives the reason that they were skipped.
 6. Only my unit can see its records. Only its managers set rules and exemptions, and only they and
    its charge nurses send people away.
+7. Only someone who is present is sent away or comes to owe a turn.
 
 ## Other rules
 

@@ -102,6 +102,8 @@ The lists of units and of history have `next` when there's more, to send back as
 - Those who stay meet every minimum, and the choice is refused only if the line was already short.
 - No more go than were asked for, and everyone ahead of a nurse who goes either goes too or is skipped.
 - An exempt nurse never goes and is never given a debt. An essential one who didn't volunteer always is.
+- An exempt nurse in the line, present or absent, has a turn waived exactly when someone behind them
+  goes or places are left unfilled. One who is absent counts toward no minimum.
 - The line has volunteers first, and then those who owe a turn, unless they're exempt.
 
 **Proved, for any history of a nurse:**
@@ -115,11 +117,13 @@ checks below.
 
 **Checked as it runs:** that a nurse who is skipped as essential is really needed. And, from the stored
 rows before anything is saved, that a selection keeps the minimums, that a turn or a debt goes only to
-someone on the roster who isn't exempt, that nobody has two turns on a shift, and that only the right
-roles change settings, exemptions and turns.
+someone who is present and isn't exempt, that a turn is waived only for someone on the staff who is
+exempt, that nobody has two turns on a shift, and that only the right roles change settings,
+exemptions and turns.
 
-**Only tested:** reading the line and each history from the store, the rest of the order, tomorrow's
-order, volunteering, swaps, replies, keeping units apart on each route, and surviving crashes. So is
-finding the best group, which is compared with trying every one. That search is bounded. If it gives up
-with places unfilled, as it can with 200 nurses and 30 tight minimums, the reply has
-`"exhaustive":false`, and the group is still safe.
+**Only tested:** reading the line and each history from the store, finding who is exempt and off the
+roster, that they don't change who goes or owes, the rest of the order, tomorrow's order, volunteering,
+swaps, replies, keeping units apart on each route, and surviving crashes. So is finding the best group,
+which is compared with trying every one. That search is bounded. If it gives up with places unfilled,
+as it can with 200 nurses and 30 tight minimums, the reply has `"exhaustive":false`, and the group is
+still safe.

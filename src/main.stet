@@ -5,6 +5,10 @@
 //   `selection.choose`, and the rules in state.stet that check what's saved.
 // - An essential nurse's debt is lost, or an exempt nurse gains one. See the claims on
 //   `selection.choose`, `turns.event_for` and `Rotation.standing`.
+// - An exempt nurse has to make up the turns that they missed, on the roster or off it. See the
+//   claims on `selection.choose`, and the drawn cases in leave.tests.
+// - Someone who isn't present is sent away or comes to owe a turn. See the `where` on `Nurse`, the
+//   claims on `selection.choose`, and the rules in state.stet.
 // - A turn counts twice, or counts once it's canceled. See the claims on `Rotation.standing`, and
 //   the proved rule in state.stet.
 // - Someone reads another unit's rows, or does more than their role allows. See the claim below,

@@ -3,7 +3,7 @@
 part of state
 
 // Whether a new mark comes with a new selection for its shift, is of someone on the staff, and
-// agrees with their exemptions. Unless it's waived, they have to be on the roster.
+// agrees with their exemptions. Unless it's waived, they have to be present.
 fn State.allows_new_mark(self, before: State, unit: Reader, key: MarkKey, mark: Mark) -> Bool {
   (_, nurse, position, id) = key
   made = @selections.get((unit.owner, id))?.read(unit) else return false
@@ -15,11 +15,12 @@ fn State.allows_new_mark(self, before: State, unit: Reader, key: MarkKey, mark: 
       and (exemption.kind else mark.kind) == mark.kind
   })
 
+  was_present = shift.roster.has(nurse) and before.live_turns(unit, nurse, position) == 0
   not before.selections.has((unit.owner, id))
     and made.shift == mark.shift
     and mark.shift.position() == position
     and not person.has_left
-    and (mark.event is :waived or shift.roster.has(nurse))
+    and (mark.event is :waived or was_present)
     and is_exempt == (mark.event is :waived)
 }
 

@@ -62,6 +62,28 @@ pub fn choose(line: [Nurse], minimums: [Minimum], wanted: Headcount, order: Orde
     }
   }
 
+  // An exempt nurse, present or not, has a turn waived exactly when someone behind them goes, or
+  // places are left unfilled.
+  claim if succeeds {
+    every at, one in result.decisions {
+      if one.nurse.is_exempt {
+        (one.outcome is :exempt)
+          == (going(result.decisions) < wanted or any behind in at + 1..result.decisions.size {
+            result.decisions[behind].outcome is :goes
+          })
+      }
+    }
+  }
+
+  // Only someone who is present goes or comes to owe a turn, and only they keep the unit's skills.
+  claim if succeeds {
+    every one in result.decisions {
+      if one.nurse.is_absent {
+        one.outcome is :exempt | :not_reached and one.nurse.skills.is_empty()
+      }
+    }
+  }
+
   // An essential nurse still owes the turn, unless it was only theirs because they offered.
   claim if succeeds {
     every one in result.decisions {

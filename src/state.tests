@@ -98,8 +98,9 @@ test "an exempt nurse neither goes nor owes, and nobody else's turn is waived" {
   expect not is_allowed("cat", state => state.select("new", "di", :waived))
 }
 
-test "only someone who is present gets a turn" {
-  expect not is_allowed("cat", state => state.select("new", each("cy", "mia"), :assigned))
+test "only someone who is present gets a turn or a debt" {
+  event = each(Event.assigned, Event.deferred)
+  expect not is_allowed("cat", state => state.select("new", each("cy", "mia"), event))
 }
 
 test "off the roster, a turn is waived only for someone who is exempt and still on the staff" {
