@@ -29,6 +29,7 @@
 6. Only my unit can see its records. Only its managers set rules and exemptions, and only they and
    its charge nurses send people away.
 7. Only someone who is present is sent away or comes to owe a turn.
+8. A canceled selection leaves everyone standing as if it had never been made.
 
 ## Other rules
 

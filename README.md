@@ -118,8 +118,8 @@ checks below.
 **Checked as it runs:** that a nurse who is skipped as essential is really needed. And, from the stored
 rows before anything is saved, that a selection keeps the minimums, that a turn or a debt goes only to
 someone who is present and isn't exempt, that a turn is waived only for someone on the staff who is
-exempt, that nobody has two turns on a shift, and that only the right roles change settings,
-exemptions and turns.
+exempt, that nobody has two turns on a shift, that a canceled selection leaves nothing but canceled
+turns, and that only the right roles change settings, exemptions and turns.
 
 **Only tested:** reading the line and each history from the store, finding who is exempt and off the
 roster, that they don't change who goes or owes, the rest of the order, tomorrow's order, volunteering,

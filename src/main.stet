@@ -11,6 +11,7 @@
 //   claims on `selection.choose`, and the rules in state.stet.
 // - A turn counts twice, or counts once it's canceled. See the claims on `Rotation.standing`, and
 //   the proved rule in state.stet.
+// - A canceled selection still affects someone's standing. See the rules in state.stet.
 // - Someone reads another unit's rows, or does more than their role allows. See the claim below,
 //   access.stet and the rules in state.stet.
 

@@ -30,6 +30,15 @@ fn State.live_turns(self, unit: Reader, nurse: Str, position: Int) -> Int {
   marks.count(stored => stored.read(unit)?.event is some(:assigned | :completed))
 }
 
+// Whether all that's left of a selection is canceled turns. It looks at everyone who has ever been
+// on the staff, and not just those whom the selection names.
+fn State.is_undone(self, unit: Reader, id: Str, position: Int) -> Bool {
+  @staff.all().under(unit.owner).keys().all(((_, nurse)) => {
+    stored = @marks.get((unit.owner, nurse, position, id)) else return true
+    stored.read(unit)?.event == :canceled
+  })
+}
+
 fn State.keeps_minimums(self, unit: Reader, position: Int) -> Bool {
   settings = @units.get(unit.owner)?.read(unit) else return false
   shift = @shifts.get((unit.owner, position))?.read(unit) else return false

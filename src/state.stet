@@ -198,6 +198,14 @@ pub State is saved_state.Stored {
       marks_are_fair,
     )
 
+    canceled_is_undone = selections.all_changes(before.selections, ((unit, id), _, stored) => {
+      reader = private_rows.read_as(unit)
+      made = stored?.read(reader) else return true
+      not made.is_canceled or after.is_undone(reader, id, made.shift.position())
+    })
+
+    tx.guard_rule("a canceled selection leaves no turn, debt or waived turn", canceled_is_undone)
+
     // A request may break the rest. They have messages, so it gets 409 and not 500.
     tx.guard_rule(
       "a unit keeps a manager",

@@ -49,7 +49,7 @@ fn State.mark(edit self, selection: Str, nurse: Str, event: Event) {
   }))
 }
 
-fn State.select(edit self, id: Str, nurse: Str, event: Event) {
+fn State.select(edit self, id: Str, nurse: Str, event: Event, is_canceled: Bool = false) {
   made = Selection {
     shift: march_first(),
     kind: :float,
@@ -59,6 +59,7 @@ fn State.select(edit self, id: Str, nurse: Str, event: Event) {
     picks: [],
     skips: [],
     is_exhaustive: true,
+    is_canceled,
   }
 
   @selections.put(("icu", id), Private("icu", made))
@@ -127,6 +128,13 @@ test "a turn starts as assigned, and a completed one stays" {
 test "a canceled turn can't come back" {
   expect may_become(:canceled, :canceled) and not may_become(:canceled, none)
   expect not may_become(:canceled, each(Event.assigned, Event.completed))
+}
+
+test "a canceled selection leaves nothing but canceled turns" {
+  (nurse, event) = each(("di", Event.assigned), ("ann", Event.deferred), ("bo", Event.waived))
+  expect not is_allowed("cat", state => state.select("new", nurse, event, is_canceled: true))
+  expect is_allowed("cat", state => state.select("new", "di", :canceled, is_canceled: true))
+  expect not is_allowed("cat", state => state.select("old", "cy", :completed, is_canceled: true))
 }
 
 test "a unit has at most 500 staff, and a nurse 100 exemptions" {
