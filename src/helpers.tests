@@ -93,8 +93,10 @@ pub fn icu() -> Ward {
 
 // By default it starts today and covers both kinds.
 pub fn Ward.exempt(self, name: Str, through: Str, from: Str? = none, kind: Str? = none) {
-  body = json.object().put("through", through).put("from", from).put("kind", kind).finish()
-  expect @manager.post("{@path}/staff/{@id(name)}/exemptions", body).status() == 201
+  var body = json.object().put("through", through)
+  if from is some(date) { body = body.put("from", date) }
+  if kind is some(only) { body = body.put("kind", only) }
+  expect @manager.post("{@path}/staff/{@id(name)}/exemptions", body.finish()).status() == 201
 }
 
 pub fn Ward.select(self, shift: Str, count: Int, kind: Str = "float") -> Reply {
