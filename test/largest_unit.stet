@@ -1,5 +1,6 @@
 // Runs the built server with the largest unit that it allows: 500 staff, 200 on each shift, and 30
-// skills that are tangled enough to make the search give up. Set DAYS to 365 for a full year.
+// skills that are tangled enough to make the search give up. On the last shift, the 299 nurses who
+// aren't working are on leave. Set DAYS to 365 for a full year.
 import exec
 import json { Json }
 import random
@@ -22,6 +23,8 @@ data Selection is Json {
 
 data Shortfall { skill: Text }
 data Shift is Json { present: List<Made>, shortfalls: List<Shortfall> }
+data Entry { event: Text, selection: Text }
+data History is Json { history: List<Entry> }
 data Minimum is Json { skill: Text, count: Int }
 
 // Starts the server, and waits until it says that it's ready.
@@ -59,6 +62,33 @@ fn set_up_unit(api: web.Client, edit rng: random.Rng) -> (Text, List<Text>) {
   }
 
   (unit, nurses)
+}
+
+// Leaves places unfilled while all of `absent` are exempt, and returns the selection's id.
+fn select_during_leave(
+  api: web.Client,
+  unit: Str,
+  date: time.Date,
+  roster: List<Text>,
+  absent: [Text],
+) -> Text {
+  leave = json.object().put("from", "{date}").put("through", "{date}").finish()
+  for nurse in absent {
+    send(api, "POST", "/units/{unit}/staff/{nurse}/exemptions", leave)
+  }
+
+  send(api, "PUT", "/units/{unit}/shifts/{date}/day", json.object().put("roster", roster).finish())
+  api.post_json<Selection>(
+    "/units/{unit}/shifts/{date}/day/selections",
+    `{"kind":"float","count":200}`,
+  ).id
+}
+
+fn count_waived(api: web.Client, unit: Str, selection: Str, nurses: [Text]) -> Int {
+  nurses.count(nurse => {
+    history = api.get_json<History>("/units/{unit}/staff/{nurse}/history").history
+    history.any(entry => entry.selection == selection and entry.event == "waived")
+  })
 }
 
 fn main() {
@@ -107,10 +137,17 @@ fn main() {
   if not gave_up { panic("the search never reached its limit") }
   Console.print("The slowest selection took {slowest}.")
 
+  absent = nurses[200..]
+  tomorrow = today.plus_days(1) else panic("that's a date")
+  during_leave = select_during_leave(api, unit, tomorrow, copy nurses[..200], absent)
+
   // It's really on the disk.
   saved = api.get("/units/{unit}/selections/{last}").body
   _ = exec.stop(server, :kill, 0s)
   server = start()
   if api.get("/units/{unit}/selections/{last}").body != saved { panic("the selection is lost") }
+  if count_waived(api, unit, during_leave, absent) != 299 { panic("a turn on leave wasn't waived") }
+  send(api, "POST", "/units/{unit}/selections/{during_leave}/cancel", "")
+  if count_waived(api, unit, during_leave, absent) != 0 { panic("a waived turn wasn't undone") }
   if exec.stop(server, :term, 10s) is not :exited(0) { panic("the server didn't stop cleanly") }
 }
