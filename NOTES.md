@@ -2,20 +2,9 @@
 
 ## Open questions about the spec
 
-1. **What if a shift is already below a skill minimum?** Any selection would then leave it below
-   one, so the selection is refused, even of nurses who lack that skill.
-2. **Does a nurse who is essential five shifts running owe five turns?** We say one. It's the same
-   turn, put off five times, and their next turn pays it.
-3. **Does an exempt nurse keep their place at the front?** Then they would go on their first day
-   back, which is a debt by another name. So the turn is waived, and they move to the back. A turn
-   that they owed before the exemption is still owed after it.
-4. **Does a volunteer who can't be spared owe a turn?** Only if their own turn had come anyway.
-   Otherwise offering to help would cost them their place.
-5. **What if too few can be spared?** As many go as safely can, and the reply says how many places
-   are unfilled. Every essential nurse who was present then owes a turn.
-6. **Does a skipped nurse still owe if the float that went in their place is canceled?** Only while
-   someone from that selection still goes. Once all of its turns are canceled, nobody was due.
-7. **Can a turn that was completed by mistake be undone?** Not today. Completing is final.
+1. **Should a volunteer's turn waive one for an exempt nurse?** Today it doesn't, on the roster or off
+   it, since volunteers are ahead in line. So under `fewest_recent`, if volunteers take every turn
+   during a leave, the nurse comes back with fewer turns than they have, and goes until that's even.
 
 ## Rules that must always hold
 
@@ -33,6 +22,15 @@
 
 ## Other rules
 
+- A shift that's already below a skill minimum refuses every selection, even of nurses who lack that
+  skill.
+- A nurse who is essential several shifts running owes one turn, and their next turn pays it.
+- A waived turn pays no debt. A turn that was owed before an exemption is still owed after it.
+- A volunteer who can't be spared owes a turn only if their own turn had come anyway.
+- When places are left unfilled, every essential nurse who was present owes a turn.
+- A skipped nurse owes only while someone from that selection still goes. Canceling its last turn
+  cancels the selection.
+- A turn that was completed by mistake can't be undone.
 - A nurse who has several skills counts toward each minimum. To keep a charge nurse on the unit,
   require a skill such as `charge`.
 - The nurse who is first in line is skipped as essential if keeping them lets more places be filled.
