@@ -1,61 +1,132 @@
 // Runs a unit for weeks, beside a plain model that's written from NOTES.md and README.md. Where the
-// server works standings out from history, the model keeps running totals, and it tries every
-// group.
+// server searches each nurse's marks, the model replays the selections in the order of their shifts
+// and keeps running totals. To choose who goes, it tries every group.
 import json
 import random
 import time
 import server/scenarios { Reply, day, wait }
-import ./helpers { names, new_ward, with_server, Ward }
+import ./helpers { names, new_ward, refusal, with_server, Ward }
 
-// One nurse's place in one line. Days are numbered from 1, and 0 is never.
-data Tally { went: List<Int> = [], waived: List<Int> = [], last: Int = 0, owes_since: Int? = none }
+// A day, where 1 is March 1, and an index into `periods`.
+type Slot = (Int, Int)
 
-data Worker {
-  name: Text,
-  skills: List<Text>,
-  exempt_through: Int = 0,
-  tallies: Map<Text, Tally> = Map(),
+const periods: [Str] = ["day", "evening", "night"]
+const long_ago: Slot = (-999, 0)
+const far_ahead: Slot = (999, 0)
+const recent_days = 5
+
+fn date_of(number: Int) -> time.Date {
+  time.Date.of(2027, 2, 28)?.plus_days(number) else panic("that's a date")
+}
+
+fn path_of(slot: Slot) -> Text { "{date_of(slot.0)}/{periods[slot.1]}" }
+
+// ## The model
+
+data Leave { from: Int, through: Int }
+
+// Everywhere else, a worker is an index into `Model.workers`.
+data Worker { name: Text, skills: List<Text>, leaves: List<Leave> = [] }
+
+data Plan { roster: List<Int> = [], offers: List<(Int, Text)> = [] }
+
+// A selection. A canceled turn is taken out of it, and a canceled selection out of the model.
+data Made {
+  id: Text,
+  slot: Slot,
+  kind: Text,
+  assigned: List<Int>,
+  completed: List<Int> = [],
+  deferred: List<Int>,
+  waived: List<Int>,
+}
+
+fn Made.has_sent(self, at: Int) -> Bool { @assigned.has(at) or @completed.has(at) }
+
+data Model {
+  workers: List<Worker> = [],
+  plans: Map<Slot, Plan> = Map(),
+  selections: List<Made> = [],
+  counts_turns: Bool,
+  is_shared: Bool,
+  today: Int = 1,
+}
+
+// One nurse's place in one line. The counts are of recent turns.
+data Tally {
+  completed: Int = 0,
+  assigned: Int = 0,
+  waived: List<Slot> = [],
+  last: Slot? = none,
+  owes_since: Slot? = none,
+}
+
+fn Model.tally(self, at: Int, slot: Slot, kind: Str) -> Tally {
+  var tally = Tally {}
+  for made in @selections.sorted_by(made => made.slot) {
+    if made.kind != kind and not @is_shared { continue }
+    if made.slot.0 >= slot.0 - recent_days {
+      if made.completed.has(at) { tally.completed += 1 }
+      if made.assigned.has(at) { tally.assigned += 1 }
+      if made.waived.has(at) { tally.waived.push_unique(made.slot) }
+    }
+
+    if made.has_sent(at) or made.waived.has(at) { tally.last = made.slot }
+    if made.has_sent(at) { tally.owes_since = none }
+    if made.deferred.has(at) { tally.owes_since = tally.owes_since else made.slot }
+  }
+
+  tally
+}
+
+fn Model.is_exempt(self, at: Int, slot: Slot) -> Bool {
+  @workers[at].leaves.any(leave => leave.from <= slot.0 <= leave.through)
+}
+
+fn Model.is_away(self, at: Int, slot: Slot) -> Bool {
+  @selections.any(made => made.slot == slot and made.has_sent(at))
+}
+
+fn Model.staff(self) -> List<Int> { List.filled_by(@workers.size, at => at) }
+
+fn Model.plan(self, slot: Slot) -> Plan { @plans.get(slot) else Plan {} }
+
+fn Model.present(self, slot: Slot) -> List<Int> {
+  @plan(slot).roster.filter(at => not @is_away(at, slot))
 }
 
 // Someone's place in line. The lowest `due` is first when nobody volunteers.
-data Waiting { at: Int, offered: Bool, is_exempt: Bool, due: (Int, Int, Int, Int) }
+data Waiting { at: Int, offered: Bool, is_exempt: Bool, tally: Tally, due: (Slot, Int, Slot, Int) }
 
-data Model { workers: List<Worker>, counts_turns: Bool, is_shared: Bool }
-
-const recent_days = 5
-
-fn Model.line_name(self, kind: Str) -> Text {
-  if @is_shared { "both" } else { copy kind }
-}
-
-fn Model.line(self, today: Int, kind: Str, present: [Int], offers: [Int]) -> List<Waiting> {
-  line = present.map(at => {
-    tally = @workers[at].tallies.get(@line_name(kind)) else Tally {}
-    is_exempt = today <= @workers[at].exempt_through
-    recent = (tally.went + tally.waived).count(when => when >= today - recent_days)
-    debt = if is_exempt { 999 } else { tally.owes_since else 999 }
-    due = (debt, if @counts_turns { recent } else { 0 }, tally.last, at)
-    Waiting { at, offered: offers.has(at) and not is_exempt, is_exempt, due }
+fn Model.line(self, slot: Slot, kind: Str, nurses: [Int]) -> List<Waiting> {
+  line = nurses.map(at => {
+    (tally, is_exempt) = (@tally(at, slot, kind), @is_exempt(at, slot))
+    recent = tally.completed + tally.assigned + tally.waived.size
+    debt = if is_exempt { far_ahead } else { tally.owes_since else far_ahead }
+    due = (debt, if @counts_turns { recent } else { 0 }, tally.last else long_ago, at)
+    offered = @plan(slot).offers.has((at, copy kind)) and not is_exempt
+    Waiting { at, offered, is_exempt, tally, due }
   })
 
   line.filter(one => one.offered).sorted_by(one => one.due)
     + line.filter(one => not one.offered).sorted_by(one => one.due)
 }
 
-// The unit needs one nurse who knows ECMO and two who know ventilators.
+const minimums: [(Str, Int)] = [("ecmo", 1), ("vent", 2)]
+
+fn Model.holders(self, nurses: [Int], skill: Str) -> Int {
+  nurses.count(at => @workers[at].skills.has(skill))
+}
+
 fn Model.best_group(self, line: [Waiting], count: Int) -> List<Waiting>? {
   var best: List<Waiting>? = none
   for bits in reverse 0..(1 << line.size) {  // The front of the line is the highest bit.
-    var going = List<Waiting>(), kept = List<Text>()
+    var going = List<Waiting>(), kept = List<Int>()
     for place, one in line {
-      if ((bits >> (line.size - 1 - place)) & 1) == 1 {
-        going.push(one)
-      } else {
-        kept += @workers[one.at].skills
-      }
+      if ((bits >> (line.size - 1 - place)) & 1) == 1 { going.push(one) } else { kept.push(one.at) }
     }
 
-    is_safe = kept.has("ecmo") and kept.count(skill => skill == "vent") >= 2
+    is_safe = minimums.all(((skill, needed)) => @holders(kept, skill) >= needed)
     is_allowed = going.size <= count and going.all(one => not one.is_exempt)
     if is_safe and is_allowed and going.size > (best?.size else -1) { best = going }
   }
@@ -63,102 +134,232 @@ fn Model.best_group(self, line: [Waiting], count: Int) -> List<Waiting>? {
   best
 }
 
-fn Model.record(edit self, at: Int, kind: Str, change: fn(edit Tally)) {
-  name = @line_name(kind)
-  change(edit @workers[at].tallies.get_or_insert(name, Tally {}))
+// The nurse's skills that the shift would be short of, if they left those who are present.
+fn Model.needed_for(self, at: Int, present: [Int]) -> List<Text> {
+  others = present.filter(other => other != at)
+  minimums
+    .filter(
+      ((skill, needed)) => @workers[at].skills.has(skill) and @holders(others, skill) < needed
+    )
+    .map(((skill, _)) => copy skill)
 }
 
-fn Model.names_of(self, some_of_line: [Waiting]) -> List<Text> {
-  some_of_line.map(one => copy @workers[one.at].name)
+// ## Comparing it with the server
+
+fn Model.name(self, at: Int) -> Text { @workers[at].name }
+
+fn slot_json(field: Str, slot: Slot?) -> Text {
+  (number, period) = slot else return ""
+  ",\"{field}\":\{\"date\":\"{date_of(number)}\",\"period\":\"{periods[period]}\"}"
 }
 
-fn date_of(today: Int) -> time.Date {
-  time.Date.of(2027, 2, 28)?.plus_days(today) else panic("that's a date")
+fn Tally.json(self) -> Text {
+  "\{\"completed\":{@completed},\"assigned\":{@assigned},\"waived\":{@waived.size}"
+    + "{slot_json("last_turn", @last)}{slot_json("owes_since", @owes_since)}}"
 }
 
-// Makes one selection in both, settles its turns at random, and takes those who went out of
-// `present`. Those in `absent` aren't on the roster.
-fn Model.select(
-  edit self,
-  ward: Ward,
-  edit rng: random.Rng,
-  today: Int,
-  kind: Str,
-  edit present: List<Int>,
-  absent: [Int],
-  offers: [Int],
-) {
-  (line, count) = (@line(today, kind, present, offers), 1 + rng.below(2))
-  reply = ward.select("{date_of(today)}/day", count, kind)
+// `list` is where the reply has the line for this shift.
+fn Model.check_line(self, reply: Reply, list: Str, slot: Slot, kind: Str) {
+  nurses = if @plans.has(slot) { @present(slot) } else { @staff() }
+  line = @line(slot, kind, nurses)
+  expect names(reply, list) == line.map(one => @name(one.at))
+  for place, one in line {
+    expect reply.json_at("{list}.{place}.standing") == one.tally.json()
+    expect reply.json_at("{list}.{place}.volunteered") == "{one.offered}"
+    shown = reply.json_at("{list}.{place}")
+    expect shown.contains(`"likely_skip":"exempt"`) == one.is_exempt
+    expect shown.contains(`"likely_skip":"essential"`)
+      == (not one.is_exempt and not @needed_for(one.at, nurses).is_empty())
+  }
+}
+
+// `expected` is a status, or a refusal such as "409 has_turn". Returns whether it was accepted.
+fn is_accepted(reply: Reply, expected: Str) -> Bool {
+  expect expected == if reply.status() < 300 { "{reply.status()}" } else { refusal(reply) }
+  reply.status() < 300
+}
+
+// ## Steps, which are each taken in both
+
+fn Model.hire(edit self, edit ward: Ward, skills: List<Text>) {
+  name = "n{@workers.size}"
+  ward.hire(name, skills)
+  @workers.push(Worker { name, skills })
+}
+
+fn Model.schedule(edit self, ward: Ward, slot: Slot, roster: List<Int>) {
+  plan = @plan(slot)
+  drops_turn = plan.roster.any(at => not roster.has(at) and @is_away(at, slot))
+  body = ward.roster_of(roster.map(at => @workers[at].name[..]))
+  reply = ward.manager.put(ward.shift(path_of(slot)), body)
+  if is_accepted(reply, if drops_turn { "409 has_turn" } else { "200" }) {
+    @plans[slot] = Plan { roster, offers: plan.offers.filter(((at, _)) => roster.has(at)) }
+  }
+}
+
+fn Model.offer(edit self, ward: Ward, slot: Slot, kind: Str, at: Int) {
+  expected = if not @plan(slot).roster.has(at) {
+    "409 not_on_roster"
+  } else if @is_away(at, slot) {
+    "409 has_turn"
+  } else if @is_exempt(at, slot) {
+    "409 exempt"
+  } else {
+    "204"
+  }
+
+  path = "{ward.shift(path_of(slot))}/volunteers/{kind}/{ward.id(@name(at))}"
+  if is_accepted(ward.manager.put(path, ""), expected) {
+    @plans.get_or_insert(slot, Plan {}).offers.push_unique((at, copy kind))
+  }
+}
+
+fn Model.exempt(edit self, ward: Ward, at: Int, from: Int, through: Int) {
+  has_turn = @selections.any(made => made.assigned.has(at) and from <= made.slot.0 <= through)
+  body = json.object().put("from", "{date_of(from)}").put("through", "{date_of(through)}")
+  reply = ward.manager.post("{ward.path}/staff/{ward.id(@name(at))}/exemptions", body.finish())
+  if is_accepted(reply, if has_turn { "409 has_turn" } else { "201" }) {
+    @workers[at].leaves.push(Leave { from, through })
+  }
+}
+
+fn Model.select(edit self, ward: Ward, slot: Slot, kind: Str, count: Int) {
+  line = @line(slot, kind, @present(slot))
+  reply = ward.select(path_of(slot), count, kind)
   going = @best_group(line, count) else {
-    expect reply.text_at("error") == "below_minimum"
+    expect refusal(reply) == "409 below_minimum"
     return
   }
 
-  reached = if going.size < count {
-    line.size
-  } else {
+  is_filled = going.size == count
+  reached = if is_filled {
     line.find(going[count - 1]) else panic("they're in line")
+  } else {
+    line.size
   }
 
   skipped = line[..reached].filter(one => not going.has(one))
-  expect names(reply, "going") == @names_of(going) and names(reply, "skipped") == @names_of(skipped)
-
-  // Someone who is absent can't offer, so they're never ahead of a volunteer.
-  waived_absent = @line(today, kind, absent, []).filter(one => {
-    one.is_exempt
-      and (going.size < count or (not going[count - 1].offered and one.due < going[count - 1].due))
+  deferred = skipped.filter(one => {
+    not one.is_exempt
+      and (not one.offered
+        or not is_filled
+        or going.any(other => { not other.offered and one.due < other.due }))
   })
 
-  went = going.filter(_ => rng.below(4) > 0)
-  for one in going {
-    verb = if went.has(one) { "complete" } else { "cancel" }
-    expect ward.settle(reply, @workers[one.at].name, verb).status() == 200
+  // Someone who is absent can't offer, so they're never ahead of a volunteer.
+  absent = @staff().filter(at => not @plan(slot).roster.has(at))
+  passed_absent = @line(slot, kind, absent).filter(one => {
+    not is_filled or (not going[count - 1].offered and one.due < going[count - 1].due)
+  })
+
+  @selections.push(Made {
+    id: reply.text_at("id"),
+    slot,
+    kind,
+    assigned: going.map(one => one.at),
+    deferred: deferred.map(one => one.at),
+    waived: (skipped + passed_absent).filter(one => one.is_exempt).map(one => one.at),
+  })
+
+  expect names(reply, "going") == going.map(one => @name(one.at))
+  expect names(reply, "skipped") == skipped.map(one => @name(one.at))
+  expect reply.int_at("unfilled") == count - going.size and reply.json_at("exhaustive") == "true"
+  for place, one in going {
+    unoffered = if one.tally.owes_since is none { "next_in_line" } else { "owed_turn" }
+    expect reply.text_at("going.{place}.reason")
+      == if one.offered { "volunteered" } else { unoffered }
   }
 
-  if went.is_empty() and not going.is_empty() { return }
-  for one in went {
-    present.retain(at => at != one.at)
-    @record(one.at, kind, tally => {
-      tally = Tally { ..tally, went: tally.went + [today], last: today, owes_since: none }
-    })
+  for place, one in skipped {
+    needed = if one.is_exempt { [] } else { @needed_for(one.at, @present(slot)) }
+    expect reply.text_at("skipped.{place}.reason")
+      == if one.is_exempt { "exempt" } else { "essential" }
+    expect reply.json_at("skipped.{place}.skills") == json.encode(needed)
+    expect reply.json_at("skipped.{place}.owes_turn") == "{deferred.has(one)}"
   }
 
-  for one in skipped + waived_absent {
-    was_due = not one.offered
-      or going.size < count
-      or going.any(other => not other.offered and one.due < other.due)
-    @record(one.at, kind, tally => {
-      if one.is_exempt {
-        tally.waived.push_unique(today)
-        tally.last = today
-      } else if was_due {
-        tally.owes_since = tally.owes_since else today
-      }
-    })
+  @check_line(reply, "tomorrow.order", (slot.0 + 1, slot.1), kind)
+}
+
+// `which` is an index into `selections`, here and below.
+fn Model.complete(edit self, ward: Ward, which: Int, at: Int) {
+  edit made = @selections[which]
+  path = "{ward.path}/selections/{made.id}/turns/{ward.id(@workers[at].name)}/complete"
+  expected = if made.slot.0 > @today { "409 too_early" } else { "200" }
+  if is_accepted(ward.manager.post(path, ""), expected) {
+    made.assigned.retain(other => other != at)
+    made.completed.push_unique(at)
   }
 }
 
-test "a month of selections agrees with the model" with scenarios {
-  set_time_limit(5m)
-  (order, is_shared) = (each("longest_ago", "fewest_recent"), each(false, true))
-  var rng = random.new(each(1, 2))
-  with_server(() => {
-    var ward = new_ward()
-    var model = Model { workers: [], counts_turns: order == "fewest_recent", is_shared }
-    all_skills: List<List<Text>> = [
-      ["ecmo", "vent"],
-      [],
-      ["ecmo"],
-      ["vent"],
-      ["vent"],
-      [],
-      ["vent"],
-    ]
-    for at, skills in all_skills {
-      ward.hire("n{at}", skills)
-      model.workers.push(Worker { name: "n{at}", skills })
+fn Model.cancel_turn(edit self, ward: Ward, which: Int, at: Int) {
+  edit made = @selections[which]
+  path = "{ward.path}/selections/{made.id}/turns/{ward.id(@workers[at].name)}/cancel"
+  expected = if made.completed.has(at) { "409 already_completed" } else { "200" }
+  if is_accepted(ward.manager.post(path, ""), expected) {
+    made.assigned.retain(other => other != at)
+    if made.assigned.is_empty() and made.completed.is_empty() { @selections.remove(which) }
+  }
+}
+
+fn Model.cancel(edit self, ward: Ward, which: Int) {
+  made = @selections[which]
+  expected = if made.completed.is_empty() { "200" } else { "409 already_completed" }
+  if is_accepted(ward.manager.post("{ward.path}/selections/{made.id}/cancel", ""), expected) {
+    @selections.remove(which)
+  }
+}
+
+// ## A random month
+
+// Settles a turn of one of the latest selections, or cancels it all.
+fn Model.settle_any(edit self, ward: Ward, edit rng: random.Rng) {
+  if @selections.is_empty() { return }
+  which = @selections.size - 1 - rng.below(min(@selections.size, 5))
+  if rng.below(8) == 0 { return @cancel(ward, which) }
+  at = rng.choice(@selections[which].assigned + @selections[which].completed) else return
+  if rng.below(3) == 0 { @cancel_turn(ward, which, at) } else { @complete(ward, which, at) }
+}
+
+// Does a few things to any shift from three days ago to tomorrow, and compares its line.
+fn Model.work_on_a_shift(edit self, ward: Ward, edit rng: random.Rng) {
+  slot = (@today + 1 - rng.below(5), rng.below(3))
+  staff = @staff()
+  if not @plans.has(slot) or rng.below(3) == 0 {
+    @schedule(ward, slot, staff.filter(_ => rng.below(5) > 0))
+  }
+
+  for _ in 0..6 {
+    kind = if rng.below(3) == 0 { "stay_home" } else { "float" }
+    at = staff[rng.below(staff.size)]
+    match rng.below(12) {
+      0..=2 => @select(ward, slot, kind, 1 + rng.below(2))
+      3..=4 => @offer(ward, slot, kind, at)
+      5 => @exempt(ward, at, slot.0 - rng.below(2), slot.0 + rng.below(3))
+      else => @settle_any(ward, edit rng)
     }
+  }
+
+  for kind in ["float", "stay_home"] {
+    @check_line(ward.manager.get("{ward.shift(path_of(slot))}/order/{kind}"), "order", slot, kind)
+  }
+}
+
+const first_hires: List<List<Text>> = [
+  ["ecmo", "vent"],
+  [],
+  ["ecmo"],
+  ["vent"],
+  ["vent"],
+  [],
+  ["vent"],
+]
+
+fn run_month(order: Str, is_shared: Bool, seed: Int) {
+  var rng = random.new(seed)
+  with_server(() => {
+    var ward = new_ward(), model = Model { counts_turns: order == "fewest_recent", is_shared }
+    for skills in first_hires { model.hire(edit ward, skills) }
 
     rules = json.object()
       .put("order", order)
@@ -170,31 +371,15 @@ test "a month of selections agrees with the model" with scenarios {
       `{"minimums":[{"skill":"ecmo","count":1},{"skill":"vent","count":2}]}`,
     )
 
-    for today in 1..=28 {
-      shift = "{date_of(today)}/day"
-      var present = [0, 1, 2, 3, 4, 5, 6].filter(_ => rng.below(5) > 0)
-      absent = [0, 1, 2, 3, 4, 5, 6].filter(at => not present.has(at))
-      ward.schedule(shift, present.map(at => "n{at}").map(name => name[..]))
-
-      kind = if rng.below(3) == 0 { "stay_home" } else { "float" }
-      offers = present.filter(at => today > model.workers[at].exempt_through and rng.below(8) == 0)
-      for at in offers {
-        expect ward.manager.put("{ward.shift(shift)}/volunteers/{kind}/{ward.id("n{at}")}", "")
-            .status()
-          == 204
-      }
-
-      if rng.below(3) == 0 {
-        (at, through) = (rng.below(7), today + rng.below(6))
-        ward.exempt("n{at}", "{date_of(through)}")
-        model.workers[at].exempt_through = max(through, model.workers[at].exempt_through)
-      }
-
-      for _ in 0..=rng.below(2) {
-        model.select(ward, edit rng, today, kind, edit present, absent, offers)
-      }
-
+    for _ in 0..28 {
+      for _ in 0..2 { model.work_on_a_shift(ward, edit rng) }
       wait(day)
+      model.today += 1
     }
   })
+}
+
+test "a month of selections agrees with the model" with scenarios {
+  set_time_limit(5m)
+  run_month(each("longest_ago", "fewest_recent"), each(false, true), each(1, 2, 3, 4))
 }
