@@ -23,10 +23,15 @@ fn path_of(slot: Slot) -> Text { "{date_of(slot.0)}/{periods[slot.1]}" }
 
 // ## The model
 
-data Leave { from: Int, through: Int }
+// With no kind, it covers both.
+data Leave { id: Text = "", from: Int, through: Int, kind: Text? }
+
+fn Leave.covers(self, slot: Slot, kind: Str) -> Bool {
+  @from <= slot.0 <= @through and (@kind is none or @kind == kind)
+}
 
 // Everywhere else, a worker is an index into `Model.workers`.
-data Worker { name: Text, skills: List<Text>, leaves: List<Leave> = [] }
+data Worker { name: Text, skills: List<Text>, leaves: List<Leave> = [], has_left: Bool = false }
 
 data Plan { roster: List<Int> = [], offers: List<(Int, Text)> = [] }
 
@@ -79,20 +84,22 @@ fn Model.tally(self, at: Int, slot: Slot, kind: Str) -> Tally {
   tally
 }
 
-fn Model.is_exempt(self, at: Int, slot: Slot) -> Bool {
-  @workers[at].leaves.any(leave => leave.from <= slot.0 <= leave.through)
+fn Model.is_exempt(self, at: Int, slot: Slot, kind: Str) -> Bool {
+  @workers[at].leaves.any(leave => leave.covers(slot, kind))
 }
 
 fn Model.is_away(self, at: Int, slot: Slot) -> Bool {
   @selections.any(made => made.slot == slot and made.has_sent(at))
 }
 
-fn Model.staff(self) -> List<Int> { List.filled_by(@workers.size, at => at) }
+fn Model.staff(self) -> List<Int> {
+  List.filled_by(@workers.size, at => at).filter(at => not @workers[at].has_left)
+}
 
 fn Model.plan(self, slot: Slot) -> Plan { @plans.get(slot) else Plan {} }
 
 fn Model.present(self, slot: Slot) -> List<Int> {
-  @plan(slot).roster.filter(at => not @is_away(at, slot))
+  @plan(slot).roster.filter(at => not @workers[at].has_left and not @is_away(at, slot))
 }
 
 // Someone's place in line. The lowest `due` is first when nobody volunteers.
@@ -100,7 +107,7 @@ data Waiting { at: Int, offered: Bool, is_exempt: Bool, tally: Tally, due: (Slot
 
 fn Model.line(self, slot: Slot, kind: Str, nurses: [Int]) -> List<Waiting> {
   line = nurses.map(at => {
-    (tally, is_exempt) = (@tally(at, slot, kind), @is_exempt(at, slot))
+    (tally, is_exempt) = (@tally(at, slot, kind), @is_exempt(at, slot, kind))
     recent = tally.completed + tally.assigned + tally.waived.size
     debt = if is_exempt { far_ahead } else { tally.owes_since else far_ahead }
     due = (debt, if @counts_turns { recent } else { 0 }, tally.last else long_ago, at)
@@ -187,6 +194,17 @@ fn Model.hire(edit self, edit ward: Ward, skills: List<Text>) {
   @workers.push(Worker { name, skills })
 }
 
+fn Model.dismiss(edit self, ward: Ward, at: Int) {
+  expect ward.manager.delete("{ward.path}/staff/{ward.id(@name(at))}").status() == 204
+  @workers[at].has_left = true
+}
+
+fn Model.retrain(edit self, ward: Ward, at: Int, skills: List<Text>) {
+  body = json.object().put("skills", skills).finish()
+  expect ward.manager.patch("{ward.path}/staff/{ward.id(@name(at))}", body).status() == 200
+  @workers[at].skills = skills
+}
+
 fn Model.schedule(edit self, ward: Ward, slot: Slot, roster: List<Int>) {
   plan = @plan(slot)
   drops_turn = plan.roster.any(at => not roster.has(at) and @is_away(at, slot))
@@ -202,7 +220,7 @@ fn Model.offer(edit self, ward: Ward, slot: Slot, kind: Str, at: Int) {
     "409 not_on_roster"
   } else if @is_away(at, slot) {
     "409 has_turn"
-  } else if @is_exempt(at, slot) {
+  } else if @is_exempt(at, slot, kind) {
     "409 exempt"
   } else {
     "204"
@@ -214,13 +232,57 @@ fn Model.offer(edit self, ward: Ward, slot: Slot, kind: Str, at: Int) {
   }
 }
 
-fn Model.exempt(edit self, ward: Ward, at: Int, from: Int, through: Int) {
-  has_turn = @selections.any(made => made.assigned.has(at) and from <= made.slot.0 <= through)
-  body = json.object().put("from", "{date_of(from)}").put("through", "{date_of(through)}")
+fn Model.withdraw(edit self, ward: Ward, slot: Slot, kind: Str, at: Int) {
+  path = "{ward.shift(path_of(slot))}/volunteers/{kind}/{ward.id(@name(at))}"
+  expect ward.manager.delete(path).status() == 204
+  @plans.get_or_insert(slot, Plan {}).offers.retain(offer => offer != (at, copy kind))
+}
+
+// Puts `to` on a shift in place of `from`, and returns the refusal if there is one.
+fn Model.hand_over(edit self, slot: Slot, from: Int, to: Int) -> Text? {
+  (plan, before) = (@plan(slot), @present(slot))
+  if not plan.roster.has(from) { return "409 not_on_roster" }
+  if @is_away(from, slot) { return "409 has_turn" }
+  if plan.roster.has(to) { return "409 already_on_roster" }
+
+  @plans[slot] = Plan {
+    roster: plan.roster.filter(at => at != from) + [to],
+    offers: plan.offers.filter(((at, _)) => at != from),
+  }
+
+  is_shorter = minimums.any(((skill, needed)) => {
+    @holders(@present(slot), skill) < min(needed, @holders(before, skill))
+  })
+
+  has_sent_anyone = plan.roster.any(at => @is_away(at, slot))
+  if has_sent_anyone and is_shorter { "409 below_minimum" } else { none }
+}
+
+fn Model.swap(edit self, ward: Ward, slot: Slot, from: Int, to: Int, in_return: Slot?) {
+  var swapped = copy self
+  var refused = swapped.hand_over(slot, from, to)
+  if refused is none and in_return is some(other) { refused = swapped.hand_over(other, to, from) }
+
+  other_path = in_return.map(path_of)
+  reply = ward.swap(path_of(slot), @name(from), @name(to), other_path)
+  if is_accepted(reply, refused else "201") { self = swapped }
+}
+
+fn Model.exempt(edit self, ward: Ward, at: Int, leave: Leave) {
+  has_turn = @selections.any(made => made.assigned.has(at) and leave.covers(made.slot, made.kind))
+  var body =
+    json.object().put("from", "{date_of(leave.from)}").put("through", "{date_of(leave.through)}")
+  if leave.kind is some(kind) { body = body.put("kind", kind) }
   reply = ward.manager.post("{ward.path}/staff/{ward.id(@name(at))}/exemptions", body.finish())
   if is_accepted(reply, if has_turn { "409 has_turn" } else { "201" }) {
-    @workers[at].leaves.push(Leave { from, through })
+    @workers[at].leaves.push(Leave { ..leave, id: reply.text_at("id") })
   }
+}
+
+fn Model.revoke_latest(edit self, ward: Ward, at: Int) {
+  leave = @workers[at].leaves.pop() else return
+  path = "{ward.path}/staff/{ward.id(@name(at))}/exemptions/{leave.id}"
+  expect ward.manager.delete(path).status() == 204
 }
 
 fn Model.select(edit self, ward: Ward, slot: Slot, kind: Str, count: Int) {
@@ -310,7 +372,7 @@ fn Model.cancel(edit self, ward: Ward, which: Int) {
   }
 }
 
-// ## A random month
+// ## Random weeks
 
 // Settles a turn of one of the latest selections, or cancels it all.
 fn Model.settle_any(edit self, ward: Ward, edit rng: random.Rng) {
@@ -321,25 +383,51 @@ fn Model.settle_any(edit self, ward: Ward, edit rng: random.Rng) {
   if rng.below(3) == 0 { @cancel_turn(ward, which, at) } else { @complete(ward, which, at) }
 }
 
+fn any_skills(edit rng: random.Rng) -> List<Text> { first_hires[rng.below(first_hires.size)] }
+
+// Mostly of someone on the roster for someone who isn't, and half the time for a shift in return.
+fn Model.swap_any(edit self, ward: Ward, edit rng: random.Rng, slot: Slot) {
+  (staff, roster) = (@staff(), @plan(slot).roster)
+  from = rng.choice(staff.filter(at => roster.has(at) or rng.below(8) == 0)) else return
+  to = rng.choice(staff.filter(at => not roster.has(at) or rng.below(8) == 0)) else return
+  others = @plans.keys().filter(other => other != slot and not @plan(other).roster.has(from))
+  @swap(ward, slot, from, to, if rng.below(2) == 0 { others.last() } else { none })
+}
+
 // Does a few things to any shift from three days ago to tomorrow, and compares its line.
-fn Model.work_on_a_shift(edit self, ward: Ward, edit rng: random.Rng) {
+fn Model.work_on_a_shift(edit self, edit ward: Ward, edit rng: random.Rng) {
   slot = (@today + 1 - rng.below(5), rng.below(3))
-  staff = @staff()
   if not @plans.has(slot) or rng.below(3) == 0 {
-    @schedule(ward, slot, staff.filter(_ => rng.below(5) > 0))
+    @schedule(ward, slot, @staff().filter(_ => rng.below(5) > 0))
   }
 
-  for _ in 0..6 {
+  for _ in 0..8 {
     kind = if rng.below(3) == 0 { "stay_home" } else { "float" }
-    at = staff[rng.below(staff.size)]
-    match rng.below(12) {
-      0..=2 => @select(ward, slot, kind, 1 + rng.below(2))
-      3..=4 => @offer(ward, slot, kind, at)
-      5 => @exempt(ward, at, slot.0 - rng.below(2), slot.0 + rng.below(3))
+    at = rng.choice(@staff()) else panic("whoever leaves is replaced")
+    match rng.below(40) {
+      0..=8 => @select(ward, slot, kind, 1 + rng.below(2))
+      9..=13 => @offer(ward, slot, kind, at)
+      14 => if @plan(slot).offers.first() is some((who, offered)) {
+        @withdraw(ward, slot, offered, who)
+      }
+      15..=18 => @exempt(ward, at, Leave {
+        from: slot.0 - rng.below(2),
+        through: slot.0 + rng.below(3),
+        kind: if rng.below(2) == 0 { copy kind } else { none },
+      })
+      19 => @revoke_latest(ward, at)
+      20..=23 => @swap_any(ward, edit rng, slot)
+      24 => @retrain(ward, at, any_skills(edit rng))
+      25 => {
+        @dismiss(ward, at)
+        @hire(edit ward, any_skills(edit rng))
+      }
       else => @settle_any(ward, edit rng)
     }
   }
 
+  shown = names(ward.manager.get(ward.shift(path_of(slot))), "present")
+  expect shown.sorted() == @present(slot).map(at => @name(at)).sorted()
   for kind in ["float", "stay_home"] {
     @check_line(ward.manager.get("{ward.shift(path_of(slot))}/order/{kind}"), "order", slot, kind)
   }
@@ -355,7 +443,7 @@ const first_hires: List<List<Text>> = [
   ["vent"],
 ]
 
-fn run_month(order: Str, is_shared: Bool, seed: Int) {
+fn run_for(days: Int, order: Str, is_shared: Bool, seed: Int) {
   var rng = random.new(seed)
   with_server(() => {
     var ward = new_ward(), model = Model { counts_turns: order == "fewest_recent", is_shared }
@@ -371,8 +459,8 @@ fn run_month(order: Str, is_shared: Bool, seed: Int) {
       `{"minimums":[{"skill":"ecmo","count":1},{"skill":"vent","count":2}]}`,
     )
 
-    for _ in 0..28 {
-      for _ in 0..2 { model.work_on_a_shift(ward, edit rng) }
+    for _ in 0..days {
+      for _ in 0..2 { model.work_on_a_shift(edit ward, edit rng) }
       wait(day)
       model.today += 1
     }
@@ -381,5 +469,12 @@ fn run_month(order: Str, is_shared: Bool, seed: Int) {
 
 test "a month of selections agrees with the model" with scenarios {
   set_time_limit(5m)
-  run_month(each("longest_ago", "fewest_recent"), each(false, true), each(1, 2, 3, 4))
+  run_for(28, each("longest_ago", "fewest_recent"), each(false, true), each(1, 2))
+}
+
+// `stet test --for 5m` tries new weeks.
+test "any week agrees with the model" (counts_turns: Bool, is_shared: Bool, seed: u32)
+    with scenarios {
+  set_time_limit(5m)
+  run_for(7, if counts_turns { "fewest_recent" } else { "longest_ago" }, is_shared, seed)
 }
