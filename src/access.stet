@@ -5,7 +5,8 @@ import time
 import server/http
 import server/private_rows { Private, Reader }
 import ./calendar { ShiftId }
-import ./rotation { Exemption, Kind }
+import ./exemption { Exemption }
+import ./rotation { Kind }
 import ./state { Person, Role, Selection, Shift, State, Unit }
 
 // Someone on a unit's staff who is making a request.
@@ -27,6 +28,14 @@ fn not_allowed() -> error.Error {
 // Anyone who isn't on the staff gets 404, as if the unit didn't exist.
 pub fn viewer_for(state: State, caller: http.SignedIn<Text>, unit: Str, action: Action) -> Viewer {
   claim if succeeds { result.reader.owner == unit and may(result.role, action) }
+
+  // The id and the role are those of the caller's own place on that unit's staff.
+  claim if succeeds {
+    state.staff.row((unit, result.person_id))?.read(result.reader) is some(person)
+      and person.account_id == caller.id
+      and person.role == result.role
+  }
+
   claim if succeeds {
     state.staff.find(it => it.account, (caller.id, unit)) is not none
   }
@@ -80,15 +89,23 @@ pub fn Viewer.staff(self, state: State) -> List<(Text, Person)> {
   found
 }
 
+pub data Disclosed { id: Text, exemption: Exemption, reason: Text }
+
 // A reason may be medical, so only a manager and the nurse may list these.
-pub fn Viewer.exemptions(self, state: State, nurse: Str) -> List<(Text, Exemption)> {
-  claim if succeeds { @role is :manager or @person_id == nurse }
+pub fn Viewer.exemptions(self, state: State, nurse: Str) -> List<Disclosed> {
+  claim succeeds == (@role is :manager or @person_id == nurse)
+  claim if succeeds {
+    every one in result {
+      state.exemptions.row((@reader.owner, nurse, one.id))?.read(@reader) is some(stored)
+        and one.reason == stored.reveal_reason()
+    }
+  }
 
   if @person_id != nurse and not may(@role, :manage) { fail not_allowed() }
-  state.exemptions.all()
-    .under(@key(nurse))
-    .to_list()
-    .map((((_, _, id), stored)) => (copy id, @open(stored)))
+  state.exemptions.all().under(@key(nurse)).to_list().map((((_, _, id), stored)) => {
+    exemption = @open(stored)
+    Disclosed { id, exemption, reason: exemption.reveal_reason() }
+  })
 }
 
 // Anyone on the staff may know this much, since it explains a skip.

@@ -5,8 +5,9 @@ import time
 import server/http { Created, Reply, Request, Response, SignedIn }
 import server/verbs { Verbs }
 import ./access
+import ./exemption { Exemption, Reason }
 import ./lines
-import ./rotation { Exemption, Kind, Reason }
+import ./rotation { Kind }
 import ./state { database }
 
 pub fn add_routes(edit router: http.Router<Text>) {
@@ -25,16 +26,22 @@ data ExemptionView is Json {
 
 data ExemptionsView is Json { exemptions: List<ExemptionView> }
 
-fn view_of(id: Str, exemption: Exemption) -> ExemptionView {
-  Exemption { from, through, kind, reason } = exemption
-  ExemptionView { id, from, through, kind, reason }
+fn view_of(id: Str, exemption: Exemption, reason: Str) -> ExemptionView {
+  ExemptionView {
+    id,
+    from: exemption.from,
+    through: exemption.through,
+    kind: exemption.kind,
+    reason,
+  }
 }
 
 fn list(caller: SignedIn<Text>, request: Request, unit: Str, nurse: Str) -> ExemptionsView {
   database.read(request, state => {
     viewer = access.viewer_for(state, caller, unit, :look)
     _ = viewer.person(state, nurse)
-    exemptions = viewer.exemptions(state, nurse).map(((id, exemption)) => view_of(id, exemption))
+    exemptions =
+      viewer.exemptions(state, nurse).map(one => view_of(one.id, one.exemption, one.reason))
     ExemptionsView { exemptions }
   })
 }
@@ -58,7 +65,7 @@ fn grant(
     }
 
     id = tx.new_id()
-    exemption = Exemption { from, through: new.through, kind: new.kind, reason: new.reason }
+    exemption = Exemption(from, new.through, new.kind, new.reason)
     if lines.assigned_turns(state, viewer, nurse)
         .any(turn => rotation.is_exempt([exemption], turn.kind, turn.shift.date)) {
       fail error.conflict(
@@ -68,7 +75,7 @@ fn grant(
     }
 
     state.exemptions.insert((unit, nurse, id), viewer.seal(exemption))
-    Created(view_of(id, exemption)).respond()
+    Created(view_of(id, exemption, new.reason)).respond()
   })
 }
 

@@ -128,3 +128,24 @@ pub fn Ward.swap_body(self, shift: Str, from: Str, to: Str, in_return: Str? = no
 pub fn Ward.swap(self, shift: Str, from: Str, to: Str, in_return: Str? = none) -> Reply {
   @manager.post("{@path}/swaps", @swap_body(shift, from, to, in_return))
 }
+
+// A path and a body for any route, about Bo and today's shift in `icu` once Flo has been hired. The
+// path still has ":unit" in it.
+pub fn Ward.fill_in(self, method: Str, pattern: Str, selection: Str) -> (Text, Text) {
+  body = match pattern.cut_last('/').1 {
+    some("staff") => `{"name":"Zed"}`
+    some("exemptions") => `{"through":"2027-09-01"}`
+    some(":period") => @roster_of(["ann", "bo"])
+    some("selections") => `{"kind":"float","count":1}`
+    some("swaps") => @swap_body(today, "cy", "flo")
+    _ => `{}`
+  }
+
+  path = pattern
+    .replace(":date/:period", today)
+    .replace(":kind", "float")
+    .replace(":nurse", @id("bo"))
+    .replace("selections/:id", "selections/{selection}")
+    .replace(":id", @id("bo"))
+  (path, if method == "GET" { "" } else { body })
+}

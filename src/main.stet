@@ -14,6 +14,8 @@
 // - A canceled selection still affects someone's standing. See the rules in state.stet.
 // - Someone reads another unit's rows, or does more than their role allows. See the claim below,
 //   access.stet and the rules in state.stet.
+// - A colleague learns why a nurse is exempt. See the claims below and on `Viewer.exemptions`, and
+//   privacy.tests.
 
 import cores
 import settings
@@ -26,6 +28,7 @@ import server/private_rows
 import server/saved_state
 import ./access
 import ./shifts
+import ./exemption
 import ./exemptions
 import ./selections
 import ./standings
@@ -38,6 +41,10 @@ import ./units
 
 // A unit's rows can only be read for someone on its staff, or by the rules that check each change.
 claim never uses private_rows.read_as except [access.viewer_for, State.rules]
+
+// A stored reason is read only for a manager or its own nurse, and only by the route that lists it.
+claim never uses exemption.Exemption.reveal_reason except [access.Viewer.exemptions]
+claim never uses access.Viewer.exemptions except [exemptions.list]
 
 fn add_routes(edit router: http.Router<Text>) {
   accounts.add_routes(edit router)

@@ -94,22 +94,7 @@ test "every route under a unit answers a stranger as if the unit didn't exist" w
     routes = served_routes().filter(((_, path)) => path.starts_with("/units/:unit"))
     expect routes.size >= 20
     for (method, pattern) in routes {
-      body = match pattern.cut_last('/').1 {
-        some("staff") => `{"name":"Zed"}`
-        some("exemptions") => `{"through":"2027-09-01"}`
-        some(":period") => ward.roster_of(["ann", "bo"])
-        some("selections") => `{"kind":"float","count":1}`
-        some("swaps") => ward.swap_body(today, "cy", "flo")
-        _ => `{}`
-      }
-
-      path = pattern
-        .replace(":date/:period", today)
-        .replace(":kind", "float")
-        .replace(":nurse", ward.id("bo"))
-        .replace("selections/:id", "selections/{selection}")
-        .replace(":id", ward.id("bo"))
-      sent = if method == "GET" { "" } else { body }
+      (path, sent) = ward.fill_in(method, pattern, selection)
       real = stranger.call(method, path.replace("/units/:unit", ward.path), sent)
       expect real.status() == 404
       expect real.body == stranger.call(method, path.replace(":unit", "unknown"), sent).body

@@ -2,16 +2,12 @@
 import json { Json }
 import time
 import ./calendar { ShiftId }
+import ./exemption { Exemption }
 import ./skills { Skills }
 
 // The two ways to be sent away from a shift.
 pub type Kind = float | stay_home
 pub Kind is Json
-
-pub type Reason = Text where it.char_count() <= 200
-
-// It covers the shifts that start from one date through another. With no kind, it covers both.
-pub data Exemption { from: time.Date, through: time.Date, kind: Kind?, reason: Reason }
 
 pub fn is_exempt(exemptions: [Exemption], kind: Kind, date: time.Date) -> Bool {
   claim result == any exemption in exemptions {

@@ -8,7 +8,8 @@ import server/private_rows { Private, Reader }
 import server/saved_state { Tx }
 import server/store
 import ./calendar { ShiftId }
-import ./rotation { Event, Exemption, Kind, Mark, TurnRules }
+import ./exemption { Exemption }
+import ./rotation { Event, Kind, Mark, TurnRules }
 import ./skills { Headcount, Minimums, Skills }
 
 pub type Name = Text

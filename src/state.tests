@@ -21,12 +21,7 @@ fn icu() -> State {
   state.hire("ann", :nurse, ["ecmo"])
   for id in ["bo", "cy", "di"] { state.hire(id, :nurse) }
   date = march_first().date
-  state.exemptions.put(("icu", "bo", "e"), Private("icu", Exemption {
-    from: date,
-    through: date,
-    kind: none,
-    reason: "",
-  }))
+  state.exemptions.put(("icu", "bo", "e"), Private("icu", Exemption(date, date, none, "")))
 
   state.shifts.put(("icu", march_first().position()), Private("icu", Shift {
     roster: ["ann", "bo", "cy", "di"],
