@@ -87,52 +87,113 @@ spec fn is_unpaid(rotation: Rotation, skip: Mark, history: [Mark]) -> Bool {
   }
 }
 
-// The history may be in any order.
-pub fn Rotation.standing(self, history: [Mark]) -> Standing {
-  // Each recent turn that was completed counts once, and nothing else counts as one.
-  claim result.completed == history.count(mark => {
-    applies(self, mark)
-      and mark.event is :completed
-      and mark.shift.date.day_number() >= @date.day_number() - @rules.recent_days
-  })
+spec fn counts_as(rotation: Rotation, mark: Mark, event: Event) -> Bool {
+  applies(rotation, mark)
+    and mark.event == event
+    and mark.shift.date.day_number() >= rotation.date.day_number() - rotation.rules.recent_days
+}
 
-  // Nor does a canceled turn move anyone back.
-  claim if result.last_turn is some(shift) {
-    any mark in history { holds_place(self, mark) and mark.shift == shift }
+// Two selections on one shift may both pass the same exempt nurse, who could have gone only once.
+spec fn shifts_waived(rotation: Rotation, history: [Mark]) -> Int {
+  last = history.last() else return 0
+  rest = history[..history.size - 1]
+  is_repeat = any mark in rest {
+    counts_as(rotation, mark, :waived) and mark.shift.position() == last.shift.position()
   }
 
-  claim every mark in history {
-    if holds_place(self, mark) {
-      result.last_turn is some(shift) and mark.shift.position() <= shift.position()
+  shifts_waived(rotation, rest) + Int(counts_as(rotation, last, :waived) and not is_repeat)
+}
+
+// It's the latest turn that was taken or waived, so a canceled one moves nobody back.
+spec fn is_last_turn(rotation: Rotation, history: [Mark], found: ShiftId?) -> Bool {
+  shift = found else return every mark in history { not holds_place(rotation, mark) }
+  (any mark in history { holds_place(rotation, mark) and mark.shift == shift })
+    and every mark in history {
+      if holds_place(rotation, mark) { mark.shift.position() <= shift.position() }
+    }
+}
+
+// A debt comes only from being essential, and dates from the first skip since the last turn taken.
+spec fn is_oldest_debt(rotation: Rotation, history: [Mark], found: ShiftId?) -> Bool {
+  shift = found else return every mark in history { not is_unpaid(rotation, mark, history) }
+  (any mark in history { is_unpaid(rotation, mark, history) and mark.shift == shift })
+    and every mark in history {
+      if is_unpaid(rotation, mark, history) { shift.position() <= mark.shift.position() }
+    }
+}
+
+// Each recent turn counts once, under its own stage, and nothing else counts as one.
+pub spec fn is_standing(rotation: Rotation, history: [Mark], standing: Standing) -> Bool {
+  standing.completed == history.count(mark => counts_as(rotation, mark, :completed))
+    and standing.assigned == history.count(mark => counts_as(rotation, mark, :assigned))
+    and standing.waived == shifts_waived(rotation, history)
+    and is_last_turn(rotation, history, standing.last_turn)
+    and is_oldest_debt(rotation, history, standing.owes_since)
+}
+
+// The history may be in any order.
+pub fn Rotation.standing(self, history: [Mark]) -> Standing {
+  claim is_standing(self, history, result)
+
+  Standing {
+    completed: @count_recent(history, :completed),
+    assigned: @count_recent(history, :assigned),
+    waived: @count_waived(history),
+    last_turn: @last_turn(history),
+    owes_since: @oldest_debt(history),
+  }
+}
+
+fn Rotation.count_recent(self, history: [Mark], event: Event) -> Size {
+  claim result == history.count(mark => counts_as(self, mark, event))
+
+  history.count(mark => mark.event == event and @includes(mark) and @is_recent(mark))
+}
+
+fn Rotation.count_waived(self, history: [Mark]) -> Size {
+  claim result == shifts_waived(self, history)
+
+  var shifts = Set<Int>()
+  for at, mark in history {
+    invariant shifts.size == shifts_waived(self, history[..at])
+    invariant every position: Int {
+      shifts.has(position) == any earlier in history[..at] {
+        counts_as(self, earlier, :waived) and earlier.shift.position() == position
+      }
+    }
+
+    if mark.event is :waived and @includes(mark) and @is_recent(mark) {
+      shifts.add(mark.shift.position())
     }
   }
 
-  // A debt comes only from being essential, and only taking a turn ends it.
-  claim (result.owes_since is not none) == any mark in history { is_unpaid(self, mark, history) }
+  shifts.size
+}
 
-  marks = history.filter(mark => @includes(mark))
-  recent = marks.filter(mark => @is_recent(mark))
-  last_taken = latest(marks.filter(mark => mark.is_taken()))
-  unpaid = marks.filter(mark => {
-    mark.event is :deferred and position_of(last_taken) < mark.shift.position()
+fn Rotation.last_turn(self, history: [Mark]) -> ShiftId? {
+  claim is_last_turn(self, history, result)
+
+  latest(history.filter(mark => @includes(mark) and (mark.is_taken() or mark.event is :waived)))
+}
+
+fn Rotation.oldest_debt(self, history: [Mark]) -> ShiftId? {
+  claim is_oldest_debt(self, history, result)
+
+  paid_through = position_of(latest(history.filter(mark => @includes(mark) and mark.is_taken())))
+  prove every turn in history {
+    if @includes(turn) and turn.is_taken() { turn.shift.position() <= paid_through }
+  }
+
+  prove every mark in history {
+    is_unpaid(self, mark, history)
+      == (@includes(mark) and mark.event is :deferred and paid_through < mark.shift.position())
+  }
+
+  unpaid = history.filter(mark => {
+    @includes(mark) and mark.event is :deferred and paid_through < mark.shift.position()
   })
 
-  oldest_unpaid = unpaid.min_by(mark => mark.shift.position())
-  prove every turn in history {
-    if @includes(turn) and turn.is_taken() { turn.shift.position() <= position_of(last_taken) }
-  }
-
-  prove if oldest_unpaid is some(skip) { history.has(skip) and is_unpaid(self, skip, history) }
-
-  // Two selections on one shift may both pass the same exempt nurse, who could have gone only once.
-  waived_shifts = recent.filter(mark => mark.event is :waived).map(mark => mark.shift.position())
-  Standing {
-    completed: recent.count(mark => mark.event is :completed),
-    assigned: recent.count(mark => mark.event is :assigned),
-    waived: Set.of(waived_shifts).size,
-    last_turn: latest(marks.filter(mark => mark.is_taken() or mark.event is :waived)),
-    owes_since: oldest_unpaid?.shift,
-  }
+  unpaid.min_by(mark => mark.shift.position())?.shift
 }
 
 fn latest(marks: [Mark]) -> ShiftId? { marks.max_by(mark => mark.shift.position())?.shift }
