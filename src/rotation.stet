@@ -238,13 +238,43 @@ spec fn tier(nurse: Nurse) -> Int {
   if nurse.has_offered { 1 } else if nurse.standing.owes_since is not none { 2 } else { 3 }
 }
 
+// Whether the first nurse's own turn comes before the second's, whoever has volunteered.
+pub spec fn is_due_before(first: Nurse, second: Nurse, order: Order) -> Bool {
+  (a, b) = (first.standing, second.standing)
+  a_debt = if first.is_exempt { none } else { a.owes_since }
+  b_debt = if second.is_exempt { none } else { b.owes_since }
+  if (a_debt is none) != (b_debt is none) { return b_debt is none }
+  if a_debt is some(x) and b_debt is some(y) and x.position() != y.position() {
+    return x.position() < y.position()
+  }
+
+  (a_turns, b_turns) = (a.completed + a.assigned + a.waived, b.completed + b.assigned + b.waived)
+  if order is :fewest_recent and a_turns != b_turns { return a_turns < b_turns }
+
+  if (a.last_turn is none) != (b.last_turn is none) { return a.last_turn is none }
+  if a.last_turn is some(x) and b.last_turn is some(y) and x.position() != y.position() {
+    return x.position() < y.position()
+  }
+
+  first.id < second.id
+}
+
+// Volunteers come first, and then those who owe a turn. Within a tier, nobody is behind someone who
+// is due after them.
+pub spec fn is_in_order(line: [Nurse], order: Order) -> Bool {
+  every behind in 0..line.size {
+    every ahead in 0..behind {
+      tier(line[ahead]) <= tier(line[behind])
+        and if tier(line[ahead]) == tier(line[behind]) {
+          not is_due_before(line[behind], line[ahead], order)
+        }
+    }
+  }
+}
+
 pub fn line_up(nurses: [Nurse], order: Order) -> List<Nurse> {
   claim is_permutation(result, nurses)
-
-  // Volunteers come first, and then those who owe a turn.
-  claim every behind in 0..result.size {
-    every ahead in 0..behind { tier(result[ahead]) <= tier(result[behind]) }
-  }
+  claim is_in_order(result, order)
 
   nurses.sorted_by(nurse => (not nurse.is_volunteer(), nurse.rank(order)))
 }
