@@ -1,5 +1,5 @@
 // Chooses who goes from a line of nurses, while keeping the skills that the shift needs.
-import ./rotation { Nurse, Order }
+import ./rotation { is_due_before, Nurse, Order }
 import ./search { Candidate, Proposal }
 import ./skills { Headcount, Minimum }
 
@@ -23,6 +23,41 @@ spec fn staying(decisions: [Decision], skill: Str) -> Int {
 }
 
 spec fn going(decisions: [Decision]) -> Int { decisions.count(one => one.outcome is :goes) }
+
+// Whether the shift would fall below this minimum if the nurse went too.
+spec fn is_needed_for(decisions: [Decision], nurse: Nurse, minimum: Minimum) -> Bool {
+  nurse.skills.has(minimum.skill) and staying(decisions, minimum.skill) <= minimum.count
+}
+
+spec fn are_needed_skills(
+  skills: [Text],
+  nurse: Nurse,
+  decisions: [Decision],
+  minimums: [Minimum],
+) -> Bool {
+  (every skill in skills {
+    any minimum in minimums {
+      minimum.skill == skill and is_needed_for(decisions, nurse, minimum)
+    }
+  })
+    and every minimum in minimums {
+      if is_needed_for(decisions, nurse, minimum) { skills.has(minimum.skill) }
+    }
+}
+
+// Whether a nurse who was skipped would have been reached without an offer.
+spec fn was_due(nurse: Nurse, decisions: [Decision], wanted: Int, order: Order) -> Bool {
+  not nurse.has_offered or going(decisions) < wanted or any other in decisions {
+    other.outcome is :goes
+      and not other.nurse.has_offered
+      and is_due_before(nurse, other.nurse, order)
+  }
+}
+
+// Whether the nurse's turn came, since those who go from ahead of them don't fill every place.
+spec fn is_reached(decisions: [Decision], at: Int, wanted: Int) -> Bool {
+  0 <= at <= decisions.size and going(decisions[..at]) < wanted
+}
 
 // `line` is everyone who is present or is absent and exempt, with whoever is due first at the
 // front.
@@ -84,41 +119,41 @@ pub fn choose(line: [Nurse], minimums: [Minimum], wanted: Headcount, order: Orde
     }
   }
 
+  // Nobody is called essential unless the shift would be short without them, of just the skills
+  // that are given. So a place is left unfilled only if no one else can go too.
+  claim if succeeds {
+    every one in result.decisions {
+      if one.outcome is :essential(why) {
+        not why.skills.is_empty()
+          and are_needed_skills(why.skills, one.nurse, result.decisions, minimums)
+      }
+    }
+  }
+
+  // Nobody is skipped, and so given a debt, unless their turn had come.
+  claim if succeeds {
+    every at, one in result.decisions {
+      (one.outcome is not :not_reached) == is_reached(result.decisions, at, wanted)
+    }
+  }
+
   // An essential nurse still owes the turn, unless it was only theirs because they offered.
   claim if succeeds {
     every one in result.decisions {
-      if one.outcome is :essential(why) and not one.nurse.has_offered { why.owes_turn }
+      if one.outcome is :essential(why) {
+        why.owes_turn == was_due(one.nurse, result.decisions, wanted, order)
+      }
     }
   }
 
   if minimums.any(minimum => spare(line, minimum) < 0) { fail AlreadyShort {} }
   proposal = propose(line, minimums, wanted)
-  picked = pick(line, minimums, wanted, proposal.places)
+  (picked, is_as_proposed) = pick_fairly(line, minimums, wanted, proposal.places)
   is_filled = picked.count(one => one.outcome is :goes) == wanted
-  last_pick = picked.find_last_where(one => one.outcome is :goes) else 0
-  scarce = minimums.filter(minimum => {
-    picked.count(one => one.outcome is not :goes and one.nurse.skills.has(minimum.skill))
-      == minimum.count
-  })
-
-  var decisions = List<Decision>()
-  for at, one in picked {
-    invariant every minimum in minimums {
-      staying(decisions, minimum.skill) == staying(picked[..at], minimum.skill)
-    }
-
-    outcome = if one.outcome is :goes or (is_filled and at > last_pick) {
-      one.outcome
-    } else {
-      was_due =
-        not one.nurse.has_offered or not is_filled or is_due_before_a_pick(one.nurse, picked, order)
-      reason_to_skip(one.nurse, scarce, was_due)
-    }
-
-    decisions.push(Decision { nurse: one.nurse, outcome })
+  Choice {
+    decisions: explain(picked, minimums, wanted, order),
+    is_exhaustive: is_filled or (proposal.is_complete and is_as_proposed),
   }
-
-  Choice { decisions, is_exhaustive: is_filled or proposal.is_complete }
 }
 
 // How many nurses with the skill could leave. It's negative if there are already too few.
@@ -141,14 +176,50 @@ fn propose(line: [Nurse], minimums: [Minimum], wanted: Headcount) -> Proposal {
   search.propose(candidates, minimums.map(minimum => spare(line, minimum)), wanted)
 }
 
-// Marks who goes, and leaves the rest as not reached. It's safe whichever places are proposed.
+// Whether these decisions mark a safe group from this line, and leave the rest as not reached.
+spec fn is_safe(picked: [Decision], line: [Nurse], minimums: [Minimum], wanted: Int) -> Bool {
+  picked.size == line.size
+    and (every at in 0..line.size { picked[at].nurse == line[at] })
+    and (every minimum in minimums { staying(picked, minimum.skill) >= minimum.count })
+    and going(picked) <= wanted
+    and every one in picked {
+      one.outcome is :not_reached or (one.outcome is :goes and not one.nurse.is_exempt)
+    }
+}
+
+// Whether the nurse at this place goes, or there's a reason that they don't.
+spec fn is_fair_to(picked: [Decision], at: Int, minimums: [Minimum], wanted: Int) -> Bool {
+  one = picked.get(at) else return true
+  one.outcome is :goes
+    or one.nurse.is_exempt
+    or not is_reached(picked, at, wanted)
+    or any minimum in minimums { is_needed_for(picked, one.nurse, minimum) }
+}
+
+// Picks the proposed group, and returns true. The search isn't proved, so if that group passes over
+// someone who could go too, this takes each nurse in turn instead, and returns false.
+fn pick_fairly(
+  line: [Nurse],
+  minimums: [Minimum],
+  wanted: Headcount,
+  proposed: [Int],
+) -> (List<Decision>, Bool) {
+  proved require every minimum in minimums { holders(line, minimum.skill) >= minimum.count }
+  claim is_safe(result.0, line, minimums, wanted)
+  claim every at in 0..line.size { is_fair_to(result.0, at, minimums, wanted) }
+
+  picked = pick(line, minimums, wanted, proposed)
+  if is_fair(picked, minimums, wanted) { return (picked, true) }
+  everyone = List.filled_by(line.size, at => at)
+  prove every at in 0..line.size { everyone[at] == at and everyone.has(at) }
+  (pick(line, minimums, wanted, everyone), false)
+}
+
 fn pick(line: [Nurse], minimums: [Minimum], wanted: Headcount, proposed: [Int]) -> List<Decision> {
   proved require every minimum in minimums { holders(line, minimum.skill) >= minimum.count }
-  claim result.size == line.size and every at in 0..line.size { result[at].nurse == line[at] }
-  claim every minimum in minimums { staying(result, minimum.skill) >= minimum.count }
-  claim going(result) <= wanted
-  claim every one in result {
-    one.outcome is :not_reached or (one.outcome is :goes and not one.nurse.is_exempt)
+  claim is_safe(result, line, minimums, wanted)
+  claim every at in 0..line.size {
+    if proposed.has(at) { is_fair_to(result, at, minimums, wanted) }
   }
 
   var decisions = List<Decision>(), sent = 0
@@ -158,7 +229,15 @@ fn pick(line: [Nurse], minimums: [Minimum], wanted: Headcount, proposed: [Int]) 
     invariant every i, minimum in minimums {
       0
         <= spares[i]
-        <= staying(decisions, minimum.skill) + holders(line[at..], minimum.skill) - minimum.count
+        == staying(decisions, minimum.skill) + holders(line[at..], minimum.skill) - minimum.count
+    }
+
+    invariant every place, one in decisions {
+      if proposed.has(place) and one.outcome is not :goes and not one.nurse.is_exempt {
+        going(decisions[..place]) >= wanted or any i in 0..minimums.size {
+          one.nurse.skills.has(minimums[i].skill) and spares[i] == 0
+        }
+      }
     }
 
     left = List.filled_by(minimums.size, i => {
@@ -177,22 +256,131 @@ fn pick(line: [Nurse], minimums: [Minimum], wanted: Headcount, proposed: [Int]) 
   decisions
 }
 
+// The minimums that those who stay only just meet.
+fn scarce(picked: [Decision], minimums: [Minimum]) -> List<Minimum> {
+  claim every minimum in result {
+    minimums.has(minimum) and staying(picked, minimum.skill) <= minimum.count
+  }
+
+  claim every minimum in minimums {
+    if staying(picked, minimum.skill) <= minimum.count { result.has(minimum) }
+  }
+
+  minimums.filter(minimum => {
+    picked.count(one => one.outcome is not :goes and one.nurse.skills.has(minimum.skill))
+      <= minimum.count
+  })
+}
+
+fn is_fair(picked: [Decision], minimums: [Minimum], wanted: Headcount) -> Bool {
+  claim if result {
+    every at in 0..picked.size { is_fair_to(picked, at, minimums, wanted) }
+  }
+
+  just_met = scarce(picked, minimums)
+  var sent = 0
+  for at, one in picked {
+    invariant sent == going(picked[..at])
+    invariant every place in 0..at { is_fair_to(picked, place, minimums, wanted) }
+
+    if one.outcome is :goes {
+      sent += 1
+    } else if sent < wanted and not one.nurse.is_exempt {
+      if not just_met.any(minimum => one.nurse.skills.has(minimum.skill)) { return false }
+    }
+  }
+
+  true
+}
+
+// Gives a reason for each nurse whose turn came, and who wasn't picked.
+fn explain(
+  picked: [Decision],
+  minimums: [Minimum],
+  wanted: Headcount,
+  order: Order,
+) -> List<Decision> {
+  claim result.size == picked.size
+  claim every at, one in result {
+    one.nurse == picked[at].nurse
+      and if picked[at].outcome is :goes or not is_reached(picked, at, wanted) {
+        one.outcome == picked[at].outcome
+      } else {
+        is_explained(one, picked, minimums, wanted, order)
+      }
+  }
+
+  claim every at in 0..=picked.size { going(result[..at]) == going(picked[..at]) }
+  claim every minimum in minimums {
+    staying(result, minimum.skill) == staying(picked, minimum.skill)
+  }
+
+  just_met = scarce(picked, minimums)
+  is_filled = picked.count(one => one.outcome is :goes) >= wanted
+  var decisions = List<Decision>(), sent = 0
+  for at, one in picked {
+    invariant sent == going(picked[..at]) and decisions.size == at
+    invariant every place in 0..=at { going(decisions[..place]) == going(picked[..place]) }
+    invariant every minimum in minimums {
+      staying(decisions, minimum.skill) == staying(picked[..at], minimum.skill)
+    }
+
+    outcome = if one.outcome is :goes or sent >= wanted {
+      one.outcome
+    } else {
+      owes_turn =
+        not one.nurse.has_offered or not is_filled or is_due_before_a_pick(one.nurse, picked, order)
+      reason_to_skip(one.nurse, just_met, owes_turn)
+    }
+
+    decisions.push(Decision { nurse: one.nurse, outcome })
+    if one.outcome is :goes { sent += 1 }
+  }
+
+  decisions
+}
+
+spec fn is_explained(
+  skip: Decision,
+  picked: [Decision],
+  minimums: [Minimum],
+  wanted: Int,
+  order: Order,
+) -> Bool {
+  if skip.nurse.is_exempt { return skip.outcome is :exempt }
+  skip.outcome is :essential(why)
+    and are_needed_skills(why.skills, skip.nurse, picked, minimums)
+    and why.owes_turn == was_due(skip.nurse, picked, wanted, order)
+}
+
 // Whether the nurse's own turn had come, apart from their offer to go.
 fn is_due_before_a_pick(nurse: Nurse, picked: [Decision], order: Order) -> Bool {
+  claim result == any one in picked {
+    one.outcome is :goes and not one.nurse.has_offered and is_due_before(nurse, one.nurse, order)
+  }
+
   rank = nurse.rank(order)
   picked.any(
     one => one.outcome is :goes and not one.nurse.has_offered and rank < one.nurse.rank(order)
   )
 }
 
-// `scarce` has the minimums that those who stay only just meet.
-fn reason_to_skip(nurse: Nurse, scarce: [Minimum], was_due: Bool) -> Outcome {
-  if nurse.is_exempt { return :exempt }
-  skills =
-    scarce.filter(minimum => nurse.skills.has(minimum.skill)).map(minimum => copy minimum.skill)
-  if skills.is_empty() {
-    panic("a nurse who isn't exempt is only passed over if they're needed")
+fn reason_to_skip(nurse: Nurse, just_met: [Minimum], owes_turn: Bool) -> Outcome {
+  claim if nurse.is_exempt {
+    result is :exempt
+  } else {
+    result is :essential(why)
+      and why.owes_turn == owes_turn
+      and (every skill in why.skills {
+        nurse.skills.has(skill) and any minimum in just_met { minimum.skill == skill }
+      })
+      and every minimum in just_met {
+        if nurse.skills.has(minimum.skill) { why.skills.has(minimum.skill) }
+      }
   }
 
-  :essential(Essential { skills, owes_turn: was_due })
+  if nurse.is_exempt { return :exempt }
+  skills =
+    just_met.filter(minimum => nurse.skills.has(minimum.skill)).map(minimum => copy minimum.skill)
+  :essential(Essential { skills, owes_turn })
 }

@@ -57,6 +57,15 @@ test "a nurse with two scarce skills stays, if that fills every place" {
   expect outcomes(line, [one_of("ecmo"), one_of("vent")], 2) == [both, :goes, :goes]
 }
 
+test "a proposal that passes over someone who could go is set aside" {
+  line = [nurse("a", ["vent"]), nurse("b", ["vent"]), nurse("c"), nurse("d")]
+  proposed: List<Int> = each([], [0], [1, 2], [0, 3], [0, 2])
+  (picked, is_as_proposed) = pick_fairly(line, [one_of("vent")], 2, proposed)
+  expect is_as_proposed == (proposed == [1, 2] or proposed == [0, 2])
+  expect picked.map(one => one.outcome is :goes)
+    == if proposed == [1, 2] { [false, true, true, false] } else { [true, false, true, false] }
+}
+
 // A plain model, which tries every group. It prefers the largest, and then the one that's nearest
 // the front.
 fn best_group(line: [Nurse], minimums: [Minimum], wanted: Int) -> List<Bool>? {
