@@ -2,8 +2,8 @@
 // alone, and share no code with the selection, so that they'd catch a mistake in what it was given.
 part of state
 
-// Whether a new mark comes with a new selection for its shift, is of someone on the staff, and
-// agrees with their exemptions. Unless it's waived, they have to be present.
+// Whether a new mark comes with a new selection that accounts for it, is of someone on the staff,
+// and agrees with their exemptions. Unless it's waived, they have to be present.
 fn State.allows_new_mark(self, before: State, unit: Reader, key: MarkKey, mark: Mark) -> Bool {
   (_, nurse, position, id) = key
   made = @selections.get((unit.owner, id))?.read(unit) else return false
@@ -17,11 +17,31 @@ fn State.allows_new_mark(self, before: State, unit: Reader, key: MarkKey, mark: 
 
   was_present = shift.roster.has(nurse) and before.live_turns(unit, nurse, position) == 0
   not before.selections.has((unit.owner, id))
+    and made.accounts_for(nurse, mark.event)
+    and made.kind == mark.kind
     and made.shift == mark.shift
     and mark.shift.position() == position
     and not person.has_left
     and (mark.event is :waived or was_present)
     and is_exempt == (mark.event is :waived)
+}
+
+// Whether everyone whom a new selection names has the mark that it says. An essential nurse has to
+// owe the turn, unless they had offered to take it.
+fn State.has_marks_of(self, unit: Reader, id: Str, made: Selection) -> Bool {
+  position = made.shift.position()
+  shift = @shifts.get((unit.owner, position))?.read(unit) else return false
+  made.picks.all(pick => @event_of(unit, pick.nurse, position, id) == :assigned)
+    and made.waived_absent.all(nurse => @event_of(unit, nurse, position, id) == :waived)
+    and made.skips.all(skip => match skip.reason {
+      :exempt => not skip.owes_turn and @event_of(unit, skip.nurse, position, id) == :waived
+      :essential if skip.owes_turn => @event_of(unit, skip.nurse, position, id) == :deferred
+      :essential => shift.offers.any(offer => offer.nurse == skip.nurse and offer.kind == made.kind)
+    })
+}
+
+fn State.event_of(self, unit: Reader, nurse: Str, position: Int, id: Str) -> Event? {
+  @marks.get((unit.owner, nurse, position, id))?.read(unit)?.event
 }
 
 // How many of the nurse's turns on a shift haven't been canceled.

@@ -106,6 +106,16 @@ pub data Selection {
 
 pub fn Selection.has_picked(self, nurse: Str) -> Bool { @picks.any(pick => pick.nurse == nurse) }
 
+// Whether it says that this nurse has such a mark.
+pub fn Selection.accounts_for(self, nurse: Str, event: Event) -> Bool {
+  match event {
+    :assigned | :completed | :canceled => @has_picked(nurse)
+    :deferred => @skips.any(skip => skip.nurse == nurse and skip.owes_turn)
+    :waived => @skips.any(skip => skip.nurse == nurse and skip.reason is :exempt)
+      or @waived_absent.has(nurse)
+  }
+}
+
 pub data SelectionIndexes { shift: store.Index<(Text, Int)> }
 
 pub SelectionIndexes is store.Indexes<(Text, Text), Private<Selection>> {
@@ -178,6 +188,33 @@ pub State is saved_state.Stored {
     kept_settled_is_final =
       tx.keeps_rule("a turn is assigned, and then completed or canceled for good", settled_is_final)
     proved require kept_settled_is_final
+
+    records_stand = selections.all_changes(before.selections, ((unit, _), old_row, new_row) => {
+      reader = private_rows.read_as(unit)
+      was = old_row?.read(reader) else return true
+      new_row?.read(reader) is some(now) and now == Selection { ..was, is_canceled: true }
+    })
+
+    tx.guard_rule("a selection never changes, except to be canceled", records_stand)
+
+    marks_stand = marks.all_changes(before.marks, ((unit, _, _, id), old_row, new_row) => {
+      reader = private_rows.read_as(unit)
+      was = old_row?.read(reader) else return true
+      now = new_row?.read(reader)
+        else return selections.get((unit, id))?.read(reader)?.is_canceled == true
+
+      now.shift == was.shift and now.kind == was.kind
+    })
+
+    tx.guard_rule("a debt or a waived turn lasts until its selection is canceled", marks_stand)
+
+    is_recorded = selections.all_changes(before.selections, ((unit, id), old_row, new_row) => {
+      reader = private_rows.read_as(unit)
+      made = new_row?.read(reader) else return true
+      old_row is not none or made.is_canceled or after.has_marks_of(reader, id, made)
+    })
+
+    tx.guard_rule("a selection's turns and debts are in each nurse's history", is_recorded)
 
     keeps_skills = selections.all_changes(before.selections, ((unit, _), old_row, new_row) => {
       reader = private_rows.read_as(unit)

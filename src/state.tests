@@ -51,8 +51,12 @@ fn State.select(edit self, id: Str, nurse: Str, event: Event, is_canceled: Bool 
     wanted: 1,
     made_by: "cat",
     made_at: Moment.epoch(),
-    picks: [],
-    skips: [],
+    picks: if event is :deferred | :waived { [] } else { [Pick { nurse, reason: :next_in_line }] },
+    skips: match event {
+      :deferred => [Skip { nurse, reason: :essential, owes_turn: true }]
+      :waived => [Skip { nurse, reason: :exempt }]
+      :assigned | :completed | :canceled => []
+    },
     is_exhaustive: true,
     is_canceled,
   }
@@ -61,8 +65,21 @@ fn State.select(edit self, id: Str, nurse: Str, event: Event, is_canceled: Bool 
   @mark(id, nurse, event)
 }
 
+fn State.rewrite(edit self, id: Str, change: fn(edit Selection)) {
+  var made = copy (@selections.get(("icu", id))?.read(private_rows.read_as("icu")) else never)
+  change(edit made)
+  @selections.put(("icu", id), Private("icu", made))
+}
+
+fn key_of(selection: Str, nurse: Str) -> MarkKey {
+  ("icu", nurse, march_first().position(), selection)
+}
+
 fn is_allowed(account_id: Str, make_edit: fn(edit State)) -> Bool {
-  before = icu()
+  is_allowed_from(icu(), account_id, make_edit)
+}
+
+fn is_allowed_from(before: State, account_id: Str, make_edit: fn(edit State)) -> Bool {
   var after = copy before, tx = saved_state.fake_tx(account_id, Moment.epoch())
   make_edit(edit after)
   saved_state.run_rules(before, after, edit tx)
@@ -130,6 +147,75 @@ test "a canceled selection leaves nothing but canceled turns" {
   expect not is_allowed("cat", state => state.select("new", nurse, event, is_canceled: true))
   expect is_allowed("cat", state => state.select("new", "di", :canceled, is_canceled: true))
   expect not is_allowed("cat", state => state.select("old", "cy", :completed, is_canceled: true))
+}
+
+test "a debt or a waived turn is removed only by canceling its selection" {
+  (nurse, event) = each(("ann", Event.deferred), ("bo", Event.waived))
+  var before = icu()
+  before.select("new", nurse, event)
+  (cancels, removes) = each((true, true), (true, false), (false, true))
+  expect is_allowed_from(before, "cat", state => {
+    if cancels {
+      state.rewrite("new", made => { made.is_canceled = true })
+    }
+
+    if removes { state.marks.remove(key_of("new", nurse)) }
+  }) == (cancels and removes)
+}
+
+test "a debt can't be moved to another line or date" {
+  var before = icu()
+  before.select("new", "ann", :deferred)
+  moved = each(
+    Mark { shift: march_first(), kind: :stay_home, event: :deferred },
+    Mark { shift: ShiftId { ..march_first(), period: :night }, kind: :float, event: :deferred },
+  )
+
+  put = Private("icu", moved)
+  expect not is_allowed_from(before, "cat", state => state.marks.put(key_of("new", "ann"), put))
+  expect not is_allowed("cat", state => {
+    state.select("new", "ann", :deferred)
+    state.marks.put(key_of("new", "ann"), put)
+  })
+}
+
+test "a selection and its marks are saved together" {
+  (nurse, event) = each(("di", Event.assigned), ("ann", Event.deferred), ("bo", Event.waived))
+  (has_mark, is_named) = each((true, true), (true, false), (false, true))
+  expect is_allowed("cat", state => {
+    state.select("new", nurse, event)
+    if not has_mark { state.marks.remove(key_of("new", nurse)) }
+    if not is_named {
+      state.rewrite("new", made => { made = Selection { ..made, picks: [], skips: [] } })
+    }
+  }) == (has_mark and is_named)
+
+  expect is_allowed("cat", state => {
+    state.select("new", "di", :assigned)
+    state.rewrite("new", made => made.waived_absent.push("bo"))
+    if has_mark { state.mark("new", "bo", :waived) }
+  }) == has_mark
+}
+
+test "an essential nurse is let off the debt only if they offered that kind of turn" {
+  offer = Offer { nurse: each("ann", "di"), kind: each(Kind.all) }
+  expect is_allowed("cat", state => {
+    shift = Shift { roster: ["ann", "bo", "cy", "di"], offers: [offer] }
+    state.shifts.put(("icu", march_first().position()), Private("icu", shift))
+    state.select("new", "di", :assigned)
+    state.rewrite("new", made => made.skips.push(Skip { nurse: "ann", reason: :essential }))
+  }) == (offer == Offer { nurse: "ann", kind: :float })
+}
+
+test "a selection isn't rewritten, removed or brought back" {
+  expect not is_allowed("cat", state => state.rewrite("old", made => made.picks.clear()))
+  expect not is_allowed("cat", state => state.selections.remove(("icu", "old")))
+
+  var before = icu()
+  before.select("new", "di", :canceled, is_canceled: true)
+  expect not is_allowed_from(before, "cat", state => {
+    state.rewrite("new", made => { made.is_canceled = false })
+  })
 }
 
 test "a unit has at most 500 staff, and a nurse 100 exemptions" {
