@@ -10,9 +10,7 @@ fn State.allows_new_mark(self, before: State, unit: Reader, key: MarkKey, mark: 
   shift = @shifts.get((unit.owner, position))?.read(unit) else return false
   person = @staff.get((unit.owner, nurse))?.read(unit) else return false
   is_exempt = @exemptions.all().under((unit.owner, nurse)).values().any(stored => {
-    exemption = stored.read(unit) else return false
-    exemption.from <= mark.shift.date <= exemption.through
-      and (exemption.kind else mark.kind) == mark.kind
+    stored.read(unit) is some(exemption) and covers(exemption, mark)
   })
 
   was_present = shift.roster.has(nurse) and before.live_turns(unit, nurse, position) == 0
@@ -24,6 +22,17 @@ fn State.allows_new_mark(self, before: State, unit: Reader, key: MarkKey, mark: 
     and not person.has_left
     and (mark.event is :waived or was_present)
     and is_exempt == (mark.event is :waived)
+}
+
+fn covers(exemption: Exemption, mark: Mark) -> Bool {
+  exemption.from <= mark.shift.date <= exemption.through
+    and (exemption.kind else mark.kind) == mark.kind
+}
+
+fn State.covers_assigned_turn(self, unit: Reader, nurse: Str, exemption: Exemption) -> Bool {
+  @marks.all().under((unit.owner, nurse)).values().any(stored => {
+    stored.read(unit) is some(mark) and mark.event is :assigned and covers(exemption, mark)
+  })
 }
 
 // Whether everyone whom a new selection names has the mark that it says. An essential nurse has to

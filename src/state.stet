@@ -236,6 +236,26 @@ pub State is saved_state.Stored {
       marks_are_fair,
     )
 
+    // A turn could also come to be an absent or exempt nurse's by a change to the other row.
+    stays_on_roster = shifts.all_changes(before.shifts, ((unit, position), old_row, new_row) => {
+      reader = private_rows.read_as(unit)
+      was = old_row?.read(reader) else return true
+      was.roster.all(nurse => {
+        new_row?.read(reader)?.roster.has(nurse) == true
+          or after.live_turns(reader, nurse, position) == 0
+      })
+    })
+
+    tx.guard_rule("a nurse who has been sent away stays on that roster", stays_on_roster)
+
+    spares_turns = exemptions.all_changes(before.exemptions, ((unit, nurse, _), _, stored) => {
+      reader = private_rows.read_as(unit)
+      exemption = stored?.read(reader) else return true
+      not after.covers_assigned_turn(reader, nurse, exemption)
+    })
+
+    tx.guard_rule("a new exemption covers no turn that's still assigned", spares_turns)
+
     canceled_is_undone = selections.all_changes(before.selections, ((unit, id), _, stored) => {
       reader = private_rows.read_as(unit)
       made = stored?.read(reader) else return true

@@ -218,6 +218,27 @@ test "a selection isn't rewritten, removed or brought back" {
   })
 }
 
+test "a nurse who has been sent away can't be taken off the roster" {
+  gone = each("cy", "di")
+  key: (Text, Int) = ("icu", march_first().position())
+  roster: List<Text> = ["ann", "bo", "cy", "di"]
+  shift = Shift { roster: roster.filter(nurse => nurse != gone) }
+  expect is_allowed("cat", state => state.shifts.put(key, Private("icu", shift))) == (gone == "di")
+  expect not is_allowed("cat", state => state.shifts.remove(key))
+}
+
+test "an exemption can't be put over a turn that's still assigned" {
+  var before = icu()
+  before.select("new", "di", :assigned)
+  (nurse, kind, date) = (each("cy", "di"), each(Kind.all), march_first().date)
+  exemption = Private("icu", Exemption(date, date, kind, ""))
+  expect is_allowed_from(
+    before,
+    "mia",
+    state => state.exemptions.put(("icu", nurse, "e"), exemption),
+  ) == (nurse == "cy" or kind is :stay_home)
+}
+
 test "a unit has at most 500 staff, and a nurse 100 exemptions" {
   extra = each(0, 1)
   expect is_allowed("mia", state => for n in 0..494 + extra { state.hire("{n}", :nurse) })
