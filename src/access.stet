@@ -6,7 +6,7 @@ import server/http
 import server/private_rows { Private, Reader }
 import ./calendar { ShiftId }
 import ./exemption { Exemption }
-import ./rotation { Kind }
+import ./rotation { Kind, Mark }
 import ./state { Person, Role, Selection, Shift, State, Unit }
 
 // Someone on a unit's staff who is making a request.
@@ -61,6 +61,8 @@ pub fn Viewer.open<T: Copy>(self, stored: Private<T>) -> T {
   stored.read(@reader) else panic("a row is stored under the unit that owns it")
 }
 
+pub spec fn Viewer.opened(self, stored: Private<Mark>) -> Mark? { stored.read(@reader) }
+
 pub fn Viewer.seal<T>(self, take row: T) -> Private<T> { Private(@unit_id(), row) }
 
 pub fn Viewer.unit(self, state: State) -> Unit {
@@ -80,8 +82,28 @@ pub fn Viewer.employs(self, state: State, id: Str) -> Bool {
 
 // The current staff, with their ids, in the order that they were added.
 pub fn Viewer.staff(self, state: State) -> List<(Text, Person)> {
+  claim every (id, person) in result {
+    state.person_at(@unit_id(), id) == person and not person.has_left
+  }
+
+  claim every id: Text {
+    if state.is_on_staff(@unit_id(), id) {
+      any one in result { one.0 == id }
+    }
+  }
+
+  claim result.all_distinct(one => one.0)
+
   var found = List<(Text, Person)>()
   for row in state.staff.all().under(@unit_id()) {
+    invariant every one in found { _rest.rows_left().get((@unit_id(), one.0)) is none }
+    invariant found.all_distinct(one => one.0)
+    invariant every id: Text {
+      if state.is_on_staff(@unit_id(), id) and _rest.rows_left().get((@unit_id(), id)) is none {
+        any one in found { one.0 == id }
+      }
+    }
+
     person = @open(row.value())
     if not person.has_left { found.push((row.key().1, person)) }
   }
@@ -110,7 +132,11 @@ pub fn Viewer.exemptions(self, state: State, nurse: Str) -> List<Disclosed> {
 
 // Anyone on the staff may know this much, since it explains a skip.
 pub fn Viewer.is_exempt(self, state: State, nurse: Str, kind: Kind, date: time.Date) -> Bool {
-  exemptions = state.exemptions.all().under(@key(nurse)).values().map(stored => @open(stored))
+  claim result == state.is_exempt(@unit_id(), nurse, kind, date)
+
+  rows = state.exemptions.all().under(@key(nurse)).to_list()
+  prove every (key, stored) in rows { state.exemptions.row((@unit_id(), nurse, key.2)) == stored }
+  exemptions = rows.map(((_, stored)) => @open(stored))
   rotation.is_exempt(exemptions, kind, date)
 }
 

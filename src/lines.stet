@@ -1,51 +1,137 @@
 // Reads who is present on a shift and where each of them stands, for rotation.stet to put in order.
 import ./access { Viewer }
 import ./calendar { ShiftId }
-import ./rotation { Kind, Mark, Nurse, Rotation, Standing }
-import ./state { Shift, State }
+import ./rotation { is_in_order, is_standing, Kind, Mark, Nurse, Rotation, Standing }
+import ./state { Offer, Shift, State }
 
 // Whether the nurse has been sent to float or stay home for this shift.
 pub fn is_away(state: State, viewer: Viewer, nurse: Str, shift: ShiftId) -> Bool {
-  marks = state.marks.all().under((viewer.unit_id(), nurse, shift.position())).values()
-  marks.any(stored => viewer.open(stored).is_taken())
+  claim result == state.is_sent_away(viewer.unit_id(), nurse, shift.position())
+
+  marks = state.marks.all().under((viewer.unit_id(), nurse, shift.position())).to_list()
+  prove every (key, stored) in marks {
+    state.marks.row((viewer.unit_id(), nurse, shift.position(), key.3)) == stored
+  }
+
+  marks.any(((_, stored)) => viewer.open(stored).is_taken())
 }
 
 // The nurse's turns that are still to be completed or canceled.
 pub fn assigned_turns(state: State, viewer: Viewer, nurse: Str) -> List<Mark> {
+  claim every position: Int {
+    every id: Text {
+      if state.mark_at((viewer.unit_id(), nurse, position, id)) is some(mark)
+          and mark.event is :assigned {
+        result.has(mark)
+      }
+    }
+  }
+
   marks = state.marks.all().under(viewer.key(nurse)).values().map(stored => viewer.open(stored))
   marks.filter(mark => mark.event is :assigned)
 }
 
 // The ids of those on the roster who haven't left the staff or been sent away.
 pub fn present(state: State, viewer: Viewer, id: ShiftId, shift: Shift) -> List<Text> {
+  claim every nurse: Text {
+    result.has(nurse)
+      == (shift.roster.has(nurse)
+        and state.is_on_staff(viewer.unit_id(), nurse)
+        and not state.is_sent_away(viewer.unit_id(), nurse, id.position()))
+  }
+
+  claim result.all_distinct(nurse => nurse)
+
   shift.roster.filter(
     nurse => viewer.employs(state, nurse) and not is_away(state, viewer, nurse, id)
   )
 }
 
+// It reads only as far back as it has to, and gives what the whole history would.
 fn standing(state: State, viewer: Viewer, nurse: Str, rotation: Rotation) -> Standing {
+  claim if state.marks_are_in_order() {
+    is_standing(rotation, state.history_of(viewer.unit_id(), nurse), result)
+  }
+
+  history = recent_history(state, viewer, nurse, rotation)
+  found = rotation.standing(history)
+  spec whole = state.history_of(viewer.unit_id(), nurse)
+  prove if state.marks_are_in_order() { is_standing(rotation, whole, found) } by {
+    state.history_is_in_order(viewer.unit_id(), nurse)
+    prove history == whole[..history.size]
+    rotation.older_marks_change_nothing(whole, history.size, found)
+  }
+
+  found
+}
+
+fn recent_history(state: State, viewer: Viewer, nurse: Str, rotation: Rotation) -> List<Mark> {
+  spec rows = state.rows_of(viewer.unit_id(), nurse)
+  claim result.size <= rows.size
+  claim every at, mark in result { viewer.opened(rows[at].1) == mark }
+  claim result.size == rows.size or (result.last() is some(mark) and rotation.looks_back_to(mark))
+
+  proof state.rows_are_newest_first(viewer.unit_id(), nurse)
   var history = List<Mark>()
   for row in state.marks.all().under(viewer.key(nurse)).reversed() {
+    invariant history.size <= rows.size
+    invariant every at in 0..rows.size {
+      (_rest.rows_left().get(rows[at].0) is none) == (at < history.size)
+    }
+
+    invariant every at in 0..history.size { viewer.opened(rows[at].1) == history[at] }
+
+    prove any at in history.size..rows.size { rows[at].0 == row.key() }
+    prove rows[history.size].0 == row.key()
     mark = viewer.open(row.value())
     history.push(mark)
     if rotation.looks_back_to(mark) { break }
   }
 
-  rotation.standing(history)
+  history
 }
 
 // The ids of the staff who are exempt from this kind of turn on a shift, and aren't on its roster.
-pub fn exempt_absent(
+fn exempt_absent(
   state: State,
   viewer: Viewer,
   id: ShiftId,
   shift: Shift,
   kind: Kind,
 ) -> List<Text> {
+  claim every nurse: Text {
+    result.has(nurse)
+      == (not shift.roster.has(nurse)
+        and state.is_on_staff(viewer.unit_id(), nurse)
+        and state.is_exempt(viewer.unit_id(), nurse, kind, id.date))
+  }
+
+  claim result.all_distinct(nurse => nurse)
+
   staff = viewer.staff(state).map(((nurse, _)) => copy nurse)
   staff.filter(
     nurse => not shift.roster.has(nurse) and viewer.is_exempt(state, nurse, kind, id.date)
   )
+}
+
+// Whether all that the line says of this nurse is what's stored.
+pub spec fn is_as_stored(
+  state: State,
+  unit: Text,
+  shift: ShiftId,
+  kind: Kind,
+  nurse: Nurse,
+) -> Bool {
+  person = state.person_at(unit, nurse.id) else return false
+  settings = state.unit_at(unit) else return false
+  turns = Rotation { rules: settings.turn_rules, kind, date: shift.date }
+  not person.has_left
+    and nurse.is_exempt == state.is_exempt(unit, nurse.id, kind, shift.date)
+    and (nurse.is_absent or nurse.skills == person.skills)
+    and (nurse.is_absent
+      or nurse.has_offered == state.has_offered(unit, nurse.id, kind, shift.position()))
+    and (not state.marks_are_in_order()
+      or is_standing(turns, state.history_of(unit, nurse.id), nurse.standing))
 }
 
 // Puts these nurses in line for one kind of turn on a shift. Those in `absent` have to be exempt.
@@ -57,25 +143,116 @@ pub fn line_for(
   ids: [Text],
   absent: [Text] = [],
 ) -> List<Nurse> {
+  spec unit = viewer.unit_id()
+  proved require every id in absent {
+    not ids.has(id) and state.is_on_staff(unit, id) and state.is_exempt(unit, id, kind, shift.date)
+  }
+
+  claim if succeeds {
+    every nurse in result {
+      is_as_stored(state, unit, shift, kind, nurse) and nurse.is_absent == not ids.has(nurse.id)
+    }
+  }
+
+  claim if succeeds { is_permutation(result.map(nurse => nurse.id), ids + absent) }
+  claim if succeeds {
+    state.unit_at(unit) is some(settings) and is_in_order(result, settings.turn_rules.order)
+  }
+
   rules = viewer.unit(state).turn_rules
   offers = (viewer.shift(state, shift) else Shift {}).offers
   turns = Rotation { rules, kind, date: shift.date }
-  nurses = ids.map(id => Nurse {
+  nurses = ids.map(id => working_nurse(state, viewer, shift, offers, turns, id))
+  absentees = absent.map(id => absent_nurse(state, viewer, shift, turns, id))
+  prove (nurses + absentees).map(nurse => nurse.id) == ids + absent
+  rotation.line_up(nurses + absentees, rules.order)
+}
+
+fn working_nurse(
+  state: State,
+  viewer: Viewer,
+  shift: ShiftId,
+  offers: [Offer],
+  turns: Rotation,
+  id: Str,
+) -> Nurse {
+  spec unit = viewer.unit_id()
+  proved require turns.date == shift.date and state.unit_at(unit)?.turn_rules == turns.rules
+  proved require offers == (state.shift_at(unit, shift.position())?.offers else [])
+  claim if succeeds {
+    result.id == id
+      and not result.is_absent
+      and is_as_stored(state, unit, shift, turns.kind, result)
+  }
+
+  Nurse {
     id,
     skills: viewer.person(state, id).skills,
-    is_exempt: viewer.is_exempt(state, id, kind, shift.date),
-    has_offered: offers.any(offer => offer.nurse == id and offer.kind == kind),
+    is_exempt: viewer.is_exempt(state, id, turns.kind, shift.date),
+    has_offered: offers.any(offer => offer.nurse == id and offer.kind == turns.kind),
     standing: standing(state, viewer, id, turns),
-  })
+  }
+}
 
-  absentees = absent.map(id => Nurse {
+fn absent_nurse(state: State, viewer: Viewer, shift: ShiftId, turns: Rotation, id: Str) -> Nurse {
+  spec unit = viewer.unit_id()
+  proved require turns.date == shift.date and state.unit_at(unit)?.turn_rules == turns.rules
+  proved require state.is_on_staff(unit, id) and state.is_exempt(unit, id, turns.kind, shift.date)
+  claim result.id == id
+    and result.is_absent
+    and is_as_stored(state, unit, shift, turns.kind, result)
+
+  Nurse {
     id,
     skills: [],
     is_exempt: true,
     is_absent: true,
     has_offered: false,
     standing: standing(state, viewer, id, turns),
-  })
+  }
+}
 
-  rotation.line_up(nurses + absentees, rules.order)
+// The line that a selection chooses from.
+pub fn line_to_select(
+  state: State,
+  viewer: Viewer,
+  id: ShiftId,
+  shift: Shift,
+  kind: Kind,
+) -> List<Nurse> {
+  spec unit = viewer.unit_id()
+
+  // It has everyone who is present, and everyone who is exempt and off the roster, once each.
+  claim if succeeds {
+    every nurse: Text {
+      (any one in result { one.id == nurse })
+        == (state.is_on_staff(unit, nurse)
+          and if shift.roster.has(nurse) {
+            not state.is_sent_away(unit, nurse, id.position())
+          } else {
+            state.is_exempt(unit, nurse, kind, id.date)
+          })
+    }
+  }
+
+  claim if succeeds { result.all_distinct(nurse => nurse.id) }
+  claim if succeeds {
+    every nurse in result {
+      is_as_stored(state, unit, id, kind, nurse)
+        and nurse.is_absent == not shift.roster.has(nurse.id)
+    }
+  }
+
+  claim if succeeds {
+    state.unit_at(unit) is some(settings) and is_in_order(result, settings.turn_rules.order)
+  }
+
+  line_for(
+    state,
+    viewer,
+    id,
+    kind,
+    present(state, viewer, id, shift),
+    exempt_absent(state, viewer, id, shift, kind),
+  )
 }

@@ -144,6 +144,24 @@ pub fn Rotation.standing(self, history: [Mark]) -> Standing {
   }
 }
 
+// So a history that's read from the latest shift back can end where `looks_back_to` says.
+pub proof fn Rotation.older_marks_change_nothing(
+  self,
+  history: [Mark],
+  size: Int,
+  standing: Standing,
+) {
+  require 0 <= size <= history.size and is_standing(self, history[..size], standing)
+  require size == history.size or (size > 0 and @looks_back_to(history[size - 1]))
+  require every older in 0..history.size {
+    every newer in 0..older {
+      history[older].shift.position() <= history[newer].shift.position()
+    }
+  }
+
+  claim is_standing(self, history, standing)
+}
+
 fn Rotation.count_recent(self, history: [Mark], event: Event) -> Size {
   claim result == history.count(mark => counts_as(self, mark, event))
 

@@ -1,5 +1,5 @@
 // The stored data, and the rules that every change to it has to follow.
-part safety
+part facts, safety
 
 import time
 import tzdata
@@ -340,10 +340,6 @@ pub fn may_become(from: Event?, to: Event?) -> Bool {
 }
 
 pub type MarkKey = (Text, Text, Int, Text)
-
-pub spec fn State.event_at(self, key: MarkKey) -> Event? {
-  @marks.row(key)?.read(private_rows.read_as(key.0))?.event
-}
 
 fn State.role_of(self, account_id: Str, unit: Reader) -> Role? {
   (_, stored) = try @staff.find(it => it.account, (account_id, unit.owner))

@@ -30,9 +30,7 @@ pub fn select(
     )
   }
 
-  present = lines.present(state, viewer, shift, scheduled)
-  absent = lines.exempt_absent(state, viewer, shift, scheduled, kind)
-  line = lines.line_for(state, viewer, shift, kind, present, absent)
+  line = lines.line_to_select(state, viewer, shift, scheduled, kind)
   choice = selection.choose(line, unit.minimums, wanted, unit.turn_rules.order) catch _ {
     fail error.conflict("the shift is already below a skill minimum", code: "below_minimum")
   }

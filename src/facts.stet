@@ -1,0 +1,103 @@
+// What the stored rows say, in the words that claims use. None of this runs.
+part of state
+
+pub spec fn State.unit_at(self, unit: Text) -> Unit? {
+  @units.row(unit)?.read(private_rows.read_as(unit))
+}
+
+pub spec fn State.person_at(self, unit: Text, nurse: Text) -> Person? {
+  @staff.row((unit, nurse))?.read(private_rows.read_as(unit))
+}
+
+pub spec fn State.shift_at(self, unit: Text, position: Int) -> Shift? {
+  @shifts.row((unit, position))?.read(private_rows.read_as(unit))
+}
+
+pub spec fn State.selection_at(self, unit: Text, id: Text) -> Selection? {
+  @selections.row((unit, id))?.read(private_rows.read_as(unit))
+}
+
+pub spec fn State.mark_at(self, key: MarkKey) -> Mark? {
+  @marks.row(key)?.read(private_rows.read_as(key.0))
+}
+
+pub spec fn State.event_at(self, key: MarkKey) -> Event? { @mark_at(key)?.event }
+
+pub spec fn State.is_on_staff(self, unit: Text, nurse: Text) -> Bool {
+  @person_at(unit, nurse) is some(person) and not person.has_left
+}
+
+pub spec fn State.is_sent_away(self, unit: Text, nurse: Text, position: Int) -> Bool {
+  any id: Text {
+    @event_at((unit, nurse, position, id)) is some(:assigned | :completed)
+  }
+}
+
+pub spec fn State.is_exempt(self, unit: Text, nurse: Text, kind: Kind, date: time.Date) -> Bool {
+  any id: Text {
+    @exemptions.row((unit, nurse, id))?.read(private_rows.read_as(unit)) is some(exemption)
+      and exemption.from <= date <= exemption.through
+      and (exemption.kind else kind) == kind
+  }
+}
+
+pub spec fn State.has_offered(self, unit: Text, nurse: Text, kind: Kind, position: Int) -> Bool {
+  @shift_at(unit, position) is some(shift)
+    and any offer in shift.offers { offer.nurse == nurse and offer.kind == kind }
+}
+
+// ## A nurse's history
+
+pub spec fn State.rows_of(self, unit: Text, nurse: Text) -> [(MarkKey, Private<Mark>)] {
+  @marks.entries().filter(((key, _)) => key.0 == unit and key.1 == nurse).reversed()
+}
+
+// Every mark of theirs, from the latest shift back.
+pub spec fn State.history_of(self, unit: Text, nurse: Text) -> [Mark] {
+  @rows_of(unit, nurse).filter_map(((_, stored)) => stored.read(private_rows.read_as(unit)))
+}
+
+// Whether each mark is stored under its own shift.
+pub spec fn State.marks_are_in_order(self) -> Bool {
+  every key: MarkKey {
+    if @marks.row(key) is some(stored) {
+      stored.read(private_rows.read_as(key.0))?.shift.position() == key.2
+    }
+  }
+}
+
+pub proof fn State.rows_are_newest_first(self, unit: Text, nurse: Text) {
+  spec rows = @rows_of(unit, nurse)
+  claim every (key, stored) in rows {
+    key.0 == unit and key.1 == nurse and @marks.row(key) == stored
+  }
+
+  claim every key: MarkKey {
+    if key.0 == unit and key.1 == nurse and @marks.row(key) is not none {
+      any at in 0..rows.size { rows[at].0 == key }
+    }
+  }
+
+  claim every older in 0..rows.size {
+    every newer in 0..older { rows[older].0 < rows[newer].0 }
+  }
+}
+
+pub proof fn State.history_is_in_order(self, unit: Text, nurse: Text) {
+  require @marks_are_in_order()
+
+  spec history = @history_of(unit, nurse)
+  spec rows = @rows_of(unit, nurse)
+  claim history.size == rows.size
+  claim every at in 0..rows.size { rows[at].1.read(private_rows.read_as(unit)) == history[at] }
+  claim every older in 0..history.size {
+    every newer in 0..older {
+      history[older].shift.position() <= history[newer].shift.position()
+    }
+  }
+
+  @rows_are_newest_first(unit, nurse)
+  prove every (key, stored) in rows {
+    stored.read(private_rows.read_as(unit))?.shift.position() == key.2
+  }
+}
