@@ -46,6 +46,25 @@ pub spec fn State.has_offered(self, unit: Text, nurse: Text, kind: Kind, positio
     and any offer in shift.offers { offer.nurse == nurse and offer.kind == kind }
 }
 
+// Whether everyone whom a selection names has the mark that it says. An essential nurse owes the
+// turn, unless they offered to take it.
+pub spec fn State.is_recorded(self, unit: Text, id: Text, made: Selection) -> Bool {
+  position = made.shift.position()
+  @shift_at(unit, position) is not none
+    and (every pick in made.picks { @event_at((unit, pick.nurse, position, id)) == :assigned })
+    and (every nurse in made.waived_absent { @event_at((unit, nurse, position, id)) == :waived })
+    and every skip in made.skips {
+      event = @event_at((unit, skip.nurse, position, id))
+      if skip.reason is :exempt {
+        event == :waived and not skip.owes_turn
+      } else if skip.owes_turn {
+        event == :deferred
+      } else {
+        @has_offered(unit, skip.nurse, made.kind, position)
+      }
+    }
+}
+
 // ## A nurse's history
 
 pub spec fn State.rows_of(self, unit: Text, nurse: Text) -> [(MarkKey, Private<Mark>)] {

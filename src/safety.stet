@@ -38,6 +38,8 @@ fn State.covers_assigned_turn(self, unit: Reader, nurse: Str, exemption: Exempti
 // Whether everyone whom a new selection names has the mark that it says. An essential nurse has to
 // owe the turn, unless they had offered to take it.
 fn State.has_marks_of(self, unit: Reader, id: Str, made: Selection) -> Bool {
+  claim result == @is_recorded(unit.owner, id, made)
+
   position = made.shift.position()
   shift = @shifts.get((unit.owner, position))?.read(unit) else return false
   made.picks.all(pick => @event_of(unit, pick.nurse, position, id) == :assigned)

@@ -195,7 +195,9 @@ pub State is saved_state.Stored {
       new_row?.read(reader) is some(now) and now == Selection { ..was, is_canceled: true }
     })
 
-    tx.guard_rule("a selection never changes, except to be canceled", records_stand)
+    kept_records_stand =
+      tx.keeps_rule("a selection never changes, except to be canceled", records_stand)
+    proved require kept_records_stand
 
     marks_stand = marks.all_changes(before.marks, ((unit, _, _, id), old_row, new_row) => {
       reader = private_rows.read_as(unit)
@@ -206,7 +208,9 @@ pub State is saved_state.Stored {
       now.shift == was.shift and now.kind == was.kind
     })
 
-    tx.guard_rule("a debt or a waived turn lasts until its selection is canceled", marks_stand)
+    kept_marks_stand =
+      tx.keeps_rule("a debt or a waived turn lasts until its selection is canceled", marks_stand)
+    proved require kept_marks_stand
 
     is_recorded = selections.all_changes(before.selections, ((unit, id), old_row, new_row) => {
       reader = private_rows.read_as(unit)
@@ -214,7 +218,9 @@ pub State is saved_state.Stored {
       old_row is not none or made.is_canceled or after.has_marks_of(reader, id, made)
     })
 
-    tx.guard_rule("a selection's turns and debts are in each nurse's history", is_recorded)
+    kept_is_recorded =
+      tx.keeps_rule("a selection's turns and debts are in each nurse's history", is_recorded)
+    proved require kept_is_recorded
 
     keeps_skills = selections.all_changes(before.selections, ((unit, _), old_row, new_row) => {
       reader = private_rows.read_as(unit)

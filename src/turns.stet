@@ -21,6 +21,21 @@ pub fn select(
 ) -> Text {
   claim every key: MarkKey { may_become((old state).event_at(key), state.event_at(key)) }
 
+  // It adds one selection, with the marks that it names, and changes no row that was there.
+  claim if succeeds {
+    (old state).selections.row(viewer.key(result)) is none
+      and state.selections.differs_only_at((old state).selections, viewer.key(result))
+      and state.selection_at(viewer.unit_id(), result) is some(made)
+      and made.shift == shift
+      and made.kind == kind
+      and not made.is_canceled
+      and state.is_recorded(viewer.unit_id(), result, made)
+  }
+
+  claim every key: MarkKey {
+    if (old state).marks.row(key) is some(row) { state.marks.row(key) == row }
+  }
+
   unit = viewer.unit(state)
   scheduled = error.found(viewer.shift(state, shift))
   if time.days_between(unit.date_at(tx.now), shift.date) > 1 {
@@ -36,8 +51,80 @@ pub fn select(
   }
 
   id = tx.new_id()
+  blank = Selection {
+    shift,
+    kind,
+    wanted,
+    made_by: viewer.person_id,
+    made_at: tx.now,
+    picks: [],
+    skips: [],
+    is_exhaustive: choice.is_exhaustive,
+  }
+
+  save(edit state, viewer, id, with_names(blank, choice.decisions), choice.decisions)
+  id
+}
+
+fn save(edit state: State, viewer: Viewer, id: Str, made: Selection, decisions: [Decision]) {
+  spec unit = viewer.unit_id()
+  proved require records(made, decisions)
+    and state.shift_at(unit, made.shift.position()) is not none
+  proved require every one in decisions {
+    if one.outcome is :essential(why) and not why.owes_turn {
+      state.has_offered(unit, one.nurse.id, made.kind, made.shift.position())
+    }
+  }
+
+  claim (old state).selections.row((unit, id)) is none
+  claim state.selections.differs_only_at((old state).selections, (unit, id))
+  claim state.selection_at(unit, id) == made and state.is_recorded(unit, id, made)
+  claim adds_marks(old state, state, unit, id, made.shift, made.kind, decisions)
+
+  add_marks(edit state, viewer, id, made.shift, made.kind, decisions)
+  state.selections.insert(viewer.key(id), viewer.seal(made))
+  spec position = made.shift.position()
+  prove every one in decisions {
+    event = state.event_at((unit, one.nurse.id, position, id))
+    (if one.outcome is :goes { event == :assigned } else { true })
+      and (if one.outcome is :exempt { event == :waived } else { true })
+      and (if one.outcome is :essential(why) and why.owes_turn { event == :deferred } else { true })
+  }
+}
+
+// Whether a selection names just the nurses that these decisions reach, each in the right list.
+spec fn records(made: Selection, decisions: [Decision]) -> Bool {
+  (every one in decisions {
+    if event_for(one) is some(event) { made.accounts_for(one.nurse.id, event) }
+  })
+    and (every pick in made.picks {
+      any one in decisions { one.nurse.id == pick.nurse and one.outcome is :goes }
+    })
+    and (every nurse in made.waived_absent {
+      any one in decisions { one.nurse.id == nurse and one.outcome is :exempt }
+    })
+    and every skip in made.skips {
+      any one in decisions {
+        one.nurse.id == skip.nurse and match skip.reason {
+          :exempt => one.outcome is :exempt and not skip.owes_turn
+          :essential => one.outcome is :essential(why)
+            and why.owes_turn == skip.owes_turn
+            and why.skills == skip.skills
+        }
+      }
+    }
+}
+
+fn with_names(blank: Selection, decisions: [Decision]) -> Selection {
+  claim records(result, decisions)
+  claim result.shift == blank.shift
+    and result.kind == blank.kind
+    and result.is_canceled == blank.is_canceled
+
   var picks = List<Pick>(), skips = List<Skip>(), waived_absent = List<Text>()
-  for decision in choice.decisions {
+  for at, decision in decisions {
+    invariant records(Selection { ..blank, picks, skips, waived_absent }, decisions[..at])
+
     nurse = decision.nurse
     match decision.outcome {
       :goes => picks.push(Pick { nurse: nurse.id, reason: reason_to_pick(nurse) })
@@ -53,21 +140,30 @@ pub fn select(
     }
   }
 
-  made = Selection {
-    shift,
-    kind,
-    wanted,
-    made_by: viewer.person_id,
-    made_at: tx.now,
-    picks,
-    skips,
-    is_exhaustive: choice.is_exhaustive,
-    waived_absent,
-  }
+  Selection { ..blank, picks, skips, waived_absent }
+}
 
-  state.selections.insert(viewer.key(id), viewer.seal(made))
-  add_marks(edit state, viewer, id, shift, kind, choice.decisions)
-  id
+// Whether the only change to the marks is that these decisions have theirs.
+spec fn adds_marks(
+  before: State,
+  after: State,
+  unit: Text,
+  id: Text,
+  shift: ShiftId,
+  kind: Kind,
+  decisions: [Decision],
+) -> Bool {
+  (every one in decisions {
+    if event_for(one) is some(event) {
+      after.mark_at((unit, one.nurse.id, shift.position(), id)) == Mark { shift, kind, event }
+    }
+  })
+    and every key: MarkKey {
+      after.marks.row(key) == before.marks.row(key)
+        or (before.marks.row(key) is none and any one in decisions {
+          key == (unit, one.nurse.id, shift.position(), id) and event_for(one) is not none
+        })
+    }
 }
 
 fn add_marks(
@@ -78,16 +174,10 @@ fn add_marks(
   kind: Kind,
   decisions: [Decision],
 ) {
-  claim every key: MarkKey { may_become((old state).event_at(key), state.event_at(key)) }
+  claim adds_marks(old state, state, viewer.unit_id(), id, shift, kind, decisions)
 
-  for decision in decisions {
-    invariant every key: MarkKey {
-      if (old state).event_at(key) is some(earlier) {
-        state.event_at(key) == earlier
-      } else {
-        state.event_at(key) != :completed
-      }
-    }
+  for at, decision in decisions {
+    invariant adds_marks(old state, state, viewer.unit_id(), id, shift, kind, decisions[..at])
 
     event = event_for(decision) else continue
     mark = Mark { shift, kind, event }
@@ -148,19 +238,32 @@ pub fn cancel(edit state: State, viewer: Viewer, id: Str, nurse: Str) {
   }
 }
 
+// Whether the only marks to change are this selection's, whose turns are canceled and skips
+// removed.
+spec fn only_undoes(before: State, after: State, unit: Text, id: Text) -> Bool {
+  every key: MarkKey {
+    after.marks.row(key) == before.marks.row(key)
+      or (key.0 == unit and key.3 == id and before.mark_at(key) is some(was) and match was.event {
+        :assigned => after.mark_at(key) == Mark { ..was, event: :canceled }
+        :deferred | :waived => after.marks.row(key) is none
+        :completed | :canceled => false
+      })
+  }
+}
+
 // Leaves everyone standing as if the selection had never been made.
 pub fn cancel_selection(edit state: State, viewer: Viewer, id: Str) {
+  claim only_undoes(old state, state, viewer.unit_id(), id)
+
   made = viewer.selection(state, id)
   for pick in made.picks {
-    invariant every key: MarkKey { may_become((old state).event_at(key), state.event_at(key)) }
+    invariant only_undoes(old state, state, viewer.unit_id(), id)
 
     settle(edit state, viewer, viewer.mark_key(pick.nurse, made.shift, id), :canceled)
   }
 
   for nurse in made.skips.map(skip => copy skip.nurse) + made.waived_absent {
-    invariant every other: MarkKey {
-      may_become((old state).event_at(other), state.event_at(other))
-    }
+    invariant only_undoes(old state, state, viewer.unit_id(), id)
 
     key = viewer.mark_key(nurse, made.shift, id)
     if state.marks.get(key) is some(stored) and viewer.open(stored).event is :deferred | :waived {
