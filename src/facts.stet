@@ -46,6 +46,14 @@ pub spec fn State.has_offered(self, unit: Text, nurse: Text, kind: Kind, positio
     and any offer in shift.offers { offer.nurse == nurse and offer.kind == kind }
 }
 
+// Whether everyone who has been sent away from a shift's roster is on this one too.
+pub spec fn State.keeps_turns(self, unit: Text, position: Int, roster: [Text]) -> Bool {
+  shift = @shift_at(unit, position) else return true
+  every nurse in shift.roster {
+    roster.has(nurse) or not @is_sent_away(unit, nurse, position)
+  }
+}
+
 // Whether everyone whom a selection names has the mark that it says. An essential nurse owes the
 // turn, unless they offered to take it.
 pub spec fn State.is_recorded(self, unit: Text, id: Text, made: Selection) -> Bool {
@@ -63,6 +71,23 @@ pub spec fn State.is_recorded(self, unit: Text, id: Text, made: Selection) -> Bo
         @has_offered(unit, skip.nurse, made.kind, position)
       }
     }
+}
+
+// Whether a nurse may be given this event on a shift. Just those who are exempt have a turn waived,
+// and only someone who is present goes or owes.
+pub spec fn State.may_be_given(
+  self,
+  unit: Text,
+  nurse: Text,
+  shift: ShiftId,
+  kind: Kind,
+  event: Event,
+) -> Bool {
+  roster = @shift_at(unit, shift.position())?.roster else return false
+  @is_on_staff(unit, nurse)
+    and @is_exempt(unit, nurse, kind, shift.date) == (event is :waived)
+    and (event is :waived
+      or (roster.has(nurse) and not @is_sent_away(unit, nurse, shift.position())))
 }
 
 // ## A nurse's history

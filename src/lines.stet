@@ -2,7 +2,7 @@
 import ./access { Viewer }
 import ./calendar { ShiftId }
 import ./rotation { is_in_order, is_standing, Kind, Mark, Nurse, Rotation, Standing }
-import ./state { Offer, Shift, State }
+import ./state { MarkKey, Offer, Shift, State }
 
 // Whether the nurse has been sent to float or stay home for this shift.
 pub fn is_away(state: State, viewer: Viewer, nurse: Str, shift: ShiftId) -> Bool {
@@ -18,12 +18,9 @@ pub fn is_away(state: State, viewer: Viewer, nurse: Str, shift: ShiftId) -> Bool
 
 // The nurse's turns that are still to be completed or canceled.
 pub fn assigned_turns(state: State, viewer: Viewer, nurse: Str) -> List<Mark> {
-  claim every position: Int {
-    every id: Text {
-      if state.mark_at((viewer.unit_id(), nurse, position, id)) is some(mark)
-          and mark.event is :assigned {
-        result.has(mark)
-      }
+  claim every key: MarkKey {
+    if key.0 == viewer.unit_id() and key.1 == nurse and state.mark_at(key) is some(mark) {
+      if mark.event is :assigned { result.has(mark) }
     }
   }
 

@@ -3,25 +3,31 @@
 part of state
 
 // Whether a new mark comes with a new selection that accounts for it, is of someone on the staff,
-// and agrees with their exemptions. Unless it's waived, they have to be present.
+// and agrees with their exemptions. Unless it's waived, they have to be present, and have no
+// other turn on that shift.
 fn State.allows_new_mark(self, before: State, unit: Reader, key: MarkKey, mark: Mark) -> Bool {
   (_, nurse, position, id) = key
   made = @selections.get((unit.owner, id))?.read(unit) else return false
   shift = @shifts.get((unit.owner, position))?.read(unit) else return false
   person = @staff.get((unit.owner, nurse))?.read(unit) else return false
-  is_exempt = @exemptions.all().under((unit.owner, nurse)).values().any(stored => {
-    stored.read(unit) is some(exemption) and covers(exemption, mark)
-  })
-
-  was_present = shift.roster.has(nurse) and before.live_turns(unit, nurse, position) == 0
+  was_present = shift.roster.has(nurse) and before.live_turns(unit, nurse, position).is_empty()
   not before.selections.has((unit.owner, id))
     and made.accounts_for(nurse, mark.event)
     and made.kind == mark.kind
     and made.shift == mark.shift
     and mark.shift.position() == position
     and not person.has_left
-    and (mark.event is :waived or was_present)
-    and is_exempt == (mark.event is :waived)
+    and (mark.event is :waived
+      or (was_present and @live_turns(unit, nurse, position).all(other => other == id)))
+    and @is_covered(unit, nurse, mark) == (mark.event is :waived)
+}
+
+fn State.is_covered(self, unit: Reader, nurse: Str, mark: Mark) -> Bool {
+  claim result == @is_exempt(unit.owner, nurse, mark.kind, mark.shift.date)
+
+  rows = @exemptions.all().under((unit.owner, nurse)).to_list()
+  prove every (key, stored) in rows { @exemptions.row((unit.owner, nurse, key.2)) == stored }
+  rows.any(((_, stored)) => stored.read(unit) is some(exemption) and covers(exemption, mark))
 }
 
 fn covers(exemption: Exemption, mark: Mark) -> Bool {
@@ -30,7 +36,22 @@ fn covers(exemption: Exemption, mark: Mark) -> Bool {
 }
 
 fn State.covers_assigned_turn(self, unit: Reader, nurse: Str, exemption: Exemption) -> Bool {
-  @marks.all().under((unit.owner, nurse)).values().any(stored => {
+  claim if result {
+    any key: MarkKey {
+      key.0 == unit.owner
+        and key.1 == nurse
+        and @mark_at(key) is some(mark)
+        and mark.event is :assigned
+        and covers(exemption, mark)
+    }
+  }
+
+  rows = @marks.all().under((unit.owner, nurse)).to_list()
+  prove every (key, stored) in rows {
+    key.0 == unit.owner and key.1 == nurse and @marks.row(key) == stored
+  }
+
+  rows.any(((_, stored)) => {
     stored.read(unit) is some(mark) and mark.event is :assigned and covers(exemption, mark)
   })
 }
@@ -55,10 +76,19 @@ fn State.event_of(self, unit: Reader, nurse: Str, position: Int, id: Str) -> Eve
   @marks.get((unit.owner, nurse, position, id))?.read(unit)?.event
 }
 
-// How many of the nurse's turns on a shift haven't been canceled.
-fn State.live_turns(self, unit: Reader, nurse: Str, position: Int) -> Int {
-  marks = @marks.all().under((unit.owner, nurse, position)).values()
-  marks.count(stored => stored.read(unit)?.event is some(:assigned | :completed))
+// The selections that gave the nurse a turn on this shift, which hasn't been canceled.
+fn State.live_turns(self, unit: Reader, nurse: Str, position: Int) -> List<Text> {
+  claim every id in result {
+    @event_at((unit.owner, nurse, position, id)) is some(:assigned | :completed)
+  }
+
+  claim result.is_empty() == not @is_sent_away(unit.owner, nurse, position)
+
+  rows = @marks.all().under((unit.owner, nurse, position)).to_list()
+  prove every (key, stored) in rows { @marks.row((unit.owner, nurse, position, key.3)) == stored }
+  rows
+    .filter(((_, stored)) => stored.read(unit)?.event is some(:assigned | :completed))
+    .map(((key, _)) => copy key.3)
 }
 
 // Whether all that's left of a selection is canceled turns. It looks at everyone who has ever been
@@ -76,7 +106,7 @@ fn State.keeps_minimums(self, unit: Reader, position: Int) -> Bool {
   var holders = Map<Text, Int>()
   for nurse in shift.roster {
     person = @staff.get((unit.owner, nurse))?.read(unit) else return false
-    if person.has_left or @live_turns(unit, nurse, position) > 0 { continue }
+    if person.has_left or not @live_turns(unit, nurse, position).is_empty() { continue }
     for skill in Set.of(person.skills) { holders.increment(skill) }
   }
 

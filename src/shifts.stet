@@ -101,14 +101,26 @@ fn set_roster(
       )
     }
 
-    for nurse in shift.roster {
-      if not new.roster.has(nurse) { check_has_no_turn(state, viewer, nurse, id) }
-    }
-
     shift.set_roster(new.roster)
-    state.shifts.put(viewer.shift_key(id), viewer.seal(shift))
+    save(edit state, viewer, id, shift)
     http.json_of(200, view_of(state, viewer, id))
   })
+}
+
+// Fails if this shift's new roster leaves out a nurse who has been sent away.
+fn save(edit state: State, viewer: Viewer, id: ShiftId, changed: Shift) {
+  spec key = viewer.shift_key(id)
+  claim succeeds == (old state).keeps_turns(key.0, key.1, changed.roster)
+  claim if succeeds {
+    state.shifts.differs_only_at((old state).shifts, key)
+      and state.shift_at(key.0, key.1) == changed
+  }
+
+  for nurse in (viewer.shift(state, id) else Shift {}).roster {
+    if not changed.roster.has(nurse) { check_has_no_turn(state, viewer, nurse, id) }
+  }
+
+  state.shifts.put(viewer.shift_key(id), viewer.seal(changed))
 }
 
 pub fn check_is_on_roster(shift: Shift, nurse: Str) {
@@ -119,6 +131,8 @@ pub fn check_is_on_roster(shift: Shift, nurse: Str) {
 
 // A nurse who has a turn on a shift can't be taken off it, or offer to take another.
 pub fn check_has_no_turn(state: State, viewer: Viewer, nurse: Str, shift: ShiftId) {
+  claim fails == state.is_sent_away(viewer.unit_id(), nurse, shift.position())
+
   if lines.is_away(state, viewer, nurse, shift) {
     fail error.conflict("that nurse has been sent away for this shift", code: "has_turn")
   }

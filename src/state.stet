@@ -233,14 +233,14 @@ pub State is saved_state.Stored {
     marks_are_fair = marks.all_changes(before.marks, (key, old_row, new_row) => {
       reader = private_rows.read_as(key.0)
       mark = new_row?.read(reader) else return true
-      after.live_turns(reader, key.1, key.2) <= 1
-        and (old_row is not none or after.allows_new_mark(before, reader, key, mark))
+      old_row is not none or after.allows_new_mark(before, reader, key, mark)
     })
 
-    tx.guard_rule(
+    kept_marks_are_fair = tx.keeps_rule(
       "a turn or a debt goes only to a nurse who is present and not exempt",
       marks_are_fair,
     )
+    proved require kept_marks_are_fair
 
     // A turn could also come to be an absent or exempt nurse's by a change to the other row.
     stays_on_roster = shifts.all_changes(before.shifts, ((unit, position), old_row, new_row) => {
@@ -248,11 +248,13 @@ pub State is saved_state.Stored {
       was = old_row?.read(reader) else return true
       was.roster.all(nurse => {
         new_row?.read(reader)?.roster.has(nurse) == true
-          or after.live_turns(reader, nurse, position) == 0
+          or after.live_turns(reader, nurse, position).is_empty()
       })
     })
 
-    tx.guard_rule("a nurse who has been sent away stays on that roster", stays_on_roster)
+    kept_stays_on_roster =
+      tx.keeps_rule("a nurse who has been sent away stays on that roster", stays_on_roster)
+    proved require kept_stays_on_roster
 
     spares_turns = exemptions.all_changes(before.exemptions, ((unit, nurse, _), _, stored) => {
       reader = private_rows.read_as(unit)
@@ -260,7 +262,9 @@ pub State is saved_state.Stored {
       not after.covers_assigned_turn(reader, nurse, exemption)
     })
 
-    tx.guard_rule("a new exemption covers no turn that's still assigned", spares_turns)
+    kept_spares_turns =
+      tx.keeps_rule("a new exemption covers no turn that's still assigned", spares_turns)
+    proved require kept_spares_turns
 
     canceled_is_undone = selections.all_changes(before.selections, ((unit, id), _, stored) => {
       reader = private_rows.read_as(unit)

@@ -116,6 +116,19 @@ test "only someone who is present gets a turn or a debt" {
   expect not is_allowed("cat", state => state.select("new", each("cy", "mia"), event))
 }
 
+test "one change can't give a nurse two turns on a shift" {
+  second = each("cat", "di")
+  var before = icu()
+  before.shifts.put(("icu", march_first().position()), Private("icu", Shift {
+    roster: ["ann", "cat", "cy", "di"],
+  }))
+
+  expect is_allowed_from(before, "cat", state => {
+    state.select("new", "di", :assigned)
+    state.select("newer", second, :assigned)
+  }) == (second == "cat")
+}
+
 test "off the roster, a turn is waived only for someone who is exempt and still on the staff" {
   (nurse, has_left, event) = (each("bo", "di"), each(false, true), each(Event.all))
   expect is_allowed("mia", state => {

@@ -42,6 +42,13 @@ fn record(caller: SignedIn<Text>, request: Request, unit: Str, new: NewSwap) -> 
 }
 
 fn hand_over(edit state: State, viewer: Viewer, id: ShiftId, swap: Swap) {
+  spec key = viewer.shift_key(id)
+  claim state.shifts.differs_only_at((old state).shifts, key)
+  claim if succeeds {
+    state.shift_at(key.0, key.1) is some(shift)
+      and (old state).keeps_turns(key.0, key.1, shift.roster)
+  }
+
   before = error.found(viewer.shift(state, id))
   shifts.check_is_on_roster(before, swap.from)
   shifts.check_has_no_turn(state, viewer, swap.from, id)
@@ -58,6 +65,7 @@ fn hand_over(edit state: State, viewer: Viewer, id: ShiftId, swap: Swap) {
     copy nurse
   }))
 
+  prove every at, nurse in before.roster { nurse == swap.from or after.roster[at] == nurse }
   after.swaps.push(swap)
 
   // Those who were sent away could go only because of who stayed.

@@ -36,6 +36,19 @@ pub fn select(
     if (old state).marks.row(key) is some(row) { state.marks.row(key) == row }
   }
 
+  claim if succeeds {
+    every key: MarkKey {
+      if (old state).marks.row(key) is none and state.marks.row(key) is not none {
+        key == viewer.mark_key(key.1, shift, result)
+          and state.mark_at(key) is some(mark)
+          and mark.shift == shift
+          and mark.kind == kind
+          and state.selection_at(key.0, result)?.accounts_for(key.1, mark.event) == true
+          and (old state).may_be_given(key.0, key.1, shift, kind, mark.event)
+      }
+    }
+  }
+
   unit = viewer.unit(state)
   scheduled = error.found(viewer.shift(state, shift))
   if time.days_between(unit.date_at(tx.now), shift.date) > 1 {
@@ -48,6 +61,12 @@ pub fn select(
   line = lines.line_to_select(state, viewer, shift, scheduled, kind)
   choice = selection.choose(line, unit.minimums, wanted, unit.turn_rules.order) catch _ {
     fail error.conflict("the shift is already below a skill minimum", code: "below_minimum")
+  }
+
+  prove every one in choice.decisions {
+    if event_for(one) is some(event) {
+      state.may_be_given(viewer.unit_id(), one.nurse.id, shift, kind, event)
+    }
   }
 
   id = tx.new_id()
