@@ -80,6 +80,11 @@ pub fn Viewer.employs(self, state: State, id: Str) -> Bool {
   state.staff.get(@key(id)) is some(stored) and not @open(stored).has_left
 }
 
+// For an id from a stored row. Those who have left keep theirs.
+pub fn Viewer.stored_person(self, state: State, id: Str) -> Person {
+  @open(state.staff.get(@key(id)) else panic("nobody's row is ever removed"))
+}
+
 // The current staff, with their ids, in the order that they were added.
 pub fn Viewer.staff(self, state: State) -> List<(Text, Person)> {
   claim every (id, person) in result {

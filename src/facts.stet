@@ -46,6 +46,22 @@ pub spec fn State.has_offered(self, unit: Text, nurse: Text, kind: Kind, positio
     and any offer in shift.offers { offer.nurse == nurse and offer.kind == kind }
 }
 
+pub spec fn State.brings_skill(self, unit: Text, nurse: Text, position: Int, skill: Skill) -> Bool {
+  person = @person_at(unit, nurse) else return false
+  person.skills.has(skill) and not person.has_left and not @is_sent_away(unit, nurse, position)
+}
+
+// Whether those who are present on a shift have the skills that its unit requires.
+pub spec fn State.meets_minimums(self, unit: Text, position: Int) -> Bool {
+  settings = @unit_at(unit) else return false
+  shift = @shift_at(unit, position) else return false
+  (every nurse in shift.roster { @person_at(unit, nurse) is not none })
+    and every minimum in settings.minimums {
+      shift.roster.count(nurse => @brings_skill(unit, nurse, position, minimum.skill))
+        >= minimum.count
+    }
+}
+
 // Whether everyone who has been sent away from a shift's roster is on this one too.
 pub spec fn State.keeps_turns(self, unit: Text, position: Int, roster: [Text]) -> Bool {
   shift = @shift_at(unit, position) else return true

@@ -38,9 +38,11 @@ pub fn present(state: State, viewer: Viewer, id: ShiftId, shift: Shift) -> List<
   }
 
   claim result.all_distinct(nurse => nurse)
+  claim every nurse in shift.roster { state.person_at(viewer.unit_id(), nurse) is not none }
 
   shift.roster.filter(
-    nurse => viewer.employs(state, nurse) and not is_away(state, viewer, nurse, id)
+    nurse => not viewer.stored_person(state, nurse).has_left
+      and not is_away(state, viewer, nurse, id)
   )
 }
 
@@ -233,6 +235,10 @@ pub fn line_to_select(
   }
 
   claim if succeeds { result.all_distinct(nurse => nurse.id) }
+  claim if succeeds {
+    every nurse in shift.roster { state.person_at(unit, nurse) is not none }
+  }
+
   claim if succeeds {
     every nurse in result {
       is_as_stored(state, unit, id, kind, nurse)

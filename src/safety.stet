@@ -101,14 +101,25 @@ fn State.is_undone(self, unit: Reader, id: Str, position: Int) -> Bool {
 }
 
 fn State.keeps_minimums(self, unit: Reader, position: Int) -> Bool {
+  claim result == @meets_minimums(unit.owner, position)
+
   settings = @units.get(unit.owner)?.read(unit) else return false
   shift = @shifts.get((unit.owner, position))?.read(unit) else return false
-  var holders = Map<Text, Int>()
-  for nurse in shift.roster {
+  var staying = List<Skills>()
+  for at, nurse in shift.roster {
+    invariant every earlier in shift.roster[..at] { @person_at(unit.owner, earlier) is not none }
+    invariant every minimum in settings.minimums {
+      staying.count(skills => skills.has(minimum.skill)) == shift.roster[..at].count(
+        earlier => @brings_skill(unit.owner, earlier, position, minimum.skill)
+      )
+    }
+
     person = @staff.get((unit.owner, nurse))?.read(unit) else return false
     if person.has_left or not @live_turns(unit, nurse, position).is_empty() { continue }
-    for skill in Set.of(person.skills) { holders.increment(skill) }
+    staying.push(person.skills)
   }
 
-  settings.minimums.all(minimum => (holders.get(minimum.skill) else 0) >= minimum.count)
+  settings.minimums.all(
+    minimum => staying.count(skills => skills.has(minimum.skill)) >= minimum.count
+  )
 }

@@ -18,7 +18,7 @@ spec fn holders(nurses: [Nurse], skill: Str) -> Int {
   nurses.count(nurse => nurse.skills.has(skill))
 }
 
-spec fn staying(decisions: [Decision], skill: Str) -> Int {
+pub spec fn staying(decisions: [Decision], skill: Str) -> Int {
   decisions.count(one => one.outcome is not :goes and one.nurse.skills.has(skill))
 }
 

@@ -20,8 +20,7 @@ pub data Named is Json { id: Text, name: Text }
 
 // This also names those who have left.
 pub fn named(state: State, viewer: Viewer, id: Str) -> Named {
-  stored = state.staff.get(viewer.key(id)) else panic("nobody's row is ever removed")
-  Named { id, name: viewer.open(stored).name }
+  Named { id, name: viewer.stored_person(state, id).name }
 }
 
 pub fn shortfalls(state: State, viewer: Viewer, present: [Text]) -> List<Shortfall> {

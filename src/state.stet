@@ -10,7 +10,7 @@ import server/store
 import ./calendar { ShiftId }
 import ./exemption { Exemption }
 import ./rotation { Event, Kind, Mark, TurnRules }
-import ./skills { Headcount, Minimums, Skills }
+import ./skills { Headcount, Minimums, Skill, Skills }
 
 pub type Name = Text
   where not unicode.trim(it).is_empty() and it.char_count() <= 80, "must be 1 to 80 characters"
@@ -228,7 +228,9 @@ pub State is saved_state.Stored {
       old_row is not none or after.keeps_minimums(reader, made.shift.position())
     })
 
-    tx.guard_rule("a selection leaves its shift with the required skills", keeps_skills)
+    kept_keeps_skills =
+      tx.keeps_rule("a selection leaves its shift with the required skills", keeps_skills)
+    proved require kept_keeps_skills
 
     marks_are_fair = marks.all_changes(before.marks, (key, old_row, new_row) => {
       reader = private_rows.read_as(key.0)

@@ -7,7 +7,7 @@ import ./calendar { ShiftId }
 import ./lines
 import ./rotation { Event, Kind, Mark, Nurse }
 import ./selection { Decision }
-import ./skills { Headcount }
+import ./skills { Headcount, Skill }
 import ./state { MarkKey, may_become, Pick, PickReason, Selection, Skip, State }
 
 // Chooses up to `wanted` more nurses from those who are present, and returns the selection's id.
@@ -49,6 +49,8 @@ pub fn select(
     }
   }
 
+  claim if succeeds { state.meets_minimums(viewer.unit_id(), shift.position()) }
+
   unit = viewer.unit(state)
   scheduled = error.found(viewer.shift(state, shift))
   if time.days_between(unit.date_at(tx.now), shift.date) > 1 {
@@ -82,7 +84,60 @@ pub fn select(
   }
 
   save(edit state, viewer, id, with_names(blank, choice.decisions), choice.decisions)
+  prove every minimum in unit.minimums {
+    scheduled.roster.count(
+      nurse => state.brings_skill(viewer.unit_id(), nurse, shift.position(), minimum.skill)
+    ) >= minimum.count
+  } by {
+    those_not_picked_stay(
+      old state,
+      state,
+      viewer.unit_id(),
+      id,
+      shift,
+      kind,
+      choice.decisions,
+      scheduled.roster,
+      minimum.skill,
+    )
+  }
+
   id
+}
+
+// Each nurse whom the choice counted on for a skill is still present once it's saved.
+proof fn those_not_picked_stay(
+  before: State,
+  after: State,
+  unit: Text,
+  id: Text,
+  shift: ShiftId,
+  kind: Kind,
+  decisions: [Decision],
+  roster: [Text],
+  skill: Skill,
+) {
+  spec position = shift.position()
+
+  require adds_marks(before, after, unit, id, shift, kind, decisions)
+    and identical(after.staff, before.staff)
+  require decisions.all_distinct(one => one.nurse.id)
+  require every one in decisions {
+    if one.nurse.skills.has(skill) {
+      roster.has(one.nurse.id) and before.brings_skill(unit, one.nurse.id, position, skill)
+    }
+  }
+
+  claim roster.count(nurse => after.brings_skill(unit, nurse, position, skill))
+    >= selection.staying(decisions, skill)
+
+  counted = decisions.filter(one => one.outcome is not :goes and one.nurse.skills.has(skill))
+  prove every one in counted { not after.is_sent_away(unit, one.nurse.id, position) }
+  pigeonhole(
+    counted,
+    one => one.nurse.id,
+    roster.filter(nurse => after.brings_skill(unit, nurse, position, skill)),
+  )
 }
 
 fn save(edit state: State, viewer: Viewer, id: Str, made: Selection, decisions: [Decision]) {
