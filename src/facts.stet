@@ -46,6 +46,15 @@ pub spec fn State.has_offered(self, unit: Text, nurse: Text, kind: Kind, positio
     and any offer in shift.offers { offer.nurse == nurse and offer.kind == kind }
 }
 
+// Whether all that's left of a selection is canceled turns.
+pub spec fn State.is_undone_at(self, unit: Text, id: Text, position: Int) -> Bool {
+  every key: MarkKey {
+    if key.0 == unit and key.2 == position and key.3 == id and @marks.row(key) is not none {
+      @event_at(key) == :canceled
+    }
+  }
+}
+
 pub spec fn State.brings_skill(self, unit: Text, nurse: Text, position: Int, skill: Skill) -> Bool {
   person = @person_at(unit, nurse) else return false
   person.skills.has(skill) and not person.has_left and not @is_sent_away(unit, nurse, position)
@@ -125,6 +134,19 @@ pub spec fn State.marks_are_in_order(self) -> Bool {
     }
   }
 }
+
+// Whether each mark is one that its selection accounts for, so that canceling that finds it.
+pub spec fn State.marks_are_accounted_for(self) -> Bool {
+  every key: MarkKey {
+    if @mark_at(key) is some(mark) {
+      @selection_at(key.0, key.3) is some(made) and made.accounts_for(key.1, mark.event)
+    }
+  }
+}
+
+pub spec fn State.is_valid(self) -> Bool { @marks_are_in_order() and @marks_are_accounted_for() }
+
+pub proof fn new_state_is_valid() { claim State {}.is_valid() }
 
 pub proof fn State.rows_are_newest_first(self, unit: Text, nurse: Text) {
   spec rows = @rows_of(unit, nurse)

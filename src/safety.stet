@@ -94,6 +94,8 @@ fn State.live_turns(self, unit: Reader, nurse: Str, position: Int) -> List<Text>
 // Whether all that's left of a selection is canceled turns. It looks at everyone who has ever been
 // on the staff, and not just those whom the selection names.
 fn State.is_undone(self, unit: Reader, id: Str, position: Int) -> Bool {
+  claim if @is_undone_at(unit.owner, id, position) { result }
+
   @staff.all().under(unit.owner).keys().all(((_, nurse)) => {
     stored = @marks.get((unit.owner, nurse, position, id)) else return true
     stored.read(unit)?.event == :canceled

@@ -276,6 +276,13 @@ pub State is saved_state.Stored {
 
     tx.guard_rule("a canceled selection leaves no turn, debt or waived turn", canceled_is_undone)
 
+    // A new store is valid, and every change keeps it so. From a valid one, no route breaks the
+    // rule above.
+    if not tx.skips_proof {
+      proved require if before.is_valid() { after.is_valid() }
+      proved require if before.is_valid() { canceled_is_undone }
+    }
+
     // A request may break the rest. They have messages, so it gets 409 and not 500.
     tx.guard_rule(
       "a unit keeps a manager",

@@ -304,9 +304,12 @@ pub fn complete(edit state: State, viewer: Viewer, id: Str, nurse: Str, now: Mom
 
 // Canceling a selection's last turn cancels the selection too, since nobody went.
 pub fn cancel(edit state: State, viewer: Viewer, id: Str, nurse: Str) {
+  claim if succeeds and (old state).is_valid() { state.is_valid() }
+
   made = viewer.selection(state, id)
   if not made.has_picked(nurse) { fail error.not_found() }
   settle(edit state, viewer, viewer.mark_key(nurse, made.shift, id), :canceled)
+  prove if (old state).is_valid() { state.is_valid() }
   if made.picks.all(pick => status(state, viewer, id, made, pick.nurse) is :canceled) {
     cancel_selection(edit state, viewer, id)
   }
@@ -327,17 +330,36 @@ spec fn only_undoes(before: State, after: State, unit: Text, id: Text) -> Bool {
 
 // Leaves everyone standing as if the selection had never been made.
 pub fn cancel_selection(edit state: State, viewer: Viewer, id: Str) {
-  claim only_undoes(old state, state, viewer.unit_id(), id)
+  spec unit = viewer.unit_id()
+  claim only_undoes(old state, state, unit, id)
+  claim if succeeds and (old state).is_valid() { state.is_valid() }
+  claim if succeeds {
+    (old state).selection_at(unit, id) is some(was)
+      and state.selection_at(unit, id) == Selection { ..was, is_canceled: true }
+      and state.selections.differs_only_at((old state).selections, (unit, id))
+      and if (old state).is_valid() { state.is_undone_at(unit, id, was.shift.position()) }
+  }
 
   made = viewer.selection(state, id)
-  for pick in made.picks {
-    invariant only_undoes(old state, state, viewer.unit_id(), id)
+  for at, pick in made.picks {
+    invariant only_undoes(old state, state, unit, id)
+    invariant every done in made.picks[..at] {
+      state.event_at((unit, done.nurse, made.shift.position(), id)) == :canceled
+    }
 
     settle(edit state, viewer, viewer.mark_key(pick.nurse, made.shift, id), :canceled)
   }
 
-  for nurse in made.skips.map(skip => copy skip.nurse) + made.waived_absent {
-    invariant only_undoes(old state, state, viewer.unit_id(), id)
+  skipped = made.skips.map(skip => copy skip.nurse) + made.waived_absent
+  for at, nurse in skipped {
+    invariant only_undoes(old state, state, unit, id)
+    invariant every pick in made.picks {
+      state.event_at((unit, pick.nurse, made.shift.position(), id)) == :canceled
+    }
+
+    invariant every done in skipped[..at] {
+      state.event_at((unit, done, made.shift.position(), id)) is not some(:deferred | :waived)
+    }
 
     key = viewer.mark_key(nurse, made.shift, id)
     if state.marks.get(key) is some(stored) and viewer.open(stored).event is :deferred | :waived {
@@ -345,6 +367,8 @@ pub fn cancel_selection(edit state: State, viewer: Viewer, id: Str) {
     }
   }
 
+  prove every skip in made.skips { skipped.has(skip.nurse) }
+  prove every nurse in made.waived_absent { skipped.has(nurse) }
   state.selections.put(viewer.key(id), viewer.seal(Selection { ..made, is_canceled: true }))
 }
 
