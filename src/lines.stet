@@ -153,6 +153,7 @@ pub fn line_for(
     }
   }
 
+  claim if ids.all(id => state.is_on_staff(unit, id)) { succeeds }
   claim if succeeds { is_permutation(result.map(nurse => nurse.id), ids + absent) }
   claim if succeeds {
     state.unit_at(unit) is some(settings) and is_in_order(result, settings.turn_rules.order)
@@ -178,6 +179,7 @@ fn working_nurse(
   spec unit = viewer.unit_id()
   proved require turns.date == shift.date and state.unit_at(unit)?.turn_rules == turns.rules
   proved require offers == (state.shift_at(unit, shift.position())?.offers else [])
+  claim succeeds == state.is_on_staff(unit, id)
   claim if succeeds {
     result.id == id
       and not result.is_absent
@@ -211,6 +213,33 @@ fn absent_nurse(state: State, viewer: Viewer, shift: ShiftId, turns: Rotation, i
   }
 }
 
+// Whether a line has everyone who is present, and everyone who is exempt and off the roster, once
+// each and in order.
+pub spec fn is_whole_line(
+  state: State,
+  unit: Text,
+  id: ShiftId,
+  kind: Kind,
+  line: [Nurse],
+) -> Bool {
+  roster = state.shift_at(unit, id.position())?.roster else return false
+  settings = state.unit_at(unit) else return false
+  (every nurse: Text {
+    (any one in line { one.id == nurse })
+      == (state.is_on_staff(unit, nurse)
+        and if roster.has(nurse) {
+          not state.is_sent_away(unit, nurse, id.position())
+        } else {
+          state.is_exempt(unit, nurse, kind, id.date)
+        })
+  })
+    and (every nurse in line {
+      is_as_stored(state, unit, id, kind, nurse) and nurse.is_absent == not roster.has(nurse.id)
+    })
+    and line.all_distinct(nurse => nurse.id)
+    and is_in_order(line, settings.turn_rules.order)
+}
+
 // The line that a selection chooses from.
 pub fn line_to_select(
   state: State,
@@ -220,42 +249,14 @@ pub fn line_to_select(
   kind: Kind,
 ) -> List<Nurse> {
   spec unit = viewer.unit_id()
+  proved require state.shift_at(unit, id.position()) == shift
+  claim succeeds and is_whole_line(state, unit, id, kind, result)
+  claim every nurse in shift.roster { state.person_at(unit, nurse) is not none }
 
-  // It has everyone who is present, and everyone who is exempt and off the roster, once each.
-  claim if succeeds {
-    every nurse: Text {
-      (any one in result { one.id == nurse })
-        == (state.is_on_staff(unit, nurse)
-          and if shift.roster.has(nurse) {
-            not state.is_sent_away(unit, nurse, id.position())
-          } else {
-            state.is_exempt(unit, nurse, kind, id.date)
-          })
-    }
-  }
-
-  claim if succeeds { result.all_distinct(nurse => nurse.id) }
-  claim if succeeds {
-    every nurse in shift.roster { state.person_at(unit, nurse) is not none }
-  }
-
-  claim if succeeds {
-    every nurse in result {
-      is_as_stored(state, unit, id, kind, nurse)
-        and nurse.is_absent == not shift.roster.has(nurse.id)
-    }
-  }
-
-  claim if succeeds {
-    state.unit_at(unit) is some(settings) and is_in_order(result, settings.turn_rules.order)
-  }
-
-  line_for(
-    state,
-    viewer,
-    id,
-    kind,
-    present(state, viewer, id, shift),
-    exempt_absent(state, viewer, id, shift, kind),
-  )
+  working = present(state, viewer, id, shift)
+  absent = exempt_absent(state, viewer, id, shift, kind)
+  line = line_for(state, viewer, id, kind, working, absent)
+  prove (working + absent).all_distinct(nurse => nurse)
+  proof permutation_distinct(line.map(nurse => nurse.id), working + absent, nurse => nurse)
+  line
 }

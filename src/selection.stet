@@ -14,7 +14,7 @@ pub data Choice { decisions: List<Decision>, is_exhaustive: Bool }
 
 pub data AlreadyShort {}
 
-spec fn holders(nurses: [Nurse], skill: Str) -> Int {
+pub spec fn holders(nurses: [Nurse], skill: Str) -> Int {
   nurses.count(nurse => nurse.skills.has(skill))
 }
 

@@ -8,7 +8,7 @@ import ./lines
 import ./rotation { Event, Kind, Mark, Nurse }
 import ./selection { Decision }
 import ./skills { Headcount, Skill }
-import ./state { MarkKey, may_become, Pick, PickReason, Selection, Skip, State }
+import ./state { MarkKey, may_become, Pick, PickReason, Roster, Selection, Skip, State }
 
 // Chooses up to `wanted` more nurses from those who are present, and returns the selection's id.
 pub fn select(
@@ -20,6 +20,26 @@ pub fn select(
   wanted: Headcount,
 ) -> Text {
   claim every key: MarkKey { may_become((old state).event_at(key), state.event_at(key)) }
+
+  // What's saved is the choice from the stored line, by the unit's own minimums and rules.
+  claim if succeeds {
+    (old state).unit_at(viewer.unit_id()) is some(settings)
+      and state.selection_at(viewer.unit_id(), result) is some(made)
+      and any line: List<Nurse> {
+        lines.is_whole_line(old state, viewer.unit_id(), shift, kind, line)
+          and selection.choose(
+            line, settings.minimums, wanted, settings.turn_rules.order,
+          ) returns choice
+          and records(made, choice.decisions)
+      }
+  }
+
+  // It isn't refused for a shift that's near enough, and has the skills that it needs.
+  claim if (old state).meets_minimums(viewer.unit_id(), shift.position())
+      and (old state).unit_at(viewer.unit_id()) is some(settings)
+      and shift.date.day_number() <= settings.date_at(old tx.now).day_number() + 1 {
+    succeeds
+  }
 
   // It adds one selection, with the marks that it names, and changes no row that was there.
   claim if succeeds {
@@ -61,6 +81,22 @@ pub fn select(
   }
 
   line = lines.line_to_select(state, viewer, shift, scheduled, kind)
+  prove every minimum in unit.minimums {
+    scheduled.roster.count(
+      nurse => state.brings_skill(viewer.unit_id(), nurse, shift.position(), minimum.skill)
+    ) <= selection.holders(line, minimum.skill)
+  } by {
+    those_present_line_up(
+      state,
+      viewer.unit_id(),
+      shift,
+      kind,
+      line,
+      scheduled.roster,
+      minimum.skill,
+    )
+  }
+
   choice = selection.choose(line, unit.minimums, wanted, unit.turn_rules.order) catch _ {
     fail error.conflict("the shift is already below a skill minimum", code: "below_minimum")
   }
@@ -103,6 +139,32 @@ pub fn select(
   }
 
   id
+}
+
+// Each nurse who brings a skill to the shift brings it to the line.
+proof fn those_present_line_up(
+  state: State,
+  unit: Text,
+  shift: ShiftId,
+  kind: Kind,
+  line: [Nurse],
+  roster: Roster,
+  skill: Skill,
+) {
+  spec position = shift.position()
+
+  require lines.is_whole_line(state, unit, shift, kind, line)
+    and state.shift_at(unit, position)?.roster == roster
+
+  claim roster.count(nurse => state.brings_skill(unit, nurse, position, skill))
+    <= selection.holders(line, skill)
+
+  bringing = roster.filter(nurse => state.brings_skill(unit, nurse, position, skill))
+  pigeonhole(
+    bringing,
+    nurse => nurse,
+    line.filter(nurse => nurse.skills.has(skill)).map(nurse => nurse.id),
+  )
 }
 
 // Each nurse whom the choice counted on for a skill is still present once it's saved.
@@ -171,6 +233,11 @@ spec fn records(made: Selection, decisions: [Decision]) -> Bool {
   (every one in decisions {
     if event_for(one) is some(event) { made.accounts_for(one.nurse.id, event) }
   })
+    and (every one in decisions {
+      if one.outcome is not :goes and one.outcome is not :not_reached and not one.nurse.is_absent {
+        any skip in made.skips { skip.nurse == one.nurse.id }
+      }
+    })
     and (every pick in made.picks {
       any one in decisions { one.nurse.id == pick.nurse and one.outcome is :goes }
     })
