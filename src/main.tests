@@ -54,6 +54,17 @@ fn set_up_customer(name: Str) -> Customer {
   _ = ward.swap(tomorrow, di, bo)
   _ = nurse.put("{ward.shift(tomorrow)}/volunteers/float/{ward.id(ann)}", "")
   _ = ward.select(tomorrow, 1, "stay_home")
+  (evening, night) = ("2027-03-01/evening", "2027-03-01/night")
+  ward.schedule(evening, [cat, ann, bo])
+  ward.schedule(night, [cat, ann, di])
+  expect ward.swap(evening, bo, di, in_return: night).status() == 201
+  expect ward.swap(night, bo, di, in_return: evening).status() == 201
+  for (shift, kind) in [(evening, "stay_home"), (night, "float"), (tomorrow, "float")] {
+    offer = "{ward.shift(shift)}/volunteers/{kind}/{ward.id(cat)}"
+    expect charge.put(offer, "").status() == 204 and charge.delete(offer).status() == 204
+    expect charge.put(offer, "").status() == 204 and charge.get(ward.shift(shift)).status() == 200
+  }
+
   _ = ward.manager.patch(ward.path, json.object().put("name", "SICU of {name}").finish())
   Customer {
     people: [ward.manager, charge, nurse],
