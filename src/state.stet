@@ -1,5 +1,5 @@
 // The stored data, and the rules that every change to it has to follow.
-part facts, safety
+part facts, safety, proofs/state
 
 import time
 import tzdata
