@@ -47,6 +47,20 @@ test "once someone is sent away, a swap can't pass on their turn or lose a requi
   })
 }
 
+test "on a shift that has fallen short, a swap is refused only if it makes that worse"
+    with scenarios {
+  with_server(() => {
+    var ward = icu()
+    ward.hire("flo")
+    ward.hire("gus", ["vent"])
+    expect names(ward.select(today, 1), "going") == ["bo"]
+    ward.require_skill("vent", 4)
+    expect refusal(ward.swap(today, "di", "flo")) == "409 below_minimum"
+    expect ward.swap(today, "di", "gus").status() == 201
+    expect ward.swap(today, "cy", "flo").status() == 201
+  })
+}
+
 test "a swap and a selection at the same moment don't both take the essential nurse's skill"
     with scenarios {
   with_server(() => {
