@@ -57,7 +57,6 @@ fn standing(state: State, viewer: Viewer, nurse: Str, rotation: Rotation) -> Sta
   spec whole = state.history_of(viewer.unit_id(), nurse)
   prove if state.marks_are_in_order() { is_standing(rotation, whole, found) } by {
     state.history_is_in_order(viewer.unit_id(), nurse)
-    prove history == whole[..history.size]
     rotation.older_marks_change_nothing(whole, history.size, found)
   }
 
@@ -73,12 +72,9 @@ fn recent_history(state: State, viewer: Viewer, nurse: Str, rotation: Rotation) 
   proof state.rows_are_newest_first(viewer.unit_id(), nurse)
   var history = List<Mark>()
   for row in state.marks.all().under(viewer.key(nurse)).reversed() {
-    invariant history.size <= rows.size
     invariant every at in 0..rows.size {
       (_rest.rows_left().get(rows[at].0) is none) == (at < history.size)
     }
-
-    invariant every at in 0..history.size { viewer.opened(rows[at].1) == history[at] }
 
     prove any at in history.size..rows.size { rows[at].0 == row.key() }
     prove rows[history.size].0 == row.key()

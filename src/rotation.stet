@@ -198,15 +198,6 @@ fn Rotation.oldest_debt(self, history: [Mark]) -> ShiftId? {
   claim is_oldest_debt(self, history, result)
 
   paid_through = position_of(latest(history.filter(mark => @includes(mark) and mark.is_taken())))
-  prove every turn in history {
-    if @includes(turn) and turn.is_taken() { turn.shift.position() <= paid_through }
-  }
-
-  prove every mark in history {
-    is_unpaid(self, mark, history)
-      == (@includes(mark) and mark.event is :deferred and paid_through < mark.shift.position())
-  }
-
   unpaid = history.filter(mark => {
     @includes(mark) and mark.event is :deferred and paid_through < mark.shift.position()
   })

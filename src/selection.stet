@@ -211,7 +211,6 @@ fn pick_fairly(
   picked = pick(line, minimums, wanted, proposed)
   if is_fair(picked, minimums, wanted) { return (picked, true) }
   everyone = List.filled_by(line.size, at => at)
-  prove every at in 0..line.size { everyone[at] == at and everyone.has(at) }
   (pick(line, minimums, wanted, everyone), false)
 }
 
@@ -281,7 +280,6 @@ fn is_fair(picked: [Decision], minimums: [Minimum], wanted: Headcount) -> Bool {
   var sent = 0
   for at, one in picked {
     invariant sent == going(picked[..at])
-    invariant every place in 0..at { is_fair_to(picked, place, minimums, wanted) }
 
     if one.outcome is :goes {
       sent += 1

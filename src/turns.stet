@@ -204,9 +204,7 @@ fn with_names(blank: Selection, decisions: [Decision]) -> Selection {
     and result.is_canceled == blank.is_canceled
 
   var picks = List<Pick>(), skips = List<Skip>(), waived_absent = List<Text>()
-  for at, decision in decisions {
-    invariant records(Selection { ..blank, picks, skips, waived_absent }, decisions[..at])
-
+  for decision in decisions {
     nurse = decision.nurse
     match decision.outcome {
       :goes => picks.push(Pick { nurse: nurse.id, reason: reason_to_pick(nurse) })
