@@ -31,5 +31,11 @@ test "however soon it gives up, whoever it passed over couldn't also go" (
   reached = if places.size == wanted + 1 { places[wanted] } else { line.size }
   for passed in line[..reached].filter(one => not places.has(one.place)) {
     expect passed.needs.any(need => places.count(place => skills[place][need]) == spares[need])
+
+    // Nor could they go in place of one nurse behind them.
+    for later in places.filter(place => place > passed.place) {
+      others = places.filter(place => place != later)
+      expect passed.needs.any(need => others.count(place => skills[place][need]) == spares[need])
+    }
   }
 }

@@ -45,6 +45,20 @@ spec fn are_needed_skills(
     }
 }
 
+// Whether the nurse at this place would still be needed if any one nurse behind them stayed
+// instead.
+spec fn cannot_replace_later_pick(decisions: [Decision], at: Int, minimums: [Minimum]) -> Bool {
+  one = decisions.get(at) else return true
+  every behind in at + 1..decisions.size {
+    if decisions[behind].outcome is :goes {
+      any minimum in minimums {
+        is_needed_for(decisions, one.nurse, minimum)
+          and not decisions[behind].nurse.skills.has(minimum.skill)
+      }
+    }
+  }
+}
+
 // Whether a nurse who was skipped would have been reached without an offer.
 spec fn was_due(nurse: Nurse, decisions: [Decision], wanted: Int, order: Order) -> Bool {
   not nurse.has_offered or going(decisions) < wanted or any other in decisions {
@@ -130,6 +144,13 @@ pub fn choose(line: [Nurse], minimums: [Minimum], wanted: Headcount, order: Orde
     }
   }
 
+  // Nor is anyone kept back just so that one nurse behind them can go in their place.
+  claim if succeeds {
+    every at, one in result.decisions {
+      if one.outcome is :essential(_) { cannot_replace_later_pick(result.decisions, at, minimums) }
+    }
+  }
+
   // Nobody is skipped, and so given a debt, unless their turn had come.
   claim if succeeds {
     every at, one in result.decisions {
@@ -193,11 +214,12 @@ spec fn is_fair_to(picked: [Decision], at: Int, minimums: [Minimum], wanted: Int
   one.outcome is :goes
     or one.nurse.is_exempt
     or not is_reached(picked, at, wanted)
-    or any minimum in minimums { is_needed_for(picked, one.nurse, minimum) }
+    or (cannot_replace_later_pick(picked, at, minimums)
+      and any minimum in minimums { is_needed_for(picked, one.nurse, minimum) })
 }
 
 // Picks the proposed group, and returns true. The search isn't proved, so if that group passes over
-// someone who could go too, this takes each nurse in turn instead, and returns false.
+// someone who could go, this takes each nurse in turn instead, and returns false.
 fn pick_fairly(
   line: [Nurse],
   minimums: [Minimum],
@@ -234,7 +256,13 @@ fn pick(line: [Nurse], minimums: [Minimum], wanted: Headcount, proposed: [Int]) 
     invariant every place, one in decisions {
       if proposed.has(place) and one.outcome is not :goes and not one.nurse.is_exempt {
         going(decisions[..place]) >= wanted or any i in 0..minimums.size {
-          one.nurse.skills.has(minimums[i].skill) and spares[i] == 0
+          one.nurse.skills.has(minimums[i].skill)
+            and spares[i] == 0
+            and every behind in place + 1..decisions.size {
+              if decisions[behind].outcome is :goes {
+                not decisions[behind].nurse.skills.has(minimums[i].skill)
+              }
+            }
         }
       }
     }
@@ -284,7 +312,12 @@ fn is_fair(picked: [Decision], minimums: [Minimum], wanted: Headcount) -> Bool {
     if one.outcome is :goes {
       sent += 1
     } else if sent < wanted and not one.nurse.is_exempt {
-      if not just_met.any(minimum => one.nurse.skills.has(minimum.skill)) { return false }
+      needed = just_met.filter(minimum => one.nurse.skills.has(minimum.skill))
+      can_replace = picked[at + 1..].any(later => {
+        later.outcome is :goes and needed.all(minimum => later.nurse.skills.has(minimum.skill))
+      })
+
+      if needed.is_empty() or can_replace { return false }
     }
   }
 

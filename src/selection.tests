@@ -61,9 +61,8 @@ test "a proposal that passes over someone who could go is set aside" {
   line = [nurse("a", ["vent"]), nurse("b", ["vent"]), nurse("c"), nurse("d")]
   proposed: List<Int> = each([], [0], [1, 2], [0, 3], [0, 2])
   (picked, is_as_proposed) = pick_fairly(line, [one_of("vent")], 2, proposed)
-  expect is_as_proposed == (proposed == [1, 2] or proposed == [0, 2])
-  expect picked.map(one => one.outcome is :goes)
-    == if proposed == [1, 2] { [false, true, true, false] } else { [true, false, true, false] }
+  expect is_as_proposed == (proposed == [0, 2])
+  expect picked.map(one => one.outcome is :goes) == [true, false, true, false]
 }
 
 // A plain model, which tries every group. It prefers the largest, and then the one that's nearest
