@@ -19,6 +19,7 @@
    its charge nurses send people away.
 7. Only someone who is present is sent away or comes to owe a turn.
 8. A canceled selection leaves everyone standing as if it had never been made.
+9. Only I and my unit's managers can learn why I'm exempt.
 
 ## Other rules
 

@@ -98,32 +98,58 @@ The lists of units and of history have `next` when there's more, to send back as
 
 ## What's proved, and what isn't
 
-**Proved, for any line of nurses and any minimums:**
-- Those who stay meet every minimum, and the choice is refused only if the line was already short.
-- No more go than were asked for, and everyone ahead of a nurse who goes either goes too or is skipped.
-- An exempt nurse never goes and is never given a debt. An essential one who didn't volunteer always is.
-- An exempt nurse in the line, present or absent, has a turn waived exactly when someone behind them
-  goes or places are left unfilled. One who is absent counts toward no minimum.
-- The line has volunteers first, and then those who owe a turn, unless they're exempt.
+The proofs take the store's word for how its tables work, and say nothing of a call that panics, which
+saves nothing.
 
-**Proved, for any history of a nurse:**
-- Their count of completed turns has each recent one once, and nothing else. A canceled turn is never
-  taken as their last.
-- They owe a turn exactly when they were deferred, and have no turn assigned or completed since.
+**Proved, for every route.** These are also checked on the stored rows before each change is saved.
+- A selection leaves its shift with the required skills.
+- A turn or a debt goes only to someone who is present and isn't exempt, and a turn is waived only for
+  someone on the staff who is exempt. Nobody holds two turns on a shift at once.
+- A nurse who has been sent away stays on that roster, and no exemption is put over an assigned turn.
+- Each turn, debt and waived turn that a selection names is saved in the nurse's history, and no other
+  is. An essential nurse who didn't volunteer always owes.
+- A debt or a waived turn stays in the history until its selection is canceled. A turn that's completed
+  or canceled never changes again, and a selection changes only by being canceled.
+- A canceled selection leaves nothing but canceled turns. (†)
 
-**Proved, for every route:** a turn that's completed or canceled never changes again. The compiler
-also checks that a unit's rows are opened only by the lookup of the caller on its staff, and by the
-checks below.
+**Proved, for making a selection:**
+- It isn't refused if the shift is no later than tomorrow's and has its required skills, though the
+  limit of 200 selections can still refuse it afterward.
+- The line has just those who are present, and those who are exempt and off the roster, with their
+  stored skills, offers and exemptions. It's in the order that's given above, with a tie going to the
+  lower id.
+- Each standing is that of the nurse's whole history (†). A recent turn counts once, as completed or
+  assigned, and a canceled one never does. A shift waives at most one. A debt dates from the first skip
+  since the last turn that was taken.
+- No more go than were asked for. Everyone whose turn comes before the places are filled either goes or
+  is skipped, and nobody else is. An exempt nurse whose turn comes has it waived.
+- A nurse is called essential only if the shift would be short without them, of just the skills that
+  are given, and would be even if any one nurse behind them stayed instead. So a place is left unfilled
+  only if nobody else can go too.
+- An essential volunteer owes a turn exactly when it was due anyway, or places are unfilled.
+- Those who are saved as going or skipped are the ones who were chosen.
 
-**Checked as it runs:** that a nurse who is skipped as essential is really needed. And, from the stored
-rows before anything is saved, that a selection keeps the minimums, that a turn or a debt goes only to
-someone who is present and isn't exempt, that a turn is waived only for someone on the staff who is
-exempt, that nobody has two turns on a shift, that a canceled selection leaves nothing but canceled
-turns, and that only the right roles change settings, exemptions and turns.
+(†) These rest on each entry in a history being filed under its own shift, and named by its selection.
+That's proved of a new store and of every change, but rows from an earlier build aren't checked for it.
 
-**Only tested:** reading the line and each history from the store, finding who is exempt and off the
-roster, that they don't change who goes or owes, the rest of the order, tomorrow's order, volunteering,
-swaps, replies, keeping units apart on each route, and surviving crashes. So is finding the best group,
-which is compared with trying every one. That search is bounded. If it gives up with places unfilled,
-as it can with 200 nurses and 30 tight minimums, the reply has `"exhaustive":false`, and the group is
-still safe.
+**Checked by the compiler:** a unit's rows are opened only by the lookup of the caller on its staff,
+and by the rules on each change. A stored exemption's reason is read only by the route that lists
+exemptions, through a function that's proved to give it just to that nurse and their managers. That
+doesn't cover code that compares or encodes whole rows, or the reason as it arrives in a request.
+
+**Checked as it runs, and not proved:** that only the right roles change settings, exemptions, shifts
+and turns, that a unit keeps a manager, and the limits on how much it stores.
+
+**Only tested:**
+- That the group is the largest that could go, and of those the nearest to the front. It's compared
+  with trying every one. That search is bounded. If it gives up with places unfilled, as it can with
+  200 nurses and 30 tight minimums, the reply has `"exhaustive":false`, and all of the above still holds.
+- That no reply to a colleague depends on an exemption's reason. One scene calls every route under
+  `/units`, with a reason and without.
+- That a handler passes on what was asked, and what replies show, such as the reason for a pick, who is
+  in tomorrow's order and each `likely_skip`.
+- Completing a turn, that canceling the last one cancels the selection, volunteering, and swaps,
+  including that one doesn't lose a required skill. These run for weeks beside a plain model, with
+  leavers, exemptions of one kind, and shifts of every period in any order.
+- That those who are exempt and off the roster don't change who goes, that ids follow the order of
+  hiring, keeping units apart on each route, and surviving crashes.

@@ -1,17 +1,19 @@
 // Whose Turn to Float tells charge nurses who is due to work on another unit or stay home.
 //
 // What must never happen, and what stops it:
-// - A selection leaves a shift below its skills, or sends an exempt nurse. See the claims on
-//   `selection.choose`, and the rules in state.stet that check what's saved.
-// - An essential nurse's debt is lost, or an exempt nurse gains one. See the claims on
-//   `selection.choose`, `turns.event_for` and `Rotation.standing`.
+// - A selection leaves a shift below its skills, or sends an exempt nurse. See the proved rules in
+//   state.stet, and the claims on `selection.choose`.
+// - A nurse is sent ahead of someone who is due first, or is called essential without need. See the
+//   claims on `turns.select`, `lines.line_to_select` and `selection.choose`.
+// - An essential nurse's debt is lost, or an exempt nurse gains one. See the proved rules in
+//   state.stet, and the claims on `lines.standing`.
 // - An exempt nurse has to make up the turns that they missed, on the roster or off it. See the
-//   claims on `selection.choose`, and the drawn cases in leave.tests.
-// - Someone who isn't present is sent away or comes to owe a turn. See the `where` on `Nurse`, the
-//   claims on `selection.choose`, and the rules in state.stet.
+//   claims on `lines.line_to_select` and `selection.choose`, and the drawn cases in leave.tests.
+// - Someone who isn't present is sent away or comes to owe a turn. See the proved rules in
+//   state.stet.
 // - A turn counts twice, or counts once it's canceled. See the claims on `Rotation.standing`, and
-//   the proved rule in state.stet.
-// - A canceled selection still affects someone's standing. See the rules in state.stet.
+//   the proved rules in state.stet.
+// - A canceled selection still affects someone's standing. See the proved rules in state.stet.
 // - Someone reads another unit's rows, or does more than their role allows. See the claim below,
 //   access.stet and the rules in state.stet.
 // - A colleague learns why a nurse is exempt. See the claims below and on `Viewer.exemptions`, and

@@ -1,7 +1,8 @@
 // Finds who can go together. Taking each nurse in turn isn't enough: sending one who has two scarce
 // skills can make two others essential, who could both have gone instead.
 //
-// This only proposes. selection.stet checks each nurse against the minimums itself.
+// This only proposes. selection.stet checks the group against the minimums itself, and that nobody
+// was passed over without need.
 
 // A nurse who may go. `needs` lists the minimums that they count toward, as indexes into `spares`.
 pub data Candidate { place: Int, needs: List<Int> }
