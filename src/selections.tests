@@ -85,3 +85,20 @@ test "a nurse who has been sent away stays on the roster" with scenarios {
       == "409 has_turn"
   })
 }
+
+test "a debt from tomorrow's selection is paid by one turn today" with scenarios {
+  with_server(() => {
+    var ward = icu()
+    ward.hire("flo", ["ecmo"])
+    ward.schedule(tomorrow, ["ann", "bo"])
+    expect names(ward.select(tomorrow, 1), "skipped") == ["ann"]
+
+    going = [today, "2027-03-01/evening", "2027-03-01/night", "2027-03-02/evening"].map(shift => {
+      ward.schedule(shift, ["ann", "cy", "di", "ed", "flo"])
+      made = ward.select(shift, 1)
+      "{made.text_at("going.0.name")} {made.text_at("going.0.reason")}"
+    })
+
+    expect going == ["ann owed_turn", "cy next_in_line", "di next_in_line", "ed next_in_line"]
+  })
+}
