@@ -122,8 +122,9 @@ pub spec fn State.rows_of(self, unit: Text, nurse: Text) -> [(MarkKey, Private<M
 }
 
 // Every mark of theirs, from the latest shift back.
-pub spec fn State.history_of(self, unit: Text, nurse: Text) -> [Mark] {
-  @rows_of(unit, nurse).filter_map(((_, stored)) => stored.read(private_rows.read_as(unit)))
+pub spec fn State.history_of(self, unit: Text, nurse: Text) -> [Entry] {
+  @rows_of(unit, nurse)
+    .filter_map(((key, stored)) => stored.read(private_rows.read_as(unit))?.entry(key.3))
 }
 
 // Whether each mark is stored under its own shift.

@@ -1,7 +1,7 @@
 // Reads who is present on a shift and where each of them stands, for rotation.stet to put in order.
 import ./access { Viewer }
 import ./calendar { ShiftId }
-import ./rotation { is_in_order, is_standing, Kind, Mark, Nurse, Rotation, Standing }
+import ./rotation { Entry, is_in_order, is_standing, Kind, Mark, Nurse, Rotation, Standing }
 import ./state { MarkKey, Offer, Shift, State }
 
 // Whether the nurse has been sent to float or stay home for this shift.
@@ -13,7 +13,7 @@ pub fn is_away(state: State, viewer: Viewer, nurse: Str, shift: ShiftId) -> Bool
     state.marks.row((viewer.unit_id(), nurse, shift.position(), key.3)) == stored
   }
 
-  marks.any(((_, stored)) => viewer.open(stored).is_taken())
+  marks.any(((_, stored)) => viewer.open(stored).event.is_taken())
 }
 
 // The nurse's turns that are still to be completed or canceled.
@@ -57,20 +57,20 @@ fn standing(state: State, viewer: Viewer, nurse: Str, rotation: Rotation) -> Sta
   spec whole = state.history_of(viewer.unit_id(), nurse)
   prove if state.marks_are_in_order() { is_standing(rotation, whole, found) } by {
     state.history_is_in_order(viewer.unit_id(), nurse)
-    rotation.older_marks_change_nothing(whole, history.size, found)
+    rotation.older_entries_change_nothing(whole, history.size, found)
   }
 
   found
 }
 
-fn recent_history(state: State, viewer: Viewer, nurse: Str, rotation: Rotation) -> List<Mark> {
+fn recent_history(state: State, viewer: Viewer, nurse: Str, rotation: Rotation) -> List<Entry> {
   spec rows = state.rows_of(viewer.unit_id(), nurse)
   claim result.size <= rows.size
-  claim every at, mark in result { viewer.opened(rows[at].1) == mark }
-  claim result.size == rows.size or (result.last() is some(mark) and rotation.looks_back_to(mark))
+  claim every at, entry in result { viewer.opened(rows[at].1)?.entry(rows[at].0.3) == entry }
+  claim result.size == rows.size or (result.last() is some(entry) and rotation.looks_back_to(entry))
 
   proof state.rows_are_newest_first(viewer.unit_id(), nurse)
-  var history = List<Mark>()
+  var history = List<Entry>()
   for row in state.marks.all().under(viewer.key(nurse)).reversed() {
     invariant every at in 0..rows.size {
       (_rest.rows_left().get(rows[at].0) is none) == (at < history.size)
@@ -78,9 +78,10 @@ fn recent_history(state: State, viewer: Viewer, nurse: Str, rotation: Rotation) 
 
     prove any at in history.size..rows.size { rows[at].0 == row.key() }
     prove rows[history.size].0 == row.key()
-    mark = viewer.open(row.value())
-    history.push(mark)
-    if rotation.looks_back_to(mark) { break }
+    entry = viewer.open(row.value()).entry(row.key().3)
+    is_far_enough = rotation.looks_back_to(entry)
+    history.push(entry)
+    if is_far_enough { break }
   }
 
   history

@@ -340,6 +340,13 @@ fn Model.select(edit self, ward: Ward, slot: Slot, kind: Str, count: Int) {
     expect reply.json_at("skipped.{place}.owes_turn") == "{deferred.has(one)}"
   }
 
+  // Whatever the model says, nobody who has just been sent still owes a turn.
+  for place, name in names(reply, "tomorrow.order") {
+    if names(reply, "going").has(name) {
+      expect not reply.json_at("tomorrow.order.{place}.standing").contains("owes_since")
+    }
+  }
+
   @check_line(reply, "tomorrow.order", (slot.0 + 1, slot.1), kind)
 }
 

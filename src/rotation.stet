@@ -40,26 +40,34 @@ pub data TurnRules is Json {
 // of one who was exempt.
 pub type Event = assigned | completed | canceled | deferred | waived
 
-// An entry in one nurse's history. Counts and debts are always worked out from these and never
-// stored, so there's nothing to undo when a turn is canceled.
-pub data Mark { shift: ShiftId, kind: Kind, event: Event }
-
 // An assigned turn holds the nurse's place until it's settled, or the next shift would pick them
 // too.
-pub fn Mark.is_taken(self) -> Bool { @event is :assigned | :completed }
+pub fn Event.is_taken(self) -> Bool { self is :assigned | :completed }
+
+// What a selection stores for one nurse. Counts and debts are always worked out from these and
+// never stored, so there's nothing to undo when a turn is canceled.
+pub data Mark { shift: ShiftId, kind: Kind, event: Event }
+
+// A mark in a nurse's history, with its selection's id. Those ids sort in the order that selections
+// were made, which needn't be the order of their shifts.
+pub data Entry { shift: ShiftId, kind: Kind, event: Event, selection: Text }
+
+pub fn Mark.entry(self, take selection: Text) -> Entry {
+  Entry { shift: @shift, kind: @kind, event: @event, selection }
+}
 
 // The line for one kind of turn, as seen from one date.
 pub data Rotation { rules: TurnRules, kind: Kind, date: time.Date }
 
-fn Rotation.includes(self, mark: Mark) -> Bool { @rules.shared_rotation or mark.kind == @kind }
+fn Rotation.includes(self, entry: Entry) -> Bool { @rules.shared_rotation or entry.kind == @kind }
 
-fn Rotation.is_recent(self, mark: Mark) -> Bool {
-  @date.day_number() - mark.shift.date.day_number() <= @rules.recent_days
+fn Rotation.is_recent(self, entry: Entry) -> Bool {
+  @date.day_number() - entry.shift.date.day_number() <= @rules.recent_days
 }
 
-// Whether the marks that are older than this one can't affect a standing.
-pub fn Rotation.looks_back_to(self, mark: Mark) -> Bool {
-  @includes(mark) and mark.is_taken() and not @is_recent(mark)
+// Whether the entries that are older than this one can't affect a standing.
+pub fn Rotation.looks_back_to(self, entry: Entry) -> Bool {
+  @includes(entry) and entry.event.is_taken() and not @is_recent(entry)
 }
 
 // The counts are of recent turns. `last_turn` may be one that was waived.
@@ -71,15 +79,15 @@ pub data Standing is Json {
   owes_since: ShiftId?,
 }
 
-spec fn applies(rotation: Rotation, mark: Mark) -> Bool {
-  mark.kind == rotation.kind or rotation.rules.shared_rotation
+spec fn applies(rotation: Rotation, entry: Entry) -> Bool {
+  entry.kind == rotation.kind or rotation.rules.shared_rotation
 }
 
-spec fn holds_place(rotation: Rotation, mark: Mark) -> Bool {
-  applies(rotation, mark) and mark.event is not :canceled and mark.event is not :deferred
+spec fn holds_place(rotation: Rotation, entry: Entry) -> Bool {
+  applies(rotation, entry) and entry.event is not :canceled and entry.event is not :deferred
 }
 
-spec fn is_unpaid(rotation: Rotation, skip: Mark, history: [Mark]) -> Bool {
+spec fn is_unpaid(rotation: Rotation, skip: Entry, history: [Entry]) -> Bool {
   applies(rotation, skip) and skip.event is :deferred and every turn in history {
     if applies(rotation, turn) and (turn.event is :assigned or turn.event is :completed) {
       turn.shift.position() < skip.shift.position()
@@ -87,53 +95,64 @@ spec fn is_unpaid(rotation: Rotation, skip: Mark, history: [Mark]) -> Bool {
   }
 }
 
-spec fn counts_as(rotation: Rotation, mark: Mark, event: Event) -> Bool {
-  applies(rotation, mark)
-    and mark.event == event
-    and mark.shift.date.day_number() >= rotation.date.day_number() - rotation.rules.recent_days
+spec fn counts_as(rotation: Rotation, entry: Entry, event: Event) -> Bool {
+  applies(rotation, entry)
+    and entry.event == event
+    and entry.shift.date.day_number() >= rotation.date.day_number() - rotation.rules.recent_days
 }
 
 // Two selections on one shift may both pass the same exempt nurse, who could have gone only once.
-spec fn shifts_waived(rotation: Rotation, history: [Mark]) -> Int {
+spec fn shifts_waived(rotation: Rotation, history: [Entry]) -> Int {
   last = history.last() else return 0
   rest = history[..history.size - 1]
-  is_repeat = any mark in rest {
-    counts_as(rotation, mark, :waived) and mark.shift.position() == last.shift.position()
+  is_repeat = any entry in rest {
+    counts_as(rotation, entry, :waived) and entry.shift.position() == last.shift.position()
   }
 
   shifts_waived(rotation, rest) + Int(counts_as(rotation, last, :waived) and not is_repeat)
 }
 
 // It's the latest turn that was taken or waived, so a canceled one moves nobody back.
-spec fn is_last_turn(rotation: Rotation, history: [Mark], found: ShiftId?) -> Bool {
-  shift = found else return every mark in history { not holds_place(rotation, mark) }
-  (any mark in history { holds_place(rotation, mark) and mark.shift == shift })
-    and every mark in history {
-      if holds_place(rotation, mark) { mark.shift.position() <= shift.position() }
+spec fn is_last_turn(rotation: Rotation, history: [Entry], found: ShiftId?) -> Bool {
+  shift = found else return every entry in history { not holds_place(rotation, entry) }
+  (any entry in history { holds_place(rotation, entry) and entry.shift == shift })
+    and every entry in history {
+      if holds_place(rotation, entry) { entry.shift.position() <= shift.position() }
     }
 }
 
 // A debt comes only from being essential, and dates from the first skip since the last turn taken.
-spec fn is_oldest_debt(rotation: Rotation, history: [Mark], found: ShiftId?) -> Bool {
-  shift = found else return every mark in history { not is_unpaid(rotation, mark, history) }
-  (any mark in history { is_unpaid(rotation, mark, history) and mark.shift == shift })
-    and every mark in history {
-      if is_unpaid(rotation, mark, history) { shift.position() <= mark.shift.position() }
+spec fn is_oldest_debt(rotation: Rotation, history: [Entry], found: ShiftId?) -> Bool {
+  shift = found else return every entry in history { not is_unpaid(rotation, entry, history) }
+  (any entry in history { is_unpaid(rotation, entry, history) and entry.shift == shift })
+    and every entry in history {
+      if is_unpaid(rotation, entry, history) { shift.position() <= entry.shift.position() }
     }
 }
 
 // Each recent turn counts once, under its own stage, and nothing else counts as one.
-pub spec fn is_standing(rotation: Rotation, history: [Mark], standing: Standing) -> Bool {
-  standing.completed == history.count(mark => counts_as(rotation, mark, :completed))
-    and standing.assigned == history.count(mark => counts_as(rotation, mark, :assigned))
+pub spec fn is_standing(rotation: Rotation, history: [Entry], standing: Standing) -> Bool {
+  standing.completed == history.count(entry => counts_as(rotation, entry, :completed))
+    and standing.assigned == history.count(entry => counts_as(rotation, entry, :assigned))
     and standing.waived == shifts_waived(rotation, history)
     and is_last_turn(rotation, history, standing.last_turn)
     and is_oldest_debt(rotation, history, standing.owes_since)
 }
 
 // The history may be in any order.
-pub fn Rotation.standing(self, history: [Mark]) -> Standing {
+pub fn Rotation.standing(self, history: [Entry]) -> Standing {
   claim is_standing(self, history, result)
+
+  // Nobody is sent twice for one debt: whoever owes has been skipped since they were last sent.
+  claim if result.owes_since is not none {
+    any skip in history {
+      skip.event is :deferred and every turn in history {
+        if applies(self, turn) and turn.event is :assigned | :completed {
+          turn.selection < skip.selection
+        }
+      }
+    }
+  }
 
   Standing {
     completed: @count_recent(history, :completed),
@@ -145,9 +164,9 @@ pub fn Rotation.standing(self, history: [Mark]) -> Standing {
 }
 
 // So a history that's read from the latest shift back can end where `looks_back_to` says.
-pub proof fn Rotation.older_marks_change_nothing(
+pub proof fn Rotation.older_entries_change_nothing(
   self,
-  history: [Mark],
+  history: [Entry],
   size: Int,
   standing: Standing,
 ) {
@@ -162,17 +181,17 @@ pub proof fn Rotation.older_marks_change_nothing(
   claim is_standing(self, history, standing)
 }
 
-fn Rotation.count_recent(self, history: [Mark], event: Event) -> Size {
-  claim result == history.count(mark => counts_as(self, mark, event))
+fn Rotation.count_recent(self, history: [Entry], event: Event) -> Size {
+  claim result == history.count(entry => counts_as(self, entry, event))
 
-  history.count(mark => mark.event == event and @includes(mark) and @is_recent(mark))
+  history.count(entry => entry.event == event and @includes(entry) and @is_recent(entry))
 }
 
-fn Rotation.count_waived(self, history: [Mark]) -> Size {
+fn Rotation.count_waived(self, history: [Entry]) -> Size {
   claim result == shifts_waived(self, history)
 
   var shifts = Set<Int>()
-  for at, mark in history {
+  for at, entry in history {
     invariant shifts.size == shifts_waived(self, history[..at])
     invariant every position: Int {
       shifts.has(position) == any earlier in history[..at] {
@@ -180,32 +199,35 @@ fn Rotation.count_waived(self, history: [Mark]) -> Size {
       }
     }
 
-    if mark.event is :waived and @includes(mark) and @is_recent(mark) {
-      shifts.add(mark.shift.position())
+    if entry.event is :waived and @includes(entry) and @is_recent(entry) {
+      shifts.add(entry.shift.position())
     }
   }
 
   shifts.size
 }
 
-fn Rotation.last_turn(self, history: [Mark]) -> ShiftId? {
+fn Rotation.last_turn(self, history: [Entry]) -> ShiftId? {
   claim is_last_turn(self, history, result)
 
-  latest(history.filter(mark => @includes(mark) and (mark.is_taken() or mark.event is :waived)))
+  latest(
+    history.filter(entry => @includes(entry) and (entry.event.is_taken() or entry.event is :waived))
+  )
 }
 
-fn Rotation.oldest_debt(self, history: [Mark]) -> ShiftId? {
+fn Rotation.oldest_debt(self, history: [Entry]) -> ShiftId? {
   claim is_oldest_debt(self, history, result)
 
-  paid_through = position_of(latest(history.filter(mark => @includes(mark) and mark.is_taken())))
-  unpaid = history.filter(mark => {
-    @includes(mark) and mark.event is :deferred and paid_through < mark.shift.position()
+  paid_through =
+    position_of(latest(history.filter(entry => @includes(entry) and entry.event.is_taken())))
+  unpaid = history.filter(entry => {
+    @includes(entry) and entry.event is :deferred and paid_through < entry.shift.position()
   })
 
-  unpaid.min_by(mark => mark.shift.position())?.shift
+  unpaid.min_by(entry => entry.shift.position())?.shift
 }
 
-fn latest(marks: [Mark]) -> ShiftId? { marks.max_by(mark => mark.shift.position())?.shift }
+fn latest(entries: [Entry]) -> ShiftId? { entries.max_by(entry => entry.shift.position())?.shift }
 
 // None comes before every shift.
 fn position_of(shift: ShiftId?) -> Int { shift?.position() else Int.min_value() }

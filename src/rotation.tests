@@ -9,13 +9,17 @@ test "an exemption covers its first and last days, and only its kind" {
 }
 
 fn on(day: Int) -> ShiftId { ShiftId { date: march(day), period: :day } }
-fn mark(day: Int, event: Event) -> Mark { Mark { shift: on(day), kind: :float, event } }
+
+// Its selection is made on the day of its shift, unless `made_on` says otherwise.
+fn mark(day: Int, event: Event, kind: Kind = :float, made_on: Int? = none) -> Entry {
+  Entry { shift: on(day), kind, event, selection: (made_on else day).zero_pad(2) }
+}
 
 fn floats(rules: TurnRules = TurnRules {}) -> Rotation {
   Rotation { rules, kind: :float, date: march(31) }
 }
 
-fn nurse(id: Str, history: [Mark]) -> Nurse {
+fn nurse(id: Str, history: [Entry]) -> Nurse {
   Nurse {
     id,
     skills: [],
@@ -44,7 +48,7 @@ test "a turn is recent for as many days as the rules say" {
 }
 
 test "staying home counts as floating only in a shared rotation" {
-  history = [Mark { shift: on(1), kind: :stay_home, event: :completed }]
+  history = [mark(1, :completed, :stay_home)]
   expect floats().standing(history).completed == 0
   expect floats(TurnRules { shared_rotation: true }).standing(history).completed == 1
 }
@@ -79,10 +83,10 @@ type MarchDay = Int where 1 <= it <= 31
 
 test "canceled turns, and marks from before the look back, change nothing" (
   rules: TurnRules,
-  entries: List<(MarchDay, Kind, Event)>,
+  entries: List<(MarchDay, Kind, Event, MarchDay)>,
 ) {
   rotation = floats(rules)
-  history = entries.map(((day, kind, event)) => Mark { shift: on(day), kind, event })
+  history = entries.map(((day, kind, event, made_on)) => mark(day, event, kind, made_on))
   standing = rotation.standing(history)
   expect rotation.standing(history.filter(one => one.event is not :canceled)) == standing
 

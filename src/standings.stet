@@ -6,7 +6,7 @@ import server/verbs { Verbs }
 import ./access { Viewer }
 import ./calendar { Period, ShiftId }
 import ./lines
-import ./rotation { Event, Kind, Nurse, Standing }
+import ./rotation { Entry, Kind, Nurse, Standing }
 import ./selection
 import ./shifts { named }
 import ./skills { Minimum }
@@ -70,8 +70,7 @@ fn show_order(
 }
 
 data Page is http.Query { from: Text = "" }
-data MarkView { shift: ShiftId, kind: Kind, event: Event, selection: Text }
-data HistoryView is Json { history: List<MarkView>, next: Text? }
+data HistoryView is Json { history: List<Entry>, next: Text? }
 
 // The latest shift comes first.
 fn show_history(
@@ -86,8 +85,7 @@ fn show_history(
     _ = viewer.person(state, nurse)
     rows = state.marks.all().under(viewer.key(nurse)).reversed()
     page = rows.page(wanted.from, 100, ((_, _, _, selection), stored) => {
-      mark = viewer.open(stored)
-      MarkView { shift: mark.shift, kind: mark.kind, event: mark.event, selection }
+      viewer.open(stored).entry(selection)
     })
 
     HistoryView { history: page.items, next: page.next }

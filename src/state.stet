@@ -9,7 +9,7 @@ import server/saved_state { Tx }
 import server/store
 import ./calendar { ShiftId }
 import ./exemption { Exemption }
-import ./rotation { Event, Kind, Mark, TurnRules }
+import ./rotation { Entry, Event, Kind, Mark, TurnRules }
 import ./skills { Headcount, Minimums, Skill, Skills }
 
 pub type Name = Text

@@ -26,7 +26,10 @@ pub proof fn State.history_is_in_order(self, unit: Text, nurse: Text) {
   spec history = @history_of(unit, nurse)
   spec rows = @rows_of(unit, nurse)
   claim history.size == rows.size
-  claim every at in 0..rows.size { rows[at].1.read(private_rows.read_as(unit)) == history[at] }
+  claim every at in 0..rows.size {
+    rows[at].1.read(private_rows.read_as(unit))?.entry(rows[at].0.3) == history[at]
+  }
+
   claim every older in 0..history.size {
     every newer in 0..older {
       history[older].shift.position() <= history[newer].shift.position()
