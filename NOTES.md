@@ -25,7 +25,9 @@
 
 - A shift that's already below a skill minimum refuses every selection, even of nurses who lack that
   skill.
-- A nurse who is essential several shifts running owes one turn, and their next turn pays it.
+- A nurse who is essential several shifts running owes one turn, and their next turn pays it. That's
+  any turn that they're given after the skip, even on an earlier shift, or one that they already hold
+  on a later shift.
 - A waived turn pays no debt. A turn that was owed before an exemption is still owed after it.
 - A volunteer who can't be spared owes a turn only if their own turn had come anyway.
 - When places are left unfilled, every essential nurse who was present owes a turn.

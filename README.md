@@ -120,7 +120,8 @@ saves nothing.
   lower id.
 - Each standing is that of the nurse's whole history (†). A recent turn counts once, as completed or
   assigned, and a canceled one never does. A shift waives at most one. A debt dates from the first skip
-  since the last turn that was taken.
+  that no turn has paid. A turn pays it by being on that shift or a later one, or by coming from a
+  selection with a later id.
 - No more go than were asked for. Everyone whose turn comes before the places are filled either goes or
   is skipped, and nobody else is. An exempt nurse whose turn comes has it waived.
 - A nurse is called essential only if the shift would be short without them, of just the skills that
@@ -152,4 +153,4 @@ and turns, that a unit keeps a manager, and the limits on how much it stores.
   including that one doesn't lose a required skill. These run for weeks beside a plain model, with
   leavers, exemptions of one kind, and shifts of every period in any order.
 - That those who are exempt and off the roster don't change who goes, that ids follow the order of
-  hiring, keeping units apart on each route, and surviving crashes.
+  hiring and of selecting, keeping units apart on each route, and surviving crashes.

@@ -1,7 +1,9 @@
 // Reads who is present on a shift and where each of them stands, for rotation.stet to put in order.
 import ./access { Viewer }
 import ./calendar { ShiftId }
-import ./rotation { Entry, is_in_order, is_standing, Kind, Mark, Nurse, Rotation, Standing }
+import ./rotation {
+  Entry, is_in_order, is_oldest_debt, is_standing, Kind, Mark, Nurse, Rotation, Standing,
+}
 import ./state { MarkKey, Offer, Shift, State }
 
 // Whether the nurse has been sent to float or stay home for this shift.
@@ -63,14 +65,19 @@ fn standing(state: State, viewer: Viewer, nurse: Str, rotation: Rotation) -> Sta
   found
 }
 
+// If the recent part shows a debt, this reads on to the end, since a turn on any shift may have
+// paid it.
 fn recent_history(state: State, viewer: Viewer, nurse: Str, rotation: Rotation) -> List<Entry> {
   spec rows = state.rows_of(viewer.unit_id(), nurse)
   claim result.size <= rows.size
   claim every at, entry in result { viewer.opened(rows[at].1)?.entry(rows[at].0.3) == entry }
-  claim result.size == rows.size or (result.last() is some(entry) and rotation.looks_back_to(entry))
+  claim result.size == rows.size
+    or (result.last() is some(entry)
+      and rotation.looks_back_to(entry)
+      and is_oldest_debt(rotation, result, none))
 
   proof state.rows_are_newest_first(viewer.unit_id(), nurse)
-  var history = List<Entry>()
+  var history = List<Entry>(), may_owe = false
   for row in state.marks.all().under(viewer.key(nurse)).reversed() {
     invariant every at in 0..rows.size {
       (_rest.rows_left().get(rows[at].0) is none) == (at < history.size)
@@ -79,9 +86,12 @@ fn recent_history(state: State, viewer: Viewer, nurse: Str, rotation: Rotation) 
     prove any at in history.size..rows.size { rows[at].0 == row.key() }
     prove rows[history.size].0 == row.key()
     entry = viewer.open(row.value()).entry(row.key().3)
-    is_far_enough = rotation.looks_back_to(entry)
+    is_far_enough = not may_owe and rotation.looks_back_to(entry)
     history.push(entry)
-    if is_far_enough { break }
+    if is_far_enough {
+      if rotation.oldest_debt(history) is none { break }
+      may_owe = true
+    }
   }
 
   history

@@ -7,6 +7,7 @@
 //   claims on `turns.select`, `lines.line_to_select` and `selection.choose`.
 // - An essential nurse's debt is lost, or an exempt nurse gains one. See the proved rules in
 //   state.stet, and the claims on `lines.standing`.
+// - A nurse is sent twice for one debt. See the claims on `Rotation.standing`.
 // - An exempt nurse has to make up the turns that they missed, on the roster or off it. See the
 //   claims on `lines.line_to_select` and `selection.choose`, and the drawn cases in leave.tests.
 // - Someone who isn't present is sent away or comes to owe a turn. See the proved rules in

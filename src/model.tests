@@ -78,10 +78,18 @@ fn Model.tally(self, at: Int, slot: Slot, kind: Str) -> Tally {
 
     if made.has_sent(at) or made.waived.has(at) { tally.last = made.slot }
     if made.has_sent(at) { tally.owes_since = none }
-    if made.deferred.has(at) { tally.owes_since = tally.owes_since else made.slot }
+    if made.deferred.has(at) and not @was_sent_after(made, at, kind) {
+      tally.owes_since = tally.owes_since else made.slot
+    }
   }
 
   tally
+}
+
+// Whether a selection that was made after this one gave the nurse a turn, on any shift.
+fn Model.was_sent_after(self, made: Made, at: Int, kind: Str) -> Bool {
+  place = @selections.find(made) else panic("it's one of the model's")
+  @selections[place + 1..].any(later => (later.kind == kind or @is_shared) and later.has_sent(at))
 }
 
 fn Model.is_exempt(self, at: Int, slot: Slot, kind: Str) -> Bool {

@@ -65,7 +65,7 @@ fn Rotation.is_recent(self, entry: Entry) -> Bool {
   @date.day_number() - entry.shift.date.day_number() <= @rules.recent_days
 }
 
-// Whether the entries that are older than this one can't affect a standing.
+// Whether the entries that are older than this one can't affect a standing, except to pay a debt.
 pub fn Rotation.looks_back_to(self, entry: Entry) -> Bool {
   @includes(entry) and entry.event.is_taken() and not @is_recent(entry)
 }
@@ -87,10 +87,11 @@ spec fn holds_place(rotation: Rotation, entry: Entry) -> Bool {
   applies(rotation, entry) and entry.event is not :canceled and entry.event is not :deferred
 }
 
+// A turn pays a debt if it's on that shift or a later one, or was given after the skip.
 spec fn is_unpaid(rotation: Rotation, skip: Entry, history: [Entry]) -> Bool {
   applies(rotation, skip) and skip.event is :deferred and every turn in history {
     if applies(rotation, turn) and (turn.event is :assigned or turn.event is :completed) {
-      turn.shift.position() < skip.shift.position()
+      turn.shift.position() < skip.shift.position() and turn.selection < skip.selection
     }
   }
 }
@@ -121,8 +122,8 @@ spec fn is_last_turn(rotation: Rotation, history: [Entry], found: ShiftId?) -> B
     }
 }
 
-// A debt comes only from being essential, and dates from the first skip since the last turn taken.
-spec fn is_oldest_debt(rotation: Rotation, history: [Entry], found: ShiftId?) -> Bool {
+// A debt comes only from being essential, and dates from the first skip that no turn has paid.
+pub spec fn is_oldest_debt(rotation: Rotation, history: [Entry], found: ShiftId?) -> Bool {
   shift = found else return every entry in history { not is_unpaid(rotation, entry, history) }
   (any entry in history { is_unpaid(rotation, entry, history) and entry.shift == shift })
     and every entry in history {
@@ -163,7 +164,8 @@ pub fn Rotation.standing(self, history: [Entry]) -> Standing {
   }
 }
 
-// So a history that's read from the latest shift back can end where `looks_back_to` says.
+// So a history that's read from the latest shift back can end where `looks_back_to` says, if it
+// shows no debt.
 pub proof fn Rotation.older_entries_change_nothing(
   self,
   history: [Entry],
@@ -171,7 +173,8 @@ pub proof fn Rotation.older_entries_change_nothing(
   standing: Standing,
 ) {
   require 0 <= size <= history.size and is_standing(self, history[..size], standing)
-  require size == history.size or (size > 0 and @looks_back_to(history[size - 1]))
+  require size == history.size
+    or (size > 0 and @looks_back_to(history[size - 1]) and standing.owes_since is none)
   require every older in 0..history.size {
     every newer in 0..older {
       history[older].shift.position() <= history[newer].shift.position()
@@ -215,13 +218,17 @@ fn Rotation.last_turn(self, history: [Entry]) -> ShiftId? {
   )
 }
 
-fn Rotation.oldest_debt(self, history: [Entry]) -> ShiftId? {
+pub fn Rotation.oldest_debt(self, history: [Entry]) -> ShiftId? {
   claim is_oldest_debt(self, history, result)
 
-  paid_through =
-    position_of(latest(history.filter(entry => @includes(entry) and entry.event.is_taken())))
+  turns = history.filter(entry => @includes(entry) and entry.event.is_taken())
+  paid_through = position_of(latest(turns))
+  last_given = turns.max_by(turn => turn.selection[..])
   unpaid = history.filter(entry => {
-    @includes(entry) and entry.event is :deferred and paid_through < entry.shift.position()
+    @includes(entry)
+      and entry.event is :deferred
+      and paid_through < entry.shift.position()
+      and not (last_given is some(turn) and entry.selection <= turn.selection)
   })
 
   unpaid.min_by(entry => entry.shift.position())?.shift

@@ -41,6 +41,12 @@ test "a debt dates from the first skip, and one turn pays it" {
   expect floats().standing([mark(each(3, 4), :completed)] + skips).owes_since is none
 }
 
+test "a turn on an earlier shift pays a debt only if it was given after the skip" {
+  made_on = each(3, 5)
+  history = [mark(5, :deferred, made_on: 4), mark(2, :completed, made_on: made_on)]
+  expect (floats().standing(history).owes_since is none) == (made_on == 5)
+}
+
 test "a turn is recent for as many days as the rules say" {
   history = [mark(20, :completed), mark(21, :completed), mark(22, :assigned)]
   standing = floats(TurnRules { recent_days: 10 }).standing(history)
@@ -81,7 +87,7 @@ test "an exempt nurse's offer and debt wait until the exemption ends" {
 
 type MarchDay = Int where 1 <= it <= 31
 
-test "canceled turns, and marks from before the look back, change nothing" (
+test "canceled turns, and marks from before the look back, add no turn or debt" (
   rules: TurnRules,
   entries: List<(MarchDay, Kind, Event, MarchDay)>,
 ) {
@@ -92,6 +98,8 @@ test "canceled turns, and marks from before the look back, change nothing" (
 
   newest_first = history.sorted_by(one => -one.shift.position())
   if newest_first.find_where(one => rotation.looks_back_to(one)) is some(at) {
-    expect rotation.standing(newest_first[..at + 1]) == standing
+    recent = rotation.standing(newest_first[..at + 1])
+    expect Standing { ..recent, owes_since: standing.owes_since } == standing
+    if recent.owes_since is none { expect recent == standing }
   }
 }

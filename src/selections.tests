@@ -102,3 +102,20 @@ test "a debt from tomorrow's selection is paid by one turn today" with scenarios
     expect going == ["ann owed_turn", "cy next_in_line", "di next_in_line", "ed next_in_line"]
   })
 }
+
+test "a turn that's entered for a shift long ago pays a debt, until it's canceled" with scenarios {
+  with_server(() => {
+    var ward = icu()
+    ward.hire("flo", ["ecmo"])
+    (june, may) = ("2026-06-01/day", "2026-05-01/day")
+    for shift in [june, may] { ward.schedule(shift, ["ann", "flo"]) }
+    expect names(ward.select(june, 1), "going") == ["ann"]
+    expect names(ward.select(today, 5), "skipped") == ["ann"]
+
+    (paying, order) = (ward.select(may, 1), "{ward.shift(tomorrow)}/order/float")
+    expect paying.text_at("going.0.reason") == "owed_turn"
+    expect not ward.manager.get(order).contains("owes_since")
+    _ = ward.settle(paying, "ann", "cancel")
+    expect ward.manager.get(order).text_at("order.0.standing.owes_since.date") == "2027-03-01"
+  })
+}
