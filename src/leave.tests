@@ -1,5 +1,5 @@
-// Nurses who are exempt, and aren't on the roster. Days are numbered from 2027-02-01, so they're
-// all in the past.
+// Nurses who are exempt, and aren't present. Days are numbered from 2027-02-01, so they're all in
+// the past.
 import json
 import random
 import tasks
@@ -36,6 +36,16 @@ fn float_one(ward: Ward, day: Int, roster: [Str]) -> Text {
   name
 }
 
+// The nurse offers to stay home from this roster, and is sent. Returns the selection.
+fn send_home(ward: Ward, day: Int, roster: [Str], name: Str) -> Reply {
+  ward.schedule(shift(day), roster)
+  offer = "{ward.shift(shift(day))}/volunteers/stay_home/{ward.id(name)}"
+  expect ward.manager.put(offer, "").status() == 204
+  made = ward.select(shift(day), 1, "stay_home")
+  expect made.text_at("going.0.name") == name
+  made
+}
+
 fn history(ward: Ward, name: Str) -> Reply {
   ward.manager.get("{ward.path}/staff/{ward.id(name)}/history")
 }
@@ -64,6 +74,20 @@ test "a nurse who is back from exempt leave rejoins an even rotation" with scena
     expect List.filled_by(6, at => float_one(ward, 19 + at, everyone))
       == ["ann", "bo", "cy", "di", "ann", "bo"]
     expect during_leave == waived_on([1, 4, 7, 10, 13, 16])
+  })
+}
+
+test "a nurse who stays home while exempt from floating has no floats to make up" with scenarios {
+  with_server(() => {
+    ward = ward_of(everyone)
+    ward.exempt("ann", date(18), from: date(1), kind: "float")
+    for day in 1..=18 {
+      _ = send_home(ward, day, everyone, "ann")
+      _ = float_one(ward, day, everyone)
+    }
+
+    expect List.filled_by(6, at => float_one(ward, 19 + at, everyone))
+      == ["ann", "bo", "cy", "di", "ann", "bo"]
   })
 }
 
