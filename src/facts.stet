@@ -33,6 +33,15 @@ pub spec fn State.is_sent_away(self, unit: Text, nurse: Text, position: Int) -> 
   }
 }
 
+// Whether the nurse has a turn on this shift that counts in the line for this kind.
+pub spec fn State.has_had_turn(self, unit: Text, nurse: Text, kind: Kind, position: Int) -> Bool {
+  any id: Text {
+    @mark_at((unit, nurse, position, id)) is some(mark)
+      and mark.event is :assigned | :completed
+      and (mark.kind == kind or @unit_at(unit)?.turn_rules.shared_rotation == true)
+  }
+}
+
 pub spec fn State.is_exempt(self, unit: Text, nurse: Text, kind: Kind, date: time.Date) -> Bool {
   any id: Text {
     @exemptions.row((unit, nurse, id))?.read(private_rows.read_as(unit)) is some(exemption)

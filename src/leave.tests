@@ -232,21 +232,26 @@ test "canceling undoes a waived turn after the leave is revoked and the nurse is
 
 type TeamSize = Int where 2 <= it <= 5
 type LeaveDays = Int where 1 <= it <= 12
+type Whereabouts = off_roster | working | sent_home
 
 test "after any leave, each nurse floats once before anyone floats again" (
   size: TeamSize,
   who: u8,
   days_before: TeamSize,
   days_away: LeaveDays,
+  spent: Whereabouts,
 ) with scenarios {
   set_time_limit(5m)
   with_server(() => {
     all_names = ["ann", "bo", "cy", "di", "ed"]
     team = all_names[..size]
     (ward, away, back) = (ward_of(team), team[who % size], days_before + days_away + 1)
-    ward.exempt(away, date(back - 1), from: date(days_before + 1))
+    kind: Str? = if spent is :sent_home { "float" } else { none }
+    ward.exempt(away, date(back - 1), from: date(days_before + 1), kind: kind)
     for day in 1..back {
-      _ = float_one(ward, day, team.filter(name => day <= days_before or name != away))
+      whereabouts = if day <= days_before { Whereabouts.working } else { spent }
+      if whereabouts is :sent_home { _ = send_home(ward, day, team, away) }
+      _ = float_one(ward, day, team.filter(name => whereabouts is not :off_roster or name != away))
     }
 
     expect List.filled_by(size, at => float_one(ward, back + at, team)).sorted()

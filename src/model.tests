@@ -317,7 +317,11 @@ fn Model.select(edit self, ward: Ward, slot: Slot, kind: Str, count: Int) {
   })
 
   // Someone who is absent can't offer, so they're never ahead of a volunteer.
-  absent = @staff().filter(at => not @plan(slot).roster.has(at))
+  in_this_line = @selections.filter(made => made.slot == slot and (made.kind == kind or @is_shared))
+  absent = @staff().filter(at => {
+    not @present(slot).has(at) and not in_this_line.any(made => made.has_sent(at))
+  })
+
   passed_absent = @line(slot, kind, absent).filter(one => {
     not is_filled or (not going[count - 1].offered and one.due < going[count - 1].due)
   })
