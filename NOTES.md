@@ -44,8 +44,8 @@
 - A volunteer's turn counts like any other, and pays a debt.
 - Under `fewest_recent`, a new hire or someone who was absent without an exemption goes more often
   until they catch up. Under `longest_ago` they go once.
-- A nurse who is on the roster and has already been sent away has nothing waived by a later selection
-  on that shift, even if they're exempt from its kind.
+- An exempt nurse who has already been sent away from a shift can still have the other kind of turn
+  waived on it, as if they were off the roster. In a shared rotation they've had their turn, so they can't.
 - Two selections on a shift may each show a waived turn in a nurse's history. It counts once, and
   lasts until both are canceled.
 - An exemption covers its first and last dates. It doesn't change selections that were already made,

@@ -115,9 +115,9 @@ saves nothing.
 **Proved, for making a selection:**
 - It isn't refused if the shift is no later than tomorrow's and has its required skills, though the
   limit of 200 selections can still refuse it afterward.
-- The line has just those who are present, and those who are exempt and off the roster, with their
-  stored skills, offers and exemptions. It's in the order that's given above, with a tie going to the
-  lower id.
+- The line has just those who are present, with their stored skills, offers and exemptions, and the
+  rest of the staff who are exempt and have no turn in that line on that shift. It's in the order
+  that's given above, with a tie going to the lower id.
 - Each standing is that of the nurse's whole history (†). A recent turn counts once, as completed or
   assigned, and a canceled one never does. A shift waives at most one. A debt dates from the first skip
   that no turn has paid. A turn pays it by being on that shift or a later one, or by coming from a
@@ -152,5 +152,5 @@ and turns, that a unit keeps a manager, and the limits on how much it stores.
 - Completing a turn, that canceling the last one cancels the selection, volunteering, and swaps,
   including that one doesn't lose a required skill. These run for weeks beside a plain model, with
   leavers, exemptions of one kind, and shifts of every period in any order.
-- That those who are exempt and off the roster don't change who goes, that ids follow the order of
+- That those who are exempt and absent don't change who goes, that ids follow the order of
   hiring and of selecting, keeping units apart on each route, and surviving crashes.

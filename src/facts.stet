@@ -33,6 +33,12 @@ pub spec fn State.is_sent_away(self, unit: Text, nurse: Text, position: Int) -> 
   }
 }
 
+pub spec fn State.is_present(self, unit: Text, nurse: Text, position: Int) -> Bool {
+  @shift_at(unit, position)?.roster.has(nurse) == true
+    and @is_on_staff(unit, nurse)
+    and not @is_sent_away(unit, nurse, position)
+}
+
 // Whether the nurse has a turn on this shift that counts in the line for this kind.
 pub spec fn State.has_had_turn(self, unit: Text, nurse: Text, kind: Kind, position: Int) -> Bool {
   any id: Text {

@@ -91,6 +91,23 @@ test "a nurse who stays home while exempt from floating has no floats to make up
   })
 }
 
+test "staying home leaves a float to be waived, unless they're turns in one line" with scenarios {
+  is_shared = each(false, true)
+  with_server(() => {
+    ward = ward_of(["ann", "bo"])
+    rules = json.object().object("turn_rules", json.object().put("shared_rotation", is_shared))
+    expect ward.manager.patch(ward.path, rules.finish()).status() == 200
+    ward.exempt("ann", date(1), from: date(1), kind: "float")
+    _ = send_home(ward, 1, ["ann", "bo"], "ann")
+
+    made = ward.select(shift(1), 2)
+    expect names(made, "going") == ["bo"] and names(made, "skipped").is_empty()
+    expect events(ward, "ann").has("waived {date(1)}") == not is_shared
+    expect ward.settle(made, "bo", "cancel").status() == 200
+    expect events(ward, "ann") == ["assigned {date(1)}"]
+  })
+}
+
 test "a nurse who was absent without an exemption catches up" with scenarios {
   with_server(() => {
     ward = ward_of(everyone)

@@ -97,26 +97,43 @@ fn recent_history(state: State, viewer: Viewer, nurse: Str, rotation: Rotation) 
   history
 }
 
-// The ids of the staff who are exempt from this kind of turn on a shift, and aren't on its roster.
+fn has_had_turn(state: State, viewer: Viewer, nurse: Str, shift: ShiftId, kind: Kind) -> Bool {
+  claim result == state.has_had_turn(viewer.unit_id(), nurse, kind, shift.position())
+
+  marks = state.marks.all().under((viewer.unit_id(), nurse, shift.position())).to_list()
+  prove every (key, stored) in marks {
+    state.marks.row((viewer.unit_id(), nurse, shift.position(), key.3)) == stored
+  }
+
+  marks.any(((_, stored)) => {
+    mark = viewer.open(stored)
+    mark.event.is_taken() and (mark.kind == kind or viewer.unit(state).turn_rules.shared_rotation)
+  })
+}
+
+// The ids of the staff who aren't working a shift, and could have this kind of turn waived on it.
 fn exempt_absent(
   state: State,
   viewer: Viewer,
   id: ShiftId,
-  shift: Shift,
+  working: [Text],
   kind: Kind,
 ) -> List<Text> {
   claim every nurse: Text {
     result.has(nurse)
-      == (not shift.roster.has(nurse)
+      == (not working.has(nurse)
         and state.is_on_staff(viewer.unit_id(), nurse)
-        and state.is_exempt(viewer.unit_id(), nurse, kind, id.date))
+        and state.is_exempt(viewer.unit_id(), nurse, kind, id.date)
+        and not state.has_had_turn(viewer.unit_id(), nurse, kind, id.position()))
   }
 
   claim result.all_distinct(nurse => nurse)
 
   staff = viewer.staff(state).map(((nurse, _)) => copy nurse)
   staff.filter(
-    nurse => not shift.roster.has(nurse) and viewer.is_exempt(state, nurse, kind, id.date)
+    nurse => not working.has(nurse)
+      and viewer.is_exempt(state, nurse, kind, id.date)
+      and not has_had_turn(state, viewer, nurse, id, kind)
   )
 }
 
@@ -220,8 +237,8 @@ fn absent_nurse(state: State, viewer: Viewer, shift: ShiftId, turns: Rotation, i
   }
 }
 
-// Whether a line has everyone who is present, and everyone who is exempt and off the roster, once
-// each and in order.
+// Whether a line has everyone who is present, and everyone who is exempt and hasn't had this
+// turn, once each and in order.
 pub spec fn is_whole_line(
   state: State,
   unit: Text,
@@ -229,19 +246,17 @@ pub spec fn is_whole_line(
   kind: Kind,
   line: [Nurse],
 ) -> Bool {
-  roster = state.shift_at(unit, id.position())?.roster else return false
   settings = state.unit_at(unit) else return false
   (every nurse: Text {
     (any one in line { one.id == nurse })
-      == (state.is_on_staff(unit, nurse)
-        and if roster.has(nurse) {
-          not state.is_sent_away(unit, nurse, id.position())
-        } else {
-          state.is_exempt(unit, nurse, kind, id.date)
-        })
+      == (state.is_present(unit, nurse, id.position())
+        or (state.is_on_staff(unit, nurse)
+          and state.is_exempt(unit, nurse, kind, id.date)
+          and not state.has_had_turn(unit, nurse, kind, id.position())))
   })
     and (every nurse in line {
-      is_as_stored(state, unit, id, kind, nurse) and nurse.is_absent == not roster.has(nurse.id)
+      is_as_stored(state, unit, id, kind, nurse)
+        and nurse.is_absent == not state.is_present(unit, nurse.id, id.position())
     })
     and line.all_distinct(nurse => nurse.id)
     and is_in_order(line, settings.turn_rules.order)
@@ -268,7 +283,7 @@ pub fn line_to_select(
   }
 
   working = present(state, viewer, id, shift)
-  absent = exempt_absent(state, viewer, id, shift, kind)
+  absent = exempt_absent(state, viewer, id, working, kind)
   line = line_for(state, viewer, id, kind, working, absent)
   prove (working + absent).all_distinct(nurse => nurse)
   proof permutation_distinct(line.map(nurse => nurse.id), working + absent, nurse => nurse)

@@ -8,8 +8,8 @@
 // - An essential nurse's debt is lost, or an exempt nurse gains one. See the proved rules in
 //   state.stet, and the claims on `lines.standing`.
 // - A nurse is sent twice for one debt. See the claims on `Rotation.standing`.
-// - An exempt nurse has to make up the turns that they missed, on the roster or off it. See the
-//   claims on `lines.line_to_select` and `selection.choose`, and the drawn cases in leave.tests.
+// - An exempt nurse has to make up the turns that they missed, present or not. See the claims on
+//   `lines.line_to_select` and `selection.choose`, and the drawn cases in leave.tests.
 // - Someone who isn't present is sent away or comes to owe a turn. See the proved rules in
 //   state.stet.
 // - A turn counts twice, or counts once it's canceled. See the claims on `Rotation.standing`, and

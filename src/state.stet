@@ -101,7 +101,7 @@ pub data Selection {
   skips: List<Skip>,
   is_exhaustive: Bool,
   is_canceled: Bool = false,
-  waived_absent: List<Text> = [],  // who had a turn waived without being on the roster
+  waived_absent: List<Text> = [],  // who had a turn waived without being present
 }
 
 pub fn Selection.has_picked(self, nurse: Str) -> Bool { @picks.any(pick => pick.nurse == nurse) }
