@@ -130,6 +130,12 @@ saves nothing.
 - An essential volunteer owes a turn exactly when it was due anyway, or places are unfilled.
 - Those who are saved as going or skipped are the ones who were chosen.
 
+**Proved, for settling a turn:**
+- A turn can be completed exactly when it isn't canceled and its date has come. That changes no other
+  entry in anyone's history, however often it's done.
+- Canceling a turn leaves it canceled. While someone else from that selection still goes, it changes no
+  other entry.
+
 (†) These rest on each entry in a history being filed under its own shift, and named by its selection.
 That's proved of a new store and of every change, but rows from an earlier build aren't checked for it.
 
@@ -149,8 +155,8 @@ and turns, that a unit keeps a manager, and the limits on how much it stores.
   `/units`, with a reason and without.
 - That a handler passes on what was asked, and what replies show, such as the reason for a pick, who is
   in tomorrow's order and each `likely_skip`.
-- Completing a turn, that canceling the last one cancels the selection, volunteering, and swaps,
-  including that one doesn't lose a required skill. These run for weeks beside a plain model, with
-  leavers, exemptions of one kind, and shifts of every period in any order.
+- When a turn can be canceled, that canceling the last one cancels the selection, volunteering, and
+  swaps, including that one doesn't lose a required skill. These run for weeks beside a plain model,
+  with leavers, exemptions of one kind, and shifts of every period in any order.
 - That those who are exempt and absent don't change who goes, that ids follow the order of
   hiring and of selecting, keeping units apart on each route, and surviving crashes.

@@ -12,8 +12,8 @@
 //   `lines.line_to_select` and `selection.choose`, and the drawn cases in leave.tests.
 // - Someone who isn't present is sent away or comes to owe a turn. See the proved rules in
 //   state.stet.
-// - A turn counts twice, or counts once it's canceled. See the claims on `Rotation.standing`, and
-//   the proved rules in state.stet.
+// - A turn counts twice, or counts once it's canceled. See the claims on `Rotation.standing`,
+//   `turns.complete` and `turns.cancel`, and the proved rules in state.stet.
 // - A canceled selection still affects someone's standing. See the proved rules in state.stet.
 // - Someone reads another unit's rows, or does more than their role allows. See the claim below,
 //   access.stet and the rules in state.stet.

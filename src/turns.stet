@@ -299,6 +299,23 @@ pub fn status(state: State, viewer: Viewer, id: Str, made: Selection, nurse: Str
 
 // Completing a turn again changes nothing.
 pub fn complete(edit state: State, viewer: Viewer, id: Str, nurse: Str, now: Moment) {
+  spec unit = viewer.unit_id()
+  claim if succeeds and (old state).is_valid() { state.is_valid() }
+  claim succeeds
+    == ((old state).selection_at(unit, id) is some(was)
+      and was.has_picked(nurse)
+      and (old state).event_at(viewer.mark_key(nurse, was.shift, id)) != :canceled
+      and (old state).unit_at(unit) is some(settings)
+      and was.shift.date <= settings.date_at(now))
+
+  // That one turn is completed, and no mark is added, so it counts once.
+  claim if succeeds and (old state).selection_at(unit, id) is some(was) {
+    key = viewer.mark_key(nurse, was.shift, id)
+    (old state).mark_at(key) is some(turn)
+      and state.mark_at(key) == Mark { ..turn, event: :completed }
+      and state.marks.differs_only_at((old state).marks, key)
+  }
+
   made = viewer.selection(state, id)
   if not made.has_picked(nurse) { fail error.not_found() }
   if viewer.unit(state).date_at(now) < made.shift.date {
@@ -310,7 +327,23 @@ pub fn complete(edit state: State, viewer: Viewer, id: Str, nurse: Str, now: Mom
 
 // Canceling a selection's last turn cancels the selection too, since nobody went.
 pub fn cancel(edit state: State, viewer: Viewer, id: Str, nurse: Str) {
+  spec unit = viewer.unit_id()
+  claim only_undoes(old state, state, unit, id)
   claim if succeeds and (old state).is_valid() { state.is_valid() }
+  claim if succeeds {
+    (old state).selection_at(unit, id) is some(was)
+      and state.event_at(viewer.mark_key(nurse, was.shift, id)) == :canceled
+  }
+
+  // While someone else from the selection still goes, its other turns and its debts stand.
+  claim if succeeds and (old state).selection_at(unit, id) is some(was) {
+    every pick in was.picks {
+      if pick.nurse != nurse
+          and (old state).event_at(viewer.mark_key(pick.nurse, was.shift, id)) != :canceled {
+        state.marks.differs_only_at((old state).marks, viewer.mark_key(nurse, was.shift, id))
+      }
+    }
+  }
 
   made = viewer.selection(state, id)
   if not made.has_picked(nurse) { fail error.not_found() }
