@@ -196,6 +196,15 @@ fn is_accepted(reply: Reply, expected: Str) -> Bool {
 
 // ## Steps, which are each taken in both
 
+fn Model.send_rules(self, ward: Ward) {
+  rules = json.object()
+    .put("order", if @counts_turns { "fewest_recent" } else { "longest_ago" })
+    .put("recent_days", recent_days)
+    .put("shared_rotation", @is_shared)
+  body = json.object().object("turn_rules", rules).finish()
+  expect ward.manager.patch(ward.path, body).status() == 200
+}
+
 fn Model.hire(edit self, edit ward: Ward, skills: List<Text>) {
   name = "n{@workers.size}"
   ward.hire(name, skills)
@@ -423,7 +432,7 @@ fn Model.work_on_a_shift(edit self, edit ward: Ward, edit rng: random.Rng) {
   for _ in 0..8 {
     kind = if rng.below(3) == 0 { "stay_home" } else { "float" }
     at = rng.choice(@staff()) else panic("whoever leaves is replaced")
-    match rng.below(40) {
+    match rng.below(41) {
       0..=8 => @select(ward, slot, kind, 1 + rng.below(2))
       9..=13 => @offer(ward, slot, kind, at)
       14 => if @plan(slot).offers.first() is some((who, offered)) {
@@ -440,6 +449,15 @@ fn Model.work_on_a_shift(edit self, edit ward: Ward, edit rng: random.Rng) {
       25 => {
         @dismiss(ward, at)
         @hire(edit ward, any_skills(edit rng))
+      }
+      26 => {
+        if rng.below(2) == 0 {
+          @counts_turns = not @counts_turns
+        } else {
+          @is_shared = not @is_shared
+        }
+
+        @send_rules(ward)
       }
       else => @settle_any(ward, edit rng)
     }
@@ -468,11 +486,7 @@ fn run_for(days: Int, order: Str, is_shared: Bool, seed: Int) {
     var ward = new_ward(), model = Model { counts_turns: order == "fewest_recent", is_shared }
     for skills in first_hires { model.hire(edit ward, skills) }
 
-    rules = json.object()
-      .put("order", order)
-      .put("recent_days", recent_days)
-      .put("shared_rotation", is_shared)
-    _ = ward.manager.patch(ward.path, json.object().object("turn_rules", rules).finish())
+    model.send_rules(ward)
     _ = ward.manager.patch(
       ward.path,
       `{"minimums":[{"skill":"ecmo","count":1},{"skill":"vent","count":2}]}`,
