@@ -128,7 +128,7 @@ saves nothing.
   are given, and would be even if any one nurse behind them stayed instead. So a place is left unfilled
   only if nobody else can go too.
 - An essential volunteer owes a turn exactly when it was due anyway, or places are unfilled.
-- Those who are saved as going or skipped are the ones who were chosen.
+- Those who are saved as going or skipped are the ones who were chosen, and all are present.
 
 **Proved, for settling a turn:**
 - A turn can be completed exactly when it isn't canceled and its date has come. That changes no other

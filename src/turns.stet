@@ -33,6 +33,7 @@ pub fn select(
             line, settings.minimums, wanted, settings.turn_rules.order,
           ) returns choice
           and records(made, choice.decisions)
+          and made.is_exhaustive == choice.is_exhaustive
       }
   }
 
@@ -50,6 +51,7 @@ pub fn select(
       and state.selection_at(viewer.unit_id(), result) is some(made)
       and made.shift == shift
       and made.kind == kind
+      and made.wanted == wanted
       and not made.is_canceled
       and state.is_recorded(viewer.unit_id(), result, made)
   }
@@ -187,7 +189,7 @@ spec fn records(made: Selection, decisions: [Decision]) -> Bool {
     })
     and every skip in made.skips {
       any one in decisions {
-        one.nurse.id == skip.nurse and match skip.reason {
+        one.nurse.id == skip.nurse and not one.nurse.is_absent and match skip.reason {
           :exempt => one.outcome is :exempt and not skip.owes_turn
           :essential => one.outcome is :essential(why)
             and why.owes_turn == skip.owes_turn
@@ -198,9 +200,15 @@ spec fn records(made: Selection, decisions: [Decision]) -> Bool {
 }
 
 fn with_names(blank: Selection, decisions: [Decision]) -> Selection {
+  proved require every one in decisions {
+    if one.nurse.is_absent { one.outcome is :exempt | :not_reached }
+  }
+
   claim records(result, decisions)
   claim result.shift == blank.shift
     and result.kind == blank.kind
+    and result.wanted == blank.wanted
+    and result.is_exhaustive == blank.is_exhaustive
     and result.is_canceled == blank.is_canceled
 
   var picks = List<Pick>(), skips = List<Skip>(), waived_absent = List<Text>()
