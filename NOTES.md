@@ -30,9 +30,8 @@
   on a later shift.
 - A waived turn pays no debt. A turn that was owed before an exemption is still owed after it.
 - A volunteer who can't be spared owes a turn only if their own turn had come anyway.
-- When places are left unfilled, every essential nurse who was present owes a turn.
-- A skipped nurse owes only while someone from that selection still goes. Canceling its last turn
-  cancels the selection.
+- When places are left unfilled, every essential nurse who was present owes a turn, even if nobody goes.
+- Canceling a selection's last turn cancels the selection. Until then its debts and waived turns stand.
 - A turn that was completed by mistake can't be undone.
 - A nurse who has several skills counts toward each minimum. To keep a charge nurse on the unit,
   require a skill such as `charge`.

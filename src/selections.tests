@@ -51,6 +51,16 @@ test "a second selection counts only those who are still there" with scenarios {
   })
 }
 
+test "an essential nurse owes the turn even if nobody can go instead" with scenarios {
+  with_server(() => {
+    ward = icu()
+    ward.schedule(today, ["ann"])
+    expect ward.select(today, 1).int_at("unfilled") == 1
+    order = ward.manager.get("{ward.shift(tomorrow)}/order/float")
+    expect order.text_at("order.0.standing.owes_since.date") == "2027-03-01"
+  })
+}
+
 test "charge nurses who select at the same moment can't empty a skill between them" with scenarios {
   with_server(() => {
     ward = icu()
