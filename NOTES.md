@@ -2,9 +2,26 @@
 
 ## Open questions about the spec
 
-1. **Should a volunteer's turn waive one for an exempt nurse?** Today it doesn't, on the roster or off
-   it, since volunteers are ahead in line. So under `fewest_recent`, if volunteers take every turn
-   during a leave, the nurse comes back with fewer turns than they have, and goes until that's even.
+1. **Who may create a unit?** Today anyone who can reach the server may, and all units share its
+   memory. With a limit of 512 MB, one new account filled it with rosters in 23 seconds, and other units
+   could no longer make a selection. No route deletes a roster. A quota wouldn't stop someone with many
+   accounts, so the alternative is that the operator names who may.
+2. **Should a volunteer's turn waive one for an exempt nurse?** Today it doesn't, on the roster or off
+   it, since volunteers are ahead in line. So under `fewest_recent`, if three colleagues volunteer for
+   every turn of an 18-day leave, the nurse comes back to six floats running, despite rule 3 below. The
+   alternative is to waive a turn whenever the exempt nurse was due before a volunteer who goes.
+3. **Should a swap need the other nurse's consent, or a charge nurse's?** Today either nurse records it
+   alone, even for a past shift. So a nurse can swap out just before a selection and back afterward, and
+   by two swaps can replace one colleague with another. The shift shows who recorded each.
+4. **Should a sick call stop a turn that's still assigned?** Today the new roster is accepted and shows
+   the shortfall, and the last nurse with a required skill can still complete their float. The
+   alternative is to refuse the roster until that turn is canceled.
+5. **Should an exemption cancel a debt that's already recorded within its dates?** Today a nurse who is
+   skipped for tomorrow, and is then exempted from tomorrow on, still owes that turn afterward. The
+   alternative is to ignore a skip that an exemption covers.
+6. **Will selections be entered for earlier weeks?** Under `longest_ago`, a turn that's dated before a
+   nurse's last one doesn't move them back, so the same nurse is chosen for each such shift. The
+   alternatives are to refuse old shifts, or to go by the order in which turns were given.
 
 ## Rules that must always hold
 
@@ -50,7 +67,8 @@
 - An exemption covers its first and last dates. It doesn't change selections that were already made,
   and is refused if it covers a turn that's still assigned.
 - An exempt nurse can't volunteer. Colleagues see that they're exempt, but not the reason.
-- An offer needs a place on the roster, and ends with it. Withdrawing it doesn't cancel a turn.
+- An offer needs a place on the roster, and ends with it. Withdrawing it doesn't cancel a turn. It's
+  still listed, but has no effect, once the nurse is exempt, is sent away or leaves the staff.
 - Either nurse can record a swap alone, and the shift shows who did. Turns and debts stay with each nurse.
 - A nurse who has a turn on a shift can't be swapped out or taken off its roster.
 - Once a shift has sent anyone away, a swap that would leave it shorter of a required skill is refused.

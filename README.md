@@ -9,7 +9,8 @@ keeping the skills that their own shift needs.
     tmp/main
 
 It listens on 127.0.0.1:8080 and keeps its data in `data/`. `HOST`, `PORT` and `DATA` change those,
-and `HOSTS` lists the names that it answers to. In another shell:
+and `HOSTS` lists the names that it answers to. **Let only people you trust reach it,** since anyone
+can make an account and a unit, and fill the memory that all units share. In another shell:
 
 ```sh
 call() { curl -s -X "$1" "127.0.0.1:8080$2" -H "Authorization: Bearer $TOKEN" --json "${3:-}"; }
@@ -144,15 +145,19 @@ and by the rules on each change. A stored exemption's reason is read only by the
 exemptions, through a function that's proved to give it just to that nurse and their managers. That
 doesn't cover code that compares or encodes whole rows, or the reason as it arrives in a request.
 
-**Checked as it runs, and not proved:** that only the right roles change settings, exemptions, shifts
-and turns, that a unit keeps a manager, and the limits on how much it stores.
+**Checked as it runs, and not proved:** that only the right roles change settings, exemptions and
+turns, that only a unit's staff change its shifts, that it keeps a manager, and the limits on how much
+it stores.
 
 **Only tested:**
 - That the group is the largest that could go, and of those the nearest to the front. It's compared
-  with trying every one. That search is bounded. If it gives up with places unfilled, as it can with
-  200 nurses and 30 tight minimums, the reply has `"exhaustive":false`, and all of the above still holds.
+  with trying every one. That search is bounded. If it gives up with places unfilled, the reply has
+  `"exhaustive":false`. All of the above still holds, but a larger group may have been safe. With tight
+  minimums, that's rare when 15 of 40 nurses must go and 10 skills are required, and common with 20 of
+  60 and 12 skills.
 - That no reply to a colleague depends on an exemption's reason. One scene calls every route under
   `/units`, with a reason and without.
+- That only a charge nurse or a manager sets a roster, or offers or swaps for someone else.
 - That a handler passes on what was asked, and what replies show, such as the reason for a pick, who is
   in tomorrow's order and each `likely_skip`.
 - When a turn can be canceled, that canceling the last one cancels the selection, volunteering, and
