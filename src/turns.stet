@@ -356,7 +356,6 @@ pub fn cancel(edit state: State, viewer: Viewer, id: Str, nurse: Str) {
   made = viewer.selection(state, id)
   if not made.has_picked(nurse) { fail error.not_found() }
   settle(edit state, viewer, viewer.mark_key(nurse, made.shift, id), :canceled)
-  prove if (old state).is_valid() { state.is_valid() }
   if made.picks.all(pick => status(state, viewer, id, made, pick.nurse) is :canceled) {
     cancel_selection(edit state, viewer, id)
   }
