@@ -1,5 +1,5 @@
 import server/scenarios { anonymous, kill, start }
-import ./helpers { new_ward, sign_up, with_server }
+import ./helpers { new_ward, refusal, sign_up, with_server }
 
 const icu = `{"name":"ICU","time_zone":"UTC","manager_name":"Mia"}`
 
@@ -20,6 +20,20 @@ test "an account creates at most 50 units, even across a crash" with scenarios {
     kill()
     start([])
     expect mia.post("/units", icu).status() == 409
+  })
+}
+
+test "once the operator names who creates units, others keep theirs and get no more"
+    with scenarios {
+  with_server(() => {
+    (mia, eve) = (sign_up("mia"), sign_up("eve"))
+    unit = eve.post("/units", icu).text_at("id")
+
+    start(["UNIT_CREATORS=evelyn, MIA"])
+    expect mia.post("/units", icu).status() == 201
+    expect refusal(eve.post("/units", icu)) == "403 not_allowed"
+    expect eve.get("/units").int_at("units.size") == 1
+    expect eve.post("/units/{unit}/staff", `{"name":"Ann"}`).status() == 201
   })
 }
 
