@@ -30,6 +30,7 @@ import server/members
 import server/private_rows
 import server/saved_state
 import ./access
+import ./creators
 import ./shifts
 import ./exemption
 import ./exemptions
@@ -71,12 +72,13 @@ pub fn main() {
   system.private_file_modes()  // so that this machine's other users can't read what it saves
   host = settings.host("HOST") else "127.0.0.1"
   port = settings.port("PORT") else 8080
+  unit_creators = creators.from_settings()
 
   http_config = http.Config { max_body: 65_536, logged_params: ["unit"] }
 
   // Check the settings first, since opening the data may upgrade it, and that can't be undone.
   http_config.validate(host)
-  with saved_state.Store = database.open() {
+  with settings.Given = settings.give(unit_creators), saved_state.Store = database.open() {
     cores.each(config.core_count(port), _ => {
       http.serve(
         host,

@@ -1,6 +1,7 @@
 // The stored data, and the rules that every change to it has to follow.
 part facts, safety, proofs/state
 
+import settings
 import time
 import tzdata
 import unicode
@@ -8,6 +9,7 @@ import server/private_rows { Private, Reader }
 import server/saved_state { Tx }
 import server/store
 import ./calendar { ShiftId }
+import ./creators { Creators }
 import ./exemption { Exemption }
 import ./rotation { Entry, Event, Kind, Mark, TurnRules }
 import ./skills { Headcount, Minimums, Skill, Skills }
@@ -151,6 +153,14 @@ pub State is saved_state.Stored {
   fn rules(before: State, after: State, edit tx: Tx) {
     // A new table won't compile until it's listed here.
     State { units, staff, exemptions, shifts, selections, marks } = after
+
+    only_creators = units.all_changes(before.units, (_, old_row, _) => {
+      old_row is not none or settings.Given<Creators>.get().include_author(tx)
+    })
+
+    kept_only_creators =
+      tx.keeps_rule("only those whom the operator allows create a unit", only_creators)
+    proved require kept_only_creators
 
     // Whoever creates a unit is its first manager.
     only_managers = units.all_changes(before.units, (unit, _, _) => {

@@ -1,6 +1,8 @@
 // These tests break the rules in `State.rules` on purpose. The routes never do, so nothing else
 // would notice if a rule were weakened or removed.
 
+with settings.Given = settings.give(Creators { names: none })
+
 fn march_first() -> ShiftId {
   ShiftId { date: time.Date.of(2027, 3, 1) else panic("that's a date"), period: :day }
 }
@@ -94,6 +96,15 @@ test "each role changes only what it may" {
   expect is_allowed(who, state => state.select("new", "di", :assigned)) == (who is "mia" | "cat")
   expect is_allowed(who, state => state.shifts.put(("icu", 1), Private("icu", Shift {})))
     == (who is "mia" | "cat" | "ann")
+}
+
+test "a unit is created only by someone whom the operator allows" {
+  is_open = each(false, true)
+  unit = Private("new", Unit { name: "New", time_zone: "UTC", created_by: "mia" })
+  with settings.Given = settings.give(Creators { names: if is_open { none } else { ["zed"] } }) {
+    expect is_allowed("mia", state => state.units.put("new", unit)) == is_open
+    expect is_allowed("mia", state => state.hire("ed", :nurse))
+  }
 }
 
 test "an essential nurse can't be sent away" {

@@ -1,4 +1,5 @@
-import server/scenarios { anonymous, kill, start }
+import json
+import server/scenarios { anonymous, as_user, kill, start }
 import ./helpers { new_ward, refusal, sign_up, with_server }
 
 const icu = `{"name":"ICU","time_zone":"UTC","manager_name":"Mia"}`
@@ -34,6 +35,44 @@ test "once the operator names who creates units, others keep theirs and get no m
     expect refusal(eve.post("/units", icu)) == "403 not_allowed"
     expect eve.get("/units").int_at("units.size") == 1
     expect eve.post("/units/{unit}/staff", `{"name":"Ann"}`).status() == 201
+  })
+}
+
+// Each account's name, and another way that the operator might write it.
+const spellings: [(Str, Str)] = [
+  ("mia", "MIA"),
+  ("Eve", " eve "),
+  ("evelyn", "Evelyn"),
+  ("Zoë Lee", "ZOË LEE"),
+  ("kim@example.com", "Kim@Example.com"),
+]
+
+test "whoever is listed, just those accounts create units" (
+  is_listed: [Bool; 5],
+  has_last_comma: Bool,
+) with scenarios {
+  var listed = List<Text>()
+  for at, (_, spelling) in spellings {
+    if is_listed[at] { listed.push(spelling) }
+  }
+
+  with_server(() => {
+    start(["UNIT_CREATORS= {listed.join(",")}{if has_last_comma { "," } else { "" }}"])
+    for at, (name, _) in spellings {
+      login = json.object().put("name", name).put("password", "a long password").finish()
+      client = as_user("user{at}").with_login(anonymous().post("/join", login))
+      reply = client.post("/units", icu)
+      expect reply.status() == if is_listed[at] { 201 } else { 403 }
+      expect client.get("/units").int_at("units.size") == Int(is_listed[at])
+    }
+  })
+}
+
+// test/no_creators.stet tries an empty value.
+test "a list of creators that names nobody lets nobody create a unit" with scenarios {
+  with_server(() => {
+    start(["UNIT_CREATORS={each(" ", ",")}"])
+    expect refusal(sign_up("mia").post("/units", icu)) == "403 not_allowed"
   })
 }
 
