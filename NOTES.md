@@ -2,24 +2,20 @@
 
 ## Open questions about the spec
 
-1. **Who may create a unit?** Today anyone who can reach the server may, and all units share its
-   memory. With a limit of 512 MB, one new account filled it with rosters in 23 seconds, and other units
-   could no longer make a selection. No route deletes a roster. A quota wouldn't stop someone with many
-   accounts, so the alternative is that the operator names who may.
-2. **Should a volunteer's turn waive one for an exempt nurse?** Today it doesn't, on the roster or off
+1. **Should a volunteer's turn waive one for an exempt nurse?** Today it doesn't, on the roster or off
    it, since volunteers are ahead in line. So under `fewest_recent`, if three colleagues volunteer for
    every turn of an 18-day leave, the nurse comes back to six floats running, despite rule 3 below. The
    alternative is to waive a turn whenever the exempt nurse was due before a volunteer who goes.
-3. **Should a swap need the other nurse's consent, or a charge nurse's?** Today either nurse records it
+2. **Should a swap need the other nurse's consent, or a charge nurse's?** Today either nurse records it
    alone, even for a past shift. So a nurse can swap out just before a selection and back afterward, and
    by two swaps can replace one colleague with another. The shift shows who recorded each.
-4. **Should a sick call stop a turn that's still assigned?** Today the new roster is accepted and shows
+3. **Should a sick call stop a turn that's still assigned?** Today the new roster is accepted and shows
    the shortfall, and the last nurse with a required skill can still complete their float. The
    alternative is to refuse the roster until that turn is canceled.
-5. **Should an exemption cancel a debt that's already recorded within its dates?** Today a nurse who is
+4. **Should an exemption cancel a debt that's already recorded within its dates?** Today a nurse who is
    skipped for tomorrow, and is then exempted from tomorrow on, still owes that turn afterward. The
    alternative is to ignore a skip that an exemption covers.
-6. **Will selections be entered for earlier weeks?** Under `longest_ago`, a turn that's dated before a
+5. **Will selections be entered for earlier weeks?** Under `longest_ago`, a turn that's dated before a
    nurse's last one doesn't move them back, so the same nurse is chosen for each such shift. The
    alternatives are to refuse old shifts, or to go by the order in which turns were given.
 
@@ -37,6 +33,7 @@
 7. Only someone who is present is sent away or comes to owe a turn.
 8. A canceled selection leaves everyone standing as if it had never been made.
 9. Only I and my unit's managers can learn why I'm exempt.
+10. When I, the operator, name who may create units, nobody else can create one.
 
 ## Other rules
 
@@ -76,7 +73,7 @@
   shows the shortfall.
 - Tomorrow's order is for the same period and kind. Until that shift has a roster, it lists all of the
   staff but the managers.
-- Anyone can make an account or a unit, and a manager adds an account to the staff without its consent.
+- Anyone can make an account, and a manager adds an account to the staff without its consent.
   Accounts can't be deleted, and a forgotten password means linking the nurse to a new one.
 - Someone who leaves the staff loses access, is no longer present on any roster, and stays in old
   selections. A unit always keeps a manager who can log in.

@@ -9,8 +9,7 @@ keeping the skills that their own shift needs.
     tmp/main
 
 It listens on 127.0.0.1:8080 and keeps its data in `data/`. `HOST`, `PORT` and `DATA` change those,
-and `HOSTS` lists the names that it answers to. **Let only people you trust reach it,** since anyone
-can make an account and a unit, and fill the memory that all units share. In another shell:
+and `HOSTS` lists the names that it answers to. In another shell:
 
 ```sh
 call() { curl -s -X "$1" "127.0.0.1:8080$2" -H "Authorization: Bearer $TOKEN" --json "${3:-}"; }
@@ -30,6 +29,25 @@ call POST $MADE/turns/$BO/complete
 
 Ann was due, but is the only one who knows ECMO. So Bo is in `going`, and Ann is in `skipped` with
 `"reason":"essential"` and `"owes_turn":true`.
+
+## Who may create units
+
+**Set `UNIT_CREATORS`.** Until you do, anyone who reaches the server can create a unit and fill the
+memory that all units share, which stops their selections.
+
+    UNIT_CREATORS="mia, max" tmp/main
+
+It lists account names, separated by commas, and is read when the server starts. Case is ignored, and so
+are spaces around a name. Any other account gets 403 `not_allowed` from `POST /units`. If it's set but
+empty, nobody may create a unit.
+
+**List only names that have already joined,** and that you know are your colleagues'. A name goes to
+whoever joins with it first, even if it looks like an email address.
+
+A stranger can still:
+- Join and log in. Each account takes a little memory, and only the rate of joining is limited.
+- Use a unit that they created before you set this, or whose manager adds them. As its manager or a
+  charge nurse, they can still fill the memory with rosters, and no route deletes a unit or a roster.
 
 ## Whose turn it is
 
@@ -103,6 +121,8 @@ The proofs take the store's word for how its tables work, and say nothing of a c
 saves nothing.
 
 **Proved, for every route.** These are also checked on the stored rows before each change is saved.
+- When the operator names who may create units, no other account creates one. Reading the setting, and
+  matching its names as at login, are only tested.
 - A selection leaves its shift with the required skills.
 - A turn or a debt goes only to someone who is present and isn't exempt, and a turn is waived only for
   someone on the staff who is exempt. Nobody holds two turns on a shift at once.

@@ -1,10 +1,13 @@
 // Who may do what. Handlers look inside rows only through a Viewer, and don't test roles
 // themselves.
 import error
+import settings
 import time
 import server/http
 import server/private_rows { Private, Reader }
+import server/saved_state { Tx }
 import ./calendar { ShiftId }
+import ./creators { Creators }
 import ./exemption { Exemption }
 import ./rotation { Kind, Mark }
 import ./state { Person, Role, Selection, Shift, State, Unit }
@@ -23,6 +26,15 @@ table may(role: Role, action: Action) -> Bool {
 
 fn not_allowed() -> error.Error {
   error.forbidden("your role can't do that", code: "not_allowed")
+}
+
+pub fn permit_new_unit(tx: Tx) {
+  if not settings.Given<Creators>.get().include_author(tx) {
+    fail error.forbidden(
+      "your account can't create units, so ask the operator",
+      code: "not_allowed",
+    )
+  }
 }
 
 // Anyone who isn't on the staff gets 404, as if the unit didn't exist.

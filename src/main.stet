@@ -17,6 +17,7 @@
 // - A canceled selection still affects someone's standing. See the proved rules in state.stet.
 // - Someone reads another unit's rows, or does more than their role allows. See the claim below,
 //   access.stet and the rules in state.stet.
+// - Someone whom the operator didn't name creates a unit. See the proved rules in state.stet.
 // - A colleague learns why a nurse is exempt. See the claims below and on `Viewer.exemptions`, and
 //   privacy.tests.
 

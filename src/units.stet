@@ -34,6 +34,7 @@ data NewUnit is Json { name: Name, time_zone: TimeZone, manager_name: Name }
 
 fn create(caller: SignedIn<Text>, request: Request, new: NewUnit) -> Response {
   database.write(request, caller, (state, tx) => {
+    access.permit_new_unit(tx)
     (id, manager_id) = (tx.new_id(), tx.new_id())
     unit = Unit { name: new.name, time_zone: new.time_zone, created_by: tx.user_id }
     manager = Person { name: new.manager_name, role: :manager, account_id: tx.user_id }
