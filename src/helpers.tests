@@ -59,6 +59,7 @@ pub fn names(reply: Reply, list: Str) -> List<Text> {
   List.filled_by(reply.int_at("{list}.size"), at => reply.text_at("{list}.{at}.name"))
 }
 
+pub const yesterday = "2027-02-28/day"
 pub const today = "2027-03-01/day"
 pub const tomorrow = "2027-03-02/day"
 
@@ -149,3 +150,15 @@ pub fn Ward.fill_in(self, method: Str, pattern: Str, selection: Str) -> (Text, T
     .replace(":id", @id("bo"))
   (path, if method == "GET" { "" } else { body })
 }
+
+// Ann, Bo, Cy and Di are due in that order, and are returned signed in. Ann knows ECMO, which isn't
+// required, and Cy is a charge nurse.
+pub fn small_ward() -> (Ward, [TestClient; 4]) {
+  var ward = new_ward()
+  ann = ward.hire_user("ann", skills: ["ecmo"])
+  (bo, cy, di) = (ward.hire_user("bo"), ward.hire_user("cy", "charge"), ward.hire_user("di"))
+  (ward, [ann, bo, cy, di])
+}
+
+// The same unit, with this client making the requests.
+pub fn Ward.by(self, client: TestClient) -> Ward { Ward { ..self, manager: client } }

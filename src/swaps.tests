@@ -1,6 +1,6 @@
 import tasks
 import server/scenarios
-import ./helpers { icu, names, refusal, today, tomorrow, with_server }
+import ./helpers { icu, names, refusal, small_ward, today, tomorrow, with_server, yesterday }
 
 test "a nurse records a trade, and selections follow it" with scenarios {
   with_server(() => {
@@ -71,5 +71,46 @@ test "a swap and a selection at the same moment don't both take the essential nu
     }))
 
     expect statuses.sorted() == [201, 409]
+  })
+}
+
+test "only a charge nurse swaps a nurse off a shift whose date has come" with scenarios {
+  with_server(() => {
+    (ward, [ann, _, cy, _]) = small_ward()
+    for shift in [yesterday, today] {
+      ward.schedule(shift, ["ann", "bo", "cy"])
+      reply = ward.by(ann).swap(shift, "ann", "di")
+      expect refusal(reply) == "403 not_allowed"
+      expect reply.text_at("message").contains("ask a charge nurse")
+    }
+
+    expect ward.by(cy).swap(yesterday, "ann", "di").status() == 201
+    expect names(ward.select(today, 1), "going") == ["ann"]
+  })
+}
+
+test "a nurse can't swap back onto a shift until its selection is canceled" with scenarios {
+  with_server(() => {
+    (ward, [ann, ..]) = small_ward()
+    ward.schedule(tomorrow, ["ann", "bo", "cy"])
+    expect ward.by(ann).swap(tomorrow, "ann", "di").status() == 201
+    made = ward.select(tomorrow, 1)
+    expect names(made, "going") == ["bo"]
+    expect refusal(ward.by(ann).swap(tomorrow, "di", "ann")) == "403 not_allowed"
+
+    cancel = "{ward.path}/selections/{made.text_at("id")}/cancel"
+    expect ward.manager.post(cancel, "").status() == 200
+    expect ward.by(ann).swap(tomorrow, "di", "ann").status() == 201
+  })
+}
+
+test "a nurse can't take today's shift in return for a later one" with scenarios {
+  with_server(() => {
+    (ward, [ann, ..]) = small_ward()
+    ward.schedule(today, ["bo", "cy", "di"])
+    ward.schedule(tomorrow, ["ann", "bo", "cy"])
+    expect refusal(ward.by(ann).swap(tomorrow, "ann", "di", in_return: today)) == "403 not_allowed"
+    expect names(ann.get(ward.shift(today)), "roster") == ["bo", "cy", "di"]
+    expect names(ann.get(ward.shift(tomorrow)), "roster") == ["ann", "bo", "cy"]
   })
 }
