@@ -4,7 +4,7 @@
 import json
 import random
 import time
-import server/scenarios { Reply, day, wait }
+import server/scenarios { Reply, TestClient, day, wait }
 import ./helpers { names, new_ward, refusal, with_server, Ward }
 
 // A day, where 1 is March 1, and an index into `periods`.
@@ -31,7 +31,13 @@ fn Leave.covers(self, slot: Slot, kind: Str) -> Bool {
 }
 
 // Everywhere else, a worker is an index into `Model.workers`.
-data Worker { name: Text, skills: List<Text>, leaves: List<Leave> = [], has_left: Bool = false }
+data Worker {
+  name: Text,
+  client: TestClient,
+  skills: List<Text>,
+  leaves: List<Leave> = [],
+  has_left: Bool = false,
+}
 
 data Plan { roster: List<Int> = [], offers: List<(Int, Text)> = [] }
 
@@ -207,8 +213,8 @@ fn Model.send_rules(self, ward: Ward) {
 
 fn Model.hire(edit self, edit ward: Ward, skills: List<Text>) {
   name = "n{@workers.size}"
-  ward.hire(name, skills)
-  @workers.push(Worker { name, skills })
+  client = ward.hire_user(name, skills: skills)
+  @workers.push(Worker { name, client, skills })
 }
 
 fn Model.dismiss(edit self, ward: Ward, at: Int) {
@@ -275,13 +281,24 @@ fn Model.hand_over(edit self, slot: Slot, from: Int, to: Int) -> Text? {
   if has_sent_anyone and is_shorter { "409 below_minimum" } else { none }
 }
 
-fn Model.swap(edit self, ward: Ward, slot: Slot, from: Int, to: Int, in_return: Slot?) {
+fn Model.is_late(self, slot: Slot) -> Bool {
+  slot.0 <= @today or @selections.any(made => made.slot == slot)
+}
+
+// The nurse `by` records it if they may, and otherwise the manager does.
+fn Model.swap(edit self, ward: Ward, slot: Slot, from: Int, to: Int, in_return: Slot?, by: Int?) {
   var swapped = copy self
   var refused = swapped.hand_over(slot, from, to)
   if refused is none and in_return is some(other) { refused = swapped.hand_over(other, to, from) }
 
   other_path = in_return.map(path_of)
-  reply = ward.swap(path_of(slot), @name(from), @name(to), other_path)
+  client = if by is some(nurse) { @workers[nurse].client } else { ward.manager }
+  var reply = ward.by(client).swap(path_of(slot), @name(from), @name(to), other_path)
+  if by is not none and (@is_late(slot) or (in_return is some(other) and @is_late(other))) {
+    expect refusal(reply) == "403 not_allowed"
+    reply = ward.swap(path_of(slot), @name(from), @name(to), other_path)
+  }
+
   if is_accepted(reply, refused else "201") { self = swapped }
 }
 
@@ -419,7 +436,9 @@ fn Model.swap_any(edit self, ward: Ward, edit rng: random.Rng, slot: Slot) {
   from = rng.choice(staff.filter(at => roster.has(at) or rng.below(8) == 0)) else return
   to = rng.choice(staff.filter(at => not roster.has(at) or rng.below(8) == 0)) else return
   others = @plans.keys().filter(other => other != slot and not @plan(other).roster.has(from))
-  @swap(ward, slot, from, to, if rng.below(2) == 0 { others.last() } else { none })
+  in_return = if rng.below(2) == 0 { others.last() } else { none }
+  by = if rng.below(4) == 0 { none } else { rng.choice([from, to]) }
+  @swap(ward, slot, from, to, in_return, by)
 }
 
 // Does a few things to any shift from three days ago to tomorrow, and compares its line.

@@ -181,6 +181,18 @@ pub State is saved_state.Stored {
 
     tx.guard_rule("only a unit's staff change its shifts", only_staff)
 
+    late_by_charge = shifts.all_changes(before.shifts, ((unit, position), old_row, new_row) => {
+      reader = private_rows.read_as(unit)
+      old_row?.read(reader)?.roster == new_row?.read(reader)?.roster
+        or before.may_run_shifts(tx.user_id, reader)
+        or before.is_still_open(reader, position, tx.now)
+    })
+
+    tx.guard_rule(
+      "only a charge nurse or a manager changes a roster once its date has come or it has a selection",
+      late_by_charge,
+    )
+
     only_in_charge = selections.all_changes(before.selections, ((unit, _), _, _) => {
       before.may_run_shifts(tx.user_id, private_rows.read_as(unit))
     })
@@ -381,4 +393,12 @@ fn State.may_manage(self, account_id: Str, unit: Reader) -> Bool {
 
 fn State.may_run_shifts(self, account_id: Str, unit: Reader) -> Bool {
   @role_of(account_id, unit) is some(:manager | :charge)
+}
+
+// Whether a shift is after all of today's, and has no selection but canceled ones.
+fn State.is_still_open(self, unit: Reader, position: Int, now: Moment) -> Bool {
+  today = @units.get(unit.owner)?.read(unit)?.date_at(now) else return false
+  made = @selections.all_with_key(it => it.shift, (unit.owner, position)).values()
+  ShiftId { date: today, period: :night }.position() < position
+    and made.all(stored => stored.read(unit)?.is_canceled == true)
 }

@@ -94,8 +94,36 @@ test "each role changes only what it may" {
   expect is_allowed(who, state => state.units.remove("icu")) == (who == "mia")
   expect is_allowed(who, state => state.exemptions.remove(("icu", "bo", "e"))) == (who == "mia")
   expect is_allowed(who, state => state.select("new", "di", :assigned)) == (who is "mia" | "cat")
-  expect is_allowed(who, state => state.shifts.put(("icu", 1), Private("icu", Shift {})))
+  later = ShiftId { ..march_first(), period: :night }.position()
+  expect is_allowed(who, state => state.shifts.put(("icu", later), Private("icu", Shift {})))
     == (who is "mia" | "cat" | "ann")
+}
+
+test "a nurse changes a roster only before its date" {
+  (who, days_ahead) = (each("mia", "cat", "ann"), each(-1, 0, 1))
+  date = time.date(Moment.epoch()).plus_days(days_ahead) else panic("that's a date")
+  key: (Text, Int) = ("icu", ShiftId { date, period: each(calendar.Period.all) }.position())
+  var before = icu()
+  before.shifts.put(key, Private("icu", Shift { roster: ["ann"] }))
+
+  swapped = Private("icu", Shift { roster: ["di"] })
+  may_change = who != "ann" or days_ahead == 1
+  expect is_allowed_from(before, who, state => state.shifts.put(key, swapped)) == may_change
+  expect is_allowed_from(before, who, state => state.shifts.remove(key)) == may_change
+
+  offered = Shift { roster: ["ann"], offers: [Offer { nurse: "ann", kind: :float }] }
+  expect is_allowed_from(before, who, state => state.shifts.put(key, Private("icu", offered)))
+}
+
+test "a nurse changes a roster only while all of its selections are canceled" {
+  (who, is_canceled) = (each("mia", "cat", "ann"), each(false, true))
+  var before = icu()
+  before.select("old", "cy", :canceled, is_canceled: true)
+  before.select("new", "cy", if is_canceled { :canceled } else { :assigned }, is_canceled)
+  swapped = Private("icu", Shift { roster: ["ann", "bo", "cy", "cat"] })
+  key: (Text, Int) = ("icu", march_first().position())
+  expect is_allowed_from(before, who, state => state.shifts.put(key, swapped))
+    == (who != "ann" or is_canceled)
 }
 
 test "a unit is created only by someone whom the operator allows" {

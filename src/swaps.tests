@@ -1,21 +1,25 @@
 import tasks
-import server/scenarios
+import server/scenarios { day, wait }
 import ./helpers { icu, names, refusal, small_ward, today, tomorrow, with_server, yesterday }
 
 test "a nurse records a trade, and selections follow it" with scenarios {
   with_server(() => {
     var ward = icu()
     (flo, gus) = (ward.hire_user("flo"), ward.hire_user("gus"))
-    ward.schedule(tomorrow, ["ann", "flo"])
-    trade = ward.swap_body(today, "bo", "flo", in_return: tomorrow)
+    day_after = "2027-03-03/day"
+    ward.schedule(tomorrow, ["ann", "bo", "cy", "di", "ed"])
+    ward.schedule(day_after, ["ann", "flo"])
+    trade = ward.swap_body(tomorrow, "bo", "flo", in_return: day_after)
     expect gus.post("{ward.path}/swaps", trade).status() == 403
 
     reply = flo.post("{ward.path}/swaps", trade)
     expect names(reply, "shifts.0.roster") == ["ann", "flo", "cy", "di", "ed"]
     expect names(reply, "shifts.1.roster") == ["ann", "bo"]
     expect reply.text_at("shifts.1.swaps.0.recorded_by.name") == "flo"
-    expect names(ward.select(today, 1), "going") == ["cy"]
-    expect names(ward.select(tomorrow, 1), "going") == ["bo"]
+
+    wait(day)
+    expect names(ward.select(tomorrow, 1), "going") == ["cy"]
+    expect names(ward.select(day_after, 1), "going") == ["bo"]
   })
 }
 
