@@ -6,16 +6,13 @@
    it, since volunteers are ahead in line. So under `fewest_recent`, if three colleagues volunteer for
    every turn of an 18-day leave, the nurse comes back to six floats running, despite rule 3 below. The
    alternative is to waive a turn whenever the exempt nurse was due before a volunteer who goes.
-2. **Should a swap need the other nurse's consent, or a charge nurse's?** Today either nurse records it
-   alone, even for a past shift. So a nurse can swap out just before a selection and back afterward, and
-   by two swaps can replace one colleague with another. The shift shows who recorded each.
-3. **Should a sick call stop a turn that's still assigned?** Today the new roster is accepted and shows
+2. **Should a sick call stop a turn that's still assigned?** Today the new roster is accepted and shows
    the shortfall, and the last nurse with a required skill can still complete their float. The
    alternative is to refuse the roster until that turn is canceled.
-4. **Should an exemption cancel a debt that's already recorded within its dates?** Today a nurse who is
+3. **Should an exemption cancel a debt that's already recorded within its dates?** Today a nurse who is
    skipped for tomorrow, and is then exempted from tomorrow on, still owes that turn afterward. The
    alternative is to ignore a skip that an exemption covers.
-5. **Will selections be entered for earlier weeks?** Under `longest_ago`, a turn that's dated before a
+4. **Will selections be entered for earlier weeks?** Under `longest_ago`, a turn that's dated before a
    nurse's last one doesn't move them back, so the same nurse is chosen for each such shift. The
    alternatives are to refuse old shifts, or to go by the order in which turns were given.
 
@@ -34,6 +31,8 @@
 8. A canceled selection leaves everyone standing as if it had never been made.
 9. Only I and my unit's managers can learn why I'm exempt.
 10. When I, the operator, name who may create units, nobody else can create one.
+11. Once a shift's date has come, or while it has a selection that isn't canceled, only a charge nurse
+    or a manager changes its roster.
 
 ## Other rules
 
@@ -66,7 +65,9 @@
 - An exempt nurse can't volunteer. Colleagues see that they're exempt, but not the reason.
 - An offer needs a place on the roster, and ends with it. Withdrawing it doesn't cancel a turn. It's
   still listed, but has no effect, once the nurse is exempt, is sent away or leaves the staff.
-- Either nurse can record a swap alone, and the shift shows who did. Turns and debts stay with each nurse.
+- After a swap, turns and debts stay with each nurse.
+- A nurse's late swap gets 403 even if it would also be refused for another reason, such as `has_turn`.
+  A selection that sent nobody makes a swap late like any other.
 - A nurse who has a turn on a shift can't be swapped out or taken off its roster.
 - Once a shift has sent anyone away, a swap that would leave it shorter of a required skill is refused.
   A change to the roster, such as a sick call, or to skills or minimums is accepted, and the shift

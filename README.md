@@ -81,6 +81,15 @@ as they are, so an exemption that's entered late waives nothing for them.
 
 A turn starts as `assigned`, which holds the nurse's place, and ends as `completed` or `canceled`.
 
+## Swaps
+
+A nurse may record a swap of their own only if each shift in it is dated after today in the unit's time
+zone, and has no selection other than canceled ones. Otherwise they get 403 `not_allowed`, and have to ask
+a charge nurse or a manager.
+
+**An earlier swap needs no consent.** Either nurse records it alone, so a nurse can put a colleague on a
+shift, or by two swaps replace one colleague with another. The shift shows who recorded each.
+
 ## Routes
 
 Bodies are JSON. `POST /join` and `POST /login` take `{name, password}` and return a bearer `token`,
@@ -107,7 +116,7 @@ is `{error, message}`.
 | `GET SHIFT` | staff | The roster, who is present, skill shortfalls, volunteers, swaps and selections |
 | `GET SHIFT/order/:kind` | staff | The line, with each nurse's standing and any `likely_skip` |
 | `PUT`, `DELETE SHIFT/volunteers/:kind/:nurse` | charge, that nurse | |
-| `POST /swaps` | charge, either nurse | `{shift: {date, period}, from, to, in_return?}`. `to` works `shift`, and `from` works the shift `in_return` |
+| `POST /swaps` | charge, or either nurse [in advance](#swaps) | `{shift: {date, period}, from, to, in_return?}`. `to` works `shift`, and `from` works the shift `in_return` |
 | `POST SHIFT/selections` | charge | `{kind, count}`. Returns `going`, `skipped`, `unfilled` and `tomorrow` |
 | `GET /selections/:id` | staff | |
 | `POST /selections/:id/turns/:nurse/complete`, or `/cancel` | charge | |
@@ -157,6 +166,9 @@ saves nothing.
 - Canceling a turn leaves it canceled. While someone else from that selection still goes, it changes no
   other entry.
 
+**Proved, for a swap:** the check on a shift refuses just a nurse, and exactly when its date has come or it
+has a selection that isn't canceled.
+
 (†) These rest on each entry in a history being filed under its own shift, and named by its selection.
 That's proved of a new store and of every change, but rows from an earlier build aren't checked for it.
 
@@ -166,8 +178,8 @@ exemptions, through a function that's proved to give it just to that nurse and t
 doesn't cover code that compares or encodes whole rows, or the reason as it arrives in a request.
 
 **Checked as it runs, and not proved:** that only the right roles change settings, exemptions and
-turns, that only a unit's staff change its shifts, that it keeps a manager, and the limits on how much
-it stores.
+turns, that only a unit's staff change its shifts, that no route lets a nurse make a late change to a
+roster, that a unit keeps a manager, and the limits on how much it stores.
 
 **Only tested:**
 - That the group is the largest that could go, and of those the nearest to the front. It's compared

@@ -65,6 +65,23 @@ pub fn Viewer.permit_for_any_of(self, nurses: [Str]) {
   if not nurses.has(@person_id) and not may(@role, :run_shift) { fail not_allowed() }
 }
 
+// A late swap could get a nurse out of a turn, so it's left to whoever runs the shift.
+pub fn Viewer.permit_swap_on(self, state: State, shift: ShiftId, now: Moment) {
+  claim succeeds
+    == (@role is not :nurse
+      or (state.unit_at(@unit_id()) is some(unit)
+        and unit.date_at(now) < shift.date
+        and not state.has_live_selection(@unit_id(), shift.position())))
+
+  if may(@role, :run_shift) { return }
+  if shift.date <= @unit(state).date_at(now) or @has_live_selection(state, shift) {
+    fail error.forbidden(
+      "that shift's date has come or it has a selection, so ask a charge nurse to record the swap",
+      code: "not_allowed",
+    )
+  }
+}
+
 pub fn Viewer.unit_id(self) -> Str { @reader.owner }
 
 pub fn Viewer.key(self, id: Str) -> (Text, Text) { (@unit_id(), id) }
@@ -166,6 +183,24 @@ pub fn Viewer.shift(self, state: State, id: ShiftId) -> Shift? {
 
 pub fn Viewer.selection(self, state: State, id: Str) -> Selection {
   @open(error.found(state.selections.get(@key(id))))
+}
+
+fn Viewer.has_live_selection(self, state: State, shift: ShiftId) -> Bool {
+  claim result == state.has_live_selection(@unit_id(), shift.position())
+
+  rows = state.selections.all_with_key(it => it.shift, @shift_key(shift)).to_list()
+  prove every (key, stored) in rows { state.selections.row((@unit_id(), key.1)) == stored }
+  prove every (key, stored) in rows {
+    if stored.read(@reader) is some(made) { made.shift.position() == shift.position() }
+  }
+
+  prove every id: Text {
+    if state.selection_at(@unit_id(), id)?.shift.position() == shift.position() {
+      any row in rows { row.0 == (@unit_id(), id) }
+    }
+  }
+
+  rows.any(((_, stored)) => not @open(stored).is_canceled)
 }
 
 pub fn Viewer.mark_key(

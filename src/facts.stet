@@ -61,6 +61,14 @@ pub spec fn State.has_offered(self, unit: Text, nurse: Text, kind: Kind, positio
     and any offer in shift.offers { offer.nurse == nurse and offer.kind == kind }
 }
 
+pub spec fn State.has_live_selection(self, unit: Text, position: Int) -> Bool {
+  any id: Text {
+    @selection_at(unit, id) is some(made)
+      and made.shift.position() == position
+      and not made.is_canceled
+  }
+}
+
 // Whether all that's left of a selection is canceled turns.
 pub spec fn State.is_undone_at(self, unit: Text, id: Text, position: Int) -> Bool {
   every key: MarkKey {

@@ -12,6 +12,8 @@
 //   `lines.line_to_select` and `selection.choose`, and the drawn cases in leave.tests.
 // - Someone who isn't present is sent away or comes to owe a turn. See the proved rules in
 //   state.stet.
+// - A nurse changes a roster once its date has come, or while it has a selection. See the rules in
+//   state.stet, and the claim on `Viewer.permit_swap_on`.
 // - A turn counts twice, or counts once it's canceled. See the claims on `Rotation.standing`,
 //   `turns.complete` and `turns.cancel`, and the proved rules in state.stet.
 // - A canceled selection still affects someone's standing. See the proved rules in state.stet.

@@ -21,6 +21,9 @@ fn record(caller: SignedIn<Text>, request: Request, unit: Str, new: NewSwap) -> 
   database.write(request, caller, (state, tx) => {
     viewer = access.viewer_for(state, caller, unit, :look)
     viewer.permit_for_any_of([new.from, new.to])
+    viewer.permit_swap_on(state, new.shift, tx.now)
+    if new.in_return is some(other) { viewer.permit_swap_on(state, other, tx.now) }
+
     if not viewer.employs(state, new.from) or not viewer.employs(state, new.to) {
       fail error.bad_request("the swap names someone who isn't on the staff", code: "unknown_nurse")
     }

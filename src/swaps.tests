@@ -1,5 +1,5 @@
 import tasks
-import server/scenarios { day, wait }
+import server/scenarios { day, hour, wait }
 import ./helpers { icu, names, refusal, small_ward, today, tomorrow, with_server, yesterday }
 
 test "a nurse records a trade, and selections follow it" with scenarios {
@@ -116,5 +116,47 @@ test "a nurse can't take today's shift in return for a later one" with scenarios
     expect refusal(ward.by(ann).swap(tomorrow, "ann", "di", in_return: today)) == "403 not_allowed"
     expect names(ann.get(ward.shift(today)), "roster") == ["bo", "cy", "di"]
     expect names(ann.get(ward.shift(tomorrow)), "roster") == ["ann", "bo", "cy"]
+  })
+}
+
+test "a shift's date comes at midnight in the unit's time zone" with scenarios {
+  shift = "2027-03-02/{each("day", "night")}"
+  with_server(() => {
+    (ward, [ann, ..]) = small_ward()
+    ward.schedule(shift, ["ann", "bo", "cy"])
+    wait(20 * hour)  // It's March 2 in UTC, and 11 at night in Chicago.
+    expect ward.by(ann).swap(shift, "ann", "di").status() == 201
+
+    wait(hour)
+    expect refusal(ward.by(ann).swap(shift, "di", "ann")) == "403 not_allowed"
+  })
+}
+
+test "a selection closes just its own shift to a nurse's swaps, even if nobody goes"
+    with scenarios {
+  with_server(() => {
+    (ward, [ann, ..]) = small_ward()
+    night = "2027-03-02/night"
+    for shift in [tomorrow, night] { ward.schedule(shift, ["ann", "bo"]) }
+    ward.require_skill("ecmo", 1)
+    first = ward.select(tomorrow, 1)
+    expect names(ward.select(tomorrow, 1, "stay_home"), "going").is_empty()
+    expect ward.settle(first, "bo", "cancel").json_at("canceled") == "true"
+
+    expect refusal(ward.by(ann).swap(tomorrow, "ann", "di")) == "403 not_allowed"
+    expect ward.by(ann).swap(night, "ann", "di").status() == 201
+  })
+}
+
+test "a nurse who swaps out just as a selection is made either goes or is off the roster"
+    with scenarios {
+  with_server(() => {
+    (ward, [ann, ..]) = small_ward()
+    ward.schedule(tomorrow, ["ann", "bo", "cy"])
+    replies = simulate(only: [], () => tasks.map_index(2, at => {
+      if at == 0 { ward.select(tomorrow, 1) } else { ward.by(ann).swap(tomorrow, "ann", "di") }
+    }))
+
+    expect (replies[0].text_at("going.0.name"), replies[1].status()) is ("ann", 403) | ("bo", 201)
   })
 }
