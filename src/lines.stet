@@ -54,6 +54,18 @@ fn standing(state: State, viewer: Viewer, nurse: Str, rotation: Rotation) -> Sta
     is_standing(rotation, state.history_of(viewer.unit_id(), nurse), result)
   }
 
+  // A debt is never for a turn that the nurse is exempt from, whenever that was entered.
+  claim if result.owes_since is some(shift) {
+    any key: MarkKey {
+      key.0 == viewer.unit_id()
+        and key.1 == nurse
+        and state.mark_at(key) is some(skip)
+        and skip.event is :deferred
+        and skip.shift == shift
+        and not state.is_exempt(key.0, nurse, skip.kind, shift.date)
+    }
+  }
+
   history = recent_history(state, viewer, nurse, rotation)
   found = rotation.standing(history)
   spec whole = state.history_of(viewer.unit_id(), nurse)

@@ -84,7 +84,9 @@ fn Model.tally(self, at: Int, slot: Slot, kind: Str) -> Tally {
 
     if made.has_sent(at) or made.waived.has(at) { tally.last = made.slot }
     if made.has_sent(at) { tally.owes_since = none }
-    if made.deferred.has(at) and not @was_sent_after(made, at, kind) {
+    if made.deferred.has(at)
+        and not @is_exempt(at, made.slot, made.kind)
+        and not @was_sent_after(made, at, kind) {
       tally.owes_since = tally.owes_since else made.slot
     }
   }
