@@ -9,9 +9,9 @@
 2. **Should a sick call stop a turn that's still assigned?** Today the new roster is accepted and shows
    the shortfall, and the last nurse with a required skill can still complete their float. The
    alternative is to refuse the roster until that turn is canceled.
-3. **Should an exemption cancel a debt that's already recorded within its dates?** Today a nurse who is
-   skipped for tomorrow, and is then exempted from tomorrow on, still owes that turn afterward. The
-   alternative is to ignore a skip that an exemption covers.
+3. **Should expired exemptions count toward a nurse's limit of 100?** Today they do, and the refusal
+   says to delete some. But deleting one brings back any unpaid debt that it covers, so a manager should
+   delete the oldest. The alternative is to count only those that haven't expired.
 4. **Will selections be entered for earlier weeks?** Under `longest_ago`, a turn that's dated before a
    nurse's last one doesn't move them back, so the same nurse is chosen for each such shift. The
    alternatives are to refuse old shifts, or to go by the order in which turns were given.
@@ -20,7 +20,7 @@
 
 1. A selection never leaves my shift below its required skills.
 2. If I'm skipped for being essential, I still owe the turn, until I take it or the selection is
-   canceled.
+   canceled. But I never owe a turn for a skip that my exemption covers.
 3. While I'm exempt, I'm never sent away and I build up no debt, whether or not I'm on the roster.
 4. Each turn that I complete counts once, and a canceled one never counts.
 5. I'm only chosen if I'm present, and never ahead of someone who is due before me, unless the
@@ -41,7 +41,10 @@
 - A nurse who is essential several shifts running owes one turn, and their next turn pays it. That's
   any turn that they're given after the skip, even on an earlier shift, or one that they already hold
   on a later shift.
-- A waived turn pays no debt. A turn that was owed before an exemption is still owed after it.
+- A waived turn pays no debt. A turn that's owed from before an exemption's first date is still owed
+  after it.
+- A selection keeps `owes_turn:true`, and a history `deferred`, for a skip that an exemption later covers.
+  Only the standing says what's owed now.
 - A volunteer who can't be spared owes a turn only if their own turn had come anyway.
 - When places are left unfilled, every essential nurse who was present owes a turn, even if nobody goes.
 - Canceling a selection's last turn cancels the selection. Until then its debts and waived turns stand.

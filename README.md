@@ -79,6 +79,10 @@ Nothing is waived for someone who is absent without an exemption, or has left th
 **Enter an exemption before the selections that it covers.** Selections that were already made stay
 as they are, so an exemption that's entered late waives nothing for them.
 
+It does lift a debt. A skip makes none while one of that nurse's exemptions covers the skip's date and
+kind, even once it has expired, and in a shared rotation too. `owes_since` is then their oldest unpaid
+skip that isn't covered. **Deleting the exemption brings the debt back,** unless a turn has paid it.
+
 A turn starts as `assigned`, which holds the nurse's place, and ends as `completed` or `canceled`.
 
 ## Swaps
@@ -137,7 +141,7 @@ saves nothing.
   someone on the staff who is exempt. Nobody holds two turns on a shift at once.
 - A nurse who has been sent away stays on that roster, and no exemption is put over an assigned turn.
 - Each turn, debt and waived turn that a selection names is saved in the nurse's history, and no other
-  is. An essential nurse who didn't volunteer always owes.
+  is. An essential nurse who didn't volunteer is always recorded as owing.
 - A debt or a waived turn stays in the history until its selection is canceled. A turn that's completed
   or canceled never changes again, and a selection changes only by being canceled.
 - A canceled selection leaves nothing but canceled turns. (†)
@@ -150,8 +154,8 @@ saves nothing.
   that's given above, with a tie going to the lower id.
 - Each standing is that of the nurse's whole history (†). A recent turn counts once, as completed or
   assigned, and a canceled one never does. A shift waives at most one. A debt dates from the first skip
-  that no turn has paid. A turn pays it by being on that shift or a later one, or by coming from a
-  selection with a later id.
+  that no turn has paid, and that none of their stored exemptions covers. A turn pays it by being on
+  that shift or a later one, or by coming from a selection with a later id.
 - No more go than were asked for. Everyone whose turn comes before the places are filled either goes or
   is skipped, and nobody else is. An exempt nurse whose turn comes has it waived.
 - A nurse is called essential only if the shift would be short without them, of just the skills that

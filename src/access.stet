@@ -168,10 +168,20 @@ pub fn Viewer.exemptions(self, state: State, nurse: Str) -> List<Disclosed> {
 pub fn Viewer.is_exempt(self, state: State, nurse: Str, kind: Kind, date: time.Date) -> Bool {
   claim result == state.is_exempt(@unit_id(), nurse, kind, date)
 
+  rotation.is_exempt(@exemptions_of(state, nurse), kind, date)
+}
+
+// These don't give away their reasons, which only `exemptions` above may read.
+pub fn Viewer.exemptions_of(self, state: State, nurse: Str) -> List<Exemption> {
+  claim every kind: Kind {
+    every date: time.Date {
+      rotation.covers(result, kind, date) == state.is_exempt(@unit_id(), nurse, kind, date)
+    }
+  }
+
   rows = state.exemptions.all().under(@key(nurse)).to_list()
   prove every (key, stored) in rows { state.exemptions.row((@unit_id(), nurse, key.2)) == stored }
-  exemptions = rows.map(((_, stored)) => @open(stored))
-  rotation.is_exempt(exemptions, kind, date)
+  rows.map(((_, stored)) => @open(stored))
 }
 
 pub fn Viewer.shift_key(self, id: ShiftId) -> (Text, Int) { (@unit_id(), id.position()) }
@@ -190,7 +200,7 @@ fn Viewer.has_live_selection(self, state: State, shift: ShiftId) -> Bool {
 
   rows = state.selections.all_with_key(it => it.shift, @shift_key(shift)).to_list()
   prove every (key, stored) in rows { state.selections.row((@unit_id(), key.1)) == stored }
-  prove every (key, stored) in rows {
+  prove every (_, stored) in rows {
     if stored.read(@reader) is some(made) { made.shift.position() == shift.position() }
   }
 

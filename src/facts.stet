@@ -150,6 +150,13 @@ pub spec fn State.history_of(self, unit: Text, nurse: Text) -> [Entry] {
     .filter_map(((key, stored)) => stored.read(private_rows.read_as(unit))?.entry(key.3))
 }
 
+// Every exemption of theirs, including those that have expired.
+pub spec fn State.exemptions_of(self, unit: Text, nurse: Text) -> [Exemption] {
+  @exemptions.entries()
+    .filter(((key, _)) => key.0 == unit and key.1 == nurse)
+    .filter_map(((_, stored)) => stored.read(private_rows.read_as(unit)))
+}
+
 // Whether each mark is stored under its own shift.
 pub spec fn State.marks_are_in_order(self) -> Bool {
   every key: MarkKey {

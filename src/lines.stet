@@ -1,6 +1,7 @@
 // Reads who is present on a shift and where each of them stands, for rotation.stet to put in order.
 import ./access { Viewer }
 import ./calendar { ShiftId }
+import ./exemption { Exemption }
 import ./rotation {
   Entry, is_in_order, is_oldest_debt, is_standing, Kind, Mark, Nurse, Rotation, Standing,
 }
@@ -50,43 +51,53 @@ pub fn present(state: State, viewer: Viewer, id: ShiftId, shift: Shift) -> List<
 
 // It reads only as far back as it has to, and gives what the whole history would.
 fn standing(state: State, viewer: Viewer, nurse: Str, rotation: Rotation) -> Standing {
+  spec unit = viewer.unit_id()
   claim if state.marks_are_in_order() {
-    is_standing(rotation, state.history_of(viewer.unit_id(), nurse), result)
+    is_standing(rotation, state.history_of(unit, nurse), state.exemptions_of(unit, nurse), result)
   }
 
   // A debt is never for a turn that the nurse is exempt from, whenever that was entered.
   claim if result.owes_since is some(shift) {
     any key: MarkKey {
-      key.0 == viewer.unit_id()
+      key.0 == unit
         and key.1 == nurse
         and state.mark_at(key) is some(skip)
         and skip.event is :deferred
         and skip.shift == shift
-        and not state.is_exempt(key.0, nurse, skip.kind, shift.date)
+        and not state.is_exempt(unit, nurse, skip.kind, shift.date)
     }
   }
 
-  history = recent_history(state, viewer, nurse, rotation)
-  found = rotation.standing(history)
-  spec whole = state.history_of(viewer.unit_id(), nurse)
-  prove if state.marks_are_in_order() { is_standing(rotation, whole, found) } by {
-    state.history_is_in_order(viewer.unit_id(), nurse)
-    rotation.older_entries_change_nothing(whole, history.size, found)
+  exemptions = viewer.exemptions_of(state, nurse)
+  history = recent_history(state, viewer, nurse, rotation, exemptions)
+  found = rotation.standing(history, exemptions)
+  spec whole = state.history_of(unit, nurse)
+  prove if state.marks_are_in_order() { is_standing(rotation, whole, exemptions, found) } by {
+    state.history_is_in_order(unit, nurse)
+    rotation.older_entries_change_nothing(whole, exemptions, history.size, found)
   }
 
+  proof state.exemptions_are_all_listed(unit, nurse)
+  proof state.rows_are_newest_first(unit, nurse)
   found
 }
 
 // If the recent part shows a debt, this reads on to the end, since a turn on any shift may have
 // paid it.
-fn recent_history(state: State, viewer: Viewer, nurse: Str, rotation: Rotation) -> List<Entry> {
+fn recent_history(
+  state: State,
+  viewer: Viewer,
+  nurse: Str,
+  rotation: Rotation,
+  exemptions: [Exemption],
+) -> List<Entry> {
   spec rows = state.rows_of(viewer.unit_id(), nurse)
   claim result.size <= rows.size
   claim every at, entry in result { viewer.opened(rows[at].1)?.entry(rows[at].0.3) == entry }
   claim result.size == rows.size
     or (result.last() is some(entry)
       and rotation.looks_back_to(entry)
-      and is_oldest_debt(rotation, result, none))
+      and is_oldest_debt(rotation, result, exemptions, none))
 
   proof state.rows_are_newest_first(viewer.unit_id(), nurse)
   var history = List<Entry>(), may_owe = false
@@ -101,7 +112,7 @@ fn recent_history(state: State, viewer: Viewer, nurse: Str, rotation: Rotation) 
     is_far_enough = not may_owe and rotation.looks_back_to(entry)
     history.push(entry)
     if is_far_enough {
-      if rotation.oldest_debt(history) is none { break }
+      if rotation.oldest_debt(history, exemptions) is none { break }
       may_owe = true
     }
   }
@@ -166,7 +177,12 @@ pub spec fn is_as_stored(
     and (nurse.is_absent
       or nurse.has_offered == state.has_offered(unit, nurse.id, kind, shift.position()))
     and (not state.marks_are_in_order()
-      or is_standing(turns, state.history_of(unit, nurse.id), nurse.standing))
+      or is_standing(
+        turns,
+        state.history_of(unit, nurse.id),
+        state.exemptions_of(unit, nurse.id),
+        nurse.standing,
+      ))
 }
 
 // Puts these nurses in line for one kind of turn on a shift. Those in `absent` have to be exempt.

@@ -87,6 +87,12 @@ spec fn holds_place(rotation: Rotation, entry: Entry) -> Bool {
   applies(rotation, entry) and entry.event is not :canceled and entry.event is not :deferred
 }
 
+pub spec fn covers(exemptions: [Exemption], kind: Kind, date: time.Date) -> Bool {
+  any exemption in exemptions {
+    exemption.from <= date <= exemption.through and (exemption.kind else kind) == kind
+  }
+}
+
 // A turn pays a debt if it's on that shift or a later one, or was given after the skip.
 spec fn is_unpaid(rotation: Rotation, skip: Entry, history: [Entry]) -> Bool {
   applies(rotation, skip) and skip.event is :deferred and every turn in history {
@@ -94,6 +100,15 @@ spec fn is_unpaid(rotation: Rotation, skip: Entry, history: [Entry]) -> Bool {
       turn.shift.position() < skip.shift.position() and turn.selection < skip.selection
     }
   }
+}
+
+spec fn is_owed(
+  rotation: Rotation,
+  skip: Entry,
+  history: [Entry],
+  exemptions: [Exemption],
+) -> Bool {
+  is_unpaid(rotation, skip, history) and not covers(exemptions, skip.kind, skip.shift.date)
 }
 
 spec fn counts_as(rotation: Rotation, entry: Entry, event: Event) -> Bool {
@@ -122,27 +137,43 @@ spec fn is_last_turn(rotation: Rotation, history: [Entry], found: ShiftId?) -> B
     }
 }
 
-// A debt comes only from being essential, and dates from the first skip that no turn has paid.
-pub spec fn is_oldest_debt(rotation: Rotation, history: [Entry], found: ShiftId?) -> Bool {
-  shift = found else return every entry in history { not is_unpaid(rotation, entry, history) }
-  (any entry in history { is_unpaid(rotation, entry, history) and entry.shift == shift })
+// A debt comes only from being essential, and dates from the first skip that no turn has paid and
+// no exemption covers.
+pub spec fn is_oldest_debt(
+  rotation: Rotation,
+  history: [Entry],
+  exemptions: [Exemption],
+  found: ShiftId?,
+) -> Bool {
+  shift = found
+    else return every entry in history { not is_owed(rotation, entry, history, exemptions) }
+  (any entry in history {
+    is_owed(rotation, entry, history, exemptions) and entry.shift == shift
+  })
     and every entry in history {
-      if is_unpaid(rotation, entry, history) { shift.position() <= entry.shift.position() }
+      if is_owed(rotation, entry, history, exemptions) {
+        shift.position() <= entry.shift.position()
+      }
     }
 }
 
 // Each recent turn counts once, under its own stage, and nothing else counts as one.
-pub spec fn is_standing(rotation: Rotation, history: [Entry], standing: Standing) -> Bool {
+pub spec fn is_standing(
+  rotation: Rotation,
+  history: [Entry],
+  exemptions: [Exemption],
+  standing: Standing,
+) -> Bool {
   standing.completed == history.count(entry => counts_as(rotation, entry, :completed))
     and standing.assigned == history.count(entry => counts_as(rotation, entry, :assigned))
     and standing.waived == shifts_waived(rotation, history)
     and is_last_turn(rotation, history, standing.last_turn)
-    and is_oldest_debt(rotation, history, standing.owes_since)
+    and is_oldest_debt(rotation, history, exemptions, standing.owes_since)
 }
 
-// The history may be in any order.
-pub fn Rotation.standing(self, history: [Entry]) -> Standing {
-  claim is_standing(self, history, result)
+// The history may be in any order. The nurse's exemptions include those that have expired.
+pub fn Rotation.standing(self, history: [Entry], exemptions: [Exemption]) -> Standing {
+  claim is_standing(self, history, exemptions, result)
 
   // Nobody is sent twice for one debt: whoever owes has been skipped since they were last sent.
   claim if result.owes_since is not none {
@@ -160,7 +191,7 @@ pub fn Rotation.standing(self, history: [Entry]) -> Standing {
     assigned: @count_recent(history, :assigned),
     waived: @count_waived(history),
     last_turn: @last_turn(history),
-    owes_since: @oldest_debt(history),
+    owes_since: @oldest_debt(history, exemptions),
   }
 }
 
@@ -169,10 +200,11 @@ pub fn Rotation.standing(self, history: [Entry]) -> Standing {
 pub proof fn Rotation.older_entries_change_nothing(
   self,
   history: [Entry],
+  exemptions: [Exemption],
   size: Int,
   standing: Standing,
 ) {
-  require 0 <= size <= history.size and is_standing(self, history[..size], standing)
+  require 0 <= size <= history.size and is_standing(self, history[..size], exemptions, standing)
   require size == history.size
     or (size > 0 and @looks_back_to(history[size - 1]) and standing.owes_since is none)
   require every older in 0..history.size {
@@ -181,7 +213,7 @@ pub proof fn Rotation.older_entries_change_nothing(
     }
   }
 
-  claim is_standing(self, history, standing)
+  claim is_standing(self, history, exemptions, standing)
 }
 
 fn Rotation.count_recent(self, history: [Entry], event: Event) -> Size {
@@ -218,8 +250,8 @@ fn Rotation.last_turn(self, history: [Entry]) -> ShiftId? {
   )
 }
 
-pub fn Rotation.oldest_debt(self, history: [Entry]) -> ShiftId? {
-  claim is_oldest_debt(self, history, result)
+pub fn Rotation.oldest_debt(self, history: [Entry], exemptions: [Exemption]) -> ShiftId? {
+  claim is_oldest_debt(self, history, exemptions, result)
 
   turns = history.filter(entry => @includes(entry) and entry.event.is_taken())
   paid_through = position_of(latest(turns))
@@ -231,7 +263,10 @@ pub fn Rotation.oldest_debt(self, history: [Entry]) -> ShiftId? {
       and not (last_given is some(turn) and entry.selection <= turn.selection)
   })
 
-  unpaid.min_by(entry => entry.shift.position())?.shift
+  owed = unpaid.filter(skip => not is_exempt(exemptions, skip.kind, skip.shift.date))
+  prove every skip in unpaid { is_unpaid(self, skip, history) }
+  prove every skip in owed { not covers(exemptions, skip.kind, skip.shift.date) }
+  owed.min_by(entry => entry.shift.position())?.shift
 }
 
 fn latest(entries: [Entry]) -> ShiftId? { entries.max_by(entry => entry.shift.position())?.shift }

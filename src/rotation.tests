@@ -25,7 +25,7 @@ fn nurse(id: Str, history: [Entry]) -> Nurse {
     skills: [],
     is_exempt: false,
     has_offered: false,
-    standing: floats().standing(history),
+    standing: floats().standing(history, []),
   }
 }
 
@@ -35,32 +35,41 @@ fn ids(nurses: [Nurse], order: Order) -> List<Text> {
 
 test "a debt dates from the first skip, and one turn pays it" {
   skips = [mark(3, :deferred), mark(1, :completed), mark(2, :deferred)]
-  expect floats().standing(skips).owes_since == on(2)
-  expect floats().standing([mark(4, each(Event.canceled, Event.waived))] + skips).owes_since
+  expect floats().standing(skips, []).owes_since == on(2)
+  expect floats().standing([mark(4, each(Event.canceled, Event.waived))] + skips, []).owes_since
     == on(2)
-  expect floats().standing([mark(each(3, 4), :completed)] + skips).owes_since is none
+  expect floats().standing([mark(each(3, 4), :completed)] + skips, []).owes_since is none
 }
 
 test "a turn on an earlier shift pays a debt only if it was given after the skip" {
   made_on = each(3, 5)
   history = [mark(5, :deferred, made_on: 4), mark(2, :completed, made_on: made_on)]
-  expect (floats().standing(history).owes_since is none) == (made_on == 5)
+  expect (floats().standing(history, []).owes_since is none) == (made_on == 5)
+}
+
+test "an exemption lifts the debt of just the skips from its first day through its last" {
+  skips = [mark(2, :deferred), mark(3, :deferred), mark(4, :deferred)]
+  owed = [(1, 1), (2, 2), (2, 3), (3, 4), (2, 4)].map(((from, through)) => {
+    floats().oldest_debt(skips, [Exemption(march(from), march(through), none, "")])
+  })
+
+  expect owed == [on(2), on(3), on(4), on(2), none]
 }
 
 test "a turn is recent for as many days as the rules say" {
   history = [mark(20, :completed), mark(21, :completed), mark(22, :assigned)]
-  standing = floats(TurnRules { recent_days: 10 }).standing(history)
+  standing = floats(TurnRules { recent_days: 10 }).standing(history, [])
   expect standing.completed == 1 and standing.assigned == 1 and standing.last_turn == on(22)
 }
 
 test "staying home counts as floating only in a shared rotation" {
   history = [mark(1, :completed, :stay_home)]
-  expect floats().standing(history).completed == 0
-  expect floats(TurnRules { shared_rotation: true }).standing(history).completed == 1
+  expect floats().standing(history, []).completed == 0
+  expect floats(TurnRules { shared_rotation: true }).standing(history, []).completed == 1
 }
 
 test "a shift waives at most one turn" {
-  expect floats().standing([mark(1, :waived), mark(1, :waived), mark(2, :waived)]).waived == 2
+  expect floats().standing([mark(1, :waived), mark(1, :waived), mark(2, :waived)], []).waived == 2
 }
 
 test "volunteers go first, then the oldest debts, and then the rules decide" {
@@ -90,15 +99,19 @@ type MarchDay = Int where 1 <= it <= 31
 test "canceled turns, and marks from before the look back, add no turn or debt" (
   rules: TurnRules,
   entries: List<(MarchDay, Kind, Event, MarchDay)>,
+  leaves: List<(MarchDay, MarchDay, Kind?)>,
 ) {
   rotation = floats(rules)
+  exemptions =
+    leaves.map(((from, through, kind)) => Exemption(march(from), march(through), kind, ""))
   history = entries.map(((day, kind, event, made_on)) => mark(day, event, kind, made_on))
-  standing = rotation.standing(history)
-  expect rotation.standing(history.filter(one => one.event is not :canceled)) == standing
+  standing = rotation.standing(history, exemptions)
+  expect rotation.standing(history.filter(one => one.event is not :canceled), exemptions)
+    == standing
 
   newest_first = history.sorted_by(one => -one.shift.position())
   if newest_first.find_where(one => rotation.looks_back_to(one)) is some(at) {
-    recent = rotation.standing(newest_first[..at + 1])
+    recent = rotation.standing(newest_first[..at + 1], exemptions)
     expect Standing { ..recent, owes_since: standing.owes_since } == standing
     if recent.owes_since is none { expect recent == standing }
   }
