@@ -2,19 +2,9 @@
 
 ## Open questions about the spec
 
-1. **Should a volunteer's turn waive one for an exempt nurse?** Today it doesn't, on the roster or off
-   it, since volunteers are ahead in line. So under `fewest_recent`, if three colleagues volunteer for
-   every turn of an 18-day leave, the nurse comes back to six floats running, despite rule 3 below. The
-   alternative is to waive a turn whenever the exempt nurse was due before a volunteer who goes.
-2. **Should a sick call stop a turn that's still assigned?** Today the new roster is accepted and shows
-   the shortfall, and the last nurse with a required skill can still complete their float. The
-   alternative is to refuse the roster until that turn is canceled.
-3. **Should expired exemptions count toward a nurse's limit of 100?** Today they do, and the refusal
+1. **Should expired exemptions count toward a nurse's limit of 100?** Today they do, and the refusal
    says to delete some. But deleting one brings back any unpaid debt that it covers, so a manager should
    delete the oldest. The alternative is to count only those that haven't expired.
-4. **Will selections be entered for earlier weeks?** Under `longest_ago`, a turn that's dated before a
-   nurse's last one doesn't move them back, so the same nurse is chosen for each such shift. The
-   alternatives are to refuse old shifts, or to go by the order in which turns were given.
 
 ## Rules that must always hold
 

@@ -85,6 +85,14 @@ skip that isn't covered. **Deleting the exemption brings the debt back,** unless
 
 A turn starts as `assigned`, which holds the nurse's place, and ends as `completed` or `canceled`.
 
+These limits are by design:
+- A volunteer's turn waives nothing for an exempt nurse. They come back standing like a colleague who
+  didn't volunteer, which isn't a debt, though under `fewest_recent` it can mean several turns running.
+- A sick call is accepted, and cancels no turn. The shift shows the shortfall, and the charge nurse
+  decides whom to call back.
+- Selections are meant to be made in date order. Under `longest_ago`, one that's dated before a nurse's
+  last turn doesn't move them back.
+
 ## Swaps
 
 A nurse may record a swap of their own only if each shift in it is dated after today in the unit's time
