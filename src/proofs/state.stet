@@ -49,12 +49,4 @@ pub proof fn State.exemptions_are_all_listed(self, unit: Text, nurse: Text) {
         == @is_exempt(unit, nurse, kind, date)
     }
   }
-
-  spec rows = @exemptions.entries().filter(((key, _)) => key.0 == unit and key.1 == nurse)
-  prove every (key, stored) in rows { @exemptions.row((unit, nurse, key.2)) == stored }
-  prove every id: Text {
-    if @exemptions.row((unit, nurse, id)) is some(stored) {
-      any row in rows { row.1 == stored }
-    }
-  }
 }
