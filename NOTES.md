@@ -3,8 +3,8 @@
 ## Open questions about the spec
 
 1. **Should expired exemptions count toward a nurse's limit of 100?** Today they do, and the refusal
-   says to delete some. But deleting one brings back any unpaid debt that it covers, so a manager should
-   delete the oldest. The alternative is to count only those that haven't expired.
+   says to delete some. But deleting one brings back any unpaid debt that it covers. The alternative is
+   to count only those that haven't expired.
 
 ## Rules that must always hold
 

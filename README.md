@@ -178,8 +178,9 @@ saves nothing.
 - Canceling a turn leaves it canceled. While someone else from that selection still goes, it changes no
   other entry.
 
-**Proved, for a swap:** the check on a shift refuses just a nurse, and exactly when its date has come or it
-has a selection that isn't canceled.
+**Proved, for a swap:**
+- A shift is too late to swap only for a nurse, and exactly when its date has come or it has a selection
+  that isn't canceled. Working out the unit's date, and asking that of both shifts, are only tested.
 
 (†) These rest on each entry in a history being filed under its own shift, and named by its selection.
 That's proved of a new store and of every change, but rows from an earlier build aren't checked for it.
