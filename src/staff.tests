@@ -1,5 +1,5 @@
-import server/scenarios
-import ./helpers { new_ward, refusal, with_server }
+import server/scenarios { kill, start }
+import ./helpers { names, new_ward, refusal, sign_up, today, with_server }
 
 test "only a manager changes the staff" with scenarios {
   with_server(() => {
@@ -39,5 +39,74 @@ test "someone who has left loses access, and the last manager can't leave" with 
     mia = "{ward.path}/staff/{ward.id("mia")}"
     expect ward.manager.delete(mia).status() == 409
     expect ward.manager.patch(mia, each(`{"role":"charge"}`, `{"account":null}`)).status() == 409
+  })
+}
+
+test "a nurse who joins with her email address is put on the staff by it" with scenarios {
+  with_server(() => {
+    (ward, ann) = (new_ward(), sign_up("ann@example.org"))
+    added = ward.manager.post("{ward.path}/staff", `{"name":"Ann","account":"ann@example.org"}`)
+    expect added.status() == 201 and added.text_at("account") == "ann@example.org"
+
+    if each(false, true) {
+      kill()
+      start([])
+    }
+
+    unit = ann.get(ward.path)
+    expect unit.status() == 200 and unit.text_at("you") == added.text_at("id")
+    expect ann.patch(ward.path, `{"name":"SICU"}`).status() == 403
+  })
+}
+
+test "an address is linked whatever its case and the spaces around it, and only once"
+    with scenarios {
+  with_server(() => {
+    var ward = new_ward()
+    ward.hire("bo")
+    _ = sign_up("bo@example.org")
+    staff = "{ward.path}/staff"
+    linked = ward.manager.patch("{staff}/{ward.id("bo")}", `{"account":" Bo@Example.ORG "}`)
+    expect linked.status() == 200 and linked.text_at("account") == "bo@example.org"
+    expect refusal(ward.manager.post(staff, `{"name":"Cy","account":"bo@example.org"}`))
+      == "409 already_on_staff"
+  })
+}
+
+test "a manager who joined with his email address changes his own record" with scenarios {
+  with_server(() => {
+    _ = new_ward()
+    ward = new_ward("max@example.org")
+    own = "{ward.path}/staff/{ward.id("max@example.org")}"
+    changed = ward.manager.patch(own, `{"skills":["ecmo"]}`)
+    expect changed.status() == 200 and changed.json_at("skills") == `["ecmo"]`
+    expect changed.text_at("role") == "manager" and changed.text_at("account") == "max@example.org"
+  })
+}
+
+test "part of an address, or one at another domain, names no account" with scenarios {
+  with_server(() => {
+    ward = new_ward()
+    _ = sign_up("ann@example.org")
+    staff = "{ward.path}/staff"
+    for body in [`{"name":"Ann","account":"ann"}`, `{"name":"Ann","account":"ann@example.com"}`] {
+      expect refusal(ward.manager.post(staff, body)) == "400 unknown_account"
+    }
+
+    expect names(ward.manager.get(staff), "staff") == ["mia"]
+  })
+}
+
+test "an address lets in its own account, and not one with a similar name" with scenarios {
+  with_server(() => {
+    var ward = new_ward()
+    (namesake, ann) = (sign_up("ann"), ward.hire_user("ann@example.org"))
+    record = "{ward.path}/staff/{ward.id("ann@example.org")}"
+    expect ward.manager.patch(record, `{"role":"charge"}`).status() == 200
+    ward.by(ann).schedule(today, ["ann@example.org"])
+    expect namesake.get(ward.path).status() == 404
+
+    expect ward.manager.delete(record).status() == 204
+    expect ann.get(ward.path).status() == 404
   })
 }
