@@ -23,6 +23,9 @@
 10. When I, the operator, name who may create units, nobody else can create one.
 11. Once a shift's date has come, or while it has a selection that isn't canceled, only a charge nurse
     or a manager changes its roster.
+12. If I can log in with a name, my manager can put me on the staff by that name, and that lets in my
+    account and no other.
+13. A change to my name, role or skills never changes which account is mine.
 
 ## Other rules
 

@@ -5,5 +5,7 @@ limits src/main.stet
   may listen on ($HOST or 127.0.0.1):($PORT or 8080)
   may read $BACKUP_SENT
   nobody may use saved_state.Tx.skip_proof
+  // It misses accounts that are named by an email address, though they can log in.
+  nobody may use members.Members.by_name
   // `including` lets an operator link a subfolder to another disk, which they name in MORE_DATA.
   may edit ($DATA or data) including $MORE_DATA

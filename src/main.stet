@@ -20,6 +20,9 @@
 // - Someone reads another unit's rows, or does more than their role allows. See the claim below,
 //   access.stet and the rules in state.stet.
 // - Someone whom the operator didn't name creates a unit. See the proved rules in state.stet.
+// - Someone who can log in can't be put on the staff, or their record comes to let in an account
+//   that their manager didn't name. See the drawn cases in links.tests, and the limit on `by_name`
+//   in package.stet.
 // - A colleague learns why a nurse is exempt. See the claims below and on `Viewer.exemptions`, and
 //   privacy.tests.
 
