@@ -49,6 +49,16 @@ A stranger can still:
 - Use a unit that they created before you set this, or whose manager adds them. As its manager or a
   charge nurse, they can still fill the memory with rosters, and no route deletes a unit or a roster.
 
+## Linking an account
+
+A staff record's `account` is any name that someone can log in with, and it lets in the account that
+login would open. Case is ignored, and so are spaces around the name. A change that leaves out `account`
+keeps the link, and `"account":null` ends it.
+
+**Managers: link an account only once the nurse has told you that she joined with that name.** An email
+address is only a name. Nothing is mailed, and nothing shows that it's really hers, so a stranger may have
+joined with it first.
+
 ## Whose turn it is
 
 Those who are present line up in this order:
@@ -118,7 +128,7 @@ is `{error, message}`.
 | `GET` the unit | staff | Its settings, and the caller's id as `you` |
 | `PATCH` the unit | manager | Any of `{name, time_zone, minimums: [{skill, count}], turn_rules}` |
 | `GET /staff` | staff | |
-| `POST /staff` | manager | `{name, role?, skills?, account?}`. A role is `nurse`, `charge` or `manager`. `account` is the name that they log in with, if they do |
+| `POST /staff` | manager | `{name, role?, skills?, account?}`. A role is `nurse`, `charge` or `manager`. `account` is [the name that they log in with](#linking-an-account), if they do |
 | `PATCH`, `DELETE /staff/:nurse` | manager | Any of the same fields |
 | `GET /staff/:nurse/history` | staff | Turns and skips, latest first |
 | `GET /staff/:nurse/exemptions` | manager, that nurse | |
@@ -202,6 +212,8 @@ roster, that a unit keeps a manager, and the limits on how much it stores.
   60 and 12 skills.
 - That no reply to a colleague depends on an exemption's reason. One scene calls every route under
   `/units`, with a reason and without.
+- That any name that logs in can be put on the staff, and lets in that account alone, and that a change of
+  name, role or skills keeps the link. Drawn names and changes are compared with what login opens.
 - That only a charge nurse or a manager sets a roster, or offers or swaps for someone else.
 - That a handler passes on what was asked, and what replies show, such as the reason for a pick, who is
   in tomorrow's order and each `likely_skip`.

@@ -31,6 +31,14 @@ fn account_name(accounts: Members, person: Person) -> Text? {
   accounts.get(try person.account_id)?.name
 }
 
+// The account that this name logs in to. An email address is only a name here, so it needn't be
+// confirmed. It's for the manager to know whose it is.
+fn find_account_id(accounts: Members, name: Text?) -> Text? {
+  account = accounts.any_by_name(try name)
+    else fail error.bad_request("no account has that name", code: "unknown_account")
+  account.id
+}
+
 fn list(caller: SignedIn<Text>, request: Request, unit: Str) -> StaffView {
   staff =
     database.read(request, state => access.viewer_for(state, caller, unit, :look).staff(state))
@@ -42,7 +50,8 @@ fn add(caller: SignedIn<Text>, request: Request, unit: Str, details: Details) ->
   database.write(request, caller, (state, tx) => {
     viewer = access.viewer_for(state, caller, unit, :manage)
     id = tx.new_id()
-    Created(save(edit state, tx, viewer, id, details)).respond()
+    account_id = find_account_id(tx.members, details.account)
+    Created(save(edit state, tx, viewer, id, details, account_id)).respond()
   })
 }
 
@@ -59,11 +68,17 @@ fn change(
     account = account_name(tx.members, person)
     current = Details { name: person.name, role: person.role, skills: person.skills, account }
     details = patch.applied_to(current)
-    if details.role != person.role or details.account != account {
+    account_id = if details.account == current.account {
+      person.account_id
+    } else {
+      find_account_id(tx.members, details.account)
+    }
+
+    if details.role != person.role or account_id != person.account_id {
       withhold_replies(edit tx, person)
     }
 
-    http.json_of(200, save(edit state, tx, viewer, id, details))
+    http.json_of(200, save(edit state, tx, viewer, id, details, account_id))
   })
 }
 
@@ -80,14 +95,15 @@ fn remove(caller: SignedIn<Text>, request: Request, unit: Str, id: Str) -> Respo
   })
 }
 
-fn save(edit state: State, tx: Tx, viewer: Viewer, id: Str, details: Details) -> PersonView {
-  var person = Person { name: details.name, role: details.role, skills: details.skills }
-  if details.account is some(name) {
-    account = tx.members.by_name(name)
-      else fail error.bad_request("no account has that name", code: "unknown_account")
-    person.account_id = account.id
-  }
-
+fn save(
+  edit state: State,
+  tx: Tx,
+  viewer: Viewer,
+  id: Str,
+  details: Details,
+  account_id: Text?,
+) -> PersonView {
+  person = Person { name: details.name, role: details.role, skills: details.skills, account_id }
   row = viewer.seal(person)
   if state.staff.has_conflict(viewer.key(id), row) {
     fail error.conflict("that account is already on the staff", code: "already_on_staff")

@@ -110,3 +110,20 @@ test "an address lets in its own account, and not one with a similar name" with 
     expect ann.get(ward.path).status() == 404
   })
 }
+
+test "a retry gets its first reply until the account is unlinked, however its name is spelled"
+    with scenarios {
+  with_server(() => {
+    var ward = new_ward()
+    cat = ward.hire_user("cat@example.org", "charge").with_header("idempotency-key", "roster")
+    (record, roster) = ("{ward.path}/staff/{ward.id("cat@example.org")}", ward.roster_of(["mia"]))
+    first = cat.put(ward.shift(today), roster)
+    expect first.status() == 200
+
+    expect ward.manager.patch(record, `{"account":" Cat@Example.org"}`).status() == 200
+    expect cat.put(ward.shift(today), roster).body == first.body
+
+    expect ward.manager.patch(record, `{"account":null}`).status() == 200
+    expect refusal(cat.put(ward.shift(today), roster)) == "409 already_done"
+  })
+}
