@@ -2,9 +2,7 @@
 
 ## Open questions about the spec
 
-1. **Should expired exemptions count toward a nurse's limit of 100?** Today they do, and the refusal
-   says to delete some. But deleting one brings back any unpaid debt that it covers. The alternative is
-   to count only those that haven't expired.
+None.
 
 ## Rules that must always hold
 
@@ -79,3 +77,5 @@
 - An account creates at most 50 units. A unit has at most 500 staff (10,000 with those who have left),
   30 minimums and 50,000 shifts. A nurse has at most 30 skills and 100 exemptions. A shift has at most
   200 nurses, 200 selections and 500 swaps.
+- Expired exemptions count toward a nurse's 100, since they can still lift a debt. The refusal warns that
+  deleting one brings back any unpaid turn that it covers.

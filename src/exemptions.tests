@@ -1,3 +1,4 @@
+import time
 import server/scenarios { hour, wait }
 import ./helpers { icu, new_ward, refusal, tomorrow, with_server }
 
@@ -42,5 +43,27 @@ test "an exemption can't be granted over a turn that's still assigned" with scen
 
     _ = ward.settle(early, "bo", "cancel")
     expect ward.manager.post(path, `{"through":"2027-03-02"}`).status() == 201
+  })
+}
+
+test "expired exemptions count toward the limit, and the refusal says what deleting one does"
+    with scenarios {
+  with_server(() => {
+    var ward = new_ward()
+    ward.hire("bo")
+    for days_ago in 1..=100 {
+      date = time.date(Clock.now()).plus_days(-days_ago) else panic("that's a date")
+      ward.exempt("bo", "{date}", from: "{date}")
+    }
+
+    (path, another) = ("{ward.path}/staff/{ward.id("bo")}/exemptions", `{"through":"2027-03-31"}`)
+    refused = ward.manager.post(path, another)
+    expect refusal(refused) == "409 conflict"
+    expect refused.text_at("message")
+      == "This nurse has too many exemptions. Delete some that have expired, but any unpaid turn that they cover will be owed again."
+
+    expired = ward.manager.get(path).text_at("exemptions.0.id")
+    expect ward.manager.delete("{path}/{expired}").status() == 204
+    expect ward.manager.post(path, another).status() == 201
   })
 }

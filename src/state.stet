@@ -337,7 +337,7 @@ pub State is saved_state.Stored {
         before.exemptions,
         ((unit, nurse, _), _, _) => exemptions.count_under((unit, nurse)) <= 100,
       ),
-      message: "This nurse has too many exemptions. Delete some that have expired.",
+      message: "This nurse has too many exemptions. Delete some that have expired, but any unpaid turn that they cover will be owed again.",
     )
 
     tx.guard_rule(
