@@ -41,6 +41,8 @@ It lists account names, separated by commas, and is read when the server starts.
 are spaces around a name. Any other account gets 403 `not_allowed` from `POST /units`. If it's set but
 empty, nobody may create a unit.
 
+A name with a comma in it can't be listed. `Lee, Kim` would be read as two other accounts, `Lee` and `Kim`.
+
 **List only names that have already joined,** and that you know are your colleagues'. A name goes to
 whoever joins with it first, even if it looks like an email address.
 

@@ -68,6 +68,14 @@ test "whoever is listed, just those accounts create units" (
   })
 }
 
+test "a listed name that has a comma is read as two names" with scenarios {
+  with_server(() => {
+    start(["UNIT_CREATORS=lee,kim"])
+    expect refusal(sign_up("lee,kim").post("/units", icu)) == "403 not_allowed"
+    expect sign_up(each("lee", "kim")).post("/units", icu).status() == 201
+  })
+}
+
 // test/no_creators.stet tries an empty value.
 test "a list of creators that names nobody lets nobody create a unit" with scenarios {
   with_server(() => {
