@@ -2,7 +2,9 @@
 
 ## Open questions about the spec
 
-None.
+- Is a waived turn one of rule 15's "turns that count"? It's taken not to be, since saved standings
+  mustn't change. So a nurse whose turn was waived can still get a real one on that shift, if it's of
+  the other kind or the exemption has been deleted, and their standing then shows both.
 
 ## Rules that must always hold
 
@@ -10,42 +12,54 @@ None.
 2. If I'm skipped for being essential, I still owe the turn, until I take it or the selection is
    canceled. But I never owe a turn for a skip that my exemption covers.
 3. While I'm exempt, I'm never sent away and I build up no debt, whether or not I'm on the roster.
-4. Each turn that I complete counts once, and a canceled one never counts.
+4. Each turn that I complete counts once, and a canceled or voided one never counts.
 5. I'm only chosen if I'm present, and never ahead of someone who is due before me, unless the
-   selection gives the reason that they were skipped.
-6. Only my unit can see its records. Only its managers set rules and exemptions, and only they and
-   its charge nurses send people away.
-7. Only someone who is present is sent away or comes to owe a turn.
+   selection gives the reason that they were skipped, or a turn by hand has a note and names them.
+6. Only my unit can see its records. Only its managers set rules and exemptions or log turns, and only
+   they and its charge nurses send people away.
+7. Only someone who is present is sent away or comes to owe a turn. A logged turn records the past,
+   and sends nobody away.
 8. A canceled selection leaves everyone standing as if it had never been made.
 9. Only I and my unit's managers can learn why I'm exempt.
 10. When I, the operator, name who may create units, nobody else can create one.
-11. Once a shift's date has come, or while it has a selection that isn't canceled, only a charge nurse
-    or a manager changes its roster.
+11. Once a shift's date has come, or while it has a selection or a turn that isn't canceled, only a
+    charge nurse or a manager changes its roster.
 12. If I can log in with a name, my manager can put me on the staff by that name, and that lets in my
     account and no other.
 13. A change to my name, role or skills never changes which account is mine.
+14. A turn by hand never takes a required skill that my shift can't spare, or a nurse who is absent or
+    exempt.
+15. However they were recorded, I never have two turns that count on one shift.
+16. Only a manager can undo my completed turn, and everyone then stands as if it had been canceled
+    instead.
 
 ## Other rules
 
 - A shift that's already below a skill minimum refuses every selection, even of nurses who lack that
-  skill.
+  skill. It still allows them a turn by hand.
 - A nurse who is essential several shifts running owes one turn, and their next turn pays it. That's
   any turn that they're given after the skip, even on an earlier shift, or one that they already hold
-  on a later shift.
+  on a later shift. But a logged turn pays only for skips on its own shift or earlier ones.
 - A waived turn pays no debt. A turn that's owed from before an exemption's first date is still owed
   after it.
 - A selection keeps `owes_turn:true`, and a history `deferred`, for a skip that an exemption later covers.
   Only the standing says what's owed now.
 - A volunteer who can't be spared owes a turn only if their own turn had come anyway.
 - When places are left unfilled, every essential nurse who was present owes a turn, even if nobody goes.
-- Canceling a selection's last turn cancels the selection. Until then its debts and waived turns stand.
-- A turn that was completed by mistake can't be undone.
+- Canceling or voiding a selection's last turn cancels the selection. Until then its debts and waived
+  turns stand.
+- A void can't be undone, but the nurse can be given a turn on that shift again. Canceling a voided turn
+  gets 200 and changes nothing.
+- A turn by hand has `passed_over` from the line for its kind, including any who are exempt or
+  essential. It waives nothing for anyone.
+- Someone who has left the staff can't be given a turn or have one logged. Their turns can be voided.
 - A nurse who has several skills counts toward each minimum. To keep a charge nurse on the unit,
   require a skill such as `charge`.
 - The nurse who is first in line is skipped as essential if keeping them lets more places be filled.
 - A second selection on a shift sends that many more. It doesn't replace the first.
-- A selection can be made for any past shift, or up to tomorrow's. A turn can't be completed before
-  its shift's date. Dates are in the unit's time zone, and a night shift has the date that it starts.
+- A selection or a turn by hand can be made for any past shift, or up to tomorrow's. A turn can't be
+  completed before its shift's date. Dates are in the unit's time zone, and a night shift has the date
+  that it starts.
 - A standing includes turns that are already recorded for later shifts.
 - A volunteer's turn counts like any other, and pays a debt.
 - Under `fewest_recent`, a new hire or someone who was absent without an exemption goes more often
@@ -62,8 +76,11 @@ None.
 - After a swap, turns and debts stay with each nurse.
 - A nurse's late swap gets 403 even if it would also be refused for another reason, such as `has_turn`.
   A selection that sent nobody makes a swap late like any other.
-- A nurse who has a turn on a shift can't be swapped out or taken off its roster.
-- Once a shift has sent anyone away, a swap that would leave it shorter of a required skill is refused.
+- A nurse who has a turn on a shift can't be swapped out or taken off its roster. One whose logged
+  turn is on a shift that doesn't list them can be left off its roster. If they're put or swapped on,
+  they aren't present.
+- While anyone has a turn on a shift, even a logged one off its roster, a swap that would leave it
+  shorter of a required skill is refused.
   A change to the roster, such as a sick call, or to skills or minimums is accepted, and the shift
   shows the shortfall.
 - Tomorrow's order is for the same period and kind. Until that shift has a roster, it lists all of the
@@ -76,6 +93,7 @@ None.
   exemption's reason up to 200.
 - An account creates at most 50 units. A unit has at most 500 staff (10,000 with those who have left),
   30 minimums and 50,000 shifts. A nurse has at most 30 skills and 100 exemptions. A shift has at most
-  200 nurses, 200 selections and 500 swaps.
+  200 nurses, 200 selections, 500 swaps, and 200 turns by hand or from the log, counting canceled ones.
+  A log that would pass that gets 409 `conflict` with no `field`, once its entries have no other fault.
 - Expired exemptions count toward a nurse's 100, since they can still lift a debt. The refusal warns that
   deleting one brings back any unpaid turn that it covers.
