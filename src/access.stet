@@ -10,7 +10,7 @@ import ./calendar { ShiftId }
 import ./creators { Creators }
 import ./exemption { Exemption }
 import ./rotation { Kind, Mark }
-import ./state { Person, Role, Selection, Shift, State, Unit }
+import ./state { ManualTurn, Person, Role, Selection, Shift, State, Unit }
 
 // Someone on a unit's staff who is making a request.
 pub check Viewer { reader: Reader, pub readonly person_id: Text, role: Role }
@@ -195,6 +195,16 @@ pub fn Viewer.selection(self, state: State, id: Str) -> Selection {
   @open(error.found(state.selections.get(@key(id))))
 }
 
+pub fn Viewer.manual_turn(self, state: State, id: Str) -> ManualTurn {
+  @open(error.found(state.manual_turns.get(@key(id))))
+}
+
+// The stage that a manual turn has reached is in this.
+pub fn Viewer.mark_of(self, state: State, id: Str, turn: ManualTurn) -> Mark {
+  key = @mark_key(turn.nurse, turn.shift, id)
+  @open(state.marks.get(key) else panic("every manual turn has a mark"))
+}
+
 fn Viewer.has_live_selection(self, state: State, shift: ShiftId) -> Bool {
   claim result == state.has_live_selection(@unit_id(), shift.position())
 
@@ -213,11 +223,7 @@ fn Viewer.has_live_selection(self, state: State, shift: ShiftId) -> Bool {
   rows.any(((_, stored)) => not @open(stored).is_canceled)
 }
 
-pub fn Viewer.mark_key(
-  self,
-  nurse: Str,
-  shift: ShiftId,
-  selection: Str,
-) -> (Text, Text, Int, Text) {
-  (@unit_id(), nurse, shift.position(), selection)
+// The id is that of a selection or a manual turn.
+pub fn Viewer.mark_key(self, nurse: Str, shift: ShiftId, id: Str) -> (Text, Text, Int, Text) {
+  (@unit_id(), nurse, shift.position(), id)
 }

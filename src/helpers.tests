@@ -112,6 +112,38 @@ pub fn Ward.settle(self, selection: Reply, name: Str, verb: Str) -> Reply {
   @manager.post("{@path}/selections/{selection.text_at("id")}/turns/{@id(name)}/{verb}", "")
 }
 
+pub fn Ward.turn_body(self, name: Str, kind: Str = "float", note: Str = "Asked for") -> Text {
+  json.object().put("kind", kind).put("nurse", @id(name)).put("note", note).finish()
+}
+
+// Gives a turn by hand.
+pub fn Ward.give(
+  self,
+  shift: Str,
+  name: Str,
+  kind: Str = "float",
+  note: Str = "Asked for",
+) -> Reply {
+  @manager.post("{@shift(shift)}/turns", @turn_body(name, kind, note))
+}
+
+pub fn Ward.turn(self, id: Str) -> Text { "{@path}/turns/{id}" }
+
+pub fn Ward.history(self, name: Str) -> Reply { @manager.get("{@path}/staff/{@id(name)}/history") }
+
+pub fn Ward.order(self, shift: Str) -> Reply { @manager.get("{@shift(shift)}/order/float") }
+
+// The date from which a nurse who is in today's line owes a float.
+pub fn Ward.owes_since(self, name: Str) -> Text? {
+  order = @order(today)
+  standing = "order.{names(order, "order").find(name) else panic("they aren't in line")}.standing"
+  if order.json_at(standing).contains("owes_since") {
+    order.text_at("{standing}.owes_since.date")
+  } else {
+    none
+  }
+}
+
 fn shift_json(shift: Str) -> json.Writer {
   (date, period) = shift.cut('/')
   json.object().put("date", date).put("period", period else panic("a shift has a period"))
@@ -132,12 +164,13 @@ pub fn Ward.swap(self, shift: Str, from: Str, to: Str, in_return: Str? = none) -
 
 // A path and a body for any route, about Bo and today's shift in `icu` once Flo has been hired. The
 // path still has ":unit" in it.
-pub fn Ward.fill_in(self, method: Str, pattern: Str, selection: Str) -> (Text, Text) {
+pub fn Ward.fill_in(self, method: Str, pattern: Str, selection: Str, turn: Str) -> (Text, Text) {
   body = match pattern.cut_last('/').1 {
     some("staff") => `{"name":"Zed"}`
     some("exemptions") => `{"through":"2027-09-01"}`
     some(":period") => @roster_of(["ann", "bo"])
     some("selections") => `{"kind":"float","count":1}`
+    some("turns") => @turn_body("bo")
     some("swaps") => @swap_body(today, "cy", "flo")
     _ => `{}`
   }
@@ -147,6 +180,7 @@ pub fn Ward.fill_in(self, method: Str, pattern: Str, selection: Str) -> (Text, T
     .replace(":kind", "float")
     .replace(":nurse", @id("bo"))
     .replace("selections/:id", "selections/{selection}")
+    .replace("turns/:id", "turns/{turn}")
     .replace(":id", @id("bo"))
   (path, if method == "GET" { "" } else { body })
 }
@@ -162,3 +196,20 @@ pub fn small_ward() -> (Ward, [TestClient; 4]) {
 
 // The same unit, with this client making the requests.
 pub fn Ward.by(self, client: TestClient) -> Ward { Ward { ..self, manager: client } }
+
+pub const four_nurses: [Str] = ["ann", "bo", "cy", "di"]
+
+// A unit in UTC where `four_nurses` work today, and are due in that order. Only Ann knows ECMO,
+// which is required. It's returned as its manager uses it, as Cat the charge nurse does, and as Bo
+// does.
+pub fn ward_of_four() -> (Ward, Ward, Ward) {
+  var ward = new_ward()
+  expect ward.manager.patch(ward.path, `{"time_zone":"UTC"}`).status() == 200
+  ward.require_skill("ecmo", 1)
+  ward.hire("ann", ["ecmo"])
+  bo = ward.hire_user("bo")
+  for name in ["cy", "di"] { ward.hire(name) }
+  cat = ward.hire_user("cat", "charge")
+  ward.schedule(today, four_nurses)
+  (copy ward, ward.by(cat), ward.by(bo))
+}

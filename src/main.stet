@@ -40,6 +40,7 @@ import ./creators
 import ./shifts
 import ./exemption
 import ./exemptions
+import ./manual_routes
 import ./selections
 import ./standings
 import ./volunteers
@@ -63,6 +64,7 @@ fn add_routes(edit router: http.Router<Text>) {
   shifts.add_routes(edit router)
   exemptions.add_routes(edit router)
   selections.add_routes(edit router)
+  manual_routes.add_routes(edit router)
   standings.add_routes(edit router)
   volunteers.add_routes(edit router)
   swaps.add_routes(edit router)

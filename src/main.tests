@@ -65,6 +65,7 @@ fn set_up_customer(name: Str) -> Customer {
     expect charge.put(offer, "").status() == 204 and charge.get(ward.shift(shift)).status() == 200
   }
 
+  expect ward.give(night, di, note: "NICU of {name}").status() == 201
   _ = ward.manager.patch(ward.path, json.object().put("name", "SICU of {name}").finish())
   Customer {
     people: [ward.manager, charge, nurse],
@@ -77,6 +78,7 @@ fn set_up_customer(name: Str) -> Customer {
       (nurse, "POST /units/:unit/selections/*"),
       (nurse, "PUT /units/:unit/shifts/:date/:period"),
       (nurse, "POST /units/:unit/shifts/:date/:period/selections"),
+      (nurse, "POST /units/:unit/shifts/:date/:period/turns"),
     ],
   }
 }
@@ -102,10 +104,11 @@ test "every route under a unit answers a stranger as if the unit didn't exist" w
     ward.hire("flo")
     stranger = new_ward("zed").manager
     selection = ward.select(today, 1).text_at("id")
+    turn = ward.give(today, "ed").text_at("id")
     routes = served_routes().filter(((_, path)) => path.starts_with("/units/:unit"))
     expect routes.size >= 20
     for (method, pattern) in routes {
-      (path, sent) = ward.fill_in(method, pattern, selection)
+      (path, sent) = ward.fill_in(method, pattern, selection, turn)
       real = stranger.call(method, path.replace("/units/:unit", ward.path), sent)
       expect real.status() == 404
       expect real.body == stranger.call(method, path.replace(":unit", "unknown"), sent).body

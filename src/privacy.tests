@@ -42,6 +42,10 @@ fn play(reason: Str) -> (List<Text>, List<Text>) {
     by_cat = Ward { ..ward, manager: cat }
     made = ward.select(today, 2)
     expect made.text_at("skipped.1.reason") == "exempt"
+    given = ward.give(tomorrow, "cy")
+    refused = by_cat.give(tomorrow, "bo")
+    expect refusal(refused) == "409 exempt"
+    colleagues.add(refused)
     for reply in [
       by_cat.select(today, 1, "stay_home"),
       by_cat.settle(made, "cy", "complete"),
@@ -57,7 +61,7 @@ fn play(reason: Str) -> (List<Text>, List<Text>) {
     routes = served_routes().filter(((_, path)) => path.starts_with("/units"))
     for client in [gus, cat, gus, cat] {
       for (method, pattern) in routes {
-        (path, sent) = ward.fill_in(method, pattern, made.text_at("id"))
+        (path, sent) = ward.fill_in(method, pattern, made.text_at("id"), given.text_at("id"))
         reply = client.call(method, path.replace("/units/:unit", ward.path), sent)
         expect method != "GET" or reply.status() == 200 or refusal(reply) == "403 not_allowed"
         colleagues.add(reply)

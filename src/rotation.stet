@@ -44,16 +44,19 @@ pub type Event = assigned | completed | canceled | deferred | waived
 // too.
 pub fn Event.is_taken(self) -> Bool { self is :assigned | :completed }
 
-// What a selection stores for one nurse. Counts and debts are always worked out from these and
-// never stored, so there's nothing to undo when a turn is canceled.
-pub data Mark { shift: ShiftId, kind: Kind, event: Event }
+// What made a mark. All but a selection make a manual turn, which has an id of its own.
+pub type Source = selection | by_hand
 
-// A mark in a nurse's history, with its selection's id. Those ids sort in the order that selections
-// were made, which needn't be the order of their shifts.
-pub data Entry { shift: ShiftId, kind: Kind, event: Event, selection: Text }
+// What a selection or a manual turn stores for one nurse. Counts and debts are always worked out
+// from these and never stored, so there's nothing to undo when a turn is canceled.
+pub data Mark { shift: ShiftId, kind: Kind, event: Event, source: Source = :selection }
 
-pub fn Mark.entry(self, take selection: Text) -> Entry {
-  Entry { shift: @shift, kind: @kind, event: @event, selection }
+// A mark in a nurse's history, with the id of its selection or manual turn. Those ids sort in the
+// order that they were made, which needn't be the order of their shifts.
+pub data Entry { shift: ShiftId, kind: Kind, event: Event, id: Text }
+
+pub fn Mark.entry(self, take id: Text) -> Entry {
+  Entry { shift: @shift, kind: @kind, event: @event, id }
 }
 
 // The line for one kind of turn, as seen from one date.
@@ -97,7 +100,7 @@ pub spec fn covers(exemptions: [Exemption], kind: Kind, date: time.Date) -> Bool
 spec fn is_unpaid(rotation: Rotation, skip: Entry, history: [Entry]) -> Bool {
   applies(rotation, skip) and skip.event is :deferred and every turn in history {
     if applies(rotation, turn) and (turn.event is :assigned or turn.event is :completed) {
-      turn.shift.position() < skip.shift.position() and turn.selection < skip.selection
+      turn.shift.position() < skip.shift.position() and turn.id < skip.id
     }
   }
 }
@@ -179,9 +182,7 @@ pub fn Rotation.standing(self, history: [Entry], exemptions: [Exemption]) -> Sta
   claim if result.owes_since is not none {
     any skip in history {
       skip.event is :deferred and every turn in history {
-        if applies(self, turn) and turn.event is :assigned | :completed {
-          turn.selection < skip.selection
-        }
+        if applies(self, turn) and turn.event is :assigned | :completed { turn.id < skip.id }
       }
     }
   }
@@ -255,12 +256,12 @@ pub fn Rotation.oldest_debt(self, history: [Entry], exemptions: [Exemption]) -> 
 
   turns = history.filter(entry => @includes(entry) and entry.event.is_taken())
   paid_through = position_of(latest(turns))
-  last_given = turns.max_by(turn => turn.selection[..])
+  last_given = turns.max_by(turn => turn.id[..])
   unpaid = history.filter(entry => {
     @includes(entry)
       and entry.event is :deferred
       and paid_through < entry.shift.position()
-      and not (last_given is some(turn) and entry.selection <= turn.selection)
+      and not (last_given is some(turn) and entry.id <= turn.id)
   })
 
   owed = unpaid.filter(skip => not is_exempt(exemptions, skip.kind, skip.shift.date))

@@ -12,7 +12,7 @@ fn on(day: Int) -> ShiftId { ShiftId { date: march(day), period: :day } }
 
 // Its selection is made on the day of its shift, unless `made_on` says otherwise.
 fn mark(day: Int, event: Event, kind: Kind = :float, made_on: Int? = none) -> Entry {
-  Entry { shift: on(day), kind, event, selection: (made_on else day).zero_pad(2) }
+  Entry { shift: on(day), kind, event, id: (made_on else day).zero_pad(2) }
 }
 
 fn floats(rules: TurnRules = TurnRules {}) -> Rotation {

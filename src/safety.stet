@@ -2,24 +2,43 @@
 // alone, and share no code with the selection, so that they'd catch a mistake in what it was given.
 part of state
 
-// Whether a new mark comes with a new selection that accounts for it, is of someone on the staff,
-// and agrees with their exemptions. Unless it's waived, they have to be present, and have no
-// other turn on that shift.
+// Whether a new mark comes with a new record of it, is of someone on the staff, and agrees with
+// their exemptions. Unless it's waived, they have to be present, and have no other turn on that
+// shift.
 fn State.allows_new_mark(self, before: State, unit: Reader, key: MarkKey, mark: Mark) -> Bool {
   (_, nurse, position, id) = key
-  made = @selections.get((unit.owner, id))?.read(unit) else return false
   shift = @shifts.get((unit.owner, position))?.read(unit) else return false
   person = @staff.get((unit.owner, nurse))?.read(unit) else return false
   was_present = shift.roster.has(nurse) and before.live_turns(unit, nurse, position).is_empty()
-  not before.selections.has((unit.owner, id))
-    and made.accounts_for(nurse, mark.event)
-    and made.kind == mark.kind
-    and made.shift == mark.shift
+  @has_new_record(before, unit, nurse, id, mark)
     and mark.shift.position() == position
     and not person.has_left
     and (mark.event is :waived
       or (was_present and @live_turns(unit, nurse, position).all(other => other == id)))
     and @is_covered(unit, nurse, mark) == (mark.event is :waived)
+}
+
+// Whether this change adds the selection or the manual turn that accounts for a mark.
+fn State.has_new_record(
+  self,
+  before: State,
+  unit: Reader,
+  nurse: Str,
+  id: Str,
+  mark: Mark,
+) -> Bool {
+  if mark.source is not :selection {
+    turn = @manual_turns.get((unit.owner, id))?.read(unit) else return false
+    return not before.manual_turns.has((unit.owner, id))
+      and turn.nurse == nurse
+      and turn.first_mark() == mark
+  }
+
+  made = @selections.get((unit.owner, id))?.read(unit) else return false
+  not before.selections.has((unit.owner, id))
+    and made.accounts_for(nurse, mark.event)
+    and made.kind == mark.kind
+    and made.shift == mark.shift
 }
 
 fn State.is_covered(self, unit: Reader, nurse: Str, mark: Mark) -> Bool {
@@ -76,7 +95,7 @@ fn State.event_of(self, unit: Reader, nurse: Str, position: Int, id: Str) -> Eve
   @marks.get((unit.owner, nurse, position, id))?.read(unit)?.event
 }
 
-// The selections that gave the nurse a turn on this shift, which hasn't been canceled.
+// The ids of the nurse's turns on this shift that haven't been canceled.
 fn State.live_turns(self, unit: Reader, nurse: Str, position: Int) -> List<Text> {
   claim every id in result {
     @event_at((unit.owner, nurse, position, id)) is some(:assigned | :completed)
@@ -107,21 +126,46 @@ fn State.keeps_minimums(self, unit: Reader, position: Int) -> Bool {
 
   settings = @units.get(unit.owner)?.read(unit) else return false
   shift = @shifts.get((unit.owner, position))?.read(unit) else return false
+  staying = @skills_present(unit, shift.roster, position) else return false
+  settings.minimums.all(
+    minimum => staying.count(skills => skills.has(minimum.skill)) >= minimum.count
+  )
+}
+
+// Whether those who are present have enough of each required skill that this nurse has.
+fn State.does_without(self, unit: Reader, nurse: Str, position: Int) -> Bool {
+  settings = @units.get(unit.owner)?.read(unit) else return false
+  shift = @shifts.get((unit.owner, position))?.read(unit) else return false
+  person = @staff.get((unit.owner, nurse))?.read(unit) else return false
+  staying = @skills_present(unit, shift.roster, position) else return false
+  settings.minimums.all(minimum => {
+    not person.skills.has(minimum.skill)
+      or staying.count(skills => skills.has(minimum.skill)) >= minimum.count
+  })
+}
+
+// The skills of each nurse on a roster who is present. It's none if anyone on it has no row.
+fn State.skills_present(self, unit: Reader, roster: [Text], position: Int) -> List<Skills>? {
+  claim (result is not none) == every nurse in roster { @person_at(unit.owner, nurse) is not none }
+  claim if result is some(found) {
+    every skill: Skill {
+      found.count(skills => skills.has(skill))
+        == roster.count(nurse => @brings_skill(unit.owner, nurse, position, skill))
+    }
+  }
+
   var staying = List<Skills>()
-  for at, nurse in shift.roster {
-    invariant every earlier in shift.roster[..at] { @person_at(unit.owner, earlier) is not none }
-    invariant every minimum in settings.minimums {
-      staying.count(skills => skills.has(minimum.skill)) == shift.roster[..at].count(
-        earlier => @brings_skill(unit.owner, earlier, position, minimum.skill)
-      )
+  for at, nurse in roster {
+    invariant every earlier in roster[..at] { @person_at(unit.owner, earlier) is not none }
+    invariant every skill: Skill {
+      staying.count(skills => skills.has(skill))
+        == roster[..at].count(earlier => @brings_skill(unit.owner, earlier, position, skill))
     }
 
-    person = @staff.get((unit.owner, nurse))?.read(unit) else return false
+    person = try @staff.get((unit.owner, nurse))?.read(unit)
     if person.has_left or not @live_turns(unit, nurse, position).is_empty() { continue }
     staying.push(person.skills)
   }
 
-  settings.minimums.all(
-    minimum => staying.count(skills => skills.has(minimum.skill)) >= minimum.count
-  )
+  staying
 }

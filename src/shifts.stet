@@ -39,12 +39,14 @@ pub data ShiftView is Json {
   volunteers: List<VolunteerView>,
   swaps: List<SwapView>,
   selections: List<Text>,
+  turns: List<Text>,
 }
 
 pub fn view_of(state: State, viewer: Viewer, id: ShiftId) -> ShiftView {
   shift = error.found(viewer.shift(state, id))
   present = lines.present(state, viewer, id, shift)
   selection_keys = state.selections.all_with_key(it => it.shift, viewer.shift_key(id)).keys()
+  turn_keys = state.manual_turns.all_with_key(it => it.shift, viewer.shift_key(id)).keys()
   ShiftView {
     shift: id,
     roster: shift.roster.map(nurse => named(state, viewer, nurse)),
@@ -64,6 +66,7 @@ pub fn view_of(state: State, viewer: Viewer, id: ShiftId) -> ShiftView {
       recorded_at: swap.recorded_at,
     }),
     selections: selection_keys.map(key => copy key.1),
+    turns: turn_keys.map(key => copy key.1),
   }
 }
 
@@ -134,5 +137,11 @@ pub fn check_has_no_turn(state: State, viewer: Viewer, nurse: Str, shift: ShiftI
 
   if lines.is_away(state, viewer, nurse, shift) {
     fail error.conflict("that nurse has been sent away for this shift", code: "has_turn")
+  }
+}
+
+pub fn check_is_not_exempt(state: State, viewer: Viewer, nurse: Str, kind: Kind, date: time.Date) {
+  if viewer.is_exempt(state, nurse, kind, date) {
+    fail error.conflict("that nurse is exempt on that date", code: "exempt")
   }
 }

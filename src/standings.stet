@@ -6,7 +6,7 @@ import server/verbs { Verbs }
 import ./access { Viewer }
 import ./calendar { Period, ShiftId }
 import ./lines
-import ./rotation { Entry, Kind, Nurse, Standing }
+import ./rotation { Event, Kind, Mark, Nurse, Standing }
 import ./selection
 import ./shifts { named }
 import ./skills { Minimum }
@@ -70,7 +70,18 @@ fn show_order(
 }
 
 data Page is http.Query { from: Text = "" }
-data HistoryView is Json { history: List<Entry>, next: Text? }
+data EntryView { shift: ShiftId, kind: Kind, event: Event, selection: Text?, turn: Text? }
+data HistoryView is Json { history: List<EntryView>, next: Text? }
+
+fn entry_view(id: Str, mark: Mark) -> EntryView {
+  EntryView {
+    shift: mark.shift,
+    kind: mark.kind,
+    event: mark.event,
+    selection: if mark.source is :selection { id } else { none },
+    turn: if mark.source is :selection { none } else { id },
+  }
+}
 
 // The latest shift comes first.
 fn show_history(
@@ -84,8 +95,8 @@ fn show_history(
     viewer = access.viewer_for(state, caller, unit, :look)
     _ = viewer.person(state, nurse)
     rows = state.marks.all().under(viewer.key(nurse)).reversed()
-    page = rows.page(wanted.from, 100, ((_, _, _, selection), stored) => {
-      viewer.open(stored).entry(selection)
+    page = rows.page(wanted.from, 100, ((_, _, _, id), stored) => {
+      entry_view(id, viewer.open(stored))
     })
 
     HistoryView { history: page.items, next: page.next }

@@ -11,7 +11,8 @@ import server/store
 import ./calendar { ShiftId }
 import ./creators { Creators }
 import ./exemption { Exemption }
-import ./rotation { Entry, Event, Kind, Mark, TurnRules }
+import ./notes { Note }
+import ./rotation { Entry, Event, Kind, Mark, Source, TurnRules }
 import ./skills { Headcount, Minimums, Skill, Skills }
 
 pub type Name = Text
@@ -126,6 +127,30 @@ pub SelectionIndexes is store.Indexes<(Text, Text), Private<Selection>> {
   }
 }
 
+// A turn that no selection gave. How far it has got is in the nurse's mark.
+pub data ManualTurn {
+  source: Source,
+  shift: ShiftId,
+  kind: Kind,
+  nurse: Text,
+  note: Note,
+  made_by: Text,
+  made_at: Moment,
+  passed_over: List<Text>,
+} where source is not :selection
+
+pub fn ManualTurn.first_mark(self) -> Mark {
+  Mark { shift: @shift, kind: @kind, event: :assigned, source: @source }
+}
+
+pub data ManualTurnIndexes { shift: store.Index<(Text, Int)> }
+
+pub ManualTurnIndexes is store.Indexes<(Text, Text), Private<ManualTurn>> {
+  fn add_keys(edit self, key: (Text, Text), stored: Private<ManualTurn>) {
+    @shift.add((key.0, stored.read_for_index(@shift).shift.position()))
+  }
+}
+
 // Each row's owner is its unit's id.
 pub type State {
   pub units: store.Table<Text, Private<Unit>, store.InMemory, UnitIndexes> = store.Table(),
@@ -139,7 +164,12 @@ pub type State {
   // by unit and id
   pub selections: store.Table<(Text, Text), Private<Selection>, store.InMemory, SelectionIndexes> =
     store.Table(),
-  // by unit, nurse, the shift's position and the selection's id
+  // by unit and id
+  pub manual_turns: store.Table<(
+    Text,
+    Text,
+  ), Private<ManualTurn>, store.InMemory, ManualTurnIndexes> = store.Table(),
+  // by unit, nurse, the shift's position and the id of the selection or manual turn
   pub marks: store.Table<(Text, Text, Int, Text), Private<Mark>> = store.Table(),
 }
 
@@ -152,7 +182,7 @@ pub State is saved_state.Stored {
 
   fn rules(before: State, after: State, edit tx: Tx) {
     // A new table won't compile until it's listed here.
-    State { units, staff, exemptions, shifts, selections, marks } = after
+    State { units, staff, exemptions, shifts, selections, manual_turns, marks } = after
 
     only_creators = units.all_changes(before.units, (_, old_row, _) => {
       old_row is not none or settings.Given<Creators>.get().include_author(tx)
@@ -196,6 +226,9 @@ pub State is saved_state.Stored {
     only_in_charge = selections.all_changes(before.selections, ((unit, _), _, _) => {
       before.may_run_shifts(tx.user_id, private_rows.read_as(unit))
     })
+      and manual_turns.all_changes(before.manual_turns, ((unit, _), _, _) => {
+        before.may_run_shifts(tx.user_id, private_rows.read_as(unit))
+      })
       and marks.all_changes(before.marks, ((unit, _, _, _), _, _) => {
         before.may_run_shifts(tx.user_id, private_rows.read_as(unit))
       })
@@ -227,7 +260,7 @@ pub State is saved_state.Stored {
       now = new_row?.read(reader)
         else return selections.get((unit, id))?.read(reader)?.is_canceled == true
 
-      now.shift == was.shift and now.kind == was.kind
+      now == Mark { ..was, event: now.event }
     })
 
     kept_marks_stand =
@@ -253,6 +286,34 @@ pub State is saved_state.Stored {
     kept_keeps_skills =
       tx.keeps_rule("a selection leaves its shift with the required skills", keeps_skills)
     proved require kept_keeps_skills
+
+    manual_is_recorded = manual_turns.all_changes(
+      before.manual_turns,
+      ((unit, id), old_row, new_row) => {
+        reader = private_rows.read_as(unit)
+        turn = new_row?.read(reader) else return false
+        key: MarkKey = (unit, turn.nurse, turn.shift.position(), id)
+        old_row is none
+          and not before.marks.has(key)
+          and marks.get(key)?.read(reader) == turn.first_mark()
+      },
+    )
+
+    kept_manual_is_recorded = tx.keeps_rule(
+      "a manual turn is added to its nurse's history, and never changes",
+      manual_is_recorded,
+    )
+    proved require kept_manual_is_recorded
+
+    by_hand_is_spare = manual_turns.all_changes(before.manual_turns, ((unit, _), _, stored) => {
+      reader = private_rows.read_as(unit)
+      turn = stored?.read(reader) else return true
+      after.does_without(reader, turn.nurse, turn.shift.position())
+    })
+
+    kept_by_hand_is_spare =
+      tx.keeps_rule("a turn by hand takes no skill that its shift can't spare", by_hand_is_spare)
+    proved require kept_by_hand_is_spare
 
     marks_are_fair = marks.all_changes(before.marks, (key, old_row, new_row) => {
       reader = private_rows.read_as(key.0)
@@ -366,6 +427,17 @@ pub State is saved_state.Stored {
       "a shift has at most 200 selections",
       selections_fit,
       message: "This shift has too many selections.",
+    )
+
+    manual_turns_fit = manual_turns.all_changes(before.manual_turns, ((unit, _), _, stored) => {
+      turn = stored?.read(private_rows.read_as(unit)) else return true
+      manual_turns.count_by(it => it.shift, (unit, turn.shift.position())) <= 200
+    })
+
+    tx.guard_rule(
+      "a shift has at most 200 manual turns",
+      manual_turns_fit,
+      message: "This shift has too many turns.",
     )
   }
 }

@@ -67,6 +67,22 @@ fn State.select(edit self, id: Str, nurse: Str, event: Event, is_canceled: Bool 
   @mark(id, nurse, event)
 }
 
+fn State.record(edit self, id: Str, nurse: Str, source: Source = :by_hand) {
+  turn = ManualTurn {
+    source,
+    shift: march_first(),
+    kind: :float,
+    nurse,
+    note: "Asked for",
+    made_by: "cat",
+    made_at: Moment.epoch(),
+    passed_over: [],
+  }
+
+  @marks.put(key_of(id, nurse), Private("icu", turn.first_mark()))
+  @manual_turns.put(("icu", id), Private("icu", turn))
+}
+
 fn State.rewrite(edit self, id: Str, change: fn(edit Selection)) {
   var made = copy (@selections.get(("icu", id))?.read(private_rows.read_as("icu")) else never)
   change(edit made)
@@ -300,4 +316,34 @@ test "a unit has at most 500 staff, and a nurse 100 exemptions" {
   expect is_allowed("mia", state => {
     for n in 0..100 + extra { state.exemptions.put(("icu", "di", "{n}"), exemption) }
   }) == (extra == 0)
+}
+
+test "only a charge nurse or a manager gives a turn by hand, to someone who can go" {
+  (who, nurse) = (each("mia", "cat", "ann"), each("ann", "bo", "cy", "di", "cat", "nobody"))
+  expect is_allowed(who, state => state.record("new", nurse)) == (who != "ann" and nurse == "di")
+}
+
+test "a manual turn and its mark are saved together, once" {
+  expect not is_allowed("cat", state => {
+    state.record("new", "di")
+    if each(true, false) {
+      state.marks.remove(key_of("new", "di"))
+    } else {
+      state.manual_turns.clear()
+    }
+  })
+
+  expect not is_allowed("cat", state => {
+    state.record("new", "di")
+    if each(true, false) {
+      state.record("newer", "di")
+    } else {
+      state.select("newer", "di", :assigned)
+    }
+  })
+
+  var before = icu()
+  before.record("new", "di")
+  expect not is_allowed_from(before, "mia", state => state.manual_turns.clear())
+  expect not is_allowed_from(before, "mia", state => state.mark("new", "di", :assigned))
 }

@@ -31,9 +31,7 @@ fn offer(
     _ = viewer.person(state, nurse)
     shifts.check_is_on_roster(shift, nurse)
     shifts.check_has_no_turn(state, viewer, nurse, id)
-    if viewer.is_exempt(state, nurse, kind, date) {
-      fail error.conflict("that nurse is exempt on that date", code: "exempt")
-    }
+    shifts.check_is_not_exempt(state, viewer, nurse, kind, date)
 
     shift.offers.push_unique(Offer { nurse, kind })
     state.shifts.put(viewer.shift_key(id), viewer.seal(shift))

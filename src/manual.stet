@@ -1,0 +1,70 @@
+// Saves the turns that no selection gave.
+import error
+import time
+import server/saved_state { Tx }
+import ./access { Viewer }
+import ./calendar { ShiftId }
+import ./lines
+import ./notes { Note }
+import ./rotation { Kind }
+import ./selection
+import ./shifts
+import ./state { ManualTurn, State }
+
+// Sends away a nurse who needn't be next in line, and returns the turn's id.
+pub fn give(
+  edit state: State,
+  edit tx: Tx,
+  viewer: Viewer,
+  shift: ShiftId,
+  kind: Kind,
+  nurse: Str,
+  note: Note,
+) -> Text {
+  unit = viewer.unit(state)
+  scheduled = error.found(viewer.shift(state, shift))
+  if time.days_between(unit.date_at(tx.now), shift.date) > 1 {
+    fail error.conflict("a turn can't be given before the day before its shift", code: "too_early")
+  }
+
+  check_is_on_staff(state, viewer, nurse)
+  shifts.check_is_on_roster(scheduled, nurse)
+  shifts.check_has_no_turn(state, viewer, nurse, shift)
+  shifts.check_is_not_exempt(state, viewer, nurse, kind, shift.date)
+
+  line = lines.line_for(state, viewer, shift, kind, lines.present(state, viewer, shift, scheduled))
+  place = line.find_where(one => one.id == nurse) else panic("whoever is present is in the line")
+  if unit.minimums.any(
+    minimum => line[place].skills.has(minimum.skill) and selection.spare(line, minimum) <= 0
+  ) {
+    fail error.conflict(
+      "that nurse has a required skill that the shift can't spare",
+      code: "below_minimum",
+    )
+  }
+
+  id = tx.new_id()
+  save(edit state, viewer, id, ManualTurn {
+    source: :by_hand,
+    shift,
+    kind,
+    nurse,
+    note,
+    made_by: viewer.person_id,
+    made_at: tx.now,
+    passed_over: line[..place].map(one => copy one.id),
+  })
+
+  id
+}
+
+fn check_is_on_staff(state: State, viewer: Viewer, nurse: Str) {
+  if not viewer.employs(state, nurse) {
+    fail error.bad_request("that nurse isn't on the staff", code: "unknown_nurse")
+  }
+}
+
+fn save(edit state: State, viewer: Viewer, id: Str, turn: ManualTurn) {
+  state.marks.insert(viewer.mark_key(turn.nurse, turn.shift, id), viewer.seal(turn.first_mark()))
+  state.manual_turns.insert(viewer.key(id), viewer.seal(turn))
+}

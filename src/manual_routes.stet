@@ -1,0 +1,68 @@
+// The routes for turns that no selection gave.
+import json { Json }
+import time
+import server/http { Created, Reply, Request, Response, SignedIn }
+import server/verbs { Verbs }
+import ./access { Viewer }
+import ./calendar { Period, ShiftId }
+import ./manual
+import ./notes { Note }
+import ./rotation { Event, Kind, Source }
+import ./shifts { Named, named }
+import ./state { database, State }
+
+pub fn add_routes(edit router: http.Router<Text>) {
+  router.write("POST /units/:unit/shifts/:date/:period/turns", give)
+  router.read("GET /units/:unit/turns/:id", show)
+}
+
+data TurnView is Json {
+  id: Text,
+  source: Source,
+  shift: ShiftId,
+  kind: Kind,
+  nurse: Named,
+  status: Event,
+  note: Text,
+  made_by: Named,
+  made_at: Moment,
+  passed_over: List<Named>,
+}
+
+fn view_of(state: State, viewer: Viewer, id: Str) -> TurnView {
+  turn = viewer.manual_turn(state, id)
+  TurnView {
+    id,
+    source: turn.source,
+    shift: turn.shift,
+    kind: turn.kind,
+    nurse: named(state, viewer, turn.nurse),
+    status: viewer.mark_of(state, id, turn).event,
+    note: turn.note,
+    made_by: named(state, viewer, turn.made_by),
+    made_at: turn.made_at,
+    passed_over: turn.passed_over.map(nurse => named(state, viewer, nurse)),
+  }
+}
+
+data NewTurn is Json { kind: Kind, nurse: Text, note: Note }
+
+fn give(
+  caller: SignedIn<Text>,
+  request: Request,
+  unit: Str,
+  date: time.Date,
+  period: Period,
+  new: NewTurn,
+) -> Response {
+  database.write(request, caller, (state, tx) => {
+    viewer = access.viewer_for(state, caller, unit, :run_shift)
+    shift = ShiftId { date, period }
+    id = manual.give(edit state, edit tx, viewer, shift, new.kind, new.nurse, new.note)
+    Created(view_of(state, viewer, id)).respond()
+  })
+}
+
+fn show(caller: SignedIn<Text>, request: Request, unit: Str, id: Str) -> TurnView {
+  database.read(request, state => view_of(state, access.viewer_for(state, caller, unit, :look), id))
+}
