@@ -29,6 +29,14 @@ test "a turn by hand goes out of order, and counts like any other" with scenario
     expect refusal(cat.manager.put("{cat.shift(today)}/volunteers/float/{cat.id("cy")}", ""))
       == "409 has_turn"
 
+    for _ in 0..2 {
+      expect cat.settle_turn(id, "complete").text_at("status") == "completed"
+    }
+
+    expect refusal(cat.settle_turn(id, "cancel")) == "409 already_completed"
+    order = mia.order(tomorrow)
+    expect order.text_at("order.4.name") == "cy" and order.int_at("order.4.standing.completed") == 1
+
     start([])
     shown = bo.manager.get(bo.turn(id))
     expect shown.text_at("note") == "NICU asked for her" and shown.text_at("made_by.name") == "cat"
@@ -98,5 +106,52 @@ test "two charge nurses at once can't send the same nurse, or both who have a sk
     }))
 
     expect statuses.sorted() == [201, 409]
+  })
+}
+
+test "a turn by hand pays a debt until it's canceled" with scenarios {
+  with_server(() => {
+    (mia, cat, _) = ward_of_four()
+    mia.schedule(yesterday, four_nurses)
+    expect names(cat.select(yesterday, 1), "going") == ["bo"]
+      and mia.owes_since("ann") == "2027-02-28"
+    expect mia.manager.patch("{mia.path}/staff/{mia.id("di")}", `{"skills":["ecmo"]}`).status()
+      == 200
+
+    turn = cat.give(today, "ann")
+    expect turn.json_at("passed_over") == "[]"
+    order = mia.order(tomorrow)
+    expect order.text_at("order.4.name") == "ann" and not order.contains("owes_since")
+
+    id = turn.text_at("id")
+    for _ in 0..2 {
+      expect cat.settle_turn(id, "cancel").text_at("status") == "canceled"
+    }
+
+    expect refusal(cat.settle_turn(id, "complete")) == "409 already_canceled"
+    expect names(mia.manager.get(mia.shift(today)), "present") == ["ann", "bo", "cy", "di"]
+    expect mia.owes_since("ann") == "2027-02-28"
+  })
+}
+
+test "a selection's id isn't a turn's, nor a turn's a selection's" with scenarios {
+  with_server(() => {
+    (_, cat, _) = ward_of_four()
+    (made, turn) = (cat.select(today, 1), cat.give(today, "di"))
+    verb = each("complete", "cancel")
+    expect cat.settle_turn(made.text_at("id"), verb).status() == 404
+    expect cat.settle(turn, "di", verb).status() == 404
+  })
+}
+
+test "a shift has at most 200 turns, counting canceled ones" with scenarios {
+  with_server(() => {
+    (_, cat, _) = ward_of_four()
+    ids = List.filled_by(200, _ => {
+      cat.settle_turn(cat.give(today, "bo").text_at("id"), "cancel").text_at("id")
+    })
+
+    expect refusal(cat.give(today, "bo")) == "409 conflict"
+    expect cat.manager.get(cat.shift(today)).json_at("turns") == json.encode(ids)
   })
 }

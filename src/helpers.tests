@@ -129,6 +129,11 @@ pub fn Ward.give(
 
 pub fn Ward.turn(self, id: Str) -> Text { "{@path}/turns/{id}" }
 
+// `verb` is "complete" or "cancel".
+pub fn Ward.settle_turn(self, id: Str, verb: Str) -> Reply {
+  @manager.post("{@turn(id)}/{verb}", "")
+}
+
 pub fn Ward.history(self, name: Str) -> Reply { @manager.get("{@path}/staff/{@id(name)}/history") }
 
 pub fn Ward.order(self, shift: Str) -> Reply { @manager.get("{@shift(shift)}/order/float") }

@@ -65,7 +65,12 @@ fn set_up_customer(name: Str) -> Customer {
     expect charge.put(offer, "").status() == 204 and charge.get(ward.shift(shift)).status() == 200
   }
 
-  expect ward.give(night, di, note: "NICU of {name}").status() == 201
+  for (shift, kind) in [(evening, "stay_home"), (night, "float")] {
+    given = ward.give(shift, ann, kind, "NICU of {name}").text_at("id")
+    expect ward.settle_turn(given, "cancel").status() == 200
+  }
+
+  expect ward.settle_turn(ward.give(night, di).text_at("id"), "complete").status() == 200
   _ = ward.manager.patch(ward.path, json.object().put("name", "SICU of {name}").finish())
   Customer {
     people: [ward.manager, charge, nurse],
@@ -79,6 +84,7 @@ fn set_up_customer(name: Str) -> Customer {
       (nurse, "PUT /units/:unit/shifts/:date/:period"),
       (nurse, "POST /units/:unit/shifts/:date/:period/selections"),
       (nurse, "POST /units/:unit/shifts/:date/:period/turns"),
+      (nurse, "POST /units/:unit/turns/*"),
     ],
   }
 }

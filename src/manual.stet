@@ -10,6 +10,7 @@ import ./rotation { Kind }
 import ./selection
 import ./shifts
 import ./state { ManualTurn, State }
+import ./turns
 
 // Sends away a nurse who needn't be next in line, and returns the turn's id.
 pub fn give(
@@ -67,4 +68,16 @@ fn check_is_on_staff(state: State, viewer: Viewer, nurse: Str) {
 fn save(edit state: State, viewer: Viewer, id: Str, turn: ManualTurn) {
   state.marks.insert(viewer.mark_key(turn.nurse, turn.shift, id), viewer.seal(turn.first_mark()))
   state.manual_turns.insert(viewer.key(id), viewer.seal(turn))
+}
+
+// Completing a turn again changes nothing.
+pub fn complete(edit state: State, viewer: Viewer, id: Str, now: Moment) {
+  turn = viewer.manual_turn(state, id)
+  turns.check_date_has_come(state, viewer, turn.shift, now)
+  turns.settle(edit state, viewer, viewer.mark_key(turn.nurse, turn.shift, id), :completed)
+}
+
+pub fn cancel(edit state: State, viewer: Viewer, id: Str) {
+  turn = viewer.manual_turn(state, id)
+  turns.settle(edit state, viewer, viewer.mark_key(turn.nurse, turn.shift, id), :canceled)
 }

@@ -14,6 +14,8 @@ import ./state { database, State }
 pub fn add_routes(edit router: http.Router<Text>) {
   router.write("POST /units/:unit/shifts/:date/:period/turns", give)
   router.read("GET /units/:unit/turns/:id", show)
+  router.write("POST /units/:unit/turns/:id/complete", complete)
+  router.write("POST /units/:unit/turns/:id/cancel", cancel)
 }
 
 data TurnView is Json {
@@ -65,4 +67,20 @@ fn give(
 
 fn show(caller: SignedIn<Text>, request: Request, unit: Str, id: Str) -> TurnView {
   database.read(request, state => view_of(state, access.viewer_for(state, caller, unit, :look), id))
+}
+
+fn complete(caller: SignedIn<Text>, request: Request, unit: Str, id: Str) -> Response {
+  database.write(request, caller, (state, tx) => {
+    viewer = access.viewer_for(state, caller, unit, :run_shift)
+    manual.complete(edit state, viewer, id, tx.now)
+    http.json_of(200, view_of(state, viewer, id))
+  })
+}
+
+fn cancel(caller: SignedIn<Text>, request: Request, unit: Str, id: Str) -> Response {
+  database.write(request, caller, (state, _) => {
+    viewer = access.viewer_for(state, caller, unit, :run_shift)
+    manual.cancel(edit state, viewer, id)
+    http.json_of(200, view_of(state, viewer, id))
+  })
 }

@@ -326,11 +326,14 @@ pub fn complete(edit state: State, viewer: Viewer, id: Str, nurse: Str, now: Mom
 
   made = viewer.selection(state, id)
   if not made.has_picked(nurse) { fail error.not_found() }
-  if viewer.unit(state).date_at(now) < made.shift.date {
+  check_date_has_come(state, viewer, made.shift, now)
+  settle(edit state, viewer, viewer.mark_key(nurse, made.shift, id), :completed)
+}
+
+pub fn check_date_has_come(state: State, viewer: Viewer, shift: ShiftId, now: Moment) {
+  if viewer.unit(state).date_at(now) < shift.date {
     fail error.conflict("a turn can't be completed before the day of its shift", code: "too_early")
   }
-
-  settle(edit state, viewer, viewer.mark_key(nurse, made.shift, id), :completed)
 }
 
 // Canceling a selection's last turn cancels the selection too, since nobody went.
@@ -418,13 +421,14 @@ pub fn cancel_selection(edit state: State, viewer: Viewer, id: Str) {
   state.selections.put(viewer.key(id), viewer.seal(Selection { ..made, is_canceled: true }))
 }
 
-fn settle(edit state: State, viewer: Viewer, key: MarkKey, ending: Event) {
-  mark = viewer.open(state.marks.get(key) else panic("every pick has a mark"))
+// Completes or cancels a turn of any source.
+pub fn settle(edit state: State, viewer: Viewer, key: MarkKey, ending: Event) {
+  mark = viewer.open(state.marks.get(key) else panic("every turn has a mark"))
   if mark.event == ending { return }
   match mark.event {
     :assigned => state.marks.put(key, viewer.seal(Mark { ..mark, event: ending }))
     :completed => fail error.conflict("the turn has been completed", code: "already_completed")
     :canceled => fail error.conflict("the turn has been canceled", code: "already_canceled")
-    :deferred | :waived => panic("a pick's mark is a turn")
+    :deferred | :waived => panic("a turn's mark isn't a skip")
   }
 }
