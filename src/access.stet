@@ -71,12 +71,15 @@ pub fn Viewer.permit_swap_on(self, state: State, shift: ShiftId, now: Moment) {
     == (@role is not :nurse
       or (state.unit_at(@unit_id()) is some(unit)
         and unit.date_at(now) < shift.date
-        and not state.has_live_selection(@unit_id(), shift.position())))
+        and not state.has_live_selection(@unit_id(), shift.position())
+        and not state.has_live_manual_turn(@unit_id(), shift.position())))
 
   if may(@role, :run_shift) { return }
-  if shift.date <= @unit(state).date_at(now) or @has_live_selection(state, shift) {
+  if shift.date <= @unit(state).date_at(now)
+      or @has_live_selection(state, shift)
+      or @has_live_manual_turn(state, shift) {
     fail error.forbidden(
-      "that shift's date has come or it has a selection, so ask a charge nurse to record the swap",
+      "that shift's date has come or it has a selection or a turn, so ask a charge nurse to record the swap",
       code: "not_allowed",
     )
   }
@@ -221,6 +224,13 @@ fn Viewer.has_live_selection(self, state: State, shift: ShiftId) -> Bool {
   }
 
   rows.any(((_, stored)) => not @open(stored).is_canceled)
+}
+
+pub fn Viewer.has_live_manual_turn(self, state: State, shift: ShiftId) -> Bool {
+  claim result == state.has_live_manual_turn(@unit_id(), shift.position())
+
+  rows = state.manual_turns.all_with_key(it => it.shift, @shift_key(shift)).to_list()
+  rows.any((((_, id), stored)) => @mark_of(state, id, @open(stored)).event is not :canceled)
 }
 
 // The id is that of a selection or a manual turn.

@@ -17,6 +17,10 @@ pub spec fn State.selection_at(self, unit: Text, id: Text) -> Selection? {
   @selections.row((unit, id))?.read(private_rows.read_as(unit))
 }
 
+pub spec fn State.manual_turn_at(self, unit: Text, id: Text) -> ManualTurn? {
+  @manual_turns.row((unit, id))?.read(private_rows.read_as(unit))
+}
+
 pub spec fn State.mark_at(self, key: MarkKey) -> Mark? {
   @marks.row(key)?.read(private_rows.read_as(key.0))
 }
@@ -66,6 +70,14 @@ pub spec fn State.has_live_selection(self, unit: Text, position: Int) -> Bool {
     @selection_at(unit, id) is some(made)
       and made.shift.position() == position
       and not made.is_canceled
+  }
+}
+
+pub spec fn State.has_live_manual_turn(self, unit: Text, position: Int) -> Bool {
+  any id: Text {
+    @manual_turn_at(unit, id) is some(turn)
+      and turn.shift.position() == position
+      and @event_at((unit, turn.nurse, position, id)) != :canceled
   }
 }
 

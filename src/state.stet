@@ -219,7 +219,7 @@ pub State is saved_state.Stored {
     })
 
     tx.guard_rule(
-      "only a charge nurse or a manager changes a roster once its date has come or it has a selection",
+      "only a charge nurse or a manager changes a roster once its date has come or it has a selection or a turn",
       late_by_charge,
     )
 
@@ -467,10 +467,14 @@ fn State.may_run_shifts(self, account_id: Str, unit: Reader) -> Bool {
   @role_of(account_id, unit) is some(:manager | :charge)
 }
 
-// Whether a shift is after all of today's, and has no selection but canceled ones.
+// Whether a shift is after all of today's, and has no selection or manual turn but canceled ones.
 fn State.is_still_open(self, unit: Reader, position: Int, now: Moment) -> Bool {
   today = @units.get(unit.owner)?.read(unit)?.date_at(now) else return false
   made = @selections.all_with_key(it => it.shift, (unit.owner, position)).values()
+  manual = @manual_turns.all_with_key(it => it.shift, (unit.owner, position)).to_list()
   ShiftId { date: today, period: :night }.position() < position
     and made.all(stored => stored.read(unit)?.is_canceled == true)
+    and manual.all((((_, id), stored)) => {
+      stored.read(unit) is some(turn) and @event_of(unit, turn.nurse, position, id) == :canceled
+    })
 }

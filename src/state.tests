@@ -37,12 +37,13 @@ fn State.hire(edit self, id: Name, role: Role, skills: Skills = []) {
   @staff.put(("icu", id), Private("icu", Person { name: id, role, skills, account_id: id }))
 }
 
-fn State.mark(edit self, selection: Str, nurse: Str, event: Event) {
+fn State.mark(edit self, id: Str, nurse: Str, event: Event, source: Source = :selection) {
   shift = march_first()
-  @marks.put(("icu", nurse, shift.position(), selection), Private("icu", Mark {
+  @marks.put(("icu", nurse, shift.position(), id), Private("icu", Mark {
     shift,
     kind: :float,
     event,
+    source,
   }))
 }
 
@@ -140,6 +141,18 @@ test "a nurse changes a roster only while all of its selections are canceled" {
   key: (Text, Int) = ("icu", march_first().position())
   expect is_allowed_from(before, who, state => state.shifts.put(key, swapped))
     == (who != "ann" or is_canceled)
+}
+
+test "a nurse changes a roster only while all of its turns by hand are canceled" {
+  (who, is_canceled) = (each("cat", "ann"), each(false, true))
+  var before = icu()
+  before.select("old", "cy", :canceled, is_canceled: true)
+  before.record("new", "cy")
+  if is_canceled { before.mark("new", "cy", :canceled, :by_hand) }
+  swapped = Private("icu", Shift { roster: ["ann", "bo", "cy", "cat"] })
+  key: (Text, Int) = ("icu", march_first().position())
+  expect is_allowed_from(before, who, state => state.shifts.put(key, swapped))
+    == (who == "cat" or is_canceled)
 }
 
 test "a unit is created only by someone whom the operator allows" {

@@ -1,6 +1,9 @@
 import tasks
 import server/scenarios { day, hour, wait }
-import ./helpers { icu, names, refusal, small_ward, today, tomorrow, with_server, yesterday }
+import ./helpers {
+  four_nurses, ward_of_four, icu, names, refusal, small_ward, today, tomorrow, with_server,
+  yesterday,
+}
 
 test "a nurse records a trade, and selections follow it" with scenarios {
   with_server(() => {
@@ -158,5 +161,23 @@ test "a nurse who swaps out just as a selection is made either goes or is off th
     }))
 
     expect (replies[0].text_at("going.0.name"), replies[1].status()) is ("ann", 403) | ("bo", 201)
+  })
+}
+
+test "until it's canceled, a turn by hand for tomorrow bars an exemption and a nurse's swap"
+    with scenarios {
+  with_server(() => {
+    (mia, cat, bo) = ward_of_four()
+    mia.schedule(tomorrow, four_nurses)
+    id = cat.give(tomorrow, "cy").text_at("id")
+    expect refusal(cat.settle_turn(id, "complete")) == "409 too_early"
+    exemptions = "{mia.path}/staff/{mia.id("cy")}/exemptions"
+    expect refusal(mia.manager.post(exemptions, `{"through":"2027-03-02"}`)) == "409 has_turn"
+    expect refusal(bo.swap(tomorrow, "bo", "cat")) == "403 not_allowed"
+    expect refusal(cat.swap(tomorrow, "cy", "cat")) == "409 has_turn"
+    expect refusal(cat.swap(tomorrow, "ann", "cat")) == "409 below_minimum"
+
+    expect cat.settle_turn(id, "cancel").status() == 200
+    expect bo.swap(tomorrow, "bo", "cat").status() == 201
   })
 }
