@@ -1,6 +1,7 @@
 // What the scenes share. They run the real server on a simulated network, disk and clock, which
 // starts on 2027-03-01, just after 09:00 UTC.
 import json
+import time
 import server/scenarios { Reply, TestClient, anonymous, as_user }
 import ./main
 
@@ -62,6 +63,11 @@ pub fn names(reply: Reply, list: Str) -> List<Text> {
 pub const yesterday = "2027-02-28/day"
 pub const today = "2027-03-01/day"
 pub const tomorrow = "2027-03-02/day"
+
+// The day shift that's this many days before today's.
+pub fn days_ago(days: Int) -> Text {
+  "{time.Date.of(2027, 3, 1)?.plus_days(-days) else panic("that's a date")}/day"
+}
 
 pub fn Ward.shift(self, shift: Str) -> Text { "{@path}/shifts/{shift}" }
 
@@ -127,6 +133,24 @@ pub fn Ward.give(
   @manager.post("{@shift(shift)}/turns", @turn_body(name, kind, note))
 }
 
+// Each entry is a nurse's name, a shift and a kind.
+pub fn Ward.log_body(self, entries: [(Str, Str, Str)], note: Str = "From paper") -> Text {
+  turns = entries.map(((name, shift, kind)) => {
+    json
+      .object()
+      .object("shift", shift_json(shift))
+      .put("kind", kind)
+      .put("nurse", @id(name))
+      .finish()
+  })
+
+  "\{\"note\":{json.quote(note)},\"turns\":[{turns.join(",")}]}"
+}
+
+pub fn Ward.log(self, entries: [(Str, Str, Str)], note: Str = "From paper") -> Reply {
+  @manager.post("{@path}/turns", @log_body(entries, note))
+}
+
 pub fn Ward.turn(self, id: Str) -> Text { "{@path}/turns/{id}" }
 
 // `verb` is "complete" or "cancel".
@@ -175,6 +199,7 @@ pub fn Ward.fill_in(self, method: Str, pattern: Str, selection: Str, turn: Str) 
     some("exemptions") => `{"through":"2027-09-01"}`
     some(":period") => @roster_of(["ann", "bo"])
     some("selections") => `{"kind":"float","count":1}`
+    some("turns") if pattern == "/units/:unit/turns" => @log_body([("bo", yesterday, "float")])
     some("turns") => @turn_body("bo")
     some("swaps") => @swap_body(today, "cy", "flo")
     _ => `{}`

@@ -4,7 +4,7 @@ import tasks
 import server/access_test { Customer }
 import server/request_search
 import server/scenarios { Reply, served_routes }
-import ./helpers { icu, names, new_ward, today, tomorrow, with_server, Ward }
+import ./helpers { icu, names, new_ward, today, tomorrow, with_server, yesterday, Ward }
 
 fn select_and_complete(ward: Ward) -> List<Reply> {
   keyed = Ward { ..ward, manager: ward.manager.with_header("idempotency-key", "first") }
@@ -71,6 +71,9 @@ fn set_up_customer(name: Str) -> Customer {
   }
 
   expect ward.settle_turn(ward.give(night, di).text_at("id"), "complete").status() == 200
+  logged =
+    ward.log([(ann, yesterday, "float"), (bo, "2027-02-27/night", "stay_home")], "Log of {name}")
+  expect logged.status() == 201
   _ = ward.manager.patch(ward.path, json.object().put("name", "SICU of {name}").finish())
   Customer {
     people: [ward.manager, charge, nurse],
@@ -80,6 +83,7 @@ fn set_up_customer(name: Str) -> Customer {
     refused: [
       (charge, "POST PATCH DELETE /units/:unit/staff/*"),
       (charge, "PATCH /units/:unit"),
+      (charge, "POST /units/:unit/turns"),
       (nurse, "POST /units/:unit/selections/*"),
       (nurse, "PUT /units/:unit/shifts/:date/:period"),
       (nurse, "POST /units/:unit/shifts/:date/:period/selections"),

@@ -1,5 +1,6 @@
 // Saves the turns that no selection gave.
 import error
+import json { Json }
 import time
 import server/saved_state { Tx }
 import ./access { Viewer }
@@ -57,6 +58,56 @@ pub fn give(
   })
 
   id
+}
+
+pub data LogEntry is Json { shift: ShiftId, kind: Kind, nurse: Text }
+
+const max_days_ago = 730
+
+// Records turns that have already been taken, and returns their ids in the same order. A refusal
+// names the first bad entry.
+pub fn log(
+  edit state: State,
+  edit tx: Tx,
+  viewer: Viewer,
+  entries: [LogEntry],
+  note: Note,
+) -> List<Text> {
+  today = viewer.unit(state).date_at(tx.now)
+  var ids = List<Text>()
+  for at, entry in entries {
+    check_entry(state, viewer, entry, today) catch e { fail error.with_field(e, "turns[{at}]") }
+    id = tx.new_id()
+    save(edit state, viewer, id, ManualTurn {
+      source: :log,
+      shift: entry.shift,
+      kind: entry.kind,
+      nurse: entry.nurse,
+      note,
+      made_by: viewer.person_id,
+      made_at: tx.now,
+      passed_over: [],
+    })
+
+    ids.push(id)
+  }
+
+  ids
+}
+
+fn check_entry(state: State, viewer: Viewer, entry: LogEntry, today: time.Date) {
+  days_ago = time.days_between(entry.shift.date, today)
+  if days_ago < 1 {
+    fail error.conflict("a logged turn has to be dated before today", code: "too_early")
+  }
+
+  if days_ago > max_days_ago {
+    fail error.conflict("a logged turn can be at most {max_days_ago} days old", code: "too_old")
+  }
+
+  check_is_on_staff(state, viewer, entry.nurse)
+  shifts.check_has_no_turn(state, viewer, entry.nurse, entry.shift)
+  shifts.check_is_not_exempt(state, viewer, entry.nurse, entry.kind, entry.shift.date)
 }
 
 fn check_is_on_staff(state: State, viewer: Viewer, nurse: Str) {

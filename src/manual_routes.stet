@@ -5,7 +5,7 @@ import server/http { Created, Reply, Request, Response, SignedIn }
 import server/verbs { Verbs }
 import ./access { Viewer }
 import ./calendar { Period, ShiftId }
-import ./manual
+import ./manual { LogEntry }
 import ./notes { Note }
 import ./rotation { Event, Kind, Source }
 import ./shifts { Named, named }
@@ -13,6 +13,7 @@ import ./state { database, State }
 
 pub fn add_routes(edit router: http.Router<Text>) {
   router.write("POST /units/:unit/shifts/:date/:period/turns", give)
+  router.write("POST /units/:unit/turns", log)
   router.read("GET /units/:unit/turns/:id", show)
   router.write("POST /units/:unit/turns/:id/complete", complete)
   router.write("POST /units/:unit/turns/:id/cancel", cancel)
@@ -62,6 +63,19 @@ fn give(
     shift = ShiftId { date, period }
     id = manual.give(edit state, edit tx, viewer, shift, new.kind, new.nurse, new.note)
     Created(view_of(state, viewer, id)).respond()
+  })
+}
+
+type LogEntries = List<LogEntry> where 1 <= it.size <= 200, "must have 1 to 200 entries"
+
+data NewLog is Json { note: Note, turns: LogEntries }
+data LoggedView is Json { turns: List<TurnView> }
+
+fn log(caller: SignedIn<Text>, request: Request, unit: Str, new: NewLog) -> Response {
+  database.write(request, caller, (state, tx) => {
+    viewer = access.viewer_for(state, caller, unit, :manage)
+    ids = manual.log(edit state, edit tx, viewer, new.turns, new.note)
+    Created(LoggedView { turns: ids.map(id => view_of(state, viewer, id)) }).respond()
   })
 }
 

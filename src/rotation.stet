@@ -45,7 +45,7 @@ pub type Event = assigned | completed | canceled | deferred | waived
 pub fn Event.is_taken(self) -> Bool { self is :assigned | :completed }
 
 // What made a mark. All but a selection make a manual turn, which has an id of its own.
-pub type Source = selection | by_hand
+pub type Source = selection | by_hand | log
 
 // What a selection or a manual turn stores for one nurse. Counts and debts are always worked out
 // from these and never stored, so there's nothing to undo when a turn is canceled.
@@ -53,10 +53,10 @@ pub data Mark { shift: ShiftId, kind: Kind, event: Event, source: Source = :sele
 
 // A mark in a nurse's history, with the id of its selection or manual turn. Those ids sort in the
 // order that they were made, which needn't be the order of their shifts.
-pub data Entry { shift: ShiftId, kind: Kind, event: Event, id: Text }
+pub data Entry { shift: ShiftId, kind: Kind, event: Event, source: Source, id: Text }
 
 pub fn Mark.entry(self, take id: Text) -> Entry {
-  Entry { shift: @shift, kind: @kind, event: @event, id }
+  Entry { shift: @shift, kind: @kind, event: @event, source: @source, id }
 }
 
 // The line for one kind of turn, as seen from one date.
@@ -96,11 +96,12 @@ pub spec fn covers(exemptions: [Exemption], kind: Kind, date: time.Date) -> Bool
   }
 }
 
-// A turn pays a debt if it's on that shift or a later one, or was given after the skip.
+// A turn pays a debt if it's on that shift or a later one, or was given after the skip. When a
+// logged turn was entered says nothing of when it was given.
 spec fn is_unpaid(rotation: Rotation, skip: Entry, history: [Entry]) -> Bool {
   applies(rotation, skip) and skip.event is :deferred and every turn in history {
     if applies(rotation, turn) and (turn.event is :assigned or turn.event is :completed) {
-      turn.shift.position() < skip.shift.position() and turn.id < skip.id
+      turn.shift.position() < skip.shift.position() and (turn.source is :log or turn.id < skip.id)
     }
   }
 }
@@ -182,7 +183,13 @@ pub fn Rotation.standing(self, history: [Entry], exemptions: [Exemption]) -> Sta
   claim if result.owes_since is not none {
     any skip in history {
       skip.event is :deferred and every turn in history {
-        if applies(self, turn) and turn.event is :assigned | :completed { turn.id < skip.id }
+        if applies(self, turn) and turn.event is :assigned | :completed {
+          if turn.source is :log {
+            turn.shift.position() < skip.shift.position()
+          } else {
+            turn.id < skip.id
+          }
+        }
       }
     }
   }
@@ -256,7 +263,8 @@ pub fn Rotation.oldest_debt(self, history: [Entry], exemptions: [Exemption]) -> 
 
   turns = history.filter(entry => @includes(entry) and entry.event.is_taken())
   paid_through = position_of(latest(turns))
-  last_given = turns.max_by(turn => turn.id[..])
+  given = turns.filter(turn => turn.source is not :log)
+  last_given = given.max_by(turn => turn.id[..])
   unpaid = history.filter(entry => {
     @includes(entry)
       and entry.event is :deferred

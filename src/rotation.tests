@@ -11,8 +11,14 @@ test "an exemption covers its first and last days, and only its kind" {
 fn on(day: Int) -> ShiftId { ShiftId { date: march(day), period: :day } }
 
 // Its selection is made on the day of its shift, unless `made_on` says otherwise.
-fn mark(day: Int, event: Event, kind: Kind = :float, made_on: Int? = none) -> Entry {
-  Entry { shift: on(day), kind, event, id: (made_on else day).zero_pad(2) }
+fn mark(
+  day: Int,
+  event: Event,
+  kind: Kind = :float,
+  made_on: Int? = none,
+  source: Source = :selection,
+) -> Entry {
+  Entry { shift: on(day), kind, event, source, id: (made_on else day).zero_pad(2) }
 }
 
 fn floats(rules: TurnRules = TurnRules {}) -> Rotation {
@@ -45,6 +51,12 @@ test "a turn on an earlier shift pays a debt only if it was given after the skip
   made_on = each(3, 5)
   history = [mark(5, :deferred, made_on: 4), mark(2, :completed, made_on: made_on)]
   expect (floats().standing(history, []).owes_since is none) == (made_on == 5)
+}
+
+test "a logged turn pays for skips up to its own shift, whenever it was entered" {
+  (day, made_on) = (each(4, 5, 6), each(1, 9))
+  history = [mark(5, :deferred), mark(day, :completed, made_on: made_on, source: :log)]
+  expect (floats().standing(history, []).owes_since is none) == (day >= 5)
 }
 
 test "an exemption lifts the debt of just the skips from its first day through its last" {
@@ -98,13 +110,14 @@ type MarchDay = Int where 1 <= it <= 31
 
 test "canceled turns, and marks from before the look back, add no turn or debt" (
   rules: TurnRules,
-  entries: List<(MarchDay, Kind, Event, MarchDay)>,
+  entries: List<(MarchDay, Kind, Event, MarchDay, Source)>,
   leaves: List<(MarchDay, MarchDay, Kind?)>,
 ) {
   rotation = floats(rules)
   exemptions =
     leaves.map(((from, through, kind)) => Exemption(march(from), march(through), kind, ""))
-  history = entries.map(((day, kind, event, made_on)) => mark(day, event, kind, made_on))
+  history =
+    entries.map(((day, kind, event, made_on, source)) => mark(day, event, kind, made_on, source))
   standing = rotation.standing(history, exemptions)
   expect rotation.standing(history.filter(one => one.event is not :canceled), exemptions)
     == standing

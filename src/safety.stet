@@ -3,18 +3,21 @@
 part of state
 
 // Whether a new mark comes with a new record of it, is of someone on the staff, and agrees with
-// their exemptions. Unless it's waived, they have to be present, and have no other turn on that
-// shift.
+// their exemptions. Unless it's waived, they have to have no other turn on that shift, and be on
+// its roster unless it's logged.
 fn State.allows_new_mark(self, before: State, unit: Reader, key: MarkKey, mark: Mark) -> Bool {
   (_, nurse, position, id) = key
-  shift = @shifts.get((unit.owner, position))?.read(unit) else return false
   person = @staff.get((unit.owner, nurse))?.read(unit) else return false
-  was_present = shift.roster.has(nurse) and before.live_turns(unit, nurse, position).is_empty()
+  fits_roster = mark.source is :log
+    or (@shifts.get((unit.owner, position))?.read(unit) is some(shift)
+      and (mark.event is :waived or shift.roster.has(nurse)))
   @has_new_record(before, unit, nurse, id, mark)
     and mark.shift.position() == position
     and not person.has_left
+    and fits_roster
     and (mark.event is :waived
-      or (was_present and @live_turns(unit, nurse, position).all(other => other == id)))
+      or (before.live_turns(unit, nurse, position).is_empty()
+        and @live_turns(unit, nurse, position).all(other => other == id)))
     and @is_covered(unit, nurse, mark) == (mark.event is :waived)
 }
 

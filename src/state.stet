@@ -140,7 +140,8 @@ pub data ManualTurn {
 } where source is not :selection
 
 pub fn ManualTurn.first_mark(self) -> Mark {
-  Mark { shift: @shift, kind: @kind, event: :assigned, source: @source }
+  event: Event = if @source is :log { :completed } else { :assigned }
+  Mark { shift: @shift, kind: @kind, event, source: @source }
 }
 
 pub data ManualTurnIndexes { shift: store.Index<(Text, Int)> }
@@ -235,13 +236,23 @@ pub State is saved_state.Stored {
 
     tx.guard_rule("only a charge nurse or a manager sends people away", only_in_charge)
 
+    managers_log = manual_turns.all_changes(before.manual_turns, ((unit, _), _, stored) => {
+      reader = private_rows.read_as(unit)
+      stored?.read(reader)?.source != :log or before.role_of(tx.user_id, reader) == :manager
+    })
+
+    tx.guard_rule("only a manager logs a turn", managers_log)
+
     settled_is_final = marks.all_changes(before.marks, ((unit, _, _, _), old_row, new_row) => {
       reader = private_rows.read_as(unit)
       may_become(old_row?.read(reader)?.event, new_row?.read(reader)?.event)
+        or (old_row is none and new_row?.read(reader)?.source == :log)
     })
 
-    kept_settled_is_final =
-      tx.keeps_rule("a turn is assigned, and then completed or canceled for good", settled_is_final)
+    kept_settled_is_final = tx.keeps_rule(
+      "a turn is logged or assigned, and ends as completed or canceled for good",
+      settled_is_final,
+    )
     proved require kept_settled_is_final
 
     records_stand = selections.all_changes(before.selections, ((unit, _), old_row, new_row) => {
@@ -308,7 +319,7 @@ pub State is saved_state.Stored {
     by_hand_is_spare = manual_turns.all_changes(before.manual_turns, ((unit, _), _, stored) => {
       reader = private_rows.read_as(unit)
       turn = stored?.read(reader) else return true
-      after.does_without(reader, turn.nurse, turn.shift.position())
+      turn.source is :log or after.does_without(reader, turn.nurse, turn.shift.position())
     })
 
     kept_by_hand_is_spare =
@@ -322,7 +333,7 @@ pub State is saved_state.Stored {
     })
 
     kept_marks_are_fair = tx.keeps_rule(
-      "a turn or a debt goes only to a nurse who is present and not exempt",
+      "a turn or a debt goes only to a nurse who isn't exempt, and is present unless it's logged",
       marks_are_fair,
     )
     proved require kept_marks_are_fair

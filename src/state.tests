@@ -360,3 +360,10 @@ test "a manual turn and its mark are saved together, once" {
   expect not is_allowed_from(before, "mia", state => state.manual_turns.clear())
   expect not is_allowed_from(before, "mia", state => state.mark("new", "di", :assigned))
 }
+
+test "only a manager logs a turn, which needs no roster or spare skill" {
+  (who, nurse) = (each("mia", "cat"), each("ann", "bo", "cy", "di", "cat", "nobody"))
+  expect is_allowed(who, state => state.record("new", nurse, :log))
+    == (who == "mia" and nurse is "ann" | "di" | "cat")
+  expect not is_allowed("mia", state => for id in ["new", "newer"] { state.record(id, "di", :log) })
+}

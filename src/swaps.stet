@@ -71,8 +71,10 @@ fn hand_over(edit state: State, viewer: Viewer, id: ShiftId, swap: Swap) {
   prove every at, nurse in before.roster { nurse == swap.from or after.roster[at] == nurse }
   after.swaps.push(swap)
 
-  // Those who were sent away could go only because of who stayed.
+  // Those who were sent away could go only because of who stayed. One whose turn was logged needn't
+  // be on the roster.
   has_sent_anyone = before.roster.any(nurse => lines.is_away(state, viewer, nurse, id))
+    or viewer.has_live_manual_turn(state, id)
   if has_sent_anyone and loses_required_skill(state, viewer, id, before, after) {
     fail error.conflict(
       "nurses have been sent away, and the swap would take the shift below a skill minimum",
