@@ -115,7 +115,7 @@ pub fn Ward.select(self, shift: Str, count: Int, kind: Str = "float") -> Reply {
 
 // `verb` is "complete" or "cancel".
 pub fn Ward.settle(self, selection: Reply, name: Str, verb: Str) -> Reply {
-  @manager.post("{@path}/selections/{selection.text_at("id")}/turns/{@id(name)}/{verb}", "")
+  @manager.post("{@pick(selection, name)}/{verb}", "")
 }
 
 pub fn Ward.turn_body(self, name: Str, kind: Str = "float", note: Str = "Asked for") -> Text {
@@ -156,6 +156,16 @@ pub fn Ward.turn(self, id: Str) -> Text { "{@path}/turns/{id}" }
 // `verb` is "complete" or "cancel".
 pub fn Ward.settle_turn(self, id: Str, verb: Str) -> Reply {
   @manager.post("{@turn(id)}/{verb}", "")
+}
+
+// The path of the turn that a selection gave this nurse.
+pub fn Ward.pick(self, selection: Reply, name: Str) -> Text {
+  "{@path}/selections/{selection.text_at("id")}/turns/{@id(name)}"
+}
+
+// `turn` is a path, from `turn` or `pick`.
+pub fn Ward.void(self, turn: Str, note: Str = "Wrong nurse") -> Reply {
+  @manager.post("{turn}/void", json.object().put("note", note).finish())
 }
 
 pub fn Ward.history(self, name: Str) -> Reply { @manager.get("{@path}/staff/{@id(name)}/history") }
@@ -201,6 +211,7 @@ pub fn Ward.fill_in(self, method: Str, pattern: Str, selection: Str, turn: Str) 
     some("selections") => `{"kind":"float","count":1}`
     some("turns") if pattern == "/units/:unit/turns" => @log_body([("bo", yesterday, "float")])
     some("turns") => @turn_body("bo")
+    some("void") => `{"note":"Wrong nurse"}`
     some("swaps") => @swap_body(today, "cy", "flo")
     _ => `{}`
   }

@@ -99,7 +99,8 @@ test "today begins at midnight in the unit's time zone" with scenarios {
   })
 }
 
-test "a logged turn pays no later skip, and may leave its shift short" with scenarios {
+test "a logged turn pays no later skip, and may leave its shift short until it's voided"
+    with scenarios {
   with_server(() => {
     (mia, _, _) = ward_of_four()
     past = days_ago(5)
@@ -115,6 +116,13 @@ test "a logged turn pays no later skip, and may leave its shift short" with scen
       and shift.json_at("turns") == json.encode([id])
     expect mia.settle_turn(id, "complete").status() == 200
     expect refusal(mia.settle_turn(id, "cancel")) == "409 already_completed"
+
+    expect mia.void(mia.turn(id)).text_at("status") == "canceled"
+    expect mia.manager.get(mia.shift(past)).json_at("shortfalls") == "[]"
+    expect mia.owes_since("ann") == "2027-02-24"
+    order = mia.order(today)
+    expect order.text_at("order.0.name") == "ann"
+      and order.int_at("order.0.standing.completed") == 1
   })
 }
 

@@ -65,15 +65,20 @@ fn set_up_customer(name: Str) -> Customer {
     expect charge.put(offer, "").status() == 204 and charge.get(ward.shift(shift)).status() == 200
   }
 
-  for (shift, kind) in [(evening, "stay_home"), (night, "float")] {
-    given = ward.give(shift, ann, kind, "NICU of {name}").text_at("id")
+  past = "2027-02-20/day"
+  ward.schedule(past, [cat, ann, di])
+  for kind in ["stay_home", "float"] {
+    given = ward.give(past, ann, kind, "NICU of {name}").text_at("id")
     expect ward.settle_turn(given, "cancel").status() == 200
   }
 
-  expect ward.settle_turn(ward.give(night, di).text_at("id"), "complete").status() == 200
+  expect ward.settle_turn(ward.give(past, di).text_at("id"), "complete").status() == 200
   logged =
     ward.log([(ann, yesterday, "float"), (bo, "2027-02-27/night", "stay_home")], "Log of {name}")
-  expect logged.status() == 201
+  expect ward.void(ward.turn(logged.text_at("turns.0.id")), "Slip of {name}").status() == 200
+  mistaken = ward.select(past, 1)
+  expect ward.settle(mistaken, ann, "complete").status() == 200
+  expect ward.void(ward.pick(mistaken, ann), "Slip of {name}").status() == 200
   _ = ward.manager.patch(ward.path, json.object().put("name", "SICU of {name}").finish())
   Customer {
     people: [ward.manager, charge, nurse],
@@ -84,6 +89,8 @@ fn set_up_customer(name: Str) -> Customer {
       (charge, "POST PATCH DELETE /units/:unit/staff/*"),
       (charge, "PATCH /units/:unit"),
       (charge, "POST /units/:unit/turns"),
+      (charge, "POST /units/:unit/turns/:id/void"),
+      (charge, "POST /units/:unit/selections/:id/turns/:nurse/void"),
       (nurse, "POST /units/:unit/selections/*"),
       (nurse, "PUT /units/:unit/shifts/:date/:period"),
       (nurse, "POST /units/:unit/shifts/:date/:period/selections"),

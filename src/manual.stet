@@ -7,7 +7,7 @@ import ./access { Viewer }
 import ./calendar { ShiftId }
 import ./lines
 import ./notes { Note }
-import ./rotation { Kind }
+import ./rotation { Kind, Voided }
 import ./selection
 import ./shifts
 import ./state { ManualTurn, State }
@@ -131,4 +131,9 @@ pub fn complete(edit state: State, viewer: Viewer, id: Str, now: Moment) {
 pub fn cancel(edit state: State, viewer: Viewer, id: Str) {
   turn = viewer.manual_turn(state, id)
   turns.settle(edit state, viewer, viewer.mark_key(turn.nurse, turn.shift, id), :canceled)
+}
+
+pub fn void(edit state: State, viewer: Viewer, id: Str, voided: Voided) {
+  turn = viewer.manual_turn(state, id)
+  _ = turns.void_mark(edit state, viewer, viewer.mark_key(turn.nurse, turn.shift, id), voided)
 }

@@ -10,6 +10,7 @@ import ./notes { Note }
 import ./rotation { Event, Kind, Source }
 import ./shifts { Named, named }
 import ./state { database, State }
+import ./voids { NewVoid, VoidedView }
 
 pub fn add_routes(edit router: http.Router<Text>) {
   router.write("POST /units/:unit/shifts/:date/:period/turns", give)
@@ -17,6 +18,7 @@ pub fn add_routes(edit router: http.Router<Text>) {
   router.read("GET /units/:unit/turns/:id", show)
   router.write("POST /units/:unit/turns/:id/complete", complete)
   router.write("POST /units/:unit/turns/:id/cancel", cancel)
+  router.write("POST /units/:unit/turns/:id/void", void)
 }
 
 data TurnView is Json {
@@ -30,21 +32,24 @@ data TurnView is Json {
   made_by: Named,
   made_at: Moment,
   passed_over: List<Named>,
+  voided: VoidedView?,
 }
 
 fn view_of(state: State, viewer: Viewer, id: Str) -> TurnView {
   turn = viewer.manual_turn(state, id)
+  mark = viewer.mark_of(state, id, turn)
   TurnView {
     id,
     source: turn.source,
     shift: turn.shift,
     kind: turn.kind,
     nurse: named(state, viewer, turn.nurse),
-    status: viewer.mark_of(state, id, turn).event,
+    status: mark.event,
     note: turn.note,
     made_by: named(state, viewer, turn.made_by),
     made_at: turn.made_at,
     passed_over: turn.passed_over.map(nurse => named(state, viewer, nurse)),
+    voided: voids.view_of(state, viewer, mark),
   }
 }
 
@@ -95,6 +100,14 @@ fn cancel(caller: SignedIn<Text>, request: Request, unit: Str, id: Str) -> Respo
   database.write(request, caller, (state, _) => {
     viewer = access.viewer_for(state, caller, unit, :run_shift)
     manual.cancel(edit state, viewer, id)
+    http.json_of(200, view_of(state, viewer, id))
+  })
+}
+
+fn void(caller: SignedIn<Text>, request: Request, unit: Str, id: Str, new: NewVoid) -> Response {
+  database.write(request, caller, (state, tx) => {
+    viewer = access.viewer_for(state, caller, unit, :manage)
+    manual.void(edit state, viewer, id, new.by(viewer, tx.now))
     http.json_of(200, view_of(state, viewer, id))
   })
 }

@@ -3,6 +3,7 @@ import json { Json }
 import time
 import ./calendar { ShiftId }
 import ./exemption { Exemption }
+import ./notes { Note }
 import ./skills { Skills }
 
 // The two ways to be sent away from a shift.
@@ -47,9 +48,18 @@ pub fn Event.is_taken(self) -> Bool { self is :assigned | :completed }
 // What made a mark. All but a selection make a manual turn, which has an id of its own.
 pub type Source = selection | by_hand | log
 
+// Who canceled a turn after it had been completed.
+pub data Voided { by: Text, at: Moment, note: Note }
+
 // What a selection or a manual turn stores for one nurse. Counts and debts are always worked out
 // from these and never stored, so there's nothing to undo when a turn is canceled.
-pub data Mark { shift: ShiftId, kind: Kind, event: Event, source: Source = :selection }
+pub data Mark {
+  shift: ShiftId,
+  kind: Kind,
+  event: Event,
+  source: Source = :selection,
+  voided: Voided? = none,
+} where voided is none or event is :canceled
 
 // A mark in a nurse's history, with the id of its selection or manual turn. Those ids sort in the
 // order that they were made, which needn't be the order of their shifts.

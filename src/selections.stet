@@ -11,6 +11,7 @@ import ./skills { Headcount }
 import ./standings { OrderView }
 import ./state { database, PickReason, SkipReason, State }
 import ./turns
+import ./voids { NewVoid, VoidedView }
 
 pub fn add_routes(edit router: http.Router<Text>) {
   router.write("POST /units/:unit/shifts/:date/:period/selections", select)
@@ -18,9 +19,10 @@ pub fn add_routes(edit router: http.Router<Text>) {
   router.write("POST /units/:unit/selections/:id/cancel", cancel)
   router.write("POST /units/:unit/selections/:id/turns/:nurse/complete", complete_turn)
   router.write("POST /units/:unit/selections/:id/turns/:nurse/cancel", cancel_turn)
+  router.write("POST /units/:unit/selections/:id/turns/:nurse/void", void_turn)
 }
 
-data PickView { id: Text, name: Text, reason: PickReason, status: Event }
+data PickView { id: Text, name: Text, reason: PickReason, status: Event, voided: VoidedView? }
 data SkipView { id: Text, name: Text, reason: SkipReason, skills: List<Text>, owes_turn: Bool }
 
 data SelectionView is Json {
@@ -40,11 +42,15 @@ data SelectionView is Json {
 
 fn view_of(state: State, viewer: Viewer, id: Str) -> SelectionView {
   made = viewer.selection(state, id)
-  going = made.picks.map(pick => PickView {
-    id: pick.nurse,
-    name: named(state, viewer, pick.nurse).name,
-    reason: pick.reason,
-    status: turns.status(state, viewer, id, made, pick.nurse),
+  going = made.picks.map(pick => {
+    mark = turns.mark_of(state, viewer, id, made, pick.nurse)
+    PickView {
+      id: pick.nurse,
+      name: named(state, viewer, pick.nurse).name,
+      reason: pick.reason,
+      status: mark.event,
+      voided: voids.view_of(state, viewer, mark),
+    }
   })
 
   skipped = made.skips.map(skip => SkipView {
@@ -132,6 +138,21 @@ fn cancel_turn(
   database.write(request, caller, (state, _) => {
     viewer = access.viewer_for(state, caller, unit, :run_shift)
     turns.cancel(edit state, viewer, id, nurse)
+    http.json_of(200, view_of(state, viewer, id))
+  })
+}
+
+fn void_turn(
+  caller: SignedIn<Text>,
+  request: Request,
+  unit: Str,
+  id: Str,
+  nurse: Str,
+  new: NewVoid,
+) -> Response {
+  database.write(request, caller, (state, tx) => {
+    viewer = access.viewer_for(state, caller, unit, :manage)
+    turns.void(edit state, viewer, id, nurse, new.by(viewer, tx.now))
     http.json_of(200, view_of(state, viewer, id))
   })
 }

@@ -11,6 +11,7 @@ import ./selection
 import ./shifts { named }
 import ./skills { Minimum }
 import ./state { database, SkipReason, State }
+import ./voids { VoidedView }
 
 pub fn add_routes(edit router: http.Router<Text>) {
   router.read("GET /units/:unit/shifts/:date/:period/order/:kind", show_order)
@@ -70,16 +71,26 @@ fn show_order(
 }
 
 data Page is http.Query { from: Text = "" }
-data EntryView { shift: ShiftId, kind: Kind, event: Event, selection: Text?, turn: Text? }
+
+data EntryView {
+  shift: ShiftId,
+  kind: Kind,
+  event: Event,
+  selection: Text?,
+  turn: Text?,
+  voided: VoidedView?,
+}
+
 data HistoryView is Json { history: List<EntryView>, next: Text? }
 
-fn entry_view(id: Str, mark: Mark) -> EntryView {
+fn entry_view(state: State, viewer: Viewer, id: Str, mark: Mark) -> EntryView {
   EntryView {
     shift: mark.shift,
     kind: mark.kind,
     event: mark.event,
     selection: if mark.source is :selection { id } else { none },
     turn: if mark.source is :selection { none } else { id },
+    voided: voids.view_of(state, viewer, mark),
   }
 }
 
@@ -96,7 +107,7 @@ fn show_history(
     _ = viewer.person(state, nurse)
     rows = state.marks.all().under(viewer.key(nurse)).reversed()
     page = rows.page(wanted.from, 100, ((_, _, _, id), stored) => {
-      entry_view(id, viewer.open(stored))
+      entry_view(state, viewer, id, viewer.open(stored))
     })
 
     HistoryView { history: page.items, next: page.next }

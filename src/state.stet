@@ -243,17 +243,26 @@ pub State is saved_state.Stored {
 
     tx.guard_rule("only a manager logs a turn", managers_log)
 
-    settled_is_final = marks.all_changes(before.marks, ((unit, _, _, _), old_row, new_row) => {
+    managers_void = marks.all_changes(before.marks, ((unit, _, _, _), old_row, _) => {
       reader = private_rows.read_as(unit)
-      may_become(old_row?.read(reader)?.event, new_row?.read(reader)?.event)
-        or (old_row is none and new_row?.read(reader)?.source == :log)
+      old_row?.read(reader)?.event != :completed or before.role_of(tx.user_id, reader) == :manager
     })
 
-    kept_settled_is_final = tx.keeps_rule(
-      "a turn is logged or assigned, and ends as completed or canceled for good",
-      settled_is_final,
+    tx.guard_rule("only a manager undoes a completed turn", managers_void)
+
+    stages_in_order = marks.all_changes(before.marks, ((unit, _, _, _), old_row, new_row) => {
+      reader = private_rows.read_as(unit)
+      (was, now) = (old_row?.read(reader), new_row?.read(reader))
+      is_logged = was is none and now?.source == :log
+      is_voided = was?.event == :completed and now?.voided is not none
+      is_logged or is_voided or (may_become(was?.event, now?.event) and now?.voided == was?.voided)
+    })
+
+    kept_stages_in_order = tx.keeps_rule(
+      "a turn is logged or assigned, only a void undoes a completed one, and a canceled one is final",
+      stages_in_order,
     )
-    proved require kept_settled_is_final
+    proved require kept_stages_in_order
 
     records_stand = selections.all_changes(before.selections, ((unit, _), old_row, new_row) => {
       reader = private_rows.read_as(unit)
@@ -271,7 +280,7 @@ pub State is saved_state.Stored {
       now = new_row?.read(reader)
         else return selections.get((unit, id))?.read(reader)?.is_canceled == true
 
-      now == Mark { ..was, event: now.event }
+      now.shift == was.shift and now.kind == was.kind and now.source == was.source
     })
 
     kept_marks_stand =
@@ -453,7 +462,7 @@ pub State is saved_state.Stored {
   }
 }
 
-// None is a mark that doesn't exist.
+// How a mark changes, apart from logging and voiding. None is one that doesn't exist.
 pub fn may_become(from: Event?, to: Event?) -> Bool {
   match from {
     none => to is not some(:completed)

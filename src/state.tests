@@ -84,6 +84,12 @@ fn State.record(edit self, id: Str, nurse: Str, source: Source = :by_hand) {
   @manual_turns.put(("icu", id), Private("icu", turn))
 }
 
+fn State.void(edit self, id: Str, nurse: Str, note: Note = "Wrong nurse") {
+  voided = rotation.Voided { by: "mia", at: Moment.epoch(), note }
+  mark = Mark { shift: march_first(), kind: :float, event: :canceled, voided }
+  @marks.put(key_of(id, nurse), Private("icu", mark))
+}
+
 fn State.rewrite(edit self, id: Str, change: fn(edit Selection)) {
   var made = copy (@selections.get(("icu", id))?.read(private_rows.read_as("icu")) else never)
   change(edit made)
@@ -366,4 +372,17 @@ test "only a manager logs a turn, which needs no roster or spare skill" {
   expect is_allowed(who, state => state.record("new", nurse, :log))
     == (who == "mia" and nurse is "ann" | "di" | "cat")
   expect not is_allowed("mia", state => for id in ["new", "newer"] { state.record(id, "di", :log) })
+}
+
+test "only a manager voids a turn, once, and only a completed one" {
+  who = each("mia", "cat", "ann")
+  expect is_allowed(who, state => state.void("old", "cy")) == (who == "mia")
+  expect not is_allowed(who, state => state.mark("old", "cy", :canceled))
+
+  var before = icu()
+  before.void("old", "cy")
+  before.select("new", "di", each(Event.assigned, Event.canceled))
+  expect not is_allowed_from(before, who, state => state.void("new", "di"))
+  expect not is_allowed_from(before, who, state => state.void("old", "cy", "Another note"))
+  expect not is_allowed_from(before, who, state => state.mark("old", "cy", each(Event.all)))
 }

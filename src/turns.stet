@@ -7,7 +7,7 @@ import server/saved_state { Tx }
 import ./access { Viewer }
 import ./calendar { ShiftId }
 import ./lines
-import ./rotation { Event, Kind, Mark, Nurse }
+import ./rotation { Event, Kind, Mark, Nurse, Voided }
 import ./selection { Decision }
 import ./skills { Headcount, Skill }
 import ./state { MarkKey, may_become, Pick, PickReason, Roster, Selection, Skip, State }
@@ -298,11 +298,11 @@ fn reason_to_pick(nurse: Nurse) -> PickReason {
   }
 }
 
-// The stage of the turn that a selection gave this nurse.
-pub fn status(state: State, viewer: Viewer, id: Str, made: Selection, nurse: Str) -> Event {
+// The mark of the turn that a selection gave this nurse.
+pub fn mark_of(state: State, viewer: Viewer, id: Str, made: Selection, nurse: Str) -> Mark {
   stored =
     state.marks.get(viewer.mark_key(nurse, made.shift, id)) else panic("every pick has a mark")
-  viewer.open(stored).event
+  viewer.open(stored)
 }
 
 // Completing a turn again changes nothing.
@@ -359,8 +359,17 @@ pub fn cancel(edit state: State, viewer: Viewer, id: Str, nurse: Str) {
   made = viewer.selection(state, id)
   if not made.has_picked(nurse) { fail error.not_found() }
   settle(edit state, viewer, viewer.mark_key(nurse, made.shift, id), :canceled)
-  if made.picks.all(pick => status(state, viewer, id, made, pick.nurse) is :canceled) {
+  if made.picks.all(pick => mark_of(state, viewer, id, made, pick.nurse).event is :canceled) {
     cancel_selection(edit state, viewer, id)
+  }
+}
+
+// Leaves everyone standing as if the completed turn had been canceled instead.
+pub fn void(edit state: State, viewer: Viewer, id: Str, nurse: Str, voided: Voided) {
+  made = viewer.selection(state, id)
+  if not made.has_picked(nurse) { fail error.not_found() }
+  if void_mark(edit state, viewer, viewer.mark_key(nurse, made.shift, id), voided) {
+    cancel(edit state, viewer, id, nurse)
   }
 }
 
@@ -431,4 +440,16 @@ pub fn settle(edit state: State, viewer: Viewer, key: MarkKey, ending: Event) {
     :canceled => fail error.conflict("the turn has been canceled", code: "already_canceled")
     :deferred | :waived => panic("a turn's mark isn't a skip")
   }
+}
+
+// Returns false if the turn had already been voided, and then keeps that record of it.
+pub fn void_mark(edit state: State, viewer: Viewer, key: MarkKey, voided: Voided) -> Bool {
+  mark = viewer.open(state.marks.get(key) else panic("every turn has a mark"))
+  if mark.voided is not none { return false }
+  if mark.event is not :completed {
+    fail error.conflict("only a completed turn can be voided", code: "not_completed")
+  }
+
+  state.marks.put(key, viewer.seal(Mark { ..mark, event: :canceled, voided }))
+  true
 }

@@ -2,7 +2,7 @@ import tasks
 import server/scenarios { day, wait }
 import ./helpers { icu, names, refusal, today, tomorrow, with_server }
 
-test "a completed turn is final, and moves the nurse to the back" with scenarios {
+test "a completed turn can't be canceled, and moves the nurse to the back" with scenarios {
   with_server(() => {
     ward = icu()
     first = ward.select(today, 1)
