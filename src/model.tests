@@ -41,15 +41,19 @@ data Worker {
 
 data Plan { roster: List<Int> = [], offers: List<(Int, Text)> = [] }
 
-// A selection. A canceled turn is taken out of it, and a canceled selection out of the model.
+type Way = selected | by_hand | logged
+
+// A selection, or one turn that was recorded another way. A canceled or voided turn is taken out of
+// it, and a canceled selection out of the model.
 data Made {
   id: Text,
+  way: Way = :selected,
   slot: Slot,
   kind: Text,
-  assigned: List<Int>,
+  assigned: List<Int> = [],
   completed: List<Int> = [],
-  deferred: List<Int>,
-  waived: List<Int>,
+  deferred: List<Int> = [],
+  waived: List<Int> = [],
 }
 
 fn Made.has_sent(self, at: Int) -> Bool { @assigned.has(at) or @completed.has(at) }
@@ -94,10 +98,12 @@ fn Model.tally(self, at: Int, slot: Slot, kind: Str) -> Tally {
   tally
 }
 
-// Whether a selection that was made after this one gave the nurse a turn, on any shift.
+// Whether the nurse was given a turn after this selection, on any shift. A log gives none.
 fn Model.was_sent_after(self, made: Made, at: Int, kind: Str) -> Bool {
   place = @selections.find(made) else panic("it's one of the model's")
-  @selections[place + 1..].any(later => (later.kind == kind or @is_shared) and later.has_sent(at))
+  @selections[place + 1..].any(later => {
+    later.way is not :logged and (later.kind == kind or @is_shared) and later.has_sent(at)
+  })
 }
 
 fn Model.is_exempt(self, at: Int, slot: Slot, kind: Str) -> Bool {
@@ -279,7 +285,8 @@ fn Model.hand_over(edit self, slot: Slot, from: Int, to: Int) -> Text? {
     @holders(@present(slot), skill) < min(needed, @holders(before, skill))
   })
 
-  has_sent_anyone = plan.roster.any(at => @is_away(at, slot))
+  has_sent_anyone =
+    @selections.any(made => made.slot == slot and not (made.assigned + made.completed).is_empty())
   if has_sent_anyone and is_shorter { "409 below_minimum" } else { none }
 }
 
@@ -390,10 +397,73 @@ fn Model.select(edit self, ward: Ward, slot: Slot, kind: Str, count: Int) {
   @check_line(reply, "tomorrow.order", (slot.0 + 1, slot.1), kind)
 }
 
+// Why a nurse can't have a turn, however it's recorded.
+fn Model.bar_to_turn(self, at: Int, slot: Slot, kind: Str) -> Text? {
+  if @is_away(at, slot) { return "409 has_turn" }
+  if @is_exempt(at, slot, kind) { "409 exempt" } else { none }
+}
+
+fn Model.give(edit self, ward: Ward, slot: Slot, kind: Str, at: Int) {
+  expected = if @workers[at].has_left {
+    "400 unknown_nurse"
+  } else if not @plan(slot).roster.has(at) {
+    "409 not_on_roster"
+  } else if @bar_to_turn(at, slot, kind) is some(bar) {
+    bar
+  } else if not @needed_for(at, @present(slot)).is_empty() {
+    "409 below_minimum"
+  } else {
+    "201"
+  }
+
+  reply = ward.give(path_of(slot), @name(at), kind)
+  if not is_accepted(reply, expected) { return }
+  line = @line(slot, kind, @present(slot)).map(one => @name(one.at))
+  expect names(reply, "passed_over") == line[..line.find(@name(at)) else panic("they're in line")]
+  @selections.push(Made { id: reply.text_at("id"), way: :by_hand, slot, kind, assigned: [at] })
+}
+
+fn Model.log(edit self, ward: Ward, kind: Str, entries: [(Int, Slot)]) {
+  paths = entries.map(((_, slot)) => path_of(slot))
+  reply = ward.log(
+    List.filled_by(
+      entries.size,
+      place => (@workers[entries[place].0].name[..], paths[place][..], kind),
+    )
+  )
+  var logged = copy self
+  for place, (at, slot) in entries {
+    refused = if slot.0 >= @today {
+      "409 too_early"
+    } else if @workers[at].has_left {
+      "400 unknown_nurse"
+    } else {
+      logged.bar_to_turn(at, slot, kind)
+    }
+
+    if refused is some(expected) {
+      expect refusal(reply) == expected and reply.text_at("field") == "turns[{place}]"
+      return
+    }
+
+    id = if reply.status() == 201 { reply.text_at("turns.{place}.id") } else { "" }
+    logged.selections.push(Made { id, way: :logged, slot, kind, completed: [at] })
+  }
+
+  expect reply.status() == 201
+  self = logged
+}
+
 // `which` is an index into `selections`, here and below.
+fn Model.turn_path(self, ward: Ward, which: Int, at: Int) -> Text {
+  made = @selections[which]
+  if made.way is not :selected { return ward.turn(made.id) }
+  "{ward.path}/selections/{made.id}/turns/{ward.id(@name(at))}"
+}
+
 fn Model.complete(edit self, ward: Ward, which: Int, at: Int) {
+  path = "{@turn_path(ward, which, at)}/complete"
   edit made = @selections[which]
-  path = "{ward.path}/selections/{made.id}/turns/{ward.id(@workers[at].name)}/complete"
   expected = if made.slot.0 > @today { "409 too_early" } else { "200" }
   if is_accepted(ward.manager.post(path, ""), expected) {
     made.assigned.retain(other => other != at)
@@ -402,13 +472,21 @@ fn Model.complete(edit self, ward: Ward, which: Int, at: Int) {
 }
 
 fn Model.cancel_turn(edit self, ward: Ward, which: Int, at: Int) {
+  path = "{@turn_path(ward, which, at)}/cancel"
+  expected = if @selections[which].completed.has(at) { "409 already_completed" } else { "200" }
+  if is_accepted(ward.manager.post(path, ""), expected) { @forget_turn(which, at) }
+}
+
+fn Model.void(edit self, ward: Ward, which: Int, at: Int) {
+  expected = if @selections[which].completed.has(at) { "200" } else { "409 not_completed" }
+  if is_accepted(ward.void(@turn_path(ward, which, at)), expected) { @forget_turn(which, at) }
+}
+
+fn Model.forget_turn(edit self, which: Int, at: Int) {
   edit made = @selections[which]
-  path = "{ward.path}/selections/{made.id}/turns/{ward.id(@workers[at].name)}/cancel"
-  expected = if made.completed.has(at) { "409 already_completed" } else { "200" }
-  if is_accepted(ward.manager.post(path, ""), expected) {
-    made.assigned.retain(other => other != at)
-    if made.assigned.is_empty() and made.completed.is_empty() { @selections.remove(which) }
-  }
+  made.assigned.retain(other => other != at)
+  made.completed.retain(other => other != at)
+  if made.assigned.is_empty() and made.completed.is_empty() { @selections.remove(which) }
 }
 
 fn Model.cancel(edit self, ward: Ward, which: Int) {
@@ -425,9 +503,35 @@ fn Model.cancel(edit self, ward: Ward, which: Int) {
 fn Model.settle_any(edit self, ward: Ward, edit rng: random.Rng) {
   if @selections.is_empty() { return }
   which = @selections.size - 1 - rng.below(min(@selections.size, 5))
-  if rng.below(8) == 0 { return @cancel(ward, which) }
+  if @selections[which].way is :selected and rng.below(8) == 0 { return @cancel(ward, which) }
   at = rng.choice(@selections[which].assigned + @selections[which].completed) else return
   if rng.below(3) == 0 { @cancel_turn(ward, which, at) } else { @complete(ward, which, at) }
+}
+
+// Mostly of a turn that's completed, however long ago.
+fn Model.void_any(edit self, ward: Ward, edit rng: random.Rng) {
+  places = List.filled_by(@selections.size, which => which)
+  which = rng.choice(places.filter(one => not @selections[one].completed.is_empty())) else return
+  at = rng.choice(@selections[which].assigned + @selections[which].completed) else return
+  @void(ward, which, at)
+}
+
+// Anyone who has been on the staff, but seldom one who has left.
+fn Model.any_worker(self, edit rng: random.Rng) -> Int {
+  if rng.below(10) == 0 { return rng.below(@workers.size) }
+  rng.choice(@staff()) else panic("whoever leaves is replaced")
+}
+
+// Its shifts go back past the recent days, and may have no roster.
+fn Model.log_any(edit self, ward: Ward, edit rng: random.Rng, slot: Slot, kind: Str) {
+  entries = List.filled_by(1 + rng.below(3), _ => {
+    (
+      @any_worker(edit rng),
+      if rng.below(3) == 0 { slot } else { (@today - 1 - rng.below(9), rng.below(3)) },
+    )
+  })
+
+  @log(ward, kind, entries)
 }
 
 fn any_skills(edit rng: random.Rng) -> List<Text> { first_hires[rng.below(first_hires.size)] }
@@ -450,10 +554,10 @@ fn Model.work_on_a_shift(edit self, edit ward: Ward, edit rng: random.Rng) {
     @schedule(ward, slot, @staff().filter(_ => rng.below(5) > 0))
   }
 
-  for _ in 0..8 {
+  for _ in 0..10 {
     kind = if rng.below(3) == 0 { "stay_home" } else { "float" }
     at = rng.choice(@staff()) else panic("whoever leaves is replaced")
-    match rng.below(41) {
+    match rng.below(51) {
       0..=8 => @select(ward, slot, kind, 1 + rng.below(2))
       9..=13 => @offer(ward, slot, kind, at)
       14 => if @plan(slot).offers.first() is some((who, offered)) {
@@ -480,6 +584,9 @@ fn Model.work_on_a_shift(edit self, edit ward: Ward, edit rng: random.Rng) {
 
         @send_rules(ward)
       }
+      27..=31 => @give(ward, slot, kind, @any_worker(edit rng))
+      32..=34 => @log_any(ward, edit rng, slot, kind)
+      35..=36 => @void_any(ward, edit rng)
       else => @settle_any(ward, edit rng)
     }
   }
