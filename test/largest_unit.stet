@@ -1,17 +1,17 @@
 // Runs the built server with the largest unit that it allows: 500 staff, 200 on each shift, and 30
 // skills that are tangled enough to make the search give up. On the last shift, the 299 nurses who
-// aren't working are on leave. Set DAYS to 365 for a full year.
+// aren't working are on leave. It also enters the longest log. Set DAYS to 365 for a full year.
 import exec
 import json { Json }
 import random
 import settings
 import time
 import web
-import /src/calendar { Period }
+import /src/calendar { Period, ShiftId }
 
 data Joined is Json { token: Text }
 data Made is Json { id: Text }
-data Tomorrow { order: List<Made> }
+data Tomorrow is Json { order: List<Made> }
 
 data Selection is Json {
   id: Text,
@@ -23,9 +23,12 @@ data Selection is Json {
 
 data Shortfall { skill: Text }
 data Shift is Json { present: List<Made>, shortfalls: List<Shortfall> }
-data Entry { event: Text, selection: Text }
+data Entry { event: Text, selection: Text? }
 data History is Json { history: List<Entry> }
 data Minimum is Json { skill: Text, count: Int }
+data LogEntry is Json { shift: ShiftId, kind: Text, nurse: Text }
+data Turn is Json { id: Text, status: Text, passed_over: List<Made> }
+data Logged is Json { turns: List<Turn> }
 
 // Starts the server, and waits until it says that it's ready.
 fn start() -> exec.Child {
@@ -91,6 +94,38 @@ fn count_waived(api: web.Client, unit: Str, selection: Str, nurses: [Text]) -> I
   })
 }
 
+// Logs 200 turns on one shift two years ago, with the longest note, and voids them.
+fn log_and_void(api: web.Client, unit: Str, today: time.Date, nurses: [Text]) {
+  note = "🩺".repeat(200)
+  shift = ShiftId { date: today.plus_days(-729) else panic("that's a date"), period: :evening }
+  entries = nurses[..200].map(nurse => LogEntry { shift, kind: "stay_home", nurse })
+  body = json.object().put("note", note).put("turns", entries).finish()
+  logged = api.post_json<Logged>("/units/{unit}/turns", body).turns
+  if logged.size != 200 { panic("a logged turn is missing") }
+  for turn in logged {
+    voided = api.post_json<Turn>(
+      "/units/{unit}/turns/{turn.id}/void",
+      json.object().put("note", note).finish(),
+    )
+    if voided.status != "canceled" { panic("a turn wasn't voided") }
+  }
+}
+
+// Gives a turn to the last nurse in a line of 200.
+fn give_to_last(api: web.Client, unit: Str, date: time.Date, roster: List<Text>) {
+  send(
+    api,
+    "PUT",
+    "/units/{unit}/shifts/{date}/night",
+    json.object().put("roster", roster).finish(),
+  )
+  line = api.get_json<Tomorrow>("/units/{unit}/shifts/{date}/night/order/float").order
+  body =
+    json.object().put("kind", "float").put("nurse", line[199].id).put("note", "Asked for").finish()
+  turn = api.post_json<Turn>("/units/{unit}/shifts/{date}/night/turns", body)
+  if turn.passed_over != line[..199] { panic("those ahead weren't passed over") }
+}
+
 fn main() {
   url = settings.url("URL") else panic("URL isn't set")
   days = (Env.get("DAYS") else "10").to_int() else panic("DAYS isn't a number")
@@ -139,6 +174,8 @@ fn main() {
 
   absent = nurses[200..]
   tomorrow = today.plus_days(1) else panic("that's a date")
+  log_and_void(api, unit, today, nurses)
+  give_to_last(api, unit, tomorrow, copy nurses[..200])
   during_leave = select_during_leave(api, unit, tomorrow, copy nurses[..200], absent)
 
   // It's really on the disk.
