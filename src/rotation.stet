@@ -273,13 +273,12 @@ pub fn Rotation.oldest_debt(self, history: [Entry], exemptions: [Exemption]) -> 
 
   turns = history.filter(entry => @includes(entry) and entry.event.is_taken())
   paid_through = position_of(latest(turns))
-  given = turns.filter(turn => turn.source is not :log)
-  last_given = given.max_by(turn => turn.id[..])
+  last_given = turns.max_by(turn => (turn.source is not :log, turn.id[..]))
   unpaid = history.filter(entry => {
     @includes(entry)
       and entry.event is :deferred
       and paid_through < entry.shift.position()
-      and not (last_given is some(turn) and entry.id <= turn.id)
+      and not (last_given is some(turn) and turn.source is not :log and entry.id <= turn.id)
   })
 
   owed = unpaid.filter(skip => not is_exempt(exemptions, skip.kind, skip.shift.date))
