@@ -204,6 +204,8 @@ pub fn Viewer.manual_turn(self, state: State, id: Str) -> ManualTurn {
 
 // The stage that a manual turn has reached is in this.
 pub fn Viewer.mark_of(self, state: State, id: Str, turn: ManualTurn) -> Mark {
+  claim state.mark_at(@mark_key(turn.nurse, turn.shift, id)) == result
+
   key = @mark_key(turn.nurse, turn.shift, id)
   @open(state.marks.get(key) else panic("every manual turn has a mark"))
 }
@@ -230,6 +232,17 @@ pub fn Viewer.has_live_manual_turn(self, state: State, shift: ShiftId) -> Bool {
   claim result == state.has_live_manual_turn(@unit_id(), shift.position())
 
   rows = state.manual_turns.all_with_key(it => it.shift, @shift_key(shift)).to_list()
+  prove every (key, stored) in rows { state.manual_turns.row((@unit_id(), key.1)) == stored }
+  prove every (_, stored) in rows {
+    if stored.read(@reader) is some(turn) { turn.shift.position() == shift.position() }
+  }
+
+  prove every id: Text {
+    if state.manual_turn_at(@unit_id(), id)?.shift.position() == shift.position() {
+      any row in rows { row.0 == (@unit_id(), id) }
+    }
+  }
+
   rows.any((((_, id), stored)) => @mark_of(state, id, @open(stored)).event is not :canceled)
 }
 

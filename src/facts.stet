@@ -81,11 +81,12 @@ pub spec fn State.has_live_manual_turn(self, unit: Text, position: Int) -> Bool 
   }
 }
 
-// Whether all that's left of a selection is canceled turns.
+// Whether all that's left of a selection is canceled turns. A proof can't tell that no manual turn
+// has its id, so this goes by each mark's source too.
 pub spec fn State.is_undone_at(self, unit: Text, id: Text, position: Int) -> Bool {
   every key: MarkKey {
     if key.0 == unit and key.2 == position and key.3 == id and @marks.row(key) is not none {
-      @event_at(key) == :canceled
+      @mark_at(key) is some(mark) and (mark.event is :canceled or mark.source is not :selection)
     }
   }
 }
@@ -103,6 +104,21 @@ pub spec fn State.meets_minimums(self, unit: Text, position: Int) -> Bool {
     and every minimum in settings.minimums {
       shift.roster.count(nurse => @brings_skill(unit, nurse, position, minimum.skill))
         >= minimum.count
+    }
+}
+
+// Whether the others who are present have enough of each required skill that this nurse has.
+pub spec fn State.can_spare(self, unit: Text, nurse: Text, position: Int) -> Bool {
+  settings = @unit_at(unit) else return false
+  shift = @shift_at(unit, position) else return false
+  person = @person_at(unit, nurse) else return false
+  (every other in shift.roster { @person_at(unit, other) is not none })
+    and every minimum in settings.minimums {
+      if person.skills.has(minimum.skill) {
+        shift.roster.count(
+          other => other != nurse and @brings_skill(unit, other, position, minimum.skill)
+        ) >= minimum.count
+      }
     }
 }
 
@@ -178,10 +194,10 @@ pub spec fn State.marks_are_in_order(self) -> Bool {
   }
 }
 
-// Whether each mark is one that its selection accounts for, so that canceling that finds it.
+// Whether each of a selection's marks is one that it accounts for, so that canceling that finds it.
 pub spec fn State.marks_are_accounted_for(self) -> Bool {
   every key: MarkKey {
-    if @mark_at(key) is some(mark) {
+    if @mark_at(key) is some(mark) and mark.source is :selection {
       @selection_at(key.0, key.3) is some(made) and made.accounts_for(key.1, mark.event)
     }
   }

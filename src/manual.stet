@@ -7,10 +7,10 @@ import ./access { Viewer }
 import ./calendar { ShiftId }
 import ./lines
 import ./notes { Note }
-import ./rotation { Kind, Voided }
-import ./selection
+import ./rotation { Event, Kind, Mark, Voided }
 import ./shifts
-import ./state { ManualTurn, State }
+import ./skills { Skill, Skills }
+import ./state { ManualTurn, MarkKey, Shift, State }
 import ./turns
 
 // Sends away a nurse who needn't be next in line, and returns the turn's id.
@@ -23,6 +23,25 @@ pub fn give(
   nurse: Str,
   note: Note,
 ) -> Text {
+  spec unit_id = viewer.unit_id()
+  spec position = shift.position()
+  claim succeeds
+    == ((old state).unit_at(unit_id) is some(settings)
+      and shift.date.day_number() <= settings.date_at(old tx.now).day_number() + 1
+      and (old state).is_present(unit_id, nurse, position)
+      and not (old state).is_exempt(unit_id, nurse, kind, shift.date)
+      and (old state).can_spare(unit_id, nurse, position))
+
+  // It adds that one turn, so nobody who was passed over gets a debt or a waived turn.
+  claim if succeeds {
+    state.manual_turn_at(unit_id, result) is some(turn)
+      and turn.nurse == nurse
+      and turn.first_mark() == Mark { shift, kind, event: :assigned, source: :by_hand }
+      and adds_turn(old state, state, unit_id, result, turn)
+  }
+
+  claim if succeeds { state.can_spare(unit_id, nurse, position) }
+
   unit = viewer.unit(state)
   scheduled = error.found(viewer.shift(state, shift))
   if time.days_between(unit.date_at(tx.now), shift.date) > 1 {
@@ -34,17 +53,14 @@ pub fn give(
   shifts.check_has_no_turn(state, viewer, nurse, shift)
   shifts.check_is_not_exempt(state, viewer, nurse, kind, shift.date)
 
-  line = lines.line_for(state, viewer, shift, kind, lines.present(state, viewer, shift, scheduled))
-  place = line.find_where(one => one.id == nurse) else panic("whoever is present is in the line")
-  if unit.minimums.any(
-    minimum => line[place].skills.has(minimum.skill) and selection.spare(line, minimum) <= 0
-  ) {
+  if not can_spare(state, viewer, shift, scheduled, nurse) {
     fail error.conflict(
       "that nurse has a required skill that the shift can't spare",
       code: "below_minimum",
     )
   }
 
+  ahead = ahead_of(state, viewer, shift, scheduled, kind, nurse)
   id = tx.new_id()
   save(edit state, viewer, id, ManualTurn {
     source: :by_hand,
@@ -54,10 +70,72 @@ pub fn give(
     note,
     made_by: viewer.person_id,
     made_at: tx.now,
-    passed_over: line[..place].map(one => copy one.id),
+    passed_over: ahead,
   })
 
   id
+}
+
+fn can_spare(state: State, viewer: Viewer, id: ShiftId, shift: Shift, nurse: Str) -> Bool {
+  spec unit = viewer.unit_id()
+  proved require state.shift_at(unit, id.position()) == shift
+  claim result == state.can_spare(unit, nurse, id.position())
+
+  own = viewer.stored_person(state, nurse).skills
+  staying = skills_of_others(state, viewer, id, shift, nurse)
+  viewer.unit(state).minimums.all(minimum => {
+    not own.has(minimum.skill)
+      or staying.count(skills => skills.has(minimum.skill)) >= minimum.count
+  })
+}
+
+// The skills of each nurse who is present, apart from this one.
+fn skills_of_others(
+  state: State,
+  viewer: Viewer,
+  id: ShiftId,
+  shift: Shift,
+  nurse: Str,
+) -> List<Skills> {
+  spec unit = viewer.unit_id()
+  claim every other in shift.roster { state.person_at(unit, other) is not none }
+  claim every skill: Skill {
+    result.count(skills => skills.has(skill)) == shift.roster.count(
+      other => other != nurse and state.brings_skill(unit, other, id.position(), skill)
+    )
+  }
+
+  present = lines.present(state, viewer, id, shift)
+  var found = List<Skills>()
+  for at, other in shift.roster {
+    invariant every skill: Skill {
+      found.count(skills => skills.has(skill)) == shift.roster[..at].count(
+        one => one != nurse and state.brings_skill(unit, one, id.position(), skill)
+      )
+    }
+
+    if other != nurse and present.has(other) {
+      found.push(viewer.stored_person(state, other).skills)
+    }
+  }
+
+  found
+}
+
+// Those who are ahead of a nurse who is present, in the line for this kind.
+fn ahead_of(
+  state: State,
+  viewer: Viewer,
+  id: ShiftId,
+  shift: Shift,
+  kind: Kind,
+  nurse: Str,
+) -> List<Text> {
+  claim succeeds
+
+  line = lines.line_for(state, viewer, id, kind, lines.present(state, viewer, id, shift))
+  place = line.find_where(one => one.id == nurse) else panic("whoever is present is in the line")
+  line[..place].map(one => copy one.id)
 }
 
 pub data LogEntry is Json { shift: ShiftId, kind: Kind, nurse: Text }
@@ -73,9 +151,20 @@ pub fn log(
   entries: [LogEntry],
   note: Note,
 ) -> List<Text> {
+  spec unit = viewer.unit_id()
+  claim if succeeds { adds_log(old state, state, unit, entries, result) }
+  claim if succeeds {
+    (old state).unit_at(unit) is some(settings) and every entry in entries {
+      may_log(old state, unit, entry, settings.date_at(old tx.now))
+    }
+  }
+
   today = viewer.unit(state).date_at(tx.now)
   var ids = List<Text>()
   for at, entry in entries {
+    invariant adds_log(old state, state, unit, entries[..at], ids)
+    invariant every done in entries[..at] { may_log(old state, unit, done, today) }
+
     check_entry(state, viewer, entry, today) catch e { fail error.with_field(e, "turns[{at}]") }
     id = tx.new_id()
     save(edit state, viewer, id, ManualTurn {
@@ -95,7 +184,52 @@ pub fn log(
   ids
 }
 
+// Whether the only new rows are a completed turn for each entry, which is its nurse's only one on
+// that shift.
+spec fn adds_log(
+  before: State,
+  after: State,
+  unit: Text,
+  entries: [LogEntry],
+  ids: [Text],
+) -> Bool {
+  ids.size == entries.size
+    and (every at, entry in entries { is_logged(before, after, unit, entry, ids[at]) })
+    and (every key: (Text, Text) {
+      after.manual_turns.row(key) == before.manual_turns.row(key)
+        or any at in 0..ids.size { key == (unit, ids[at]) }
+    })
+    and every key: MarkKey {
+      after.marks.row(key) == before.marks.row(key)
+        or any at, entry in entries { key == (unit, entry.nurse, entry.shift.position(), ids[at]) }
+    }
+}
+
+spec fn is_logged(before: State, after: State, unit: Text, entry: LogEntry, id: Text) -> Bool {
+  position = entry.shift.position()
+  mark = Mark { shift: entry.shift, kind: entry.kind, event: :completed, source: :log }
+  turn = after.manual_turn_at(unit, id) else return false
+  before.manual_turns.row((unit, id)) is none
+    and before.marks.row((unit, entry.nurse, position, id)) is none
+    and turn.nurse == entry.nurse
+    and turn.first_mark() == mark
+    and after.mark_at((unit, entry.nurse, position, id)) == mark
+    and every other: Text {
+      other == id
+        or after.event_at((unit, entry.nurse, position, other)) is not some(:assigned | :completed)
+    }
+}
+
+spec fn may_log(state: State, unit: Text, entry: LogEntry, today: time.Date) -> Bool {
+  1 <= today.day_number() - entry.shift.date.day_number() <= 730
+    and state.is_on_staff(unit, entry.nurse)
+    and not state.is_sent_away(unit, entry.nurse, entry.shift.position())
+    and not state.is_exempt(unit, entry.nurse, entry.kind, entry.shift.date)
+}
+
 fn check_entry(state: State, viewer: Viewer, entry: LogEntry, today: time.Date) {
+  claim succeeds == may_log(state, viewer.unit_id(), entry, today)
+
   days_ago = time.days_between(entry.shift.date, today)
   if days_ago < 1 {
     fail error.conflict("a logged turn has to be dated before today", code: "too_early")
@@ -116,24 +250,76 @@ fn check_is_on_staff(state: State, viewer: Viewer, nurse: Str) {
   }
 }
 
+// Whether the only new rows are this turn and its mark.
+spec fn adds_turn(before: State, after: State, unit: Text, id: Text, turn: ManualTurn) -> Bool {
+  key: MarkKey = (unit, turn.nurse, turn.shift.position(), id)
+  before.manual_turns.row((unit, id)) is none
+    and after.manual_turn_at(unit, id) == turn
+    and after.manual_turns.differs_only_at(before.manual_turns, (unit, id))
+    and before.marks.row(key) is none
+    and after.mark_at(key) == turn.first_mark()
+    and after.marks.differs_only_at(before.marks, key)
+}
+
 fn save(edit state: State, viewer: Viewer, id: Str, turn: ManualTurn) {
+  claim adds_turn(old state, state, viewer.unit_id(), id, turn)
+
   state.marks.insert(viewer.mark_key(turn.nurse, turn.shift, id), viewer.seal(turn.first_mark()))
   state.manual_turns.insert(viewer.key(id), viewer.seal(turn))
 }
 
 // Completing a turn again changes nothing.
 pub fn complete(edit state: State, viewer: Viewer, id: Str, now: Moment) {
+  spec unit = viewer.unit_id()
+  claim succeeds
+    == ((old state).manual_turn_at(unit, id) is some(was)
+      and (old state).event_at(viewer.mark_key(was.nurse, was.shift, id)) != :canceled
+      and (old state).unit_at(unit) is some(settings)
+      and was.shift.date <= settings.date_at(now))
+  claim if succeeds and (old state).is_valid() { state.is_valid() }
+  claim if succeeds { settles(old state, state, unit, id, :completed) }
+
   turn = viewer.manual_turn(state, id)
   turns.check_date_has_come(state, viewer, turn.shift, now)
   turns.settle(edit state, viewer, viewer.mark_key(turn.nurse, turn.shift, id), :completed)
 }
 
 pub fn cancel(edit state: State, viewer: Viewer, id: Str) {
+  spec unit = viewer.unit_id()
+  claim succeeds
+    == ((old state).manual_turn_at(unit, id) is some(was)
+      and (old state).event_at(viewer.mark_key(was.nurse, was.shift, id)) != :completed)
+  claim if succeeds and (old state).is_valid() { state.is_valid() }
+  claim if succeeds { settles(old state, state, unit, id, :canceled) }
+
   turn = viewer.manual_turn(state, id)
   turns.settle(edit state, viewer, viewer.mark_key(turn.nurse, turn.shift, id), :canceled)
 }
 
+// Whether this turn has reached that stage, and no other mark has changed.
+spec fn settles(before: State, after: State, unit: Text, id: Text, ending: Event) -> Bool {
+  turn = before.manual_turn_at(unit, id) else return false
+  key: MarkKey = (unit, turn.nurse, turn.shift.position(), id)
+  before.mark_at(key) is some(was)
+    and after.mark_at(key) is some(now)
+    and now.event == ending
+    and now.shift == was.shift
+    and now.kind == was.kind
+    and now.source == was.source
+    and after.marks.differs_only_at(before.marks, key)
+}
+
 pub fn void(edit state: State, viewer: Viewer, id: Str, voided: Voided) {
+  spec unit = viewer.unit_id()
+  claim succeeds
+    == ((old state).manual_turn_at(unit, id) is some(was)
+      and turns.may_void(old state, viewer.mark_key(was.nurse, was.shift, id)))
+  claim if succeeds and (old state).is_valid() { state.is_valid() }
+  claim if succeeds { settles(old state, state, unit, id, :canceled) }
+  claim if succeeds and (old state).manual_turn_at(unit, id) is some(was) {
+    turns.is_voided(old state, state, viewer.mark_key(was.nurse, was.shift, id), voided)
+  }
+
   turn = viewer.manual_turn(state, id)
   _ = turns.void_mark(edit state, viewer, viewer.mark_key(turn.nurse, turn.shift, id), voided)
 }

@@ -120,7 +120,7 @@ fn State.is_undone(self, unit: Reader, id: Str, position: Int) -> Bool {
 
   @staff.all().under(unit.owner).keys().all(((_, nurse)) => {
     stored = @marks.get((unit.owner, nurse, position, id)) else return true
-    stored.read(unit)?.event == :canceled
+    stored.read(unit) is some(mark) and (mark.event is :canceled or mark.source is not :selection)
   })
 }
 
@@ -137,6 +137,10 @@ fn State.keeps_minimums(self, unit: Reader, position: Int) -> Bool {
 
 // Whether those who are present have enough of each required skill that this nurse has.
 fn State.does_without(self, unit: Reader, nurse: Str, position: Int) -> Bool {
+  claim if @is_sent_away(unit.owner, nurse, position) {
+    result == @can_spare(unit.owner, nurse, position)
+  }
+
   settings = @units.get(unit.owner)?.read(unit) else return false
   shift = @shifts.get((unit.owner, position))?.read(unit) else return false
   person = @staff.get((unit.owner, nurse))?.read(unit) else return false

@@ -67,6 +67,8 @@ pub fn select(
           and state.mark_at(key) is some(mark)
           and mark.shift == shift
           and mark.kind == kind
+          and mark.source is :selection
+          and mark.voided is none
           and state.selection_at(key.0, result)?.accounts_for(key.1, mark.event) == true
           and (old state).may_be_given(key.0, key.1, shift, kind, mark.event)
       }
@@ -356,6 +358,12 @@ pub fn cancel(edit state: State, viewer: Viewer, id: Str, nurse: Str) {
     }
   }
 
+  claim if succeeds { ends_if_last(old state, state, unit, id, nurse) }
+  claim succeeds
+    == ((old state).selection_at(unit, id) is some(was)
+      and was.has_picked(nurse)
+      and (old state).event_at(viewer.mark_key(nurse, was.shift, id)) != :completed)
+
   made = viewer.selection(state, id)
   if not made.has_picked(nurse) { fail error.not_found() }
   settle(edit state, viewer, viewer.mark_key(nurse, made.shift, id), :canceled)
@@ -364,8 +372,52 @@ pub fn cancel(edit state: State, viewer: Viewer, id: Str, nurse: Str) {
   }
 }
 
+// Whether a selection is canceled if this nurse's turn was its last, and no other selection
+// changes.
+spec fn ends_if_last(before: State, after: State, unit: Text, id: Text, nurse: Text) -> Bool {
+  was = before.selection_at(unit, id) else return false
+  position = was.shift.position()
+  is_last = every pick in was.picks {
+    pick.nurse == nurse or before.event_at((unit, pick.nurse, position, id)) == :canceled
+  }
+
+  if is_last {
+    after.selection_at(unit, id) == Selection { ..was, is_canceled: true }
+      and after.selections.differs_only_at(before.selections, (unit, id))
+      and (not before.is_valid() or after.is_undone_at(unit, id, position))
+  } else {
+    identical(after.selections, before.selections)
+      and after.marks.differs_only_at(before.marks, (unit, nurse, position, id))
+  }
+}
+
 // Leaves everyone standing as if the completed turn had been canceled instead.
 pub fn void(edit state: State, viewer: Viewer, id: Str, nurse: Str, voided: Voided) {
+  spec unit = viewer.unit_id()
+  claim if succeeds and (old state).is_valid() { state.is_valid() }
+  claim succeeds
+    == ((old state).selection_at(unit, id) is some(was)
+      and was.has_picked(nurse)
+      and may_void(old state, viewer.mark_key(nurse, was.shift, id)))
+
+  claim if succeeds and (old state).selection_at(unit, id) is some(was) {
+    key = viewer.mark_key(nurse, was.shift, id)
+    is_voided(old state, state, key, voided)
+      and if (old state).event_at(key) == :completed {
+        ends_if_last(old state, state, unit, id, nurse)
+      } else {
+        identical(state, old state)
+      }
+  }
+
+  // Besides that turn, it changes no more than canceling one would.
+  claim if succeeds and (old state).selection_at(unit, id) is some(was) {
+    every key: MarkKey {
+      key == viewer.mark_key(nurse, was.shift, id)
+        or is_kept_or_undone(old state, state, unit, id, key)
+    }
+  }
+
   made = viewer.selection(state, id)
   if not made.has_picked(nurse) { fail error.not_found() }
   if void_mark(edit state, viewer, viewer.mark_key(nurse, made.shift, id), voided) {
@@ -376,14 +428,16 @@ pub fn void(edit state: State, viewer: Viewer, id: Str, nurse: Str, voided: Void
 // Whether the only marks to change are this selection's, whose turns are canceled and skips
 // removed.
 spec fn only_undoes(before: State, after: State, unit: Text, id: Text) -> Bool {
-  every key: MarkKey {
-    after.marks.row(key) == before.marks.row(key)
-      or (key.0 == unit and key.3 == id and before.mark_at(key) is some(was) and match was.event {
-        :assigned => after.mark_at(key) == Mark { ..was, event: :canceled }
-        :deferred | :waived => after.marks.row(key) is none
-        :completed | :canceled => false
-      })
-  }
+  every key: MarkKey { is_kept_or_undone(before, after, unit, id, key) }
+}
+
+spec fn is_kept_or_undone(before: State, after: State, unit: Text, id: Text, key: MarkKey) -> Bool {
+  after.marks.row(key) == before.marks.row(key)
+    or (key.0 == unit and key.3 == id and before.mark_at(key) is some(was) and match was.event {
+      :assigned => after.mark_at(key) == Mark { ..was, event: :canceled }
+      :deferred | :waived => after.marks.row(key) is none
+      :completed | :canceled => false
+    })
 }
 
 // Leaves everyone standing as if the selection had never been made.
@@ -396,6 +450,12 @@ pub fn cancel_selection(edit state: State, viewer: Viewer, id: Str) {
       and state.selection_at(unit, id) == Selection { ..was, is_canceled: true }
       and state.selections.differs_only_at((old state).selections, (unit, id))
       and if (old state).is_valid() { state.is_undone_at(unit, id, was.shift.position()) }
+  }
+
+  claim if (old state).selection_at(unit, id) is some(was) and every pick in was.picks {
+    (old state).event_at(viewer.mark_key(pick.nurse, was.shift, id)) != :completed
+  } {
+    succeeds
   }
 
   made = viewer.selection(state, id)
@@ -432,6 +492,17 @@ pub fn cancel_selection(edit state: State, viewer: Viewer, id: Str) {
 
 // Completes or cancels a turn of any source.
 pub fn settle(edit state: State, viewer: Viewer, key: MarkKey, ending: Event) {
+  proved require key.0 == viewer.unit_id() and ending is :completed | :canceled
+  claim succeeds == ((old state).event_at(key) == :assigned or (old state).event_at(key) == ending)
+  claim (old state).event_at(key) is some(:assigned | :completed | :canceled)
+  claim if fails { identical(state, old state) }
+  claim if succeeds {
+    (old state).mark_at(key) is some(turn)
+      and state.mark_at(key) == Mark { ..turn, event: ending }
+      and state.marks.differs_only_at((old state).marks, key)
+      and (turn.event is :assigned or identical(state, old state))
+  }
+
   mark = viewer.open(state.marks.get(key) else panic("every turn has a mark"))
   if mark.event == ending { return }
   match mark.event {
@@ -442,8 +513,27 @@ pub fn settle(edit state: State, viewer: Viewer, key: MarkKey, ending: Event) {
   }
 }
 
+pub spec fn may_void(state: State, key: MarkKey) -> Bool {
+  state.mark_at(key) is some(turn) and (turn.event is :completed or turn.voided is not none)
+}
+
+// Whether a turn is now canceled, with the record of its first void.
+pub spec fn is_voided(before: State, after: State, key: MarkKey, voided: Voided) -> Bool {
+  before.mark_at(key) is some(turn)
+    and after.mark_at(key) == Mark { ..turn, event: :canceled, voided: turn.voided else voided }
+}
+
 // Returns false if the turn had already been voided, and then keeps that record of it.
 pub fn void_mark(edit state: State, viewer: Viewer, key: MarkKey, voided: Voided) -> Bool {
+  proved require key.0 == viewer.unit_id()
+  claim succeeds == may_void(old state, key)
+  claim if succeeds {
+    is_voided(old state, state, key, voided)
+      and state.marks.differs_only_at((old state).marks, key)
+      and result == ((old state).event_at(key) == :completed)
+      and (result or identical(state, old state))
+  }
+
   mark = viewer.open(state.marks.get(key) else panic("every turn has a mark"))
   if mark.voided is not none { return false }
   if mark.event is not :completed {
