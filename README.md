@@ -49,7 +49,8 @@ whoever joins with it first, even if it looks like an email address.
 A stranger can still:
 - Join and log in. Each account takes a little memory, and only the rate of joining is limited.
 - Use a unit that they created before you set this, or whose manager adds them. As its manager or a
-  charge nurse, they can still fill the memory with rosters, and no route deletes a unit or a roster.
+  charge nurse, they can still fill the memory with rosters and turns, and no route deletes those or a
+  unit.
 
 ## Linking an account
 
@@ -96,6 +97,7 @@ kind, even once it has expired, and in a shared rotation too. `owes_since` is th
 skip that isn't covered. **Deleting the exemption brings the debt back,** unless a turn has paid it.
 
 A turn starts as `assigned`, which holds the nurse's place, and ends as `completed` or `canceled`.
+Only a manager can undo a completed one, by [voiding it](#turns-that-no-selection-gave-and-mistakes).
 
 These limits are by design:
 - A volunteer's turn waives nothing for an exempt nurse. They come back standing like a colleague who
@@ -105,11 +107,35 @@ These limits are by design:
 - Selections are meant to be made in date order. Under `longest_ago`, one that's dated before a nurse's
   last turn doesn't move them back.
 
+## Turns that no selection gave, and mistakes
+
+Each of these needs a `note` of 1 to 200 characters. **All of the staff can read it,** so leave out
+anything private, such as why someone is exempt.
+
+**By hand,** a charge nurse can send someone out of order, on any shift up to tomorrow's. `passed_over`
+lists those who were ahead in that shift's line, who get no debt and no waived turn. The refusals, in
+order, are 404 without a roster, `too_early`, `unknown_nurse`, `not_on_roster`, `has_turn`, `exempt` and
+`below_minimum`. That last one is only for a skill that this nurse has.
+
+**From a log,** a manager can enter 1 to 200 turns at once, dated from yesterday back to 730 days ago.
+They're `completed`, need no roster, and may leave a shift showing a shortfall. The first bad entry
+refuses the whole log, and is named in `field`, as `turns[0]`. Its refusals, in order, are `too_early`,
+`too_old`, `unknown_nurse`, `has_turn` and `exempt`. A logged turn pays only for skips on its own shift
+or earlier ones.
+
+Otherwise both sorts count like any turn. A history gives the turn's id as `turn`, in place of
+`selection`. Each is `{id, source, shift, kind, nurse, status, note, made_by, made_at, passed_over}`.
+
+**Voiding** makes a completed turn `canceled`, however it was recorded, and shows `voided`, with `by`,
+`at` and `note`, on it and in the history. A debt that only it paid is owed again. If it was its
+selection's last turn, the selection is canceled. Other selections stay as they were made. Voiding again
+changes nothing, and any other turn that isn't completed gets 409 `not_completed`.
+
 ## Swaps
 
 A nurse may record a swap of their own only if each shift in it is dated after today in the unit's time
-zone, and has no selection other than canceled ones. Otherwise they get 403 `not_allowed`, and have to ask
-a charge nurse or a manager.
+zone, and has no selection or turn but canceled ones. Otherwise they get 403 `not_allowed`, and have to
+ask a charge nurse or a manager.
 
 **An earlier swap needs no consent.** Either nurse records it alone, so a nurse can put a colleague on a
 shift, or by two swaps replace one colleague with another. The shift shows who recorded each.
@@ -137,7 +163,7 @@ is `{error, message}`.
 | `POST /staff/:nurse/exemptions` | manager | `{through, from?, kind?, reason?}`. By default it starts today and covers both kinds |
 | `DELETE /staff/:nurse/exemptions/:id` | manager | |
 | `PUT SHIFT` | charge | `{roster: [nurse]}` |
-| `GET SHIFT` | staff | The roster, who is present, skill shortfalls, volunteers, swaps and selections |
+| `GET SHIFT` | staff | The roster, who is present, skill shortfalls, volunteers, swaps, and the ids of its `selections` and other `turns` |
 | `GET SHIFT/order/:kind` | staff | The line, with each nurse's standing and any `likely_skip` |
 | `PUT`, `DELETE SHIFT/volunteers/:kind/:nurse` | charge, that nurse | |
 | `POST /swaps` | charge, or either nurse [in advance](#swaps) | `{shift: {date, period}, from, to, in_return?}`. `to` works `shift`, and `from` works the shift `in_return` |
@@ -145,6 +171,11 @@ is `{error, message}`.
 | `GET /selections/:id` | staff | |
 | `POST /selections/:id/turns/:nurse/complete`, or `/cancel` | charge | |
 | `POST /selections/:id/cancel` | charge | Cancels its turns, and undoes its skips |
+| `POST SHIFT/turns` | charge | `{kind, nurse, note}`. Gives a turn by hand |
+| `POST /turns` | manager | `{note, turns: [{shift: {date, period}, kind, nurse}]}`. Enters a log, and returns `turns` |
+| `GET /turns/:id` | staff | |
+| `POST /turns/:id/complete`, or `/cancel` | charge | |
+| `POST /turns/:id/void`, `POST /selections/:id/turns/:nurse/void` | manager | `{note}`. Returns the turn or the selection |
 
 The lists of units and of history have `next` when there's more, to send back as `?from=`.
 
@@ -156,14 +187,18 @@ saves nothing.
 **Proved, for every route.** These are also checked on the stored rows before each change is saved.
 - When the operator names who may create units, no other account creates one. Reading the setting, and
   matching its names as at login, are only tested.
-- A selection leaves its shift with the required skills.
-- A turn or a debt goes only to someone who is present and isn't exempt, and a turn is waived only for
-  someone on the staff who is exempt. Nobody holds two turns on a shift at once.
+- A selection leaves its shift with the required skills. A turn by hand leaves it with enough of each
+  required skill that its nurse has.
+- A turn or a debt goes only to someone on the staff who isn't exempt, and who is present unless the turn
+  is logged. A turn is waived only for someone on the staff who is exempt.
+- Nobody holds two assigned or completed turns on a shift at once, however they were recorded.
 - A nurse who has been sent away stays on that roster, and no exemption is put over an assigned turn.
-- Each turn, debt and waived turn that a selection names is saved in the nurse's history, and no other
-  is. An essential nurse who didn't volunteer is always recorded as owing.
-- A debt or a waived turn stays in the history until its selection is canceled. A turn that's completed
-  or canceled never changes again, and a selection changes only by being canceled.
+- Each turn by hand or from a log, and each turn, debt and waived turn that a selection names, is saved
+  in the nurse's history, and no other is. An essential nurse who didn't volunteer is always recorded as
+  owing.
+- A debt or a waived turn stays in the history until its selection is canceled. A completed turn
+  changes only by being voided, a canceled or voided one never changes again, and a selection changes
+  only by being canceled.
 - A canceled selection leaves nothing but canceled turns. (†)
 
 **Proved, for making a selection:**
@@ -175,7 +210,7 @@ saves nothing.
 - Each standing is that of the nurse's whole history (†). A recent turn counts once, as completed or
   assigned, and a canceled one never does. A shift waives at most one. A debt dates from the first skip
   that no turn has paid, and that none of their stored exemptions covers. A turn pays it by being on
-  that shift or a later one, or by coming from a selection with a later id.
+  that shift or a later one, or by having a later id, unless it was logged.
 - No more go than were asked for. Everyone whose turn comes before the places are filled either goes or
   is skipped, and nobody else is. An exempt nurse whose turn comes has it waived.
 - A nurse is called essential only if the shift would be short without them, of just the skills that
@@ -187,12 +222,22 @@ saves nothing.
 **Proved, for settling a turn:**
 - A turn can be completed exactly when it isn't canceled and its date has come. That changes no other
   entry in anyone's history, however often it's done.
-- Canceling a turn leaves it canceled. While someone else from that selection still goes, it changes no
-  other entry.
+- A turn can be canceled exactly when it isn't completed, and voided exactly when it's completed or
+  already voided. Either leaves it canceled, and a second void keeps the first one's record.
+- Canceling or voiding a selection's last turn cancels that selection and no other, and leaves nothing of
+  it but canceled turns (†). For any other turn, they change no other entry.
+
+**Proved, for a turn by hand or a log:**
+- A turn by hand is given exactly when the shift is no later than tomorrow's, and the nurse is present,
+  isn't exempt and can be spared. The limit of 200 can still refuse it afterward. It adds that turn to
+  their history, and nothing to anyone else's.
+- A log that's accepted adds one completed turn for each entry, and nothing else to any history. Each is
+  dated 1 to 730 days ago. That a good log is accepted is only tested.
 
 **Proved, for a swap:**
-- A shift is too late to swap only for a nurse, and exactly when its date has come or it has a selection
-  that isn't canceled. Working out the unit's date, and asking that of both shifts, are only tested.
+- A shift is too late to swap only for a nurse, and exactly when its date has come or it has a
+  selection, a turn by hand or a logged turn that isn't canceled. Working out the unit's date, and
+  asking that of both shifts, are only tested.
 
 (†) These rest on each entry in a history being filed under its own shift, and named by its selection.
 That's proved of a new store and of every change, but rows from an earlier build aren't checked for it.
@@ -202,9 +247,10 @@ and by the rules on each change. A stored exemption's reason is read only by the
 exemptions, through a function that's proved to give it just to that nurse and their managers. That
 doesn't cover code that compares or encodes whole rows, or the reason as it arrives in a request.
 
-**Checked as it runs, and not proved:** that only the right roles change settings, exemptions and
-turns, that only a unit's staff change its shifts, that no route lets a nurse make a late change to a
-roster, that a unit keeps a manager, and the limits on how much it stores.
+**Checked as it runs, and not proved:** that only the right roles change settings, exemptions and turns,
+that only a manager logs a turn or undoes a completed one, that only a unit's staff change its shifts,
+that no route lets a nurse make a late change to a roster, that a unit keeps a manager, and the limits
+on how much it stores.
 
 **Only tested:**
 - That the group is the largest that could go, and of those the nearest to the front. It's compared
@@ -219,8 +265,8 @@ roster, that a unit keeps a manager, and the limits on how much it stores.
 - That only a charge nurse or a manager sets a roster, or offers or swaps for someone else.
 - That a handler passes on what was asked, and what replies show, such as the reason for a pick, who is
   in tomorrow's order and each `likely_skip`.
-- When a turn can be canceled, that canceling the last one cancels the selection, volunteering, and
-  swaps, including that one doesn't lose a required skill. These run for weeks beside a plain model,
-  with leavers, exemptions of one kind, and shifts of every period in any order.
+- Who is in `passed_over`, which refusal a turn by hand or a log gets, volunteering, and swaps, including
+  that one doesn't lose a required skill. These run for weeks beside a plain model, with voids, leavers,
+  exemptions of one kind, and shifts of every period in any order.
 - That those who are exempt and absent don't change who goes, that ids follow the order of
-  hiring and of selecting, keeping units apart on each route, and surviving crashes.
+  hiring and of giving turns, keeping units apart on each route, and surviving crashes.

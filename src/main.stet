@@ -3,6 +3,12 @@
 // What must never happen, and what stops it:
 // - A selection leaves a shift below its skills, or sends an exempt nurse. See the proved rules in
 //   state.stet, and the claims on `selection.choose`.
+// - A turn by hand takes a skill that its shift can't spare, or a nurse who is absent or exempt.
+//   See the proved rules in state.stet, and the claims on `manual.give`.
+// - A nurse has two turns on one shift, however they were recorded. See the proved rules in
+//   state.stet, and the claims on `manual.log`.
+// - A completed turn is undone by anyone but a manager, or still affects a standing afterward. See
+//   the rules in state.stet, and the claims on `turns.void` and `manual.void`.
 // - A nurse is sent ahead of someone who is due first, or is called essential without need. See the
 //   claims on `turns.select`, `lines.line_to_select` and `selection.choose`.
 // - An essential nurse's debt is lost, or an exempt nurse gains one. See the proved rules in
@@ -12,8 +18,8 @@
 //   `lines.line_to_select` and `selection.choose`, and the drawn cases in leave.tests.
 // - Someone who isn't present is sent away or comes to owe a turn. See the proved rules in
 //   state.stet.
-// - A nurse changes a roster once its date has come, or while it has a selection. See the rules in
-//   state.stet, and the claim on `Viewer.permit_swap_on`.
+// - A nurse changes a roster once its date has come, or while it has a selection or a turn. See the
+//   rules in state.stet, and the claim on `Viewer.permit_swap_on`.
 // - A turn counts twice, or counts once it's canceled. See the claims on `Rotation.standing`,
 //   `turns.complete` and `turns.cancel`, and the proved rules in state.stet.
 // - A canceled selection still affects someone's standing. See the proved rules in state.stet.
