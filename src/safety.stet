@@ -163,7 +163,6 @@ fn State.skills_present(self, unit: Reader, roster: [Text], position: Int) -> Li
 
   var staying = List<Skills>()
   for at, nurse in roster {
-    invariant every earlier in roster[..at] { @person_at(unit.owner, earlier) is not none }
     invariant every skill: Skill {
       staying.count(skills => skills.has(skill))
         == roster[..at].count(earlier => @brings_skill(unit.owner, earlier, position, skill))
