@@ -2,9 +2,12 @@
 
 ## Open questions about the spec
 
-- Is a waived turn one of rule 15's "turns that count"? It's taken not to be, since saved standings
-  mustn't change. So a nurse whose turn was waived can still get a real one on that shift, if it's of
-  the other kind or the exemption has been deleted, and their standing then shows both.
+- Should a replacement pass over a next nurse who is exempt or essential? Its ticket doesn't say so, but
+  rules 1, 2, 3 and 5 do. So it skips them as a selection would: they're added to `skipped`, and have the
+  turn waived or owe it.
+- May a turn be replaced on a shift that's below a minimum even with its nurse back, as after a sick call?
+  Rule 1 is taken to forbid it, so it gets `no_replacement`. The charge nurse can still cancel the turn
+  and give one by hand.
 
 ## Rules that must always hold
 
@@ -14,7 +17,8 @@
 3. While I'm exempt, I'm never sent away and I build up no debt, whether or not I'm on the roster.
 4. Each turn that I complete counts once, and a canceled or voided one never counts.
 5. I'm only chosen if I'm present, and never ahead of someone who is due before me, unless the
-   selection gives the reason that they were skipped, or a turn by hand has a note and names them.
+   selection gives the reason that they were skipped or has already chosen them, or a turn by hand has
+   a note and names them.
 6. Only my unit can see its records. Only its managers set rules and exemptions or log turns, and only
    they and its charge nurses send people away.
 7. Only someone who is present is sent away or comes to owe a turn. A logged turn records the past,
@@ -29,9 +33,12 @@
 13. A change to my name, role or skills never changes which account is mine.
 14. A turn by hand never takes a required skill that my shift can't spare, or a nurse who is absent or
     exempt.
-15. However they were recorded, I never have two turns that count on one shift.
+15. However they were recorded, I never have two turns that count on one shift. A waived turn isn't one
+    of those.
 16. Only a manager can undo my completed turn, and everyone then stands as if it had been canceled
     instead.
+17. A replacement changes who goes, and never how many.
+18. Once I've been replaced, that selection never sends me again.
 
 ## Other rules
 
@@ -48,6 +55,14 @@
 - When places are left unfilled, every essential nurse who was present owes a turn, even if nobody goes.
 - Canceling or voiding a selection's last turn cancels the selection. Until then its debts and waived
   turns stand.
+- A replacement's turn and skips count as given when it's made, and not when its selection was. So its
+  turn pays a debt from in between, and a turn from in between on an earlier shift doesn't pay its debts.
+- A replacement leaves its selection's earlier skips as they are, even of a nurse who could now go, or of
+  a volunteer who owed nothing and whose own turn has now come.
+- A nurse who has been replaced can still be sent by another selection on that shift, or by hand.
+- A nurse whose turn was waived can get a real one on that shift, if it's of the other kind or the
+  exemption has been deleted, and their standing then shows both. If they weren't in `skipped`, since they
+  were absent, a replacement in the same selection can give it.
 - A void can't be undone, but the nurse can be given a turn on that shift again. Canceling a voided turn
   gets 200 and changes nothing.
 - A turn by hand has `passed_over` from the line for its kind, including any who are exempt or
@@ -67,7 +82,8 @@
 - An exempt nurse who has already been sent away from a shift can still have the other kind of turn
   waived on it, as if they were off the roster. In a shared rotation they've had their turn, so they can't.
 - Two selections on a shift may each show a waived turn in a nurse's history. It counts once, and
-  lasts until both are canceled.
+  lasts until both are canceled. A selection and its replacement both show one only if the nurse was
+  absent for the first and present for the second.
 - An exemption covers its first and last dates. It doesn't change selections that were already made,
   and is refused if it covers a turn that's still assigned.
 - An exempt nurse can't volunteer. Colleagues see that they're exempt, but not the reason.
