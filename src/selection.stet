@@ -177,6 +177,31 @@ pub fn choose(line: [Nurse], minimums: [Minimum], wanted: Headcount, order: Orde
   }
 }
 
+// Chooses the first nurse in line who can go. Those in `left_out` neither go nor are skipped, but
+// their skills count, since they stay.
+pub fn choose_next(
+  line: [Nurse],
+  left_out: [Text],
+  minimums: [Minimum],
+  order: Order,
+) -> List<Decision>? {
+  if minimums.any(minimum => spare(line, minimum) < 0) { return none }
+  just_met = minimums.filter(minimum => spare(line, minimum) == 0)
+  next = try line.find_where(nurse => {
+    not left_out.has(nurse.id)
+      and not nurse.is_exempt
+      and not just_met.any(minimum => nurse.skills.has(minimum.skill))
+  })
+
+  picked = List.filled_by(line.size, at => {
+    Decision { nurse: line[at], outcome: if at == next { :goes } else { :not_reached } }
+  })
+
+  explain(picked, minimums, 1, order).map(one => {
+    if left_out.has(one.nurse.id) { Decision { ..one, outcome: :not_reached } } else { copy one }
+  })
+}
+
 // How many nurses with the skill could leave. It's negative if there are already too few.
 pub fn spare(line: [Nurse], minimum: Minimum) -> Int {
   line.count(nurse => nurse.skills.has(minimum.skill)) - minimum.count

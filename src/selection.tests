@@ -65,6 +65,18 @@ test "a proposal that passes over someone who could go is set aside" {
   expect picked.map(one => one.outcome is :goes) == [true, false, true, false]
 }
 
+fn next_outcomes(line: [Nurse], left_out: List<Text>, minimums: [Minimum]) -> List<Outcome>? {
+  choose_next(line, left_out, minimums, :longest_ago)?.map(one => copy one.outcome)
+}
+
+test "those who are left out of the choice of the next nurse aren't skipped, and keep their skills" {
+  line = [Nurse { ..nurse("a"), is_exempt: true }, nurse("b", ["vent"]), nurse("c", ["vent"])]
+  expect next_outcomes(line, ["b"], [one_of("vent")]) == [:exempt, :not_reached, :goes]
+  expect next_outcomes(line, ["a", "b"], [one_of("vent")]) == [:not_reached, :not_reached, :goes]
+  expect next_outcomes(line, ["b", "c"], []) is none
+  expect next_outcomes([], [], []) is none
+}
+
 // A plain model, which tries every group. It prefers the largest, and then the one that's nearest
 // the front.
 fn best_group(line: [Nurse], minimums: [Minimum], wanted: Int) -> List<Bool>? {
@@ -103,6 +115,13 @@ test "it chooses the same nurses as trying every group" {
       count = line.count(one => one.skills.has(skill)) - spare
       Minimum { skill, count: try Headcount.of(count) }
     })
+
+    // With nobody left out, the next nurse is chosen just as a selection of one would be.
+    if best_group(line, minimums, 1)?.has(true) == true {
+      expect next_outcomes(line, [], minimums) == outcomes(line, minimums, 1)
+    } else {
+      expect next_outcomes(line, [], minimums) is none
+    }
 
     wanted = 1 + rng.below(4)
     if best_group(line, minimums, wanted) is some(goes) {
