@@ -10,7 +10,7 @@ import ./calendar { ShiftId }
 import ./creators { Creators }
 import ./exemption { Exemption }
 import ./rotation { Kind, Mark }
-import ./state { ManualTurn, Person, Role, Selection, Shift, State, Unit }
+import ./state { ManualTurn, Person, Pick, Role, Selection, Shift, State, Unit }
 
 // Someone on a unit's staff who is making a request.
 pub check Viewer { reader: Reader, pub readonly person_id: Text, role: Role }
@@ -246,7 +246,16 @@ pub fn Viewer.has_live_manual_turn(self, state: State, shift: ShiftId) -> Bool {
   rows.any((((_, id), stored)) => @mark_of(state, id, @open(stored)).event is not :canceled)
 }
 
-// The id is that of a selection or a manual turn.
+// The id is that of a selection, a replacement or a manual turn.
 pub fn Viewer.mark_key(self, nurse: Str, shift: ShiftId, id: Str) -> (Text, Text, Int, Text) {
   (@unit_id(), nurse, shift.position(), id)
+}
+
+pub fn Viewer.pick_key(self, id: Str, made: Selection, pick: Pick) -> (Text, Text, Int, Text) {
+  @mark_key(pick.nurse, made.shift, pick.mark_id(id))
+}
+
+// The key of the turn that a selection gave this nurse, whether at first or as a replacement.
+pub fn Viewer.turn_key(self, id: Str, made: Selection, nurse: Str) -> (Text, Text, Int, Text) {
+  @mark_key(nurse, made.shift, made.pick_of(nurse)?.mark_id(id) else id)
 }

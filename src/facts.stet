@@ -85,8 +85,11 @@ pub spec fn State.has_live_manual_turn(self, unit: Text, position: Int) -> Bool 
 // has its id, so this goes by each mark's source too.
 pub spec fn State.is_undone_at(self, unit: Text, id: Text, position: Int) -> Bool {
   every key: MarkKey {
-    if key.0 == unit and key.2 == position and key.3 == id and @marks.row(key) is not none {
-      @mark_at(key) is some(mark) and (mark.event is :canceled or mark.source is not :selection)
+    if key.0 == unit and key.2 == position and @marks.row(key) is not none {
+      @mark_at(key) is some(mark)
+        and (mark.record_id(key.3) != id
+          or mark.event is :canceled
+          or mark.source is not :selection)
     }
   }
 }
@@ -198,7 +201,16 @@ pub spec fn State.marks_are_in_order(self) -> Bool {
 pub spec fn State.marks_are_accounted_for(self) -> Bool {
   every key: MarkKey {
     if @mark_at(key) is some(mark) and mark.source is :selection {
-      @selection_at(key.0, key.3) is some(made) and made.accounts_for(key.1, mark.event)
+      @selection_at(key.0, mark.record_id(key.3)) is some(made)
+        and if mark.selection is none {
+          made.accounts_for(key.1, mark.event)
+        } else {
+          any pick in made.picks {
+            pick.replaces is some(replacement)
+              and replacement.id == key.3
+              and made.decided_by(replacement, pick).accounts_for(key.1, mark.event)
+          }
+        }
     }
   }
 }

@@ -59,10 +59,15 @@ pub data Mark {
   event: Event,
   source: Source = :selection,
   voided: Voided? = none,
+  // only if it's filed under the id of one of that selection's replacements
+  selection: Text? = none,
 } where voided is none or event is :canceled
 
-// A mark in a nurse's history, with the id of its selection or manual turn. Those ids sort in the
-// order that they were made, which needn't be the order of their shifts.
+// The id of the selection or the manual turn that it belongs to.
+pub fn Mark.record_id(self, filed_under: Str) -> Text { @selection else filed_under }
+
+// A mark in a nurse's history, with the id of the selection, replacement or manual turn that made
+// it. Those ids sort in the order that they were made, which needn't be the order of their shifts.
 pub data Entry { shift: ShiftId, kind: Kind, event: Event, source: Source, id: Text }
 
 pub fn Mark.entry(self, take id: Text) -> Entry {

@@ -21,7 +21,7 @@ fn State.allows_new_mark(self, before: State, unit: Reader, key: MarkKey, mark: 
     and @is_covered(unit, nurse, mark) == (mark.event is :waived)
 }
 
-// Whether this change adds the selection or the manual turn that accounts for a mark.
+// Whether this change adds the selection, replacement or manual turn that accounts for a mark.
 fn State.has_new_record(
   self,
   before: State,
@@ -37,11 +37,40 @@ fn State.has_new_record(
       and turn.first_mark() == mark
   }
 
-  made = @selections.get((unit.owner, id))?.read(unit) else return false
-  not before.selections.has((unit.owner, id))
-    and made.accounts_for(nurse, mark.event)
-    and made.kind == mark.kind
-    and made.shift == mark.shift
+  key: (Text, Text) = (unit.owner, mark.record_id(id))
+  made = @selections.get(key)?.read(unit) else return false
+  if made.kind != mark.kind or made.shift != mark.shift { return false }
+  if mark.selection is none {
+    return not before.selections.has(key) and made.accounts_for(nurse, mark.event)
+  }
+
+  pick = made.picks.last() else return false
+  replacement = pick.replaces else return false
+  before.selections.get(key)?.read(unit)?.has_picked(pick.nurse) == false
+    and replacement.id == id
+    and made.decided_by(replacement, pick).accounts_for(nurse, mark.event)
+}
+
+// Whether all that's new in a selection is one assigned turn, in place of one that this change
+// cancels. It has to be for a nurse whom the selection has never chosen.
+fn State.passes_turn_on(
+  self,
+  before: State,
+  unit: Reader,
+  id: Str,
+  was: Selection,
+  now: Selection,
+) -> Bool {
+  pick = now.picks.last() else return false
+  replacement = pick.replaces else return false
+  replaced = was.pick_of(replacement.nurse) else return false
+  position = was.shift.position()
+  now == Selection { ..was, picks: was.picks + [pick] }
+    and not was.is_canceled
+    and not was.has_picked(pick.nurse)
+    and before.event_of(unit, replaced.nurse, position, replaced.mark_id(id)) == :assigned
+    and @event_of(unit, replaced.nurse, position, replaced.mark_id(id)) == :canceled
+    and @has_marks_of(unit, replacement.id, was.decided_by(replacement, pick))
 }
 
 fn State.is_covered(self, unit: Reader, nurse: Str, mark: Mark) -> Bool {
@@ -119,8 +148,10 @@ fn State.is_undone(self, unit: Reader, id: Str, position: Int) -> Bool {
   claim if @is_undone_at(unit.owner, id, position) { result }
 
   @staff.all().under(unit.owner).keys().all(((_, nurse)) => {
-    stored = @marks.get((unit.owner, nurse, position, id)) else return true
-    stored.read(unit) is some(mark) and (mark.event is :canceled or mark.source is not :selection)
+    @marks.all().under((unit.owner, nurse, position)).to_list().all(((key, stored)) => {
+      mark = stored.read(unit) else return false
+      mark.record_id(key.3) != id or mark.event is :canceled or mark.source is not :selection
+    })
   })
 }
 

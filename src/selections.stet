@@ -43,7 +43,7 @@ data SelectionView is Json {
 fn view_of(state: State, viewer: Viewer, id: Str) -> SelectionView {
   made = viewer.selection(state, id)
   going = made.picks.map(pick => {
-    mark = turns.mark_of(state, viewer, id, made, pick.nurse)
+    mark = turns.mark_of(state, viewer, id, made, pick)
     PickView {
       id: pick.nurse,
       name: named(state, viewer, pick.nurse).name,

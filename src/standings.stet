@@ -88,7 +88,7 @@ fn entry_view(state: State, viewer: Viewer, id: Str, mark: Mark) -> EntryView {
     shift: mark.shift,
     kind: mark.kind,
     event: mark.event,
-    selection: if mark.source is :selection { id } else { none },
+    selection: if mark.source is :selection { mark.record_id(id) } else { none },
     turn: if mark.source is :selection { none } else { id },
     voided: voids.view_of(state, viewer, mark),
   }

@@ -88,10 +88,26 @@ pub fn Shift.set_roster(edit self, take roster: Roster) {
 }
 
 pub type PickReason = volunteered | owed_turn | next_in_line
-pub data Pick { nurse: Text, reason: PickReason }
+pub data Pick { nurse: Text, reason: PickReason, replaces: Replacement? = none }
+
+// The id that its mark is filed under.
+pub fn Pick.mark_id(self, selection: Str) -> Text { @replaces?.id else selection }
 
 pub type SkipReason = essential | exempt
 pub data Skip { nurse: Text, reason: SkipReason, skills: List<Text> = [], owes_turn: Bool = false }
+
+// How `nurse`'s turn was passed on, and who was skipped on the way. Its marks are filed under its
+// own id, since a debt is paid by a turn that's given later, and its selection may have already
+// waived a turn for the same nurse.
+pub data Replacement {
+  id: Text,
+  nurse: Text,
+  by: Text,
+  at: Moment,
+  note: Note,
+  skips: List<Skip>,
+  waived_absent: List<Text>,
+}
 
 // What was decided, and why. How far each turn has got is in the nurse's mark.
 pub data Selection {
@@ -109,10 +125,25 @@ pub data Selection {
 
 pub fn Selection.has_picked(self, nurse: Str) -> Bool { @picks.any(pick => pick.nurse == nurse) }
 
-// Whether it says that this nurse has such a mark.
+pub fn Selection.pick_of(self, nurse: Str) -> read Pick? {
+  @picks.first_where(pick => pick.nurse == nurse)
+}
+
+// What the replacement that made this pick decided, as if it had been a selection by itself.
+pub fn Selection.decided_by(self, replacement: Replacement, pick: Pick) -> Selection {
+  Selection {
+    ..self,
+    picks: [Pick { ..pick, replaces: none }],
+    skips: replacement.skips,
+    waived_absent: replacement.waived_absent,
+  }
+}
+
+// Whether it says that this nurse has such a mark, apart from those of its replacements.
 pub fn Selection.accounts_for(self, nurse: Str, event: Event) -> Bool {
   match event {
-    :assigned | :completed | :canceled => @has_picked(nurse)
+    :assigned | :completed | :canceled =>
+      @picks.any(pick => pick.nurse == nurse and pick.replaces is none)
     :deferred => @skips.any(skip => skip.nurse == nurse and skip.owes_turn)
     :waived => @skips.any(skip => skip.nurse == nurse and skip.reason is :exempt)
       or @waived_absent.has(nurse)
@@ -170,7 +201,7 @@ pub type State {
     Text,
     Text,
   ), Private<ManualTurn>, store.InMemory, ManualTurnIndexes> = store.Table(),
-  // by unit, nurse, the shift's position and the id of the selection or manual turn
+  // by unit, nurse, the shift's position and the id of the selection, replacement or manual turn
   pub marks: store.Table<(Text, Text, Int, Text), Private<Mark>> = store.Table(),
 }
 
@@ -264,23 +295,30 @@ pub State is saved_state.Stored {
     )
     proved require kept_stages_in_order
 
-    records_stand = selections.all_changes(before.selections, ((unit, _), old_row, new_row) => {
+    records_stand = selections.all_changes(before.selections, ((unit, id), old_row, new_row) => {
       reader = private_rows.read_as(unit)
       was = old_row?.read(reader) else return true
-      new_row?.read(reader) is some(now) and now == Selection { ..was, is_canceled: true }
+      now = new_row?.read(reader) else return false
+      now == Selection { ..was, is_canceled: true }
+        or after.passes_turn_on(before, reader, id, was, now)
     })
 
-    kept_records_stand =
-      tx.keeps_rule("a selection never changes, except to be canceled", records_stand)
+    kept_records_stand = tx.keeps_rule(
+      "a selection changes only by being canceled, or by passing one turn to a nurse who is new to it",
+      records_stand,
+    )
     proved require kept_records_stand
 
     marks_stand = marks.all_changes(before.marks, ((unit, _, _, id), old_row, new_row) => {
       reader = private_rows.read_as(unit)
       was = old_row?.read(reader) else return true
       now = new_row?.read(reader)
-        else return selections.get((unit, id))?.read(reader)?.is_canceled == true
+        else return selections.get((unit, was.record_id(id)))?.read(reader)?.is_canceled == true
 
-      now.shift == was.shift and now.kind == was.kind and now.source == was.source
+      now.shift == was.shift
+        and now.kind == was.kind
+        and now.source == was.source
+        and now.selection == was.selection
     })
 
     kept_marks_stand =
@@ -300,11 +338,14 @@ pub State is saved_state.Stored {
     keeps_skills = selections.all_changes(before.selections, ((unit, _), old_row, new_row) => {
       reader = private_rows.read_as(unit)
       made = new_row?.read(reader) else return false
-      old_row is not none or after.keeps_minimums(reader, made.shift.position())
+      (old_row is not none and made.is_canceled)
+        or after.keeps_minimums(reader, made.shift.position())
     })
 
-    kept_keeps_skills =
-      tx.keeps_rule("a selection leaves its shift with the required skills", keeps_skills)
+    kept_keeps_skills = tx.keeps_rule(
+      "a selection or a replacement leaves its shift with the required skills",
+      keeps_skills,
+    )
     proved require kept_keeps_skills
 
     manual_is_recorded = manual_turns.all_changes(

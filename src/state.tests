@@ -386,3 +386,98 @@ test "only a manager voids a turn, once, and only a completed one" {
   expect not is_allowed_from(before, who, state => state.void("old", "cy", "Another note"))
   expect not is_allowed_from(before, who, state => state.mark("old", "cy", each(Event.all)))
 }
+
+// Di has an assigned turn from the selection "new", and Cat is on the roster too.
+fn icu_with_di_sent() -> State {
+  var state = icu()
+  state.shifts.put(("icu", march_first().position()), Private("icu", Shift {
+    roster: ["ann", "bo", "cy", "di", "cat"],
+  }))
+
+  state.select("new", "di", :assigned)
+  state
+}
+
+fn State.mark_for_replacement(edit self, id: Str, nurse: Str, event: Event) {
+  mark = Mark { shift: march_first(), kind: :float, event, selection: "new" }
+  @marks.put(key_of(id, nurse), Private("icu", mark))
+}
+
+// Adds a replacement to the selection "new", and leaves the old turn as it is.
+fn State.add_replacement(edit self, id: Str, from: Str, to: Str, skips: List<Skip> = []) {
+  replaces = Replacement {
+    id,
+    nurse: from,
+    by: "cat",
+    at: Moment.epoch(),
+    note: "Busy",
+    skips,
+    waived_absent: [],
+  }
+
+  @rewrite("new", made => made.picks.push(Pick { nurse: to, reason: :next_in_line, replaces }))
+  @mark_for_replacement(id, to, :assigned)
+}
+
+test "only a charge nurse or a manager passes a turn on, to someone new who can go" {
+  (who, nurse) = (each("mia", "cat", "ann"), each("ann", "bo", "cy", "di", "cat", "mia"))
+  expect is_allowed_from(icu_with_di_sent(), who, state => {
+    state.mark("new", "di", :canceled)
+    state.add_replacement("next", "di", nurse)
+  }) == (who != "ann" and nurse == "cat")
+}
+
+test "a replacement cancels one turn and assigns one" {
+  (old_turn, new_turn) = (each(Event.all), each(Event.all))
+  expect is_allowed_from(icu_with_di_sent(), "cat", state => {
+    state.add_replacement("next", "di", "cat")
+    state.mark("new", "di", old_turn)
+    state.mark_for_replacement("next", "cat", new_turn)
+  }) == (old_turn is :canceled and new_turn is :assigned)
+
+  var before = icu_with_di_sent()
+  before.mark("new", "di", :canceled)
+  expect not is_allowed_from(before, "cat", state => state.add_replacement("next", "di", "cat"))
+}
+
+test "a nurse who has been replaced gets no other turn from that selection" {
+  var before = icu_with_di_sent()
+  before.mark("new", "di", :canceled)
+  before.add_replacement("next", "di", "cat")
+  expect not is_allowed_from(before, "cat", state => {
+    state.mark_for_replacement("next", "cat", :canceled)
+    state.add_replacement("third", "cat", "di")
+  })
+
+  expect not is_allowed_from(before, "cat", state => {
+    state.mark_for_replacement(each("new", "next", "third"), "di", :assigned)
+  })
+}
+
+test "a replacement and its debts are saved together" {
+  (has_mark, is_named) = (each(true, false), each(true, false))
+  skip = Skip { nurse: "ann", reason: :essential, owes_turn: true }
+  expect is_allowed_from(icu_with_di_sent(), "cat", state => {
+    state.mark("new", "di", :canceled)
+    state.add_replacement("next", "di", "cat", if is_named { [skip] } else { [] })
+    if has_mark { state.mark_for_replacement("next", "ann", :deferred) }
+  }) == (has_mark == is_named)
+}
+
+test "a replacement's debts end with its selection, and no sooner" {
+  var before = icu_with_di_sent()
+  before.mark("new", "di", :canceled)
+  before.add_replacement("next", "di", "cat", [
+    Skip { nurse: "ann", reason: :essential, owes_turn: true },
+  ])
+  before.mark_for_replacement("next", "ann", :deferred)
+  (cancels, removes) = (each(true, false), each(true, false))
+  expect is_allowed_from(before, "cat", state => {
+    state.mark_for_replacement("next", "cat", :canceled)
+    if cancels {
+      state.rewrite("new", made => { made.is_canceled = true })
+    }
+
+    if removes { state.marks.remove(key_of("next", "ann")) }
+  }) == (cancels == removes)
+}

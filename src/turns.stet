@@ -301,9 +301,8 @@ fn reason_to_pick(nurse: Nurse) -> PickReason {
 }
 
 // The mark of the turn that a selection gave this nurse.
-pub fn mark_of(state: State, viewer: Viewer, id: Str, made: Selection, nurse: Str) -> Mark {
-  stored =
-    state.marks.get(viewer.mark_key(nurse, made.shift, id)) else panic("every pick has a mark")
+pub fn mark_of(state: State, viewer: Viewer, id: Str, made: Selection, pick: Pick) -> Mark {
+  stored = state.marks.get(viewer.pick_key(id, made, pick)) else panic("every pick has a mark")
   viewer.open(stored)
 }
 
@@ -314,13 +313,13 @@ pub fn complete(edit state: State, viewer: Viewer, id: Str, nurse: Str, now: Mom
   claim succeeds
     == ((old state).selection_at(unit, id) is some(was)
       and was.has_picked(nurse)
-      and (old state).event_at(viewer.mark_key(nurse, was.shift, id)) != :canceled
+      and (old state).event_at(viewer.turn_key(id, was, nurse)) != :canceled
       and (old state).unit_at(unit) is some(settings)
       and was.shift.date <= settings.date_at(now))
 
   // That one turn is completed, and no mark is added, so it counts once.
   claim if succeeds and (old state).selection_at(unit, id) is some(was) {
-    key = viewer.mark_key(nurse, was.shift, id)
+    key = viewer.turn_key(id, was, nurse)
     (old state).mark_at(key) is some(turn)
       and state.mark_at(key) == Mark { ..turn, event: :completed }
       and state.marks.differs_only_at((old state).marks, key)
@@ -329,7 +328,7 @@ pub fn complete(edit state: State, viewer: Viewer, id: Str, nurse: Str, now: Mom
   made = viewer.selection(state, id)
   if not made.has_picked(nurse) { fail error.not_found() }
   check_date_has_come(state, viewer, made.shift, now)
-  settle(edit state, viewer, viewer.mark_key(nurse, made.shift, id), :completed)
+  settle(edit state, viewer, viewer.turn_key(id, made, nurse), :completed)
 }
 
 pub fn check_date_has_come(state: State, viewer: Viewer, shift: ShiftId, now: Moment) {
@@ -345,40 +344,42 @@ pub fn cancel(edit state: State, viewer: Viewer, id: Str, nurse: Str) {
   claim if succeeds and (old state).is_valid() { state.is_valid() }
   claim if succeeds {
     (old state).selection_at(unit, id) is some(was)
-      and state.event_at(viewer.mark_key(nurse, was.shift, id)) == :canceled
+      and state.event_at(viewer.turn_key(id, was, nurse)) == :canceled
   }
 
   // While someone else from the selection still goes, its other turns and its debts stand.
   claim if succeeds and (old state).selection_at(unit, id) is some(was) {
     every pick in was.picks {
-      if pick.nurse != nurse
-          and (old state).event_at(viewer.mark_key(pick.nurse, was.shift, id)) != :canceled {
-        state.marks.differs_only_at((old state).marks, viewer.mark_key(nurse, was.shift, id))
+      if pick.nurse != nurse and (old state).event_at(viewer.pick_key(id, was, pick)) != :canceled {
+        state.marks.differs_only_at((old state).marks, viewer.turn_key(id, was, nurse))
       }
     }
   }
 
-  claim if succeeds { ends_if_last(old state, state, unit, id, nurse) }
+  claim if succeeds { ends_if_last(old state, state, viewer, id, nurse) }
   claim succeeds
     == ((old state).selection_at(unit, id) is some(was)
       and was.has_picked(nurse)
-      and (old state).event_at(viewer.mark_key(nurse, was.shift, id)) != :completed)
+      and (old state).event_at(viewer.turn_key(id, was, nurse)) != :completed)
 
   made = viewer.selection(state, id)
   if not made.has_picked(nurse) { fail error.not_found() }
-  settle(edit state, viewer, viewer.mark_key(nurse, made.shift, id), :canceled)
-  if made.picks.all(pick => mark_of(state, viewer, id, made, pick.nurse).event is :canceled) {
+  settle(edit state, viewer, viewer.turn_key(id, made, nurse), :canceled)
+  if made.picks.all(pick => mark_of(state, viewer, id, made, pick).event is :canceled) {
     cancel_selection(edit state, viewer, id)
   }
 }
 
 // Whether a selection is canceled if this nurse's turn was its last, and no other selection
 // changes.
-spec fn ends_if_last(before: State, after: State, unit: Text, id: Text, nurse: Text) -> Bool {
+spec fn ends_if_last(before: State, after: State, viewer: Viewer, id: Text, nurse: Text) -> Bool {
+  unit = viewer.unit_id()
   was = before.selection_at(unit, id) else return false
   position = was.shift.position()
+  key = viewer.turn_key(id, was, nurse)
   is_last = every pick in was.picks {
-    pick.nurse == nurse or before.event_at((unit, pick.nurse, position, id)) == :canceled
+    viewer.pick_key(id, was, pick) == key
+      or before.event_at(viewer.pick_key(id, was, pick)) == :canceled
   }
 
   if is_last {
@@ -387,7 +388,7 @@ spec fn ends_if_last(before: State, after: State, unit: Text, id: Text, nurse: T
       and (not before.is_valid() or after.is_undone_at(unit, id, position))
   } else {
     identical(after.selections, before.selections)
-      and after.marks.differs_only_at(before.marks, (unit, nurse, position, id))
+      and after.marks.differs_only_at(before.marks, key)
   }
 }
 
@@ -398,13 +399,13 @@ pub fn void(edit state: State, viewer: Viewer, id: Str, nurse: Str, voided: Void
   claim succeeds
     == ((old state).selection_at(unit, id) is some(was)
       and was.has_picked(nurse)
-      and may_void(old state, viewer.mark_key(nurse, was.shift, id)))
+      and may_void(old state, viewer.turn_key(id, was, nurse)))
 
   claim if succeeds and (old state).selection_at(unit, id) is some(was) {
-    key = viewer.mark_key(nurse, was.shift, id)
+    key = viewer.turn_key(id, was, nurse)
     is_voided(old state, state, key, voided)
       and if (old state).event_at(key) == :completed {
-        ends_if_last(old state, state, unit, id, nurse)
+        ends_if_last(old state, state, viewer, id, nurse)
       } else {
         identical(state, old state)
       }
@@ -413,14 +414,13 @@ pub fn void(edit state: State, viewer: Viewer, id: Str, nurse: Str, voided: Void
   // Besides that turn, it changes no more than canceling one would.
   claim if succeeds and (old state).selection_at(unit, id) is some(was) {
     every key: MarkKey {
-      key == viewer.mark_key(nurse, was.shift, id)
-        or is_kept_or_undone(old state, state, unit, id, key)
+      key == viewer.turn_key(id, was, nurse) or is_kept_or_undone(old state, state, unit, id, key)
     }
   }
 
   made = viewer.selection(state, id)
   if not made.has_picked(nurse) { fail error.not_found() }
-  if void_mark(edit state, viewer, viewer.mark_key(nurse, made.shift, id), voided) {
+  if void_mark(edit state, viewer, viewer.turn_key(id, made, nurse), voided) {
     cancel(edit state, viewer, id, nurse)
   }
 }
@@ -433,11 +433,14 @@ spec fn only_undoes(before: State, after: State, unit: Text, id: Text) -> Bool {
 
 spec fn is_kept_or_undone(before: State, after: State, unit: Text, id: Text, key: MarkKey) -> Bool {
   after.marks.row(key) == before.marks.row(key)
-    or (key.0 == unit and key.3 == id and before.mark_at(key) is some(was) and match was.event {
-      :assigned => after.mark_at(key) == Mark { ..was, event: :canceled }
-      :deferred | :waived => after.marks.row(key) is none
-      :completed | :canceled => false
-    })
+    or (key.0 == unit
+      and before.mark_at(key) is some(was)
+      and was.record_id(key.3) == id
+      and match was.event {
+        :assigned => after.mark_at(key) == Mark { ..was, event: :canceled }
+        :deferred | :waived => after.marks.row(key) is none
+        :completed | :canceled => false
+      })
 }
 
 // Leaves everyone standing as if the selection had never been made.
@@ -453,7 +456,7 @@ pub fn cancel_selection(edit state: State, viewer: Viewer, id: Str) {
   }
 
   claim if (old state).selection_at(unit, id) is some(was) and every pick in was.picks {
-    (old state).event_at(viewer.mark_key(pick.nurse, was.shift, id)) != :completed
+    (old state).event_at(viewer.pick_key(id, was, pick)) != :completed
   } {
     succeeds
   }
@@ -462,32 +465,52 @@ pub fn cancel_selection(edit state: State, viewer: Viewer, id: Str) {
   for at, pick in made.picks {
     invariant only_undoes(old state, state, unit, id)
     invariant every done in made.picks[..at] {
-      state.event_at((unit, done.nurse, made.shift.position(), id)) == :canceled
+      state.event_at(viewer.pick_key(id, made, done)) == :canceled
     }
 
-    settle(edit state, viewer, viewer.mark_key(pick.nurse, made.shift, id), :canceled)
+    settle(edit state, viewer, viewer.pick_key(id, made, pick), :canceled)
   }
 
-  skipped = made.skips.map(skip => copy skip.nurse) + made.waived_absent
-  for at, nurse in skipped {
+  skipped = skip_keys(viewer, id, made)
+  for at, key in skipped {
     invariant only_undoes(old state, state, unit, id)
     invariant every pick in made.picks {
-      state.event_at((unit, pick.nurse, made.shift.position(), id)) == :canceled
+      state.event_at(viewer.pick_key(id, made, pick)) == :canceled
     }
 
     invariant every done in skipped[..at] {
-      state.event_at((unit, done, made.shift.position(), id)) is not some(:deferred | :waived)
+      if state.mark_at(done) is some(left) and left.record_id(done.3) == id {
+        left.event is not :deferred | :waived
+      }
     }
 
-    key = viewer.mark_key(nurse, made.shift, id)
-    if state.marks.get(key) is some(stored) and viewer.open(stored).event is :deferred | :waived {
-      state.marks.remove(key)
+    mark = viewer.open(state.marks.get(key) else continue)
+    if mark.event is :deferred | :waived and mark.record_id(key.3) == id { state.marks.remove(key) }
+  }
+
+  state.selections.put(viewer.key(id), viewer.seal(Selection { ..made, is_canceled: true }))
+}
+
+// Where the marks are of those whom a selection or its replacements passed over.
+fn skip_keys(viewer: Viewer, id: Str, made: Selection) -> List<MarkKey> {
+  var keys = keys_of(viewer, id, made.shift, made.skips, made.waived_absent)
+  for pick in made.picks {
+    if pick.replaces is some(one) {
+      keys += keys_of(viewer, one.id, made.shift, one.skips, one.waived_absent)
     }
   }
 
-  prove every skip in made.skips { skipped.has(skip.nurse) }
-  prove every nurse in made.waived_absent { skipped.has(nurse) }
-  state.selections.put(viewer.key(id), viewer.seal(Selection { ..made, is_canceled: true }))
+  keys
+}
+
+fn keys_of(
+  viewer: Viewer,
+  id: Str,
+  shift: ShiftId,
+  skips: [Skip],
+  absent: [Text],
+) -> List<MarkKey> {
+  (skips.map(skip => copy skip.nurse) + absent).map(nurse => viewer.mark_key(nurse, shift, id))
 }
 
 // Completes or cancels a turn of any source.
