@@ -168,6 +168,10 @@ pub fn Ward.void(self, turn: Str, note: Str = "Wrong nurse") -> Reply {
   @manager.post("{turn}/void", json.object().put("note", note).finish())
 }
 
+pub fn Ward.pass_on(self, selection: Reply, name: Str, note: Str = "Can't leave") -> Reply {
+  @manager.post("{@pick(selection, name)}/replace", json.object().put("note", note).finish())
+}
+
 pub fn Ward.history(self, name: Str) -> Reply { @manager.get("{@path}/staff/{@id(name)}/history") }
 
 pub fn Ward.order(self, shift: Str) -> Reply { @manager.get("{@shift(shift)}/order/float") }
@@ -211,7 +215,7 @@ pub fn Ward.fill_in(self, method: Str, pattern: Str, selection: Str, turn: Str) 
     some("selections") => `{"kind":"float","count":1}`
     some("turns") if pattern == "/units/:unit/turns" => @log_body([("bo", yesterday, "float")])
     some("turns") => @turn_body("bo")
-    some("void") => `{"note":"Wrong nurse"}`
+    some("void" | "replace") => `{"note":"Wrong nurse"}`
     some("swaps") => @swap_body(today, "cy", "flo")
     _ => `{}`
   }

@@ -79,6 +79,12 @@ fn set_up_customer(name: Str) -> Customer {
   mistaken = ward.select(past, 1)
   expect ward.settle(mistaken, ann, "complete").status() == 200
   expect ward.void(ward.pick(mistaken, ann), "Slip of {name}").status() == 200
+  for shift in ["2027-02-21/day", "2027-02-22/day"] {
+    ward.schedule(shift, [cat, ann, bo, cy, di])
+    made = ward.select(shift, 1)
+    expect ward.pass_on(made, made.text_at("going.0.name"), "Patient of {name}").status() == 200
+  }
+
   _ = ward.manager.patch(ward.path, json.object().put("name", "SICU of {name}").finish())
   Customer {
     people: [ward.manager, charge, nurse],

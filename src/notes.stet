@@ -1,4 +1,4 @@
-// Why someone gave, logged or voided a turn. All of the staff can read it.
+// Why someone gave, logged, replaced or voided a turn. All of the staff can read it.
 import unicode
 
 pub type Note = Text

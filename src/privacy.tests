@@ -3,7 +3,7 @@
 // plays the two worlds itself.
 import json
 import server/scenarios { Reply, served_routes }
-import ./helpers { icu, refusal, today, tomorrow, with_server, Ward }
+import ./helpers { icu, names, refusal, today, tomorrow, with_server, Ward }
 
 // What some people were sent. Each server makes up its own ids, so they're numbered as they appear.
 data Transcript { replies: List<Text> = [], ids: List<Text> = [] }
@@ -56,6 +56,14 @@ fn play(reason: Str) -> (List<Text>, List<Text>) {
       expect reply.status() < 300
       colleagues.add(reply)
     }
+
+    // Ed volunteers, so it's only his replacement that reaches Bo.
+    night = "2027-03-02/night"
+    ward.schedule(night, ["ann", "bo", "cy", "ed"])
+    expect cat.put("{ward.shift(night)}/volunteers/float/{ward.id("ed")}", "").status() == 204
+    passed_on = ward.pass_on(by_cat.select(night, 1), "ed")
+    expect names(passed_on, "skipped").has("bo")
+    colleagues.add(gus.get("{ward.path}/selections/{passed_on.text_at("id")}"))
 
     // The second round shows what the first one's writes did.
     routes = served_routes().filter(((_, path)) => path.starts_with("/units"))

@@ -5,6 +5,7 @@ import server/http { Created, Reply, Request, Response, SignedIn }
 import server/verbs { Verbs }
 import ./access { Viewer }
 import ./calendar { Period, ShiftId }
+import ./notes { Note }
 import ./rotation { Event, Kind }
 import ./shifts { Named, named }
 import ./skills { Headcount }
@@ -20,9 +21,20 @@ pub fn add_routes(edit router: http.Router<Text>) {
   router.write("POST /units/:unit/selections/:id/turns/:nurse/complete", complete_turn)
   router.write("POST /units/:unit/selections/:id/turns/:nurse/cancel", cancel_turn)
   router.write("POST /units/:unit/selections/:id/turns/:nurse/void", void_turn)
+  router.write("POST /units/:unit/selections/:id/turns/:nurse/replace", replace_turn)
 }
 
-data PickView { id: Text, name: Text, reason: PickReason, status: Event, voided: VoidedView? }
+data ReplacesView { nurse: Named, by: Named, at: Moment, note: Text }
+
+data PickView {
+  id: Text,
+  name: Text,
+  reason: PickReason,
+  status: Event,
+  voided: VoidedView?,
+  replaces: ReplacesView?,
+}
+
 data SkipView { id: Text, name: Text, reason: SkipReason, skills: List<Text>, owes_turn: Bool }
 
 data SelectionView is Json {
@@ -50,10 +62,16 @@ fn view_of(state: State, viewer: Viewer, id: Str) -> SelectionView {
       reason: pick.reason,
       status: mark.event,
       voided: voids.view_of(state, viewer, mark),
+      replaces: pick.replaces.map(one => ReplacesView {
+        nurse: named(state, viewer, one.nurse),
+        by: named(state, viewer, one.by),
+        at: one.at,
+        note: one.note,
+      }),
     }
   })
 
-  skipped = made.skips.map(skip => SkipView {
+  skipped = made.all_skips().map(skip => SkipView {
     id: skip.nurse,
     name: named(state, viewer, skip.nurse).name,
     reason: skip.reason,
@@ -70,7 +88,7 @@ fn view_of(state: State, viewer: Viewer, id: Str) -> SelectionView {
     made_at: made.made_at,
     going,
     skipped,
-    unfilled: made.wanted - made.picks.size,
+    unfilled: made.unfilled(),
     exhaustive: made.is_exhaustive,
     canceled: made.is_canceled,
   }
@@ -153,6 +171,23 @@ fn void_turn(
   database.write(request, caller, (state, tx) => {
     viewer = access.viewer_for(state, caller, unit, :manage)
     turns.void(edit state, viewer, id, nurse, new.by(viewer, tx.now))
+    http.json_of(200, view_of(state, viewer, id))
+  })
+}
+
+data NewReplacement is Json { note: Note }
+
+fn replace_turn(
+  caller: SignedIn<Text>,
+  request: Request,
+  unit: Str,
+  id: Str,
+  nurse: Str,
+  new: NewReplacement,
+) -> Response {
+  database.write(request, caller, (state, tx) => {
+    viewer = access.viewer_for(state, caller, unit, :run_shift)
+    turns.pass_on(edit state, edit tx, viewer, id, nurse, new.note)
     http.json_of(200, view_of(state, viewer, id))
   })
 }

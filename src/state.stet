@@ -129,6 +129,18 @@ pub fn Selection.pick_of(self, nurse: Str) -> read Pick? {
   @picks.first_where(pick => pick.nurse == nurse)
 }
 
+// Its own skips, and then those of each replacement.
+pub fn Selection.all_skips(self) -> List<Skip> {
+  @skips + @picks.flat_map(pick => pick.replaces?.skips else [])
+}
+
+pub fn Selection.all_waived_absent(self) -> List<Text> {
+  @waived_absent + @picks.flat_map(pick => pick.replaces?.waived_absent else [])
+}
+
+// A replacement fills the same place as the nurse whom it replaces.
+pub fn Selection.unfilled(self) -> Int { @wanted - @picks.count(pick => pick.replaces is none) }
+
 // What the replacement that made this pick decided, as if it had been a selection by itself.
 pub fn Selection.decided_by(self, replacement: Replacement, pick: Pick) -> Selection {
   Selection {

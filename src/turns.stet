@@ -1,5 +1,5 @@
 // Saves a selection, and what it means for each nurse.
-part proofs/turns
+part replacement, proofs/turns
 
 import error
 import time
@@ -7,10 +7,13 @@ import server/saved_state { Tx }
 import ./access { Viewer }
 import ./calendar { ShiftId }
 import ./lines
+import ./notes { Note }
 import ./rotation { Event, Kind, Mark, Nurse, Voided }
 import ./selection { Decision }
 import ./skills { Headcount, Skill }
-import ./state { MarkKey, may_become, Pick, PickReason, Roster, Selection, Skip, State }
+import ./state {
+  MarkKey, may_become, Pick, PickReason, Replacement, Roster, Selection, Skip, State,
+}
 
 // Chooses up to `wanted` more nurses from those who are present, and returns the selection's id.
 pub fn select(
@@ -160,7 +163,7 @@ fn save(edit state: State, viewer: Viewer, id: Str, made: Selection, decisions: 
   claim (old state).selections.row((unit, id)) is none
   claim state.selections.differs_only_at((old state).selections, (unit, id))
   claim state.selection_at(unit, id) == made and state.is_recorded(unit, id, made)
-  claim adds_marks(old state, state, unit, id, made.shift, made.kind, decisions)
+  claim adds_marks(old state, state, unit, id, made.shift, made.kind, decisions, none)
 
   add_marks(edit state, viewer, id, made.shift, made.kind, decisions)
   state.selections.insert(viewer.key(id), viewer.seal(made))
@@ -242,10 +245,12 @@ spec fn adds_marks(
   shift: ShiftId,
   kind: Kind,
   decisions: [Decision],
+  part_of: Text?,
 ) -> Bool {
   (every one in decisions {
     if event_for(one) is some(event) {
-      after.mark_at((unit, one.nurse.id, shift.position(), id)) == Mark { shift, kind, event }
+      after.mark_at((unit, one.nurse.id, shift.position(), id))
+        == Mark { shift, kind, event, selection: part_of }
     }
   })
     and every key: MarkKey {
@@ -256,6 +261,7 @@ spec fn adds_marks(
     }
 }
 
+// If `id` is a replacement's, `part_of` is its selection's.
 fn add_marks(
   edit state: State,
   viewer: Viewer,
@@ -263,14 +269,24 @@ fn add_marks(
   shift: ShiftId,
   kind: Kind,
   decisions: [Decision],
+  part_of: Text? = none,
 ) {
-  claim adds_marks(old state, state, viewer.unit_id(), id, shift, kind, decisions)
+  claim adds_marks(old state, state, viewer.unit_id(), id, shift, kind, decisions, part_of)
 
   for at, decision in decisions {
-    invariant adds_marks(old state, state, viewer.unit_id(), id, shift, kind, decisions[..at])
+    invariant adds_marks(
+      old state,
+      state,
+      viewer.unit_id(),
+      id,
+      shift,
+      kind,
+      decisions[..at],
+      part_of,
+    )
 
     event = event_for(decision) else continue
-    mark = Mark { shift, kind, event }
+    mark = Mark { shift, kind, event, selection: part_of }
     state.marks.insert(viewer.mark_key(decision.nurse.id, shift, id), viewer.seal(mark))
   }
 }
@@ -531,9 +547,13 @@ pub fn settle(edit state: State, viewer: Viewer, key: MarkKey, ending: Event) {
   match mark.event {
     :assigned => state.marks.put(key, viewer.seal(Mark { ..mark, event: ending }))
     :completed => fail error.conflict("the turn has been completed", code: "already_completed")
-    :canceled => fail error.conflict("the turn has been canceled", code: "already_canceled")
+    :canceled => fail already_canceled()
     :deferred | :waived => panic("a turn's mark isn't a skip")
   }
+}
+
+fn already_canceled() -> error.Error {
+  error.conflict("the turn has been canceled", code: "already_canceled")
 }
 
 pub spec fn may_void(state: State, key: MarkKey) -> Bool {

@@ -41,7 +41,7 @@ proof fn those_not_picked_stay(
 ) {
   spec position = shift.position()
 
-  require adds_marks(before, after, unit, id, shift, kind, decisions)
+  require adds_marks(before, after, unit, id, shift, kind, decisions, none)
     and identical(after.staff, before.staff)
   require decisions.all_distinct(one => one.nurse.id)
   require every one in decisions {

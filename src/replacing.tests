@@ -1,0 +1,275 @@
+// Passing a selection's turn to the next nurse in line.
+import json
+import tasks
+import server/scenarios { Reply, start }
+import ./helpers {
+  four_nurses, icu, names, refusal, today, tomorrow, ward_of_four, with_server, yesterday, Ward,
+}
+
+// Such as "bo canceled".
+fn going(reply: Reply) -> List<Text> {
+  List.filled_by(reply.int_at("going.size"), at => {
+    "{reply.text_at("going.{at}.name")} {reply.text_at("going.{at}.status")}"
+  })
+}
+
+fn events(ward: Ward, name: Str) -> List<Text> {
+  reply = ward.history(name)
+  List.filled_by(reply.int_at("history.size"), at => reply.text_at("history.{at}.event"))
+}
+
+fn path_of(ward: Ward, made: Reply) -> Text { "{ward.path}/selections/{made.text_at("id")}" }
+
+fn set_skills(ward: Ward, name: Str, skills: List<Text>) {
+  body = json.object().put("skills", skills).finish()
+  expect ward.manager.patch("{ward.path}/staff/{ward.id(name)}", body).status() == 200
+}
+
+fn volunteer(ward: Ward, name: Str) {
+  expect ward.manager.put("{ward.shift(today)}/volunteers/float/{ward.id(name)}", "").status()
+    == 204
+}
+
+test "a turn passes to the next nurse, and the first keeps their place" with scenarios {
+  with_server(() => {
+    (_, cat, bo) = ward_of_four()
+    made = cat.select(today, 1)
+    expect going(made) == ["bo assigned"] and names(made, "skipped") == ["ann"]
+    anns_place = cat.order(today).json_at("order.0")
+
+    reply = cat.pass_on(made, "bo", "NICU won't take him")
+    expect reply.status() == 200 and going(reply) == ["bo canceled", "cy assigned"]
+    expect reply.text_at("going.1.reason") == "next_in_line"
+    for (field, name) in [("nurse", "bo"), ("by", "cat")] {
+      expect reply.json_at("going.1.replaces.{field}")
+        == json.object().put("id", cat.id(name)).put("name", name).finish()
+    }
+
+    expect reply.text_at("going.1.replaces.note") == "NICU won't take him"
+    expect reply.text_at("going.1.replaces.at").starts_with("2027-03-01T")
+    expect not reply.json_at("going.0").contains("replaces")
+    expect reply.int_at("count") == 1 and reply.int_at("unfilled") == 0
+    expect reply.json_at("canceled") == "false"
+      and reply.json_at("skipped") == made.json_at("skipped")
+
+    expect names(cat.order(today), "order") == ["ann", "bo", "di"]
+    expect cat.order(today).json_at("order.0") == anns_place
+    expect events(cat, "cy") == ["assigned"]
+    expect cat.history("cy").text_at("history.0.selection") == made.text_at("id")
+
+    start([])
+    expect bo.manager.get(path_of(bo, made)).body == reply.body
+  })
+}
+
+test "a turn passes down the line until nobody is left" with scenarios {
+  with_server(() => {
+    (_, cat, _) = ward_of_four()
+    made = cat.select(today, 1)
+    expect going(cat.pass_on(made, "bo")) == ["bo canceled", "cy assigned"]
+    last = cat.pass_on(made, "cy")
+    expect going(last) == ["bo canceled", "cy canceled", "di assigned"]
+    expect refusal(cat.pass_on(made, "di")) == "409 no_replacement"
+    expect cat.manager.get(path_of(cat, made)).body == last.body
+    expect cat.settle(made, "di", "cancel").json_at("canceled") == "true"
+    expect refusal(cat.pass_on(made, "di")) == "409 already_canceled"
+  })
+}
+
+test "someone who has volunteered since the selection is next" with scenarios {
+  with_server(() => {
+    (_, cat, _) = ward_of_four()
+    made = cat.select(today, 1)
+    volunteer(cat, "di")
+    reply = cat.pass_on(made, "bo")
+    expect going(reply) == ["bo canceled", "di assigned"]
+    expect reply.text_at("going.1.reason") == "volunteered" and events(cat, "cy").is_empty()
+  })
+}
+
+test "only an assigned turn is replaced, by a charge nurse and with a note" with scenarios {
+  with_server(() => {
+    (_, cat, bo) = ward_of_four()
+    made = cat.select(today, 2)
+    expect going(cat.settle(made, "cy", "complete")) == ["bo assigned", "cy completed"]
+    expect refusal(cat.pass_on(made, "cy")) == "409 already_completed"
+    for name in ["di", "ann"] { expect cat.pass_on(made, name).status() == 404 }
+    expect cat.pass_on(made, "bo", " ").status() == 400
+    expect cat.pass_on(made, "bo", "x".repeat(201)).status() == 400
+    expect cat.manager.post("{cat.pick(made, "bo")}/replace", `{}`).status() == 400
+    expect bo.pass_on(made, "bo").status() == 403
+
+    reply = cat.pass_on(made, "bo")
+    expect going(reply) == ["bo canceled", "cy completed", "di assigned"]
+    expect reply.int_at("count") == 2 and reply.int_at("unfilled") == 0
+    expect refusal(cat.pass_on(made, "bo")) == "409 already_canceled"
+  })
+}
+
+test "a nurse whose owed turn is passed on owes it again" with scenarios {
+  with_server(() => {
+    (mia, cat, _) = ward_of_four()
+    cat.schedule(yesterday, four_nurses)
+    expect going(cat.select(yesterday, 1)) == ["bo assigned"]
+      and cat.owes_since("ann") == "2027-02-28"
+    set_skills(mia, "di", ["ecmo"])
+    made = cat.select(today, 1)
+    expect going(made) == ["ann assigned"] and made.text_at("going.0.reason") == "owed_turn"
+    expect going(cat.pass_on(made, "ann")) == ["ann canceled", "cy assigned"]
+    expect names(cat.order(today), "order") == ["ann", "di", "bo"]
+    expect cat.owes_since("ann") == "2027-02-28"
+  })
+}
+
+test "a replacement's turn counts once, and voiding it cancels the selection" with scenarios {
+  with_server(() => {
+    (mia, cat, _) = ward_of_four()
+    at_first = cat.order(today)
+    made = cat.select(today, 1)
+    expect going(cat.pass_on(made, "bo")) == ["bo canceled", "cy assigned"]
+    for _ in 0..2 { expect cat.settle(made, "cy", "complete").status() == 200 }
+    order = cat.order(tomorrow)
+    expect names(order, "order") == ["ann", "bo", "di", "cat", "cy"]
+    expect order.int_at("order.4.standing.completed") == 1
+    expect order.json_at("order.1.standing") == `{"completed":0,"assigned":0,"waived":0}`
+
+    expect mia.void(mia.pick(made, "cy")).json_at("canceled") == "true"
+    expect names(at_first, "order") == ["ann", "bo", "cy", "di"]
+      and cat.order(today).body == at_first.body
+  })
+}
+
+test "a replacement skips those who are exempt or essential, until its selection is canceled"
+    with scenarios {
+  with_server(() => {
+    ward = icu()
+    made = ward.select(today, 1)
+    ward.exempt("cy", "2027-03-01")
+    ward.require_skill("vent", 3)
+    reply = ward.pass_on(made, "bo")
+    expect going(reply) == ["bo canceled", "ed assigned"]
+    expect names(reply, "skipped") == ["ann", "cy", "di"]
+    expect reply.text_at("skipped.1.reason") == "exempt" and events(ward, "cy") == ["waived"]
+    expect reply.json_at("skipped.2.skills") == `["vent"]` and ward.owes_since("di") == "2027-03-01"
+    expect ward.history("di").text_at("history.0.selection") == made.text_at("id")
+
+    path = if each(true, false) { path_of(ward, made) } else { ward.pick(made, "ed") }
+    expect ward.manager.post("{path}/cancel", "").json_at("canceled") == "true"
+    for name in ["ann", "cy", "di"] { expect events(ward, name).is_empty() }
+  })
+}
+
+test "when nobody can go, nobody is skipped" with scenarios {
+  with_server(() => {
+    ward = icu()
+    made = ward.select(today, 1)
+    for name in ["cy", "ed"] { ward.exempt(name, "2027-03-01") }
+    ward.require_skill("vent", 3)
+    order = ward.order(today)
+    expect refusal(ward.pass_on(made, "bo")) == "409 no_replacement"
+    expect ward.order(today).body == order.body and events(ward, "bo") == ["assigned"]
+  })
+}
+
+test "the skills of the nurse who stays count, and a shift that's still short sends nobody"
+    with scenarios {
+  with_server(() => {
+    (mia, cat, _) = ward_of_four()
+    made = cat.select(today, 1)
+    cat.schedule(today, ["bo", "cy", "di"])
+    expect refusal(cat.pass_on(made, "bo")) == "409 no_replacement"
+    for name in ["bo", "cy"] { set_skills(mia, name, ["ecmo"]) }
+    expect going(cat.pass_on(made, "bo")) == ["bo canceled", "cy assigned"]
+  })
+}
+
+test "a replacement fills no unfilled place, and sends nobody who was skipped" with scenarios {
+  with_server(() => {
+    (mia, cat, _) = ward_of_four()
+    cat.schedule(today, ["ann", "bo"])
+    made = cat.select(today, 3)
+    cat.schedule(today, four_nurses)
+    set_skills(mia, "di", ["ecmo"])
+    reply = cat.pass_on(made, "bo")
+    expect going(reply) == ["bo canceled", "cy assigned"]
+    expect made.int_at("unfilled") == 2 and reply.int_at("unfilled") == 2
+  })
+}
+
+test "a nurse on leave whom replacements pass has one turn waived" with scenarios {
+  with_server(() => {
+    ward = icu()
+    ward.schedule(today, ["ann", "bo", "di", "ed"])
+    ward.exempt("cy", "2027-03-01")
+    ward.schedule(tomorrow, ["ann", "ed"])
+    expect ward.give(tomorrow, "ed").status() == 201  // so that Cy stays ahead of Ed
+    made = ward.select(today, 1)
+    expect events(ward, "cy").is_empty()
+    for name in ["bo", "di"] {
+      expect names(ward.pass_on(made, name), "skipped") == ["ann"]
+      expect events(ward, "cy") == ["waived"]
+    }
+
+    expect ward.settle(made, "ed", "cancel").status() == 200 and events(ward, "cy").is_empty()
+  })
+}
+
+test "a nurse who is back from leave can take a turn from the selection that waived theirs"
+    with scenarios {
+  with_server(() => {
+    (mia, cat, _) = ward_of_four()
+    cat.schedule(today, ["ann", "cy"])
+    mia.exempt("bo", "2027-03-01")
+    made = cat.select(today, 1)
+    exemptions = "{mia.path}/staff/{mia.id("bo")}/exemptions"
+    leave = mia.manager.get(exemptions).text_at("exemptions.0.id")
+    expect mia.manager.delete("{exemptions}/{leave}").status() == 204
+    cat.schedule(today, ["ann", "bo", "cy"])
+
+    expect going(cat.pass_on(made, "cy")) == ["cy canceled", "bo assigned"]
+    expect events(cat, "bo") == ["assigned", "waived"]
+    expect cat.settle(made, "bo", "cancel").status() == 200 and events(cat, "bo") == ["canceled"]
+  })
+}
+
+test "a replacement's turn pays a debt from after its selection was made" with scenarios {
+  with_server(() => {
+    (mia, cat, _) = ward_of_four()
+    made = cat.select(today, 1)
+    set_skills(mia, "di", ["ecmo"])
+    cat.schedule(tomorrow, ["bo", "di"])
+    expect names(cat.select(tomorrow, 1), "skipped") == ["di"]
+    reply = cat.pass_on(made, "bo")
+    expect going(reply) == ["bo canceled", "di assigned"]
+      and reply.text_at("going.1.reason") == "owed_turn"
+    expect not cat.order(tomorrow).contains("owes_since")
+  })
+}
+
+test "a replacement's debt isn't paid by an earlier shift's turn that was given before it"
+    with scenarios {
+  with_server(() => {
+    ward = icu()
+    ward.schedule(today, ["ann", "bo", "di", "ed"])
+    made = ward.select(today, 1)
+    ward.schedule(yesterday, ["ann", "di", "ed"])
+    for name in ["di", "ed"] { expect ward.give(yesterday, name).status() == 201 }
+    ward.require_skill("vent", 3)
+    expect names(ward.pass_on(made, "bo"), "skipped") == ["ann", "di"]
+    expect ward.owes_since("di") == "2027-03-01"
+  })
+}
+
+test "when two people replace turns at once, the one spare nurse takes just one" with scenarios {
+  with_server(() => {
+    (mia, cat, _) = ward_of_four()
+    made = cat.select(today, 2)
+    (callers, nurses) = ([mia, cat], ["bo", each("bo", "cy")])
+    statuses = simulate(only: [], () => tasks.map_index(2, at => {
+      callers[at].pass_on(made, nurses[at]).status()
+    }))
+
+    expect statuses.sorted() == [200, 409] and events(cat, "di") == ["assigned"]
+    expect going(cat.manager.get(path_of(cat, made))).count(one => one.ends_with("assigned")) == 2
+  })
+}
