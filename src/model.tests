@@ -44,7 +44,8 @@ data Plan { roster: List<Int> = [], offers: List<(Int, Text)> = [] }
 type Way = selected | by_hand | logged
 
 // A selection, or one turn that was recorded another way. A canceled or voided turn is taken out of
-// it, and a canceled selection out of the model.
+// it, and a canceled selection out of the model. A replacement is another of these, with its
+// selection's id.
 data Made {
   id: Text,
   way: Way = :selected,
@@ -54,6 +55,8 @@ data Made {
   completed: List<Int> = [],
   deferred: List<Int> = [],
   waived: List<Int> = [],
+  going: List<Int> = [],  // as the reply lists them, whatever happens later
+  skipped: List<Int> = [],
 }
 
 fn Made.has_sent(self, at: Int) -> Bool { @assigned.has(at) or @completed.has(at) }
@@ -328,6 +331,70 @@ fn Model.revoke_latest(edit self, ward: Ward, at: Int) {
   expect ward.manager.delete(path).status() == 204
 }
 
+// Whether a nurse who was skipped owes the turn.
+fn Waiting.owes(self, going: [Waiting], is_filled: Bool) -> Bool {
+  not @is_exempt
+    and (not @offered
+      or not is_filled
+      or going.any(other => not other.offered and @due < other.due))
+}
+
+fn Waiting.reason(self) -> Str {
+  if @offered { return "volunteered" }
+  if @tally.owes_since is none { "next_in_line" } else { "owed_turn" }
+}
+
+// Records who goes and who is skipped, and compares them with the end of each list in the reply.
+fn Model.send(
+  edit self,
+  reply: Reply,
+  slot: Slot,
+  kind: Str,
+  going: [Waiting],
+  skipped: [Waiting],
+  is_filled: Bool,
+) {
+  deferred = skipped.filter(one => one.owes(going, is_filled))
+
+  // Someone who is absent can't offer, so they're never ahead of a volunteer.
+  in_this_line = @selections.filter(made => made.slot == slot and (made.kind == kind or @is_shared))
+  absent = @staff().filter(at => {
+    not @present(slot).has(at) and not in_this_line.any(made => made.has_sent(at))
+  })
+
+  passed_absent = @line(slot, kind, absent).filter(one => {
+    not is_filled or (not going[going.size - 1].offered and one.due < going[going.size - 1].due)
+  })
+
+  @selections.push(Made {
+    id: reply.text_at("id"),
+    slot,
+    kind,
+    assigned: going.map(one => one.at),
+    deferred: deferred.map(one => one.at),
+    waived: (skipped + passed_absent).filter(one => one.is_exempt).map(one => one.at),
+    going: going.map(one => one.at),
+    skipped: skipped.map(one => one.at),
+  })
+
+  parts = @parts_of(reply.text_at("id"))
+  expect names(reply, "going") == parts.flat_map(one => copy one.going).map(at => @name(at))
+  expect names(reply, "skipped") == parts.flat_map(one => copy one.skipped).map(at => @name(at))
+  for nth, one in going {
+    place = reply.int_at("going.size") - going.size + nth
+    expect reply.text_at("going.{place}.reason") == one.reason()
+  }
+
+  for nth, one in skipped {
+    place = reply.int_at("skipped.size") - skipped.size + nth
+    needed = if one.is_exempt { [] } else { @needed_for(one.at, @present(slot)) }
+    expect reply.text_at("skipped.{place}.reason")
+      == if one.is_exempt { "exempt" } else { "essential" }
+    expect reply.json_at("skipped.{place}.skills") == json.encode(needed)
+    expect reply.json_at("skipped.{place}.owes_turn") == "{deferred.has(one)}"
+  }
+}
+
 fn Model.select(edit self, ward: Ward, slot: Slot, kind: Str, count: Int) {
   line = @line(slot, kind, @present(slot))
   reply = ward.select(path_of(slot), count, kind)
@@ -344,48 +411,8 @@ fn Model.select(edit self, ward: Ward, slot: Slot, kind: Str, count: Int) {
   }
 
   skipped = line[..reached].filter(one => not going.has(one))
-  deferred = skipped.filter(one => {
-    not one.is_exempt
-      and (not one.offered
-        or not is_filled
-        or going.any(other => { not other.offered and one.due < other.due }))
-  })
-
-  // Someone who is absent can't offer, so they're never ahead of a volunteer.
-  in_this_line = @selections.filter(made => made.slot == slot and (made.kind == kind or @is_shared))
-  absent = @staff().filter(at => {
-    not @present(slot).has(at) and not in_this_line.any(made => made.has_sent(at))
-  })
-
-  passed_absent = @line(slot, kind, absent).filter(one => {
-    not is_filled or (not going[count - 1].offered and one.due < going[count - 1].due)
-  })
-
-  @selections.push(Made {
-    id: reply.text_at("id"),
-    slot,
-    kind,
-    assigned: going.map(one => one.at),
-    deferred: deferred.map(one => one.at),
-    waived: (skipped + passed_absent).filter(one => one.is_exempt).map(one => one.at),
-  })
-
-  expect names(reply, "going") == going.map(one => @name(one.at))
-  expect names(reply, "skipped") == skipped.map(one => @name(one.at))
+  @send(reply, slot, kind, going, skipped, is_filled)
   expect reply.int_at("unfilled") == count - going.size and reply.json_at("exhaustive") == "true"
-  for place, one in going {
-    unoffered = if one.tally.owes_since is none { "next_in_line" } else { "owed_turn" }
-    expect reply.text_at("going.{place}.reason")
-      == if one.offered { "volunteered" } else { unoffered }
-  }
-
-  for place, one in skipped {
-    needed = if one.is_exempt { [] } else { @needed_for(one.at, @present(slot)) }
-    expect reply.text_at("skipped.{place}.reason")
-      == if one.is_exempt { "exempt" } else { "essential" }
-    expect reply.json_at("skipped.{place}.skills") == json.encode(needed)
-    expect reply.json_at("skipped.{place}.owes_turn") == "{deferred.has(one)}"
-  }
 
   // Whatever the model says, nobody who has just been sent still owes a turn.
   for place, name in names(reply, "tomorrow.order") {
@@ -454,6 +481,9 @@ fn Model.log(edit self, ward: Ward, kind: Str, entries: [(Int, Slot)]) {
   self = logged
 }
 
+// A selection and its replacements.
+fn Model.parts_of(self, id: Str) -> List<Made> { @selections.filter(made => made.id == id) }
+
 // `which` is an index into `selections`, here and below.
 fn Model.turn_path(self, ward: Ward, which: Int, at: Int) -> Text {
   made = @selections[which]
@@ -482,18 +512,53 @@ fn Model.void(edit self, ward: Ward, which: Int, at: Int) {
   if is_accepted(ward.void(@turn_path(ward, which, at)), expected) { @forget_turn(which, at) }
 }
 
+fn Model.pass_on(edit self, ward: Ward, which: Int, at: Int) {
+  made = @selections[which]
+  before = ward.manager.get("{ward.path}/selections/{made.id}")
+  reply = ward.manager.post("{@turn_path(ward, which, at)}/replace", `{"note":"Can't leave"}`)
+  if made.completed.has(at) {
+    expect refusal(reply) == "409 already_completed"
+    return
+  }
+
+  present = (@present(made.slot) + [at]).filter(one => not @workers[one].has_left)
+  listed = @parts_of(made.id).flat_map(one => one.going + one.skipped)
+  line = @line(made.slot, made.kind, present.filter(other => not listed.has(other)))
+  place = line.find_where(one => {
+    kept = present.filter(other => other != one.at)
+    not one.is_exempt and minimums.all(((skill, needed)) => @holders(kept, skill) >= needed)
+  }) else {
+    expect refusal(reply) == "409 no_replacement"
+    return
+  }
+
+  @selections[which].assigned.retain(other => other != at)
+  @send(reply, made.slot, made.kind, [line[place]], line[..place], is_filled: true)
+  for field in ["count", "unfilled", "canceled"] {
+    expect reply.json_at(field) == before.json_at(field)
+  }
+}
+
 fn Model.forget_turn(edit self, which: Int, at: Int) {
   edit made = @selections[which]
   made.assigned.retain(other => other != at)
   made.completed.retain(other => other != at)
-  if made.assigned.is_empty() and made.completed.is_empty() { @selections.remove(which) }
+  id = copy made.id
+  if @parts_of(id).all(one => one.assigned.is_empty() and one.completed.is_empty()) {
+    @selections.retain(one => one.id != id)
+  }
 }
 
 fn Model.cancel(edit self, ward: Ward, which: Int) {
   made = @selections[which]
-  expected = if made.completed.is_empty() { "200" } else { "409 already_completed" }
+  expected = if @parts_of(made.id).all(one => one.completed.is_empty()) {
+    "200"
+  } else {
+    "409 already_completed"
+  }
+
   if is_accepted(ward.manager.post("{ward.path}/selections/{made.id}/cancel", ""), expected) {
-    @selections.remove(which)
+    @selections.retain(one => one.id != made.id)
   }
 }
 
@@ -506,6 +571,17 @@ fn Model.settle_any(edit self, ward: Ward, edit rng: random.Rng) {
   if @selections[which].way is :selected and rng.below(8) == 0 { return @cancel(ward, which) }
   at = rng.choice(@selections[which].assigned + @selections[which].completed) else return
   if rng.below(3) == 0 { @cancel_turn(ward, which, at) } else { @complete(ward, which, at) }
+}
+
+// Mostly of a recent turn that's assigned, on any shift.
+fn Model.pass_on_any(edit self, ward: Ward, edit rng: random.Rng) {
+  places = List.filled_by(@selections.size, which => which)
+  open = places.filter(
+    one => @selections[one].way is :selected and not @selections[one].assigned.is_empty()
+  )
+  which = rng.choice(open.last_items(5)) else return
+  at = rng.choice(@selections[which].assigned + @selections[which].completed) else return
+  @pass_on(ward, which, at)
 }
 
 // Mostly of a turn that's completed, however long ago.
@@ -554,10 +630,10 @@ fn Model.work_on_a_shift(edit self, edit ward: Ward, edit rng: random.Rng) {
     @schedule(ward, slot, @staff().filter(_ => rng.below(5) > 0))
   }
 
-  for _ in 0..10 {
+  for _ in 0..12 {
     kind = if rng.below(3) == 0 { "stay_home" } else { "float" }
     at = rng.choice(@staff()) else panic("whoever leaves is replaced")
-    match rng.below(51) {
+    match rng.below(58) {
       0..=8 => @select(ward, slot, kind, 1 + rng.below(2))
       9..=13 => @offer(ward, slot, kind, at)
       14 => if @plan(slot).offers.first() is some((who, offered)) {
@@ -587,6 +663,7 @@ fn Model.work_on_a_shift(edit self, edit ward: Ward, edit rng: random.Rng) {
       27..=31 => @give(ward, slot, kind, @any_worker(edit rng))
       32..=34 => @log_any(ward, edit rng, slot, kind)
       35..=36 => @void_any(ward, edit rng)
+      37..=43 => @pass_on_any(ward, edit rng)
       else => @settle_any(ward, edit rng)
     }
   }
