@@ -1,6 +1,7 @@
 // Runs the built server with the largest unit that it allows: 500 staff, 200 on each shift, and 30
 // skills that are tangled enough to make the search give up. On the last shift, the 299 nurses who
-// aren't working are on leave. It also enters the longest log. Set DAYS to 365 for a full year.
+// aren't working are on leave. It also enters the longest log, and passes a turn down a whole line.
+// Set DAYS to 365 for a full year.
 import exec
 import json { Json }
 import random
@@ -126,6 +127,39 @@ fn give_to_last(api: web.Client, unit: Str, date: time.Date, roster: List<Text>)
   if turn.passed_over != line[..199] { panic("those ahead weren't passed over") }
 }
 
+// Passes one turn to each nurse in a line of 200, with the longest note, and then cancels it.
+fn pass_down_line(api: web.Client, unit: Str, date: time.Date, roster: List<Text>, absent: [Text]) {
+  send(
+    api,
+    "PUT",
+    "/units/{unit}/shifts/{date}/evening",
+    json.object().put("roster", roster).finish(),
+  )
+  var made = api.post_json<Selection>(
+    "/units/{unit}/shifts/{date}/evening/selections",
+    `{"kind":"float","count":1}`,
+  )
+  var slowest = 0s
+  body = json.object().put("note", "🩺".repeat(200)).finish()
+  for at in 0..199 {
+    began = Clock.monotonic()
+    made = api.post_json<Selection>(
+      "/units/{unit}/selections/{made.id}/turns/{made.going[at].id}/replace",
+      body,
+    )
+    slowest = max(slowest, Clock.monotonic() - began)
+  }
+
+  Console.print("The slowest replacement took {slowest}.")
+  if made.going.map(one => copy one.id).sorted() != roster.sorted() {
+    panic("the turn missed someone")
+  }
+
+  if count_waived(api, unit, made.id, absent) == 0 { panic("no replacement waived a turn") }
+  send(api, "POST", "/units/{unit}/selections/{made.id}/cancel", "")
+  if count_waived(api, unit, made.id, absent) != 0 { panic("a replacement wasn't undone") }
+}
+
 fn main() {
   url = settings.url("URL") else panic("URL isn't set")
   days = (Env.get("DAYS") else "10").to_int() else panic("DAYS isn't a number")
@@ -177,6 +211,7 @@ fn main() {
   log_and_void(api, unit, today, nurses)
   give_to_last(api, unit, tomorrow, copy nurses[..200])
   during_leave = select_during_leave(api, unit, tomorrow, copy nurses[..200], absent)
+  pass_down_line(api, unit, tomorrow, copy nurses[..200], absent)
 
   // It's really on the disk.
   saved = api.get("/units/{unit}/selections/{last}").body
