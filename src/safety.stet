@@ -147,11 +147,20 @@ fn State.live_turns(self, unit: Reader, nurse: Str, position: Int) -> List<Text>
 fn State.is_undone(self, unit: Reader, id: Str, position: Int) -> Bool {
   claim if @is_undone_at(unit.owner, id, position) { result }
 
-  @staff.all().under(unit.owner).keys().all(((_, nurse)) => {
-    @marks.all().under((unit.owner, nurse, position)).to_list().all(((key, stored)) => {
-      mark = stored.read(unit) else return false
-      mark.record_id(key.3) != id or mark.event is :canceled or mark.source is not :selection
-    })
+  @staff.all()
+    .under(unit.owner)
+    .keys()
+    .all(((_, nurse)) => @is_undone_for(unit, nurse, id, position))
+}
+
+fn State.is_undone_for(self, unit: Reader, nurse: Str, id: Str, position: Int) -> Bool {
+  claim if @is_undone_at(unit.owner, id, position) { result }
+
+  rows = @marks.all().under((unit.owner, nurse, position)).to_list()
+  prove every (key, stored) in rows { @marks.row((unit.owner, nurse, position, key.3)) == stored }
+  rows.all(((key, stored)) => {
+    stored.read(unit) is some(mark)
+      and (mark.record_id(key.3) != id or mark.event is :canceled or mark.source is not :selection)
   })
 }
 

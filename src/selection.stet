@@ -1,7 +1,7 @@
 // Chooses who goes from a line of nurses, while keeping the skills that the shift needs.
 import ./rotation { is_due_before, Nurse, Order }
 import ./search { Candidate, Proposal }
-import ./skills { Headcount, Minimum }
+import ./skills { Headcount, Minimum, Skill }
 
 // `skills` are those that would fall short without the nurse.
 pub data Essential { skills: List<Text>, owes_turn: Bool }
@@ -177,6 +177,40 @@ pub fn choose(line: [Nurse], minimums: [Minimum], wanted: Headcount, order: Orde
   }
 }
 
+// Whether the nurse isn't exempt, and the rest of the line has the required skills.
+pub spec fn can_go(nurse: Nurse, line: [Nurse], minimums: [Minimum]) -> Bool {
+  not nurse.is_exempt and every minimum in minimums {
+    holders(line, minimum.skill) - Int(nurse.skills.has(minimum.skill)) >= minimum.count
+  }
+}
+
+// Whether just the nurse at `next` goes, and those ahead who aren't left out are skipped because
+// they can't. An essential one owes the turn, unless they offered to take it.
+pub spec fn sends_next(
+  decisions: [Decision],
+  line: [Nurse],
+  left_out: [Text],
+  minimums: [Minimum],
+  next: Int,
+) -> Bool {
+  decisions.size == line.size and 0 <= next < line.size and every at, one in decisions {
+    one.nurse == line[at]
+      and if at == next {
+        one.outcome is :goes
+          and not left_out.has(one.nurse.id)
+          and can_go(one.nurse, line, minimums)
+      } else if at > next or left_out.has(one.nurse.id) {
+        one.outcome is :not_reached
+      } else if one.nurse.is_exempt {
+        one.outcome is :exempt
+      } else {
+        not can_go(one.nurse, line, minimums)
+          and one.outcome is :essential(why)
+          and (why.owes_turn or one.nurse.has_offered)
+      }
+  }
+}
+
 // Chooses the first nurse in line who can go. Those in `left_out` neither go nor are skipped, but
 // their skills count, since they stay.
 pub fn choose_next(
@@ -185,6 +219,17 @@ pub fn choose_next(
   minimums: [Minimum],
   order: Order,
 ) -> List<Decision>? {
+  claim (result is none)
+    == every nurse in line { left_out.has(nurse.id) or not can_go(nurse, line, minimums) }
+  claim if result is some(decisions) {
+    any next in 0..line.size { sends_next(decisions, line, left_out, minimums, next) }
+  }
+
+  // The unit keeps its required skills.
+  claim if result is some(decisions) {
+    every minimum in minimums { staying(decisions, minimum.skill) >= minimum.count }
+  }
+
   if minimums.any(minimum => spare(line, minimum) < 0) { return none }
   just_met = minimums.filter(minimum => spare(line, minimum) == 0)
   next = try line.find_where(nurse => {
@@ -197,9 +242,30 @@ pub fn choose_next(
     Decision { nurse: line[at], outcome: if at == next { :goes } else { :not_reached } }
   })
 
-  explain(picked, minimums, 1, order).map(one => {
+  decisions = explain(picked, minimums, 1, order).map(one => {
     if left_out.has(one.nurse.id) { Decision { ..one, outcome: :not_reached } } else { copy one }
   })
+
+  prove every at in 0..line.size { is_reached(picked, at, 1) == (at <= next) }
+  prove sends_next(decisions, line, left_out, minimums, next)
+  prove every minimum in minimums { staying(decisions, minimum.skill) >= minimum.count } by {
+    one_leaves(decisions, line, next, minimum.skill)
+  }
+
+  decisions
+}
+
+proof fn one_leaves(decisions: [Decision], line: [Nurse], next: Int, skill: Skill) {
+  require decisions.size == line.size and every at, one in decisions {
+    one.nurse == line[at] and (one.outcome is :goes) == (at == next)
+  }
+
+  claim staying(decisions, skill)
+    == holders(line, skill) - Int(0 <= next < line.size and line[next].skills.has(skill))
+
+  if line.size > 0 {
+    one_leaves(decisions[..line.size - 1], line[..line.size - 1], next, skill)
+  }
 }
 
 // How many nurses with the skill could leave. It's negative if there are already too few.

@@ -72,6 +72,7 @@ pub fn select(
           and mark.kind == kind
           and mark.source is :selection
           and mark.voided is none
+          and mark.selection is none
           and state.selection_at(key.0, result)?.accounts_for(key.1, mark.event) == true
           and (old state).may_be_given(key.0, key.1, shift, kind, mark.event)
       }
@@ -144,6 +145,7 @@ pub fn select(
       choice.decisions,
       scheduled.roster,
       minimum.skill,
+      none,
     )
   }
 
@@ -187,7 +189,8 @@ spec fn records(made: Selection, decisions: [Decision]) -> Bool {
       }
     })
     and (every pick in made.picks {
-      any one in decisions { one.nurse.id == pick.nurse and one.outcome is :goes }
+      pick.replaces is none
+        and any one in decisions { one.nurse.id == pick.nurse and one.outcome is :goes }
     })
     and (every nurse in made.waived_absent {
       any one in decisions { one.nurse.id == nurse and one.outcome is :exempt }
@@ -449,14 +452,13 @@ spec fn only_undoes(before: State, after: State, unit: Text, id: Text) -> Bool {
 
 spec fn is_kept_or_undone(before: State, after: State, unit: Text, id: Text, key: MarkKey) -> Bool {
   after.marks.row(key) == before.marks.row(key)
-    or (key.0 == unit
-      and before.mark_at(key) is some(was)
-      and was.record_id(key.3) == id
-      and match was.event {
-        :assigned => after.mark_at(key) == Mark { ..was, event: :canceled }
-        :deferred | :waived => after.marks.row(key) is none
-        :completed | :canceled => false
-      })
+    or (key.0 == unit and before.mark_at(key) is some(was) and match was.event {
+      :assigned => after.mark_at(key) == Mark { ..was, event: :canceled }
+        and before.selection_at(unit, id) is some(made)
+        and any pick in made.picks { key.1 == pick.nurse and key.3 == pick.mark_id(id) }
+      :deferred | :waived => was.record_id(key.3) == id and after.marks.row(key) is none
+      :completed | :canceled => false
+    })
 }
 
 // Leaves everyone standing as if the selection had never been made.
@@ -507,8 +509,30 @@ pub fn cancel_selection(edit state: State, viewer: Viewer, id: Str) {
   state.selections.put(viewer.key(id), viewer.seal(Selection { ..made, is_canceled: true }))
 }
 
+spec fn has_keys(
+  keys: [MarkKey],
+  unit: Text,
+  position: Int,
+  id: Text,
+  skips: [Skip],
+  absent: [Text],
+) -> Bool {
+  (every skip in skips { keys.has((unit, skip.nurse, position, id)) })
+    and every nurse in absent { keys.has((unit, nurse, position, id)) }
+}
+
 // Where the marks are of those whom a selection or its replacements passed over.
 fn skip_keys(viewer: Viewer, id: Str, made: Selection) -> List<MarkKey> {
+  spec unit = viewer.unit_id()
+  spec position = made.shift.position()
+  claim every key in result { key.0 == unit }
+  claim has_keys(result, unit, position, id, made.skips, made.waived_absent)
+  claim every pick in made.picks {
+    if pick.replaces is some(one) {
+      has_keys(result, unit, position, one.id, one.skips, one.waived_absent)
+    }
+  }
+
   var keys = keys_of(viewer, id, made.shift, made.skips, made.waived_absent)
   for pick in made.picks {
     if pick.replaces is some(one) {

@@ -38,10 +38,11 @@ proof fn those_not_picked_stay(
   decisions: [Decision],
   roster: [Text],
   skill: Skill,
+  part_of: Text?,
 ) {
   spec position = shift.position()
 
-  require adds_marks(before, after, unit, id, shift, kind, decisions, none)
+  require adds_marks(before, after, unit, id, shift, kind, decisions, part_of)
     and identical(after.staff, before.staff)
   require decisions.all_distinct(one => one.nurse.id)
   require every one in decisions {
