@@ -107,6 +107,21 @@ These limits are by design:
 - Selections are meant to be made in date order. Under `longest_ago`, one that's dated before a nurse's
   last turn doesn't move them back.
 
+## When the chosen nurse can't go
+
+A charge nurse can **replace** them while their turn is `assigned`, with a `note` like those below. Their
+turn is canceled, so they're present again and keep their place and any debt. It goes to the next nurse in
+that shift's line as it stands now, leaving out anyone in the selection's `going` or `skipped`. That nurse
+is added to `going` with `replaces: {nurse, by, at, note}`, and has a turn like any other. The selection's
+`count` and `unfilled` stay as they were.
+
+Anyone on the way who is essential or exempt is treated as in a selection of one. They owe the turn or
+have it waived, and are added to `skipped` if they're present. Canceling the selection undoes that too.
+
+The refusals, in order, are 404 for a nurse who isn't in `going`, `already_completed` or
+`already_canceled`, and `no_replacement`. They change nothing. **A shift that would be below a minimum even
+with the nurse back gets `no_replacement`,** so cancel the turn, and give one by hand if someone must go.
+
 ## Turns that no selection gave, and mistakes
 
 Each of these needs a `note` of 1 to 200 characters. **All of the staff can read it,** so leave out
@@ -170,6 +185,7 @@ is `{error, message}`.
 | `POST SHIFT/selections` | charge | `{kind, count}`. Returns `going`, `skipped`, `unfilled` and `tomorrow` |
 | `GET /selections/:id` | staff | |
 | `POST /selections/:id/turns/:nurse/complete`, or `/cancel` | charge | |
+| `POST /selections/:id/turns/:nurse/replace` | charge | `{note}`. [Passes the turn on](#when-the-chosen-nurse-cant-go), and returns the selection |
 | `POST /selections/:id/cancel` | charge | Cancels its turns, and undoes its skips |
 | `POST SHIFT/turns` | charge | `{kind, nurse, note}`. Gives a turn by hand |
 | `POST /turns` | manager | `{note, turns: [{shift: {date, period}, kind, nurse}]}`. Enters a log, and returns `turns` |
@@ -187,18 +203,19 @@ saves nothing.
 **Proved, for every route.** These are also checked on the stored rows before each change is saved.
 - When the operator names who may create units, no other account creates one. Reading the setting, and
   matching its names as at login, are only tested.
-- A selection leaves its shift with the required skills. A turn by hand leaves it with enough of each
-  required skill that its nurse has.
+- A selection or a replacement leaves its shift with the required skills. A turn by hand leaves it with
+  enough of each required skill that its nurse has.
 - A turn or a debt goes only to someone on the staff who isn't exempt, and who is present unless the turn
   is logged. A turn is waived only for someone on the staff who is exempt.
 - Nobody holds two assigned or completed turns on a shift at once, however they were recorded.
 - A nurse who has been sent away stays on that roster, and no exemption is put over an assigned turn.
-- Each turn by hand or from a log, and each turn, debt and waived turn that a selection names, is saved
-  in the nurse's history, and no other is. An essential nurse who didn't volunteer is always recorded as
+- Each turn by hand or from a log, and each turn, debt and waived turn that a selection or a
+  replacement names, is saved in the nurse's history, and no other is. An essential nurse who didn't volunteer is always recorded as
   owing.
 - A debt or a waived turn stays in the history until its selection is canceled. A completed turn
-  changes only by being voided, a canceled or voided one never changes again, and a selection changes
-  only by being canceled.
+  changes only by being voided, and a canceled or voided one never changes again.
+- A selection changes only by being canceled or by a replacement. That cancels one of its assigned turns
+  and adds one, for a nurse whom it has never chosen. So it never sends a replaced nurse again.
 - A canceled selection leaves nothing but canceled turns. (†)
 
 **Proved, for making a selection:**
@@ -226,6 +243,16 @@ saves nothing.
   already voided. Either leaves it canceled, and a second void keeps the first one's record.
 - Canceling or voiding a selection's last turn cancels that selection and no other, and leaves nothing of
   it but canceled turns (†). For any other turn, they change no other entry.
+
+**Proved, for a replacement:**
+- As many go as before. That nurse's turn is canceled, one other nurse gets an assigned turn, and no other
+  entry that was in a history changes.
+- The new nurse is the first in the stored line who isn't already in `going` or `skipped`, isn't exempt,
+  and leaves the shift with its required skills. The choice fails only if there's no such nurse.
+- Just those ahead whom the selection hadn't already passed or chosen are skipped. An exempt one has the
+  turn waived, and an essential one who didn't volunteer owes it.
+- That the choice counts the replaced nurse's skills is only tested. So are which refusal is given, which
+  skills a skip lists, when a skipped volunteer owes, and `unfilled`.
 
 **Proved, for a turn by hand or a log:**
 - A turn by hand is given exactly when the shift is no later than tomorrow's, and the nurse is present,
@@ -267,6 +294,6 @@ on how much it stores.
   in tomorrow's order and each `likely_skip`.
 - Who is in `passed_over`, which refusal a turn by hand or a log gets, volunteering, and swaps, including
   that one doesn't lose a required skill. These run for weeks beside a plain model, with voids, leavers,
-  exemptions of one kind, and shifts of every period in any order.
+  replacements, exemptions of one kind, and shifts of every period in any order.
 - That those who are exempt and absent don't change who goes, that ids follow the order of
   hiring and of giving turns, keeping units apart on each route, and surviving crashes.

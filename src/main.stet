@@ -3,6 +3,8 @@
 // What must never happen, and what stops it:
 // - A selection leaves a shift below its skills, or sends an exempt nurse. See the proved rules in
 //   state.stet, and the claims on `selection.choose`.
+// - A replacement does either of those, changes how many go, or sends a nurse whom that selection
+//   has already chosen. See the proved rules in state.stet, and the claims in replacement.stet.
 // - A turn by hand takes a skill that its shift can't spare, or a nurse who is absent or exempt.
 //   See the proved rules in state.stet, and the claims on `manual.give`.
 // - A nurse has two turns on one shift, however they were recorded. See the proved rules in

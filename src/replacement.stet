@@ -69,6 +69,7 @@ spec fn adds_replacement(before: State, after: State, unit: Text, id: Text, nurs
     }
 }
 
+// Chooses the new nurse and saves the replacement, which is `blank` with its skips filled in.
 fn send_next(edit state: State, viewer: Viewer, id: Str, made: Selection, blank: Replacement) {
   spec unit_id = viewer.unit_id()
   spec position = made.shift.position()
