@@ -198,7 +198,10 @@ The lists of units and of history have `next` when there's more, to send back as
 ## What's proved, and what isn't
 
 The proofs take the store's word for how its tables work, and say nothing of a call that panics, which
-saves nothing.
+saves nothing. Working out today's date in the unit's time zone is only tested.
+
+A rule about skills, or about who may go, is about the moment that the turn is given. A later sick call,
+or a change to the staff or the minimums, can still leave the shift short.
 
 **Proved, for every route.** These are also checked on the stored rows before each change is saved.
 - When the operator names who may create units, no other account creates one. Reading the setting, and
@@ -209,31 +212,35 @@ saves nothing.
   is logged. A turn is waived only for someone on the staff who is exempt.
 - Nobody holds two assigned or completed turns on a shift at once, however they were recorded.
 - A nurse who has been sent away stays on that roster, and no exemption is put over an assigned turn.
-- Each turn by hand or from a log, and each turn, debt and waived turn that a selection or a
-  replacement names, is saved in the nurse's history, and no other is. An essential nurse who didn't volunteer is always recorded as
-  owing.
+- A nurse's history gets every turn, debt and waived turn that they're given, whether by a selection, a
+  replacement, a turn by hand or a log. It gets nothing else.
+- A nurse who is skipped as essential, and didn't volunteer, always gets a debt in their history. Their
+  standing says whether it's still owed.
 - A debt or a waived turn stays in the history until its selection is canceled. A completed turn
   changes only by being voided, and a canceled or voided one never changes again.
-- A selection changes only by being canceled or by a replacement. That cancels one of its assigned turns
-  and adds one, for a nurse whom it has never chosen. So it never sends a replaced nurse again.
+- Only a replacement changes whom a selection names. It cancels one assigned turn and adds one, for a
+  nurse whom that selection has never chosen. So a selection never sends a nurse again once it has replaced
+  them, though another selection can.
 - A canceled selection leaves nothing but canceled turns. (†)
 
 **Proved, for making a selection:**
-- It isn't refused if the shift is no later than tomorrow's and has its required skills, though the
-  limit of 200 selections can still refuse it afterward.
-- The line has just those who are present, with their stored skills, offers and exemptions, and the
-  rest of the staff who are exempt and have no turn in that line on that shift. It's in the order
-  that's given above, with a tie going to the lower id.
-- Each standing is that of the nurse's whole history (†). A recent turn counts once, as completed or
-  assigned, and a canceled one never does. A shift waives at most one. A debt dates from the first skip
-  that no turn has paid, and that none of their stored exemptions covers. A turn pays it by being on
-  that shift or a later one, or by having a later id, unless it was logged.
+- It's made whenever the shift is no later than tomorrow's and has a roster with the required skills, up
+  to the limit of 200 selections on a shift.
+- The line has everyone who is present, with their stored skills, offers and exemptions. The only others
+  in it are the exempt staff who haven't had this line's turn on that shift. It's in
+  [the order above](#whose-turn-it-is), with a tie going to the lower id.
+- Each standing comes from the nurse's whole history (†). A recent turn counts once, as completed or
+  assigned, and a canceled one never does. At most one waived turn counts for each shift.
+- A debt dates from the first skip that no turn has paid and no exemption covers (†). Any turn on that
+  shift or a later one pays it. So does one on an earlier shift, if it has a later id and wasn't logged.
 - No more go than were asked for. Everyone whose turn comes before the places are filled either goes or
   is skipped, and nobody else is. An exempt nurse whose turn comes has it waived.
-- A nurse is called essential only if the shift would be short without them, of just the skills that
-  are given, and would be even if any one nurse behind them stayed instead. So a place is left unfilled
-  only if nobody else can go too.
-- An essential volunteer owes a turn exactly when it was due anyway, or places are unfilled.
+- A nurse is called essential only if sending them too would leave the shift short, of just the skills
+  that the skip lists. Nor could they go in place of any one nurse behind them.
+- A place is left unfilled only if nobody can be added to those who go. **A different group might still
+  fill more places:** see "Only tested".
+- An essential volunteer gets a debt exactly when places are unfilled, or someone who was due after them
+  goes without having volunteered.
 - Those who are saved as going or skipped are the ones who were chosen, and all are present.
 
 **Proved, for settling a turn:**
@@ -248,23 +255,25 @@ saves nothing.
 - As many go as before. That nurse's turn is canceled, one other nurse gets an assigned turn, and no other
   entry that was in a history changes.
 - The new nurse is the first in the stored line who isn't already in `going` or `skipped`, isn't exempt,
-  and leaves the shift with its required skills. The choice fails only if there's no such nurse.
-- Just those ahead whom the selection hadn't already passed or chosen are skipped. An exempt one has the
-  turn waived, and an essential one who didn't volunteer owes it.
-- That the choice counts the replaced nurse's skills is only tested. So are which refusal is given, which
-  skills a skip lists, when a skipped volunteer owes, and `unfilled`.
+  and leaves the shift with its required skills. If there's such a nurse, the choice finds them.
+- Everyone ahead of the new nurse is skipped, unless the selection had already chosen or passed them, and
+  nobody else is. An exempt one has the turn waived, and an essential one who didn't volunteer gets a debt.
+
+**That a replacement is accepted when it should be is only tested.** So is that the replaced nurse's
+skills count again when the choice is made. So are which refusal is given, the `by`, `at` and `note` that
+are saved, which skills a skip lists, and when a skipped volunteer owes.
 
 **Proved, for a turn by hand or a log:**
 - A turn by hand is given exactly when the shift is no later than tomorrow's, and the nurse is present,
-  isn't exempt and can be spared. The limit of 200 can still refuse it afterward. It adds that turn to
-  their history, and nothing to anyone else's.
+  isn't exempt and can be spared, up to the limit of 200 on a shift. It adds that turn to their history,
+  and nothing to anyone else's.
 - A log that's accepted adds one completed turn for each entry, and nothing else to any history. Each is
   dated 1 to 730 days ago. That a good log is accepted is only tested.
 
 **Proved, for a swap:**
-- A shift is too late to swap only for a nurse, and exactly when its date has come or it has a
-  selection, a turn by hand or a logged turn that isn't canceled. Working out the unit's date, and
-  asking that of both shifts, are only tested.
+- It's too late for a nurse to swap a shift exactly when its date has come, or it has a selection or a
+  turn that isn't canceled. It's never too late for a charge nurse or a manager. That a swap checks both
+  of its shifts is only tested.
 
 (†) These rest on each entry in a history being filed under its own shift, and named by its selection.
 That's proved of a new store and of every change, but rows from an earlier build aren't checked for it.
@@ -290,8 +299,8 @@ on how much it stores.
 - That any name that logs in can be put on the staff, and lets in that account alone, and that a change of
   name, role or skills keeps the link. Drawn names and changes are compared with what login opens.
 - That only a charge nurse or a manager sets a roster, or offers or swaps for someone else.
-- That a handler passes on what was asked, and what replies show, such as the reason for a pick, who is
-  in tomorrow's order and each `likely_skip`.
+- That a handler passes on what was asked, and what replies show, such as the reason for a pick,
+  `unfilled`, who is in tomorrow's order and each `likely_skip`.
 - Who is in `passed_over`, which refusal a turn by hand or a log gets, volunteering, and swaps, including
   that one doesn't lose a required skill. These run for weeks beside a plain model, with voids, leavers,
   replacements, exemptions of one kind, and shifts of every period in any order.
