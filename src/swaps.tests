@@ -181,3 +181,33 @@ test "until it's canceled, a turn by hand for tomorrow bars an exemption and a n
     expect bo.swap(tomorrow, "bo", "cat").status() == 201
   })
 }
+
+test "a nurse's swap can't take a required skill from either shift, but a charge nurse's can"
+    with scenarios {
+  with_server(() => {
+    (mia, cat, bo) = ward_of_four()
+    (anns, bos) = ("2027-03-03/day", "2027-03-04/day")
+    mia.schedule(anns, ["ann", "cy"])
+    mia.schedule(bos, ["bo", "di"])
+    before = [anns, bos].map(shift => mia.manager.get(mia.shift(shift)).body)
+    expect refusal(bo.swap(anns, "ann", "bo")) == "409 below_minimum"
+    expect refusal(bo.swap(bos, "bo", "ann", in_return: anns)) == "409 below_minimum"
+    expect [anns, bos].map(shift => mia.manager.get(mia.shift(shift)).body) == before
+
+    expect cat.swap(anns, "ann", "bo").status() == 201
+    expect bo.swap(anns, "bo", "di").status() == 201  // It leaves the shift no shorter.
+  })
+}
+
+test "a nurse's swap that's late or can't be made says so, even if it would take a skill"
+    with scenarios {
+  with_server(() => {
+    (mia, _, bo) = ward_of_four()
+    later = "2027-03-03/day"
+    mia.schedule(tomorrow, ["ann", "cy"])
+    expect refusal(bo.swap(tomorrow, "ann", "bo", in_return: today)) == "403 not_allowed"
+    expect bo.swap(tomorrow, "ann", "bo", in_return: later).status() == 404
+    mia.schedule(later, ["di"])
+    expect refusal(bo.swap(tomorrow, "ann", "bo", in_return: later)) == "409 not_on_roster"
+  })
+}
