@@ -284,13 +284,16 @@ fn Model.hand_over(edit self, slot: Slot, from: Int, to: Int) -> Text? {
     offers: plan.offers.filter(((at, _)) => at != from),
   }
 
-  is_shorter = minimums.any(((skill, needed)) => {
-    @holders(@present(slot), skill) < min(needed, @holders(before, skill))
-  })
-
   has_sent_anyone =
     @selections.any(made => made.slot == slot and not (made.assigned + made.completed).is_empty())
-  if has_sent_anyone and is_shorter { "409 below_minimum" } else { none }
+  if has_sent_anyone and @is_shorter(slot, before) { "409 below_minimum" } else { none }
+}
+
+// Whether a shift is below a minimum, with less of that skill than `before` had between them.
+fn Model.is_shorter(self, slot: Slot, before: [Int]) -> Bool {
+  minimums.any(((skill, needed)) => {
+    @holders(@present(slot), skill) < min(needed, @holders(before, skill))
+  })
 }
 
 fn Model.is_late(self, slot: Slot) -> Bool {
@@ -306,9 +309,12 @@ fn Model.swap(edit self, ward: Ward, slot: Slot, from: Int, to: Int, in_return: 
   other_path = in_return.map(path_of)
   client = if by is some(nurse) { @workers[nurse].client } else { ward.manager }
   var reply = ward.by(client).swap(path_of(slot), @name(from), @name(to), other_path)
-  if by is not none and (@is_late(slot) or (in_return is some(other) and @is_late(other))) {
+  slots = [slot, in_return else slot]
+  if by is not none and slots.any(one => @is_late(one)) {
     expect refusal(reply) == "403 not_allowed"
     reply = ward.swap(path_of(slot), @name(from), @name(to), other_path)
+  } else if by is not none and slots.any(one => swapped.is_shorter(one, @present(one))) {
+    refused = refused else "409 below_minimum"
   }
 
   if is_accepted(reply, refused else "201") { self = swapped }

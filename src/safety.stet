@@ -175,6 +175,21 @@ fn State.keeps_minimums(self, unit: Reader, position: Int) -> Bool {
   )
 }
 
+// Whether a shift has enough of each required skill, or else as much as it had before.
+fn State.is_no_shorter(self, before: State, unit: Reader, position: Int) -> Bool {
+  settings = @units.get(unit.owner)?.read(unit) else return false
+  had = before.skills_on(unit, position) else return false
+  has = @skills_on(unit, position) else return false
+  settings.minimums.all(minimum => {
+    has.count(skills => skills.has(minimum.skill))
+      >= min(minimum.count, had.count(skills => skills.has(minimum.skill)))
+  })
+}
+
+fn State.skills_on(self, unit: Reader, position: Int) -> List<Skills>? {
+  @skills_present(unit, @shifts.get((unit.owner, position))?.read(unit)?.roster else [], position)
+}
+
 // Whether those who are present have enough of each required skill that this nurse has.
 fn State.does_without(self, unit: Reader, nurse: Str, position: Int) -> Bool {
   claim if @is_sent_away(unit.owner, nurse, position) {

@@ -267,6 +267,18 @@ pub State is saved_state.Stored {
       late_by_charge,
     )
 
+    nurses_keep_skills = shifts.all_changes(before.shifts, ((unit, position), old_row, new_row) => {
+      reader = private_rows.read_as(unit)
+      old_row?.read(reader)?.roster == new_row?.read(reader)?.roster
+        or before.may_run_shifts(tx.user_id, reader)
+        or after.is_no_shorter(before, reader, position)
+    })
+
+    tx.guard_rule(
+      "a nurse's change to a roster takes no required skill that the shift can't spare",
+      nurses_keep_skills,
+    )
+
     only_in_charge = selections.all_changes(before.selections, ((unit, _), _, _) => {
       before.may_run_shifts(tx.user_id, private_rows.read_as(unit))
     })

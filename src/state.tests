@@ -127,14 +127,14 @@ test "a nurse changes a roster only before its date" {
   date = time.date(Moment.epoch()).plus_days(days_ahead) else panic("that's a date")
   key: (Text, Int) = ("icu", ShiftId { date, period: each(calendar.Period.all) }.position())
   var before = icu()
-  before.shifts.put(key, Private("icu", Shift { roster: ["ann"] }))
+  before.shifts.put(key, Private("icu", Shift { roster: ["cy"] }))
 
   swapped = Private("icu", Shift { roster: ["di"] })
   may_change = who != "ann" or days_ahead == 1
   expect is_allowed_from(before, who, state => state.shifts.put(key, swapped)) == may_change
   expect is_allowed_from(before, who, state => state.shifts.remove(key)) == may_change
 
-  offered = Shift { roster: ["ann"], offers: [Offer { nurse: "ann", kind: :float }] }
+  offered = Shift { roster: ["cy"], offers: [Offer { nurse: "cy", kind: :float }] }
   expect is_allowed_from(before, who, state => state.shifts.put(key, Private("icu", offered)))
 }
 
@@ -159,6 +159,18 @@ test "a nurse changes a roster only while all of its turns by hand are canceled"
   key: (Text, Int) = ("icu", march_first().position())
   expect is_allowed_from(before, who, state => state.shifts.put(key, swapped))
     == (who == "cat" or is_canceled)
+}
+
+test "a nurse's change to a roster takes only a skill that's spare" {
+  (who, has_spare) = (each("mia", "cat", "di"), each(false, true))
+  key: (Text, Int) = ("icu", ShiftId { ..march_first(), period: :night }.position())
+  var before = icu()
+  before.hire("ed", :nurse, if has_spare { ["ecmo"] } else { [] })
+  before.shifts.put(key, Private("icu", Shift { roster: ["ann", "ed"] }))
+  swapped = Private("icu", Shift { roster: ["di", "ed"] })
+  expect is_allowed_from(before, who, state => state.shifts.put(key, swapped))
+    == (who != "di" or has_spare)
+  expect is_allowed_from(before, who, state => state.shifts.remove(key)) == (who != "di")
 }
 
 test "a unit is created only by someone whom the operator allows" {
