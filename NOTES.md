@@ -2,12 +2,7 @@
 
 ## Open questions about the spec
 
-- Should a replacement pass over a next nurse who is exempt or essential? Its ticket doesn't say so, but
-  rules 1, 2, 3 and 5 do. So it skips them as a selection would: they're added to `skipped`, and have the
-  turn waived or owe it.
-- May a turn be replaced on a shift that's below a minimum even with its nurse back, as after a sick call?
-  Rule 1 is taken to forbid it, so it gets `no_replacement`. The charge nurse can still cancel the turn
-  and give one by hand.
+None.
 
 ## Rules that must always hold
 
@@ -39,6 +34,7 @@
     instead.
 17. A replacement changes who goes, and never how many.
 18. Once I've been replaced, that selection never sends me again.
+19. A swap that a nurse records never takes a required skill that a shift can't spare.
 
 ## Other rules
 
@@ -92,6 +88,7 @@
 - After a swap, turns and debts stay with each nurse.
 - A nurse's late swap gets 403 even if it would also be refused for another reason, such as `has_turn`.
   A selection that sent nobody makes a swap late like any other.
+- A nurse's swap gets `below_minimum` only if neither of its shifts has another reason to refuse it.
 - A nurse who has a turn on a shift can't be swapped out or taken off its roster. One whose logged
   turn is on a shift that doesn't list them can be left off its roster. If they're put or swapped on,
   they aren't present.

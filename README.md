@@ -152,6 +152,9 @@ A nurse may record a swap of their own only if each shift in it is dated after t
 zone, and has no selection or turn but canceled ones. Otherwise they get 403 `not_allowed`, and have to
 ask a charge nurse or a manager.
 
+They also have to ask if it would leave either shift below a minimum, and shorter of that skill than
+before. That gets 409 `below_minimum`, and changes nothing.
+
 **An earlier swap needs no consent.** Either nurse records it alone, so a nurse can put a colleague on a
 shift, or by two swaps replace one colleague with another. The shift shows who recorded each.
 
@@ -285,8 +288,8 @@ doesn't cover code that compares or encodes whole rows, or the reason as it arri
 
 **Checked as it runs, and not proved:** that only the right roles change settings, exemptions and turns,
 that only a manager logs a turn or undoes a completed one, that only a unit's staff change its shifts,
-that no route lets a nurse make a late change to a roster, that a unit keeps a manager, and the limits
-on how much it stores.
+that no route lets a nurse make a late change to a roster or one that takes a skill that it can't spare,
+that a unit keeps a manager, and the limits on how much it stores.
 
 **Only tested:**
 - That the group is the largest that could go, and of those the nearest to the front. It's compared

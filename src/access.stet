@@ -85,6 +85,8 @@ pub fn Viewer.permit_swap_on(self, state: State, shift: ShiftId, now: Moment) {
   }
 }
 
+pub fn Viewer.may_leave_shift_short(self) -> Bool { may(@role, :run_shift) }
+
 pub fn Viewer.unit_id(self) -> Str { @reader.owner }
 
 pub fn Viewer.key(self, id: Str) -> (Text, Text) { (@unit_id(), id) }

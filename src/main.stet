@@ -22,6 +22,7 @@
 //   state.stet.
 // - A nurse changes a roster once its date has come, or while it has a selection or a turn. See the
 //   rules in state.stet, and the claim on `Viewer.permit_swap_on`.
+// - A nurse's swap takes a required skill that a shift can't spare. See the rules in state.stet.
 // - A turn counts twice, or counts once it's canceled. See the claims on `Rotation.standing`,
 //   `turns.complete` and `turns.cancel`, and the proved rules in state.stet.
 // - A canceled selection still affects someone's standing. See the proved rules in state.stet.

@@ -34,17 +34,27 @@ fn record(caller: SignedIn<Text>, request: Request, unit: Str, new: NewSwap) -> 
 
     swap = Swap { from: new.from, to: new.to, recorded_by: viewer.person_id, recorded_at: tx.now }
     var changed: List<ShiftId> = [new.shift]
-    hand_over(edit state, viewer, new.shift, swap)
+    var loses_skill = hand_over(edit state, viewer, new.shift, swap)
     if new.in_return is some(other) {
-      hand_over(edit state, viewer, other, Swap { ..swap, from: new.to, to: new.from })
+      returned = Swap { ..swap, from: new.to, to: new.from }
+      if hand_over(edit state, viewer, other, returned) { loses_skill = true }
       changed.push(other)
+    }
+
+    // This comes last, since a charge nurse couldn't record a swap that has another fault.
+    if loses_skill and not viewer.may_leave_shift_short() {
+      fail error.conflict(
+        "the swap would take a shift below a skill minimum, so ask a charge nurse to record it",
+        code: "below_minimum",
+      )
     }
 
     Created(SwappedView { shifts: changed.map(id => shifts.view_of(state, viewer, id)) }).respond()
   })
 }
 
-fn hand_over(edit state: State, viewer: Viewer, id: ShiftId, swap: Swap) {
+// Returns whether the shift has lost a required skill that it couldn't spare.
+fn hand_over(edit state: State, viewer: Viewer, id: ShiftId, swap: Swap) -> Bool {
   spec key = viewer.shift_key(id)
   claim state.shifts.differs_only_at((old state).shifts, key)
   claim if succeeds {
@@ -75,7 +85,8 @@ fn hand_over(edit state: State, viewer: Viewer, id: ShiftId, swap: Swap) {
   // be on the roster.
   has_sent_anyone = before.roster.any(nurse => lines.is_away(state, viewer, nurse, id))
     or viewer.has_live_manual_turn(state, id)
-  if has_sent_anyone and loses_required_skill(state, viewer, id, before, after) {
+  loses_skill = loses_required_skill(state, viewer, id, before, after)
+  if has_sent_anyone and loses_skill {
     fail error.conflict(
       "nurses have been sent away, and the swap would take the shift below a skill minimum",
       code: "below_minimum",
@@ -83,6 +94,7 @@ fn hand_over(edit state: State, viewer: Viewer, id: ShiftId, swap: Swap) {
   }
 
   state.shifts.put(viewer.shift_key(id), viewer.seal(after))
+  loses_skill
 }
 
 // Whether any skill is short afterward that wasn't as short before.

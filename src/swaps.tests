@@ -138,7 +138,7 @@ test "a shift's date comes at midnight in the unit's time zone" with scenarios {
 test "a selection closes just its own shift to a nurse's swaps, even if nobody goes"
     with scenarios {
   with_server(() => {
-    (ward, [ann, ..]) = small_ward()
+    (ward, [ann, bo, ..]) = small_ward()
     night = "2027-03-02/night"
     for shift in [tomorrow, night] { ward.schedule(shift, ["ann", "bo"]) }
     ward.require_skill("ecmo", 1)
@@ -147,7 +147,8 @@ test "a selection closes just its own shift to a nurse's swaps, even if nobody g
     expect ward.settle(first, "bo", "cancel").json_at("canceled") == "true"
 
     expect refusal(ward.by(ann).swap(tomorrow, "ann", "di")) == "403 not_allowed"
-    expect ward.by(ann).swap(night, "ann", "di").status() == 201
+    expect refusal(ward.by(ann).swap(night, "ann", "di")) == "409 below_minimum"
+    expect ward.by(bo).swap(night, "bo", "di").status() == 201
   })
 }
 
@@ -209,5 +210,21 @@ test "a nurse's swap that's late or can't be made says so, even if it would take
     expect bo.swap(tomorrow, "ann", "bo", in_return: later).status() == 404
     mia.schedule(later, ["di"])
     expect refusal(bo.swap(tomorrow, "ann", "bo", in_return: later)) == "409 not_on_roster"
+  })
+}
+
+test "when two nurses swap out at once, the shift keeps one with their skill" with scenarios {
+  with_server(() => {
+    (ward, [ann, bo, ..]) = small_ward()
+    expect ward.manager.patch("{ward.path}/staff/{ward.id("bo")}", `{"skills":["ecmo"]}`).status()
+      == 200
+    ward.require_skill("ecmo", 1)
+    ward.schedule(tomorrow, ["ann", "bo"])
+    statuses = simulate(only: [], () => tasks.map_index(2, at => match at {
+      0 => ward.by(ann).swap(tomorrow, "ann", "cy").status()
+      else => ward.by(bo).swap(tomorrow, "bo", "di").status()
+    }))
+
+    expect statuses.sorted() == [201, 409]
   })
 }
