@@ -1,0 +1,86 @@
+// Asks the built server to send everyone from very large shifts, where most can be spared and 30
+// required skills overlap. That's where the search for a group works hardest.
+import exec
+import json { Json }
+import settings
+import time
+import web
+
+data Joined is Json { token: Text }
+data Made is Json { id: Text }
+data Skip { reason: Text }
+data Selection is Json { id: Text, going: List<Made>, skipped: List<Skip>, unfilled: Int }
+data Shortfall { skill: Text }
+data Shift is Json { present: List<Made>, shortfalls: List<Shortfall> }
+data Minimum is Json { skill: Text, count: Int }
+
+// Starts the server, and waits until it says that it's ready.
+fn start() -> exec.Child {
+  program = settings.program("PROGRAM") else panic("PROGRAM isn't set")
+  options = exec.Start { output: :pipe, error: :inherit, overrides: exec.any_environment() }
+  :started(server) = exec.start(program, options) else panic("the server didn't start")
+  if Exec.stream(server, :output)?.next() is none { panic("the server didn't start") }
+  server
+}
+
+fn send(api: web.Client, method: Str, path: Url, body: Str) {
+  _ = api.request(path, web.Request { method, body: :bytes("application/json", body) })
+}
+
+// It has a nurse for each list of skills. Returns the unit's id and the nurses'.
+fn set_up_unit(api: web.Client, staff: [List<Int>], needed: Int) -> (Text, List<Text>) {
+  unit = api.post_json<Made>("/units", `{"name":"ICU","time_zone":"UTC","manager_name":"Mia"}`).id
+  minimums = List.filled_by(30, skill => Minimum { skill: "s{skill}", count: needed })
+  send(api, "PATCH", "/units/{unit}", json.object().put("minimums", minimums).finish())
+  nurses = staff.map(skills => {
+    body = json.object().put("name", "Nurse").put("skills", skills.map(skill => "s{skill}"))
+    api.post_json<Made>("/units/{unit}/staff", body.finish()).id
+  })
+
+  (unit, nurses)
+}
+
+// Cancels the selection afterward, and returns how long it took.
+fn select_everyone(api: web.Client, unit: Str, roster: List<Text>) -> Duration {
+  date = time.date(Clock.now())
+  send(api, "PUT", "/units/{unit}/shifts/{date}/day", json.object().put("roster", roster).finish())
+  wanted = json.object().put("kind", "float").put("count", roster.size).finish()
+  began = Clock.monotonic()
+  made = api.post_json<Selection>("/units/{unit}/shifts/{date}/day/selections", wanted)
+  took = Clock.monotonic() - began
+
+  shift = api.get_json<Shift>("/units/{unit}/shifts/{date}/day")
+  if made.going.size + made.unfilled != roster.size { panic("the places don't add up") }
+  if not shift.shortfalls.is_empty() { panic("the shift is short") }
+  if made.skipped.count(skip => skip.reason == "essential") != shift.present.size {
+    panic("someone stays who isn't essential")
+  }
+
+  send(api, "POST", "/units/{unit}/selections/{made.id}/cancel", "")
+  took
+}
+
+// Each has the first 20 skills, and a different five of the rest, in ascending order.
+fn staff_with_fives() -> List<List<Int>> {
+  skills = List.filled_by(30, skill => skill)
+  choices = List.filled_by(1 << 10, bits => {
+    skills.filter(skill => skill < 20 or ((bits >> (skill - 20)) & 1) == 1)
+  })
+
+  copy choices.filter(choice => choice.size == 25).sorted()[..200]
+}
+
+fn main() {
+  url = settings.url("URL") else panic("URL isn't set")
+  var api = web.Client { site: web.site(url) }
+  server = start()
+  token = api.post_json<Joined>("/join", `{"name":"mia","password":"a long password"}`).token
+  api.auth = web.bearer_from_secret(copy token, url)
+
+  (unit, nurses) = set_up_unit(api, staff_with_fives(), 3)
+  for size in [200, 120] {
+    Console.print("Selecting {size} took {select_everyone(api, unit, copy nurses[..size])}.")
+  }
+
+  if exec.stop(server, :term, 10s) is not :exited(0) { panic("the server didn't stop cleanly") }
+}
