@@ -1,3 +1,5 @@
+import random
+
 const both_then_each: List<Candidate> = [
   Candidate { place: 0, needs: [0, 1] },
   Candidate { place: 1, needs: [0] },
@@ -38,4 +40,22 @@ test "however soon it gives up, whoever it passed over couldn't also go" (
       expect passed.needs.any(need => others.count(place => skills[place][need]) == spares[need])
     }
   }
+}
+
+// A change that makes the search cheaper mustn't lower these.
+test "on hard shifts of 60, it fills this many places before it gives up" {
+  set_time_limit(5m)
+  var rng = random.new(1)
+  all_needs = List.filled_by(30, need => need)
+  sizes = [30, 40, 50].map(percent => {
+    line = List.filled_by(60, place => {
+      Candidate { place, needs: all_needs.filter(_ => rng.below(100) < percent) }
+    })
+
+    proposal = propose(line, all_needs.map(need => line.count(one => one.needs.has(need)) - 3), 60)
+    expect not proposal.is_complete
+    proposal.places.size
+  })
+
+  expect sizes == [48, 52, 54]
 }

@@ -2,6 +2,7 @@
 // required skills overlap. That's where the search for a group works hardest.
 import exec
 import json { Json }
+import random
 import settings
 import time
 import web
@@ -13,6 +14,8 @@ data Selection is Json { id: Text, going: List<Made>, skipped: List<Skip>, unfil
 data Shortfall { skill: Text }
 data Shift is Json { present: List<Made>, shortfalls: List<Shortfall> }
 data Minimum is Json { skill: Text, count: Int }
+
+const all_skills = List.filled_by(30, skill => skill)
 
 // Starts the server, and waits until it says that it's ready.
 fn start() -> exec.Child {
@@ -30,7 +33,7 @@ fn send(api: web.Client, method: Str, path: Url, body: Str) {
 // It has a nurse for each list of skills. Returns the unit's id and the nurses'.
 fn set_up_unit(api: web.Client, staff: [List<Int>], needed: Int) -> (Text, List<Text>) {
   unit = api.post_json<Made>("/units", `{"name":"ICU","time_zone":"UTC","manager_name":"Mia"}`).id
-  minimums = List.filled_by(30, skill => Minimum { skill: "s{skill}", count: needed })
+  minimums = all_skills.map(skill => Minimum { skill: "s{skill}", count: needed })
   send(api, "PATCH", "/units/{unit}", json.object().put("minimums", minimums).finish())
   nurses = staff.map(skills => {
     body = json.object().put("name", "Nurse").put("skills", skills.map(skill => "s{skill}"))
@@ -62,12 +65,23 @@ fn select_everyone(api: web.Client, unit: Str, roster: List<Text>) -> Duration {
 
 // Each has the first 20 skills, and a different five of the rest, in ascending order.
 fn staff_with_fives() -> List<List<Int>> {
-  skills = List.filled_by(30, skill => skill)
   choices = List.filled_by(1 << 10, bits => {
-    skills.filter(skill => skill < 20 or ((bits >> (skill - 20)) & 1) == 1)
+    all_skills.filter(skill => skill < 20 or ((bits >> (skill - 20)) & 1) == 1)
   })
 
   copy choices.filter(choice => choice.size == 25).sorted()[..200]
+}
+
+// Each has this many skills, so that hardly anyone can stand in for another.
+fn drawn_staff(edit rng: random.Rng, held: Int) -> List<List<Int>> {
+  common = rng.below(20)
+  List
+    .filled_by(200, _ => {
+      var skills = copy all_skills
+      rng.shuffle(edit skills[common..])
+      skills[..held].sorted()
+    })
+    .sorted()
 }
 
 fn main() {
@@ -82,5 +96,15 @@ fn main() {
     Console.print("Selecting {size} took {select_everyone(api, unit, copy nurses[..size])}.")
   }
 
+  var rng = random.new(2), slowest = 0s
+  for _ in 0..12 {
+    staff = drawn_staff(edit rng, 24 + rng.below(3))
+    (drawn, hired) = set_up_unit(api, staff, 3 + rng.below(3))
+    for size in [200, 60 + rng.below(140)] {
+      slowest = max(slowest, select_everyone(api, drawn, copy hired[..size]))
+    }
+  }
+
+  Console.print("With drawn skills, the slowest selection took {slowest}.")
   if exec.stop(server, :term, 10s) is not :exited(0) { panic("the server didn't stop cleanly") }
 }
