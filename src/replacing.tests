@@ -30,6 +30,12 @@ fn volunteer(ward: Ward, name: Str) {
     == 204
 }
 
+fn revoke_exemption(ward: Ward, name: Str) {
+  exemptions = "{ward.path}/staff/{ward.id(name)}/exemptions"
+  leave = ward.manager.get(exemptions).text_at("exemptions.0.id")
+  expect ward.manager.delete("{exemptions}/{leave}").status() == 204
+}
+
 test "a turn passes to the next nurse, and the first keeps their place" with scenarios {
   with_server(() => {
     (_, cat, bo) = ward_of_four()
@@ -221,9 +227,7 @@ test "a nurse who is back from leave can take a turn from the selection that wai
     cat.schedule(today, ["ann", "cy"])
     mia.exempt("bo", "2027-03-01")
     made = cat.select(today, 1)
-    exemptions = "{mia.path}/staff/{mia.id("bo")}/exemptions"
-    leave = mia.manager.get(exemptions).text_at("exemptions.0.id")
-    expect mia.manager.delete("{exemptions}/{leave}").status() == 204
+    revoke_exemption(mia, "bo")
     cat.schedule(today, ["ann", "bo", "cy"])
 
     expect going(cat.pass_on(made, "cy")) == ["cy canceled", "bo assigned"]
@@ -271,5 +275,45 @@ test "when two people replace turns at once, the one spare nurse takes just one"
 
     expect statuses.sorted() == [200, 409] and events(cat, "di") == ["assigned"]
     expect going(cat.manager.get(path_of(cat, made))).count(one => one.ends_with("assigned")) == 2
+  })
+}
+
+test "a replacement sends an essential nurse who can now be spared" with scenarios {
+  with_server(() => {
+    (mia, _, _) = ward_of_four()
+    set_skills(mia, "bo", ["ecmo"])
+    made = mia.select(today, 2)
+    expect names(made, "going") == ["ann", "cy"] and names(made, "skipped") == ["bo"]
+
+    reply = mia.pass_on(made, "ann")
+    expect going(reply) == ["ann canceled", "cy assigned", "bo assigned"]
+    expect reply.text_at("going.2.reason") == "owed_turn"
+    expect reply.json_at("skipped") == made.json_at("skipped")
+    expect not mia.order(tomorrow).contains("owes_since") and events(mia, "di").is_empty()
+    expect mia.manager.get(mia.shift(today)).json_at("shortfalls") == "[]"
+
+    expect going(mia.pass_on(made, "bo")).last() == "di assigned"
+    expect mia.owes_since("bo") == "2027-03-01"
+    expect refusal(mia.pass_on(made, "di")) == "409 no_replacement"
+  })
+}
+
+test "a replacement leaves out a skipped nurse who was exempt then, or is now" with scenarios {
+  was_exempt = each(true, false)
+  with_server(() => {
+    (mia, _, _) = ward_of_four()
+    if was_exempt { mia.exempt("ann", "2027-03-01") }
+    made = mia.select(today, 1)
+    set_skills(mia, "di", ["ecmo"])
+    if was_exempt { revoke_exemption(mia, "ann") } else { mia.exempt("ann", "2027-03-01") }
+
+    for (from, to) in [("bo", "cy"), ("cy", "di")] {
+      reply = mia.pass_on(made, from)
+      expect going(reply).last() == "{to} assigned"
+      expect reply.json_at("skipped") == made.json_at("skipped")
+    }
+
+    expect refusal(mia.pass_on(made, "di")) == "409 no_replacement"
+    expect events(mia, "ann") == [if was_exempt { "waived" } else { "deferred" }]
   })
 }
