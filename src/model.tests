@@ -357,9 +357,11 @@ fn Model.send(
   slot: Slot,
   kind: Str,
   going: [Waiting],
-  skipped: [Waiting],
+  passed: [Waiting],
   is_filled: Bool,
 ) {
+  earlier = @parts_of(reply.text_at("id"))
+  skipped = passed.filter(one => not earlier.any(made => made.skipped.has(one.at)))
   deferred = skipped.filter(one => one.owes(going, is_filled))
 
   // Someone who is absent can't offer, so they're never ahead of a volunteer.
@@ -528,8 +530,13 @@ fn Model.pass_on(edit self, ward: Ward, which: Int, at: Int) {
   }
 
   present = (@present(made.slot) + [at]).filter(one => not @workers[one].has_left)
-  listed = @parts_of(made.id).flat_map(one => one.going + one.skipped)
-  line = @line(made.slot, made.kind, present.filter(other => not listed.has(other)))
+  left_out = @parts_of(made.id).flat_map(one => {
+    one.going + one.skipped.filter(
+      other => one.waived.has(other) or @is_exempt(other, made.slot, made.kind)
+    )
+  })
+
+  line = @line(made.slot, made.kind, present.filter(other => not left_out.has(other)))
   place = line.find_where(one => {
     kept = present.filter(other => other != one.at)
     not one.is_exempt and minimums.all(((skill, needed)) => @holders(kept, skill) >= needed)
@@ -681,6 +688,25 @@ fn Model.work_on_a_shift(edit self, edit ward: Ward, edit rng: random.Rng) {
   }
 }
 
+// Passes several turns on, on a new shift where many have offered.
+fn Model.replace_repeatedly(edit self, ward: Ward, edit rng: random.Rng, slot: Slot) {
+  @schedule(ward, slot, @staff().filter(_ => rng.below(8) > 0))
+  for at in @staff().filter(_ => rng.below(3) == 0) { @offer(ward, slot, "float", at) }
+  @select(ward, slot, "float", 1 + rng.below(3))
+  for _ in 0..5 {
+    at = @any_worker(edit rng)
+    match rng.below(8) {
+      0 => @exempt(ward, at, Leave { from: slot.0, through: slot.0, kind: none })
+      1 => @revoke_latest(ward, at)
+      2 => if @plan(slot).offers.first() is some((who, kind)) { @withdraw(ward, slot, kind, who) }
+      else => {}
+    }
+
+    @pass_on_any(ward, edit rng)
+    @check_line(ward.order(path_of(slot)), "order", slot, "float")
+  }
+}
+
 const first_hires: List<List<Text>> = [
   ["ecmo", "vent"],
   [],
@@ -691,7 +717,9 @@ const first_hires: List<List<Text>> = [
   ["vent"],
 ]
 
-fn run_for(days: Int, order: Str, is_shared: Bool, seed: Int) {
+type Work = everything | replacements
+
+fn run_for(days: Int, order: Str, is_shared: Bool, seed: Int, work: Work = :everything) {
   var rng = random.new(seed)
   with_server(() => {
     var ward = new_ward(), model = Model { counts_turns: order == "fewest_recent", is_shared }
@@ -704,7 +732,13 @@ fn run_for(days: Int, order: Str, is_shared: Bool, seed: Int) {
     )
 
     for _ in 0..days {
-      for _ in 0..2 { model.work_on_a_shift(edit ward, edit rng) }
+      for period in 0..2 {
+        match work {
+          :everything => model.work_on_a_shift(edit ward, edit rng)
+          :replacements => model.replace_repeatedly(ward, edit rng, (model.today, period))
+        }
+      }
+
       wait(day)
       model.today += 1
     }
@@ -714,6 +748,11 @@ fn run_for(days: Int, order: Str, is_shared: Bool, seed: Int) {
 test "a month of selections agrees with the model" with scenarios {
   set_time_limit(5m)
   run_for(28, each("longest_ago", "fewest_recent"), each(false, true), each(1, 2))
+}
+
+test "weeks of replacements agree with the model" with scenarios {
+  set_time_limit(5m)
+  run_for(21, each("longest_ago", "fewest_recent"), false, 1, :replacements)
 }
 
 // `stet test --for 5m` tries new weeks.

@@ -212,17 +212,18 @@ fn save_replacement(
   }
 }
 
-// Someone whose turn was waived while they were absent isn't in `skipped`, so they can be reached
-// again once they're present.
+// Only a turn from this selection or an exemption keeps a nurse out, and never having been
+// essential. Someone whose turn was waived while they were absent isn't in `skipped`, so they can
+// be reached again once they're present.
 spec fn is_left_out(made: Selection, nurse: Nurse) -> Bool {
-  was_passed(nurse, made.skips, made.waived_absent) or any pick in made.picks {
+  is_excused(nurse, made.skips, made.waived_absent) or any pick in made.picks {
     pick.nurse == nurse.id
-      or (pick.replaces is some(one) and was_passed(nurse, one.skips, one.waived_absent))
+      or (pick.replaces is some(one) and is_excused(nurse, one.skips, one.waived_absent))
   }
 }
 
-spec fn was_passed(nurse: Nurse, skips: [Skip], waived_absent: [Text]) -> Bool {
-  (any skip in skips { skip.nurse == nurse.id })
+spec fn is_excused(nurse: Nurse, skips: [Skip], waived_absent: [Text]) -> Bool {
+  (any skip in skips { skip.nurse == nurse.id and (skip.reason is :exempt or nurse.is_exempt) })
     or (nurse.is_absent and waived_absent.has(nurse.id))
 }
 
