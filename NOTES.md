@@ -35,6 +35,7 @@ None.
 17. A replacement changes who goes, and never how many.
 18. Once I've been replaced, that selection never sends me again.
 19. A swap that a nurse records never takes a required skill that a shift can't spare.
+20. A replacement never passes me as essential when I could be spared.
 
 ## Other rules
 
@@ -53,8 +54,6 @@ None.
   turns stand.
 - A replacement's turn and skips count as given when it's made, and not when its selection was. So its
   turn pays a debt from in between, and a turn from in between on an earlier shift doesn't pay its debts.
-- A replacement leaves its selection's earlier skips as they are, even of a nurse who could now go, or of
-  a volunteer who owed nothing and whose own turn has now come.
 - A nurse who has been replaced can still be sent by another selection on that shift, or by hand.
 - A nurse whose turn was waived can get a real one on that shift, if it's of the other kind or the
   exemption has been deleted, and their standing then shows both. If they weren't in `skipped`, since they

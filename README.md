@@ -111,9 +111,11 @@ These limits are by design:
 
 A charge nurse can **replace** them while their turn is `assigned`, with a `note` like those below. Their
 turn is canceled, so they're present again and keep their place and any debt. It goes to the next nurse in
-that shift's line as it stands now, leaving out anyone in the selection's `going` or `skipped`. That nurse
-is added to `going` with `replaces: {nurse, by, at, note}`, and has a turn like any other. The selection's
-`count` and `unfilled` stay as they were.
+that shift's line as it stands now. That nurse is added to `going` with `replaces: {nurse, by, at, note}`,
+and has a turn like any other. The selection's `count` and `unfilled` stay as they were.
+
+It leaves out anyone in `going`, and anyone in `skipped` who was exempt then or is now. **A nurse who was
+skipped as essential is considered again.** If they go, the turn pays their debt, and they stay in `skipped`.
 
 Anyone on the way who is essential or exempt is treated as in a selection of one. They owe the turn or
 have it waived, and are added to `skipped` if they're present. Canceling the selection undoes that too.

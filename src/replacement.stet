@@ -91,8 +91,11 @@ fn send_next(edit state: State, viewer: Viewer, id: Str, made: Selection, blank:
           })
           and if succeeds {
             selection.choose_next(line, left_out, settings.minimums, settings.turn_rules.order)
-                is some(decisions)
-              and records_last(state, unit_id, id, made, decisions)
+                is some(choice)
+              and any decisions: List<Decision> {
+                drops_repeats(made, choice, decisions)
+                  and records_last(state, unit_id, id, made, decisions)
+              }
           }
       }
   }
@@ -100,13 +103,14 @@ fn send_next(edit state: State, viewer: Viewer, id: Str, made: Selection, blank:
   unit = viewer.unit(state)
   scheduled = viewer.shift(state, made.shift) else panic("a selection's shift has a roster")
   line = lines.line_to_select(state, viewer, made.shift, scheduled, made.kind)
-  decisions = selection.choose_next(
+  choice = selection.choose_next(
     line,
-    already_reached(made, line),
+    left_out_of(made, line),
     unit.minimums,
     unit.turn_rules.order,
   ) else fail error.conflict("nobody else can take the turn", code: "no_replacement")
 
+  decisions = without_repeats(made, choice)
   prove decisions.size == line.size and every at, one in decisions { one.nurse == line[at] }
   prove every one in decisions {
     if event_for(one) is some(event) {
@@ -223,20 +227,49 @@ spec fn is_left_out(made: Selection, nurse: Nurse) -> Bool {
 }
 
 spec fn is_excused(nurse: Nurse, skips: [Skip], waived_absent: [Text]) -> Bool {
-  (any skip in skips { skip.nurse == nurse.id and (skip.reason is :exempt or nurse.is_exempt) })
-    or (nurse.is_absent and waived_absent.has(nurse.id))
+  (any skip in skips {
+    skip.nurse == nurse.id and (skip.reason is :exempt or nurse.is_exempt)
+  }) or (nurse.is_absent and waived_absent.has(nurse.id))
 }
 
-fn already_reached(made: Selection, line: [Nurse]) -> List<Text> {
+fn left_out_of(made: Selection, line: [Nurse]) -> List<Text> {
   proved require line.all_distinct(nurse => nurse.id)
   claim every nurse in line { result.has(nurse.id) == is_left_out(made, nurse) }
 
   (skips, waived) = (made.all_skips(), made.all_waived_absent())
-  reached = line.filter(nurse => {
+  found = line.filter(nurse => {
     made.has_picked(nurse.id)
-      or skips.any(skip => skip.nurse == nurse.id)
+      or skips.any(skip => skip.nurse == nurse.id and (nurse.is_exempt or skip.reason is :exempt))
       or (nurse.is_absent and waived.has(nurse.id))
   })
 
-  reached.map(nurse => copy nurse.id)
+  found.map(nurse => copy nurse.id)
+}
+
+// Whether a decision only skips an essential nurse as the selection already has.
+spec fn is_repeat(made: Selection, one: Decision) -> Bool {
+  one.outcome is :essential(_) and any skip in made.all_skips() { skip.nurse == one.nurse.id }
+}
+
+spec fn drops_repeats(made: Selection, choice: [Decision], kept: [Decision]) -> Bool {
+  kept.size == choice.size and every at, one in choice {
+    kept[at].nurse == one.nurse
+      and if is_repeat(made, one) { kept[at].outcome is :not_reached } else { kept[at] == one }
+  }
+}
+
+fn without_repeats(made: Selection, choice: [Decision]) -> List<Decision> {
+  claim drops_repeats(made, choice, result)
+  claim every skill: Skill {
+    selection.staying(result, skill) == selection.staying(choice, skill)
+  }
+
+  skips = made.all_skips()
+  choice.map(one => {
+    if one.outcome is :essential(_) and skips.any(skip => skip.nurse == one.nurse.id) {
+      Decision { ..one, outcome: :not_reached }
+    } else {
+      copy one
+    }
+  })
 }
