@@ -318,3 +318,49 @@ test "a replacement leaves out a skipped nurse who was exempt then, or is now" w
     expect events(mia, "ann") == [if was_exempt { "waived" } else { "deferred" }]
   })
 }
+
+test "an essential volunteer owes one turn once a replacement passes their own place"
+    with scenarios {
+  with_server(() => {
+    (mia, _, _) = ward_of_four()
+    for name in ["ann", "di"] { volunteer(mia, name) }
+    made = mia.select(today, 1)
+    expect going(made) == ["di assigned"] and names(made, "skipped") == ["ann"]
+    expect made.json_at("skipped.0.owes_turn") == "false"
+
+    for (from, to) in [("di", "bo"), ("bo", "cy")] {
+      reply = mia.pass_on(made, from)
+      expect going(reply).last() == "{to} assigned"
+      expect reply.json_at("skipped") == made.json_at("skipped").replace("false", "true")
+      expect mia.owes_since("ann") == "2027-03-01" and events(mia, "ann") == ["deferred"]
+    }
+
+    expect mia.manager.post("{path_of(mia, made)}/cancel", "").status() == 200
+    expect mia.owes_since("ann") is none and events(mia, "ann").is_empty()
+  })
+}
+
+test "an essential volunteer owes nothing while only volunteers go" with scenarios {
+  with_server(() => {
+    (mia, _, _) = ward_of_four()
+    for name in ["ann", "cy", "di"] { volunteer(mia, name) }
+    made = mia.select(today, 1)
+    reply = mia.pass_on(made, "cy")
+    expect going(reply) == ["cy canceled", "di assigned"]
+    expect reply.text_at("going.1.reason") == "volunteered"
+    expect names(reply, "skipped") == ["ann"] and reply.json_at("skipped.0.owes_turn") == "false"
+    expect mia.owes_since("ann") is none
+  })
+}
+
+test "a skip keeps its place and its skills when the nurse comes to owe" with scenarios {
+  with_server(() => {
+    ward = icu()
+    for name in ["ann", "ed"] { volunteer(ward, name) }
+    made = ward.select(today, 1)
+    ward.require_skill("vent", 3)
+    reply = ward.pass_on(made, "ed")
+    expect names(reply, "skipped") == ["ann", "bo"]
+    expect reply.json_at("skipped.0") == made.json_at("skipped.0").replace("false", "true")
+  })
+}
