@@ -362,7 +362,9 @@ fn Model.send(
 ) {
   earlier = @parts_of(reply.text_at("id"))
   skipped = passed.filter(one => not earlier.any(made => made.skipped.has(one.at)))
-  deferred = skipped.filter(one => one.owes(going, is_filled))
+  deferred = passed.filter(one => {
+    one.owes(going, is_filled) and not earlier.any(made => made.deferred.has(one.at))
+  })
 
   // Someone who is absent can't offer, so they're never ahead of a volunteer.
   in_this_line = @selections.filter(made => made.slot == slot and (made.kind == kind or @is_shared))
@@ -399,7 +401,10 @@ fn Model.send(
     expect reply.text_at("skipped.{place}.reason")
       == if one.is_exempt { "exempt" } else { "essential" }
     expect reply.json_at("skipped.{place}.skills") == json.encode(needed)
-    expect reply.json_at("skipped.{place}.owes_turn") == "{deferred.has(one)}"
+  }
+
+  for place, at in parts.flat_map(one => copy one.skipped) {
+    expect reply.json_at("skipped.{place}.owes_turn") == "{parts.any(one => one.deferred.has(at))}"
   }
 }
 

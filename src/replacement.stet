@@ -96,6 +96,7 @@ fn send_next(edit state: State, viewer: Viewer, id: Str, made: Selection, blank:
                 drops_repeats(made, choice, decisions)
                   and records_last(state, unit_id, id, made, decisions)
               }
+              and gives_one_debt(old state, state, unit_id, blank.id, made, choice)
           }
       }
   }
@@ -136,6 +137,28 @@ fn send_next(edit state: State, viewer: Viewer, id: Str, made: Selection, blank:
       minimum.skill,
       id,
     )
+  }
+}
+
+// Whether each nurse who owes the turn gets a debt under this id, unless they already have one from
+// the selection, and then gets no other.
+spec fn gives_one_debt(
+  before: State,
+  after: State,
+  unit: Text,
+  id: Text,
+  made: Selection,
+  choice: [Decision],
+) -> Bool {
+  every one in choice {
+    if one.outcome is :essential(why) and why.owes_turn {
+      key: MarkKey = (unit, one.nurse.id, made.shift.position(), id)
+      if any skip in made.all_skips() { skip.nurse == one.nurse.id and skip.owes_turn } {
+        after.marks.row(key) == before.marks.row(key)
+      } else {
+        after.event_at(key) == :deferred
+      }
+    }
   }
 }
 

@@ -185,12 +185,13 @@ pub spec fn can_go(nurse: Nurse, line: [Nurse], minimums: [Minimum]) -> Bool {
 }
 
 // Whether just the nurse at `next` goes, and those ahead who aren't left out are skipped because
-// they can't. An essential one owes the turn, unless they offered to take it.
+// they can't. An essential one owes the turn, unless it was only theirs because they offered.
 pub spec fn sends_next(
   decisions: [Decision],
   line: [Nurse],
   left_out: [Text],
   minimums: [Minimum],
+  order: Order,
   next: Int,
 ) -> Bool {
   decisions.size == line.size and 0 <= next < line.size and every at, one in decisions {
@@ -206,7 +207,7 @@ pub spec fn sends_next(
       } else {
         not can_go(one.nurse, line, minimums)
           and one.outcome is :essential(why)
-          and (why.owes_turn or one.nurse.has_offered)
+          and why.owes_turn == (not one.nurse.has_offered or (not line[next].has_offered and is_due_before(one.nurse, line[next], order)))
       }
   }
 }
@@ -222,7 +223,7 @@ pub fn choose_next(
   claim (result is none)
     == every nurse in line { left_out.has(nurse.id) or not can_go(nurse, line, minimums) }
   claim if result is some(decisions) {
-    any next in 0..line.size { sends_next(decisions, line, left_out, minimums, next) }
+    any next in 0..line.size { sends_next(decisions, line, left_out, minimums, order, next) }
   }
 
   // The unit keeps its required skills.
@@ -247,7 +248,7 @@ pub fn choose_next(
   })
 
   prove every at in 0..line.size { is_reached(picked, at, 1) == (at <= next) }
-  prove sends_next(decisions, line, left_out, minimums, next)
+  prove sends_next(decisions, line, left_out, minimums, order, next)
   prove every minimum in minimums { staying(decisions, minimum.skill) >= minimum.count } by {
     one_leaves(decisions, line, next, minimum.skill)
   }
