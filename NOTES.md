@@ -35,7 +35,7 @@ None.
 17. A replacement changes who goes, and never how many.
 18. Once I've been replaced, that selection never sends me again.
 19. A swap that a nurse records never takes a required skill that a shift can't spare.
-20. A replacement never passes me as essential when I could be spared.
+20. A replacement never passes me as essential when I could be spared, and if my own turn has come, I owe it.
 
 ## Other rules
 
@@ -54,6 +54,7 @@ None.
   turns stand.
 - A replacement's turn and skips count as given when it's made, and not when its selection was. So its
   turn pays a debt from in between, and a turn from in between on an earlier shift doesn't pay its debts.
+- A replacement gives a nurse no second debt from its selection, even if the first has been paid.
 - A nurse who has been replaced can still be sent by another selection on that shift, or by hand.
 - A nurse whose turn was waived can get a real one on that shift, if it's of the other kind or the
   exemption has been deleted, and their standing then shows both. If they weren't in `skipped`, since they

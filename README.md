@@ -119,6 +119,8 @@ skipped as essential is considered again.** If they go, the turn pays their debt
 
 Anyone on the way who is essential or exempt is treated as in a selection of one. They owe the turn or
 have it waived, and are added to `skipped` if they're present. Canceling the selection undoes that too.
+One who is already listed stays as they are, except that `owes_turn` can become true, as when a volunteer's
+own turn comes. A selection and its replacements give a nurse one debt at most.
 
 The refusals, in order, are 404 for a nurse who isn't in `going`, `already_completed` or
 `already_canceled`, and `no_replacement`. They change nothing. **A shift that would be below a minimum even
@@ -259,14 +261,16 @@ or a change to the staff or the minimums, can still leave the shift short.
 **Proved, for a replacement:**
 - As many go as before. That nurse's turn is canceled, one other nurse gets an assigned turn, and no other
   entry that was in a history changes.
-- The new nurse is the first in the stored line who isn't already in `going` or `skipped`, isn't exempt,
-  and leaves the shift with its required skills. If there's such a nurse, the choice finds them.
+- The new nurse is the first in the stored line who isn't already in `going`, wasn't skipped as exempt,
+  isn't exempt now, and leaves the shift with its required skills. If there's such a nurse, the choice finds them.
 - Everyone ahead of the new nurse is skipped, unless the selection had already chosen or passed them, and
-  nobody else is. An exempt one has the turn waived, and an essential one who didn't volunteer gets a debt.
+  nobody behind is. An exempt one who is newly skipped has the turn waived.
+- An essential nurse who is ahead and isn't left out owes the turn if they didn't volunteer, or were due
+  before a new nurse who didn't. They then get a debt, unless the selection has already given them one.
 
 **That a replacement is accepted when it should be is only tested.** So is that the replaced nurse's
 skills count again when the choice is made. So are which refusal is given, the `by`, `at` and `note` that
-are saved, which skills a skip lists, and when a skipped volunteer owes.
+are saved, which skills a skip lists, and that `skipped` shows each nurse once, with any debt.
 
 **Proved, for a turn by hand or a log:**
 - A turn by hand is given exactly when the shift is no later than tomorrow's, and the nurse is present,

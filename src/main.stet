@@ -5,6 +5,9 @@
 //   state.stet, and the claims on `selection.choose`.
 // - A replacement does either of those, changes how many go, or sends a nurse whom that selection
 //   has already chosen. See the proved rules in state.stet, and the claims in replacement.stet.
+// - A replacement passes a nurse who could be spared, or leaves one whose turn has come with no
+//   debt or with two. See the claims on `send_next` in replacement.stet, and on
+//   `selection.choose_next`.
 // - A turn by hand takes a skill that its shift can't spare, or a nurse who is absent or exempt.
 //   See the proved rules in state.stet, and the claims on `manual.give`.
 // - A nurse has two turns on one shift, however they were recorded. See the proved rules in

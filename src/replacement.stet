@@ -121,6 +121,12 @@ fn send_next(edit state: State, viewer: Viewer, id: Str, made: Selection, blank:
   }
 
   save_replacement(edit state, viewer, id, made, blank, decisions)
+  prove every one in decisions {
+    key: MarkKey = (unit_id, one.nurse.id, position, blank.id)
+    if event_for(one) is none { state.marks.row(key) == (old state).marks.row(key) }
+  }
+
+  prove gives_one_debt(old state, state, unit_id, blank.id, made, choice)
   prove every minimum in unit.minimums {
     scheduled.roster.count(nurse => state.brings_skill(unit_id, nurse, position, minimum.skill))
       >= minimum.count
@@ -269,9 +275,11 @@ fn left_out_of(made: Selection, line: [Nurse]) -> List<Text> {
   found.map(nurse => copy nurse.id)
 }
 
-// Whether a decision only skips an essential nurse as the selection already has.
+// Whether a decision skips an essential nurse again, and brings them no first debt.
 spec fn is_repeat(made: Selection, one: Decision) -> Bool {
-  one.outcome is :essential(_) and any skip in made.all_skips() { skip.nurse == one.nurse.id }
+  one.outcome is :essential(why) and any skip in made.all_skips() {
+    skip.nurse == one.nurse.id and (skip.owes_turn or not why.owes_turn)
+  }
 }
 
 spec fn drops_repeats(made: Selection, choice: [Decision], kept: [Decision]) -> Bool {
@@ -289,7 +297,10 @@ fn without_repeats(made: Selection, choice: [Decision]) -> List<Decision> {
 
   skips = made.all_skips()
   choice.map(one => {
-    if one.outcome is :essential(_) and skips.any(skip => skip.nurse == one.nurse.id) {
+    if one.outcome is :essential(why)
+        and skips.any(
+          skip => skip.nurse == one.nurse.id and (skip.owes_turn or not why.owes_turn)
+        ) {
       Decision { ..one, outcome: :not_reached }
     } else {
       copy one

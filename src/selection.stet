@@ -207,7 +207,9 @@ pub spec fn sends_next(
       } else {
         not can_go(one.nurse, line, minimums)
           and one.outcome is :essential(why)
-          and why.owes_turn == (not one.nurse.has_offered or (not line[next].has_offered and is_due_before(one.nurse, line[next], order)))
+          and why.owes_turn
+            == (not one.nurse.has_offered
+              or (not line[next].has_offered and is_due_before(one.nurse, line[next], order)))
       }
   }
 }

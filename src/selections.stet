@@ -71,7 +71,7 @@ fn view_of(state: State, viewer: Viewer, id: Str) -> SelectionView {
     }
   })
 
-  skipped = made.all_skips().map(skip => SkipView {
+  skipped = made.listed_skips().map(skip => SkipView {
     id: skip.nurse,
     name: named(state, viewer, skip.nurse).name,
     reason: skip.reason,

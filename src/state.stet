@@ -129,9 +129,21 @@ pub fn Selection.pick_of(self, nurse: Str) -> read Pick? {
   @picks.first_where(pick => pick.nurse == nurse)
 }
 
-// Its own skips, and then those of each replacement.
+// Its own skips, and then those of each replacement. A volunteer who owed nothing at first has a
+// second one once their own turn has come.
 pub fn Selection.all_skips(self) -> List<Skip> {
   @skips + @picks.flat_map(pick => pick.replaces?.skips else [])
+}
+
+// Each nurse's first skip, which owes the turn if any of theirs does.
+pub fn Selection.listed_skips(self) -> List<Skip> {
+  var by_nurse = Map<Text, Skip>()
+  for skip in @all_skips() {
+    edit first = by_nurse.get_or_insert(skip.nurse, skip)
+    if skip.owes_turn { first.owes_turn = true }
+  }
+
+  by_nurse.values()
 }
 
 pub fn Selection.all_waived_absent(self) -> List<Text> {
