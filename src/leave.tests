@@ -335,3 +335,67 @@ test "everyone stands the same whether or not those who are exempt are on the ro
     for name in team { expect events(wards[1], name) == events(wards[0], name) }
   })
 }
+
+// Three units have the same rosters, offers and exemptions. The first makes selections of one, the
+// second sends the same nurses by hand, and the third logs them all at the end, latest shift first.
+test "the same turns are waived, however a colleague's turn is recorded" (
+  counts_turns: Bool,
+  is_shared: Bool,
+  seed: u32,
+) with scenarios {
+  set_time_limit(5m)
+  var rng = random.new(seed)
+  with_server(() => {
+    team = ["ann", "bo", "cy", "di", "ed"]
+    wards = ["mia", "yan", "zed"].map(manager => ward_of(team, manager: manager))
+    rules = json.object()
+      .put("order", if counts_turns { "fewest_recent" } else { "longest_ago" })
+      .put("recent_days", 1 + rng.below(20))
+      .put("shared_rotation", is_shared)
+    settings = json.object().object("turn_rules", rules).finish()
+    for ward in wards {
+      expect ward.manager.patch(ward.path, settings).status() == 200
+    }
+
+    shifts = List.filled_by(20, at => shift(at + 1))
+    var log = List<(Str, Str, Str)>()
+    for day in 1..=20 {
+      exempt = team.filter(_ => rng.below(3) == 0)
+      covered = [none, some("float"), some("stay_home")][rng.below(3)]
+      working = team.filter(_ => rng.below(5) > 0)
+      offers = working.filter(name => not exempt.has(name) and rng.below(8) == 0)
+      for ward in wards {
+        ward.schedule(shift(day), working)
+        for name in exempt { ward.exempt(name, date(day), from: date(day), kind: covered) }
+        for name in offers {
+          offer = "{ward.shift(shift(day))}/volunteers/float/{ward.id(name)}"
+          expect ward.manager.put(offer, "").status() == 204
+        }
+      }
+
+      var given = List<(Str, Str, Str)>()
+      for _ in 0..=rng.below(3) {
+        kind = ["float", "float", "stay_home"][rng.below(3)]
+        made = wards[0].select(shift(day), 1, kind)
+        going = names(made, "going")
+        if going.is_empty() {
+          cancel = "{wards[0].path}/selections/{made.text_at("id")}/cancel"
+          expect wards[0].manager.post(cancel, "").status() == 200
+          continue
+        }
+
+        name = team[team.find_where(one => going.has(one)) else panic("they're on the team")]
+        expect wards[1].give(shift(day), name, kind).status() == 201
+        given.push((name, shifts[day - 1], kind))
+      }
+
+      log = given + log
+    }
+
+    expect wards[2].log(log).status() == 201
+    for name in team {
+      waived = wards.map(ward => events(ward, name).filter(event => event.starts_with("waived")))
+      expect waived[1] == waived[0] and waived[2] == waived[0]
+    }
+  })
+}

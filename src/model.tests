@@ -117,6 +117,12 @@ fn Model.is_away(self, at: Int, slot: Slot) -> Bool {
   @selections.any(made => made.slot == slot and made.has_sent(at))
 }
 
+fn Model.has_had_turn(self, at: Int, slot: Slot, kind: Str) -> Bool {
+  @selections.any(
+    made => made.slot == slot and (made.kind == kind or @is_shared) and made.has_sent(at)
+  )
+}
+
 fn Model.staff(self) -> List<Int> {
   List.filled_by(@workers.size, at => at).filter(at => not @workers[at].has_left)
 }
@@ -367,11 +373,7 @@ fn Model.send(
   })
 
   // Someone who is absent can't offer, so they're never ahead of a volunteer.
-  in_this_line = @selections.filter(made => made.slot == slot and (made.kind == kind or @is_shared))
-  absent = @staff().filter(at => {
-    not @present(slot).has(at) and not in_this_line.any(made => made.has_sent(at))
-  })
-
+  absent = @staff().filter(at => not @present(slot).has(at) and not @has_had_turn(at, slot, kind))
   passed_absent = @line(slot, kind, absent).filter(one => {
     not is_filled or (not going[going.size - 1].offered and one.due < going[going.size - 1].due)
   })
@@ -443,6 +445,13 @@ fn Model.bar_to_turn(self, at: Int, slot: Slot, kind: Str) -> Text? {
   if @is_exempt(at, slot, kind) { "409 exempt" } else { none }
 }
 
+// Whose turns a selection of one would waive, if it sent this nurse.
+fn Model.waived_by(self, at: Int, slot: Slot, kind: Str) -> List<Int> {
+  line = @line(slot, kind, @staff().filter(other => not @has_had_turn(other, slot, kind)))
+  place = line.find_where(one => one.at == at) else panic("they're in line")
+  line[..place].filter(one => one.is_exempt).map(one => one.at)
+}
+
 fn Model.give(edit self, ward: Ward, slot: Slot, kind: Str, at: Int) {
   expected = if @workers[at].has_left {
     "400 unknown_nurse"
@@ -460,7 +469,14 @@ fn Model.give(edit self, ward: Ward, slot: Slot, kind: Str, at: Int) {
   if not is_accepted(reply, expected) { return }
   line = @line(slot, kind, @present(slot)).map(one => @name(one.at))
   expect names(reply, "passed_over") == line[..line.find(@name(at)) else panic("they're in line")]
-  @selections.push(Made { id: reply.text_at("id"), way: :by_hand, slot, kind, assigned: [at] })
+  @selections.push(Made {
+    id: reply.text_at("id"),
+    way: :by_hand,
+    slot,
+    kind,
+    assigned: [at],
+    waived: @waived_by(at, slot, kind),
+  })
 }
 
 fn Model.log(edit self, ward: Ward, kind: Str, entries: [(Int, Slot)]) {
@@ -486,12 +502,16 @@ fn Model.log(edit self, ward: Ward, kind: Str, entries: [(Int, Slot)]) {
       return
     }
 
-    id = if reply.status() == 201 { reply.text_at("turns.{place}.id") } else { "" }
-    logged.selections.push(Made { id, way: :logged, slot, kind, completed: [at] })
+    logged.selections.push(Made { id: "", way: :logged, slot, kind, completed: [at] })
   }
 
   expect reply.status() == 201
-  self = logged
+  places = List.filled_by(entries.size, place => place)
+  for place in places.sorted_by(one => (entries[one].1, one)) {
+    (at, slot) = entries[place]
+    (id, waived) = (reply.text_at("turns.{place}.id"), @waived_by(at, slot, kind))
+    @selections.push(Made { id, way: :logged, slot, kind, completed: [at], waived })
+  }
 }
 
 // A selection and its replacements.
