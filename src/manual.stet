@@ -7,7 +7,7 @@ import ./access { Viewer }
 import ./calendar { ShiftId }
 import ./lines
 import ./notes { Note }
-import ./rotation { Event, Kind, Mark, Voided }
+import ./rotation { Event, Kind, Mark, Nurse, Voided }
 import ./shifts
 import ./skills { Skill, Skills }
 import ./state { ManualTurn, MarkKey, Shift, State }
@@ -32,12 +32,17 @@ pub fn give(
       and not (old state).is_exempt(unit_id, nurse, kind, shift.date)
       and (old state).can_spare(unit_id, nurse, position))
 
-  // It adds that one turn, so nobody who was passed over gets a debt or a waived turn.
+  // It adds that one turn, and waives those of the exempt staff who are ahead. Nobody gets a debt.
   claim if succeeds {
     state.manual_turn_at(unit_id, result) is some(turn)
       and turn.nurse == nurse
       and turn.first_mark() == Mark { shift, kind, event: :assigned, source: :by_hand }
       and adds_turn(old state, state, unit_id, result, turn)
+      and may_waive(old state, unit_id, turn.waived, shift, kind)
+      and any line: List<Nurse> {
+        lines.is_whole_line(old state, unit_id, shift, kind, line)
+          and rotation.are_exempt_ahead(turn.waived, line, nurse)
+      }
   }
 
   claim if succeeds { state.can_spare(unit_id, nurse, position) }
@@ -60,7 +65,8 @@ pub fn give(
     )
   }
 
-  ahead = ahead_of(state, viewer, shift, scheduled, kind, nurse)
+  line = lines.line_to_select(state, viewer, shift, scheduled, kind)
+  passed = rotation.ahead_of(line, nurse).filter(one => not one.is_absent)
   id = tx.new_id()
   save(edit state, viewer, id, ManualTurn {
     source: :by_hand,
@@ -70,7 +76,8 @@ pub fn give(
     note,
     made_by: viewer.person_id,
     made_at: tx.now,
-    passed_over: ahead,
+    passed_over: passed.map(one => copy one.id),
+    waived: rotation.exempt_ahead_of(line, nurse),
   })
 
   id
@@ -122,20 +129,10 @@ fn skills_of_others(
   found
 }
 
-// Those who are ahead of a nurse who is present, in the line for this kind.
-fn ahead_of(
-  state: State,
-  viewer: Viewer,
-  id: ShiftId,
-  shift: Shift,
-  kind: Kind,
-  nurse: Str,
-) -> List<Text> {
-  claim succeeds
-
-  line = lines.line_for(state, viewer, id, kind, lines.present(state, viewer, id, shift))
-  place = line.find_where(one => one.id == nurse) else panic("whoever is present is in the line")
-  line[..place].map(one => copy one.id)
+spec fn may_waive(state: State, unit: Text, nurses: [Text], shift: ShiftId, kind: Kind) -> Bool {
+  every nurse in nurses {
+    state.is_on_staff(unit, nurse) and state.is_exempt(unit, nurse, kind, shift.date)
+  }
 }
 
 pub data LogEntry is Json { shift: ShiftId, kind: Kind, nurse: Text }
@@ -250,7 +247,7 @@ fn check_is_on_staff(state: State, viewer: Viewer, nurse: Str) {
   }
 }
 
-// Whether the only new rows are this turn and its mark.
+// Whether the only new rows are this turn, its mark and those of the turns that it waives.
 spec fn adds_turn(before: State, after: State, unit: Text, id: Text, turn: ManualTurn) -> Bool {
   key: MarkKey = (unit, turn.nurse, turn.shift.position(), id)
   before.manual_turns.row((unit, id)) is none
@@ -258,13 +255,28 @@ spec fn adds_turn(before: State, after: State, unit: Text, id: Text, turn: Manua
     and after.manual_turns.differs_only_at(before.manual_turns, (unit, id))
     and before.marks.row(key) is none
     and after.mark_at(key) == turn.first_mark()
-    and after.marks.differs_only_at(before.marks, key)
+    and every other: MarkKey {
+      if is_waived_key(other, unit, id, turn) {
+        before.marks.row(other) is none and after.mark_at(other) == turn.waived_mark()
+      } else {
+        other == key or after.marks.row(other) == before.marks.row(other)
+      }
+    }
+}
+
+// Whether this is where one of the turns that it waives is filed.
+spec fn is_waived_key(key: MarkKey, unit: Text, id: Text, turn: ManualTurn) -> Bool {
+  key == (unit, key.1, turn.shift.position(), id) and turn.waived.has(key.1)
 }
 
 fn save(edit state: State, viewer: Viewer, id: Str, turn: ManualTurn) {
   claim adds_turn(old state, state, viewer.unit_id(), id, turn)
 
   state.marks.insert(viewer.mark_key(turn.nurse, turn.shift, id), viewer.seal(turn.first_mark()))
+  for nurse in turn.waived {
+    state.marks.insert(viewer.mark_key(nurse, turn.shift, id), viewer.seal(turn.waived_mark()))
+  }
+
   state.manual_turns.insert(viewer.key(id), viewer.seal(turn))
 }
 
@@ -294,9 +306,26 @@ pub fn cancel(edit state: State, viewer: Viewer, id: Str) {
 
   turn = viewer.manual_turn(state, id)
   turns.settle(edit state, viewer, viewer.mark_key(turn.nurse, turn.shift, id), :canceled)
+  undo_waived(edit state, viewer, id, turn)
 }
 
-// Whether this turn has reached that stage, and no other mark has changed.
+fn undo_waived(edit state: State, viewer: Viewer, id: Str, turn: ManualTurn) {
+  claim every key: MarkKey {
+    state.marks.row(key) == if is_waived_by(old state, key, viewer.unit_id(), id, turn) { none } else { (old state).marks.row(key) }
+  }
+
+  for nurse in turn.waived {
+    key = viewer.mark_key(nurse, turn.shift, id)
+    if viewer.open(state.marks.get(key) else continue) == turn.waived_mark() { state.marks.remove(key) }
+  }
+}
+
+spec fn is_waived_by(state: State, key: MarkKey, unit: Text, id: Text, turn: ManualTurn) -> Bool {
+  is_waived_key(key, unit, id, turn) and state.mark_at(key) == turn.waived_mark()
+}
+
+// Whether this turn has reached that stage. If it's canceled, the turns that it waived are gone. No
+// other mark has changed.
 spec fn settles(before: State, after: State, unit: Text, id: Text, ending: Event) -> Bool {
   turn = before.manual_turn_at(unit, id) else return false
   key: MarkKey = (unit, turn.nurse, turn.shift.position(), id)
@@ -306,7 +335,13 @@ spec fn settles(before: State, after: State, unit: Text, id: Text, ending: Event
     and now.shift == was.shift
     and now.kind == was.kind
     and now.source == was.source
-    and after.marks.differs_only_at(before.marks, key)
+    and every other: MarkKey {
+      if ending is :canceled and is_waived_by(before, other, unit, id, turn) {
+        after.marks.row(other) is none
+      } else {
+        other == key or after.marks.row(other) == before.marks.row(other)
+      }
+    }
 }
 
 pub fn void(edit state: State, viewer: Viewer, id: Str, voided: Voided) {
@@ -322,4 +357,5 @@ pub fn void(edit state: State, viewer: Viewer, id: Str, voided: Voided) {
 
   turn = viewer.manual_turn(state, id)
   _ = turns.void_mark(edit state, viewer, viewer.mark_key(turn.nurse, turn.shift, id), voided)
+  undo_waived(edit state, viewer, id, turn)
 }

@@ -374,3 +374,23 @@ pub fn line_up(nurses: [Nurse], order: Order) -> List<Nurse> {
 
   nurses.sorted_by(nurse => (not nurse.is_volunteer(), nurse.rank(order)))
 }
+
+// Whether `waived` names just those who are exempt and ahead of this nurse.
+pub spec fn are_exempt_ahead(waived: [Text], line: [Nurse], nurse: Text) -> Bool {
+  any place in 0..line.size {
+    line[place].id == nurse and every other: Text {
+      waived.has(other) == any one in line[..place] { one.id == other and one.is_exempt }
+    }
+  }
+}
+
+// Those whose turns are waived when this nurse is sent, as they are by a selection of one.
+pub fn exempt_ahead_of(line: [Nurse], nurse: Str) -> List<Text> {
+  claim are_exempt_ahead(result, line, nurse)
+
+  ahead_of(line, nurse).filter(one => one.is_exempt).map(one => copy one.id)
+}
+
+pub fn ahead_of(line: [Nurse], nurse: Str) -> [Nurse] {
+  line[..line.find_where(one => one.id == nurse) else panic("whoever is sent is in the line")]
+}

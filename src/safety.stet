@@ -33,8 +33,8 @@ fn State.has_new_record(
   if mark.source is not :selection {
     turn = @manual_turns.get((unit.owner, id))?.read(unit) else return false
     return not before.manual_turns.has((unit.owner, id))
-      and turn.nurse == nurse
-      and turn.first_mark() == mark
+      and ((turn.nurse == nurse and turn.first_mark() == mark)
+        or (turn.waived.has(nurse) and turn.waived_mark() == mark))
   }
 
   key: (Text, Text) = (unit.owner, mark.record_id(id))
@@ -125,6 +125,16 @@ fn State.has_marks_of(self, unit: Reader, id: Str, made: Selection) -> Bool {
 
 fn State.event_of(self, unit: Reader, nurse: Str, position: Int, id: Str) -> Event? {
   @marks.get((unit.owner, nurse, position, id))?.read(unit)?.event
+}
+
+fn State.has_waived_mark(self, unit: Reader, nurse: Str, id: Str, turn: ManualTurn) -> Bool {
+  @marks.get((unit.owner, nurse, turn.shift.position(), id))?.read(unit) == turn.waived_mark()
+}
+
+// Whether this manual turn has been canceled or voided.
+fn State.is_turn_canceled(self, unit: Reader, id: Str) -> Bool {
+  turn = @manual_turns.get((unit.owner, id))?.read(unit) else return false
+  @event_of(unit, turn.nurse, turn.shift.position(), id) == :canceled
 }
 
 // The ids of the nurse's turns on this shift that haven't been canceled.

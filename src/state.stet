@@ -192,11 +192,16 @@ pub data ManualTurn {
   made_by: Text,
   made_at: Moment,
   passed_over: List<Text>,
+  waived: List<Text> = [],  // who had a turn waived by it, present or not
 } where source is not :selection
 
 pub fn ManualTurn.first_mark(self) -> Mark {
   event: Event = if @source is :log { :completed } else { :assigned }
   Mark { shift: @shift, kind: @kind, event, source: @source }
+}
+
+pub fn ManualTurn.waived_mark(self) -> Mark {
+  Mark { shift: @shift, kind: @kind, event: :waived, source: @source }
 }
 
 pub data ManualTurnIndexes { shift: store.Index<(Text, Int)> }
@@ -350,6 +355,9 @@ pub State is saved_state.Stored {
       was = old_row?.read(reader) else return true
       now = new_row?.read(reader)
         else return selections.get((unit, was.record_id(id)))?.read(reader)?.is_canceled == true
+          or (was.source is not :selection
+            and was.event is :waived
+            and after.is_turn_canceled(reader, id))
 
       now.shift == was.shift
         and now.kind == was.kind
@@ -358,7 +366,7 @@ pub State is saved_state.Stored {
     })
 
     kept_marks_stand =
-      tx.keeps_rule("a debt or a waived turn lasts until its selection is canceled", marks_stand)
+      tx.keeps_rule("a debt or a waived turn lasts until what made it is canceled", marks_stand)
     proved require kept_marks_stand
 
     is_recorded = selections.all_changes(before.selections, ((unit, id), old_row, new_row) => {
@@ -393,14 +401,24 @@ pub State is saved_state.Stored {
         old_row is none
           and not before.marks.has(key)
           and marks.get(key)?.read(reader) == turn.first_mark()
+          and turn.waived.all(nurse => after.has_waived_mark(reader, nurse, id, turn))
       },
     )
 
     kept_manual_is_recorded = tx.keeps_rule(
-      "a manual turn is added to its nurse's history, and never changes",
+      "a manual turn and those that it waives are added to each history, and it never changes",
       manual_is_recorded,
     )
     proved require kept_manual_is_recorded
+
+    waived_are_undone = marks.all_changes(before.marks, ((unit, _, _, id), _, new_row) => {
+      reader = private_rows.read_as(unit)
+      if new_row?.read(reader)?.event != :canceled { return true }
+      turn = manual_turns.get((unit, id))?.read(reader) else return true
+      not turn.waived.any(nurse => after.has_waived_mark(reader, nurse, id, turn))
+    })
+
+    tx.guard_rule("a canceled or voided manual turn leaves no waived turn", waived_are_undone)
 
     by_hand_is_spare = manual_turns.all_changes(before.manual_turns, ((unit, _), _, stored) => {
       reader = private_rows.read_as(unit)

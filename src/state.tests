@@ -68,7 +68,13 @@ fn State.select(edit self, id: Str, nurse: Str, event: Event, is_canceled: Bool 
   @mark(id, nurse, event)
 }
 
-fn State.record(edit self, id: Str, nurse: Str, source: Source = :by_hand) {
+fn State.record(
+  edit self,
+  id: Str,
+  nurse: Str,
+  source: Source = :by_hand,
+  waived: List<Text> = [],
+) {
   turn = ManualTurn {
     source,
     shift: march_first(),
@@ -78,6 +84,7 @@ fn State.record(edit self, id: Str, nurse: Str, source: Source = :by_hand) {
     made_by: "cat",
     made_at: Moment.epoch(),
     passed_over: [],
+    waived,
   }
 
   @marks.put(key_of(id, nurse), Private("icu", turn.first_mark()))
@@ -377,6 +384,31 @@ test "a manual turn and its mark are saved together, once" {
   before.record("new", "di")
   expect not is_allowed_from(before, "mia", state => state.manual_turns.clear())
   expect not is_allowed_from(before, "mia", state => state.mark("new", "di", :assigned))
+}
+
+test "a manual turn waives just the turns that it names, of nurses who are exempt" {
+  (source, nurse) = (each(Source.by_hand, Source.log), each("ann", "bo"))
+  (has_mark, is_named) = each((true, true), (true, false), (false, true))
+  expect is_allowed("mia", state => {
+    state.record("new", "di", source, if is_named { [nurse] } else { [] })
+    if has_mark { state.mark("new", nurse, :waived, source) }
+  }) == (has_mark and is_named and nurse == "bo")
+
+  expect not is_allowed("mia", state => {
+    state.record("new", "di", source)
+    state.mark("new", nurse, :deferred, source)
+  })
+}
+
+test "the turns that a manual turn waives end with it, and no sooner" {
+  var before = icu()
+  before.record("new", "di", waived: ["bo"])
+  before.mark("new", "bo", :waived, :by_hand)
+  (cancels, removes) = (each(true, false), each(true, false))
+  expect is_allowed_from(before, "cat", state => {
+    if cancels { state.mark("new", "di", :canceled, :by_hand) }
+    if removes { state.marks.remove(key_of("new", "bo")) }
+  }) == (cancels == removes)
 }
 
 test "only a manager logs a turn, which needs no roster or spare skill" {
