@@ -36,6 +36,7 @@ None.
 18. Once I've been replaced, that selection never sends me again.
 19. A swap that a nurse records never takes a required skill that a shift can't spare.
 20. A replacement never passes me as essential when I could be spared, and if my own turn has come, I owe it.
+21. While I'm exempt, a colleague's turn by hand or from a log waives mine just as a selection would.
 
 ## Other rules
 
@@ -62,7 +63,9 @@ None.
 - A void can't be undone, but the nurse can be given a turn on that shift again. Canceling a voided turn
   gets 200 and changes nothing.
 - A turn by hand has `passed_over` from the line for its kind, including any who are exempt or
-  essential. It waives nothing for anyone.
+  essential, but nobody who is absent.
+- A turn by hand or from a log waives turns even on a shift that's below a minimum. It goes by the line as
+  it stands when it's recorded, which counts turns and debts from later shifts.
 - Someone who has left the staff can't be given a turn or have one logged. Their turns can be voided.
 - A nurse who has several skills counts toward each minimum. To keep a charge nurse on the unit,
   require a skill such as `charge`.
@@ -77,9 +80,9 @@ None.
   until they catch up. Under `longest_ago` they go once.
 - An exempt nurse who has already been sent away from a shift can still have the other kind of turn
   waived on it, as if they were off the roster. In a shared rotation they've had their turn, so they can't.
-- Two selections on a shift may each show a waived turn in a nurse's history. It counts once, and
-  lasts until both are canceled. A selection and its replacement both show one only if the nurse was
-  absent for the first and present for the second.
+- Two selections or other turns on a shift may each show a waived turn in a nurse's history. It counts
+  once, and lasts until both are canceled or voided. A selection and its replacement both show one only if
+  the nurse was absent for the first and present for the second.
 - An exemption covers its first and last dates. It doesn't change selections that were already made,
   and is refused if it covers a turn that's still assigned.
 - An exempt nurse can't volunteer. Colleagues see that they're exempt, but not the reason.

@@ -132,7 +132,7 @@ Each of these needs a `note` of 1 to 200 characters. **All of the staff can read
 anything private, such as why someone is exempt.
 
 **By hand,** a charge nurse can send someone out of order, on any shift up to tomorrow's. `passed_over`
-lists those who were ahead in that shift's line, who get no debt and no waived turn. The refusals, in
+lists those who were ahead in that shift's line, who get no debt. The refusals, in
 order, are 404 without a roster, `too_early`, `unknown_nurse`, `not_on_roster`, `has_turn`, `exempt` and
 `below_minimum`. That last one is only for a skill that this nurse has.
 
@@ -144,6 +144,15 @@ or earlier ones.
 
 Otherwise both sorts count like any turn. A history gives the turn's id as `turn`, in place of
 `selection`. Each is `{id, source, shift, kind, nurse, status, note, made_by, made_at, passed_over}`.
+
+**Both waive the turns that a selection of one would,** had it sent that nurse: those of the exempt staff
+who are ahead in line, on the roster or not. So the turn of a volunteer, or of a nurse who owes one, waives
+nothing. A waived turn shows in a history with that turn's id as `turn`, until that's canceled or voided.
+A log's entries take effect in the order of their shifts, and as listed within a shift. **Enter exemptions
+first, and older logs before newer ones,** since a turn that's already saved waives nothing more.
+
+The longest log goes in with 20 nurses on leave. **With more than 20, a long log can get 422 `over_cpu`,**
+depending on the machine and on how long their histories are. It saves nothing, so enter it in shorter parts.
 
 **Voiding** makes a completed turn `canceled`, however it was recorded, and shows `voided`, with `by`,
 `at` and `note`, on it and in the history. A debt that only it paid is owed again. If it was its

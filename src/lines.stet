@@ -1,11 +1,14 @@
 // Reads who is present on a shift and where each of them stands, for rotation.stet to put in order.
+part log_lines
+
+import time
 import ./access { Viewer }
 import ./calendar { ShiftId }
 import ./exemption { Exemption }
 import ./rotation {
   Entry, is_in_order, is_oldest_debt, is_standing, Kind, Mark, Nurse, Rotation, Standing,
 }
-import ./state { MarkKey, Offer, Shift, State }
+import ./state { ManualTurn, MarkKey, Offer, Shift, State }
 
 // Whether the nurse has been sent to float or stay home for this shift.
 pub fn is_away(state: State, viewer: Viewer, nurse: Str, shift: ShiftId) -> Bool {
@@ -255,14 +258,7 @@ fn absent_nurse(state: State, viewer: Viewer, shift: ShiftId, turns: Rotation, i
     and result.is_absent
     and is_as_stored(state, unit, shift, turns.kind, result)
 
-  Nurse {
-    id,
-    skills: [],
-    is_exempt: true,
-    is_absent: true,
-    has_offered: false,
-    standing: standing(state, viewer, id, turns),
-  }
+  Nurse.on_leave(id, standing(state, viewer, id, turns))
 }
 
 // Whether a line has everyone who is present, and everyone who is exempt and hasn't had this

@@ -137,6 +137,9 @@ spec fn may_waive(state: State, unit: Text, nurses: [Text], shift: ShiftId, kind
 
 pub data LogEntry is Json { shift: ShiftId, kind: Kind, nurse: Text }
 
+// An entry, with the id of its turn.
+data Logged { id: Text, entry: LogEntry }
+
 const max_days_ago = 730
 
 // Records turns that have already been taken, and returns their ids in the same order. A refusal
@@ -149,7 +152,14 @@ pub fn log(
   note: Note,
 ) -> List<Text> {
   spec unit = viewer.unit_id()
-  claim if succeeds { adds_log(old state, state, unit, entries, result) }
+  claim if succeeds {
+    any logged: List<Logged> {
+      logged.map(one => one.entry) == entries
+        and logged.map(one => one.id) == result
+        and adds_log(old state, state, unit, logged)
+    }
+  }
+
   claim if succeeds {
     (old state).unit_at(unit) is some(settings) and every entry in entries {
       may_log(old state, unit, entry, settings.date_at(old tx.now))
@@ -157,48 +167,66 @@ pub fn log(
   }
 
   today = viewer.unit(state).date_at(tx.now)
-  var ids = List<Text>()
   for at, entry in entries {
-    invariant adds_log(old state, state, unit, entries[..at], ids)
-    invariant every done in entries[..at] { may_log(old state, unit, done, today) }
-
-    check_entry(state, viewer, entry, today) catch e { fail error.with_field(e, "turns[{at}]") }
-    id = tx.new_id()
-    save(edit state, viewer, id, ManualTurn {
-      source: :log,
-      shift: entry.shift,
-      kind: entry.kind,
-      nurse: entry.nurse,
-      note,
-      made_by: viewer.person_id,
-      made_at: tx.now,
-      passed_over: [],
-    })
-
-    ids.push(id)
+    check_entry(state, viewer, entry, entries[..at], today) catch e {
+      fail error.with_field(e, "turns[{at}]")
+    }
   }
 
-  ids
+  logged = entries.map(entry => Logged { id: tx.new_id(), entry })
+  save_log(edit state, viewer, logged.sorted_by(one => one.entry.shift.position()), note, tx.now)
+  logged.map(one => copy one.id)
+}
+
+// Each turn waives others by the line as it stands once those before it are saved.
+fn save_log(edit state: State, viewer: Viewer, logged: [Logged], note: Note, now: Moment) {
+  spec unit = viewer.unit_id()
+  proved require every one in logged {
+    state.is_on_staff(unit, one.entry.nurse)
+      and not state.is_sent_away(unit, one.entry.nurse, one.entry.shift.position())
+  }
+
+  proved require logged.all_distinct(one => (one.entry.nurse, one.entry.shift.position()))
+  claim succeeds and adds_log(old state, state, unit, logged)
+
+  staff = lines.leaves_of_staff(state, viewer)
+  var histories = lines.Histories()
+  for at, one in logged {
+    invariant adds_log(old state, state, unit, logged[..at])
+
+    LogEntry { shift, kind, nurse } = one.entry
+    turn = ManualTurn {
+      source: :log,
+      shift,
+      kind,
+      nurse,
+      note,
+      made_by: viewer.person_id,
+      made_at: now,
+      passed_over: [],
+      waived: histories.exempt_ahead_of(state, viewer, staff, shift, kind, nurse),
+    }
+
+    save(edit state, viewer, one.id, turn)
+    histories.add(one.id, turn)
+  }
 }
 
 // Whether the only new rows are a completed turn for each entry, which is its nurse's only one on
-// that shift.
-spec fn adds_log(
-  before: State,
-  after: State,
-  unit: Text,
-  entries: [LogEntry],
-  ids: [Text],
-) -> Bool {
-  ids.size == entries.size
-    and (every at, entry in entries { is_logged(before, after, unit, entry, ids[at]) })
+// that shift, and the turns that those waive.
+spec fn adds_log(before: State, after: State, unit: Text, logged: [Logged]) -> Bool {
+  (every one in logged { is_logged(before, after, unit, one.entry, one.id) })
     and (every key: (Text, Text) {
       after.manual_turns.row(key) == before.manual_turns.row(key)
-        or any at in 0..ids.size { key == (unit, ids[at]) }
+        or any one in logged { key == (unit, one.id) }
     })
     and every key: MarkKey {
       after.marks.row(key) == before.marks.row(key)
-        or any at, entry in entries { key == (unit, entry.nurse, entry.shift.position(), ids[at]) }
+        or (before.marks.row(key) is none and any one in logged {
+          key == (unit, one.entry.nurse, one.entry.shift.position(), one.id)
+            or (after.manual_turn_at(unit, one.id) is some(turn)
+              and is_waived_key(key, unit, one.id, turn))
+        })
     }
 }
 
@@ -211,6 +239,10 @@ spec fn is_logged(before: State, after: State, unit: Text, entry: LogEntry, id: 
     and turn.nurse == entry.nurse
     and turn.first_mark() == mark
     and after.mark_at((unit, entry.nurse, position, id)) == mark
+    and may_waive(before, unit, turn.waived, entry.shift, entry.kind)
+    and (every nurse in turn.waived {
+      after.mark_at((unit, nurse, position, id)) == turn.waived_mark()
+    })
     and every other: Text {
       other == id
         or after.event_at((unit, entry.nurse, position, other)) is not some(:assigned | :completed)
@@ -224,8 +256,20 @@ spec fn may_log(state: State, unit: Text, entry: LogEntry, today: time.Date) -> 
     and not state.is_exempt(unit, entry.nurse, entry.kind, entry.shift.date)
 }
 
-fn check_entry(state: State, viewer: Viewer, entry: LogEntry, today: time.Date) {
-  claim succeeds == may_log(state, viewer.unit_id(), entry, today)
+fn LogEntry.clashes_with(self, other: LogEntry) -> Bool {
+  @nurse == other.nurse and @shift.position() == other.shift.position()
+}
+
+fn check_entry(
+  state: State,
+  viewer: Viewer,
+  entry: LogEntry,
+  earlier: [LogEntry],
+  today: time.Date,
+) {
+  claim succeeds
+    == (may_log(state, viewer.unit_id(), entry, today)
+      and every other in earlier { not other.clashes_with(entry) })
 
   days_ago = time.days_between(entry.shift.date, today)
   if days_ago < 1 {
@@ -238,6 +282,7 @@ fn check_entry(state: State, viewer: Viewer, entry: LogEntry, today: time.Date) 
 
   check_is_on_staff(state, viewer, entry.nurse)
   shifts.check_has_no_turn(state, viewer, entry.nurse, entry.shift)
+  if earlier.any(other => other.clashes_with(entry)) { fail shifts.has_turn() }
   shifts.check_is_not_exempt(state, viewer, entry.nurse, entry.kind, entry.shift.date)
 }
 
@@ -311,12 +356,19 @@ pub fn cancel(edit state: State, viewer: Viewer, id: Str) {
 
 fn undo_waived(edit state: State, viewer: Viewer, id: Str, turn: ManualTurn) {
   claim every key: MarkKey {
-    state.marks.row(key) == if is_waived_by(old state, key, viewer.unit_id(), id, turn) { none } else { (old state).marks.row(key) }
+    state.marks.row(key)
+      == if is_waived_by(old state, key, viewer.unit_id(), id, turn) {
+        none
+      } else {
+        (old state).marks.row(key)
+      }
   }
 
   for nurse in turn.waived {
     key = viewer.mark_key(nurse, turn.shift, id)
-    if viewer.open(state.marks.get(key) else continue) == turn.waived_mark() { state.marks.remove(key) }
+    if viewer.open(state.marks.get(key) else continue) == turn.waived_mark() {
+      state.marks.remove(key)
+    }
   }
 }
 

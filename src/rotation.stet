@@ -310,6 +310,10 @@ pub data Nurse {
   standing: Standing,
 } where not is_absent or (is_exempt and skills.is_empty())
 
+pub fn Nurse.on_leave(id: Str, standing: Standing) -> Nurse {
+  Nurse { id, skills: [], is_exempt: true, is_absent: true, has_offered: false, standing }
+}
+
 // An exemption sets aside an offer and a debt. They would otherwise keep the nurse at the front, to
 // have a turn waived on every shift.
 pub fn Nurse.is_volunteer(self) -> Bool { @has_offered and not @is_exempt }

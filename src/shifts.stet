@@ -135,9 +135,11 @@ pub fn check_is_on_roster(shift: Shift, nurse: Str) {
 pub fn check_has_no_turn(state: State, viewer: Viewer, nurse: Str, shift: ShiftId) {
   claim fails == state.is_sent_away(viewer.unit_id(), nurse, shift.position())
 
-  if lines.is_away(state, viewer, nurse, shift) {
-    fail error.conflict("that nurse has been sent away for this shift", code: "has_turn")
-  }
+  if lines.is_away(state, viewer, nurse, shift) { fail has_turn() }
+}
+
+pub fn has_turn() -> error.Error {
+  error.conflict("that nurse has been sent away for this shift", code: "has_turn")
 }
 
 pub fn check_is_not_exempt(state: State, viewer: Viewer, nurse: Str, kind: Kind, date: time.Date) {
