@@ -20,7 +20,8 @@
 //   state.stet, and the claims on `lines.standing`.
 // - A nurse is sent twice for one debt. See the claims on `Rotation.standing`.
 // - An exempt nurse has to make up the turns that they missed, present or not. See the claims on
-//   `lines.line_to_select`, `selection.choose` and `manual.give`, and the drawn cases in leave.tests.
+//   `lines.line_to_select`, `selection.choose` and `manual.give`, and the drawn cases in
+//   leave.tests.
 // - Someone who isn't present is sent away or comes to owe a turn. See the proved rules in
 //   state.stet.
 // - A nurse changes a roster once its date has come, or while it has a selection or a turn. See the

@@ -268,9 +268,15 @@ fn Rotation.count_waived(self, history: [Entry]) -> Size {
 fn Rotation.last_turn(self, history: [Entry]) -> ShiftId? {
   claim is_last_turn(self, history, result)
 
-  latest(
-    history.filter(entry => @includes(entry) and (entry.event.is_taken() or entry.event is :waived))
-  )
+  shifts = history.filter_map(entry => {
+    if @includes(entry) and (entry.event.is_taken() or entry.event is :waived) {
+      some(entry.shift)
+    } else {
+      none
+    }
+  })
+
+  shifts.max_by(shift => shift.position())
 }
 
 pub fn Rotation.oldest_debt(self, history: [Entry], exemptions: [Exemption]) -> ShiftId? {

@@ -30,6 +30,9 @@ data Minimum is Json { skill: Text, count: Int }
 data LogEntry is Json { shift: ShiftId, kind: Text, nurse: Text }
 data Turn is Json { id: Text, status: Text, passed_over: List<Made> }
 data Logged is Json { turns: List<Turn> }
+data Standing { waived: Int }
+data Place { id: Text, standing: Standing }
+data Line is Json { order: List<Place> }
 
 // Starts the server, and waits until it says that it's ready.
 fn start() -> exec.Child {
@@ -112,6 +115,40 @@ fn log_and_void(api: web.Client, unit: Str, today: time.Date, nurses: [Text]) {
   }
 }
 
+// Enters three of the longest logs, latest shift first. Each entry is the 21st nurse's, and waives
+// a turn for all 20 who were hired before them.
+fn log_during_leave(api: web.Client, unit: Str, today: time.Date, nurses: [Text]) {
+  from = today.plus_days(-700) else panic("that's a date")
+  through = from.plus_days(199) else panic("that's a date")
+  leave = json.object().put("from", "{from}").put("through", "{through}").finish()
+  for nurse in nurses[..20] {
+    send(api, "POST", "/units/{unit}/staff/{nurse}/exemptions", leave)
+  }
+
+  var slowest = 0s
+  for period in reverse Period.all {
+    entries = from.through(through).reversed().map(date => {
+      LogEntry { shift: ShiftId { date, period }, kind: "stay_home", nurse: nurses[20] }
+    })
+
+    began = Clock.monotonic()
+    send(
+      api,
+      "POST",
+      "/units/{unit}/turns",
+      json.object().put("note", "From paper").put("turns", entries).finish(),
+    )
+    slowest = max(slowest, Clock.monotonic() - began)
+  }
+
+  Console.print("The slowest log took {slowest}.")
+  order = api.get_json<Line>("/units/{unit}/shifts/{through}/day/order/stay_home").order
+  if order.filter(place => place.standing.waived == 600).map(place => copy place.id)
+      != nurses[..20] {
+    panic("a log didn't waive the turns of those on leave")
+  }
+}
+
 // Gives a turn to the last nurse in a line of 200.
 fn give_to_last(api: web.Client, unit: Str, date: time.Date, roster: List<Text>) {
   send(
@@ -168,7 +205,7 @@ fn main() {
   api.auth = web.bearer_from_secret(copy token, url)
   (unit, all_nurses) = set_up_unit(api, edit rng)
 
-  var nurses = all_nurses, last = "", slowest = 0s, gave_up = false
+  var nurses = copy all_nurses, last = "", slowest = 0s, gave_up = false
   today = time.date(Clock.now())
   for days_ago in reverse 0..days {
     date = today.plus_days(-days_ago) else panic("that's a date")
@@ -209,6 +246,7 @@ fn main() {
   absent = nurses[200..]
   tomorrow = today.plus_days(1) else panic("that's a date")
   log_and_void(api, unit, today, nurses)
+  log_during_leave(api, unit, today, all_nurses)
   give_to_last(api, unit, tomorrow, copy nurses[..200])
   during_leave = select_during_leave(api, unit, tomorrow, copy nurses[..200], absent)
   pass_down_line(api, unit, tomorrow, copy nurses[..200], absent)
