@@ -67,6 +67,10 @@ pub fn Histories.exempt_ahead_of(
   turns = Rotation { rules: viewer.unit(state).turn_rules, kind, date: shift.date }
   var nurses = line_for(state, viewer, shift, kind, [copy nurse])
   for one in exempt {
+    invariant every other in nurses {
+      other.id == nurse or any found in exempt { found.nurse == other.id }
+    }
+
     nurses.push(Nurse.on_leave(one.nurse, @standing_of(state, viewer, one, turns)))
   }
 

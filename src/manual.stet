@@ -80,6 +80,12 @@ pub fn give(
     waived: rotation.exempt_ahead_of(line, nurse),
   })
 
+  prove every other: Text {
+    other == nurse
+      or state.is_sent_away(unit_id, other, position)
+        == (old state).is_sent_away(unit_id, other, position)
+  }
+
   id
 }
 
@@ -138,11 +144,11 @@ spec fn may_waive(state: State, unit: Text, nurses: [Text], shift: ShiftId, kind
 pub data LogEntry is Json { shift: ShiftId, kind: Kind, nurse: Text }
 
 // An entry, with the id of its turn.
-data Logged { id: Text, entry: LogEntry }
+pub data Logged { id: Text, entry: LogEntry }
 
 const max_days_ago = 730
 
-// Records turns that have already been taken, and returns their ids in the same order. A refusal
+// Records turns that have already been taken, and returns them in the same order. A refusal
 // names the first bad entry.
 pub fn log(
   edit state: State,
@@ -150,32 +156,36 @@ pub fn log(
   viewer: Viewer,
   entries: [LogEntry],
   note: Note,
-) -> List<Text> {
+) -> List<Logged> {
   spec unit = viewer.unit_id()
   claim if succeeds {
-    any logged: List<Logged> {
-      logged.map(one => one.entry) == entries
-        and logged.map(one => one.id) == result
-        and adds_log(old state, state, unit, logged)
-    }
+    result.map(one => one.entry) == entries and adds_log(old state, state, unit, result)
   }
 
   claim if succeeds {
-    (old state).unit_at(unit) is some(settings) and every entry in entries {
-      may_log(old state, unit, entry, settings.date_at(old tx.now))
+    (old state).unit_at(unit) is some(settings) and every one in result {
+      may_log(old state, unit, one.entry, settings.date_at(old tx.now))
     }
   }
 
   today = viewer.unit(state).date_at(tx.now)
+  var logged = List<Logged>()
   for at, entry in entries {
+    invariant logged.size == at and every i, one in logged { one.entry == entries[i] }
+    invariant every one in logged { may_log(state, unit, one.entry, today) }
+    invariant logged.all_distinct(one => (one.entry.nurse, one.entry.shift.position()))
+
     check_entry(state, viewer, entry, entries[..at], today) catch e {
       fail error.with_field(e, "turns[{at}]")
     }
+
+    logged.push(Logged { id: tx.new_id(), entry })
   }
 
-  logged = entries.map(entry => Logged { id: tx.new_id(), entry })
-  save_log(edit state, viewer, logged.sorted_by(one => one.entry.shift.position()), note, tx.now)
-  logged.map(one => copy one.id)
+  in_order = logged.sorted_by(one => one.entry.shift.position())
+  proof permutation_distinct(in_order, logged, one => (one.entry.nurse, one.entry.shift.position()))
+  save_log(edit state, viewer, in_order, note, tx.now)
+  logged
 }
 
 // Each turn waives others by the line as it stands once those before it are saved.
@@ -318,11 +328,30 @@ fn save(edit state: State, viewer: Viewer, id: Str, turn: ManualTurn) {
   claim adds_turn(old state, state, viewer.unit_id(), id, turn)
 
   state.marks.insert(viewer.mark_key(turn.nurse, turn.shift, id), viewer.seal(turn.first_mark()))
-  for nurse in turn.waived {
-    state.marks.insert(viewer.mark_key(nurse, turn.shift, id), viewer.seal(turn.waived_mark()))
+  add_waived(edit state, viewer, id, turn)
+  state.manual_turns.insert(viewer.key(id), viewer.seal(turn))
+}
+
+fn add_waived(edit state: State, viewer: Viewer, id: Str, turn: ManualTurn) {
+  claim every key: MarkKey {
+    if is_waived_key(key, viewer.unit_id(), id, turn) {
+      (old state).marks.row(key) is none and state.mark_at(key) == turn.waived_mark()
+    } else {
+      state.marks.row(key) == (old state).marks.row(key)
+    }
   }
 
-  state.manual_turns.insert(viewer.key(id), viewer.seal(turn))
+  for at, nurse in turn.waived {
+    invariant every key: MarkKey {
+      if key == viewer.mark_key(key.1, turn.shift, id) and turn.waived[..at].has(key.1) {
+        (old state).marks.row(key) is none and state.mark_at(key) == turn.waived_mark()
+      } else {
+        state.marks.row(key) == (old state).marks.row(key)
+      }
+    }
+
+    state.marks.insert(viewer.mark_key(nurse, turn.shift, id), viewer.seal(turn.waived_mark()))
+  }
 }
 
 // Completing a turn again changes nothing.

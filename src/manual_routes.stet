@@ -79,8 +79,8 @@ data LoggedView is Json { turns: List<TurnView> }
 fn log(caller: SignedIn<Text>, request: Request, unit: Str, new: NewLog) -> Response {
   database.write(request, caller, (state, tx) => {
     viewer = access.viewer_for(state, caller, unit, :manage)
-    ids = manual.log(edit state, edit tx, viewer, new.turns, new.note)
-    Created(LoggedView { turns: ids.map(id => view_of(state, viewer, id)) }).respond()
+    logged = manual.log(edit state, edit tx, viewer, new.turns, new.note)
+    Created(LoggedView { turns: logged.map(one => view_of(state, viewer, one.id)) }).respond()
   })
 }
 

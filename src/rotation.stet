@@ -397,6 +397,9 @@ pub spec fn are_exempt_ahead(waived: [Text], line: [Nurse], nurse: Text) -> Bool
 // Those whose turns are waived when this nurse is sent, as they are by a selection of one.
 pub fn exempt_ahead_of(line: [Nurse], nurse: Str) -> List<Text> {
   claim are_exempt_ahead(result, line, nurse)
+  claim every id in result {
+    id != nurse and any one in line { one.id == id }
+  }
 
   ahead_of(line, nurse).filter(one => one.is_exempt).map(one => copy one.id)
 }

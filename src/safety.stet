@@ -128,6 +128,8 @@ fn State.event_of(self, unit: Reader, nurse: Str, position: Int, id: Str) -> Eve
 }
 
 fn State.has_waived_mark(self, unit: Reader, nurse: Str, id: Str, turn: ManualTurn) -> Bool {
+  claim result == (@mark_at((unit.owner, nurse, turn.shift.position(), id)) == turn.waived_mark())
+
   @marks.get((unit.owner, nurse, turn.shift.position(), id))?.read(unit) == turn.waived_mark()
 }
 

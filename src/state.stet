@@ -132,6 +132,12 @@ pub fn Selection.pick_of(self, nurse: Str) -> read Pick? {
 // Its own skips, and then those of each replacement. A volunteer who owed nothing at first has a
 // second one once their own turn has come.
 pub fn Selection.all_skips(self) -> List<Skip> {
+  claim every skip: Skip {
+    result.has(skip)
+      == (@skips.has(skip)
+        or any pick in @picks { pick.replaces is some(one) and one.skips.has(skip) })
+  }
+
   @skips + @picks.flat_map(pick => pick.replaces?.skips else [])
 }
 
