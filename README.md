@@ -62,6 +62,14 @@ keeps the link, and `"account":null` ends it.
 address is only a name. Nothing is mailed, and nothing shows that it's really hers, so a stranger may have
 joined with it first.
 
+## When someone leaves
+
+**Removing someone from the staff can't be undone.** Their history then gets 404, and adding them again
+starts them with no turns and no debt.
+
+**Delete their exemptions first.** Otherwise those stay stored, with reasons that may be medical. Nobody can
+list them, and a manager can delete one only by an id that they kept.
+
 ## Whose turn it is
 
 Those who are present line up in this order:
@@ -96,6 +104,12 @@ It does lift a debt. A skip makes none while one of that nurse's exemptions cove
 kind, even once it has expired, and in a shared rotation too. `owes_since` is then their oldest unpaid
 skip that isn't covered. **Deleting the exemption brings the debt back,** unless a turn has paid it.
 
+An exemption with no `from` starts on today's date. **After midnight, that misses the night shift that's
+under way,** so give yesterday's date as `from`.
+
+Colleagues can't read an exemption's reason, but **they can work out its dates,** even months ahead, from
+`likely_skip` in the order for future shifts.
+
 A turn starts as `assigned`, which holds the nurse's place, and ends as `completed` or `canceled`.
 Only a manager can undo a completed one, by [voiding it](#turns-that-no-selection-gave-and-mistakes).
 
@@ -106,6 +120,12 @@ These limits are by design:
   decides whom to call back.
 - Selections are meant to be made in date order. Under `longest_ago`, one that's dated before a nurse's
   last turn doesn't move them back.
+- All of a history is read under today's rules. So turning `shared_rotation` off brings back a debt that a
+  turn of the other kind paid, and turning it on can clear one that's owed.
+- Under `fewest_recent`, a nurse who was essential for many shifts owes one turn, but has also fallen behind
+  in the count. Once they can be spared, they may go several shifts running.
+- Any shift can waive a turn for a nurse on leave, even one that they never work. So under `fewest_recent`, a
+  day nurse can come back with more turns than the rest of the day staff, who then go until they catch up.
 
 ## When the chosen nurse can't go
 
@@ -125,6 +145,7 @@ own turn comes. A selection and its replacements give a nurse one debt at most.
 The refusals, in order, are 404 for a nurse who isn't in `going`, `already_completed` or
 `already_canceled`, and `no_replacement`. They change nothing. **A shift that would be below a minimum even
 with the nurse back gets `no_replacement`,** so cancel the turn, and give one by hand if someone must go.
+If it was the selection's last turn, that cancels the selection, and erases its debts.
 
 ## Turns that no selection gave, and mistakes
 
@@ -170,6 +191,9 @@ before. That gets 409 `below_minimum`, and changes nothing.
 
 **An earlier swap needs no consent.** Either nurse records it alone, so a nurse can put a colleague on a
 shift, or by two swaps replace one colleague with another. The shift shows who recorded each.
+
+Swapping a colleague off a shift ends their offer to go, and swapping them back doesn't restore it. One
+nurse can also use up a shift's 500 swaps, and then even a manager has to set its roster instead.
 
 ## Routes
 
@@ -232,8 +256,8 @@ or a change to the staff or the minimums, can still leave the shift short.
   replacement, a turn by hand or a log. It gets nothing else.
 - A nurse who is skipped as essential, and didn't volunteer, always gets a debt in their history. Their
   standing says whether it's still owed.
-- A debt or a waived turn stays in the history until its selection is canceled. A completed turn
-  changes only by being voided, and a canceled or voided one never changes again.
+- A debt or a waived turn stays in the history until the selection or the turn that made it is canceled or
+  voided. A completed turn changes only by being voided, and a canceled or voided one never changes again.
 - Only a replacement changes whom a selection names. It cancels one assigned turn and adds one, for a
   nurse whom that selection has never chosen. So a selection never sends a nurse again once it has replaced
   them, though another selection can.
@@ -265,7 +289,9 @@ or a change to the staff or the minimums, can still leave the shift short.
 - A turn can be canceled exactly when it isn't completed, and voided exactly when it's completed or
   already voided. Either leaves it canceled, and a second void keeps the first one's record.
 - Canceling or voiding a selection's last turn cancels that selection and no other, and leaves nothing of
-  it but canceled turns (†). For any other turn, they change no other entry.
+  it but canceled turns (†). For its other turns, they change no other entry.
+- Canceling or voiding a turn by hand or from a log removes the turns that it's recorded as having waived,
+  and changes no other entry.
 
 **Proved, for a replacement:**
 - As many go as before. That nurse's turn is canceled, one other nurse gets an assigned turn, and no other
@@ -284,9 +310,11 @@ are saved, which skills a skip lists, and that `skipped` shows each nurse once, 
 **Proved, for a turn by hand or a log:**
 - A turn by hand is given exactly when the shift is no later than tomorrow's, and the nurse is present,
   isn't exempt and can be spared, up to the limit of 200 on a shift. It adds that turn to their history,
-  and nothing to anyone else's.
-- A log that's accepted adds one completed turn for each entry, and nothing else to any history. Each is
-  dated 1 to 730 days ago. That a good log is accepted is only tested.
+  and a waived turn for just those who are exempt and ahead of them in the line that a selection would use.
+  It adds nothing else.
+- A log that's accepted adds one completed turn for each entry, dated 1 to 730 days ago. All else that it
+  adds is waived turns on those shifts, for staff who are exempt. **That it waives the right ones, in the
+  order of its shifts, is only tested.** So is that a good log is accepted.
 
 **Proved, for a swap:**
 - It's too late for a nurse to swap a shift exactly when its date has come, or it has a selection or a
@@ -304,7 +332,8 @@ doesn't cover code that compares or encodes whole rows, or the reason as it arri
 **Checked as it runs, and not proved:** that only the right roles change settings, exemptions and turns,
 that only a manager logs a turn or undoes a completed one, that only a unit's staff change its shifts,
 that no route lets a nurse make a late change to a roster or one that takes a skill that it can't spare,
-that a unit keeps a manager, and the limits on how much it stores.
+that no route cancels or voids a turn by hand or from a log and leaves the turns that it waived, that a unit
+keeps a manager, and the limits on how much it stores.
 
 **Only tested:**
 - That the group is the largest that could go, and of those the nearest to the front. It's compared
@@ -312,6 +341,7 @@ that a unit keeps a manager, and the limits on how much it stores.
   `"exhaustive":false`. All of the above still holds, but a larger group may have been safe. With tight
   minimums, that's rare when 15 of 40 nurses must go and 10 skills are required, and common with 20 of
   60 and 12 skills.
+- That the largest selections, and the longest log with 20 nurses on leave, finish in the time allowed.
 - That no reply to a colleague depends on an exemption's reason. One scene calls every route under
   `/units`, with a reason and without.
 - That any name that logs in can be put on the staff, and lets in that account alone, and that a change of
