@@ -152,6 +152,13 @@ pub spec fn State.is_recorded(self, unit: Text, id: Text, made: Selection) -> Bo
     }
 }
 
+// Whether each turn that a manual turn waives is in its nurse's history.
+pub spec fn State.has_all_waived(self, unit: Text, id: Text, turn: ManualTurn) -> Bool {
+  every nurse in turn.waived {
+    @mark_at((unit, nurse, turn.shift.position(), id)) == turn.waived_mark()
+  }
+}
+
 // Whether a nurse may be given this event on a shift. Just those who are exempt have a turn waived,
 // and only someone who is present goes or owes.
 pub spec fn State.may_be_given(

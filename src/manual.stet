@@ -232,11 +232,24 @@ spec fn adds_log(before: State, after: State, unit: Text, logged: [Logged]) -> B
     })
     and every key: MarkKey {
       after.marks.row(key) == before.marks.row(key)
-        or (before.marks.row(key) is none and any one in logged {
-          key == (unit, one.entry.nurse, one.entry.shift.position(), one.id)
-            or (after.manual_turn_at(unit, one.id) is some(turn)
-              and is_waived_key(key, unit, one.id, turn))
-        })
+        or (before.marks.row(key) is none and is_from_log(before, after, unit, key))
+    }
+}
+
+// Whether a mark is a newly logged turn, or one that such a turn waives for someone who is exempt.
+spec fn is_from_log(before: State, after: State, unit: Text, key: MarkKey) -> Bool {
+  (_, nurse, _, id) = key
+  turn = after.manual_turn_at(unit, id) else return false
+  before.manual_turns.row((unit, id)) is none
+    and turn.source is :log
+    and key == (unit, nurse, turn.shift.position(), id)
+    and if nurse == turn.nurse {
+      after.mark_at(key) == turn.first_mark()
+    } else {
+      turn.waived.has(nurse)
+        and after.mark_at(key) == turn.waived_mark()
+        and before.is_on_staff(unit, nurse)
+        and before.is_exempt(unit, nurse, turn.kind, turn.shift.date)
     }
 }
 
@@ -249,10 +262,7 @@ spec fn is_logged(before: State, after: State, unit: Text, entry: LogEntry, id: 
     and turn.nurse == entry.nurse
     and turn.first_mark() == mark
     and after.mark_at((unit, entry.nurse, position, id)) == mark
-    and may_waive(before, unit, turn.waived, entry.shift, entry.kind)
-    and (every nurse in turn.waived {
-      after.mark_at((unit, nurse, position, id)) == turn.waived_mark()
-    })
+    and after.has_all_waived(unit, id, turn)
     and every other: Text {
       other == id
         or after.event_at((unit, entry.nurse, position, other)) is not some(:assigned | :completed)
@@ -310,6 +320,7 @@ spec fn adds_turn(before: State, after: State, unit: Text, id: Text, turn: Manua
     and after.manual_turns.differs_only_at(before.manual_turns, (unit, id))
     and before.marks.row(key) is none
     and after.mark_at(key) == turn.first_mark()
+    and after.has_all_waived(unit, id, turn)
     and every other: MarkKey {
       if is_waived_key(other, unit, id, turn) {
         before.marks.row(other) is none and after.mark_at(other) == turn.waived_mark()
