@@ -13,7 +13,7 @@ test "a turn by hand goes out of order, and counts like any other" with scenario
     expect turn.status() == 201 and turn.text_at("status") == "assigned"
     expect turn.text_at("source") == "by_hand" and names(turn, "passed_over") == ["ann", "bo"]
 
-    shift = mia.manager.get(mia.shift(today))
+    shift = mia.client.get(mia.shift_path(today))
     expect shift.json_at("turns") == json.encode([id])
       and names(shift, "present") == ["ann", "bo", "di"]
     expect mia.history("ann").json_at("history") == "[]"
@@ -24,9 +24,9 @@ test "a turn by hand goes out of order, and counts like any other" with scenario
       )
 
     expect refusal(cat.give(today, "cy", "stay_home")) == "409 has_turn"
-    expect refusal(cat.manager.put(cat.shift(today), cat.roster_of(["ann", "bo", "di"])))
+    expect refusal(cat.client.put(cat.shift_path(today), cat.roster_of(["ann", "bo", "di"])))
       == "409 has_turn"
-    expect refusal(cat.manager.put("{cat.shift(today)}/volunteers/float/{cat.id("cy")}", ""))
+    expect refusal(cat.client.put("{cat.shift_path(today)}/volunteers/float/{cat.id("cy")}", ""))
       == "409 has_turn"
 
     for _ in 0..2 {
@@ -38,7 +38,7 @@ test "a turn by hand goes out of order, and counts like any other" with scenario
     expect order.text_at("order.4.name") == "cy" and order.int_at("order.4.standing.completed") == 1
 
     start([])
-    shown = bo.manager.get(bo.turn(id))
+    shown = bo.client.get(bo.manual_turn_path(id))
     expect shown.text_at("note") == "NICU asked for her" and shown.text_at("made_by.name") == "cat"
     expect shown.text_at("nurse.id") == mia.id("cy")
       and shown.text_at("made_at") == turn.text_at("made_at")
@@ -53,10 +53,10 @@ test "a turn by hand can't take a scarce skill, or a nurse who is exempt or abse
     expect refusal(cat.give(today, "di")) == "409 exempt"
     expect refusal(cat.give(today, "cat")) == "409 not_on_roster"
     expect cat.give(today, "cy", note: " ").status() == 400 and bo.give(today, "cy").status() == 403
-    expect mia.manager.get(mia.shift(today)).json_at("turns") == "[]"
+    expect mia.client.get(mia.shift_path(today)).json_at("turns") == "[]"
 
     minimums = `{"minimums":[{"skill":"ecmo","count":1},{"skill":"crrt","count":1}]}`
-    expect mia.manager.patch(mia.path, minimums).status() == 200
+    expect mia.client.patch(mia.path, minimums).status() == 200
     expect refusal(cat.select(today, 1)) == "409 below_minimum"
     expect cat.give(today, "bo").status() == 201
   })
@@ -66,7 +66,7 @@ test "a turn by hand gets the first refusal that applies" with scenarios {
   with_server(() => {
     (mia, cat, _) = ward_of_four()
     day_after = "2027-03-03/day"
-    expect mia.manager.delete("{mia.path}/staff/{mia.id("di")}").status() == 204
+    expect mia.client.delete("{mia.path}/staff/{mia.id("di")}").status() == 204
     expect cat.give(day_after, "di").status() == 404
     mia.schedule(day_after, ["ann"])
     expect refusal(cat.give(day_after, "di")) == "409 too_early"
@@ -94,7 +94,7 @@ test "two charge nurses at once can't send the same nurse, or both who have a sk
     with scenarios {
   with_server(() => {
     (mia, cat, _) = ward_of_four()
-    expect mia.manager.patch("{mia.path}/staff/{mia.id("di")}", `{"skills":["ecmo"]}`).status()
+    expect mia.client.patch("{mia.path}/staff/{mia.id("di")}", `{"skills":["ecmo"]}`).status()
       == 200
     other = each("ann", "di")
     statuses = simulate(only: [], () => tasks.map_index(2, at => {
@@ -115,7 +115,7 @@ test "a turn by hand pays a debt until it's canceled" with scenarios {
     mia.schedule(yesterday, four_nurses)
     expect names(cat.select(yesterday, 1), "going") == ["bo"]
       and mia.owes_since("ann") == "2027-02-28"
-    expect mia.manager.patch("{mia.path}/staff/{mia.id("di")}", `{"skills":["ecmo"]}`).status()
+    expect mia.client.patch("{mia.path}/staff/{mia.id("di")}", `{"skills":["ecmo"]}`).status()
       == 200
 
     turn = cat.give(today, "ann")
@@ -129,7 +129,7 @@ test "a turn by hand pays a debt until it's canceled" with scenarios {
     }
 
     expect refusal(cat.settle_turn(id, "complete")) == "409 already_canceled"
-    expect names(mia.manager.get(mia.shift(today)), "present") == ["ann", "bo", "cy", "di"]
+    expect names(mia.client.get(mia.shift_path(today)), "present") == ["ann", "bo", "cy", "di"]
     expect mia.owes_since("ann") == "2027-02-28"
   })
 }
@@ -152,6 +152,6 @@ test "a shift has at most 200 turns, counting canceled ones" with scenarios {
     })
 
     expect refusal(cat.give(today, "bo")) == "409 conflict"
-    expect cat.manager.get(cat.shift(today)).json_at("turns") == json.encode(ids)
+    expect cat.client.get(cat.shift_path(today)).json_at("turns") == json.encode(ids)
   })
 }

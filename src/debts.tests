@@ -12,7 +12,7 @@ fn ward_that_needs_ann() -> Ward {
 }
 
 fn drop_minimum(ward: Ward) {
-  expect ward.manager.patch(ward.path, `{"minimums":[]}`).status() == 200
+  expect ward.client.patch(ward.path, `{"minimums":[]}`).status() == 200
 }
 
 fn float_on(ward: Ward, day: Int) -> Reply {
@@ -26,7 +26,7 @@ fn pick(made: Reply) -> Text {
 }
 
 fn anns_standing(ward: Ward, kind: Str = "float") -> Text {
-  reply = ward.manager.get("{ward.shift("{date(28)}/day")}/order/{kind}")
+  reply = ward.client.get("{ward.shift_path("{date(28)}/day")}/order/{kind}")
   place = names(reply, "order").find("ann") else panic("Ann is on the staff")
   reply.json_at("order.{place}.standing")
 }
@@ -40,8 +40,8 @@ fn owing_since(day: Int) -> Text {
 
 fn revoke_anns_first_exemption(ward: Ward) {
   path = "{ward.path}/staff/{ward.id("ann")}/exemptions"
-  id = ward.manager.get(path).text_at("exemptions.0.id")
-  expect ward.manager.delete("{path}/{id}").status() == 204
+  id = ward.client.get(path).text_at("exemptions.0.id")
+  expect ward.client.delete("{path}/{id}").status() == 204
 }
 
 test "a skip that an exemption covers makes no debt, and stays on record" with scenarios {
@@ -54,10 +54,10 @@ test "a skip that an exemption covers makes no debt, and stays on record" with s
       "{ward.path}/selections/{made.text_at("id")}",
     ]
 
-    as_recorded = records.map(path => copy ward.manager.get(path).body)
+    as_recorded = records.map(path => copy ward.client.get(path).body)
     ward.exempt("ann", date(1), from: date(1))
     expect anns_standing(ward) == owing_nothing
-    expect records.map(path => copy ward.manager.get(path).body) == as_recorded
+    expect records.map(path => copy ward.client.get(path).body) == as_recorded
 
     start([])
     drop_minimum(ward)
@@ -81,7 +81,7 @@ test "a debt dates from the oldest skip that isn't covered" with scenarios {
 test "in a shared rotation, the exemption has to cover the skip's own kind" with scenarios {
   with_server(() => {
     ward = ward_that_needs_ann()
-    expect ward.manager.patch(ward.path, `{"turn_rules":{"shared_rotation":true}}`).status() == 200
+    expect ward.client.patch(ward.path, `{"turn_rules":{"shared_rotation":true}}`).status() == 200
     expect pick(float_on(ward, 1)) == "bo next_in_line"
 
     ward.exempt("ann", date(1), from: date(1), kind: "stay_home")

@@ -10,12 +10,12 @@ test "only a manager grants an exemption, and only they and the nurse see why" w
     light_duty = `{"through":"2027-03-31","reason":"light duty"}`
     expect ann.post(path, light_duty).status() == 403 and cat.post(path, light_duty).status() == 403
 
-    id = ward.manager.post(path, light_duty).text_at("id")
+    id = ward.client.post(path, light_duty).text_at("id")
     expect ann.get(path).text_at("exemptions.0.reason") == "light duty"
     expect cat.get(path).status() == 403 and cat.delete("{path}/{id}").status() == 403
 
-    expect ward.manager.delete("{path}/{id}").status() == 204
-    expect ward.manager.get(path).int_at("exemptions.size") == 0
+    expect ward.client.delete("{path}/{id}").status() == 204
+    expect ward.client.get(path).int_at("exemptions.size") == 0
   })
 }
 
@@ -23,11 +23,11 @@ test "an exemption has to end, and starts on the unit's own date" with scenarios
   with_server(() => {
     ward = new_ward()
     path = "{ward.path}/staff/{ward.id("mia")}/exemptions"
-    expect ward.manager.post(path, `{"reason":"forever"}`).status() == 400
-    expect refusal(ward.manager.post(path, `{"through":"2027-02-28"}`)) == "400 ends_before_start"
+    expect ward.client.post(path, `{"reason":"forever"}`).status() == 400
+    expect refusal(ward.client.post(path, `{"through":"2027-02-28"}`)) == "400 ends_before_start"
 
     wait(18 * hour)  // It's March 2 in UTC, but not yet in Chicago.
-    expect ward.manager.post(path, `{"through":"2027-03-01"}`).text_at("from") == "2027-03-01"
+    expect ward.client.post(path, `{"through":"2027-03-01"}`).text_at("from") == "2027-03-01"
   })
 }
 
@@ -37,12 +37,12 @@ test "an exemption can't be granted over a turn that's still assigned" with scen
     ward.schedule(tomorrow, ["ann", "bo"])
     early = ward.select(tomorrow, 1)
     path = "{ward.path}/staff/{ward.id("bo")}/exemptions"
-    expect refusal(ward.manager.post(path, `{"through":"2027-03-02"}`)) == "409 has_turn"
-    expect ward.manager.post(path, `{"through":"2027-03-01"}`).status() == 201
-    expect ward.manager.post(path, `{"through":"2027-03-02","kind":"stay_home"}`).status() == 201
+    expect refusal(ward.client.post(path, `{"through":"2027-03-02"}`)) == "409 has_turn"
+    expect ward.client.post(path, `{"through":"2027-03-01"}`).status() == 201
+    expect ward.client.post(path, `{"through":"2027-03-02","kind":"stay_home"}`).status() == 201
 
     _ = ward.settle(early, "bo", "cancel")
-    expect ward.manager.post(path, `{"through":"2027-03-02"}`).status() == 201
+    expect ward.client.post(path, `{"through":"2027-03-02"}`).status() == 201
   })
 }
 
@@ -57,13 +57,13 @@ test "expired exemptions count toward the limit, and the refusal says what delet
     }
 
     (path, another) = ("{ward.path}/staff/{ward.id("bo")}/exemptions", `{"through":"2027-03-31"}`)
-    refused = ward.manager.post(path, another)
+    refused = ward.client.post(path, another)
     expect refusal(refused) == "409 conflict"
     expect refused.text_at("message")
       == "This nurse has too many exemptions. Delete some that have expired, but any unpaid turn that they cover will be owed again."
 
-    expired = ward.manager.get(path).text_at("exemptions.0.id")
-    expect ward.manager.delete("{path}/{expired}").status() == 204
-    expect ward.manager.post(path, another).status() == 201
+    expired = ward.client.get(path).text_at("exemptions.0.id")
+    expect ward.client.delete("{path}/{expired}").status() == 204
+    expect ward.client.post(path, another).status() == 201
   })
 }

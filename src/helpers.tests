@@ -11,8 +11,9 @@ pub fn sign_up(name: Str) -> TestClient {
   as_user(name).with_login(anonymous().post("/join", "name={name}&password={name}+password", :form))
 }
 
-// A unit, with the ids of its staff by name.
-pub data Ward { manager: TestClient, path: Text, ids: Map<Text, Text> }
+// A unit, with the ids of its staff by name. `client` makes its requests, and is its manager unless
+// `by` names someone else.
+pub data Ward { client: TestClient, path: Text, ids: Map<Text, Text> }
 
 pub fn new_ward(manager_name: Str = "mia") -> Ward {
   manager = sign_up(manager_name)
@@ -23,7 +24,7 @@ pub fn new_ward(manager_name: Str = "mia") -> Ward {
     .finish()
   unit = manager.post("/units", body)
   ids = Map.of_pairs([(copy manager_name, unit.text_at("you"))])
-  Ward { manager, path: "/units/{unit.text_at("id")}", ids }
+  Ward { client: manager, path: "/units/{unit.text_at("id")}", ids }
 }
 
 pub fn Ward.id(self, name: Str) -> Text { @ids.get(name) else panic("nobody has that name") }
@@ -31,7 +32,7 @@ pub fn Ward.id(self, name: Str) -> Text { @ids.get(name) else panic("nobody has 
 // Adds a nurse who has no account.
 pub fn Ward.hire(edit self, name: Str, skills: List<Text> = []) {
   body = json.object().put("name", name).put("skills", skills).finish()
-  @ids[name] = @manager.post("{@path}/staff", body).text_at("id")
+  @ids[name] = @client.post("{@path}/staff", body).text_at("id")
 }
 
 // Adds someone who has an account, and returns them signed in.
@@ -48,7 +49,7 @@ pub fn Ward.hire_user(
     .put("skills", skills)
     .put("account", name)
     .finish()
-  @ids[name] = @manager.post("{@path}/staff", body).text_at("id")
+  @ids[name] = @client.post("{@path}/staff", body).text_at("id")
   client
 }
 
@@ -69,19 +70,19 @@ pub fn days_ago(days: Int) -> Text {
   "{time.Date.of(2027, 3, 1)?.plus_days(-days) else panic("that's a date")}/day"
 }
 
-pub fn Ward.shift(self, shift: Str) -> Text { "{@path}/shifts/{shift}" }
+pub fn Ward.shift_path(self, shift: Str) -> Text { "{@path}/shifts/{shift}" }
 
 pub fn Ward.roster_of(self, nurses: [Str]) -> Text {
   json.object().put("roster", nurses.map(name => @id(name))).finish()
 }
 
 pub fn Ward.schedule(self, shift: Str, nurses: [Str]) {
-  expect @manager.put(@shift(shift), @roster_of(nurses)).status() == 200
+  expect @client.put(@shift_path(shift), @roster_of(nurses)).status() == 200
 }
 
 pub fn Ward.require_skill(self, skill: Str, count: Int) {
   body = "\{\"minimums\":[{json.object().put("skill", skill).put("count", count).finish()}]}"
-  expect @manager.patch(@path, body).status() == 200
+  expect @client.patch(@path, body).status() == 200
 }
 
 // Five nurses who are due in this order, and all work today. Only Ann knows ECMO, which is
@@ -103,19 +104,19 @@ pub fn Ward.exempt(self, name: Str, through: Str, from: Str? = none, kind: Str? 
   var body = json.object().put("through", through)
   if from is some(date) { body = body.put("from", date) }
   if kind is some(only) { body = body.put("kind", only) }
-  expect @manager.post("{@path}/staff/{@id(name)}/exemptions", body.finish()).status() == 201
+  expect @client.post("{@path}/staff/{@id(name)}/exemptions", body.finish()).status() == 201
 }
 
 pub fn Ward.select(self, shift: Str, count: Int, kind: Str = "float") -> Reply {
-  @manager.post(
-    "{@shift(shift)}/selections",
+  @client.post(
+    "{@shift_path(shift)}/selections",
     json.object().put("kind", kind).put("count", count).finish(),
   )
 }
 
 // `verb` is "complete" or "cancel".
 pub fn Ward.settle(self, selection: Reply, name: Str, verb: Str) -> Reply {
-  @manager.post("{@pick(selection, name)}/{verb}", "")
+  @client.post("{@selected_turn_path(selection, name)}/{verb}", "")
 }
 
 pub fn Ward.turn_body(self, name: Str, kind: Str = "float", note: Str = "Asked for") -> Text {
@@ -130,7 +131,7 @@ pub fn Ward.give(
   kind: Str = "float",
   note: Str = "Asked for",
 ) -> Reply {
-  @manager.post("{@shift(shift)}/turns", @turn_body(name, kind, note))
+  @client.post("{@shift_path(shift)}/turns", @turn_body(name, kind, note))
 }
 
 // Each entry is a nurse's name, a shift and a kind.
@@ -148,33 +149,36 @@ pub fn Ward.log_body(self, entries: [(Str, Str, Str)], note: Str = "From paper")
 }
 
 pub fn Ward.log(self, entries: [(Str, Str, Str)], note: Str = "From paper") -> Reply {
-  @manager.post("{@path}/turns", @log_body(entries, note))
+  @client.post("{@path}/turns", @log_body(entries, note))
 }
 
-pub fn Ward.turn(self, id: Str) -> Text { "{@path}/turns/{id}" }
+pub fn Ward.manual_turn_path(self, id: Str) -> Text { "{@path}/turns/{id}" }
 
 // `verb` is "complete" or "cancel".
 pub fn Ward.settle_turn(self, id: Str, verb: Str) -> Reply {
-  @manager.post("{@turn(id)}/{verb}", "")
+  @client.post("{@manual_turn_path(id)}/{verb}", "")
 }
 
 // The path of the turn that a selection gave this nurse.
-pub fn Ward.pick(self, selection: Reply, name: Str) -> Text {
+pub fn Ward.selected_turn_path(self, selection: Reply, name: Str) -> Text {
   "{@path}/selections/{selection.text_at("id")}/turns/{@id(name)}"
 }
 
-// `turn` is a path, from `turn` or `pick`.
+// `turn` is a path, from `manual_turn_path` or `selected_turn_path`.
 pub fn Ward.void(self, turn: Str, note: Str = "Wrong nurse") -> Reply {
-  @manager.post("{turn}/void", json.object().put("note", note).finish())
+  @client.post("{turn}/void", json.object().put("note", note).finish())
 }
 
-pub fn Ward.pass_on(self, selection: Reply, name: Str, note: Str = "Can't leave") -> Reply {
-  @manager.post("{@pick(selection, name)}/replace", json.object().put("note", note).finish())
+pub fn Ward.replace(self, selection: Reply, name: Str, note: Str = "Can't leave") -> Reply {
+  @client.post(
+    "{@selected_turn_path(selection, name)}/replace",
+    json.object().put("note", note).finish(),
+  )
 }
 
-pub fn Ward.history(self, name: Str) -> Reply { @manager.get("{@path}/staff/{@id(name)}/history") }
+pub fn Ward.history(self, name: Str) -> Reply { @client.get("{@path}/staff/{@id(name)}/history") }
 
-pub fn Ward.order(self, shift: Str) -> Reply { @manager.get("{@shift(shift)}/order/float") }
+pub fn Ward.order(self, shift: Str) -> Reply { @client.get("{@shift_path(shift)}/order/float") }
 
 // The date from which a nurse who is in today's line owes a float.
 pub fn Ward.owes_since(self, name: Str) -> Text? {
@@ -202,7 +206,7 @@ pub fn Ward.swap_body(self, shift: Str, from: Str, to: Str, in_return: Str? = no
 }
 
 pub fn Ward.swap(self, shift: Str, from: Str, to: Str, in_return: Str? = none) -> Reply {
-  @manager.post("{@path}/swaps", @swap_body(shift, from, to, in_return))
+  @client.post("{@path}/swaps", @swap_body(shift, from, to, in_return))
 }
 
 // A path and a body for any route, about Bo and today's shift in `icu` once Flo has been hired. The
@@ -240,7 +244,7 @@ pub fn small_ward() -> (Ward, [TestClient; 4]) {
 }
 
 // The same unit, with this client making the requests.
-pub fn Ward.by(self, client: TestClient) -> Ward { Ward { ..self, manager: client } }
+pub fn Ward.by(self, client: TestClient) -> Ward { Ward { ..self, client } }
 
 pub const four_nurses: [Str] = ["ann", "bo", "cy", "di"]
 
@@ -249,7 +253,7 @@ pub const four_nurses: [Str] = ["ann", "bo", "cy", "di"]
 // does.
 pub fn ward_of_four() -> (Ward, Ward, Ward) {
   var ward = new_ward()
-  expect ward.manager.patch(ward.path, `{"time_zone":"UTC"}`).status() == 200
+  expect ward.client.patch(ward.path, `{"time_zone":"UTC"}`).status() == 200
   ward.require_skill("ecmo", 1)
   ward.hire("ann", ["ecmo"])
   bo = ward.hire_user("bo")

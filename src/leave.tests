@@ -18,7 +18,7 @@ fn ward_of(
 ) -> Ward {
   var ward = new_ward(manager)
   rules = json.object().object("turn_rules", json.object().put("order", order)).finish()
-  expect ward.manager.patch(ward.path, rules).status() == 200
+  expect ward.client.patch(ward.path, rules).status() == 200
   for name in nurses {
     ward.hire(name, if with_ecmo.has(name) { ["ecmo"] } else { [] })
   }
@@ -39,15 +39,15 @@ fn float_one(ward: Ward, day: Int, roster: [Str]) -> Text {
 // The nurse offers to stay home from this roster, and is sent. Returns the selection.
 fn send_home(ward: Ward, day: Int, roster: [Str], name: Str) -> Reply {
   ward.schedule(shift(day), roster)
-  offer = "{ward.shift(shift(day))}/volunteers/stay_home/{ward.id(name)}"
-  expect ward.manager.put(offer, "").status() == 204
+  offer = "{ward.shift_path(shift(day))}/volunteers/stay_home/{ward.id(name)}"
+  expect ward.client.put(offer, "").status() == 204
   made = ward.select(shift(day), 1, "stay_home")
   expect made.text_at("going.0.name") == name
   made
 }
 
 fn history(ward: Ward, name: Str) -> Reply {
-  ward.manager.get("{ward.path}/staff/{ward.id(name)}/history")
+  ward.client.get("{ward.path}/staff/{ward.id(name)}/history")
 }
 
 // The nurse's history, oldest first, with entries such as "waived 2027-02-01".
@@ -96,7 +96,7 @@ test "staying home leaves a float to be waived, unless they're turns in one line
   with_server(() => {
     ward = ward_of(["ann", "bo"])
     rules = json.object().object("turn_rules", json.object().put("shared_rotation", is_shared))
-    expect ward.manager.patch(ward.path, rules.finish()).status() == 200
+    expect ward.client.patch(ward.path, rules.finish()).status() == 200
     ward.exempt("ann", date(1), from: date(1), kind: "float")
     _ = send_home(ward, 1, ["ann", "bo"], "ann")
 
@@ -140,7 +140,7 @@ test "a nurse on leave isn't present, and canceling undoes their waived turn" wi
 
     expect ward.settle(made, "cy", "cancel").status() == 200
     expect events(ward, "ann").is_empty()
-    line = ward.manager.get("{ward.shift(shift(1))}/order/float")
+    line = ward.client.get("{ward.shift_path(shift(1))}/order/float")
     expect names(line, "order") == ["bo", "cy"]
     expect line.json_at("order.0.standing") == `{"completed":0,"assigned":0,"waived":0}`
   })
@@ -167,8 +167,8 @@ test "nothing is waived for the other kind of turn, or when a volunteer goes" wi
 
     ward.exempt("ann", date(2), from: date(2))
     ward.schedule(shift(2), ["bo", "cy"])
-    offer = "{ward.shift(shift(2))}/volunteers/float/{ward.id("cy")}"
-    expect ward.manager.put(offer, "").status() == 204
+    offer = "{ward.shift_path(shift(2))}/volunteers/float/{ward.id("cy")}"
+    expect ward.client.put(offer, "").status() == 204
     expect float_one(ward, 2, ["bo", "cy"]) == "cy" and events(ward, "ann").is_empty()
   })
 }
@@ -178,7 +178,7 @@ test "a turn that's waived on leave pays no earlier debt" with scenarios {
     ward = ward_of(["ann", "bo", "cy"], with_ecmo: ["ann"])
     expect float_one(ward, 1, ["ann", "bo"]) == "bo"
 
-    expect ward.manager.patch(ward.path, `{"minimums":[]}`).status() == 200
+    expect ward.client.patch(ward.path, `{"minimums":[]}`).status() == 200
     ward.exempt("ann", date(2), from: date(2))
     expect float_one(ward, 2, ["bo", "cy"]) == "cy"
     expect events(ward, "ann") == ["deferred {date(1)}", "waived {date(2)}"]
@@ -204,7 +204,7 @@ test "nothing is waived for someone who has left, or by an exemption that's ente
   with_server(() => {
     ward = ward_of(everyone)
     ward.exempt("ann", date(1), from: date(1))
-    expect ward.manager.delete("{ward.path}/staff/{ward.id("ann")}").status() == 204
+    expect ward.client.delete("{ward.path}/staff/{ward.id("ann")}").status() == 204
     expect float_one(ward, 1, ["cy", "di"]) == "cy"
 
     // Ann's history is no longer shown, but the store's rules would have refused a mark of hers.
@@ -222,7 +222,7 @@ test "two selections on a shift waive one turn, which lasts until both are cance
     for made in simulate(only: [], () => tasks.map_index(2, _ => ward.select(shift(1), 2))) {
       expect standings(ward, "float")
         .any(one => one.starts_with(`ann {"completed":0,"assigned":0,"waived":1,`))
-      expect ward.manager.post("{ward.path}/selections/{made.text_at("id")}/cancel", "").status()
+      expect ward.client.post("{ward.path}/selections/{made.text_at("id")}/cancel", "").status()
         == 200
     }
 
@@ -239,8 +239,8 @@ test "canceling undoes a waived turn after the leave is revoked and the nurse is
     made = ward.select(shift(1), 1)
 
     exemptions = "{ward.path}/staff/{ward.id("ann")}/exemptions"
-    leave = ward.manager.get(exemptions).text_at("exemptions.0.id")
-    expect ward.manager.delete("{exemptions}/{leave}").status() == 204
+    leave = ward.client.get(exemptions).text_at("exemptions.0.id")
+    expect ward.client.delete("{exemptions}/{leave}").status() == 204
     ward.schedule(shift(1), everyone)
     expect events(ward, "ann") == waived_on([1])
     expect ward.settle(made, "bo", "cancel").status() == 200 and events(ward, "ann").is_empty()
@@ -278,7 +278,7 @@ test "after any leave, each nurse floats once before anyone floats again" (
 
 // Each nurse's name and standing, in the order of a shift that has no roster.
 fn standings(ward: Ward, kind: Str) -> List<Text> {
-  reply = ward.manager.get("{ward.shift(shift(28))}/order/{kind}")
+  reply = ward.client.get("{ward.shift_path(shift(28))}/order/{kind}")
   List.filled_by(reply.int_at("order.size"), at => {
     "{reply.text_at("order.{at}.name")} {reply.json_at("order.{at}.standing")}"
   })
@@ -297,7 +297,7 @@ test "everyone stands the same whether or not those who are exempt are on the ro
     rules = json.object().put("order", order).put("shared_rotation", is_shared)
     settings = json.object().object("turn_rules", rules).finish()
     for ward in wards {
-      expect ward.manager.patch(ward.path, settings).status() == 200
+      expect ward.client.patch(ward.path, settings).status() == 200
     }
 
     for day in 1..=27 {
@@ -314,8 +314,8 @@ test "everyone stands the same whether or not those who are exempt are on the ro
       for ward in wards {
         for name in exempt { ward.exempt(name, date(day), from: date(day), kind: kind) }
         for name in offers {
-          offer = "{ward.shift(shift(day))}/volunteers/{kind}/{ward.id(name)}"
-          expect ward.manager.put(offer, "").status() == 204
+          offer = "{ward.shift_path(shift(day))}/volunteers/{kind}/{ward.id(name)}"
+          expect ward.client.put(offer, "").status() == 204
         }
       }
 
@@ -354,7 +354,7 @@ test "the same turns are waived, however a colleague's turn is recorded" (
       .put("shared_rotation", is_shared)
     settings = json.object().object("turn_rules", rules).finish()
     for ward in wards {
-      expect ward.manager.patch(ward.path, settings).status() == 200
+      expect ward.client.patch(ward.path, settings).status() == 200
     }
 
     shifts = List.filled_by(20, at => shift(at + 1))
@@ -368,8 +368,8 @@ test "the same turns are waived, however a colleague's turn is recorded" (
         ward.schedule(shift(day), working)
         for name in exempt { ward.exempt(name, date(day), from: date(day), kind: covered) }
         for name in offers {
-          offer = "{ward.shift(shift(day))}/volunteers/float/{ward.id(name)}"
-          expect ward.manager.put(offer, "").status() == 204
+          offer = "{ward.shift_path(shift(day))}/volunteers/float/{ward.id(name)}"
+          expect ward.client.put(offer, "").status() == 204
         }
       }
 
@@ -380,7 +380,7 @@ test "the same turns are waived, however a colleague's turn is recorded" (
         going = names(made, "going")
         if going.is_empty() {
           cancel = "{wards[0].path}/selections/{made.text_at("id")}/cancel"
-          expect wards[0].manager.post(cancel, "").status() == 200
+          expect wards[0].client.post(cancel, "").status() == 200
           continue
         }
 

@@ -91,18 +91,18 @@ fn Model.run(edit self, step: Step) {
   match step {
     :add(fields) => {
       body = Body { ..fields.body(), name: fields.name?.typed() else "Ann" }
-      reply = @ward.manager.post(staff, json.encode(body))
+      reply = @ward.client.post(staff, json.encode(body))
       if @expect_reply(reply, fields, none) is some(record) { @records.push(record) }
     }
     :change(_, _) | :remove(_) if @records.is_empty() => {}
     :change(pick, fields) => {
       at = Int(pick) % @records.size
-      reply = @ward.manager.patch("{staff}/{@records[at].id}", json.encode(fields.body()))
+      reply = @ward.client.patch("{staff}/{@records[at].id}", json.encode(fields.body()))
       @records[at] = @expect_reply(reply, fields, @records[at].account) else return
     }
     :remove(pick) => {
       record = @records.remove(Int(pick) % @records.size)
-      expect @ward.manager.delete("{staff}/{record.id}").status() == 204
+      expect @ward.client.delete("{staff}/{record.id}").status() == 204
     }
   }
 }

@@ -20,7 +20,7 @@ test "a unit starts from its paper log" with scenarios {
     reply = mia.log(entries)
     expect reply.status() == 201 and reply.int_at("turns.size") == 3
     for at, (name, _, _) in entries {
-      turn = bo.manager.get(bo.turn(reply.text_at("turns.{at}.id")))
+      turn = bo.client.get(bo.manual_turn_path(reply.text_at("turns.{at}.id")))
       expect turn.body == reply.json_at("turns.{at}") and turn.text_at("nurse.name") == name
       expect turn.text_at("status") == "completed" and turn.text_at("source") == "log"
       expect turn.text_at("note") == "From paper" and turn.json_at("passed_over") == "[]"
@@ -29,7 +29,7 @@ test "a unit starts from its paper log" with scenarios {
     order = mia.order(today)
     expect names(order, "order") == ["di", "cy", "bo", "ann"]
     expect List.filled_by(4, at => order.int_at("order.{at}.standing.completed")) == [0, 0, 1, 1]
-    expect mia.manager.get(mia.shift(days_ago(3))).status() == 404
+    expect mia.client.get(mia.shift_path(days_ago(3))).status() == 404
     expect bad_entry(mia.log(entries)) == "409 has_turn turns[0]"
   })
 }
@@ -57,7 +57,7 @@ test "an entry gets the first refusal that applies" with scenarios {
       mia.exempt(name, "2027-02-28", from: "2027-02-28", kind: "float")
     }
 
-    expect mia.manager.delete("{mia.path}/staff/{mia.id("di")}").status() == 204
+    expect mia.client.delete("{mia.path}/staff/{mia.id("di")}").status() == 204
 
     entries: List<(Str, Str, Str)> = [
       ("di", "9999-12-31/day", "float"),
@@ -111,14 +111,14 @@ test "a logged turn pays no later skip, and may leave its shift short until it's
 
     id = mia.log([("ann", past, "float")]).text_at("turns.0.id")
     expect mia.owes_since("ann") is none
-    shift = mia.manager.get(mia.shift(past))
+    shift = mia.client.get(mia.shift_path(past))
     expect shift.text_at("shortfalls.0.skill") == "ecmo"
       and shift.json_at("turns") == json.encode([id])
     expect mia.settle_turn(id, "complete").status() == 200
     expect refusal(mia.settle_turn(id, "cancel")) == "409 already_completed"
 
-    expect mia.void(mia.turn(id)).text_at("status") == "canceled"
-    expect mia.manager.get(mia.shift(past)).json_at("shortfalls") == "[]"
+    expect mia.void(mia.manual_turn_path(id)).text_at("status") == "canceled"
+    expect mia.client.get(mia.shift_path(past)).json_at("shortfalls") == "[]"
     expect mia.owes_since("ann") == "2027-02-24"
     order = mia.order(today)
     expect order.text_at("order.0.name") == "ann"
@@ -136,7 +136,7 @@ test "a logged turn holds on a roster that's entered later" with scenarios {
     expect names(mia.swap(yesterday, "di", "bo"), "shifts.0.present") == ["ann", "cy"]
     expect refusal(mia.give(yesterday, "bo")) == "409 has_turn"
     expect names(mia.select(yesterday, 2), "going") == ["cy"]
-    expect refusal(mia.manager.put(mia.shift(yesterday), mia.roster_of(["ann", "cy"])))
+    expect refusal(mia.client.put(mia.shift_path(yesterday), mia.roster_of(["ann", "cy"])))
       == "409 has_turn"
   })
 }

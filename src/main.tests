@@ -7,7 +7,7 @@ import server/scenarios { Reply, served_routes }
 import ./helpers { icu, names, new_ward, today, tomorrow, with_server, yesterday, Ward }
 
 fn select_and_complete(ward: Ward) -> List<Reply> {
-  keyed = Ward { ..ward, manager: ward.manager.with_header("idempotency-key", "first") }
+  keyed = ward.by(ward.client.with_header("idempotency-key", "first"))
   made = keyed.select(today, 1)
   if made.end is :status(201) { [made, ward.settle(made, "bo", "complete")] } else { [made] }
 }
@@ -21,16 +21,16 @@ test "whatever fails, an acknowledged float is kept, and a retry doesn't count i
     replies = simulate(() => select_and_complete(ward))
     history = "{ward.path}/staff/{ward.id("bo")}/history"
     if replies[0].end is :status(201) {
-      expect ward.manager.get(history).int_at("history.size") == 1
+      expect ward.client.get(history).int_at("history.size") == 1
     }
 
     if replies.get(1)?.end is some(:status(200)) {
-      expect ward.manager.get(history).text_at("history.0.event") == "completed"
+      expect ward.client.get(history).text_at("history.0.event") == "completed"
     }
 
     expect select_and_complete(ward).map(reply => reply.status()) == [201, 200]
-    expect names(ward.manager.get(ward.shift(today)), "present") == ["ann", "cy", "di", "ed"]
-    order = ward.manager.get("{ward.shift(tomorrow)}/order/float")
+    expect names(ward.client.get(ward.shift_path(today)), "present") == ["ann", "cy", "di", "ed"]
+    order = ward.client.get("{ward.shift_path(tomorrow)}/order/float")
     expect order.text_at("order.0.standing.owes_since.date") == "2027-03-01"
     expect order.text_at("order.4.name") == "bo" and order.int_at("order.4.standing.completed") == 1
   })
@@ -52,7 +52,7 @@ fn set_up_customer(name: Str) -> Customer {
   _ = ward.settle(ward.select(today, 2), bo, "complete")
   _ = ward.swap(tomorrow, bo, di)
   _ = ward.swap(tomorrow, di, bo)
-  _ = nurse.put("{ward.shift(tomorrow)}/volunteers/float/{ward.id(ann)}", "")
+  _ = nurse.put("{ward.shift_path(tomorrow)}/volunteers/float/{ward.id(ann)}", "")
   _ = ward.select(tomorrow, 1, "stay_home")
   (evening, night) = ("2027-03-01/evening", "2027-03-01/night")
   ward.schedule(evening, [cat, ann, bo])
@@ -60,9 +60,10 @@ fn set_up_customer(name: Str) -> Customer {
   expect ward.swap(evening, bo, di, in_return: night).status() == 201
   expect ward.swap(night, bo, di, in_return: evening).status() == 201
   for (shift, kind) in [(evening, "stay_home"), (night, "float"), (tomorrow, "float")] {
-    offer = "{ward.shift(shift)}/volunteers/{kind}/{ward.id(cat)}"
+    offer = "{ward.shift_path(shift)}/volunteers/{kind}/{ward.id(cat)}"
     expect charge.put(offer, "").status() == 204 and charge.delete(offer).status() == 204
-    expect charge.put(offer, "").status() == 204 and charge.get(ward.shift(shift)).status() == 200
+    expect charge.put(offer, "").status() == 204
+      and charge.get(ward.shift_path(shift)).status() == 200
   }
 
   past = "2027-02-20/day"
@@ -75,21 +76,22 @@ fn set_up_customer(name: Str) -> Customer {
   expect ward.settle_turn(ward.give(past, di).text_at("id"), "complete").status() == 200
   logged =
     ward.log([(ann, yesterday, "float"), (bo, "2027-02-27/night", "stay_home")], "Log of {name}")
-  expect ward.void(ward.turn(logged.text_at("turns.0.id")), "Slip of {name}").status() == 200
+  expect ward.void(ward.manual_turn_path(logged.text_at("turns.0.id")), "Slip of {name}").status()
+    == 200
   mistaken = ward.select(past, 1)
   expect ward.settle(mistaken, ann, "complete").status() == 200
-  expect ward.void(ward.pick(mistaken, ann), "Slip of {name}").status() == 200
+  expect ward.void(ward.selected_turn_path(mistaken, ann), "Slip of {name}").status() == 200
   for shift in ["2027-02-21/day", "2027-02-22/day"] {
     ward.schedule(shift, [cat, ann, bo, cy, di])
     made = ward.select(shift, 1)
-    expect ward.pass_on(made, made.text_at("going.0.name"), "Patient of {name}").status() == 200
+    expect ward.replace(made, made.text_at("going.0.name"), "Patient of {name}").status() == 200
   }
 
-  _ = ward.manager.patch(ward.path, json.object().put("name", "SICU of {name}").finish())
+  _ = ward.client.patch(ward.path, json.object().put("name", "SICU of {name}").finish())
   Customer {
-    people: [ward.manager, charge, nurse],
+    people: [ward.client, charge, nurse],
     leavers: [
-      (leaver, ward.manager.new_request("DELETE", "{ward.path}/staff/{ward.id(spare)}", "")),
+      (leaver, ward.client.new_request("DELETE", "{ward.path}/staff/{ward.id(spare)}", "")),
     ],
     refused: [
       (charge, "POST PATCH DELETE /units/:unit/staff/*"),
@@ -125,7 +127,7 @@ test "every route under a unit answers a stranger as if the unit didn't exist" w
   with_server(() => {
     var ward = icu()
     ward.hire("flo")
-    stranger = new_ward("zed").manager
+    stranger = new_ward("zed").client
     selection = ward.select(today, 1).text_at("id")
     turn = ward.give(today, "ed").text_at("id")
     routes = served_routes().filter(((_, path)) => path.starts_with("/units/:unit"))

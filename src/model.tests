@@ -1,5 +1,5 @@
 // Runs a unit for weeks, beside a plain model that's written from NOTES.md and README.md. Where the
-// server searches each nurse's marks, the model replays the selections in the order of their shifts
+// server searches each nurse's marks, the model replays its records in the order of their shifts
 // and keeps running totals. To choose who goes, it tries every group.
 import json
 import random
@@ -46,7 +46,7 @@ type Way = selected | by_hand | logged
 // A selection, or one turn that was recorded another way. A canceled or voided turn is taken out of
 // it, and a canceled selection out of the model. A replacement is another of these, with its
 // selection's id.
-data Made {
+data Record {
   id: Text,
   way: Way = :selected,
   slot: Slot,
@@ -59,12 +59,12 @@ data Made {
   skipped: List<Int> = [],
 }
 
-fn Made.has_sent(self, at: Int) -> Bool { @assigned.has(at) or @completed.has(at) }
+fn Record.has_sent(self, at: Int) -> Bool { @assigned.has(at) or @completed.has(at) }
 
 data Model {
   workers: List<Worker> = [],
   plans: Map<Slot, Plan> = Map(),
-  selections: List<Made> = [],
+  records: List<Record> = [],
   counts_turns: Bool,
   is_shared: Bool,
   today: Int = 1,
@@ -81,30 +81,30 @@ data Tally {
 
 fn Model.tally(self, at: Int, slot: Slot, kind: Str) -> Tally {
   var tally = Tally {}
-  for made in @selections.sorted_by(made => made.slot) {
-    if made.kind != kind and not @is_shared { continue }
-    if made.slot.0 >= slot.0 - recent_days {
-      if made.completed.has(at) { tally.completed += 1 }
-      if made.assigned.has(at) { tally.assigned += 1 }
-      if made.waived.has(at) { tally.waived.push_unique(made.slot) }
+  for record in @records.sorted_by(record => record.slot) {
+    if record.kind != kind and not @is_shared { continue }
+    if record.slot.0 >= slot.0 - recent_days {
+      if record.completed.has(at) { tally.completed += 1 }
+      if record.assigned.has(at) { tally.assigned += 1 }
+      if record.waived.has(at) { tally.waived.push_unique(record.slot) }
     }
 
-    if made.has_sent(at) or made.waived.has(at) { tally.last = made.slot }
-    if made.has_sent(at) { tally.owes_since = none }
-    if made.deferred.has(at)
-        and not @is_exempt(at, made.slot, made.kind)
-        and not @was_sent_after(made, at, kind) {
-      tally.owes_since = tally.owes_since else made.slot
+    if record.has_sent(at) or record.waived.has(at) { tally.last = record.slot }
+    if record.has_sent(at) { tally.owes_since = none }
+    if record.deferred.has(at)
+        and not @is_exempt(at, record.slot, record.kind)
+        and not @was_sent_after(record, at, kind) {
+      tally.owes_since = tally.owes_since else record.slot
     }
   }
 
   tally
 }
 
-// Whether the nurse was given a turn after this selection, on any shift. A log gives none.
-fn Model.was_sent_after(self, made: Made, at: Int, kind: Str) -> Bool {
-  place = @selections.find(made) else panic("it's one of the model's")
-  @selections[place + 1..].any(later => {
+// Whether the nurse was given a turn after this record was made, on any shift. A log gives none.
+fn Model.was_sent_after(self, record: Record, at: Int, kind: Str) -> Bool {
+  place = @records.find(record) else panic("it's one of the model's")
+  @records[place + 1..].any(later => {
     later.way is not :logged and (later.kind == kind or @is_shared) and later.has_sent(at)
   })
 }
@@ -114,12 +114,12 @@ fn Model.is_exempt(self, at: Int, slot: Slot, kind: Str) -> Bool {
 }
 
 fn Model.is_away(self, at: Int, slot: Slot) -> Bool {
-  @selections.any(made => made.slot == slot and made.has_sent(at))
+  @records.any(record => record.slot == slot and record.has_sent(at))
 }
 
 fn Model.has_had_turn(self, at: Int, slot: Slot, kind: Str) -> Bool {
-  @selections.any(
-    made => made.slot == slot and (made.kind == kind or @is_shared) and made.has_sent(at)
+  @records.any(
+    record => record.slot == slot and (record.kind == kind or @is_shared) and record.has_sent(at)
   )
 }
 
@@ -225,7 +225,7 @@ fn Model.send_rules(self, ward: Ward) {
     .put("recent_days", recent_days)
     .put("shared_rotation", @is_shared)
   body = json.object().object("turn_rules", rules).finish()
-  expect ward.manager.patch(ward.path, body).status() == 200
+  expect ward.client.patch(ward.path, body).status() == 200
 }
 
 fn Model.hire(edit self, edit ward: Ward, skills: List<Text>) {
@@ -235,13 +235,13 @@ fn Model.hire(edit self, edit ward: Ward, skills: List<Text>) {
 }
 
 fn Model.dismiss(edit self, ward: Ward, at: Int) {
-  expect ward.manager.delete("{ward.path}/staff/{ward.id(@name(at))}").status() == 204
+  expect ward.client.delete("{ward.path}/staff/{ward.id(@name(at))}").status() == 204
   @workers[at].has_left = true
 }
 
 fn Model.retrain(edit self, ward: Ward, at: Int, skills: List<Text>) {
   body = json.object().put("skills", skills).finish()
-  expect ward.manager.patch("{ward.path}/staff/{ward.id(@name(at))}", body).status() == 200
+  expect ward.client.patch("{ward.path}/staff/{ward.id(@name(at))}", body).status() == 200
   @workers[at].skills = skills
 }
 
@@ -249,7 +249,7 @@ fn Model.schedule(edit self, ward: Ward, slot: Slot, roster: List<Int>) {
   plan = @plan(slot)
   drops_turn = plan.roster.any(at => not roster.has(at) and @is_away(at, slot))
   body = ward.roster_of(roster.map(at => @workers[at].name[..]))
-  reply = ward.manager.put(ward.shift(path_of(slot)), body)
+  reply = ward.client.put(ward.shift_path(path_of(slot)), body)
   if is_accepted(reply, if drops_turn { "409 has_turn" } else { "200" }) {
     @plans[slot] = Plan { roster, offers: plan.offers.filter(((at, _)) => roster.has(at)) }
   }
@@ -266,15 +266,15 @@ fn Model.offer(edit self, ward: Ward, slot: Slot, kind: Str, at: Int) {
     "204"
   }
 
-  path = "{ward.shift(path_of(slot))}/volunteers/{kind}/{ward.id(@name(at))}"
-  if is_accepted(ward.manager.put(path, ""), expected) {
+  path = "{ward.shift_path(path_of(slot))}/volunteers/{kind}/{ward.id(@name(at))}"
+  if is_accepted(ward.client.put(path, ""), expected) {
     @plans.get_or_insert(slot, Plan {}).offers.push_unique((at, copy kind))
   }
 }
 
 fn Model.withdraw(edit self, ward: Ward, slot: Slot, kind: Str, at: Int) {
-  path = "{ward.shift(path_of(slot))}/volunteers/{kind}/{ward.id(@name(at))}"
-  expect ward.manager.delete(path).status() == 204
+  path = "{ward.shift_path(path_of(slot))}/volunteers/{kind}/{ward.id(@name(at))}"
+  expect ward.client.delete(path).status() == 204
   @plans.get_or_insert(slot, Plan {}).offers.retain(offer => offer != (at, copy kind))
 }
 
@@ -290,8 +290,9 @@ fn Model.hand_over(edit self, slot: Slot, from: Int, to: Int) -> Text? {
     offers: plan.offers.filter(((at, _)) => at != from),
   }
 
-  has_sent_anyone =
-    @selections.any(made => made.slot == slot and not (made.assigned + made.completed).is_empty())
+  has_sent_anyone = @records.any(
+    record => record.slot == slot and not (record.assigned + record.completed).is_empty()
+  )
   if has_sent_anyone and @is_shorter(slot, before) { "409 below_minimum" } else { none }
 }
 
@@ -303,7 +304,7 @@ fn Model.is_shorter(self, slot: Slot, before: [Int]) -> Bool {
 }
 
 fn Model.is_late(self, slot: Slot) -> Bool {
-  slot.0 <= @today or @selections.any(made => made.slot == slot)
+  slot.0 <= @today or @records.any(record => record.slot == slot)
 }
 
 // The nurse `by` records it if they may, and otherwise the manager does.
@@ -313,7 +314,7 @@ fn Model.swap(edit self, ward: Ward, slot: Slot, from: Int, to: Int, in_return: 
   if refused is none and in_return is some(other) { refused = swapped.hand_over(other, to, from) }
 
   other_path = in_return.map(path_of)
-  client = if by is some(nurse) { @workers[nurse].client } else { ward.manager }
+  client = if by is some(nurse) { @workers[nurse].client } else { ward.client }
   var reply = ward.by(client).swap(path_of(slot), @name(from), @name(to), other_path)
   slots = [slot, in_return else slot]
   if by is not none and slots.any(one => @is_late(one)) {
@@ -327,11 +328,12 @@ fn Model.swap(edit self, ward: Ward, slot: Slot, from: Int, to: Int, in_return: 
 }
 
 fn Model.exempt(edit self, ward: Ward, at: Int, leave: Leave) {
-  has_turn = @selections.any(made => made.assigned.has(at) and leave.covers(made.slot, made.kind))
+  has_turn =
+    @records.any(record => record.assigned.has(at) and leave.covers(record.slot, record.kind))
   var body =
     json.object().put("from", "{date_of(leave.from)}").put("through", "{date_of(leave.through)}")
   if leave.kind is some(kind) { body = body.put("kind", kind) }
-  reply = ward.manager.post("{ward.path}/staff/{ward.id(@name(at))}/exemptions", body.finish())
+  reply = ward.client.post("{ward.path}/staff/{ward.id(@name(at))}/exemptions", body.finish())
   if is_accepted(reply, if has_turn { "409 has_turn" } else { "201" }) {
     @workers[at].leaves.push(Leave { ..leave, id: reply.text_at("id") })
   }
@@ -340,7 +342,7 @@ fn Model.exempt(edit self, ward: Ward, at: Int, leave: Leave) {
 fn Model.revoke_latest(edit self, ward: Ward, at: Int) {
   leave = @workers[at].leaves.pop() else return
   path = "{ward.path}/staff/{ward.id(@name(at))}/exemptions/{leave.id}"
-  expect ward.manager.delete(path).status() == 204
+  expect ward.client.delete(path).status() == 204
 }
 
 // Whether a nurse who was skipped owes the turn.
@@ -367,9 +369,9 @@ fn Model.send(
   is_filled: Bool,
 ) {
   earlier = @parts_of(reply.text_at("id"))
-  skipped = passed.filter(one => not earlier.any(made => made.skipped.has(one.at)))
+  skipped = passed.filter(one => not earlier.any(record => record.skipped.has(one.at)))
   deferred = passed.filter(one => {
-    one.owes(going, is_filled) and not earlier.any(made => made.deferred.has(one.at))
+    one.owes(going, is_filled) and not earlier.any(record => record.deferred.has(one.at))
   })
 
   // Someone who is absent can't offer, so they're never ahead of a volunteer.
@@ -378,7 +380,7 @@ fn Model.send(
     not is_filled or (not going[going.size - 1].offered and one.due < going[going.size - 1].due)
   })
 
-  @selections.push(Made {
+  @records.push(Record {
     id: reply.text_at("id"),
     slot,
     kind,
@@ -469,7 +471,7 @@ fn Model.give(edit self, ward: Ward, slot: Slot, kind: Str, at: Int) {
   if not is_accepted(reply, expected) { return }
   line = @line(slot, kind, @present(slot)).map(one => @name(one.at))
   expect names(reply, "passed_over") == line[..line.find(@name(at)) else panic("they're in line")]
-  @selections.push(Made {
+  @records.push(Record {
     id: reply.text_at("id"),
     way: :by_hand,
     slot,
@@ -502,7 +504,7 @@ fn Model.log(edit self, ward: Ward, kind: Str, entries: [(Int, Slot)]) {
       return
     }
 
-    logged.selections.push(Made { id: "", way: :logged, slot, kind, completed: [at] })
+    logged.records.push(Record { id: "", way: :logged, slot, kind, completed: [at] })
   }
 
   expect reply.status() == 201
@@ -510,58 +512,58 @@ fn Model.log(edit self, ward: Ward, kind: Str, entries: [(Int, Slot)]) {
   for place in places.sorted_by(one => (entries[one].1, one)) {
     (at, slot) = entries[place]
     (id, waived) = (reply.text_at("turns.{place}.id"), @waived_by(at, slot, kind))
-    @selections.push(Made { id, way: :logged, slot, kind, completed: [at], waived })
+    @records.push(Record { id, way: :logged, slot, kind, completed: [at], waived })
   }
 }
 
 // A selection and its replacements.
-fn Model.parts_of(self, id: Str) -> List<Made> { @selections.filter(made => made.id == id) }
+fn Model.parts_of(self, id: Str) -> List<Record> { @records.filter(record => record.id == id) }
 
-// `which` is an index into `selections`, here and below.
+// `which` is an index into `records`, here and below.
 fn Model.turn_path(self, ward: Ward, which: Int, at: Int) -> Text {
-  made = @selections[which]
-  if made.way is not :selected { return ward.turn(made.id) }
-  "{ward.path}/selections/{made.id}/turns/{ward.id(@name(at))}"
+  record = @records[which]
+  if record.way is not :selected { return ward.manual_turn_path(record.id) }
+  "{ward.path}/selections/{record.id}/turns/{ward.id(@name(at))}"
 }
 
 fn Model.complete(edit self, ward: Ward, which: Int, at: Int) {
   path = "{@turn_path(ward, which, at)}/complete"
-  edit made = @selections[which]
-  expected = if made.slot.0 > @today { "409 too_early" } else { "200" }
-  if is_accepted(ward.manager.post(path, ""), expected) {
-    made.assigned.retain(other => other != at)
-    made.completed.push_unique(at)
+  edit record = @records[which]
+  expected = if record.slot.0 > @today { "409 too_early" } else { "200" }
+  if is_accepted(ward.client.post(path, ""), expected) {
+    record.assigned.retain(other => other != at)
+    record.completed.push_unique(at)
   }
 }
 
 fn Model.cancel_turn(edit self, ward: Ward, which: Int, at: Int) {
   path = "{@turn_path(ward, which, at)}/cancel"
-  expected = if @selections[which].completed.has(at) { "409 already_completed" } else { "200" }
-  if is_accepted(ward.manager.post(path, ""), expected) { @forget_turn(which, at) }
+  expected = if @records[which].completed.has(at) { "409 already_completed" } else { "200" }
+  if is_accepted(ward.client.post(path, ""), expected) { @forget_turn(which, at) }
 }
 
 fn Model.void(edit self, ward: Ward, which: Int, at: Int) {
-  expected = if @selections[which].completed.has(at) { "200" } else { "409 not_completed" }
+  expected = if @records[which].completed.has(at) { "200" } else { "409 not_completed" }
   if is_accepted(ward.void(@turn_path(ward, which, at)), expected) { @forget_turn(which, at) }
 }
 
-fn Model.pass_on(edit self, ward: Ward, which: Int, at: Int) {
-  made = @selections[which]
-  before = ward.manager.get("{ward.path}/selections/{made.id}")
-  reply = ward.manager.post("{@turn_path(ward, which, at)}/replace", `{"note":"Can't leave"}`)
-  if made.completed.has(at) {
+fn Model.replace(edit self, ward: Ward, which: Int, at: Int) {
+  record = @records[which]
+  before = ward.client.get("{ward.path}/selections/{record.id}")
+  reply = ward.client.post("{@turn_path(ward, which, at)}/replace", `{"note":"Can't leave"}`)
+  if record.completed.has(at) {
     expect refusal(reply) == "409 already_completed"
     return
   }
 
-  present = (@present(made.slot) + [at]).filter(one => not @workers[one].has_left)
-  left_out = @parts_of(made.id).flat_map(one => {
+  present = (@present(record.slot) + [at]).filter(one => not @workers[one].has_left)
+  left_out = @parts_of(record.id).flat_map(one => {
     one.going + one.skipped.filter(
-      other => one.waived.has(other) or @is_exempt(other, made.slot, made.kind)
+      other => one.waived.has(other) or @is_exempt(other, record.slot, record.kind)
     )
   })
 
-  line = @line(made.slot, made.kind, present.filter(other => not left_out.has(other)))
+  line = @line(record.slot, record.kind, present.filter(other => not left_out.has(other)))
   place = line.find_where(one => {
     kept = present.filter(other => other != one.at)
     not one.is_exempt and minimums.all(((skill, needed)) => @holders(kept, skill) >= needed)
@@ -570,63 +572,62 @@ fn Model.pass_on(edit self, ward: Ward, which: Int, at: Int) {
     return
   }
 
-  @selections[which].assigned.retain(other => other != at)
-  @send(reply, made.slot, made.kind, [line[place]], line[..place], is_filled: true)
+  @records[which].assigned.retain(other => other != at)
+  @send(reply, record.slot, record.kind, [line[place]], line[..place], is_filled: true)
   for field in ["count", "unfilled", "canceled"] {
     expect reply.json_at(field) == before.json_at(field)
   }
 }
 
 fn Model.forget_turn(edit self, which: Int, at: Int) {
-  edit made = @selections[which]
-  made.assigned.retain(other => other != at)
-  made.completed.retain(other => other != at)
-  id = copy made.id
+  edit record = @records[which]
+  record.assigned.retain(other => other != at)
+  record.completed.retain(other => other != at)
+  id = copy record.id
   if @parts_of(id).all(one => one.assigned.is_empty() and one.completed.is_empty()) {
-    @selections.retain(one => one.id != id)
+    @records.retain(one => one.id != id)
   }
 }
 
 fn Model.cancel(edit self, ward: Ward, which: Int) {
-  made = @selections[which]
-  expected = if @parts_of(made.id).all(one => one.completed.is_empty()) {
+  record = @records[which]
+  expected = if @parts_of(record.id).all(one => one.completed.is_empty()) {
     "200"
   } else {
     "409 already_completed"
   }
 
-  if is_accepted(ward.manager.post("{ward.path}/selections/{made.id}/cancel", ""), expected) {
-    @selections.retain(one => one.id != made.id)
+  if is_accepted(ward.client.post("{ward.path}/selections/{record.id}/cancel", ""), expected) {
+    @records.retain(one => one.id != record.id)
   }
 }
 
 // ## Random weeks
 
-// Settles a turn of one of the latest selections, or cancels it all.
+// Settles a turn of one of the latest records, or cancels its whole selection.
 fn Model.settle_any(edit self, ward: Ward, edit rng: random.Rng) {
-  if @selections.is_empty() { return }
-  which = @selections.size - 1 - rng.below(min(@selections.size, 5))
-  if @selections[which].way is :selected and rng.below(8) == 0 { return @cancel(ward, which) }
-  at = rng.choice(@selections[which].assigned + @selections[which].completed) else return
+  if @records.is_empty() { return }
+  which = @records.size - 1 - rng.below(min(@records.size, 5))
+  if @records[which].way is :selected and rng.below(8) == 0 { return @cancel(ward, which) }
+  at = rng.choice(@records[which].assigned + @records[which].completed) else return
   if rng.below(3) == 0 { @cancel_turn(ward, which, at) } else { @complete(ward, which, at) }
 }
 
 // Mostly of a recent turn that's assigned, on any shift.
-fn Model.pass_on_any(edit self, ward: Ward, edit rng: random.Rng) {
-  places = List.filled_by(@selections.size, which => which)
-  open = places.filter(
-    one => @selections[one].way is :selected and not @selections[one].assigned.is_empty()
-  )
+fn Model.replace_any(edit self, ward: Ward, edit rng: random.Rng) {
+  places = List.filled_by(@records.size, which => which)
+  open =
+    places.filter(one => @records[one].way is :selected and not @records[one].assigned.is_empty())
   which = rng.choice(open.last_items(5)) else return
-  at = rng.choice(@selections[which].assigned + @selections[which].completed) else return
-  @pass_on(ward, which, at)
+  at = rng.choice(@records[which].assigned + @records[which].completed) else return
+  @replace(ward, which, at)
 }
 
 // Mostly of a turn that's completed, however long ago.
 fn Model.void_any(edit self, ward: Ward, edit rng: random.Rng) {
-  places = List.filled_by(@selections.size, which => which)
-  which = rng.choice(places.filter(one => not @selections[one].completed.is_empty())) else return
-  at = rng.choice(@selections[which].assigned + @selections[which].completed) else return
+  places = List.filled_by(@records.size, which => which)
+  which = rng.choice(places.filter(one => not @records[one].completed.is_empty())) else return
+  at = rng.choice(@records[which].assigned + @records[which].completed) else return
   @void(ward, which, at)
 }
 
@@ -701,15 +702,20 @@ fn Model.work_on_a_shift(edit self, edit ward: Ward, edit rng: random.Rng) {
       27..=31 => @give(ward, slot, kind, @any_worker(edit rng))
       32..=34 => @log_any(ward, edit rng, slot, kind)
       35..=36 => @void_any(ward, edit rng)
-      37..=43 => @pass_on_any(ward, edit rng)
+      37..=43 => @replace_any(ward, edit rng)
       else => @settle_any(ward, edit rng)
     }
   }
 
-  shown = names(ward.manager.get(ward.shift(path_of(slot))), "present")
+  shown = names(ward.client.get(ward.shift_path(path_of(slot))), "present")
   expect shown.sorted() == @present(slot).map(at => @name(at)).sorted()
   for kind in ["float", "stay_home"] {
-    @check_line(ward.manager.get("{ward.shift(path_of(slot))}/order/{kind}"), "order", slot, kind)
+    @check_line(
+      ward.client.get("{ward.shift_path(path_of(slot))}/order/{kind}"),
+      "order",
+      slot,
+      kind,
+    )
   }
 }
 
@@ -727,7 +733,7 @@ fn Model.replace_repeatedly(edit self, ward: Ward, edit rng: random.Rng, slot: S
       else => {}
     }
 
-    @pass_on_any(ward, edit rng)
+    @replace_any(ward, edit rng)
     @check_line(ward.order(path_of(slot)), "order", slot, "float")
   }
 }
@@ -751,7 +757,7 @@ fn run_for(days: Int, order: Str, is_shared: Bool, seed: Int, work: Work = :ever
     for skills in first_hires { model.hire(edit ward, skills) }
 
     model.send_rules(ward)
-    _ = ward.manager.patch(
+    _ = ward.client.patch(
       ward.path,
       `{"minimums":[{"skill":"ecmo","count":1},{"skill":"vent","count":2}]}`,
     )

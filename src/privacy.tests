@@ -35,11 +35,11 @@ fn play(reason: Str) -> (List<Text>, List<Text>) {
     ward.schedule(tomorrow, ["ann", "bo", "cy", "gus"])
     exemptions = "{ward.path}/staff/{ward.id("bo")}/exemptions"
     body = json.object().put("through", "2027-03-09").put("reason", reason).finish()
-    expect ward.manager.post(exemptions, body).status() == 201
+    expect ward.client.post(exemptions, body).status() == 201
 
     // Bo is skipped on the roster, swapped off it, and then passed while absent. The manager makes
     // one of the selections, in case that copies the reason to where others can see it.
-    by_cat = Ward { ..ward, manager: cat }
+    by_cat = ward.by(cat)
     made = ward.select(today, 2)
     expect made.text_at("skipped.1.reason") == "exempt"
     given = ward.give(tomorrow, "cy")
@@ -60,10 +60,10 @@ fn play(reason: Str) -> (List<Text>, List<Text>) {
     // Ed volunteers, so it's only his replacement that reaches Bo.
     night = "2027-03-02/night"
     ward.schedule(night, ["ann", "bo", "cy", "ed"])
-    expect cat.put("{ward.shift(night)}/volunteers/float/{ward.id("ed")}", "").status() == 204
-    passed_on = ward.pass_on(by_cat.select(night, 1), "ed")
-    expect names(passed_on, "skipped").has("bo")
-    colleagues.add(gus.get("{ward.path}/selections/{passed_on.text_at("id")}"))
+    expect cat.put("{ward.shift_path(night)}/volunteers/float/{ward.id("ed")}", "").status() == 204
+    replaced = ward.replace(by_cat.select(night, 1), "ed")
+    expect names(replaced, "skipped").has("bo")
+    colleagues.add(gus.get("{ward.path}/selections/{replaced.text_at("id")}"))
 
     // The second round shows what the first one's writes did.
     routes = served_routes().filter(((_, path)) => path.starts_with("/units"))
@@ -76,7 +76,7 @@ fn play(reason: Str) -> (List<Text>, List<Text>) {
       }
     }
 
-    manager.add(ward.manager.get(exemptions))
+    manager.add(ward.client.get(exemptions))
   })
 
   (colleagues.replies, manager.replies)
@@ -97,7 +97,7 @@ test "a manager who is demoted can't get a reason back by repeating a request" w
     body = `{"through":"2027-03-09","reason":"chemotherapy"}`
     for _ in 0..2 { expect max.post(path, body).contains("chemotherapy") }
 
-    expect ward.manager.patch("{ward.path}/staff/{ward.id("max")}", `{"role":"charge"}`).status()
+    expect ward.client.patch("{ward.path}/staff/{ward.id("max")}", `{"role":"charge"}`).status()
       == 200
     expect not max.post(path, body).contains("chemotherapy") and max.get(path).status() == 403
   })

@@ -22,18 +22,18 @@ fn path_of(ward: Ward, made: Reply) -> Text { "{ward.path}/selections/{made.text
 
 fn set_skills(ward: Ward, name: Str, skills: List<Text>) {
   body = json.object().put("skills", skills).finish()
-  expect ward.manager.patch("{ward.path}/staff/{ward.id(name)}", body).status() == 200
+  expect ward.client.patch("{ward.path}/staff/{ward.id(name)}", body).status() == 200
 }
 
 fn volunteer(ward: Ward, name: Str) {
-  expect ward.manager.put("{ward.shift(today)}/volunteers/float/{ward.id(name)}", "").status()
+  expect ward.client.put("{ward.shift_path(today)}/volunteers/float/{ward.id(name)}", "").status()
     == 204
 }
 
 fn revoke_exemption(ward: Ward, name: Str) {
   exemptions = "{ward.path}/staff/{ward.id(name)}/exemptions"
-  leave = ward.manager.get(exemptions).text_at("exemptions.0.id")
-  expect ward.manager.delete("{exemptions}/{leave}").status() == 204
+  leave = ward.client.get(exemptions).text_at("exemptions.0.id")
+  expect ward.client.delete("{exemptions}/{leave}").status() == 204
 }
 
 test "a turn passes to the next nurse, and the first keeps their place" with scenarios {
@@ -43,7 +43,7 @@ test "a turn passes to the next nurse, and the first keeps their place" with sce
     expect going(made) == ["bo assigned"] and names(made, "skipped") == ["ann"]
     anns_place = cat.order(today).json_at("order.0")
 
-    reply = cat.pass_on(made, "bo", "NICU won't take him")
+    reply = cat.replace(made, "bo", "NICU won't take him")
     expect reply.status() == 200 and going(reply) == ["bo canceled", "cy assigned"]
     expect reply.text_at("going.1.reason") == "next_in_line"
     for (field, name) in [("nurse", "bo"), ("by", "cat")] {
@@ -64,7 +64,7 @@ test "a turn passes to the next nurse, and the first keeps their place" with sce
     expect cat.history("cy").text_at("history.0.selection") == made.text_at("id")
 
     start([])
-    expect bo.manager.get(path_of(bo, made)).body == reply.body
+    expect bo.client.get(path_of(bo, made)).body == reply.body
   })
 }
 
@@ -72,13 +72,13 @@ test "a turn passes down the line until nobody is left" with scenarios {
   with_server(() => {
     (_, cat, _) = ward_of_four()
     made = cat.select(today, 1)
-    expect going(cat.pass_on(made, "bo")) == ["bo canceled", "cy assigned"]
-    last = cat.pass_on(made, "cy")
+    expect going(cat.replace(made, "bo")) == ["bo canceled", "cy assigned"]
+    last = cat.replace(made, "cy")
     expect going(last) == ["bo canceled", "cy canceled", "di assigned"]
-    expect refusal(cat.pass_on(made, "di")) == "409 no_replacement"
-    expect cat.manager.get(path_of(cat, made)).body == last.body
+    expect refusal(cat.replace(made, "di")) == "409 no_replacement"
+    expect cat.client.get(path_of(cat, made)).body == last.body
     expect cat.settle(made, "di", "cancel").json_at("canceled") == "true"
-    expect refusal(cat.pass_on(made, "di")) == "409 already_canceled"
+    expect refusal(cat.replace(made, "di")) == "409 already_canceled"
   })
 }
 
@@ -87,7 +87,7 @@ test "someone who has volunteered since the selection is next" with scenarios {
     (_, cat, _) = ward_of_four()
     made = cat.select(today, 1)
     volunteer(cat, "di")
-    reply = cat.pass_on(made, "bo")
+    reply = cat.replace(made, "bo")
     expect going(reply) == ["bo canceled", "di assigned"]
     expect reply.text_at("going.1.reason") == "volunteered" and events(cat, "cy").is_empty()
   })
@@ -98,17 +98,17 @@ test "only an assigned turn is replaced, by a charge nurse and with a note" with
     (_, cat, bo) = ward_of_four()
     made = cat.select(today, 2)
     expect going(cat.settle(made, "cy", "complete")) == ["bo assigned", "cy completed"]
-    expect refusal(cat.pass_on(made, "cy")) == "409 already_completed"
-    for name in ["di", "ann"] { expect cat.pass_on(made, name).status() == 404 }
-    expect cat.pass_on(made, "bo", " ").status() == 400
-    expect cat.pass_on(made, "bo", "x".repeat(201)).status() == 400
-    expect cat.manager.post("{cat.pick(made, "bo")}/replace", `{}`).status() == 400
-    expect bo.pass_on(made, "bo").status() == 403
+    expect refusal(cat.replace(made, "cy")) == "409 already_completed"
+    for name in ["di", "ann"] { expect cat.replace(made, name).status() == 404 }
+    expect cat.replace(made, "bo", " ").status() == 400
+    expect cat.replace(made, "bo", "x".repeat(201)).status() == 400
+    expect cat.client.post("{cat.selected_turn_path(made, "bo")}/replace", `{}`).status() == 400
+    expect bo.replace(made, "bo").status() == 403
 
-    reply = cat.pass_on(made, "bo")
+    reply = cat.replace(made, "bo")
     expect going(reply) == ["bo canceled", "cy completed", "di assigned"]
     expect reply.int_at("count") == 2 and reply.int_at("unfilled") == 0
-    expect refusal(cat.pass_on(made, "bo")) == "409 already_canceled"
+    expect refusal(cat.replace(made, "bo")) == "409 already_canceled"
   })
 }
 
@@ -121,7 +121,7 @@ test "a nurse whose owed turn is passed on owes it again" with scenarios {
     set_skills(mia, "di", ["ecmo"])
     made = cat.select(today, 1)
     expect going(made) == ["ann assigned"] and made.text_at("going.0.reason") == "owed_turn"
-    expect going(cat.pass_on(made, "ann")) == ["ann canceled", "cy assigned"]
+    expect going(cat.replace(made, "ann")) == ["ann canceled", "cy assigned"]
     expect names(cat.order(today), "order") == ["ann", "di", "bo"]
     expect cat.owes_since("ann") == "2027-02-28"
   })
@@ -132,14 +132,14 @@ test "a replacement's turn counts once, and voiding it cancels the selection" wi
     (mia, cat, _) = ward_of_four()
     at_first = cat.order(today)
     made = cat.select(today, 1)
-    expect going(cat.pass_on(made, "bo")) == ["bo canceled", "cy assigned"]
+    expect going(cat.replace(made, "bo")) == ["bo canceled", "cy assigned"]
     for _ in 0..2 { expect cat.settle(made, "cy", "complete").status() == 200 }
     order = cat.order(tomorrow)
     expect names(order, "order") == ["ann", "bo", "di", "cat", "cy"]
     expect order.int_at("order.4.standing.completed") == 1
     expect order.json_at("order.1.standing") == `{"completed":0,"assigned":0,"waived":0}`
 
-    expect mia.void(mia.pick(made, "cy")).json_at("canceled") == "true"
+    expect mia.void(mia.selected_turn_path(made, "cy")).json_at("canceled") == "true"
     expect names(at_first, "order") == ["ann", "bo", "cy", "di"]
       and cat.order(today).body == at_first.body
   })
@@ -152,15 +152,15 @@ test "a replacement skips those who are exempt or essential, until its selection
     made = ward.select(today, 1)
     ward.exempt("cy", "2027-03-01")
     ward.require_skill("vent", 3)
-    reply = ward.pass_on(made, "bo")
+    reply = ward.replace(made, "bo")
     expect going(reply) == ["bo canceled", "ed assigned"]
     expect names(reply, "skipped") == ["ann", "cy", "di"]
     expect reply.text_at("skipped.1.reason") == "exempt" and events(ward, "cy") == ["waived"]
     expect reply.json_at("skipped.2.skills") == `["vent"]` and ward.owes_since("di") == "2027-03-01"
     expect ward.history("di").text_at("history.0.selection") == made.text_at("id")
 
-    path = if each(true, false) { path_of(ward, made) } else { ward.pick(made, "ed") }
-    expect ward.manager.post("{path}/cancel", "").json_at("canceled") == "true"
+    path = if each(true, false) { path_of(ward, made) } else { ward.selected_turn_path(made, "ed") }
+    expect ward.client.post("{path}/cancel", "").json_at("canceled") == "true"
     for name in ["ann", "cy", "di"] { expect events(ward, name).is_empty() }
   })
 }
@@ -172,7 +172,7 @@ test "when nobody can go, nobody is skipped" with scenarios {
     for name in ["cy", "ed"] { ward.exempt(name, "2027-03-01") }
     ward.require_skill("vent", 3)
     order = ward.order(today)
-    expect refusal(ward.pass_on(made, "bo")) == "409 no_replacement"
+    expect refusal(ward.replace(made, "bo")) == "409 no_replacement"
     expect ward.order(today).body == order.body and events(ward, "bo") == ["assigned"]
   })
 }
@@ -183,9 +183,9 @@ test "the skills of the nurse who stays count, and a shift that's still short se
     (mia, cat, _) = ward_of_four()
     made = cat.select(today, 1)
     cat.schedule(today, ["bo", "cy", "di"])
-    expect refusal(cat.pass_on(made, "bo")) == "409 no_replacement"
+    expect refusal(cat.replace(made, "bo")) == "409 no_replacement"
     for name in ["bo", "cy"] { set_skills(mia, name, ["ecmo"]) }
-    expect going(cat.pass_on(made, "bo")) == ["bo canceled", "cy assigned"]
+    expect going(cat.replace(made, "bo")) == ["bo canceled", "cy assigned"]
   })
 }
 
@@ -196,7 +196,7 @@ test "a replacement fills no unfilled place" with scenarios {
     made = cat.select(today, 3)
     cat.schedule(today, four_nurses)
     set_skills(mia, "di", ["ecmo"])
-    reply = cat.pass_on(made, "bo")
+    reply = cat.replace(made, "bo")
     expect going(reply) == ["bo canceled", "ann assigned"]
     expect made.int_at("unfilled") == 2 and reply.int_at("unfilled") == 2
   })
@@ -212,7 +212,7 @@ test "a nurse on leave whom replacements pass has one turn waived" with scenario
     made = ward.select(today, 1)
     expect events(ward, "cy").is_empty()
     for name in ["bo", "di"] {
-      expect names(ward.pass_on(made, name), "skipped") == ["ann"]
+      expect names(ward.replace(made, name), "skipped") == ["ann"]
       expect events(ward, "cy") == ["waived"]
     }
 
@@ -230,7 +230,7 @@ test "a nurse who is back from leave can take a turn from the selection that wai
     revoke_exemption(mia, "bo")
     cat.schedule(today, ["ann", "bo", "cy"])
 
-    expect going(cat.pass_on(made, "cy")) == ["cy canceled", "bo assigned"]
+    expect going(cat.replace(made, "cy")) == ["cy canceled", "bo assigned"]
     expect events(cat, "bo") == ["assigned", "waived"]
     expect cat.settle(made, "bo", "cancel").status() == 200 and events(cat, "bo") == ["canceled"]
   })
@@ -244,7 +244,7 @@ test "a replacement's turn pays a debt from after its selection was made" with s
     cat.schedule(tomorrow, ["bo", "di"])
     expect names(cat.select(tomorrow, 1), "skipped") == ["di"]
     set_skills(mia, "di", [])  // so that Ann still can't be spared today
-    reply = cat.pass_on(made, "bo")
+    reply = cat.replace(made, "bo")
     expect going(reply) == ["bo canceled", "di assigned"]
       and reply.text_at("going.1.reason") == "owed_turn"
     expect not cat.order(tomorrow).contains("owes_since")
@@ -260,7 +260,7 @@ test "a replacement's debt isn't paid by an earlier shift's turn that was given 
     ward.schedule(yesterday, ["ann", "di", "ed"])
     for name in ["di", "ed"] { expect ward.give(yesterday, name).status() == 201 }
     ward.require_skill("vent", 3)
-    expect names(ward.pass_on(made, "bo"), "skipped") == ["ann", "di"]
+    expect names(ward.replace(made, "bo"), "skipped") == ["ann", "di"]
     expect ward.owes_since("di") == "2027-03-01"
   })
 }
@@ -271,11 +271,11 @@ test "when two people replace turns at once, the one spare nurse takes just one"
     made = cat.select(today, 2)
     (callers, nurses) = ([mia, cat], ["bo", each("bo", "cy")])
     statuses = simulate(only: [], () => tasks.map_index(2, at => {
-      callers[at].pass_on(made, nurses[at]).status()
+      callers[at].replace(made, nurses[at]).status()
     }))
 
     expect statuses.sorted() == [200, 409] and events(cat, "di") == ["assigned"]
-    expect going(cat.manager.get(path_of(cat, made))).count(one => one.ends_with("assigned")) == 2
+    expect going(cat.client.get(path_of(cat, made))).count(one => one.ends_with("assigned")) == 2
   })
 }
 
@@ -286,16 +286,16 @@ test "a replacement sends an essential nurse who can now be spared" with scenari
     made = mia.select(today, 2)
     expect names(made, "going") == ["ann", "cy"] and names(made, "skipped") == ["bo"]
 
-    reply = mia.pass_on(made, "ann")
+    reply = mia.replace(made, "ann")
     expect going(reply) == ["ann canceled", "cy assigned", "bo assigned"]
     expect reply.text_at("going.2.reason") == "owed_turn"
     expect reply.json_at("skipped") == made.json_at("skipped")
     expect not mia.order(tomorrow).contains("owes_since") and events(mia, "di").is_empty()
-    expect mia.manager.get(mia.shift(today)).json_at("shortfalls") == "[]"
+    expect mia.client.get(mia.shift_path(today)).json_at("shortfalls") == "[]"
 
-    expect going(mia.pass_on(made, "bo")).last() == "di assigned"
+    expect going(mia.replace(made, "bo")).last() == "di assigned"
     expect mia.owes_since("bo") == "2027-03-01"
-    expect refusal(mia.pass_on(made, "di")) == "409 no_replacement"
+    expect refusal(mia.replace(made, "di")) == "409 no_replacement"
   })
 }
 
@@ -309,12 +309,12 @@ test "a replacement leaves out a skipped nurse who was exempt then, or is now" w
     if was_exempt { revoke_exemption(mia, "ann") } else { mia.exempt("ann", "2027-03-01") }
 
     for (from, to) in [("bo", "cy"), ("cy", "di")] {
-      reply = mia.pass_on(made, from)
+      reply = mia.replace(made, from)
       expect going(reply).last() == "{to} assigned"
       expect reply.json_at("skipped") == made.json_at("skipped")
     }
 
-    expect refusal(mia.pass_on(made, "di")) == "409 no_replacement"
+    expect refusal(mia.replace(made, "di")) == "409 no_replacement"
     expect events(mia, "ann") == [if was_exempt { "waived" } else { "deferred" }]
   })
 }
@@ -329,13 +329,13 @@ test "an essential volunteer owes one turn once a replacement passes their own p
     expect made.json_at("skipped.0.owes_turn") == "false"
 
     for (from, to) in [("di", "bo"), ("bo", "cy")] {
-      reply = mia.pass_on(made, from)
+      reply = mia.replace(made, from)
       expect going(reply).last() == "{to} assigned"
       expect reply.json_at("skipped") == made.json_at("skipped").replace("false", "true")
       expect mia.owes_since("ann") == "2027-03-01" and events(mia, "ann") == ["deferred"]
     }
 
-    expect mia.manager.post("{path_of(mia, made)}/cancel", "").status() == 200
+    expect mia.client.post("{path_of(mia, made)}/cancel", "").status() == 200
     expect mia.owes_since("ann") is none and events(mia, "ann").is_empty()
   })
 }
@@ -345,7 +345,7 @@ test "an essential volunteer owes nothing while only volunteers go" with scenari
     (mia, _, _) = ward_of_four()
     for name in ["ann", "cy", "di"] { volunteer(mia, name) }
     made = mia.select(today, 1)
-    reply = mia.pass_on(made, "cy")
+    reply = mia.replace(made, "cy")
     expect going(reply) == ["cy canceled", "di assigned"]
     expect reply.text_at("going.1.reason") == "volunteered"
     expect names(reply, "skipped") == ["ann"] and reply.json_at("skipped.0.owes_turn") == "false"
@@ -359,7 +359,7 @@ test "a skip keeps its place and its skills when the nurse comes to owe" with sc
     for name in ["ann", "ed"] { volunteer(ward, name) }
     made = ward.select(today, 1)
     ward.require_skill("vent", 3)
-    reply = ward.pass_on(made, "ed")
+    reply = ward.replace(made, "ed")
     expect names(reply, "skipped") == ["ann", "bo"]
     expect reply.json_at("skipped.0") == made.json_at("skipped.0").replace("false", "true")
   })

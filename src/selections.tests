@@ -16,9 +16,9 @@ test "a selection returns names, and a reason for each skip" with scenarios {
       == "\{\"id\":\"{ward.id("bo")}\","
         + `"name":"bo","reason":"exempt","skills":[],"owes_turn":false}`
 
-    shift = ward.manager.get(ward.shift(today))
+    shift = ward.client.get(ward.shift_path(today))
     expect names(shift, "present") == ["ann", "bo", "ed"]
-    saved = ward.manager.get("{ward.path}/selections/{shift.text_at("selections.0")}")
+    saved = ward.client.get("{ward.path}/selections/{shift.text_at("selections.0")}")
     expect saved.json_at("skipped") == reply.json_at("skipped")
   })
 }
@@ -27,7 +27,7 @@ test "the essential nurse goes once they can be spared, and the exempt one doesn
     with scenarios {
   with_server(() => {
     var ward = icu()
-    _ = ward.manager.patch(ward.path, each(`{}`, `{"turn_rules":{"order":"fewest_recent"}}`))
+    _ = ward.client.patch(ward.path, each(`{}`, `{"turn_rules":{"order":"fewest_recent"}}`))
     ward.exempt("bo", "2027-03-01")
     expect names(ward.select(today, 1), "going") == ["cy"]
 
@@ -56,7 +56,7 @@ test "an essential nurse owes the turn even if nobody can go instead" with scena
     ward = icu()
     ward.schedule(today, ["ann"])
     expect ward.select(today, 1).int_at("unfilled") == 1
-    order = ward.manager.get("{ward.shift(tomorrow)}/order/float")
+    order = ward.client.get("{ward.shift_path(tomorrow)}/order/float")
     expect order.text_at("order.0.standing.owes_since.date") == "2027-03-01"
   })
 }
@@ -67,7 +67,7 @@ test "charge nurses who select at the same moment can't empty a skill between th
     ward.require_skill("vent", 1)
     replies = simulate(only: [], () => tasks.map_index(3, _ => ward.select(today, 2)))
     expect replies.flat_map(reply => names(reply, "going")).sorted() == ["ann", "bo", "cy", "ed"]
-    expect names(ward.manager.get(ward.shift(today)), "present") == ["di"]
+    expect names(ward.client.get(ward.shift_path(today)), "present") == ["di"]
   })
 }
 
@@ -75,7 +75,7 @@ test "a selection needs a charge nurse, and a roster that's near and not already
     with scenarios {
   with_server(() => {
     var ward = icu()
-    (path, one) = ("{ward.shift(today)}/selections", `{"kind":"float","count":1}`)
+    (path, one) = ("{ward.shift_path(today)}/selections", `{"kind":"float","count":1}`)
     expect ward.hire_user("flo").post(path, one).status() == 403
     expect ward.hire_user("cat", "charge").post(path, one).status() == 201
     expect ward.select(today, 0).status() == 400 and ward.select(tomorrow, 1).status() == 404
@@ -91,7 +91,7 @@ test "a nurse who has been sent away stays on the roster" with scenarios {
   with_server(() => {
     ward = icu()
     expect names(ward.select(today, 1), "going") == ["bo"]
-    expect refusal(ward.manager.put(ward.shift(today), ward.roster_of(["ann", "cy"])))
+    expect refusal(ward.client.put(ward.shift_path(today), ward.roster_of(["ann", "cy"])))
       == "409 has_turn"
   })
 }
@@ -122,10 +122,10 @@ test "a turn that's entered for a shift long ago pays a debt, until it's cancele
     expect names(ward.select(june, 1), "going") == ["ann"]
     expect names(ward.select(today, 5), "skipped") == ["ann"]
 
-    (paying, order) = (ward.select(may, 1), "{ward.shift(tomorrow)}/order/float")
+    (paying, order) = (ward.select(may, 1), "{ward.shift_path(tomorrow)}/order/float")
     expect paying.text_at("going.0.reason") == "owed_turn"
-    expect not ward.manager.get(order).contains("owes_since")
+    expect not ward.client.get(order).contains("owes_since")
     _ = ward.settle(paying, "ann", "cancel")
-    expect ward.manager.get(order).text_at("order.0.standing.owes_since.date") == "2027-03-01"
+    expect ward.client.get(order).text_at("order.0.standing.owes_since.date") == "2027-03-01"
   })
 }

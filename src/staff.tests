@@ -10,7 +10,7 @@ test "only a manager changes the staff" with scenarios {
     expect cat.patch(path, `{"role":"manager"}`).status() == 403
     expect cat.delete(path).status() == 403
 
-    promoted = ward.manager.patch(path, `{"role":"manager"}`)
+    promoted = ward.client.patch(path, `{"role":"manager"}`)
     expect promoted.json_at("skills") == `["vent"]` and promoted.text_at("account") == "cat"
     expect cat.post("{ward.path}/staff", `{"name":"Bo"}`).status() == 201
   })
@@ -20,11 +20,10 @@ test "an account has to exist, and is on the staff once" with scenarios {
   with_server(() => {
     ward = new_ward()
     staff = "{ward.path}/staff"
-    expect refusal(ward.manager.post(staff, `{"name":"Bo","account":"bo"}`))
-      == "400 unknown_account"
-    expect refusal(ward.manager.post(staff, `{"name":"Bo","account":"MIA"}`))
+    expect refusal(ward.client.post(staff, `{"name":"Bo","account":"bo"}`)) == "400 unknown_account"
+    expect refusal(ward.client.post(staff, `{"name":"Bo","account":"MIA"}`))
       == "409 already_on_staff"
-    expect ward.manager.post(staff, `{"name":"Bo","skills":["ECMO"]}`).status() == 400
+    expect ward.client.post(staff, `{"name":"Bo","skills":["ECMO"]}`).status() == 400
   })
 }
 
@@ -32,20 +31,20 @@ test "someone who has left loses access, and the last manager can't leave" with 
   with_server(() => {
     var ward = new_ward()
     ann = ward.hire_user("ann")
-    expect ward.manager.delete("{ward.path}/staff/{ward.id("ann")}").status() == 204
+    expect ward.client.delete("{ward.path}/staff/{ward.id("ann")}").status() == 204
     expect ann.get(ward.path).status() == 404
-    expect ward.manager.get("{ward.path}/staff").int_at("staff.size") == 1
+    expect ward.client.get("{ward.path}/staff").int_at("staff.size") == 1
 
     mia = "{ward.path}/staff/{ward.id("mia")}"
-    expect ward.manager.delete(mia).status() == 409
-    expect ward.manager.patch(mia, each(`{"role":"charge"}`, `{"account":null}`)).status() == 409
+    expect ward.client.delete(mia).status() == 409
+    expect ward.client.patch(mia, each(`{"role":"charge"}`, `{"account":null}`)).status() == 409
   })
 }
 
 test "a nurse who joins with her email address is put on the staff by it" with scenarios {
   with_server(() => {
     (ward, ann) = (new_ward(), sign_up("ann@example.org"))
-    added = ward.manager.post("{ward.path}/staff", `{"name":"Ann","account":"ann@example.org"}`)
+    added = ward.client.post("{ward.path}/staff", `{"name":"Ann","account":"ann@example.org"}`)
     expect added.status() == 201 and added.text_at("account") == "ann@example.org"
 
     if each(false, true) {
@@ -66,9 +65,9 @@ test "an address is linked whatever its case and the spaces around it, and only 
     ward.hire("bo")
     _ = sign_up("bo@example.org")
     staff = "{ward.path}/staff"
-    linked = ward.manager.patch("{staff}/{ward.id("bo")}", `{"account":" Bo@Example.ORG "}`)
+    linked = ward.client.patch("{staff}/{ward.id("bo")}", `{"account":" Bo@Example.ORG "}`)
     expect linked.status() == 200 and linked.text_at("account") == "bo@example.org"
-    expect refusal(ward.manager.post(staff, `{"name":"Cy","account":"bo@example.org"}`))
+    expect refusal(ward.client.post(staff, `{"name":"Cy","account":"bo@example.org"}`))
       == "409 already_on_staff"
   })
 }
@@ -78,7 +77,7 @@ test "a manager who joined with his email address changes his own record" with s
     _ = new_ward()
     ward = new_ward("max@example.org")
     own = "{ward.path}/staff/{ward.id("max@example.org")}"
-    changed = ward.manager.patch(own, `{"skills":["ecmo"]}`)
+    changed = ward.client.patch(own, `{"skills":["ecmo"]}`)
     expect changed.status() == 200 and changed.json_at("skills") == `["ecmo"]`
     expect changed.text_at("role") == "manager" and changed.text_at("account") == "max@example.org"
   })
@@ -90,10 +89,10 @@ test "part of an address, or one at another domain, names no account" with scena
     _ = sign_up("ann@example.org")
     staff = "{ward.path}/staff"
     for body in [`{"name":"Ann","account":"ann"}`, `{"name":"Ann","account":"ann@example.com"}`] {
-      expect refusal(ward.manager.post(staff, body)) == "400 unknown_account"
+      expect refusal(ward.client.post(staff, body)) == "400 unknown_account"
     }
 
-    expect names(ward.manager.get(staff), "staff") == ["mia"]
+    expect names(ward.client.get(staff), "staff") == ["mia"]
   })
 }
 
@@ -102,11 +101,11 @@ test "an address lets in its own account, and not one with a similar name" with 
     var ward = new_ward()
     (namesake, ann) = (sign_up("ann"), ward.hire_user("ann@example.org"))
     record = "{ward.path}/staff/{ward.id("ann@example.org")}"
-    expect ward.manager.patch(record, `{"role":"charge"}`).status() == 200
+    expect ward.client.patch(record, `{"role":"charge"}`).status() == 200
     ward.by(ann).schedule(today, ["ann@example.org"])
     expect namesake.get(ward.path).status() == 404
 
-    expect ward.manager.delete(record).status() == 204
+    expect ward.client.delete(record).status() == 204
     expect ann.get(ward.path).status() == 404
   })
 }
@@ -117,13 +116,13 @@ test "a retry gets its first reply until the account is unlinked, however its na
     var ward = new_ward()
     cat = ward.hire_user("cat@example.org", "charge").with_header("idempotency-key", "roster")
     (record, roster) = ("{ward.path}/staff/{ward.id("cat@example.org")}", ward.roster_of(["mia"]))
-    first = cat.put(ward.shift(today), roster)
+    first = cat.put(ward.shift_path(today), roster)
     expect first.status() == 200
 
-    expect ward.manager.patch(record, `{"account":" Cat@Example.org"}`).status() == 200
-    expect cat.put(ward.shift(today), roster).body == first.body
+    expect ward.client.patch(record, `{"account":" Cat@Example.org"}`).status() == 200
+    expect cat.put(ward.shift_path(today), roster).body == first.body
 
-    expect ward.manager.patch(record, `{"account":null}`).status() == 200
-    expect refusal(cat.put(ward.shift(today), roster)) == "409 already_done"
+    expect ward.client.patch(record, `{"account":null}`).status() == 200
+    expect refusal(cat.put(ward.shift_path(today), roster)) == "409 already_done"
   })
 }

@@ -29,11 +29,11 @@ test "a float counts once however often it's completed, and a canceled one doesn
     for _ in 0..3 { _ = ward.settle(first, "bo", "complete") }
     _ = ward.settle(first, "cy", "cancel")
 
-    floats = ward.manager.get("{ward.shift(tomorrow)}/order/float")
+    floats = ward.client.get("{ward.shift_path(tomorrow)}/order/float")
     expect names(floats, "order") == ["ann", "cy", "di", "ed", "bo"]
     expect floats.json_at("order.1.standing") == `{"completed":0,"assigned":0,"waived":0}`
     expect floats.int_at("order.4.standing.completed") == 1
-    expect names(ward.manager.get("{ward.shift(tomorrow)}/order/stay_home"), "order")
+    expect names(ward.client.get("{ward.shift_path(tomorrow)}/order/stay_home"), "order")
       == ["ann", "bo", "cy", "di", "ed"]
   })
 }
@@ -44,7 +44,7 @@ test "a nurse's history has the latest shift first" with scenarios {
     ward.schedule(tomorrow, ["ann", "bo"])
     _ = ward.settle(ward.select(today, 1), "bo", "complete")
     _ = ward.select(tomorrow, 1)
-    history = ward.manager.get("{ward.path}/staff/{ward.id("bo")}/history")
+    history = ward.client.get("{ward.path}/staff/{ward.id("bo")}/history")
     expect history.int_at("history.size") == 2 and history.text_at("history.0.event") == "assigned"
     expect history.text_at("history.1.event") == "completed"
   })

@@ -34,7 +34,8 @@ test "a trade that can't be made in full changes neither shift" with scenarios {
     expect refusal(ward.swap(today, "bo", "flo", in_return: tomorrow)) == "409 not_on_roster"
     expect refusal(ward.swap(today, "bo", "flo", in_return: today)) == "400 same_shift"
     expect refusal(ward.swap(today, "bo", each("bo", "cy"))) == "409 already_on_roster"
-    expect names(ward.manager.get(ward.shift(today)), "roster") == ["ann", "bo", "cy", "di", "ed"]
+    expect names(ward.client.get(ward.shift_path(today)), "roster")
+      == ["ann", "bo", "cy", "di", "ed"]
   })
 }
 
@@ -50,7 +51,7 @@ test "once someone is sent away, a swap can't pass on their turn or lose a requi
     expect ward.swap(today, "ann", "gus").status() == 201
 
     // Ann's debt goes with her.
-    expect names(ward.manager.get("{ward.shift(tomorrow)}/order/float"), "order")[0] == "ann"
+    expect names(ward.client.get("{ward.shift_path(tomorrow)}/order/float"), "order")[0] == "ann"
   })
 }
 
@@ -106,7 +107,7 @@ test "a nurse can't swap back onto a shift until its selection is canceled" with
     expect refusal(ward.by(ann).swap(tomorrow, "di", "ann")) == "403 not_allowed"
 
     cancel = "{ward.path}/selections/{made.text_at("id")}/cancel"
-    expect ward.manager.post(cancel, "").status() == 200
+    expect ward.client.post(cancel, "").status() == 200
     expect ward.by(ann).swap(tomorrow, "di", "ann").status() == 201
   })
 }
@@ -117,8 +118,8 @@ test "a nurse can't take today's shift in return for a later one" with scenarios
     ward.schedule(today, ["bo", "cy", "di"])
     ward.schedule(tomorrow, ["ann", "bo", "cy"])
     expect refusal(ward.by(ann).swap(tomorrow, "ann", "di", in_return: today)) == "403 not_allowed"
-    expect names(ann.get(ward.shift(today)), "roster") == ["bo", "cy", "di"]
-    expect names(ann.get(ward.shift(tomorrow)), "roster") == ["ann", "bo", "cy"]
+    expect names(ann.get(ward.shift_path(today)), "roster") == ["bo", "cy", "di"]
+    expect names(ann.get(ward.shift_path(tomorrow)), "roster") == ["ann", "bo", "cy"]
   })
 }
 
@@ -173,7 +174,7 @@ test "until it's canceled, a turn by hand for tomorrow bars an exemption and a n
     id = cat.give(tomorrow, "cy").text_at("id")
     expect refusal(cat.settle_turn(id, "complete")) == "409 too_early"
     exemptions = "{mia.path}/staff/{mia.id("cy")}/exemptions"
-    expect refusal(mia.manager.post(exemptions, `{"through":"2027-03-02"}`)) == "409 has_turn"
+    expect refusal(mia.client.post(exemptions, `{"through":"2027-03-02"}`)) == "409 has_turn"
     expect refusal(bo.swap(tomorrow, "bo", "cat")) == "403 not_allowed"
     expect refusal(cat.swap(tomorrow, "cy", "cat")) == "409 has_turn"
     expect refusal(cat.swap(tomorrow, "ann", "cat")) == "409 below_minimum"
@@ -190,10 +191,10 @@ test "a nurse's swap can't take a required skill from either shift, but a charge
     (anns, bos) = ("2027-03-03/day", "2027-03-04/day")
     mia.schedule(anns, ["ann", "cy"])
     mia.schedule(bos, ["bo", "di"])
-    before = [anns, bos].map(shift => mia.manager.get(mia.shift(shift)).body)
+    before = [anns, bos].map(shift => mia.client.get(mia.shift_path(shift)).body)
     expect refusal(bo.swap(anns, "ann", "bo")) == "409 below_minimum"
     expect refusal(bo.swap(bos, "bo", "ann", in_return: anns)) == "409 below_minimum"
-    expect [anns, bos].map(shift => mia.manager.get(mia.shift(shift)).body) == before
+    expect [anns, bos].map(shift => mia.client.get(mia.shift_path(shift)).body) == before
 
     expect cat.swap(anns, "ann", "bo").status() == 201
     expect bo.swap(anns, "bo", "di").status() == 201  // It leaves the shift no shorter.
@@ -216,7 +217,7 @@ test "a nurse's swap that's late or can't be made says so, even if it would take
 test "when two nurses swap out at once, the shift keeps one with their skill" with scenarios {
   with_server(() => {
     (ward, [ann, bo, ..]) = small_ward()
-    expect ward.manager.patch("{ward.path}/staff/{ward.id("bo")}", `{"skills":["ecmo"]}`).status()
+    expect ward.client.patch("{ward.path}/staff/{ward.id("bo")}", `{"skills":["ecmo"]}`).status()
       == 200
     ward.require_skill("ecmo", 1)
     ward.schedule(tomorrow, ["ann", "bo"])

@@ -87,7 +87,7 @@ test "a list of creators that names nobody lets nobody create a unit" with scena
 test "a unit is seen only by its staff" with scenarios {
   with_server(() => {
     var ward = new_ward()
-    (ann, stranger) = (ward.hire_user("ann"), new_ward("zed").manager)
+    (ann, stranger) = (ward.hire_user("ann"), new_ward("zed").client)
     expect ann.get(ward.path).text_at("you") == ward.id("ann")
     expect ann.get("/units").text_at("units.0.name") == "ICU of mia"
     expect stranger.get(ward.path).status() == 404
@@ -101,19 +101,19 @@ test "only a manager sets minimums, one for each skill" with scenarios {
     vent = `{"minimums":[{"skill":"vent","count":2}]}`
     twice = `{"minimums":[{"skill":"vent","count":2},{"skill":"vent","count":1}]}`
     expect ward.hire_user("cat", "charge").patch(ward.path, vent).status() == 403
-    expect ward.manager.patch(ward.path, each(twice, vent.replace("2", "0"))).status() == 400
-    expect ward.manager.patch(ward.path, vent).status() == 200
-    expect ward.manager.patch(ward.path, `{"name":"SICU"}`).int_at("minimums.0.count") == 2
+    expect ward.client.patch(ward.path, each(twice, vent.replace("2", "0"))).status() == 400
+    expect ward.client.patch(ward.path, vent).status() == 200
+    expect ward.client.patch(ward.path, `{"name":"SICU"}`).int_at("minimums.0.count") == 2
   })
 }
 
 test "changing one turn rule keeps the others" with scenarios {
   with_server(() => {
     ward = new_ward()
-    expect ward.manager.patch(ward.path, `{"turn_rules":{"recent_days":0}}`).status() == 400
-    _ = ward.manager.patch(ward.path, `{"turn_rules":{"order":"fewest_recent"}}`)
-    _ = ward.manager.patch(ward.path, `{"turn_rules":{"recent_days":30}}`)
-    expect ward.manager.get(ward.path).json_at("turn_rules")
+    expect ward.client.patch(ward.path, `{"turn_rules":{"recent_days":0}}`).status() == 400
+    _ = ward.client.patch(ward.path, `{"turn_rules":{"order":"fewest_recent"}}`)
+    _ = ward.client.patch(ward.path, `{"turn_rules":{"recent_days":30}}`)
+    expect ward.client.get(ward.path).json_at("turn_rules")
       == `{"order":"fewest_recent","recent_days":30,"shared_rotation":false}`
   })
 }

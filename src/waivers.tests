@@ -21,7 +21,7 @@ test "a nurse on leave has no turns to make up after turns by hand or from a log
   with_server(() => {
     (mia, _, _) = ward_of_four()
     settings = `{"minimums":[],"turn_rules":{"order":"fewest_recent"}}`
-    expect mia.manager.patch(mia.path, settings).status() == 200
+    expect mia.client.patch(mia.path, settings).status() == 200
     mia.exempt("ann", "2027-02-20", from: "2027-02-09")
 
     shifts = List.filled_by(12, at => days_ago(9 + at))
@@ -59,7 +59,10 @@ test "a turn waives only those that are ahead, until it's voided or canceled" wi
     expect waived(mia, "cy") == [(yesterday, logged)]
 
     start([])
-    for _ in 0..2 { expect mia.void(mia.turn(logged)).status() == 200 }
+    for _ in 0..2 {
+      expect mia.void(mia.manual_turn_path(logged)).status() == 200
+    }
+
     expect mia.history("cy").json_at("history") == "[]"
 
     given = mia.give(today, "di")
@@ -82,9 +85,9 @@ test "nothing is waived by the turn of a volunteer, or of a nurse who owes one" 
     _ = log_one(mia, "ann", days_ago(3))
     for shift in [days_ago(2), days_ago(1)] { mia.schedule(shift, ["ann", "di"]) }
     expect names(mia.select(days_ago(2), 2), "skipped") == ["ann"]
-    expect mia.manager.patch(mia.path, `{"minimums":[]}`).status() == 200
-    offer = "{mia.shift(yesterday)}/volunteers/float/{mia.id("di")}"
-    expect mia.manager.put(offer, "").status() == 204
+    expect mia.client.patch(mia.path, `{"minimums":[]}`).status() == 200
+    offer = "{mia.shift_path(yesterday)}/volunteers/float/{mia.id("di")}"
+    expect mia.client.put(offer, "").status() == 204
 
     mia.exempt("cy", "2027-02-28", from: "2027-02-28")
     reply = if is_logged {
