@@ -26,8 +26,7 @@ test "a turn by hand goes out of order, and counts like any other" with scenario
     expect refusal(cat.give(today, "cy", "stay_home")) == "409 has_turn"
     expect refusal(cat.client.put(cat.shift_path(today), cat.roster_of(["ann", "bo", "di"])))
       == "409 has_turn"
-    expect refusal(cat.client.put("{cat.shift_path(today)}/volunteers/float/{cat.id("cy")}", ""))
-      == "409 has_turn"
+    expect refusal(cat.offer(today, "cy")) == "409 has_turn"
 
     for _ in 0..2 {
       expect cat.settle_turn(id, "complete").text_at("status") == "completed"
@@ -66,7 +65,7 @@ test "a turn by hand gets the first refusal that applies" with scenarios {
   with_server(() => {
     (mia, cat, _) = ward_of_four()
     day_after = "2027-03-03/day"
-    expect mia.client.delete("{mia.path}/staff/{mia.id("di")}").status() == 204
+    mia.dismiss("di")
     expect cat.give(day_after, "di").status() == 404
     mia.schedule(day_after, ["ann"])
     expect refusal(cat.give(day_after, "di")) == "409 too_early"
@@ -94,8 +93,7 @@ test "two charge nurses at once can't send the same nurse, or both who have a sk
     with scenarios {
   with_server(() => {
     (mia, cat, _) = ward_of_four()
-    expect mia.client.patch("{mia.path}/staff/{mia.id("di")}", `{"skills":["ecmo"]}`).status()
-      == 200
+    mia.set_skills("di", ["ecmo"])
     other = each("ann", "di")
     statuses = simulate(only: [], () => tasks.map_index(2, at => {
       if at == 0 {
@@ -115,8 +113,7 @@ test "a turn by hand pays a debt until it's canceled" with scenarios {
     mia.schedule(yesterday, four_nurses)
     expect names(cat.select(yesterday, 1), "going") == ["bo"]
       and mia.owes_since("ann") == "2027-02-28"
-    expect mia.client.patch("{mia.path}/staff/{mia.id("di")}", `{"skills":["ecmo"]}`).status()
-      == 200
+    mia.set_skills("di", ["ecmo"])
 
     turn = cat.give(today, "ann")
     expect turn.json_at("passed_over") == "[]"

@@ -6,7 +6,7 @@ test "only a manager grants an exemption, and only they and the nurse see why" w
   with_server(() => {
     var ward = new_ward()
     (ann, cat) = (ward.hire_user("ann"), ward.hire_user("cat", "charge"))
-    path = "{ward.path}/staff/{ward.id("ann")}/exemptions"
+    path = ward.exemptions_path("ann")
     light_duty = `{"through":"2027-03-31","reason":"light duty"}`
     expect ann.post(path, light_duty).status() == 403 and cat.post(path, light_duty).status() == 403
 
@@ -22,7 +22,7 @@ test "only a manager grants an exemption, and only they and the nurse see why" w
 test "an exemption has to end, and starts on the unit's own date" with scenarios {
   with_server(() => {
     ward = new_ward()
-    path = "{ward.path}/staff/{ward.id("mia")}/exemptions"
+    path = ward.exemptions_path("mia")
     expect ward.client.post(path, `{"reason":"forever"}`).status() == 400
     expect refusal(ward.client.post(path, `{"through":"2027-02-28"}`)) == "400 ends_before_start"
 
@@ -36,7 +36,7 @@ test "an exemption can't be granted over a turn that's still assigned" with scen
     ward = icu()
     ward.schedule(tomorrow, ["ann", "bo"])
     early = ward.select(tomorrow, 1)
-    path = "{ward.path}/staff/{ward.id("bo")}/exemptions"
+    path = ward.exemptions_path("bo")
     expect refusal(ward.client.post(path, `{"through":"2027-03-02"}`)) == "409 has_turn"
     expect ward.client.post(path, `{"through":"2027-03-01"}`).status() == 201
     expect ward.client.post(path, `{"through":"2027-03-02","kind":"stay_home"}`).status() == 201
@@ -56,7 +56,7 @@ test "expired exemptions count toward the limit, and the refusal says what delet
       ward.exempt("bo", "{date}", from: "{date}")
     }
 
-    (path, another) = ("{ward.path}/staff/{ward.id("bo")}/exemptions", `{"through":"2027-03-31"}`)
+    (path, another) = (ward.exemptions_path("bo"), `{"through":"2027-03-31"}`)
     refused = ward.client.post(path, another)
     expect refusal(refused) == "409 conflict"
     expect refused.text_at("message")

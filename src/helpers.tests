@@ -53,12 +53,26 @@ pub fn Ward.hire_user(
   client
 }
 
+pub fn Ward.staff_path(self, name: Str) -> Text { "{@path}/staff/{@id(name)}" }
+
+pub fn Ward.set_skills(self, name: Str, skills: List<Text>) {
+  body = json.object().put("skills", skills).finish()
+  expect @client.patch(@staff_path(name), body).status() == 200
+}
+
+pub fn Ward.dismiss(self, name: Str) { expect @client.delete(@staff_path(name)).status() == 204 }
+
 // A refusal's status and code, such as "409 already_on_staff".
 pub fn refusal(reply: Reply) -> Text { "{reply.status()} {reply.text_at("error")}" }
 
 // The `name` of each item of a list in a reply.
 pub fn names(reply: Reply, list: Str) -> List<Text> {
   List.filled_by(reply.int_at("{list}.size"), at => reply.text_at("{list}.{at}.name"))
+}
+
+// A selection's first nurse and their reason, such as "ann owed_turn".
+pub fn who_goes_and_why(selection: Reply) -> Text {
+  "{selection.text_at("going.0.name")} {selection.text_at("going.0.reason")}"
 }
 
 pub const yesterday = "2027-02-28/day"
@@ -69,6 +83,9 @@ pub const tomorrow = "2027-03-02/day"
 pub fn days_ago(days: Int) -> Text {
   "{time.Date.of(2027, 3, 1)?.plus_days(-days) else panic("that's a date")}/day"
 }
+
+// A date in the month before today.
+pub fn february(day: Int) -> Text { "2027-02-{day.zero_pad(2)}" }
 
 pub fn Ward.shift_path(self, shift: Str) -> Text { "{@path}/shifts/{shift}" }
 
@@ -85,6 +102,23 @@ pub fn Ward.require_skill(self, skill: Str, count: Int) {
   expect @client.patch(@path, body).status() == 200
 }
 
+pub fn Ward.require_no_skill(self) {
+  expect @client.patch(@path, `{"minimums":[]}`).status() == 200
+}
+
+data RuleChanges is json.Json { order: Text?, recent_days: Int?, shared_rotation: Bool? }
+
+// Any that aren't given stay as they are.
+pub fn Ward.set_turn_rules(
+  self,
+  order: Str? = none,
+  recent_days: Int? = none,
+  shared_rotation: Bool? = none,
+) {
+  body = json.object().put("turn_rules", RuleChanges { order, recent_days, shared_rotation })
+  expect @client.patch(@path, body.finish()).status() == 200
+}
+
 // Five nurses who are due in this order, and all work today. Only Ann knows ECMO, which is
 // required.
 pub fn icu() -> Ward {
@@ -99,12 +133,36 @@ pub fn icu() -> Ward {
   ward
 }
 
+pub fn Ward.exemptions_path(self, name: Str) -> Text { "{@staff_path(name)}/exemptions" }
+
 // By default it starts today and covers both kinds.
 pub fn Ward.exempt(self, name: Str, through: Str, from: Str? = none, kind: Str? = none) {
   var body = json.object().put("through", through)
   if from is some(date) { body = body.put("from", date) }
   if kind is some(only) { body = body.put("kind", only) }
-  expect @client.post("{@path}/staff/{@id(name)}/exemptions", body.finish()).status() == 201
+  expect @client.post(@exemptions_path(name), body.finish()).status() == 201
+}
+
+pub fn Ward.revoke_first_exemption(self, name: Str) {
+  id = @client.get(@exemptions_path(name)).text_at("exemptions.0.id")
+  expect @client.delete("{@exemptions_path(name)}/{id}").status() == 204
+}
+
+fn Ward.offer_path(self, shift: Str, name: Str, kind: Str) -> Text {
+  "{@shift_path(shift)}/volunteers/{kind}/{@id(name)}"
+}
+
+pub fn Ward.offer(self, shift: Str, name: Str, kind: Str = "float") -> Reply {
+  @client.put(@offer_path(shift, name, kind), "")
+}
+
+// Makes an offer that has to be accepted.
+pub fn Ward.volunteer(self, shift: Str, name: Str, kind: Str = "float") {
+  expect @offer(shift, name, kind).status() == 204
+}
+
+pub fn Ward.withdraw(self, shift: Str, name: Str, kind: Str = "float") -> Reply {
+  @client.delete(@offer_path(shift, name, kind))
 }
 
 pub fn Ward.select(self, shift: Str, count: Int, kind: Str = "float") -> Reply {
@@ -112,6 +170,14 @@ pub fn Ward.select(self, shift: Str, count: Int, kind: Str = "float") -> Reply {
     "{@shift_path(shift)}/selections",
     json.object().put("kind", kind).put("count", count).finish(),
   )
+}
+
+pub fn Ward.selection_path(self, selection: Reply) -> Text {
+  "{@path}/selections/{selection.text_at("id")}"
+}
+
+pub fn Ward.cancel_selection(self, selection: Reply) -> Reply {
+  @client.post("{@selection_path(selection)}/cancel", "")
 }
 
 // `verb` is "complete" or "cancel".
@@ -161,7 +227,7 @@ pub fn Ward.settle_turn(self, id: Str, verb: Str) -> Reply {
 
 // The path of the turn that a selection gave this nurse.
 pub fn Ward.selected_turn_path(self, selection: Reply, name: Str) -> Text {
-  "{@path}/selections/{selection.text_at("id")}/turns/{@id(name)}"
+  "{@selection_path(selection)}/turns/{@id(name)}"
 }
 
 // `turn` is a path, from `manual_turn_path` or `selected_turn_path`.
@@ -176,19 +242,35 @@ pub fn Ward.replace(self, selection: Reply, name: Str, note: Str = "Can't leave"
   )
 }
 
-pub fn Ward.history(self, name: Str) -> Reply { @client.get("{@path}/staff/{@id(name)}/history") }
+pub fn Ward.history(self, name: Str) -> Reply { @client.get("{@staff_path(name)}/history") }
 
-pub fn Ward.order(self, shift: Str) -> Reply { @client.get("{@shift_path(shift)}/order/float") }
+// The events in a nurse's history, latest first.
+pub fn Ward.events(self, name: Str) -> List<Text> {
+  @dated_events(name).map(entry => copy entry.cut(' ').0)
+}
+
+// The same with their dates, such as "waived 2027-02-01".
+pub fn Ward.dated_events(self, name: Str) -> List<Text> {
+  reply = @history(name)
+  List.filled_by(reply.int_at("history.size"), at => {
+    "{reply.text_at("history.{at}.event")} {reply.text_at("history.{at}.shift.date")}"
+  })
+}
+
+pub fn Ward.order(self, shift: Str, kind: Str = "float") -> Reply {
+  @client.get("{@shift_path(shift)}/order/{kind}")
+}
+
+// The standing of a nurse who is in that shift's line, as JSON.
+pub fn Ward.standing(self, shift: Str, name: Str, kind: Str = "float") -> Text {
+  order = @order(shift, kind)
+  place = names(order, "order").find(name) else panic("they aren't in line")
+  order.json_at("order.{place}.standing")
+}
 
 // The date from which a nurse who is in today's line owes a float.
 pub fn Ward.owes_since(self, name: Str) -> Text? {
-  order = @order(today)
-  standing = "order.{names(order, "order").find(name) else panic("they aren't in line")}.standing"
-  if order.json_at(standing).contains("owes_since") {
-    order.text_at("{standing}.owes_since.date")
-  } else {
-    none
-  }
+  json.parse(@standing(today, name)).at("owes_since").at("date").opt_text()
 }
 
 fn shift_json(shift: Str) -> json.Writer {

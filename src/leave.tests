@@ -1,13 +1,11 @@
 // Nurses who are exempt, and aren't present. Days are numbered from 2027-02-01, so they're all in
 // the past.
-import json
 import random
 import tasks
 import server/scenarios { Reply }
-import ./helpers { names, new_ward, refusal, with_server, Ward }
+import ./helpers { february, four_nurses, names, new_ward, refusal, with_server, Ward }
 
-fn date(day: Int) -> Text { "2027-02-{day.zero_pad(2)}" }
-fn shift(day: Int) -> Text { "{date(day)}/day" }
+fn shift(day: Int) -> Text { "{february(day)}/day" }
 
 // The nurses are added in this order. Any in `with_ecmo` have that skill, which is then required.
 fn ward_of(
@@ -17,8 +15,7 @@ fn ward_of(
   manager: Str = "mia",
 ) -> Ward {
   var ward = new_ward(manager)
-  rules = json.object().object("turn_rules", json.object().put("order", order)).finish()
-  expect ward.client.patch(ward.path, rules).status() == 200
+  ward.set_turn_rules(order: order)
   for name in nurses {
     ward.hire(name, if with_ecmo.has(name) { ["ecmo"] } else { [] })
   }
@@ -39,54 +36,37 @@ fn float_one(ward: Ward, day: Int, roster: [Str]) -> Text {
 // The nurse offers to stay home from this roster, and is sent. Returns the selection.
 fn send_home(ward: Ward, day: Int, roster: [Str], name: Str) -> Reply {
   ward.schedule(shift(day), roster)
-  offer = "{ward.shift_path(shift(day))}/volunteers/stay_home/{ward.id(name)}"
-  expect ward.client.put(offer, "").status() == 204
+  ward.volunteer(shift(day), name, "stay_home")
   made = ward.select(shift(day), 1, "stay_home")
   expect made.text_at("going.0.name") == name
   made
 }
 
-fn history(ward: Ward, name: Str) -> Reply {
-  ward.client.get("{ward.path}/staff/{ward.id(name)}/history")
-}
-
-// The nurse's history, oldest first, with entries such as "waived 2027-02-01".
-fn events(ward: Ward, name: Str) -> List<Text> {
-  reply = history(ward, name)
-  List
-    .filled_by(reply.int_at("history.size"), at => {
-      "{reply.text_at("history.{at}.event")} {reply.text_at("history.{at}.shift.date")}"
-    })
-    .reversed()
-}
-
-fn waived_on(days: [Int]) -> List<Text> { days.map(day => "waived {date(day)}") }
-
-const everyone: [Str] = ["ann", "bo", "cy", "di"]
+fn waived_on(days: [Int]) -> List<Text> { days.map(day => "waived {february(day)}") }
 
 test "a nurse who is back from exempt leave rejoins an even rotation" with scenarios {
   with_server(() => {
-    ward = ward_of(everyone)
-    ward.exempt("ann", date(18), from: date(1))
+    ward = ward_of(four_nurses)
+    ward.exempt("ann", february(18), from: february(1))
     for day in 1..=18 { _ = float_one(ward, day, ["bo", "cy", "di"]) }
-    during_leave = events(ward, "ann")
+    during_leave = ward.dated_events("ann")
 
-    expect List.filled_by(6, at => float_one(ward, 19 + at, everyone))
+    expect List.filled_by(6, at => float_one(ward, 19 + at, four_nurses))
       == ["ann", "bo", "cy", "di", "ann", "bo"]
-    expect during_leave == waived_on([1, 4, 7, 10, 13, 16])
+    expect during_leave == waived_on([16, 13, 10, 7, 4, 1])
   })
 }
 
 test "a nurse who stays home while exempt from floating has no floats to make up" with scenarios {
   with_server(() => {
-    ward = ward_of(everyone)
-    ward.exempt("ann", date(18), from: date(1), kind: "float")
+    ward = ward_of(four_nurses)
+    ward.exempt("ann", february(18), from: february(1), kind: "float")
     for day in 1..=18 {
-      _ = send_home(ward, day, everyone, "ann")
-      _ = float_one(ward, day, everyone)
+      _ = send_home(ward, day, four_nurses, "ann")
+      _ = float_one(ward, day, four_nurses)
     }
 
-    expect List.filled_by(6, at => float_one(ward, 19 + at, everyone))
+    expect List.filled_by(6, at => float_one(ward, 19 + at, four_nurses))
       == ["ann", "bo", "cy", "di", "ann", "bo"]
   })
 }
@@ -95,52 +75,51 @@ test "staying home leaves a float to be waived, unless they're turns in one line
   is_shared = each(false, true)
   with_server(() => {
     ward = ward_of(["ann", "bo"])
-    rules = json.object().object("turn_rules", json.object().put("shared_rotation", is_shared))
-    expect ward.client.patch(ward.path, rules.finish()).status() == 200
-    ward.exempt("ann", date(1), from: date(1), kind: "float")
+    ward.set_turn_rules(shared_rotation: is_shared)
+    ward.exempt("ann", february(1), from: february(1), kind: "float")
     _ = send_home(ward, 1, ["ann", "bo"], "ann")
 
     made = ward.select(shift(1), 2)
     expect names(made, "going") == ["bo"] and names(made, "skipped").is_empty()
-    expect events(ward, "ann").has("waived {date(1)}") == not is_shared
+    expect ward.dated_events("ann").has("waived {february(1)}") == not is_shared
     expect ward.settle(made, "bo", "cancel").status() == 200
-    expect events(ward, "ann") == ["assigned {date(1)}"]
+    expect ward.dated_events("ann") == ["assigned {february(1)}"]
   })
 }
 
 test "a nurse who was absent without an exemption catches up" with scenarios {
   with_server(() => {
-    ward = ward_of(everyone)
+    ward = ward_of(four_nurses)
     for day in 1..=18 { _ = float_one(ward, day, ["bo", "cy", "di"]) }
-    expect events(ward, "ann").is_empty()
-    for day in 19..=24 { expect float_one(ward, day, everyone) == "ann" }
+    expect ward.dated_events("ann").is_empty()
+    for day in 19..=24 { expect float_one(ward, day, four_nurses) == "ann" }
   })
 }
 
 test "a turn that's waived on leave moves the nurse back under longest_ago" with scenarios {
   with_server(() => {
-    ward = ward_of(everyone, "longest_ago")
-    ward.exempt("ann", date(1), from: date(1))
+    ward = ward_of(four_nurses, "longest_ago")
+    ward.exempt("ann", february(1), from: february(1))
     expect float_one(ward, 1, ["bo", "cy", "di"]) == "bo"
-    expect float_one(ward, 2, everyone) == "cy"
+    expect float_one(ward, 2, four_nurses) == "cy"
   })
 }
 
 test "a nurse on leave isn't present, and canceling undoes their waived turn" with scenarios {
   with_server(() => {
     ward = ward_of(["ann", "bo", "cy"], with_ecmo: ["ann", "bo"])
-    ward.exempt("ann", date(1), from: date(1))
+    ward.exempt("ann", february(1), from: february(1))
     ward.schedule(shift(1), ["bo", "cy"])
     made = ward.select(shift(1), 1)
     expect names(made, "going") == ["cy"] and names(made, "skipped") == ["bo"]
     expect made.text_at("skipped.0.reason") == "essential"
       and made.json_at("skipped.0.owes_turn") == "true"
-    expect events(ward, "ann") == waived_on([1])
-    expect history(ward, "ann").text_at("history.0.selection") == made.text_at("id")
+    expect ward.dated_events("ann") == waived_on([1])
+    expect ward.history("ann").text_at("history.0.selection") == made.text_at("id")
 
     expect ward.settle(made, "cy", "cancel").status() == 200
-    expect events(ward, "ann").is_empty()
-    line = ward.client.get("{ward.shift_path(shift(1))}/order/float")
+    expect ward.dated_events("ann").is_empty()
+    line = ward.order(shift(1))
     expect names(line, "order") == ["bo", "cy"]
     expect line.json_at("order.0.standing") == `{"completed":0,"assigned":0,"waived":0}`
   })
@@ -150,26 +129,25 @@ test "a nurse on leave who is last in line has a turn waived only if places are 
     with scenarios {
   with_server(() => {
     ward = ward_of(["bo", "cy", "ann"])
-    ward.exempt("ann", date(1), from: date(1))
-    expect float_one(ward, 1, ["bo", "cy"]) == "bo" and events(ward, "ann").is_empty()
+    ward.exempt("ann", february(1), from: february(1))
+    expect float_one(ward, 1, ["bo", "cy"]) == "bo" and ward.dated_events("ann").is_empty()
 
     second = ward.select(shift(1), 2)
     expect names(second, "going") == ["cy"] and names(second, "skipped").is_empty()
-    expect second.int_at("unfilled") == 1 and events(ward, "ann") == waived_on([1])
+    expect second.int_at("unfilled") == 1 and ward.dated_events("ann") == waived_on([1])
   })
 }
 
 test "nothing is waived for the other kind of turn, or when a volunteer goes" with scenarios {
   with_server(() => {
     ward = ward_of(["ann", "bo", "cy"])
-    ward.exempt("ann", date(1), from: date(1), kind: "stay_home")
+    ward.exempt("ann", february(1), from: february(1), kind: "stay_home")
     expect float_one(ward, 1, ["bo", "cy"]) == "bo"
 
-    ward.exempt("ann", date(2), from: date(2))
+    ward.exempt("ann", february(2), from: february(2))
     ward.schedule(shift(2), ["bo", "cy"])
-    offer = "{ward.shift_path(shift(2))}/volunteers/float/{ward.id("cy")}"
-    expect ward.client.put(offer, "").status() == 204
-    expect float_one(ward, 2, ["bo", "cy"]) == "cy" and events(ward, "ann").is_empty()
+    ward.volunteer(shift(2), "cy")
+    expect float_one(ward, 2, ["bo", "cy"]) == "cy" and ward.dated_events("ann").is_empty()
   })
 }
 
@@ -178,10 +156,10 @@ test "a turn that's waived on leave pays no earlier debt" with scenarios {
     ward = ward_of(["ann", "bo", "cy"], with_ecmo: ["ann"])
     expect float_one(ward, 1, ["ann", "bo"]) == "bo"
 
-    expect ward.client.patch(ward.path, `{"minimums":[]}`).status() == 200
-    ward.exempt("ann", date(2), from: date(2))
+    ward.require_no_skill()
+    ward.exempt("ann", february(2), from: february(2))
     expect float_one(ward, 2, ["bo", "cy"]) == "cy"
-    expect events(ward, "ann") == ["deferred {date(1)}", "waived {date(2)}"]
+    expect ward.dated_events("ann") == ["waived {february(2)}", "deferred {february(1)}"]
 
     ward.schedule(shift(3), ["ann", "bo", "cy"])
     made = ward.select(shift(3), 1)
@@ -192,58 +170,55 @@ test "a turn that's waived on leave pays no earlier debt" with scenarios {
 test "the skills of a nurse on leave don't meet a minimum" with scenarios {
   with_server(() => {
     ward = ward_of(["ann", "bo"], with_ecmo: ["ann"])
-    ward.exempt("ann", date(1), from: date(1))
+    ward.exempt("ann", february(1), from: february(1))
     ward.schedule(shift(1), ["bo"])
     expect refusal(ward.select(shift(1), 1)) == "409 below_minimum"
-    expect events(ward, "ann").is_empty()
+    expect ward.dated_events("ann").is_empty()
   })
 }
 
 test "nothing is waived for someone who has left, or by an exemption that's entered late"
     with scenarios {
   with_server(() => {
-    ward = ward_of(everyone)
-    ward.exempt("ann", date(1), from: date(1))
-    expect ward.client.delete("{ward.path}/staff/{ward.id("ann")}").status() == 204
+    ward = ward_of(four_nurses)
+    ward.exempt("ann", february(1), from: february(1))
+    ward.dismiss("ann")
     expect float_one(ward, 1, ["cy", "di"]) == "cy"
 
     // Ann's history is no longer shown, but the store's rules would have refused a mark of hers.
-    ward.exempt("bo", date(1), from: date(1))
-    expect events(ward, "bo").is_empty()
+    ward.exempt("bo", february(1), from: february(1))
+    expect ward.dated_events("bo").is_empty()
   })
 }
 
 test "two selections on a shift waive one turn, which lasts until both are canceled"
     with scenarios {
   with_server(() => {
-    ward = ward_of(everyone)
-    ward.exempt("ann", date(1), from: date(1))
+    ward = ward_of(four_nurses)
+    ward.exempt("ann", february(1), from: february(1))
     ward.schedule(shift(1), ["bo", "cy", "di"])
     for made in simulate(only: [], () => tasks.map_index(2, _ => ward.select(shift(1), 2))) {
       expect standings(ward, "float")
         .any(one => one.starts_with(`ann {"completed":0,"assigned":0,"waived":1,`))
-      expect ward.client.post("{ward.path}/selections/{made.text_at("id")}/cancel", "").status()
-        == 200
+      expect ward.cancel_selection(made).status() == 200
     }
 
-    expect events(ward, "ann").is_empty()
+    expect ward.dated_events("ann").is_empty()
   })
 }
 
 test "canceling undoes a waived turn after the leave is revoked and the nurse is on the roster"
     with scenarios {
   with_server(() => {
-    ward = ward_of(everyone)
-    ward.exempt("ann", date(1), from: date(1))
+    ward = ward_of(four_nurses)
+    ward.exempt("ann", february(1), from: february(1))
     ward.schedule(shift(1), ["bo", "cy", "di"])
     made = ward.select(shift(1), 1)
 
-    exemptions = "{ward.path}/staff/{ward.id("ann")}/exemptions"
-    leave = ward.client.get(exemptions).text_at("exemptions.0.id")
-    expect ward.client.delete("{exemptions}/{leave}").status() == 204
-    ward.schedule(shift(1), everyone)
-    expect events(ward, "ann") == waived_on([1])
-    expect ward.settle(made, "bo", "cancel").status() == 200 and events(ward, "ann").is_empty()
+    ward.revoke_first_exemption("ann")
+    ward.schedule(shift(1), four_nurses)
+    expect ward.dated_events("ann") == waived_on([1])
+    expect ward.settle(made, "bo", "cancel").status() == 200 and ward.dated_events("ann").is_empty()
   })
 }
 
@@ -264,7 +239,7 @@ test "after any leave, each nurse floats once before anyone floats again" (
     team = all_names[..size]
     (ward, away, back) = (ward_of(team), team[who % size], days_before + days_away + 1)
     kind: Str? = if spent is :sent_home { "float" } else { none }
-    ward.exempt(away, date(back - 1), from: date(days_before + 1), kind: kind)
+    ward.exempt(away, february(back - 1), from: february(days_before + 1), kind: kind)
     for day in 1..back {
       whereabouts = if day <= days_before { Whereabouts.working } else { spent }
       if whereabouts is :sent_home { _ = send_home(ward, day, team, away) }
@@ -278,7 +253,7 @@ test "after any leave, each nurse floats once before anyone floats again" (
 
 // Each nurse's name and standing, in the order of a shift that has no roster.
 fn standings(ward: Ward, kind: Str) -> List<Text> {
-  reply = ward.client.get("{ward.shift_path(shift(28))}/order/{kind}")
+  reply = ward.order(shift(28), kind)
   List.filled_by(reply.int_at("order.size"), at => {
     "{reply.text_at("order.{at}.name")} {reply.json_at("order.{at}.standing")}"
   })
@@ -294,10 +269,8 @@ test "everyone stands the same whether or not those who are exempt are on the ro
   with_server(() => {
     (team, with_ecmo) = (["ann", "bo", "cy", "di", "ed", "flo"], ["bo", "ed"])
     wards = ["mia", "zed"].map(manager => ward_of(team, order, with_ecmo, manager))
-    rules = json.object().put("order", order).put("shared_rotation", is_shared)
-    settings = json.object().object("turn_rules", rules).finish()
     for ward in wards {
-      expect ward.client.patch(ward.path, settings).status() == 200
+      ward.set_turn_rules(order: order, shared_rotation: is_shared)
     }
 
     for day in 1..=27 {
@@ -312,11 +285,11 @@ test "everyone stands the same whether or not those who are exempt are on the ro
       )
 
       for ward in wards {
-        for name in exempt { ward.exempt(name, date(day), from: date(day), kind: kind) }
-        for name in offers {
-          offer = "{ward.shift_path(shift(day))}/volunteers/{kind}/{ward.id(name)}"
-          expect ward.client.put(offer, "").status() == 204
+        for name in exempt {
+          ward.exempt(name, february(day), from: february(day), kind: kind)
         }
+
+        for name in offers { ward.volunteer(shift(day), name, kind) }
       }
 
       for _ in 0..=rng.below(2) {
@@ -332,7 +305,9 @@ test "everyone stands the same whether or not those who are exempt are on the ro
       }
     }
 
-    for name in team { expect events(wards[1], name) == events(wards[0], name) }
+    for name in team {
+      expect wards[1].dated_events(name) == wards[0].dated_events(name)
+    }
   })
 }
 
@@ -348,14 +323,9 @@ test "the same turns are waived, however a colleague's turn is recorded" (
   with_server(() => {
     team = ["ann", "bo", "cy", "di", "ed"]
     wards = ["mia", "yan", "zed"].map(manager => ward_of(team, manager: manager))
-    rules = json.object()
-      .put("order", if counts_turns { "fewest_recent" } else { "longest_ago" })
-      .put("recent_days", 1 + rng.below(20))
-      .put("shared_rotation", is_shared)
-    settings = json.object().object("turn_rules", rules).finish()
-    for ward in wards {
-      expect ward.client.patch(ward.path, settings).status() == 200
-    }
+    order = if counts_turns { "fewest_recent" } else { "longest_ago" }
+    recent_days = 1 + rng.below(20)
+    for ward in wards { ward.set_turn_rules(order, recent_days, is_shared) }
 
     shifts = List.filled_by(20, at => shift(at + 1))
     var log = List<(Str, Str, Str)>()
@@ -366,11 +336,11 @@ test "the same turns are waived, however a colleague's turn is recorded" (
       offers = working.filter(name => not exempt.has(name) and rng.below(8) == 0)
       for ward in wards {
         ward.schedule(shift(day), working)
-        for name in exempt { ward.exempt(name, date(day), from: date(day), kind: covered) }
-        for name in offers {
-          offer = "{ward.shift_path(shift(day))}/volunteers/float/{ward.id(name)}"
-          expect ward.client.put(offer, "").status() == 204
+        for name in exempt {
+          ward.exempt(name, february(day), from: february(day), kind: covered)
         }
+
+        for name in offers { ward.volunteer(shift(day), name) }
       }
 
       var given = List<(Str, Str, Str)>()
@@ -379,8 +349,7 @@ test "the same turns are waived, however a colleague's turn is recorded" (
         made = wards[0].select(shift(day), 1, kind)
         going = names(made, "going")
         if going.is_empty() {
-          cancel = "{wards[0].path}/selections/{made.text_at("id")}/cancel"
-          expect wards[0].client.post(cancel, "").status() == 200
+          expect wards[0].cancel_selection(made).status() == 200
           continue
         }
 
@@ -394,7 +363,8 @@ test "the same turns are waived, however a colleague's turn is recorded" (
 
     expect wards[2].log(log).status() == 201
     for name in team {
-      waived = wards.map(ward => events(ward, name).filter(event => event.starts_with("waived")))
+      waived =
+        wards.map(ward => ward.dated_events(name).filter(event => event.starts_with("waived")))
       expect waived[1] == waived[0] and waived[2] == waived[0]
     }
   })

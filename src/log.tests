@@ -57,7 +57,7 @@ test "an entry gets the first refusal that applies" with scenarios {
       mia.exempt(name, "2027-02-28", from: "2027-02-28", kind: "float")
     }
 
-    expect mia.client.delete("{mia.path}/staff/{mia.id("di")}").status() == 204
+    mia.dismiss("di")
 
     entries: List<(Str, Str, Str)> = [
       ("di", "9999-12-31/day", "float"),

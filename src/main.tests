@@ -19,18 +19,15 @@ test "whatever fails, an acknowledged float is kept, and a retry doesn't count i
   with_server(() => {
     ward = icu()
     replies = simulate(() => select_and_complete(ward))
-    history = "{ward.path}/staff/{ward.id("bo")}/history"
-    if replies[0].end is :status(201) {
-      expect ward.client.get(history).int_at("history.size") == 1
-    }
+    if replies[0].end is :status(201) { expect ward.history("bo").int_at("history.size") == 1 }
 
     if replies.get(1)?.end is some(:status(200)) {
-      expect ward.client.get(history).text_at("history.0.event") == "completed"
+      expect ward.history("bo").text_at("history.0.event") == "completed"
     }
 
     expect select_and_complete(ward).map(reply => reply.status()) == [201, 200]
     expect names(ward.client.get(ward.shift_path(today)), "present") == ["ann", "cy", "di", "ed"]
-    order = ward.client.get("{ward.shift_path(tomorrow)}/order/float")
+    order = ward.order(tomorrow)
     expect order.text_at("order.0.standing.owes_since.date") == "2027-03-01"
     expect order.text_at("order.4.name") == "bo" and order.int_at("order.4.standing.completed") == 1
   })
@@ -52,7 +49,7 @@ fn set_up_customer(name: Str) -> Customer {
   _ = ward.settle(ward.select(today, 2), bo, "complete")
   _ = ward.swap(tomorrow, bo, di)
   _ = ward.swap(tomorrow, di, bo)
-  _ = nurse.put("{ward.shift_path(tomorrow)}/volunteers/float/{ward.id(ann)}", "")
+  ward.by(nurse).volunteer(tomorrow, ann)
   _ = ward.select(tomorrow, 1, "stay_home")
   (evening, night) = ("2027-03-01/evening", "2027-03-01/night")
   ward.schedule(evening, [cat, ann, bo])
@@ -60,10 +57,10 @@ fn set_up_customer(name: Str) -> Customer {
   expect ward.swap(evening, bo, di, in_return: night).status() == 201
   expect ward.swap(night, bo, di, in_return: evening).status() == 201
   for (shift, kind) in [(evening, "stay_home"), (night, "float"), (tomorrow, "float")] {
-    offer = "{ward.shift_path(shift)}/volunteers/{kind}/{ward.id(cat)}"
-    expect charge.put(offer, "").status() == 204 and charge.delete(offer).status() == 204
-    expect charge.put(offer, "").status() == 204
-      and charge.get(ward.shift_path(shift)).status() == 200
+    ward.by(charge).volunteer(shift, cat, kind)
+    expect ward.by(charge).withdraw(shift, cat, kind).status() == 204
+    ward.by(charge).volunteer(shift, cat, kind)
+    expect charge.get(ward.shift_path(shift)).status() == 200
   }
 
   past = "2027-02-20/day"
@@ -90,9 +87,7 @@ fn set_up_customer(name: Str) -> Customer {
   _ = ward.client.patch(ward.path, json.object().put("name", "SICU of {name}").finish())
   Customer {
     people: [ward.client, charge, nurse],
-    leavers: [
-      (leaver, ward.client.new_request("DELETE", "{ward.path}/staff/{ward.id(spare)}", "")),
-    ],
+    leavers: [(leaver, ward.client.new_request("DELETE", ward.staff_path(spare), ""))],
     refused: [
       (charge, "POST PATCH DELETE /units/:unit/staff/*"),
       (charge, "PATCH /units/:unit"),

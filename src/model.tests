@@ -220,12 +220,8 @@ fn is_accepted(reply: Reply, expected: Str) -> Bool {
 // ## Steps, which are each taken in both
 
 fn Model.send_rules(self, ward: Ward) {
-  rules = json.object()
-    .put("order", if @counts_turns { "fewest_recent" } else { "longest_ago" })
-    .put("recent_days", recent_days)
-    .put("shared_rotation", @is_shared)
-  body = json.object().object("turn_rules", rules).finish()
-  expect ward.client.patch(ward.path, body).status() == 200
+  order = if @counts_turns { "fewest_recent" } else { "longest_ago" }
+  ward.set_turn_rules(order, recent_days, @is_shared)
 }
 
 fn Model.hire(edit self, edit ward: Ward, skills: List<Text>) {
@@ -235,13 +231,12 @@ fn Model.hire(edit self, edit ward: Ward, skills: List<Text>) {
 }
 
 fn Model.dismiss(edit self, ward: Ward, at: Int) {
-  expect ward.client.delete("{ward.path}/staff/{ward.id(@name(at))}").status() == 204
+  ward.dismiss(@name(at))
   @workers[at].has_left = true
 }
 
 fn Model.retrain(edit self, ward: Ward, at: Int, skills: List<Text>) {
-  body = json.object().put("skills", skills).finish()
-  expect ward.client.patch("{ward.path}/staff/{ward.id(@name(at))}", body).status() == 200
+  ward.set_skills(@name(at), skills)
   @workers[at].skills = skills
 }
 
@@ -266,15 +261,13 @@ fn Model.offer(edit self, ward: Ward, slot: Slot, kind: Str, at: Int) {
     "204"
   }
 
-  path = "{ward.shift_path(path_of(slot))}/volunteers/{kind}/{ward.id(@name(at))}"
-  if is_accepted(ward.client.put(path, ""), expected) {
+  if is_accepted(ward.offer(path_of(slot), @name(at), kind), expected) {
     @plans.get_or_insert(slot, Plan {}).offers.push_unique((at, copy kind))
   }
 }
 
 fn Model.withdraw(edit self, ward: Ward, slot: Slot, kind: Str, at: Int) {
-  path = "{ward.shift_path(path_of(slot))}/volunteers/{kind}/{ward.id(@name(at))}"
-  expect ward.client.delete(path).status() == 204
+  expect ward.withdraw(path_of(slot), @name(at), kind).status() == 204
   @plans.get_or_insert(slot, Plan {}).offers.retain(offer => offer != (at, copy kind))
 }
 
@@ -333,7 +326,7 @@ fn Model.exempt(edit self, ward: Ward, at: Int, leave: Leave) {
   var body =
     json.object().put("from", "{date_of(leave.from)}").put("through", "{date_of(leave.through)}")
   if leave.kind is some(kind) { body = body.put("kind", kind) }
-  reply = ward.client.post("{ward.path}/staff/{ward.id(@name(at))}/exemptions", body.finish())
+  reply = ward.client.post(ward.exemptions_path(@name(at)), body.finish())
   if is_accepted(reply, if has_turn { "409 has_turn" } else { "201" }) {
     @workers[at].leaves.push(Leave { ..leave, id: reply.text_at("id") })
   }
@@ -341,7 +334,7 @@ fn Model.exempt(edit self, ward: Ward, at: Int, leave: Leave) {
 
 fn Model.revoke_latest(edit self, ward: Ward, at: Int) {
   leave = @workers[at].leaves.pop() else return
-  path = "{ward.path}/staff/{ward.id(@name(at))}/exemptions/{leave.id}"
+  path = "{ward.exemptions_path(@name(at))}/{leave.id}"
   expect ward.client.delete(path).status() == 204
 }
 
@@ -710,12 +703,7 @@ fn Model.work_on_a_shift(edit self, edit ward: Ward, edit rng: random.Rng) {
   shown = names(ward.client.get(ward.shift_path(path_of(slot))), "present")
   expect shown.sorted() == @present(slot).map(at => @name(at)).sorted()
   for kind in ["float", "stay_home"] {
-    @check_line(
-      ward.client.get("{ward.shift_path(path_of(slot))}/order/{kind}"),
-      "order",
-      slot,
-      kind,
-    )
+    @check_line(ward.order(path_of(slot), kind), "order", slot, kind)
   }
 }
 

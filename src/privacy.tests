@@ -33,7 +33,7 @@ fn play(reason: Str) -> (List<Text>, List<Text>) {
     ward.hire("flo")
     (cat, gus) = (ward.hire_user("cat", "charge"), ward.hire_user("gus"))
     ward.schedule(tomorrow, ["ann", "bo", "cy", "gus"])
-    exemptions = "{ward.path}/staff/{ward.id("bo")}/exemptions"
+    exemptions = ward.exemptions_path("bo")
     body = json.object().put("through", "2027-03-09").put("reason", reason).finish()
     expect ward.client.post(exemptions, body).status() == 201
 
@@ -60,10 +60,10 @@ fn play(reason: Str) -> (List<Text>, List<Text>) {
     // Ed volunteers, so it's only his replacement that reaches Bo.
     night = "2027-03-02/night"
     ward.schedule(night, ["ann", "bo", "cy", "ed"])
-    expect cat.put("{ward.shift_path(night)}/volunteers/float/{ward.id("ed")}", "").status() == 204
+    by_cat.volunteer(night, "ed")
     replaced = ward.replace(by_cat.select(night, 1), "ed")
     expect names(replaced, "skipped").has("bo")
-    colleagues.add(gus.get("{ward.path}/selections/{replaced.text_at("id")}"))
+    colleagues.add(gus.get(ward.selection_path(replaced)))
 
     // The second round shows what the first one's writes did.
     routes = served_routes().filter(((_, path)) => path.starts_with("/units"))
@@ -93,12 +93,11 @@ test "a manager who is demoted can't get a reason back by repeating a request" w
   with_server(() => {
     var ward = icu()
     max = ward.hire_user("max", "manager").with_header("idempotency-key", "once")
-    path = "{ward.path}/staff/{ward.id("bo")}/exemptions"
+    path = ward.exemptions_path("bo")
     body = `{"through":"2027-03-09","reason":"chemotherapy"}`
     for _ in 0..2 { expect max.post(path, body).contains("chemotherapy") }
 
-    expect ward.client.patch("{ward.path}/staff/{ward.id("max")}", `{"role":"charge"}`).status()
-      == 200
+    expect ward.client.patch(ward.staff_path("max"), `{"role":"charge"}`).status() == 200
     expect not max.post(path, body).contains("chemotherapy") and max.get(path).status() == 403
   })
 }

@@ -13,29 +13,6 @@ fn going(reply: Reply) -> List<Text> {
   })
 }
 
-fn events(ward: Ward, name: Str) -> List<Text> {
-  reply = ward.history(name)
-  List.filled_by(reply.int_at("history.size"), at => reply.text_at("history.{at}.event"))
-}
-
-fn path_of(ward: Ward, made: Reply) -> Text { "{ward.path}/selections/{made.text_at("id")}" }
-
-fn set_skills(ward: Ward, name: Str, skills: List<Text>) {
-  body = json.object().put("skills", skills).finish()
-  expect ward.client.patch("{ward.path}/staff/{ward.id(name)}", body).status() == 200
-}
-
-fn volunteer(ward: Ward, name: Str) {
-  expect ward.client.put("{ward.shift_path(today)}/volunteers/float/{ward.id(name)}", "").status()
-    == 204
-}
-
-fn revoke_exemption(ward: Ward, name: Str) {
-  exemptions = "{ward.path}/staff/{ward.id(name)}/exemptions"
-  leave = ward.client.get(exemptions).text_at("exemptions.0.id")
-  expect ward.client.delete("{exemptions}/{leave}").status() == 204
-}
-
 test "a turn passes to the next nurse, and the first keeps their place" with scenarios {
   with_server(() => {
     (_, cat, bo) = ward_of_four()
@@ -60,11 +37,11 @@ test "a turn passes to the next nurse, and the first keeps their place" with sce
 
     expect names(cat.order(today), "order") == ["ann", "bo", "di"]
     expect cat.order(today).json_at("order.0") == anns_place
-    expect events(cat, "cy") == ["assigned"]
+    expect cat.events("cy") == ["assigned"]
     expect cat.history("cy").text_at("history.0.selection") == made.text_at("id")
 
     start([])
-    expect bo.client.get(path_of(bo, made)).body == reply.body
+    expect bo.client.get(bo.selection_path(made)).body == reply.body
   })
 }
 
@@ -76,7 +53,7 @@ test "a turn passes down the line until nobody is left" with scenarios {
     last = cat.replace(made, "cy")
     expect going(last) == ["bo canceled", "cy canceled", "di assigned"]
     expect refusal(cat.replace(made, "di")) == "409 no_replacement"
-    expect cat.client.get(path_of(cat, made)).body == last.body
+    expect cat.client.get(cat.selection_path(made)).body == last.body
     expect cat.settle(made, "di", "cancel").json_at("canceled") == "true"
     expect refusal(cat.replace(made, "di")) == "409 already_canceled"
   })
@@ -86,10 +63,10 @@ test "someone who has volunteered since the selection is next" with scenarios {
   with_server(() => {
     (_, cat, _) = ward_of_four()
     made = cat.select(today, 1)
-    volunteer(cat, "di")
+    cat.volunteer(today, "di")
     reply = cat.replace(made, "bo")
     expect going(reply) == ["bo canceled", "di assigned"]
-    expect reply.text_at("going.1.reason") == "volunteered" and events(cat, "cy").is_empty()
+    expect reply.text_at("going.1.reason") == "volunteered" and cat.events("cy").is_empty()
   })
 }
 
@@ -118,7 +95,7 @@ test "a nurse whose owed turn is passed on owes it again" with scenarios {
     cat.schedule(yesterday, four_nurses)
     expect going(cat.select(yesterday, 1)) == ["bo assigned"]
       and cat.owes_since("ann") == "2027-02-28"
-    set_skills(mia, "di", ["ecmo"])
+    mia.set_skills("di", ["ecmo"])
     made = cat.select(today, 1)
     expect going(made) == ["ann assigned"] and made.text_at("going.0.reason") == "owed_turn"
     expect going(cat.replace(made, "ann")) == ["ann canceled", "cy assigned"]
@@ -155,13 +132,18 @@ test "a replacement skips those who are exempt or essential, until its selection
     reply = ward.replace(made, "bo")
     expect going(reply) == ["bo canceled", "ed assigned"]
     expect names(reply, "skipped") == ["ann", "cy", "di"]
-    expect reply.text_at("skipped.1.reason") == "exempt" and events(ward, "cy") == ["waived"]
+    expect reply.text_at("skipped.1.reason") == "exempt" and ward.events("cy") == ["waived"]
     expect reply.json_at("skipped.2.skills") == `["vent"]` and ward.owes_since("di") == "2027-03-01"
     expect ward.history("di").text_at("history.0.selection") == made.text_at("id")
 
-    path = if each(true, false) { path_of(ward, made) } else { ward.selected_turn_path(made, "ed") }
+    path = if each(true, false) {
+      ward.selection_path(made)
+    } else {
+      ward.selected_turn_path(made, "ed")
+    }
+
     expect ward.client.post("{path}/cancel", "").json_at("canceled") == "true"
-    for name in ["ann", "cy", "di"] { expect events(ward, name).is_empty() }
+    for name in ["ann", "cy", "di"] { expect ward.events(name).is_empty() }
   })
 }
 
@@ -173,7 +155,7 @@ test "when nobody can go, nobody is skipped" with scenarios {
     ward.require_skill("vent", 3)
     order = ward.order(today)
     expect refusal(ward.replace(made, "bo")) == "409 no_replacement"
-    expect ward.order(today).body == order.body and events(ward, "bo") == ["assigned"]
+    expect ward.order(today).body == order.body and ward.events("bo") == ["assigned"]
   })
 }
 
@@ -184,7 +166,7 @@ test "the skills of the nurse who stays count, and a shift that's still short se
     made = cat.select(today, 1)
     cat.schedule(today, ["bo", "cy", "di"])
     expect refusal(cat.replace(made, "bo")) == "409 no_replacement"
-    for name in ["bo", "cy"] { set_skills(mia, name, ["ecmo"]) }
+    for name in ["bo", "cy"] { mia.set_skills(name, ["ecmo"]) }
     expect going(cat.replace(made, "bo")) == ["bo canceled", "cy assigned"]
   })
 }
@@ -195,7 +177,7 @@ test "a replacement fills no unfilled place" with scenarios {
     cat.schedule(today, ["ann", "bo"])
     made = cat.select(today, 3)
     cat.schedule(today, four_nurses)
-    set_skills(mia, "di", ["ecmo"])
+    mia.set_skills("di", ["ecmo"])
     reply = cat.replace(made, "bo")
     expect going(reply) == ["bo canceled", "ann assigned"]
     expect made.int_at("unfilled") == 2 and reply.int_at("unfilled") == 2
@@ -210,13 +192,13 @@ test "a nurse on leave whom replacements pass has one turn waived" with scenario
     ward.schedule(tomorrow, ["ann", "ed"])
     expect ward.give(tomorrow, "ed").status() == 201  // so that Cy stays ahead of Ed
     made = ward.select(today, 1)
-    expect events(ward, "cy").is_empty()
+    expect ward.events("cy").is_empty()
     for name in ["bo", "di"] {
       expect names(ward.replace(made, name), "skipped") == ["ann"]
-      expect events(ward, "cy") == ["waived"]
+      expect ward.events("cy") == ["waived"]
     }
 
-    expect ward.settle(made, "ed", "cancel").status() == 200 and events(ward, "cy").is_empty()
+    expect ward.settle(made, "ed", "cancel").status() == 200 and ward.events("cy").is_empty()
   })
 }
 
@@ -227,12 +209,12 @@ test "a nurse who is back from leave can take a turn from the selection that wai
     cat.schedule(today, ["ann", "cy"])
     mia.exempt("bo", "2027-03-01")
     made = cat.select(today, 1)
-    revoke_exemption(mia, "bo")
+    mia.revoke_first_exemption("bo")
     cat.schedule(today, ["ann", "bo", "cy"])
 
     expect going(cat.replace(made, "cy")) == ["cy canceled", "bo assigned"]
-    expect events(cat, "bo") == ["assigned", "waived"]
-    expect cat.settle(made, "bo", "cancel").status() == 200 and events(cat, "bo") == ["canceled"]
+    expect cat.events("bo") == ["assigned", "waived"]
+    expect cat.settle(made, "bo", "cancel").status() == 200 and cat.events("bo") == ["canceled"]
   })
 }
 
@@ -240,10 +222,10 @@ test "a replacement's turn pays a debt from after its selection was made" with s
   with_server(() => {
     (mia, cat, _) = ward_of_four()
     made = cat.select(today, 1)
-    set_skills(mia, "di", ["ecmo"])
+    mia.set_skills("di", ["ecmo"])
     cat.schedule(tomorrow, ["bo", "di"])
     expect names(cat.select(tomorrow, 1), "skipped") == ["di"]
-    set_skills(mia, "di", [])  // so that Ann still can't be spared today
+    mia.set_skills("di", [])  // so that Ann still can't be spared today
     reply = cat.replace(made, "bo")
     expect going(reply) == ["bo canceled", "di assigned"]
       and reply.text_at("going.1.reason") == "owed_turn"
@@ -274,15 +256,16 @@ test "when two people replace turns at once, the one spare nurse takes just one"
       callers[at].replace(made, nurses[at]).status()
     }))
 
-    expect statuses.sorted() == [200, 409] and events(cat, "di") == ["assigned"]
-    expect going(cat.client.get(path_of(cat, made))).count(one => one.ends_with("assigned")) == 2
+    expect statuses.sorted() == [200, 409] and cat.events("di") == ["assigned"]
+    expect going(cat.client.get(cat.selection_path(made))).count(one => one.ends_with("assigned"))
+      == 2
   })
 }
 
 test "a replacement sends an essential nurse who can now be spared" with scenarios {
   with_server(() => {
     (mia, _, _) = ward_of_four()
-    set_skills(mia, "bo", ["ecmo"])
+    mia.set_skills("bo", ["ecmo"])
     made = mia.select(today, 2)
     expect names(made, "going") == ["ann", "cy"] and names(made, "skipped") == ["bo"]
 
@@ -290,7 +273,7 @@ test "a replacement sends an essential nurse who can now be spared" with scenari
     expect going(reply) == ["ann canceled", "cy assigned", "bo assigned"]
     expect reply.text_at("going.2.reason") == "owed_turn"
     expect reply.json_at("skipped") == made.json_at("skipped")
-    expect not mia.order(tomorrow).contains("owes_since") and events(mia, "di").is_empty()
+    expect not mia.order(tomorrow).contains("owes_since") and mia.events("di").is_empty()
     expect mia.client.get(mia.shift_path(today)).json_at("shortfalls") == "[]"
 
     expect going(mia.replace(made, "bo")).last() == "di assigned"
@@ -305,8 +288,8 @@ test "a replacement leaves out a skipped nurse who was exempt then, or is now" w
     (mia, _, _) = ward_of_four()
     if was_exempt { mia.exempt("ann", "2027-03-01") }
     made = mia.select(today, 1)
-    set_skills(mia, "di", ["ecmo"])
-    if was_exempt { revoke_exemption(mia, "ann") } else { mia.exempt("ann", "2027-03-01") }
+    mia.set_skills("di", ["ecmo"])
+    if was_exempt { mia.revoke_first_exemption("ann") } else { mia.exempt("ann", "2027-03-01") }
 
     for (from, to) in [("bo", "cy"), ("cy", "di")] {
       reply = mia.replace(made, from)
@@ -315,7 +298,7 @@ test "a replacement leaves out a skipped nurse who was exempt then, or is now" w
     }
 
     expect refusal(mia.replace(made, "di")) == "409 no_replacement"
-    expect events(mia, "ann") == [if was_exempt { "waived" } else { "deferred" }]
+    expect mia.events("ann") == [if was_exempt { "waived" } else { "deferred" }]
   })
 }
 
@@ -323,7 +306,7 @@ test "an essential volunteer owes one turn once a replacement passes their own p
     with scenarios {
   with_server(() => {
     (mia, _, _) = ward_of_four()
-    for name in ["ann", "di"] { volunteer(mia, name) }
+    for name in ["ann", "di"] { mia.volunteer(today, name) }
     made = mia.select(today, 1)
     expect going(made) == ["di assigned"] and names(made, "skipped") == ["ann"]
     expect made.json_at("skipped.0.owes_turn") == "false"
@@ -332,18 +315,18 @@ test "an essential volunteer owes one turn once a replacement passes their own p
       reply = mia.replace(made, from)
       expect going(reply).last() == "{to} assigned"
       expect reply.json_at("skipped") == made.json_at("skipped").replace("false", "true")
-      expect mia.owes_since("ann") == "2027-03-01" and events(mia, "ann") == ["deferred"]
+      expect mia.owes_since("ann") == "2027-03-01" and mia.events("ann") == ["deferred"]
     }
 
-    expect mia.client.post("{path_of(mia, made)}/cancel", "").status() == 200
-    expect mia.owes_since("ann") is none and events(mia, "ann").is_empty()
+    expect mia.cancel_selection(made).status() == 200
+    expect mia.owes_since("ann") is none and mia.events("ann").is_empty()
   })
 }
 
 test "an essential volunteer owes nothing while only volunteers go" with scenarios {
   with_server(() => {
     (mia, _, _) = ward_of_four()
-    for name in ["ann", "cy", "di"] { volunteer(mia, name) }
+    for name in ["ann", "cy", "di"] { mia.volunteer(today, name) }
     made = mia.select(today, 1)
     reply = mia.replace(made, "cy")
     expect going(reply) == ["cy canceled", "di assigned"]
@@ -356,7 +339,7 @@ test "an essential volunteer owes nothing while only volunteers go" with scenari
 test "a skip keeps its place and its skills when the nurse comes to owe" with scenarios {
   with_server(() => {
     ward = icu()
-    for name in ["ann", "ed"] { volunteer(ward, name) }
+    for name in ["ann", "ed"] { ward.volunteer(today, name) }
     made = ward.select(today, 1)
     ward.require_skill("vent", 3)
     reply = ward.replace(made, "ed")

@@ -1,6 +1,6 @@
 import tasks
 import server/scenarios
-import ./helpers { icu, names, refusal, today, tomorrow, with_server }
+import ./helpers { icu, names, refusal, today, tomorrow, who_goes_and_why, with_server }
 
 test "a selection returns names, and a reason for each skip" with scenarios {
   with_server(() => {
@@ -27,7 +27,7 @@ test "the essential nurse goes once they can be spared, and the exempt one doesn
     with scenarios {
   with_server(() => {
     var ward = icu()
-    _ = ward.client.patch(ward.path, each(`{}`, `{"turn_rules":{"order":"fewest_recent"}}`))
+    ward.set_turn_rules(order: each("longest_ago", "fewest_recent"))
     ward.exempt("bo", "2027-03-01")
     expect names(ward.select(today, 1), "going") == ["cy"]
 
@@ -56,7 +56,7 @@ test "an essential nurse owes the turn even if nobody can go instead" with scena
     ward = icu()
     ward.schedule(today, ["ann"])
     expect ward.select(today, 1).int_at("unfilled") == 1
-    order = ward.client.get("{ward.shift_path(tomorrow)}/order/float")
+    order = ward.order(tomorrow)
     expect order.text_at("order.0.standing.owes_since.date") == "2027-03-01"
   })
 }
@@ -105,8 +105,7 @@ test "a debt from tomorrow's selection is paid by one turn today" with scenarios
 
     going = [today, "2027-03-01/evening", "2027-03-01/night", "2027-03-02/evening"].map(shift => {
       ward.schedule(shift, ["ann", "cy", "di", "ed", "flo"])
-      made = ward.select(shift, 1)
-      "{made.text_at("going.0.name")} {made.text_at("going.0.reason")}"
+      who_goes_and_why(ward.select(shift, 1))
     })
 
     expect going == ["ann owed_turn", "cy next_in_line", "di next_in_line", "ed next_in_line"]
@@ -122,10 +121,10 @@ test "a turn that's entered for a shift long ago pays a debt, until it's cancele
     expect names(ward.select(june, 1), "going") == ["ann"]
     expect names(ward.select(today, 5), "skipped") == ["ann"]
 
-    (paying, order) = (ward.select(may, 1), "{ward.shift_path(tomorrow)}/order/float")
+    paying = ward.select(may, 1)
     expect paying.text_at("going.0.reason") == "owed_turn"
-    expect not ward.client.get(order).contains("owes_since")
+    expect not ward.order(tomorrow).contains("owes_since")
     _ = ward.settle(paying, "ann", "cancel")
-    expect ward.client.get(order).text_at("order.0.standing.owes_since.date") == "2027-03-01"
+    expect ward.order(tomorrow).text_at("order.0.standing.owes_since.date") == "2027-03-01"
   })
 }

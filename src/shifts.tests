@@ -24,7 +24,7 @@ test "a roster names only the unit's own staff, once each" with scenarios {
     stranger = new_ward("zed").roster_of(["zed"])
     expect refusal(ward.client.put(ward.shift_path(today), stranger)) == "400 unknown_nurse"
 
-    _ = ward.client.delete("{ward.path}/staff/{ward.id("ann")}")
+    ward.dismiss("ann")
     expect refusal(ward.client.put(ward.shift_path(today), ward.roster_of(["ann"])))
       == "400 unknown_nurse"
   })
@@ -38,7 +38,7 @@ test "a shift shows the skills that it lacks, without counting those who have le
     ward.schedule(today, ["ann", "bo"])
     expect ward.client.get(ward.shift_path(today)).json_at("shortfalls") == "[]"
 
-    _ = ward.client.delete("{ward.path}/staff/{ward.id("bo")}")
+    ward.dismiss("bo")
     expect ward.client.get(ward.shift_path(today)).json_at("shortfalls")
       == `[{"skill":"vent","needed":2,"present":1}]`
   })

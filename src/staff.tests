@@ -5,7 +5,7 @@ test "only a manager changes the staff" with scenarios {
   with_server(() => {
     var ward = new_ward()
     cat = ward.hire_user("cat", "charge", ["vent"])
-    path = "{ward.path}/staff/{ward.id("cat")}"
+    path = ward.staff_path("cat")
     expect cat.post("{ward.path}/staff", `{"name":"Bo"}`).status() == 403
     expect cat.patch(path, `{"role":"manager"}`).status() == 403
     expect cat.delete(path).status() == 403
@@ -31,11 +31,11 @@ test "someone who has left loses access, and the last manager can't leave" with 
   with_server(() => {
     var ward = new_ward()
     ann = ward.hire_user("ann")
-    expect ward.client.delete("{ward.path}/staff/{ward.id("ann")}").status() == 204
+    ward.dismiss("ann")
     expect ann.get(ward.path).status() == 404
     expect ward.client.get("{ward.path}/staff").int_at("staff.size") == 1
 
-    mia = "{ward.path}/staff/{ward.id("mia")}"
+    mia = ward.staff_path("mia")
     expect ward.client.delete(mia).status() == 409
     expect ward.client.patch(mia, each(`{"role":"charge"}`, `{"account":null}`)).status() == 409
   })
@@ -76,7 +76,7 @@ test "a manager who joined with his email address changes his own record" with s
   with_server(() => {
     _ = new_ward()
     ward = new_ward("max@example.org")
-    own = "{ward.path}/staff/{ward.id("max@example.org")}"
+    own = ward.staff_path("max@example.org")
     changed = ward.client.patch(own, `{"skills":["ecmo"]}`)
     expect changed.status() == 200 and changed.json_at("skills") == `["ecmo"]`
     expect changed.text_at("role") == "manager" and changed.text_at("account") == "max@example.org"
@@ -100,7 +100,7 @@ test "an address lets in its own account, and not one with a similar name" with 
   with_server(() => {
     var ward = new_ward()
     (namesake, ann) = (sign_up("ann"), ward.hire_user("ann@example.org"))
-    record = "{ward.path}/staff/{ward.id("ann@example.org")}"
+    record = ward.staff_path("ann@example.org")
     expect ward.client.patch(record, `{"role":"charge"}`).status() == 200
     ward.by(ann).schedule(today, ["ann@example.org"])
     expect namesake.get(ward.path).status() == 404
@@ -115,7 +115,7 @@ test "a retry gets its first reply until the account is unlinked, however its na
   with_server(() => {
     var ward = new_ward()
     cat = ward.hire_user("cat@example.org", "charge").with_header("idempotency-key", "roster")
-    (record, roster) = ("{ward.path}/staff/{ward.id("cat@example.org")}", ward.roster_of(["mia"]))
+    (record, roster) = (ward.staff_path("cat@example.org"), ward.roster_of(["mia"]))
     first = cat.put(ward.shift_path(today), roster)
     expect first.status() == 200
 

@@ -29,12 +29,11 @@ test "a float counts once however often it's completed, and a canceled one doesn
     for _ in 0..3 { _ = ward.settle(first, "bo", "complete") }
     _ = ward.settle(first, "cy", "cancel")
 
-    floats = ward.client.get("{ward.shift_path(tomorrow)}/order/float")
+    floats = ward.order(tomorrow)
     expect names(floats, "order") == ["ann", "cy", "di", "ed", "bo"]
     expect floats.json_at("order.1.standing") == `{"completed":0,"assigned":0,"waived":0}`
     expect floats.int_at("order.4.standing.completed") == 1
-    expect names(ward.client.get("{ward.shift_path(tomorrow)}/order/stay_home"), "order")
-      == ["ann", "bo", "cy", "di", "ed"]
+    expect names(ward.order(tomorrow, "stay_home"), "order") == ["ann", "bo", "cy", "di", "ed"]
   })
 }
 

@@ -51,7 +51,7 @@ test "once someone is sent away, a swap can't pass on their turn or lose a requi
     expect ward.swap(today, "ann", "gus").status() == 201
 
     // Ann's debt goes with her.
-    expect names(ward.client.get("{ward.shift_path(tomorrow)}/order/float"), "order")[0] == "ann"
+    expect names(ward.order(tomorrow), "order")[0] == "ann"
   })
 }
 
@@ -106,8 +106,7 @@ test "a nurse can't swap back onto a shift until its selection is canceled" with
     expect names(made, "going") == ["bo"]
     expect refusal(ward.by(ann).swap(tomorrow, "di", "ann")) == "403 not_allowed"
 
-    cancel = "{ward.path}/selections/{made.text_at("id")}/cancel"
-    expect ward.client.post(cancel, "").status() == 200
+    expect ward.cancel_selection(made).status() == 200
     expect ward.by(ann).swap(tomorrow, "di", "ann").status() == 201
   })
 }
@@ -173,7 +172,7 @@ test "until it's canceled, a turn by hand for tomorrow bars an exemption and a n
     mia.schedule(tomorrow, four_nurses)
     id = cat.give(tomorrow, "cy").text_at("id")
     expect refusal(cat.settle_turn(id, "complete")) == "409 too_early"
-    exemptions = "{mia.path}/staff/{mia.id("cy")}/exemptions"
+    exemptions = mia.exemptions_path("cy")
     expect refusal(mia.client.post(exemptions, `{"through":"2027-03-02"}`)) == "409 has_turn"
     expect refusal(bo.swap(tomorrow, "bo", "cat")) == "403 not_allowed"
     expect refusal(cat.swap(tomorrow, "cy", "cat")) == "409 has_turn"
@@ -217,8 +216,7 @@ test "a nurse's swap that's late or can't be made says so, even if it would take
 test "when two nurses swap out at once, the shift keeps one with their skill" with scenarios {
   with_server(() => {
     (ward, [ann, bo, ..]) = small_ward()
-    expect ward.client.patch("{ward.path}/staff/{ward.id("bo")}", `{"skills":["ecmo"]}`).status()
-      == 200
+    ward.set_skills("bo", ["ecmo"])
     ward.require_skill("ecmo", 1)
     ward.schedule(tomorrow, ["ann", "bo"])
     statuses = simulate(only: [], () => tasks.map_index(2, at => match at {

@@ -39,7 +39,7 @@ test "a selection that nobody went on leaves no debt and waives no turn" with sc
     canceled = if each(true, false) {
       ward.settle(first, "cy", "cancel")
     } else {
-      ward.client.post("{ward.path}/selections/{first.text_at("id")}/cancel", "")
+      ward.cancel_selection(first)
     }
 
     expect canceled.json_at("canceled") == "true"
@@ -57,10 +57,9 @@ test "a selection can't be canceled once a turn is completed" with scenarios {
   with_server(() => {
     ward = icu()
     first = ward.select(today, 2)
-    path = "{ward.path}/selections/{first.text_at("id")}"
     _ = ward.settle(first, "cy", "complete")
-    expect refusal(ward.client.post("{path}/cancel", "")) == "409 already_completed"
-    expect ward.client.get(path).text_at("going.0.status") == "assigned"
+    expect refusal(ward.cancel_selection(first)) == "409 already_completed"
+    expect ward.client.get(ward.selection_path(first)).text_at("going.0.status") == "assigned"
   })
 }
 
@@ -84,8 +83,7 @@ test "when a turn is completed and canceled at once, only one of them happens" w
       only: [],
       () => tasks.map_index(2, at => ward.settle(first, "bo", verbs[at]).status()),
     )
-    saved =
-      ward.client.get("{ward.path}/selections/{first.text_at("id")}").text_at("going.0.status")
+    saved = ward.client.get(ward.selection_path(first)).text_at("going.0.status")
     expect (statuses == [200, 409] and saved == "completed")
       or (statuses == [409, 200] and saved == "canceled")
   })

@@ -37,7 +37,7 @@ test "a selection's debts stand until its last turn is voided or canceled, and o
   with_server(() => {
     (mia, cat, _) = ward_of_four()
     made = cat.select(today, 2)
-    other = "{mia.path}/selections/{cat.select(today, 1, "stay_home").text_at("id")}"
+    other = mia.selection_path(cat.select(today, 1, "stay_home"))
     as_made = mia.client.get(other)
     expect cat.settle(made, "bo", "complete").status() == 200
     expect mia.void(mia.selected_turn_path(made, "bo")).json_at("canceled") == "false"

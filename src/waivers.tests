@@ -20,8 +20,8 @@ test "a nurse on leave has no turns to make up after turns by hand or from a log
   is_logged = each(true, false)
   with_server(() => {
     (mia, _, _) = ward_of_four()
-    settings = `{"minimums":[],"turn_rules":{"order":"fewest_recent"}}`
-    expect mia.client.patch(mia.path, settings).status() == 200
+    mia.require_no_skill()
+    mia.set_turn_rules(order: "fewest_recent")
     mia.exempt("ann", "2027-02-20", from: "2027-02-09")
 
     shifts = List.filled_by(12, at => days_ago(9 + at))
@@ -85,9 +85,8 @@ test "nothing is waived by the turn of a volunteer, or of a nurse who owes one" 
     _ = log_one(mia, "ann", days_ago(3))
     for shift in [days_ago(2), days_ago(1)] { mia.schedule(shift, ["ann", "di"]) }
     expect names(mia.select(days_ago(2), 2), "skipped") == ["ann"]
-    expect mia.client.patch(mia.path, `{"minimums":[]}`).status() == 200
-    offer = "{mia.shift_path(yesterday)}/volunteers/float/{mia.id("di")}"
-    expect mia.client.put(offer, "").status() == 204
+    mia.require_no_skill()
+    mia.volunteer(yesterday, "di")
 
     mia.exempt("cy", "2027-02-28", from: "2027-02-28")
     reply = if is_logged {
