@@ -1,16 +1,17 @@
 // Runs the built server with the largest unit that it allows: 500 staff, 200 on each shift, and 30
 // skills that are tangled enough to make the search give up. On the last shift, the 299 nurses who
-// aren't working are on leave. It also enters the longest log, and passes a turn down a whole line.
+// aren't working are on leave. It also enters the longest log, and replaces each nurse in a line.
 // Set DAYS to 365 for a full year.
+//
+// Run it with `stet test --thorough --scripts`. A development build may be too slow for the log.
 import exec
 import json { Json }
 import random
-import settings
 import time
 import web
 import /src/calendar { Period, ShiftId }
+import ./support/built_server { send }
 
-data Joined is Json { token: Text }
 data Made is Json { id: Text }
 data Tomorrow is Json { order: List<Made> }
 
@@ -33,19 +34,6 @@ data Logged is Json { turns: List<Turn> }
 data Standing { waived: Int }
 data Place { id: Text, standing: Standing }
 data Line is Json { order: List<Place> }
-
-// Starts the server, and waits until it says that it's ready.
-fn start() -> exec.Child {
-  program = settings.program("PROGRAM") else panic("PROGRAM isn't set")
-  options = exec.Start { output: :pipe, error: :inherit, overrides: exec.any_environment() }
-  :started(server) = exec.start(program, options) else panic("the server didn't start")
-  if Exec.stream(server, :output)?.next() is none { panic("the server didn't start") }
-  server
-}
-
-fn send(api: web.Client, method: Str, path: Url, body: Str) {
-  _ = api.request(path, web.Request { method, body: :bytes("application/json", body) })
-}
 
 fn skill_name(number: Int) -> Text { "{number}".pad_start(40, 's') }
 
@@ -164,8 +152,14 @@ fn give_to_last(api: web.Client, unit: Str, date: time.Date, roster: List<Text>)
   if turn.passed_over != line[..199] { panic("those ahead weren't passed over") }
 }
 
-// Passes one turn to each nurse in a line of 200, with the longest note, and then cancels it.
-fn pass_down_line(api: web.Client, unit: Str, date: time.Date, roster: List<Text>, absent: [Text]) {
+// Replaces one nurse after another in a line of 200, with the longest note, and cancels it all.
+fn replace_down_line(
+  api: web.Client,
+  unit: Str,
+  date: time.Date,
+  roster: List<Text>,
+  absent: [Text],
+) {
   send(
     api,
     "PUT",
@@ -198,11 +192,9 @@ fn pass_down_line(api: web.Client, unit: Str, date: time.Date, roster: List<Text
 }
 
 fn main() {
-  url = settings.url("URL") else panic("URL isn't set")
   days = (Env.get("DAYS") else "10").to_int() else panic("DAYS isn't a number")
-  var api = web.Client { site: web.site(url) }, server = start(), rng = random.new(1)
-  token = api.post_json<Joined>("/join", `{"name":"mia","password":"a long password"}`).token
-  api.auth = web.bearer_from_secret(copy token, url)
+  var server = built_server.start(), rng = random.new(1)
+  api = built_server.join()
   (unit, all_nurses) = set_up_unit(api, edit rng)
 
   var nurses = copy all_nurses, last = "", slowest = 0s, gave_up = false
@@ -249,15 +241,15 @@ fn main() {
   log_during_leave(api, unit, today, all_nurses)
   give_to_last(api, unit, tomorrow, copy nurses[..200])
   during_leave = select_during_leave(api, unit, tomorrow, copy nurses[..200], absent)
-  pass_down_line(api, unit, tomorrow, copy nurses[..200], absent)
+  replace_down_line(api, unit, tomorrow, copy nurses[..200], absent)
 
   // It's really on the disk.
   saved = api.get("/units/{unit}/selections/{last}").body
   _ = exec.stop(server, :kill, 0s)
-  server = start()
+  server = built_server.start()
   if api.get("/units/{unit}/selections/{last}").body != saved { panic("the selection is lost") }
   if count_waived(api, unit, during_leave, absent) != 299 { panic("a turn on leave wasn't waived") }
   send(api, "POST", "/units/{unit}/selections/{during_leave}/cancel", "")
   if count_waived(api, unit, during_leave, absent) != 0 { panic("a waived turn wasn't undone") }
-  if exec.stop(server, :term, 10s) is not :exited(0) { panic("the server didn't stop cleanly") }
+  built_server.stop(server)
 }

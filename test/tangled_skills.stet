@@ -1,13 +1,11 @@
 // Asks the built server to send everyone from very large shifts, where most can be spared and 30
 // required skills overlap. That's where the search for a group works hardest.
-import exec
 import json { Json }
 import random
-import settings
 import time
 import web
+import ./support/built_server { send }
 
-data Joined is Json { token: Text }
 data Made is Json { id: Text }
 data Skip { reason: Text }
 data Selection is Json { id: Text, going: List<Made>, skipped: List<Skip>, unfilled: Int }
@@ -16,19 +14,6 @@ data Shift is Json { present: List<Made>, shortfalls: List<Shortfall> }
 data Minimum is Json { skill: Text, count: Int }
 
 const all_skills = List.filled_by(30, skill => skill)
-
-// Starts the server, and waits until it says that it's ready.
-fn start() -> exec.Child {
-  program = settings.program("PROGRAM") else panic("PROGRAM isn't set")
-  options = exec.Start { output: :pipe, error: :inherit, overrides: exec.any_environment() }
-  :started(server) = exec.start(program, options) else panic("the server didn't start")
-  if Exec.stream(server, :output)?.next() is none { panic("the server didn't start") }
-  server
-}
-
-fn send(api: web.Client, method: Str, path: Url, body: Str) {
-  _ = api.request(path, web.Request { method, body: :bytes("application/json", body) })
-}
 
 // It has a nurse for each list of skills. Returns the unit's id and the nurses'.
 fn set_up_unit(api: web.Client, staff: [List<Int>], needed: Int) -> (Text, List<Text>) {
@@ -85,11 +70,8 @@ fn drawn_staff(edit rng: random.Rng, held: Int) -> List<List<Int>> {
 }
 
 fn main() {
-  url = settings.url("URL") else panic("URL isn't set")
-  var api = web.Client { site: web.site(url) }
-  server = start()
-  token = api.post_json<Joined>("/join", `{"name":"mia","password":"a long password"}`).token
-  api.auth = web.bearer_from_secret(copy token, url)
+  server = built_server.start()
+  api = built_server.join()
 
   (unit, nurses) = set_up_unit(api, staff_with_fives(), 3)
   for size in [200, 120] {
@@ -106,5 +88,5 @@ fn main() {
   }
 
   Console.print("With drawn skills, the slowest selection took {slowest}.")
-  if exec.stop(server, :term, 10s) is not :exited(0) { panic("the server didn't stop cleanly") }
+  built_server.stop(server)
 }
