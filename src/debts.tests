@@ -1,7 +1,10 @@
-// Debts that an exemption comes to cover. Days are numbered from 2027-02-01, so they're all in the
-// past.
+// Debts that an exemption comes to cover, or that a change of rules brings back. Days are numbered
+// from 2027-02-01, so they're all in the past.
 import server/scenarios { Reply, start }
-import ./helpers { february, small_ward, who_goes_and_why, with_server, Ward }
+import ./helpers {
+  february, four_nurses, small_ward, today, tomorrow, ward_of_four, who_goes_and_why, with_server,
+  yesterday, Ward,
+}
 
 fn ward_that_needs_ann() -> Ward {
   (ward, _) = small_ward()
@@ -58,7 +61,7 @@ test "a debt dates from the oldest skip that isn't covered" with scenarios {
 test "in a shared rotation, the exemption has to cover the skip's own kind" with scenarios {
   with_server(() => {
     ward = ward_that_needs_ann()
-    expect ward.client.patch(ward.path, `{"turn_rules":{"shared_rotation":true}}`).status() == 200
+    ward.set_turn_rules(shared_rotation: true)
     expect who_goes_and_why(float_on(ward, 1)) == "bo next_in_line"
 
     ward.exempt("ann", february(1), from: february(1), kind: "stay_home")
@@ -93,5 +96,22 @@ test "deleting an exemption brings back no debt that a turn has paid" with scena
 
     ward.revoke_first_exemption("ann")
     expect not anns_standing(ward).contains("owes_since")
+  })
+}
+
+test "staying home pays for a float only while the rotation is shared" with scenarios {
+  with_server(() => {
+    (mia, _, _) = ward_of_four()
+    mia.set_turn_rules(shared_rotation: true)
+    mia.schedule(yesterday, four_nurses)
+    expect who_goes_and_why(mia.select(yesterday, 1)) == "bo next_in_line"
+    mia.set_skills("di", ["ecmo"])
+    expect who_goes_and_why(mia.select(today, 1, "stay_home")) == "ann owed_turn"
+    expect not mia.standing(tomorrow, "ann").contains("owes_since")
+
+    mia.set_turn_rules(shared_rotation: false)
+    expect mia.standing(tomorrow, "ann") == owing_since(28)
+    mia.set_turn_rules(shared_rotation: true)
+    expect not mia.standing(tomorrow, "ann").contains("owes_since")
   })
 }

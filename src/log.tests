@@ -154,3 +154,19 @@ test "a selection, a turn by hand and a log at once give a nurse one turn" with 
     expect mia.history("bo").int_at("history.size") == 1
   })
 }
+
+test "a log that would pass a shift's 200 turns is refused whole, and names no entry"
+    with scenarios {
+  with_server(() => {
+    (mia, _, _) = ward_of_four()
+    mia.schedule(yesterday, four_nurses)
+    for _ in 0..199 {
+      expect mia.settle_turn(mia.give(yesterday, "cy").text_at("id"), "cancel").status() == 200
+    }
+
+    refused = mia.log([("bo", yesterday, "float"), ("di", yesterday, "float")])
+    expect refusal(refused) == "409 conflict" and not refused.body.contains(`"field"`)
+    expect mia.events("bo").is_empty()
+    expect mia.log([("bo", yesterday, "float")]).status() == 201
+  })
+}

@@ -347,3 +347,18 @@ test "a skip keeps its place and its skills when the nurse comes to owe" with sc
     expect reply.json_at("skipped.0") == made.json_at("skipped.0").replace("false", "true")
   })
 }
+
+test "a nurse who was replaced in one selection can be the replacement in another" with scenarios {
+  with_server(() => {
+    (mia, _, _) = ward_of_four()
+    (first, second) = (mia.select(today, 1), mia.select(today, 1))
+    expect going(first) == ["bo assigned"] and going(second) == ["cy assigned"]
+    expect going(mia.replace(first, "bo")) == ["bo canceled", "di assigned"]
+    expect going(mia.replace(second, "cy")) == ["cy canceled", "bo assigned"]
+
+    expect mia.events("bo") == ["assigned", "canceled"]
+    for at, made in [second, first] {
+      expect mia.history("bo").text_at("history.{at}.selection") == made.text_at("id")
+    }
+  })
+}

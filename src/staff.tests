@@ -1,5 +1,5 @@
 import server/scenarios { kill, start }
-import ./helpers { names, new_ward, refusal, sign_up, today, with_server }
+import ./helpers { names, new_ward, refusal, sign_up, today, tomorrow, ward_of_four, with_server }
 
 test "only a manager changes the staff" with scenarios {
   with_server(() => {
@@ -124,5 +124,26 @@ test "a retry gets its first reply until the account is unlinked, however its na
 
     expect ward.client.patch(record, `{"account":null}`).status() == 200
     expect refusal(cat.put(ward.shift_path(today), roster)) == "409 already_done"
+  })
+}
+
+test "someone who leaves stays in old selections, and starts afresh if they're added again"
+    with scenarios {
+  with_server(() => {
+    var mia = ward_of_four().0
+    made = mia.select(today, 1)
+    expect names(made, "going") == ["bo"] and names(made, "skipped") == ["ann"]
+    mia.exempt("ann", "2027-03-06", from: "2027-03-06")
+    exemptions = mia.exemptions_path("ann")
+    id = mia.client.get(exemptions).text_at("exemptions.0.id")
+
+    mia.dismiss("ann")
+    expect mia.history("ann").status() == 404 and mia.client.get(exemptions).status() == 404
+    expect mia.client.delete("{exemptions}/{id}").status() == 204
+    expect mia.client.get(mia.selection_path(made)).json_at("skipped") == made.json_at("skipped")
+
+    mia.hire("ann", ["ecmo"])
+    expect mia.events("ann").is_empty()
+    expect mia.standing(tomorrow, "ann") == `{"completed":0,"assigned":0,"waived":0}`
   })
 }

@@ -1,5 +1,5 @@
-import server/scenarios
-import ./helpers { icu, names, today, tomorrow, with_server }
+import server/scenarios { Reply }
+import ./helpers { days_ago, icu, names, today, tomorrow, ward_of_four, with_server }
 
 test "a selection gives tomorrow's likely order, from the whole staff until there's a roster"
     with scenarios {
@@ -43,8 +43,27 @@ test "a nurse's history has the latest shift first" with scenarios {
     ward.schedule(tomorrow, ["ann", "bo"])
     _ = ward.settle(ward.select(today, 1), "bo", "complete")
     _ = ward.select(tomorrow, 1)
-    history = ward.client.get("{ward.path}/staff/{ward.id("bo")}/history")
+    history = ward.history("bo")
     expect history.int_at("history.size") == 2 and history.text_at("history.0.event") == "assigned"
     expect history.text_at("history.1.event") == "completed"
+  })
+}
+
+fn shifts_in(page: Reply) -> List<Text> {
+  List.filled_by(page.int_at("history.size"), at => {
+    "{page.text_at("history.{at}.shift.date")}/{page.text_at("history.{at}.shift.period")}"
+  })
+}
+
+test "a long history comes in pages of 100" with scenarios {
+  with_server(() => {
+    (mia, _, _) = ward_of_four()
+    logged = List.filled_by(150, at => days_ago(at + 1))
+    expect mia.log(logged.map(shift => ("bo", shift[..], "float"))).status() == 201
+
+    first = mia.history("bo")
+    expect shifts_in(first) == logged[..100]
+    second = mia.client.get("{mia.staff_path("bo")}/history?from={first.text_at("next")}")
+    expect shifts_in(second) == logged[100..] and not second.body.contains(`"next"`)
   })
 }

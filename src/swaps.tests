@@ -227,3 +227,34 @@ test "when two nurses swap out at once, the shift keeps one with their skill" wi
     expect statuses.sorted() == [201, 409]
   })
 }
+
+test "a shift takes 500 swaps, which end an offer, and its roster can still be set" with scenarios {
+  set_time_limit(120s)
+  with_server(() => {
+    (mia, _, _) = ward_of_four()
+    mia.volunteer(today, "di")
+    for _ in 0..250 {
+      expect mia.swap(today, "di", "cat").status() == 201
+      expect mia.swap(today, "cat", "di").status() == 201
+    }
+
+    expect mia.client.get(mia.shift_path(today)).json_at("volunteers") == "[]"
+    expect refusal(mia.swap(today, "di", "cat")) == "409 conflict"
+    mia.schedule(today, ["ann", "bo", "cy", "cat"])
+  })
+}
+
+test "a swap that loses a skill says why it's refused, and a sent nurse outranks the other shift"
+    with scenarios {
+  with_server(() => {
+    (mia, cat, bo) = ward_of_four()
+    mia.schedule(tomorrow, ["ann", "cy"])
+    expect bo.swap(tomorrow, "ann", "bo").text_at("message")
+      == "the swap would take a shift below a skill minimum, so ask a charge nurse to record it"
+
+    expect names(cat.select(today, 1), "going") == ["bo"]
+    expect cat.swap(today, "ann", "cat", in_return: yesterday).text_at("message")
+      == "nurses have been sent away, and the swap would take the shift below a skill minimum"
+    expect cat.swap(yesterday, "cat", "ann", in_return: today).status() == 404
+  })
+}

@@ -1,6 +1,6 @@
 // The turns that a turn by hand or from a log waives.
 import server/scenarios { start }
-import ./helpers { days_ago, names, today, ward_of_four, with_server, yesterday, Ward }
+import ./helpers { days_ago, names, today, tomorrow, ward_of_four, with_server, yesterday, Ward }
 
 // The shift and the id of each turn that waived one of this nurse's, latest first.
 fn waived(ward: Ward, name: Str) -> List<(Text, Text)> {
@@ -96,5 +96,33 @@ test "nothing is waived by the turn of a volunteer, or of a nurse who owes one" 
     }
 
     expect reply.status() == 201 and waived(mia, "cy").is_empty()
+  })
+}
+
+test "two turns by hand on a short shift waive one turn, until both are canceled" with scenarios {
+  with_server(() => {
+    (mia, _, _) = ward_of_four()
+    mia.set_turn_rules(order: "fewest_recent")
+    day_before = days_ago(2)
+    logged = mia.log([
+      ("cy", yesterday, "float"),
+      ("di", yesterday, "float"),
+      ("cy", day_before, "float"),
+      ("di", day_before, "float"),
+    ])
+
+    expect logged.status() == 201
+    mia.exempt("bo", "2027-03-01")
+    mia.schedule(today, ["cy", "di"])
+    given = ["cy", "di"].map(name => mia.give(today, name))
+    expect given.all(turn => turn.json_at("passed_over") == "[]")
+
+    for at, turn in given {
+      expect mia.events("bo").size == 2 - at
+      expect mia.standing(tomorrow, "bo").contains(`"waived":1,`)
+      expect mia.settle_turn(turn.text_at("id"), "cancel").status() == 200
+    }
+
+    expect mia.events("bo").is_empty() and mia.standing(tomorrow, "bo").contains(`"waived":0`)
   })
 }
