@@ -8,7 +8,7 @@ import server/private_rows { Private, Reader }
 import server/saved_state { Tx }
 import ./calendar { ShiftId }
 import ./creators { Creators }
-import ./exemption { Exemption }
+import ./rows/exemption { Exemption }
 import ./rotation { Kind, Mark }
 import ./state { ManualTurn, Person, Pick, Role, Selection, Shift, State, Unit }
 

@@ -5,7 +5,7 @@ import time
 import server/http { Created, Reply, Request, Response, SignedIn }
 import server/verbs { Verbs }
 import ./access
-import ./exemption { Exemption, Reason }
+import ./rows/exemption { Exemption, Reason }
 import ./lines
 import ./rotation { Kind }
 import ./state { database }

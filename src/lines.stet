@@ -4,7 +4,7 @@ part log_lines
 import time
 import ./access { Viewer }
 import ./calendar { ShiftId }
-import ./exemption { Exemption }
+import ./rows/exemption { Exemption }
 import ./rotation {
   Entry, is_in_order, is_oldest_debt, is_standing, Kind, Mark, Nurse, Rotation, Standing,
 }

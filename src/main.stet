@@ -51,7 +51,7 @@ import server/saved_state
 import ./access
 import ./creators
 import ./shifts
-import ./exemption
+import ./rows/exemption
 import ./exemptions
 import ./manual_routes
 import ./selections

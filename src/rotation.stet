@@ -2,7 +2,7 @@
 import json { Json }
 import time
 import ./calendar { ShiftId }
-import ./exemption { Exemption }
+import ./rows/exemption { Exemption }
 import ./notes { Note }
 import ./skills { Skills }
 

@@ -1,4 +1,5 @@
 // The stored data, and the rules that every change to it has to follow.
+part rows/unit, rows/person, rows/shift, rows/selection, rows/manual_turn
 part facts, safety, proofs/state
 
 import settings
@@ -10,213 +11,10 @@ import server/saved_state { Tx }
 import server/store
 import ./calendar { ShiftId }
 import ./creators { Creators }
-import ./exemption { Exemption }
+import ./rows/exemption { Exemption }
 import ./notes { Note }
 import ./rotation { Entry, Event, Kind, Mark, Source, TurnRules }
 import ./skills { Headcount, Minimums, Skill, Skills }
-
-pub type Name = Text
-  where not unicode.trim(it).is_empty() and it.char_count() <= 80, "must be 1 to 80 characters"
-
-pub type TimeZone = Text where tzdata.tzif(it) is not none, "must be a name like America/Chicago"
-
-pub data Unit {
-  name: Name,
-  time_zone: TimeZone,
-  created_by: Text,
-  minimums: Minimums = [],
-  turn_rules: TurnRules = TurnRules {},
-}
-
-pub fn Unit.date_at(self, moment: Moment) -> time.Date {
-  zone = tzdata.load(@time_zone) else panic("a TimeZone is in the database")
-  zone.to_local(moment).date
-}
-
-pub data UnitIndexes { creator: store.Index<Text> }
-
-pub UnitIndexes is store.Indexes<Text, Private<Unit>> {
-  fn add_keys(edit self, _id: Text, stored: Private<Unit>) {
-    @creator.add(stored.read_for_index(@creator).created_by)
-  }
-}
-
-pub type Role = manager | charge | nurse
-
-// Someone on a unit's staff. They need no account to take turns. The row stays when they leave,
-// since old shifts name them.
-pub data Person {
-  name: Name,
-  role: Role,
-  skills: Skills = [],
-  account_id: Text? = none,
-  has_left: Bool = false,
-} where not has_left or account_id is none
-
-pub data StaffIndexes {
-  account: store.Index<(Text, Text)>,  // by account and unit
-  managers: store.Index<Text>,         // those who can log in, by unit
-  current: store.Index<Text>,          // by unit
-}
-
-pub StaffIndexes is store.Indexes<(Text, Text), Private<Person>> {
-  fn add_keys(edit self, key: (Text, Text), stored: Private<Person>) {
-    person = stored.read_for_index(@account)
-    if not person.has_left { @current.add(key.0) }
-    if person.account_id is some(account_id) {
-      @account.add_unique((account_id, key.0))
-      if person.role is :manager { @managers.add(key.0) }
-    }
-  }
-}
-
-// The ids of those who are to work a shift.
-pub type Roster = List<Text>
-  where it.size <= 200 and Set.of(it).size == it.size, "must name up to 200 people, once each"
-
-pub data Offer { nurse: Text, kind: Kind }
-
-// `to` works the shift in place of `from`.
-pub data Swap { from: Text, to: Text, recorded_by: Text, recorded_at: Moment }
-
-pub data Shift { roster: Roster = [], offers: List<Offer> = [], swaps: List<Swap> = [] }
-
-// An offer ends when its nurse is taken off the roster.
-pub fn Shift.set_roster(edit self, take roster: Roster) {
-  @offers.retain(offer => roster.has(offer.nurse))
-  @roster = roster
-}
-
-pub type PickReason = volunteered | owed_turn | next_in_line
-pub data Pick { nurse: Text, reason: PickReason, replaces: Replacement? = none }
-
-// The id that its mark is filed under.
-pub fn Pick.mark_id(self, selection: Str) -> Text { @replaces?.id else selection }
-
-pub type SkipReason = essential | exempt
-pub data Skip { nurse: Text, reason: SkipReason, skills: List<Text> = [], owes_turn: Bool = false }
-
-// How `nurse`'s turn was passed on, and who was skipped on the way. Its marks are filed under its
-// own id, since a debt is paid by a turn that's given later, and its selection may have already
-// waived a turn for the same nurse.
-pub data Replacement {
-  id: Text,
-  nurse: Text,
-  by: Text,
-  at: Moment,
-  note: Note,
-  skips: List<Skip>,
-  waived_absent: List<Text>,
-}
-
-// What was decided, and why. How far each turn has got is in the nurse's mark.
-pub data Selection {
-  shift: ShiftId,
-  kind: Kind,
-  wanted: Headcount,
-  made_by: Text,
-  made_at: Moment,
-  picks: List<Pick>,
-  skips: List<Skip>,
-  is_exhaustive: Bool,
-  is_canceled: Bool = false,
-  waived_absent: List<Text> = [],  // who had a turn waived without being present
-}
-
-pub fn Selection.has_picked(self, nurse: Str) -> Bool { @picks.any(pick => pick.nurse == nurse) }
-
-pub fn Selection.pick_of(self, nurse: Str) -> read Pick? {
-  @picks.first_where(pick => pick.nurse == nurse)
-}
-
-// Its own skips, and then those of each replacement. A volunteer who owed nothing at first has a
-// second one once their own turn has come.
-pub fn Selection.all_skips(self) -> List<Skip> {
-  claim every skip: Skip {
-    result.has(skip)
-      == (@skips.has(skip)
-        or any pick in @picks { pick.replaces is some(one) and one.skips.has(skip) })
-  }
-
-  @skips + @picks.flat_map(pick => pick.replaces?.skips else [])
-}
-
-// Each nurse's first skip, which owes the turn if any of theirs does.
-pub fn Selection.listed_skips(self) -> List<Skip> {
-  var by_nurse = Map<Text, Skip>()
-  for skip in @all_skips() {
-    edit first = by_nurse.get_or_insert(skip.nurse, skip)
-    if skip.owes_turn { first.owes_turn = true }
-  }
-
-  by_nurse.values()
-}
-
-pub fn Selection.all_waived_absent(self) -> List<Text> {
-  @waived_absent + @picks.flat_map(pick => pick.replaces?.waived_absent else [])
-}
-
-// A replacement fills the same place as the nurse whom it replaces.
-pub fn Selection.unfilled(self) -> Int { @wanted - @picks.count(pick => pick.replaces is none) }
-
-// What the replacement that made this pick decided, as if it had been a selection by itself.
-pub fn Selection.decided_by(self, replacement: Replacement, pick: Pick) -> Selection {
-  Selection {
-    ..self,
-    picks: [Pick { ..pick, replaces: none }],
-    skips: replacement.skips,
-    waived_absent: replacement.waived_absent,
-  }
-}
-
-// Whether it says that this nurse has such a mark, apart from those of its replacements.
-pub fn Selection.accounts_for(self, nurse: Str, event: Event) -> Bool {
-  match event {
-    :assigned | :completed | :canceled =>
-      @picks.any(pick => pick.nurse == nurse and pick.replaces is none)
-    :deferred => @skips.any(skip => skip.nurse == nurse and skip.owes_turn)
-    :waived => @skips.any(skip => skip.nurse == nurse and skip.reason is :exempt)
-      or @waived_absent.has(nurse)
-  }
-}
-
-pub data SelectionIndexes { shift: store.Index<(Text, Int)> }
-
-pub SelectionIndexes is store.Indexes<(Text, Text), Private<Selection>> {
-  fn add_keys(edit self, key: (Text, Text), stored: Private<Selection>) {
-    @shift.add((key.0, stored.read_for_index(@shift).shift.position()))
-  }
-}
-
-// A turn that no selection gave. How far it has got is in the nurse's mark.
-pub data ManualTurn {
-  source: Source,
-  shift: ShiftId,
-  kind: Kind,
-  nurse: Text,
-  note: Note,
-  made_by: Text,
-  made_at: Moment,
-  passed_over: List<Text>,
-  waived: List<Text> = [],  // who had a turn waived by it, present or not
-} where source is not :selection
-
-pub fn ManualTurn.first_mark(self) -> Mark {
-  event: Event = if @source is :log { :completed } else { :assigned }
-  Mark { shift: @shift, kind: @kind, event, source: @source }
-}
-
-pub fn ManualTurn.waived_mark(self) -> Mark {
-  Mark { shift: @shift, kind: @kind, event: :waived, source: @source }
-}
-
-pub data ManualTurnIndexes { shift: store.Index<(Text, Int)> }
-
-pub ManualTurnIndexes is store.Indexes<(Text, Text), Private<ManualTurn>> {
-  fn add_keys(edit self, key: (Text, Text), stored: Private<ManualTurn>) {
-    @shift.add((key.0, stored.read_for_index(@shift).shift.position()))
-  }
-}
 
 // Each row's owner is its unit's id.
 pub type State {

@@ -2,7 +2,7 @@
 // that field.
 import time
 import server/store
-import ./rotation { Kind }
+import ../rotation { Kind }
 
 pub type Reason = Text where it.char_count() <= 200
 
