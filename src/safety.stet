@@ -133,6 +133,12 @@ fn State.has_waived_mark(self, unit: Reader, nurse: Str, id: Str, turn: ManualTu
   @marks.get((unit.owner, nurse, turn.shift.position(), id))?.read(unit) == turn.waived_mark()
 }
 
+// Whether the selection that made a mark is canceled, or the manual turn that waived it.
+fn State.is_origin_canceled(self, unit: Reader, id: Str, mark: Mark) -> Bool {
+  @selections.get((unit.owner, mark.record_id(id)))?.read(unit)?.is_canceled == true
+    or (mark.source is not :selection and mark.event is :waived and @is_turn_canceled(unit, id))
+}
+
 // Whether this manual turn has been canceled or voided.
 fn State.is_turn_canceled(self, unit: Reader, id: Str) -> Bool {
   turn = @manual_turns.get((unit.owner, id))?.read(unit) else return false

@@ -244,8 +244,9 @@ test "a turn starts as assigned, and a completed one stays" {
 }
 
 test "a canceled turn can't come back" {
-  expect may_become(:canceled, :canceled) and not may_become(:canceled, none)
-  expect not may_become(:canceled, each(Event.assigned, Event.completed))
+  canceled = Mark { shift: march_first(), kind: :float, event: :canceled }
+  expect may_become(canceled, canceled) and not may_become(canceled, none)
+  expect not may_become(canceled, Mark { ..canceled, event: each(Event.assigned, Event.completed) })
 }
 
 test "a canceled selection leaves nothing but canceled turns" {

@@ -11,9 +11,7 @@ import ./notes { Note }
 import ./rotation { Event, Kind, Mark, Nurse, Voided }
 import ./selection { Decision }
 import ./skills { Headcount, Skill }
-import ./state {
-  MarkKey, may_become, Pick, PickReason, Replacement, Roster, Selection, Skip, State,
-}
+import ./state { MarkKey, Pick, PickReason, Replacement, Roster, Selection, Skip, State }
 
 // Chooses up to `wanted` more nurses from those who are present, and returns the selection's id.
 pub fn select(
@@ -24,7 +22,10 @@ pub fn select(
   kind: Kind,
   wanted: Headcount,
 ) -> Text {
-  claim every key: MarkKey { may_become((old state).event_at(key), state.event_at(key)) }
+  // It completes no turn.
+  claim every key: MarkKey {
+    if (old state).marks.row(key) is none { state.event_at(key) != :completed }
+  }
 
   // What's saved is the choice from the stored line, by the unit's own minimums and rules.
   claim if succeeds {
