@@ -8,8 +8,8 @@ import server/private_rows { Private, Reader }
 import server/saved_state { Tx }
 import ./calendar { ShiftId }
 import ./creators { Creators }
-import ./rows/exemption { Exemption }
 import ./rotation { Kind, Mark }
+import ./rows/exemption { Exemption }
 import ./state { ManualTurn, Person, Pick, Role, Selection, Shift, State, Unit }
 
 // Someone on a unit's staff who is making a request.

@@ -4,10 +4,11 @@ part log_lines
 import time
 import ./access { Viewer }
 import ./calendar { ShiftId }
-import ./rows/exemption { Exemption }
 import ./rotation {
   Entry, is_in_order, is_oldest_debt, is_standing, Kind, Mark, Nurse, Rotation, Standing,
 }
+import ./rows/exemption { Exemption }
+import ./skills { Shortfall }
 import ./state { ManualTurn, MarkKey, Offer, Shift, State }
 
 // Whether the nurse has been sent to float or stay home for this shift.
@@ -312,4 +313,10 @@ pub fn line_to_select(
   prove (working + absent).all_distinct(nurse => nurse)
   proof permutation_distinct(line.map(nurse => nurse.id), working + absent, nurse => nurse)
   line
+}
+
+// The unit's minimums that these nurses don't meet.
+pub fn shortfalls(state: State, viewer: Viewer, present: [Text]) -> List<Shortfall> {
+  nurses = present.map(nurse => viewer.person(state, nurse).skills)
+  skills.shortfalls(nurses, viewer.unit(state).minimums)
 }

@@ -2,12 +2,12 @@
 //
 // What must never happen, and what stops it:
 // - A selection leaves a shift below its skills, or sends an exempt nurse. See the proved rules in
-//   state.stet, and the claims on `selection.choose`.
+//   state.stet, and the claims on `choosing.choose`.
 // - A replacement does either of those, changes how many go, or sends a nurse whom that selection
 //   has already chosen. See the proved rules in state.stet, and the claims in replacement.stet.
 // - A replacement passes a nurse who could be spared, or leaves one whose turn has come with no
 //   debt or with two. See the claims on `send_next` in replacement.stet, and on
-//   `selection.choose_next`.
+//   `choosing.choose_next`.
 // - A turn by hand takes a skill that its shift can't spare, or a nurse who is absent or exempt.
 //   See the proved rules in state.stet, and the claims on `manual.give`.
 // - A nurse has two turns on one shift, however they were recorded. See the proved rules in
@@ -15,12 +15,12 @@
 // - A completed turn is undone by anyone but a manager, or still affects a standing afterward. See
 //   the rules in state.stet, and the claims on `turns.void` and `manual.void`.
 // - A nurse is sent ahead of someone who is due first, or is called essential without need. See the
-//   claims on `turns.select`, `lines.line_to_select` and `selection.choose`.
+//   claims on `turns.select`, `lines.line_to_select` and `choosing.choose`.
 // - An essential nurse's debt is lost, or an exempt nurse gains one. See the proved rules in
 //   state.stet, and the claims on `lines.standing`.
 // - A nurse is sent twice for one debt. See the claims on `Rotation.standing`.
 // - An exempt nurse has to make up the turns that they missed, present or not. See the claims on
-//   `lines.line_to_select`, `selection.choose` and `manual.give`, and the drawn cases in
+//   `lines.line_to_select`, `choosing.choose` and `manual.give`, and the drawn cases in
 //   leave.tests.
 // - Someone who isn't present is sent away or comes to owe a turn. See the proved rules in
 //   state.stet.
@@ -50,18 +50,18 @@ import server/private_rows
 import server/saved_state
 import ./access
 import ./creators
-import ./shifts
+import ./routes/accounts
+import ./routes/exemptions
+import ./routes/manual_turns
+import ./routes/selections
+import ./routes/shifts
+import ./routes/staff
+import ./routes/standings
+import ./routes/swaps
+import ./routes/units
+import ./routes/volunteers
 import ./rows/exemption
-import ./exemptions
-import ./manual_routes
-import ./selections
-import ./standings
-import ./volunteers
-import ./swaps
-import ./staff
-import ./accounts
 import ./state { database, State }
-import ./units
 
 // A unit's rows can only be read for someone on its staff, or by the rules that check each change.
 claim never uses private_rows.read_as except [access.viewer_for, State.rules]
@@ -77,7 +77,7 @@ fn add_routes(edit router: http.Router<Text>) {
   shifts.add_routes(edit router)
   exemptions.add_routes(edit router)
   selections.add_routes(edit router)
-  manual_routes.add_routes(edit router)
+  manual_turns.add_routes(edit router)
   standings.add_routes(edit router)
   volunteers.add_routes(edit router)
   swaps.add_routes(edit router)

@@ -5,10 +5,10 @@ import time
 import server/saved_state { Tx }
 import ./access { Viewer }
 import ./calendar { ShiftId }
-import ./lines
+import ./lines { Histories }
 import ./notes { Note }
+import ./refusals
 import ./rotation { Event, Kind, Mark, Nurse, Voided }
-import ./shifts
 import ./skills { Skill, Skills }
 import ./state { ManualTurn, MarkKey, Shift, State }
 import ./turns
@@ -53,10 +53,10 @@ pub fn give(
     fail error.conflict("a turn can't be given before the day before its shift", code: "too_early")
   }
 
-  check_is_on_staff(state, viewer, nurse)
-  shifts.check_is_on_roster(scheduled, nurse)
-  shifts.check_has_no_turn(state, viewer, nurse, shift)
-  shifts.check_is_not_exempt(state, viewer, nurse, kind, shift.date)
+  refusals.check_is_on_staff(state, viewer, nurse)
+  refusals.check_is_on_roster(scheduled, nurse)
+  refusals.check_has_no_turn(state, viewer, nurse, shift)
+  refusals.check_is_not_exempt(state, viewer, nurse, kind, shift.date)
 
   if not can_spare(state, viewer, shift, scheduled, nurse) {
     fail error.conflict(
@@ -200,7 +200,7 @@ fn save_log(edit state: State, viewer: Viewer, logged: [Logged], note: Note, now
   claim succeeds and adds_log(old state, state, unit, logged)
 
   staff = lines.leaves_of_staff(state, viewer)
-  var histories = lines.Histories()
+  var histories = Histories()
   for at, one in logged {
     invariant adds_log(old state, state, unit, logged[..at])
 
@@ -300,16 +300,10 @@ fn check_entry(
     fail error.conflict("a logged turn can be at most {max_days_ago} days old", code: "too_old")
   }
 
-  check_is_on_staff(state, viewer, entry.nurse)
-  shifts.check_has_no_turn(state, viewer, entry.nurse, entry.shift)
-  if earlier.any(other => other.clashes_with(entry)) { fail shifts.has_turn() }
-  shifts.check_is_not_exempt(state, viewer, entry.nurse, entry.kind, entry.shift.date)
-}
-
-fn check_is_on_staff(state: State, viewer: Viewer, nurse: Str) {
-  if not viewer.employs(state, nurse) {
-    fail error.bad_request("that nurse isn't on the staff", code: "unknown_nurse")
-  }
+  refusals.check_is_on_staff(state, viewer, entry.nurse)
+  refusals.check_has_no_turn(state, viewer, entry.nurse, entry.shift)
+  if earlier.any(other => other.clashes_with(entry)) { fail refusals.has_turn() }
+  refusals.check_is_not_exempt(state, viewer, entry.nurse, entry.kind, entry.shift.date)
 }
 
 // Whether the only new rows are this turn, its mark and those of the turns that it waives.
@@ -377,7 +371,7 @@ pub fn complete(edit state: State, viewer: Viewer, id: Str, now: Moment) {
   claim if succeeds { settles(old state, state, unit, id, :completed) }
 
   turn = viewer.manual_turn(state, id)
-  turns.check_date_has_come(state, viewer, turn.shift, now)
+  refusals.check_date_has_come(state, viewer, turn.shift, now)
   turns.settle(edit state, viewer, viewer.mark_key(turn.nurse, turn.shift, id), :completed)
 }
 

@@ -1,6 +1,8 @@
 // Passes a selection's turn to the next nurse in line.
 part of turns
 
+import ./refusals
+
 // Anyone on the way who is exempt or essential is skipped, as a selection would skip them.
 pub fn pass_on(edit state: State, edit tx: Tx, viewer: Viewer, id: Str, nurse: Str, note: Note) {
   spec unit = viewer.unit_id()
@@ -26,7 +28,7 @@ pub fn pass_on(edit state: State, edit tx: Tx, viewer: Viewer, id: Str, nurse: S
   made = viewer.selection(state, id)
   replaced = error.found(made.pick_of(nurse))
   if made.is_canceled or mark_of(state, viewer, id, made, replaced).event is :canceled {
-    fail already_canceled()
+    fail refusals.already_canceled()
   }
 
   // This comes first, so that the shift has their skills again. A refusal saves nothing.
@@ -87,10 +89,10 @@ fn send_next(edit state: State, viewer: Viewer, id: Str, made: Selection, blank:
       and any left_out: List<Text> {
         (every nurse in line { left_out.has(nurse.id) == is_left_out(made, nurse) })
           and fails == (every nurse in line {
-            is_left_out(made, nurse) or not selection.can_go(nurse, line, settings.minimums)
+            is_left_out(made, nurse) or not choosing.can_go(nurse, line, settings.minimums)
           })
           and if succeeds {
-            selection.choose_next(line, left_out, settings.minimums, settings.turn_rules.order)
+            choosing.choose_next(line, left_out, settings.minimums, settings.turn_rules.order)
                 is some(choice)
               and any decisions: List<Decision> {
                 drops_repeats(made, choice, decisions)
@@ -104,12 +106,8 @@ fn send_next(edit state: State, viewer: Viewer, id: Str, made: Selection, blank:
   unit = viewer.unit(state)
   scheduled = viewer.shift(state, made.shift) else panic("a selection's shift has a roster")
   line = lines.line_to_select(state, viewer, made.shift, scheduled, made.kind)
-  choice = selection.choose_next(
-    line,
-    left_out_of(made, line),
-    unit.minimums,
-    unit.turn_rules.order,
-  ) else fail error.conflict("nobody else can take the turn", code: "no_replacement")
+  choice = choosing.choose_next(line, left_out_of(made, line), unit.minimums, unit.turn_rules.order)
+    else fail error.conflict("nobody else can take the turn", code: "no_replacement")
 
   decisions = without_repeats(made, choice)
   prove decisions.size == line.size and every at, one in decisions { one.nurse == line[at] }
@@ -292,7 +290,7 @@ spec fn drops_repeats(made: Selection, choice: [Decision], kept: [Decision]) -> 
 fn without_repeats(made: Selection, choice: [Decision]) -> List<Decision> {
   claim drops_repeats(made, choice, result)
   claim every skill: Skill {
-    selection.staying(result, skill) == selection.staying(choice, skill)
+    choosing.staying(result, skill) == choosing.staying(choice, skill)
   }
 
   skips = made.all_skips()

@@ -2,8 +2,8 @@
 import json { Json }
 import time
 import ./calendar { ShiftId }
-import ./rows/exemption { Exemption }
 import ./notes { Note }
+import ./rows/exemption { Exemption }
 import ./skills { Skills }
 
 // The two ways to be sent away from a shift.

@@ -12,9 +12,9 @@ import server/saved_state { Tx }
 import server/store
 import ./calendar { ShiftId }
 import ./creators { Creators }
-import ./rows/exemption { Exemption }
 import ./notes { Note }
 import ./rotation { Entry, Event, Kind, Mark, Source, TurnRules }
+import ./rows/exemption { Exemption }
 import ./skills { Headcount, Minimums, Skill, Skills }
 
 // The unit, the nurse, the shift's position, and the id of the selection, replacement or manual

@@ -6,10 +6,11 @@ import time
 import server/saved_state { Tx }
 import ./access { Viewer }
 import ./calendar { ShiftId }
+import ./choosing { Decision }
 import ./lines
 import ./notes { Note }
+import ./refusals
 import ./rotation { Event, Kind, Mark, Nurse, Voided }
-import ./selection { Decision }
 import ./skills { Headcount, Skill }
 import ./state { MarkKey, Pick, PickReason, Replacement, Roster, Selection, Skip, State }
 
@@ -33,7 +34,7 @@ pub fn select(
       and state.selection_at(viewer.unit_id(), result) is some(made)
       and any line: List<Nurse> {
         lines.is_whole_line(old state, viewer.unit_id(), shift, kind, line)
-          and selection.choose(
+          and choosing.choose(
             line, settings.minimums, wanted, settings.turn_rules.order,
           ) returns choice
           and records(made, choice.decisions)
@@ -95,7 +96,7 @@ pub fn select(
   prove every minimum in unit.minimums {
     scheduled.roster.count(
       nurse => state.brings_skill(viewer.unit_id(), nurse, shift.position(), minimum.skill)
-    ) <= selection.holders(line, minimum.skill)
+    ) <= choosing.holders(line, minimum.skill)
   } by {
     those_present_line_up(
       state,
@@ -108,7 +109,7 @@ pub fn select(
     )
   }
 
-  choice = selection.choose(line, unit.minimums, wanted, unit.turn_rules.order) catch _ {
+  choice = choosing.choose(line, unit.minimums, wanted, unit.turn_rules.order) catch _ {
     fail error.conflict("the shift is already below a skill minimum", code: "below_minimum")
   }
 
@@ -347,14 +348,8 @@ pub fn complete(edit state: State, viewer: Viewer, id: Str, nurse: Str, now: Mom
 
   made = viewer.selection(state, id)
   if not made.has_picked(nurse) { fail error.not_found() }
-  check_date_has_come(state, viewer, made.shift, now)
+  refusals.check_date_has_come(state, viewer, made.shift, now)
   settle(edit state, viewer, viewer.turn_key(id, made, nurse), :completed)
-}
-
-pub fn check_date_has_come(state: State, viewer: Viewer, shift: ShiftId, now: Moment) {
-  if viewer.unit(state).date_at(now) < shift.date {
-    fail error.conflict("a turn can't be completed before the day of its shift", code: "too_early")
-  }
 }
 
 // Canceling a selection's last turn cancels the selection too, since nobody went.
@@ -572,13 +567,9 @@ pub fn settle(edit state: State, viewer: Viewer, key: MarkKey, ending: Event) {
   match mark.event {
     :assigned => state.marks.put(key, viewer.seal(Mark { ..mark, event: ending }))
     :completed => fail error.conflict("the turn has been completed", code: "already_completed")
-    :canceled => fail already_canceled()
+    :canceled => fail refusals.already_canceled()
     :deferred | :waived => panic("a turn's mark isn't a skip")
   }
-}
-
-fn already_canceled() -> error.Error {
-  error.conflict("the turn has been canceled", code: "already_canceled")
 }
 
 pub spec fn may_void(state: State, key: MarkKey) -> Bool {

@@ -17,7 +17,7 @@ proof fn those_present_line_up(
     and state.shift_at(unit, position)?.roster == roster
 
   claim roster.count(nurse => state.brings_skill(unit, nurse, position, skill))
-    <= selection.holders(line, skill)
+    <= choosing.holders(line, skill)
 
   bringing = roster.filter(nurse => state.brings_skill(unit, nurse, position, skill))
   pigeonhole(
@@ -52,7 +52,7 @@ proof fn those_not_picked_stay(
   }
 
   claim roster.count(nurse => after.brings_skill(unit, nurse, position, skill))
-    >= selection.staying(decisions, skill)
+    >= choosing.staying(decisions, skill)
 
   counted = decisions.filter(one => one.outcome is not :goes and one.nurse.skills.has(skill))
   prove every one in counted { not after.is_sent_away(unit, one.nurse.id, position) }

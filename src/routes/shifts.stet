@@ -4,31 +4,22 @@ import json { Json }
 import time
 import server/http { Request, Response, SignedIn }
 import server/verbs { Verbs }
-import ./access { Viewer }
-import ./calendar { Period, ShiftId }
-import ./lines
-import ./rotation { Kind }
-import ./skills { Shortfall }
-import ./state { database, Roster, Shift, State }
+import ../access { Viewer }
+import ../calendar { Period, ShiftId }
+import ../lines
+import ../refusals
+import ../rotation { Kind }
+import ../skills { Shortfall }
+import ../state { database, Roster, Shift, State }
+import ./names { Named, named }
 
 pub fn add_routes(edit router: http.Router<Text>) {
   router.read("GET /units/:unit/shifts/:date/:period", show)
   router.write("PUT /units/:unit/shifts/:date/:period", set_roster)
 }
 
-pub data Named is Json { id: Text, name: Text }
-
-// This also names those who have left.
-pub fn named(state: State, viewer: Viewer, id: Str) -> Named {
-  Named { id, name: viewer.stored_person(state, id).name }
-}
-
-pub fn shortfalls(state: State, viewer: Viewer, present: [Text]) -> List<Shortfall> {
-  nurses = present.map(nurse => viewer.person(state, nurse).skills)
-  skills.shortfalls(nurses, viewer.unit(state).minimums)
-}
-
 pub data VolunteerView { id: Text, name: Text, kind: Kind }
+
 pub data SwapView { from: Named, to: Named, recorded_by: Named, recorded_at: Moment }
 
 pub data ShiftView is Json {
@@ -51,7 +42,7 @@ pub fn view_of(state: State, viewer: Viewer, id: ShiftId) -> ShiftView {
     shift: id,
     roster: shift.roster.map(nurse => named(state, viewer, nurse)),
     present: present.map(nurse => named(state, viewer, nurse)),
-    shortfalls: shortfalls(state, viewer, present),
+    shortfalls: lines.shortfalls(state, viewer, present),
     volunteers: shift.offers.map(offer => {
       VolunteerView {
         id: offer.nurse,
@@ -119,31 +110,8 @@ fn save(edit state: State, viewer: Viewer, id: ShiftId, changed: Shift) {
   }
 
   for nurse in (viewer.shift(state, id) else Shift {}).roster {
-    if not changed.roster.has(nurse) { check_has_no_turn(state, viewer, nurse, id) }
+    if not changed.roster.has(nurse) { refusals.check_has_no_turn(state, viewer, nurse, id) }
   }
 
   state.shifts.put(viewer.shift_key(id), viewer.seal(changed))
-}
-
-pub fn check_is_on_roster(shift: Shift, nurse: Str) {
-  if not shift.roster.has(nurse) {
-    fail error.conflict("that nurse isn't on this shift's roster", code: "not_on_roster")
-  }
-}
-
-// A nurse who has a turn on a shift can't be taken off it, or offer to take another.
-pub fn check_has_no_turn(state: State, viewer: Viewer, nurse: Str, shift: ShiftId) {
-  claim fails == state.is_sent_away(viewer.unit_id(), nurse, shift.position())
-
-  if lines.is_away(state, viewer, nurse, shift) { fail has_turn() }
-}
-
-pub fn has_turn() -> error.Error {
-  error.conflict("that nurse has been sent away for this shift", code: "has_turn")
-}
-
-pub fn check_is_not_exempt(state: State, viewer: Viewer, nurse: Str, kind: Kind, date: time.Date) {
-  if viewer.is_exempt(state, nurse, kind, date) {
-    fail error.conflict("that nurse is exempt on that date", code: "exempt")
-  }
 }

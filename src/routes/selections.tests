@@ -1,6 +1,6 @@
 import tasks
 import server/scenarios
-import ./helpers { icu, names, refusal, today, tomorrow, who_goes_and_why, with_server }
+import ../helpers { icu, names, refusal, today, tomorrow, who_goes_and_why, with_server }
 
 test "a selection returns names, and a reason for each skip" with scenarios {
   with_server(() => {

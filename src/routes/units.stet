@@ -3,10 +3,10 @@ import json { Json }
 import server/http { Created, Reply, Request, Response, SignedIn }
 import server/private_rows { Private }
 import server/verbs { Verbs }
-import ./access
-import ./rotation { TurnRules }
-import ./skills { Minimums }
-import ./state { database, Name, Person, TimeZone, Unit }
+import ../access
+import ../rotation { TurnRules }
+import ../skills { Minimums }
+import ../state { database, Name, Person, TimeZone, Unit }
 
 pub fn add_routes(edit router: http.Router<Text>) {
   router.write("POST /units", create)

@@ -1,5 +1,5 @@
 import server/scenarios { kill, start }
-import ./helpers { names, new_ward, refusal, sign_up, today, tomorrow, ward_of_four, with_server }
+import ../helpers { names, new_ward, refusal, sign_up, today, tomorrow, ward_of_four, with_server }
 
 test "only a manager changes the staff" with scenarios {
   with_server(() => {

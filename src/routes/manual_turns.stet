@@ -3,13 +3,13 @@ import json { Json }
 import time
 import server/http { Created, Reply, Request, Response, SignedIn }
 import server/verbs { Verbs }
-import ./access { Viewer }
-import ./calendar { Period, ShiftId }
-import ./manual { LogEntry }
-import ./notes { Note }
-import ./rotation { Event, Kind, Source }
-import ./shifts { Named, named }
-import ./state { database, State }
+import ../access { Viewer }
+import ../calendar { Period, ShiftId }
+import ../manual { LogEntry }
+import ../notes { Note }
+import ../rotation { Event, Kind, Source }
+import ../state { database, State }
+import ./names { Named, named }
 import ./voids { NewVoid, VoidedView }
 
 pub fn add_routes(edit router: http.Router<Text>) {

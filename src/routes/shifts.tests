@@ -1,5 +1,5 @@
 import server/scenarios
-import ./helpers { names, new_ward, refusal, today, with_server }
+import ../helpers { names, new_ward, refusal, today, with_server }
 
 test "a charge nurse sets the roster, and any nurse reads it" with scenarios {
   with_server(() => {

@@ -1,5 +1,5 @@
 import server/scenarios { Reply }
-import ./helpers { days_ago, icu, names, today, tomorrow, ward_of_four, with_server }
+import ../helpers { days_ago, icu, names, today, tomorrow, ward_of_four, with_server }
 
 test "a selection gives tomorrow's likely order, from the whole staff until there's a roster"
     with scenarios {

@@ -3,11 +3,12 @@ import error
 import json { Json }
 import server/http { Created, Reply, Request, Response, SignedIn }
 import server/verbs { Verbs }
-import ./access { Viewer }
-import ./calendar { ShiftId }
-import ./lines
+import ../access { Viewer }
+import ../calendar { ShiftId }
+import ../lines
+import ../refusals
+import ../state { database, Shift, State, Swap }
 import ./shifts { ShiftView }
-import ./state { database, Shift, State, Swap }
 
 pub fn add_routes(edit router: http.Router<Text>) {
   router.write("POST /units/:unit/swaps", record)
@@ -63,8 +64,8 @@ fn hand_over(edit state: State, viewer: Viewer, id: ShiftId, swap: Swap) -> Bool
   }
 
   before = error.found(viewer.shift(state, id))
-  shifts.check_is_on_roster(before, swap.from)
-  shifts.check_has_no_turn(state, viewer, swap.from, id)
+  refusals.check_is_on_roster(before, swap.from)
+  refusals.check_has_no_turn(state, viewer, swap.from, id)
   if before.roster.has(swap.to) {
     fail error.conflict("that nurse already works this shift", code: "already_on_roster")
   }
@@ -105,7 +106,7 @@ fn loses_required_skill(
   before: Shift,
   after: Shift,
 ) -> Bool {
-  earlier = shifts.shortfalls(state, viewer, lines.present(state, viewer, id, before))
-  later = shifts.shortfalls(state, viewer, lines.present(state, viewer, id, after))
+  earlier = lines.shortfalls(state, viewer, lines.present(state, viewer, id, before))
+  later = lines.shortfalls(state, viewer, lines.present(state, viewer, id, after))
   later.any(now => not earlier.any(was => was.skill == now.skill and was.present <= now.present))
 }

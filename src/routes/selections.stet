@@ -3,15 +3,15 @@ import json { Json }
 import time
 import server/http { Created, Reply, Request, Response, SignedIn }
 import server/verbs { Verbs }
-import ./access { Viewer }
-import ./calendar { Period, ShiftId }
-import ./notes { Note }
-import ./rotation { Event, Kind }
-import ./shifts { Named, named }
-import ./skills { Headcount }
+import ../access { Viewer }
+import ../calendar { Period, ShiftId }
+import ../notes { Note }
+import ../rotation { Event, Kind }
+import ../skills { Headcount }
+import ../state { database, PickReason, SkipReason, State }
+import ../turns
+import ./names { Named, named }
 import ./standings { OrderView }
-import ./state { database, PickReason, SkipReason, State }
-import ./turns
 import ./voids { NewVoid, VoidedView }
 
 pub fn add_routes(edit router: http.Router<Text>) {

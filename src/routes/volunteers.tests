@@ -1,5 +1,5 @@
 import server/scenarios
-import ./helpers { icu, names, refusal, today, with_server, Ward }
+import ../helpers { icu, names, refusal, today, with_server, Ward }
 
 test "a volunteer goes first, for the kind of turn that they offered" with scenarios {
   with_server(() => {

@@ -3,11 +3,11 @@ import error
 import time
 import server/http { Request, Response, SignedIn }
 import server/verbs { Verbs }
-import ./access
-import ./calendar { Period, ShiftId }
-import ./rotation { Kind }
-import ./shifts
-import ./state { database, Offer }
+import ../access
+import ../calendar { Period, ShiftId }
+import ../refusals
+import ../rotation { Kind }
+import ../state { database, Offer }
 
 pub fn add_routes(edit router: http.Router<Text>) {
   router.write("PUT /units/:unit/shifts/:date/:period/volunteers/:kind/:nurse", offer)
@@ -29,9 +29,9 @@ fn offer(
     id = ShiftId { date, period }
     var shift = error.found(viewer.shift(state, id))
     _ = viewer.person(state, nurse)
-    shifts.check_is_on_roster(shift, nurse)
-    shifts.check_has_no_turn(state, viewer, nurse, id)
-    shifts.check_is_not_exempt(state, viewer, nurse, kind, date)
+    refusals.check_is_on_roster(shift, nurse)
+    refusals.check_has_no_turn(state, viewer, nurse, id)
+    refusals.check_is_not_exempt(state, viewer, nurse, kind, date)
 
     shift.offers.push_unique(Offer { nurse, kind })
     state.shifts.put(viewer.shift_key(id), viewer.seal(shift))

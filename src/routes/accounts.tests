@@ -1,5 +1,5 @@
 import server/scenarios { anonymous, as_user, start }
-import ./helpers { ward_of_four, with_server }
+import ../helpers { ward_of_four, with_server }
 
 test "logging out ends just that token, even after a restart" with scenarios {
   with_server(() => {

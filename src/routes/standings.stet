@@ -3,14 +3,14 @@ import json { Json }
 import time
 import server/http { Request, SignedIn }
 import server/verbs { Verbs }
-import ./access { Viewer }
-import ./calendar { Period, ShiftId }
-import ./lines
-import ./rotation { Event, Kind, Mark, Nurse, Standing }
-import ./selection
-import ./shifts { named }
-import ./skills { Minimum }
-import ./state { database, SkipReason, State }
+import ../access { Viewer }
+import ../calendar { Period, ShiftId }
+import ../choosing
+import ../lines
+import ../rotation { Event, Kind, Mark, Nurse, Standing }
+import ../skills { Minimum }
+import ../state { database, SkipReason, State }
+import ./names { named }
 import ./voids { VoidedView }
 
 pub fn add_routes(edit router: http.Router<Text>) {
@@ -40,7 +40,7 @@ pub fn order_for(state: State, viewer: Viewer, id: ShiftId, kind: Kind) -> Order
   }
 
   line = lines.line_for(state, viewer, id, kind, ids)
-  scarce = viewer.unit(state).minimums.filter(minimum => selection.spare(line, minimum) <= 0)
+  scarce = viewer.unit(state).minimums.filter(minimum => choosing.spare(line, minimum) <= 0)
   order = line.map(nurse => Place {
     id: nurse.id,
     name: named(state, viewer, nurse.id).name,

@@ -1,6 +1,6 @@
 import tasks
 import server/scenarios { start }
-import ./helpers { names, refusal, today, ward_of_four, with_server }
+import ../helpers { names, refusal, today, ward_of_four, with_server }
 
 test "a manager voids a selection's only turn, which cancels the selection" with scenarios {
   with_server(() => {

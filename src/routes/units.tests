@@ -1,6 +1,6 @@
 import json
 import server/scenarios { anonymous, as_user, kill, start }
-import ./helpers { new_ward, refusal, sign_up, with_server }
+import ../helpers { new_ward, refusal, sign_up, with_server }
 
 const icu = `{"name":"ICU","time_zone":"UTC","manager_name":"Mia"}`
 

@@ -4,11 +4,11 @@ import json { Json }
 import time
 import server/http { Created, Reply, Request, Response, SignedIn }
 import server/verbs { Verbs }
-import ./access
-import ./rows/exemption { Exemption, Reason }
-import ./lines
-import ./rotation { Kind }
-import ./state { database }
+import ../access
+import ../lines
+import ../rotation { Kind }
+import ../rows/exemption { Exemption, Reason }
+import ../state { database }
 
 pub fn add_routes(edit router: http.Router<Text>) {
   router.read("GET /units/:unit/staff/:nurse/exemptions", list)

@@ -5,9 +5,9 @@ import server/http { Created, Reply, Request, Response, SignedIn }
 import server/members { Members }
 import server/saved_state { Tx }
 import server/verbs { Verbs }
-import ./access { Viewer }
-import ./skills { Skills }
-import ./state { database, Name, Person, Role, State }
+import ../access { Viewer }
+import ../skills { Skills }
+import ../state { database, Name, Person, Role, State }
 
 pub fn add_routes(edit router: http.Router<Text>) {
   router.read("GET /units/:unit/staff", list)

@@ -1,6 +1,6 @@
 import time
 import server/scenarios { hour, wait }
-import ./helpers { icu, new_ward, refusal, tomorrow, with_server }
+import ../helpers { icu, new_ward, refusal, tomorrow, with_server }
 
 test "only a manager grants an exemption, and only they and the nurse see why" with scenarios {
   with_server(() => {

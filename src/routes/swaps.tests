@@ -1,6 +1,6 @@
 import tasks
 import server/scenarios { day, hour, wait }
-import ./helpers {
+import ../helpers {
   four_nurses, ward_of_four, icu, names, refusal, small_ward, today, tomorrow, with_server,
   yesterday,
 }

@@ -1,10 +1,10 @@
 // How a void is asked for and shown, whatever the turn's source.
 import json { Json }
-import ./access { Viewer }
-import ./notes { Note }
-import ./rotation { Mark, Voided }
-import ./shifts { Named, named }
-import ./state { State }
+import ../access { Viewer }
+import ../notes { Note }
+import ../rotation { Mark, Voided }
+import ../state { State }
+import ./names { Named, named }
 
 pub data NewVoid is Json { note: Note }
 
