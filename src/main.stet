@@ -4,23 +4,23 @@
 // - A selection leaves a shift below its skills, or sends an exempt nurse. See the proved rules in
 //   state.stet, and the claims on `choosing.choose`.
 // - A replacement does either of those, changes how many go, or sends a nurse whom that selection
-//   has already chosen. See the proved rules in state.stet, and the claims in replacement.stet.
+//   has already chosen. See the proved rules in state.stet, and the claims in replacing.stet.
 // - A replacement passes a nurse who could be spared, or leaves one whose turn has come with no
-//   debt or with two. See the claims on `send_next` in replacement.stet, and on
+//   debt or with two. See the claims on `send_next` in replacing.stet, and on
 //   `choosing.choose_next`.
 // - A turn by hand takes a skill that its shift can't spare, or a nurse who is absent or exempt.
-//   See the proved rules in state.stet, and the claims on `manual.give`.
+//   See the proved rules in state.stet, and the claims on `by_hand.give`.
 // - A nurse has two turns on one shift, however they were recorded. See the proved rules in
-//   state.stet, and the claims on `manual.log`.
+//   state.stet, and the claims on `log.enter`.
 // - A completed turn is undone by anyone but a manager, or still affects a standing afterward. See
-//   the rules in state.stet, and the claims on `turns.void` and `manual.void`.
+//   the rules in state.stet, and the claims on `settle_selected.void` and `settle_manual.void`.
 // - A nurse is sent ahead of someone who is due first, or is called essential without need. See the
-//   claims on `turns.select`, `lines.line_to_select` and `choosing.choose`.
+//   claims on `selecting.select`, `lines.line_to_select` and `choosing.choose`.
 // - An essential nurse's debt is lost, or an exempt nurse gains one. See the proved rules in
 //   state.stet, and the claims on `lines.standing`.
 // - A nurse is sent twice for one debt. See the claims on `Rotation.standing`.
 // - An exempt nurse has to make up the turns that they missed, present or not. See the claims on
-//   `lines.line_to_select`, `choosing.choose` and `manual.give`, and the drawn cases in
+//   `lines.line_to_select`, `choosing.choose` and `by_hand.give`, and the drawn cases in
 //   leave.tests.
 // - Someone who isn't present is sent away or comes to owe a turn. See the proved rules in
 //   state.stet.
@@ -28,7 +28,7 @@
 //   rules in state.stet, and the claim on `Viewer.permit_swap_on`.
 // - A nurse's swap takes a required skill that a shift can't spare. See the rules in state.stet.
 // - A turn counts twice, or counts once it's canceled. See the claims on `Rotation.standing`,
-//   `turns.complete` and `turns.cancel`, and the proved rules in state.stet.
+//   `settle_selected.complete` and `settle_selected.cancel`, and the proved rules in state.stet.
 // - A canceled selection still affects someone's standing. See the proved rules in state.stet.
 // - Someone reads another unit's rows, or does more than their role allows. See the claim below,
 //   access.stet and the rules in state.stet.

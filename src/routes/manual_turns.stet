@@ -5,16 +5,18 @@ import server/http { Created, Reply, Request, Response, SignedIn }
 import server/verbs { Verbs }
 import ../access { Viewer }
 import ../calendar { Period, ShiftId }
-import ../manual { LogEntry }
 import ../notes { Note }
 import ../rotation { Event, Kind, Source }
 import ../state { database, State }
+import ../turns/by_hand
+import ../turns/log { LogEntry }
+import ../turns/settle_manual
 import ./names { Named, named }
 import ./voids { NewVoid, VoidedView }
 
 pub fn add_routes(edit router: http.Router<Text>) {
   router.write("POST /units/:unit/shifts/:date/:period/turns", give)
-  router.write("POST /units/:unit/turns", log)
+  router.write("POST /units/:unit/turns", enter_log)
   router.read("GET /units/:unit/turns/:id", show)
   router.write("POST /units/:unit/turns/:id/complete", complete)
   router.write("POST /units/:unit/turns/:id/cancel", cancel)
@@ -66,7 +68,7 @@ fn give(
   database.write(request, caller, (state, tx) => {
     viewer = access.viewer_for(state, caller, unit, :run_shift)
     shift = ShiftId { date, period }
-    id = manual.give(edit state, edit tx, viewer, shift, new.kind, new.nurse, new.note)
+    id = by_hand.give(edit state, edit tx, viewer, shift, new.kind, new.nurse, new.note)
     Created(view_of(state, viewer, id)).respond()
   })
 }
@@ -76,10 +78,10 @@ type LogEntries = List<LogEntry> where 1 <= it.size <= 200, "must have 1 to 200 
 data NewLog is Json { note: Note, turns: LogEntries }
 data LoggedView is Json { turns: List<TurnView> }
 
-fn log(caller: SignedIn<Text>, request: Request, unit: Str, new: NewLog) -> Response {
+fn enter_log(caller: SignedIn<Text>, request: Request, unit: Str, new: NewLog) -> Response {
   database.write(request, caller, (state, tx) => {
     viewer = access.viewer_for(state, caller, unit, :manage)
-    logged = manual.log(edit state, edit tx, viewer, new.turns, new.note)
+    logged = log.enter(edit state, edit tx, viewer, new.turns, new.note)
     Created(LoggedView { turns: logged.map(one => view_of(state, viewer, one.id)) }).respond()
   })
 }
@@ -91,7 +93,7 @@ fn show(caller: SignedIn<Text>, request: Request, unit: Str, id: Str) -> TurnVie
 fn complete(caller: SignedIn<Text>, request: Request, unit: Str, id: Str) -> Response {
   database.write(request, caller, (state, tx) => {
     viewer = access.viewer_for(state, caller, unit, :run_shift)
-    manual.complete(edit state, viewer, id, tx.now)
+    settle_manual.complete(edit state, viewer, id, tx.now)
     http.json_of(200, view_of(state, viewer, id))
   })
 }
@@ -99,7 +101,7 @@ fn complete(caller: SignedIn<Text>, request: Request, unit: Str, id: Str) -> Res
 fn cancel(caller: SignedIn<Text>, request: Request, unit: Str, id: Str) -> Response {
   database.write(request, caller, (state, _) => {
     viewer = access.viewer_for(state, caller, unit, :run_shift)
-    manual.cancel(edit state, viewer, id)
+    settle_manual.cancel(edit state, viewer, id)
     http.json_of(200, view_of(state, viewer, id))
   })
 }
@@ -107,7 +109,7 @@ fn cancel(caller: SignedIn<Text>, request: Request, unit: Str, id: Str) -> Respo
 fn void(caller: SignedIn<Text>, request: Request, unit: Str, id: Str, new: NewVoid) -> Response {
   database.write(request, caller, (state, tx) => {
     viewer = access.viewer_for(state, caller, unit, :manage)
-    manual.void(edit state, viewer, id, new.by(viewer, tx.now))
+    settle_manual.void(edit state, viewer, id, new.by(viewer, tx.now))
     http.json_of(200, view_of(state, viewer, id))
   })
 }

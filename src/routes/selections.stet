@@ -9,7 +9,9 @@ import ../notes { Note }
 import ../rotation { Event, Kind }
 import ../skills { Headcount }
 import ../state { database, PickReason, SkipReason, State }
-import ../turns
+import ../turns/replacing
+import ../turns/selecting
+import ../turns/settle_selected
 import ./names { Named, named }
 import ./standings { OrderView }
 import ./voids { NewVoid, VoidedView }
@@ -55,7 +57,7 @@ data SelectionView is Json {
 fn view_of(state: State, viewer: Viewer, id: Str) -> SelectionView {
   made = viewer.selection(state, id)
   going = made.picks.map(pick => {
-    mark = turns.mark_of(state, viewer, id, made, pick)
+    mark = settle_selected.mark_of(state, viewer, id, made, pick)
     PickView {
       id: pick.nurse,
       name: named(state, viewer, pick.nurse).name,
@@ -106,7 +108,7 @@ fn select(
 ) -> Response {
   database.write(request, caller, (state, tx) => {
     viewer = access.viewer_for(state, caller, unit, :run_shift)
-    id = turns.select(
+    id = selecting.select(
       edit state,
       edit tx,
       viewer,
@@ -127,7 +129,7 @@ fn show(caller: SignedIn<Text>, request: Request, unit: Str, id: Str) -> Selecti
 fn cancel(caller: SignedIn<Text>, request: Request, unit: Str, id: Str) -> Response {
   database.write(request, caller, (state, _) => {
     viewer = access.viewer_for(state, caller, unit, :run_shift)
-    turns.cancel_selection(edit state, viewer, id)
+    settle_selected.cancel_selection(edit state, viewer, id)
     http.json_of(200, view_of(state, viewer, id))
   })
 }
@@ -141,7 +143,7 @@ fn complete_turn(
 ) -> Response {
   database.write(request, caller, (state, tx) => {
     viewer = access.viewer_for(state, caller, unit, :run_shift)
-    turns.complete(edit state, viewer, id, nurse, tx.now)
+    settle_selected.complete(edit state, viewer, id, nurse, tx.now)
     http.json_of(200, view_of(state, viewer, id))
   })
 }
@@ -155,7 +157,7 @@ fn cancel_turn(
 ) -> Response {
   database.write(request, caller, (state, _) => {
     viewer = access.viewer_for(state, caller, unit, :run_shift)
-    turns.cancel(edit state, viewer, id, nurse)
+    settle_selected.cancel(edit state, viewer, id, nurse)
     http.json_of(200, view_of(state, viewer, id))
   })
 }
@@ -170,7 +172,7 @@ fn void_turn(
 ) -> Response {
   database.write(request, caller, (state, tx) => {
     viewer = access.viewer_for(state, caller, unit, :manage)
-    turns.void(edit state, viewer, id, nurse, new.by(viewer, tx.now))
+    settle_selected.void(edit state, viewer, id, nurse, new.by(viewer, tx.now))
     http.json_of(200, view_of(state, viewer, id))
   })
 }
@@ -187,7 +189,7 @@ fn replace_turn(
 ) -> Response {
   database.write(request, caller, (state, tx) => {
     viewer = access.viewer_for(state, caller, unit, :run_shift)
-    turns.pass_on(edit state, edit tx, viewer, id, nurse, new.note)
+    replacing.pass_on(edit state, edit tx, viewer, id, nurse, new.note)
     http.json_of(200, view_of(state, viewer, id))
   })
 }

@@ -1,6 +1,6 @@
 import tasks
 import server/scenarios { day, wait }
-import ./helpers { icu, names, refusal, today, tomorrow, with_server }
+import ../helpers { icu, names, refusal, today, tomorrow, with_server }
 
 test "a completed turn can't be canceled, and moves the nurse to the back" with scenarios {
   with_server(() => {

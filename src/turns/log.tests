@@ -1,7 +1,7 @@
 import json
 import tasks
 import server/scenarios { Reply, hour, wait }
-import ./helpers {
+import ../helpers {
   days_ago, four_nurses, icu, names, refusal, today, ward_of_four, with_server, yesterday,
 }
 

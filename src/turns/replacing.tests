@@ -2,7 +2,7 @@
 import json
 import tasks
 import server/scenarios { Reply, start }
-import ./helpers {
+import ../helpers {
   four_nurses, icu, names, refusal, today, tomorrow, ward_of_four, with_server, yesterday, Ward,
 }
 

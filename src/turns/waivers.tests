@@ -1,6 +1,6 @@
 // The turns that a turn by hand or from a log waives.
 import server/scenarios { start }
-import ./helpers { days_ago, names, today, tomorrow, ward_of_four, with_server, yesterday, Ward }
+import ../helpers { days_ago, names, today, tomorrow, ward_of_four, with_server, yesterday, Ward }
 
 // The shift and the id of each turn that waived one of this nurse's, latest first.
 fn waived(ward: Ward, name: Str) -> List<(Text, Text)> {

@@ -1,7 +1,17 @@
 // Passes a selection's turn to the next nurse in line.
-part of turns
-
-import ./refusals
+import error
+import server/saved_state { Tx }
+import ../access { Viewer }
+import ../choosing { Decision }
+import ../lines
+import ../notes { Note }
+import ../refusals
+import ../rotation { Mark, Nurse }
+import ../skills { Skill }
+import ../state { MarkKey, Pick, Replacement, Selection, Skip, State }
+import ./rounds
+import ./settle_selected
+import ./stages
 
 // Anyone on the way who is exempt or essential is skipped, as a selection would skip them.
 pub fn pass_on(edit state: State, edit tx: Tx, viewer: Viewer, id: Str, nurse: Str, note: Note) {
@@ -27,12 +37,13 @@ pub fn pass_on(edit state: State, edit tx: Tx, viewer: Viewer, id: Str, nurse: S
 
   made = viewer.selection(state, id)
   replaced = error.found(made.pick_of(nurse))
-  if made.is_canceled or mark_of(state, viewer, id, made, replaced).event is :canceled {
+  if made.is_canceled
+      or settle_selected.mark_of(state, viewer, id, made, replaced).event is :canceled {
     fail refusals.already_canceled()
   }
 
   // This comes first, so that the shift has their skills again. A refusal saves nothing.
-  settle(edit state, viewer, viewer.pick_key(id, made, replaced), :canceled)
+  stages.settle(edit state, viewer, viewer.pick_key(id, made, replaced), :canceled)
   send_next(edit state, viewer, id, made, Replacement {
     id: tx.new_id(),
     nurse,
@@ -112,7 +123,7 @@ fn send_next(edit state: State, viewer: Viewer, id: Str, made: Selection, blank:
   decisions = without_repeats(made, choice)
   prove decisions.size == line.size and every at, one in decisions { one.nurse == line[at] }
   prove every one in decisions {
-    if event_for(one) is some(event) {
+    if rounds.event_for(one) is some(event) {
       not made.has_picked(one.nurse.id)
         and state.may_be_given(unit_id, one.nurse.id, made.shift, made.kind, event)
     }
@@ -121,7 +132,7 @@ fn send_next(edit state: State, viewer: Viewer, id: Str, made: Selection, blank:
   save_replacement(edit state, viewer, id, made, blank, decisions)
   prove every one in decisions {
     key: MarkKey = (unit_id, one.nurse.id, position, blank.id)
-    if event_for(one) is none { state.marks.row(key) == (old state).marks.row(key) }
+    if rounds.event_for(one) is none { state.marks.row(key) == (old state).marks.row(key) }
   }
 
   prove gives_one_debt(old state, state, unit_id, blank.id, made, choice)
@@ -129,7 +140,7 @@ fn send_next(edit state: State, viewer: Viewer, id: Str, made: Selection, blank:
     scheduled.roster.count(nurse => state.brings_skill(unit_id, nurse, position, minimum.skill))
       >= minimum.count
   } by {
-    those_not_picked_stay(
+    rounds.those_not_picked_stay(
       old state,
       state,
       unit_id,
@@ -176,7 +187,7 @@ spec fn records_last(
 ) -> Bool {
   state.selection_at(unit, id)?.picks.last() is some(pick)
     and pick.replaces is some(replacement)
-    and records(made.decided_by(replacement, pick), decisions)
+    and rounds.records(made.decided_by(replacement, pick), decisions)
 }
 
 fn save_replacement(
@@ -201,25 +212,28 @@ fn save_replacement(
   }
 
   proved require every one in decisions {
-    if event_for(one) is some(event) {
+    if rounds.event_for(one) is some(event) {
       not made.has_picked(one.nurse.id)
         and state.may_be_given(unit, one.nurse.id, made.shift, made.kind, event)
     }
   }
 
   claim adds_replacement(old state, state, unit, id, blank.nurse)
-  claim adds_marks(old state, state, unit, blank.id, made.shift, made.kind, decisions, id)
+  claim rounds.adds_marks(old state, state, unit, blank.id, made.shift, made.kind, decisions, id)
   claim records_last(state, unit, id, made, decisions)
 
-  decided = with_names(made, decisions)
+  decided = rounds.with_names(made, decisions)
   spec named = decided
   [next] = decided.picks else panic("just one nurse is next")
-  prove any one in decisions { one.nurse.id == next.nurse and event_for(one) == :assigned }
+  prove any one in decisions {
+    one.nurse.id == next.nurse and rounds.event_for(one) == :assigned
+  }
+
   prove not made.has_picked(next.nurse)
   replaces = Replacement { ..blank, skips: decided.skips, waived_absent: decided.waived_absent }
   prove made.decided_by(replaces, Pick { ..next, replaces }) == named
   picks = made.picks + [Pick { ..next, replaces }]
-  add_marks(edit state, viewer, blank.id, made.shift, made.kind, decisions, part_of: id)
+  rounds.add_marks(edit state, viewer, blank.id, made.shift, made.kind, decisions, part_of: id)
   state.selections.put(viewer.key(id), viewer.seal(Selection { ..made, picks }))
   prove every one in decisions {
     event = state.event_at((unit, one.nurse.id, made.shift.position(), blank.id))
@@ -233,7 +247,7 @@ fn save_replacement(
     if (old state).marks.row(key) is none and state.marks.row(key) is not none {
       any one in decisions {
         key == (unit, one.nurse.id, made.shift.position(), blank.id)
-          and event_for(one) is some(event)
+          and rounds.event_for(one) is some(event)
           and event is :assigned | :deferred | :waived
           and state.mark_at(key)
             == Mark { shift: made.shift, kind: made.kind, event, selection: id }

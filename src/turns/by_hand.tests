@@ -1,7 +1,7 @@
 import json
 import tasks
 import server/scenarios { start }
-import ./helpers {
+import ../helpers {
   four_nurses, names, refusal, today, tomorrow, ward_of_four, with_server, yesterday,
 }
 
