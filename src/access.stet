@@ -10,7 +10,7 @@ import ./calendar { ShiftId }
 import ./creators { Creators }
 import ./rotation { Kind, Mark }
 import ./rows/exemption { Exemption }
-import ./state { ManualTurn, Person, Pick, Role, Selection, Shift, State, Unit }
+import ./state { ManualTurn, MarkKey, Person, Pick, Role, Selection, Shift, State, Unit }
 
 // Someone on a unit's staff who is making a request.
 pub check Viewer { reader: Reader, pub readonly person_id: Text, role: Role }
@@ -204,14 +204,6 @@ pub fn Viewer.manual_turn(self, state: State, id: Str) -> ManualTurn {
   @open(error.found(state.manual_turns.get(@key(id))))
 }
 
-// The stage that a manual turn has reached is in this.
-pub fn Viewer.mark_of(self, state: State, id: Str, turn: ManualTurn) -> Mark {
-  claim state.mark_at(@mark_key(turn.nurse, turn.shift, id)) == result
-
-  key = @mark_key(turn.nurse, turn.shift, id)
-  @open(state.marks.get(key) else panic("every manual turn has a mark"))
-}
-
 fn Viewer.has_live_selection(self, state: State, shift: ShiftId) -> Bool {
   claim result == state.has_live_selection(@unit_id(), shift.position())
 
@@ -245,19 +237,26 @@ pub fn Viewer.has_live_manual_turn(self, state: State, shift: ShiftId) -> Bool {
     }
   }
 
-  rows.any((((_, id), stored)) => @mark_of(state, id, @open(stored)).event is not :canceled)
+  rows.any((((_, id), stored)) => {
+    turn = @open(stored)
+    @turn_mark(state, @mark_key(turn.nurse, turn.shift, id)).event is not :canceled
+  })
 }
 
-// The id is that of a selection, a replacement or a manual turn.
-pub fn Viewer.mark_key(self, nurse: Str, shift: ShiftId, id: Str) -> (Text, Text, Int, Text) {
+// The id is that of the selection, the replacement or the manual turn that made the mark.
+pub fn Viewer.mark_key(self, nurse: Str, shift: ShiftId, id: Str) -> MarkKey {
   (@unit_id(), nurse, shift.position(), id)
 }
 
-pub fn Viewer.pick_key(self, id: Str, made: Selection, pick: Pick) -> (Text, Text, Int, Text) {
+// The key of a turn that the selection with this id gave, whether at first or as a replacement.
+pub fn Viewer.pick_key(self, id: Str, made: Selection, pick: Pick) -> MarkKey {
   @mark_key(pick.nurse, made.shift, pick.mark_id(id))
 }
 
-// The key of the turn that a selection gave this nurse, whether at first or as a replacement.
-pub fn Viewer.turn_key(self, id: Str, made: Selection, nurse: Str) -> (Text, Text, Int, Text) {
-  @mark_key(nurse, made.shift, made.pick_of(nurse)?.mark_id(id) else id)
+// The mark of a turn of any source, which has the stage that it has reached.
+pub fn Viewer.turn_mark(self, state: State, key: MarkKey) -> Mark {
+  proved require key.0 == @unit_id()
+  claim state.mark_at(key) == result
+
+  @open(state.marks.get(key) else panic("every turn has a mark"))
 }

@@ -39,7 +39,7 @@ data TurnView is Json {
 
 fn view_of(state: State, viewer: Viewer, id: Str) -> TurnView {
   turn = viewer.manual_turn(state, id)
-  mark = viewer.mark_of(state, id, turn)
+  mark = viewer.turn_mark(state, viewer.mark_key(turn.nurse, turn.shift, id))
   TurnView {
     id,
     source: turn.source,

@@ -57,7 +57,7 @@ data SelectionView is Json {
 fn view_of(state: State, viewer: Viewer, id: Str) -> SelectionView {
   made = viewer.selection(state, id)
   going = made.picks.map(pick => {
-    mark = settle_selected.mark_of(state, viewer, id, made, pick)
+    mark = viewer.turn_mark(state, viewer.pick_key(id, made, pick))
     PickView {
       id: pick.nurse,
       name: named(state, viewer, pick.nurse).name,

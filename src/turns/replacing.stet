@@ -10,7 +10,6 @@ import ../rotation { Mark, Nurse }
 import ../skills { Skill }
 import ../state { MarkKey, Pick, Replacement, Selection, Skip, State }
 import ./rounds
-import ./settle_selected
 import ./stages
 
 // Anyone on the way who is exempt or essential is skipped, as a selection would skip them.
@@ -38,7 +37,7 @@ pub fn pass_on(edit state: State, edit tx: Tx, viewer: Viewer, id: Str, nurse: S
   made = viewer.selection(state, id)
   replaced = error.found(made.pick_of(nurse))
   if made.is_canceled
-      or settle_selected.mark_of(state, viewer, id, made, replaced).event is :canceled {
+      or viewer.turn_mark(state, viewer.pick_key(id, made, replaced)).event is :canceled {
     fail refusals.already_canceled()
   }
 

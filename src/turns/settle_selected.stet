@@ -4,14 +4,8 @@ import ../access { Viewer }
 import ../calendar { ShiftId }
 import ../refusals
 import ../rotation { Mark, Voided }
-import ../state { MarkKey, Pick, Selection, Skip, State }
+import ../state { MarkKey, Selection, Skip, State }
 import ./stages
-
-// The mark of the turn that a selection gave this nurse.
-pub fn mark_of(state: State, viewer: Viewer, id: Str, made: Selection, pick: Pick) -> Mark {
-  stored = state.marks.get(viewer.pick_key(id, made, pick)) else panic("every pick has a mark")
-  viewer.open(stored)
-}
 
 // Completing a turn again changes nothing.
 pub fn complete(edit state: State, viewer: Viewer, id: Str, nurse: Str, now: Moment) {
@@ -19,23 +13,25 @@ pub fn complete(edit state: State, viewer: Viewer, id: Str, nurse: Str, now: Mom
   claim if succeeds and (old state).is_valid() { state.is_valid() }
   claim succeeds
     == ((old state).selection_at(unit, id) is some(was)
-      and was.has_picked(nurse)
-      and (old state).event_at(viewer.turn_key(id, was, nurse)) != :canceled
+      and was.pick_of(nurse) is some(pick)
+      and (old state).event_at(viewer.pick_key(id, was, pick)) != :canceled
       and (old state).unit_at(unit) is some(settings)
       and was.shift.date <= settings.date_at(now))
 
   // That one turn is completed, and no mark is added, so it counts once.
-  claim if succeeds and (old state).selection_at(unit, id) is some(was) {
-    key = viewer.turn_key(id, was, nurse)
+  claim if succeeds
+      and (old state).selection_at(unit, id) is some(was)
+      and was.pick_of(nurse) is some(pick) {
+    key = viewer.pick_key(id, was, pick)
     (old state).mark_at(key) is some(turn)
       and state.mark_at(key) == Mark { ..turn, event: :completed }
       and state.marks.differs_only_at((old state).marks, key)
   }
 
   made = viewer.selection(state, id)
-  if not made.has_picked(nurse) { fail error.not_found() }
+  pick = error.found(made.pick_of(nurse))
   refusals.check_date_has_come(state, viewer, made.shift, now)
-  stages.settle(edit state, viewer, viewer.turn_key(id, made, nurse), :completed)
+  stages.settle(edit state, viewer, viewer.pick_key(id, made, pick), :completed)
 }
 
 // Canceling a selection's last turn cancels the selection too, since nobody went.
@@ -45,14 +41,18 @@ pub fn cancel(edit state: State, viewer: Viewer, id: Str, nurse: Str) {
   claim if succeeds and (old state).is_valid() { state.is_valid() }
   claim if succeeds {
     (old state).selection_at(unit, id) is some(was)
-      and state.event_at(viewer.turn_key(id, was, nurse)) == :canceled
+      and was.pick_of(nurse) is some(pick)
+      and state.event_at(viewer.pick_key(id, was, pick)) == :canceled
   }
 
   // While someone else from the selection still goes, its other turns and its debts stand.
-  claim if succeeds and (old state).selection_at(unit, id) is some(was) {
-    every pick in was.picks {
-      if pick.nurse != nurse and (old state).event_at(viewer.pick_key(id, was, pick)) != :canceled {
-        state.marks.differs_only_at((old state).marks, viewer.turn_key(id, was, nurse))
+  claim if succeeds
+      and (old state).selection_at(unit, id) is some(was)
+      and was.pick_of(nurse) is some(pick) {
+    every other in was.picks {
+      if other.nurse != nurse
+          and (old state).event_at(viewer.pick_key(id, was, other)) != :canceled {
+        state.marks.differs_only_at((old state).marks, viewer.pick_key(id, was, pick))
       }
     }
   }
@@ -60,15 +60,17 @@ pub fn cancel(edit state: State, viewer: Viewer, id: Str, nurse: Str) {
   claim if succeeds { ends_if_last(old state, state, viewer, id, nurse) }
   claim succeeds
     == ((old state).selection_at(unit, id) is some(was)
-      and was.has_picked(nurse)
-      and (old state).event_at(viewer.turn_key(id, was, nurse)) != :completed)
+      and was.pick_of(nurse) is some(pick)
+      and (old state).event_at(viewer.pick_key(id, was, pick)) != :completed)
 
   made = viewer.selection(state, id)
-  if not made.has_picked(nurse) { fail error.not_found() }
-  stages.settle(edit state, viewer, viewer.turn_key(id, made, nurse), :canceled)
-  if made.picks.all(pick => mark_of(state, viewer, id, made, pick).event is :canceled) {
-    cancel_selection(edit state, viewer, id)
-  }
+  pick = error.found(made.pick_of(nurse))
+  stages.settle(edit state, viewer, viewer.pick_key(id, made, pick), :canceled)
+  was_last = made.picks.all(one => {
+    viewer.turn_mark(state, viewer.pick_key(id, made, one)).event is :canceled
+  })
+
+  if was_last { cancel_selection(edit state, viewer, id) }
 }
 
 // Whether a selection is canceled if this nurse's turn was its last, and no other selection
@@ -76,11 +78,12 @@ pub fn cancel(edit state: State, viewer: Viewer, id: Str, nurse: Str) {
 spec fn ends_if_last(before: State, after: State, viewer: Viewer, id: Text, nurse: Text) -> Bool {
   unit = viewer.unit_id()
   was = before.selection_at(unit, id) else return false
+  pick = was.pick_of(nurse) else return false
   position = was.shift.position()
-  key = viewer.turn_key(id, was, nurse)
-  is_last = every pick in was.picks {
-    viewer.pick_key(id, was, pick) == key
-      or before.event_at(viewer.pick_key(id, was, pick)) == :canceled
+  key = viewer.pick_key(id, was, pick)
+  is_last = every other in was.picks {
+    viewer.pick_key(id, was, other) == key
+      or before.event_at(viewer.pick_key(id, was, other)) == :canceled
   }
 
   if is_last {
@@ -99,11 +102,13 @@ pub fn void(edit state: State, viewer: Viewer, id: Str, nurse: Str, voided: Void
   claim if succeeds and (old state).is_valid() { state.is_valid() }
   claim succeeds
     == ((old state).selection_at(unit, id) is some(was)
-      and was.has_picked(nurse)
-      and stages.may_void(old state, viewer.turn_key(id, was, nurse)))
+      and was.pick_of(nurse) is some(pick)
+      and stages.may_void(old state, viewer.pick_key(id, was, pick)))
 
-  claim if succeeds and (old state).selection_at(unit, id) is some(was) {
-    key = viewer.turn_key(id, was, nurse)
+  claim if succeeds
+      and (old state).selection_at(unit, id) is some(was)
+      and was.pick_of(nurse) is some(pick) {
+    key = viewer.pick_key(id, was, pick)
     stages.is_voided(old state, state, key, voided)
       and if (old state).event_at(key) == :completed {
         ends_if_last(old state, state, viewer, id, nurse)
@@ -113,15 +118,17 @@ pub fn void(edit state: State, viewer: Viewer, id: Str, nurse: Str, voided: Void
   }
 
   // Besides that turn, it changes no more than canceling one would.
-  claim if succeeds and (old state).selection_at(unit, id) is some(was) {
+  claim if succeeds
+      and (old state).selection_at(unit, id) is some(was)
+      and was.pick_of(nurse) is some(pick) {
     every key: MarkKey {
-      key == viewer.turn_key(id, was, nurse) or is_kept_or_undone(old state, state, unit, id, key)
+      key == viewer.pick_key(id, was, pick) or is_kept_or_undone(old state, state, unit, id, key)
     }
   }
 
   made = viewer.selection(state, id)
-  if not made.has_picked(nurse) { fail error.not_found() }
-  if stages.void_mark(edit state, viewer, viewer.turn_key(id, made, nurse), voided) {
+  pick = error.found(made.pick_of(nurse))
+  if stages.void_mark(edit state, viewer, viewer.pick_key(id, made, pick), voided) {
     cancel(edit state, viewer, id, nurse)
   }
 }

@@ -18,7 +18,7 @@ pub fn settle(edit state: State, viewer: Viewer, key: MarkKey, ending: Event) {
       and (turn.event is :assigned or identical(state, old state))
   }
 
-  mark = viewer.open(state.marks.get(key) else panic("every turn has a mark"))
+  mark = viewer.turn_mark(state, key)
   if mark.event == ending { return }
   match mark.event {
     :assigned => state.marks.put(key, viewer.seal(Mark { ..mark, event: ending }))
@@ -49,7 +49,7 @@ pub fn void_mark(edit state: State, viewer: Viewer, key: MarkKey, voided: Voided
       and (result or identical(state, old state))
   }
 
-  mark = viewer.open(state.marks.get(key) else panic("every turn has a mark"))
+  mark = viewer.turn_mark(state, key)
   if mark.voided is not none { return false }
   if mark.event is not :completed {
     fail error.conflict("only a completed turn can be voided", code: "not_completed")
