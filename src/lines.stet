@@ -9,7 +9,7 @@ import ./rotation {
 }
 import ./rows/exemption { Exemption }
 import ./skills { Shortfall }
-import ./state { ManualTurn, MarkKey, Offer, Shift, State }
+import ./state { ManualTurn, MarkKey, Offer, Roster, Shift, State }
 
 // Whether the nurse has been sent to float or stay home for this shift.
 pub fn is_away(state: State, viewer: Viewer, nurse: Str, shift: ShiftId) -> Bool {
@@ -36,18 +36,18 @@ pub fn assigned_turns(state: State, viewer: Viewer, nurse: Str) -> List<Mark> {
 }
 
 // The ids of those on the roster who haven't left the staff or been sent away.
-pub fn present(state: State, viewer: Viewer, id: ShiftId, shift: Shift) -> List<Text> {
+pub fn present(state: State, viewer: Viewer, id: ShiftId, roster: Roster) -> List<Text> {
   claim every nurse: Text {
     result.has(nurse)
-      == (shift.roster.has(nurse)
+      == (roster.has(nurse)
         and state.is_on_staff(viewer.unit_id(), nurse)
         and not state.is_sent_away(viewer.unit_id(), nurse, id.position()))
   }
 
   claim result.all_distinct(nurse => nurse)
-  claim every nurse in shift.roster { state.person_at(viewer.unit_id(), nurse) is not none }
+  claim every nurse in roster { state.person_at(viewer.unit_id(), nurse) is not none }
 
-  shift.roster.filter(
+  roster.filter(
     nurse => not viewer.stored_person(state, nurse).has_left
       and not is_away(state, viewer, nurse, id)
   )
@@ -307,7 +307,7 @@ pub fn line_to_select(
     }
   }
 
-  working = present(state, viewer, id, shift)
+  working = present(state, viewer, id, shift.roster)
   absent = exempt_absent(state, viewer, id, working, kind)
   line = line_for(state, viewer, id, kind, working, absent)
   prove (working + absent).all_distinct(nurse => nurse)

@@ -35,7 +35,7 @@ pub data ShiftView is Json {
 
 pub fn view_of(state: State, viewer: Viewer, id: ShiftId) -> ShiftView {
   shift = error.found(viewer.shift(state, id))
-  present = lines.present(state, viewer, id, shift)
+  present = lines.present(state, viewer, id, shift.roster)
   selection_keys = state.selections.all_with_key(it => it.shift, viewer.shift_key(id)).keys()
   turn_keys = state.manual_turns.all_with_key(it => it.shift, viewer.shift_key(id)).keys()
   ShiftView {

@@ -33,7 +33,7 @@ pub data OrderView is Json { shift: ShiftId, kind: Kind, based_on: Basis, order:
 
 pub fn order_for(state: State, viewer: Viewer, id: ShiftId, kind: Kind) -> OrderView {
   (based_on, ids) = if viewer.shift(state, id) is some(shift) {
-    (Basis.roster, lines.present(state, viewer, id, shift))
+    (Basis.roster, lines.present(state, viewer, id, shift.roster))
   } else {
     nurses = viewer.staff(state).filter(((_, person)) => person.role is not :manager)
     (Basis.all_staff, nurses.map(((nurse, _)) => copy nurse))

@@ -7,7 +7,7 @@ import ../access { Viewer }
 import ../calendar { ShiftId }
 import ../lines
 import ../refusals
-import ../state { database, Shift, State, Swap }
+import ../state { database, Roster, Shift, State, Swap }
 import ./shifts { ShiftView }
 
 pub fn add_routes(edit router: http.Router<Text>) {
@@ -34,68 +34,77 @@ fn record(caller: SignedIn<Text>, request: Request, unit: Str, new: NewSwap) -> 
     }
 
     swap = Swap { from: new.from, to: new.to, recorded_by: viewer.person_id, recorded_at: tx.now }
-    var changed: List<ShiftId> = [new.shift]
-    var loses_skill = hand_over(edit state, viewer, new.shift, swap)
+    var halves: List<(ShiftId, Swap)> = [(new.shift, swap)]
     if new.in_return is some(other) {
-      returned = Swap { ..swap, from: new.to, to: new.from }
-      if hand_over(edit state, viewer, other, returned) { loses_skill = true }
-      changed.push(other)
+      halves.push((other, Swap { ..swap, from: new.to, to: new.from }))
     }
 
-    // This comes last, since a charge nurse couldn't record a swap that has another fault.
-    if loses_skill and not viewer.may_leave_shift_short() {
+    swap_keeping_skills(edit state, viewer, halves)
+    views = halves.map(((id, _)) => shifts.view_of(state, viewer, id))
+    Created(SwappedView { shifts: views }).respond()
+  })
+}
+
+// A shift may lose a required skill that it can't spare only if it has sent nobody away, and the
+// swap is recorded by someone who runs shifts.
+fn swap_keeping_skills(edit state: State, viewer: Viewer, halves: [(ShiftId, Swap)]) {
+  var loses_skill = false
+  for (id, swap) in halves {
+    before = error.found(viewer.shift(state, id))
+    new_roster = hand_over(edit state, viewer, id, before, swap)
+    if not loses_required_skill(state, viewer, id, before.roster, new_roster) { continue }
+    if has_sent_anyone(state, viewer, id, before) {
       fail error.conflict(
-        "the swap would take a shift below a skill minimum, so ask a charge nurse to record it",
+        "nurses have been sent away, and the swap would take the shift below a skill minimum",
         code: "below_minimum",
       )
     }
 
-    Created(SwappedView { shifts: changed.map(id => shifts.view_of(state, viewer, id)) }).respond()
-  })
+    loses_skill = true
+  }
+
+  // This comes last, since a charge nurse couldn't record a swap that has another fault.
+  if loses_skill and not viewer.may_leave_shift_short() {
+    fail error.conflict(
+      "the swap would take a shift below a skill minimum, so ask a charge nurse to record it",
+      code: "below_minimum",
+    )
+  }
 }
 
-// Returns whether the shift has lost a required skill that it couldn't spare.
-fn hand_over(edit state: State, viewer: Viewer, id: ShiftId, swap: Swap) -> Bool {
+// Saves the shift with one nurse in place of another, and returns its new roster.
+fn hand_over(edit state: State, viewer: Viewer, id: ShiftId, before: Shift, swap: Swap) -> Roster {
   spec key = viewer.shift_key(id)
+  proved require state.shift_at(key.0, key.1) == before
   claim state.shifts.differs_only_at((old state).shifts, key)
   claim if succeeds {
     state.shift_at(key.0, key.1) is some(shift)
       and (old state).keeps_turns(key.0, key.1, shift.roster)
   }
 
-  before = error.found(viewer.shift(state, id))
   refusals.check_is_on_roster(before, swap.from)
   refusals.check_has_no_turn(state, viewer, swap.from, id)
   if before.roster.has(swap.to) {
     fail error.conflict("that nurse already works this shift", code: "already_on_roster")
   }
 
-  var after = copy before
-
   // allow(slow-guard): it checks a roster of at most 200, once for each swap.
-  after.set_roster(before.roster.map(nurse => if nurse == swap.from {
-    copy swap.to
-  } else {
-    copy nurse
-  }))
+  roster: Roster =
+    before.roster.map(nurse => if nurse == swap.from { copy swap.to } else { copy nurse })
+  prove every at, nurse in before.roster { nurse == swap.from or roster[at] == nurse }
 
-  prove every at, nurse in before.roster { nurse == swap.from or after.roster[at] == nurse }
+  var after = copy before
+  after.set_roster(roster)
   after.swaps.push(swap)
-
-  // Those who were sent away could go only because of who stayed. One whose turn was logged needn't
-  // be on the roster.
-  has_sent_anyone = before.roster.any(nurse => lines.is_away(state, viewer, nurse, id))
-    or viewer.has_live_manual_turn(state, id)
-  loses_skill = loses_required_skill(state, viewer, id, before, after)
-  if has_sent_anyone and loses_skill {
-    fail error.conflict(
-      "nurses have been sent away, and the swap would take the shift below a skill minimum",
-      code: "below_minimum",
-    )
-  }
-
   state.shifts.put(viewer.shift_key(id), viewer.seal(after))
-  loses_skill
+  roster
+}
+
+// Those who were sent away could go only because of who stayed. One whose turn was logged needn't
+// be on the roster.
+fn has_sent_anyone(state: State, viewer: Viewer, id: ShiftId, shift: Shift) -> Bool {
+  shift.roster.any(nurse => lines.is_away(state, viewer, nurse, id))
+    or viewer.has_live_manual_turn(state, id)
 }
 
 // Whether any skill is short afterward that wasn't as short before.
@@ -103,8 +112,8 @@ fn loses_required_skill(
   state: State,
   viewer: Viewer,
   id: ShiftId,
-  before: Shift,
-  after: Shift,
+  before: Roster,
+  after: Roster,
 ) -> Bool {
   earlier = lines.shortfalls(state, viewer, lines.present(state, viewer, id, before))
   later = lines.shortfalls(state, viewer, lines.present(state, viewer, id, after))

@@ -117,7 +117,7 @@ fn skills_of_others(
     )
   }
 
-  present = lines.present(state, viewer, id, shift)
+  present = lines.present(state, viewer, id, shift.roster)
   var found = List<Skills>()
   for at, other in shift.roster {
     invariant every skill: Skill {
