@@ -6,7 +6,9 @@ import ./skills { Headcount, Minimum, Skill }
 // `skills` are those that would fall short without the nurse.
 pub data Essential { skills: List<Text>, owes_turn: Bool }
 
-pub type Outcome = goes | exempt | essential(Essential) | not_reached
+// A nurse is `not_reached` if their turn didn't come. Only `choose_next` leaves anyone out.
+pub type Outcome = goes | exempt | essential(Essential) | not_reached | left_out
+
 pub data Decision { nurse: Nurse, outcome: Outcome }
 
 // If `is_exhaustive` is false, some other group might have filled more places.
@@ -80,6 +82,10 @@ pub fn choose(line: [Nurse], minimums: [Minimum], wanted: Headcount, order: Orde
   claim if succeeds {
     result.decisions.size == line.size
       and every at in 0..line.size { result.decisions[at].nurse == line[at] }
+  }
+
+  claim if succeeds {
+    every one in result.decisions { one.outcome is not :left_out }
   }
 
   // The unit keeps its required skills.
@@ -200,7 +206,9 @@ pub spec fn sends_next(
         one.outcome is :goes
           and not left_out.has(one.nurse.id)
           and can_go(one.nurse, line, minimums)
-      } else if at > next or left_out.has(one.nurse.id) {
+      } else if left_out.has(one.nurse.id) {
+        one.outcome is :left_out
+      } else if at > next {
         one.outcome is :not_reached
       } else if one.nurse.is_exempt {
         one.outcome is :exempt
@@ -242,13 +250,18 @@ pub fn choose_next(
   })
 
   picked = List.filled_by(line.size, at => {
-    Decision { nurse: line[at], outcome: if at == next { :goes } else { :not_reached } }
+    outcome: Outcome = if at == next {
+      :goes
+    } else if left_out.has(line[at].id) {
+      :left_out
+    } else {
+      :not_reached
+    }
+
+    Decision { nurse: line[at], outcome }
   })
 
-  decisions = explain(picked, minimums, 1, order).map(one => {
-    if left_out.has(one.nurse.id) { Decision { ..one, outcome: :not_reached } } else { copy one }
-  })
-
+  decisions = explain(picked, minimums, 1, order)
   prove every at in 0..line.size { is_reached(picked, at, 1) == (at <= next) }
   prove sends_next(decisions, line, left_out, minimums, order, next)
   prove every minimum in minimums { staying(decisions, minimum.skill) >= minimum.count } by {
@@ -418,7 +431,7 @@ fn is_fair(picked: [Decision], minimums: [Minimum], wanted: Headcount) -> Bool {
   true
 }
 
-// Gives a reason for each nurse whose turn came, and who wasn't picked.
+// Gives a reason for each nurse whose turn came, and who wasn't picked or left out.
 fn explain(
   picked: [Decision],
   minimums: [Minimum],
@@ -428,7 +441,7 @@ fn explain(
   claim result.size == picked.size
   claim every at, one in result {
     one.nurse == picked[at].nurse
-      and if picked[at].outcome is :goes or not is_reached(picked, at, wanted) {
+      and if picked[at].outcome is :goes | :left_out or not is_reached(picked, at, wanted) {
         one.outcome == picked[at].outcome
       } else {
         is_explained(one, picked, minimums, wanted, order)
@@ -450,7 +463,7 @@ fn explain(
       staying(decisions, minimum.skill) == staying(picked[..at], minimum.skill)
     }
 
-    outcome = if one.outcome is :goes or sent >= wanted {
+    outcome = if one.outcome is :goes | :left_out or sent >= wanted {
       one.outcome
     } else {
       owes_turn =

@@ -71,8 +71,8 @@ fn next_outcomes(line: [Nurse], left_out: List<Text>, minimums: [Minimum]) -> Li
 
 test "those who are left out of the choice of the next nurse aren't skipped, and keep their skills" {
   line = [Nurse { ..nurse("a"), is_exempt: true }, nurse("b", ["vent"]), nurse("c", ["vent"])]
-  expect next_outcomes(line, ["b"], [one_of("vent")]) == [:exempt, :not_reached, :goes]
-  expect next_outcomes(line, ["a", "b"], [one_of("vent")]) == [:not_reached, :not_reached, :goes]
+  expect next_outcomes(line, ["b"], [one_of("vent")]) == [:exempt, :left_out, :goes]
+  expect next_outcomes(line, ["a", "b"], [one_of("vent")]) == [:left_out, :left_out, :goes]
   expect next_outcomes(line, ["b", "c"], []) is none
   expect next_outcomes([], [], []) is none
 }

@@ -707,7 +707,7 @@ fn Model.work_on_a_shift(edit self, edit ward: Ward, edit rng: random.Rng) {
   }
 }
 
-// Passes several turns on, on a new shift where many have offered.
+// Replaces several nurses, on a new shift where many have offered.
 fn Model.replace_repeatedly(edit self, ward: Ward, edit rng: random.Rng, slot: Slot) {
   @schedule(ward, slot, @staff().filter(_ => rng.below(8) > 0))
   for at in @staff().filter(_ => rng.below(3) == 0) { @offer(ward, slot, "float", at) }

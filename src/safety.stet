@@ -53,7 +53,7 @@ fn State.has_new_record(
 
 // Whether all that's new in a selection is one assigned turn, in place of one that this change
 // cancels. It has to be for a nurse whom the selection has never chosen.
-fn State.passes_turn_on(
+fn State.replaces_one_nurse(
   self,
   before: State,
   unit: Reader,

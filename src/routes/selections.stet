@@ -189,7 +189,7 @@ fn replace_turn(
 ) -> Response {
   database.write(request, caller, (state, tx) => {
     viewer = access.viewer_for(state, caller, unit, :run_shift)
-    replacing.pass_on(edit state, edit tx, viewer, id, nurse, new.note)
+    replacing.replace(edit state, edit tx, viewer, id, nurse, new.note)
     http.json_of(200, view_of(state, viewer, id))
   })
 }

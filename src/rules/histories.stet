@@ -57,12 +57,12 @@ fn selection_rules(before: State, after: State, edit tx: Tx) {
       was = old_row?.read(reader) else return true
       now = new_row?.read(reader) else return false
       now == Selection { ..was, is_canceled: true }
-        or after.passes_turn_on(before, reader, id, was, now)
+        or after.replaces_one_nurse(before, reader, id, was, now)
     },
   )
 
   kept_records_stand = tx.keeps_rule(
-    "a selection changes only by being canceled, or by passing one turn to a nurse who is new to it",
+    "a selection changes only by being canceled, or by replacing one nurse with one who is new to it",
     records_stand,
   )
   proved require kept_records_stand

@@ -1,4 +1,4 @@
-// Passes a selection's turn to the next nurse in line.
+// Replaces a nurse whom a selection chose with the next in line.
 import error
 import server/saved_state { Tx }
 import ../access { Viewer }
@@ -7,13 +7,12 @@ import ../lines
 import ../notes { Note }
 import ../refusals
 import ../rotation { Mark, Nurse }
-import ../skills { Skill }
 import ../state { MarkKey, Pick, Replacement, Selection, Skip, State }
 import ./rounds
 import ./stages
 
 // Anyone on the way who is exempt or essential is skipped, as a selection would skip them.
-pub fn pass_on(edit state: State, edit tx: Tx, viewer: Viewer, id: Str, nurse: Str, note: Note) {
+pub fn replace(edit state: State, edit tx: Tx, viewer: Viewer, id: Str, nurse: Str, note: Note) {
   spec unit = viewer.unit_id()
   claim if succeeds and (old state).is_valid() { state.is_valid() }
 
@@ -120,7 +119,7 @@ fn send_next(edit state: State, viewer: Viewer, id: Str, made: Selection, blank:
     else fail error.conflict("nobody else can take the turn", code: "no_replacement")
 
   decisions = without_repeats(made, choice)
-  prove decisions.size == line.size and every at, one in decisions { one.nurse == line[at] }
+  prove choice.size == line.size and every at, one in choice { one.nurse == line[at] }
   prove every one in decisions {
     if rounds.event_for(one) is some(event) {
       not made.has_picked(one.nurse.id)
@@ -143,13 +142,10 @@ fn send_next(edit state: State, viewer: Viewer, id: Str, made: Selection, blank:
       old state,
       state,
       unit_id,
-      blank.id,
-      made.shift,
-      made.kind,
-      decisions,
+      position,
+      choice,
       scheduled.roster,
       minimum.skill,
-      id,
     )
   }
 }
@@ -201,7 +197,7 @@ fn save_replacement(
   proved require state.selection_at(unit, id) == made
     and state.shift_at(unit, made.shift.position()) is not none
   proved require every one in decisions {
-    if one.nurse.is_absent { one.outcome is :exempt | :not_reached }
+    if one.nurse.is_absent { one.outcome is :exempt | :not_reached | :left_out }
   }
 
   proved require every one in decisions {
@@ -294,27 +290,15 @@ spec fn is_repeat(made: Selection, one: Decision) -> Bool {
 }
 
 spec fn drops_repeats(made: Selection, choice: [Decision], kept: [Decision]) -> Bool {
-  kept.size == choice.size and every at, one in choice {
-    kept[at].nurse == one.nurse
-      and if is_repeat(made, one) { kept[at].outcome is :not_reached } else { kept[at] == one }
-  }
+  kept == choice.filter(one => not is_repeat(made, one))
 }
 
 fn without_repeats(made: Selection, choice: [Decision]) -> List<Decision> {
   claim drops_repeats(made, choice, result)
-  claim every skill: Skill {
-    choosing.staying(result, skill) == choosing.staying(choice, skill)
-  }
 
   skips = made.all_skips()
-  choice.map(one => {
-    if one.outcome is :essential(why)
-        and skips.any(
-          skip => skip.nurse == one.nurse.id and (skip.owes_turn or not why.owes_turn)
-        ) {
-      Decision { ..one, outcome: :not_reached }
-    } else {
-      copy one
-    }
+  choice.filter(one => {
+    :essential(why) = one.outcome else return true
+    not skips.any(skip => skip.nurse == one.nurse.id and (skip.owes_turn or not why.owes_turn))
   })
 }

@@ -1,4 +1,3 @@
-// Passing a selection's turn to the next nurse in line.
 import json
 import tasks
 import server/scenarios { Reply, start }

@@ -12,7 +12,7 @@ pub spec fn records(made: Selection, decisions: [Decision]) -> Bool {
     if event_for(one) is some(event) { made.accounts_for(one.nurse.id, event) }
   })
     and (every one in decisions {
-      if one.outcome is not :goes and one.outcome is not :not_reached and not one.nurse.is_absent {
+      if one.outcome is :exempt | :essential(_) and not one.nurse.is_absent {
         any skip in made.skips { skip.nurse == one.nurse.id }
       }
     })
@@ -37,7 +37,7 @@ pub spec fn records(made: Selection, decisions: [Decision]) -> Bool {
 
 pub fn with_names(blank: Selection, decisions: [Decision]) -> Selection {
   proved require every one in decisions {
-    if one.nurse.is_absent { one.outcome is :exempt | :not_reached }
+    if one.nurse.is_absent { one.outcome is :exempt | :not_reached | :left_out }
   }
 
   claim records(result, decisions)
@@ -60,7 +60,7 @@ pub fn with_names(blank: Selection, decisions: [Decision]) -> Selection {
         skills: why.skills,
         owes_turn: why.owes_turn,
       })
-      :not_reached => {}
+      :not_reached | :left_out => {}
     }
   }
 
@@ -133,7 +133,7 @@ pub fn event_for(decision: Decision) -> Event? {
     :goes => :assigned
     :exempt => :waived
     :essential(why) => if why.owes_turn { :deferred } else { none }
-    :not_reached => none
+    :not_reached | :left_out => none
   }
 }
 
@@ -152,18 +152,19 @@ pub proof fn those_not_picked_stay(
   before: State,
   after: State,
   unit: Text,
-  id: Text,
-  shift: ShiftId,
-  kind: Kind,
+  position: Int,
   decisions: [Decision],
   roster: [Text],
   skill: Skill,
-  part_of: Text?,
 ) {
-  spec position = shift.position()
+  require identical(after.staff, before.staff)
+  require every nurse: Text {
+    if after.is_sent_away(unit, nurse, position)
+        and not before.is_sent_away(unit, nurse, position) {
+      any one in decisions { one.nurse.id == nurse and one.outcome is :goes }
+    }
+  }
 
-  require adds_marks(before, after, unit, id, shift, kind, decisions, part_of)
-    and identical(after.staff, before.staff)
   require decisions.all_distinct(one => one.nurse.id)
   require every one in decisions {
     if one.nurse.skills.has(skill) {

@@ -138,13 +138,10 @@ pub fn select(
       old state,
       state,
       viewer.unit_id(),
-      id,
-      shift,
-      kind,
+      shift.position(),
       choice.decisions,
       scheduled.roster,
       minimum.skill,
-      none,
     )
   }
 
