@@ -133,21 +133,23 @@ pub spec fn State.keeps_turns(self, unit: Text, position: Int, roster: [Text]) -
   }
 }
 
-// Whether everyone whom a selection names has the mark that it says. An essential nurse owes the
+// Whether everyone whom a round names has the mark that it says. An essential nurse owes the
 // turn, unless they offered to take it.
-pub spec fn State.is_recorded(self, unit: Text, id: Text, made: Selection) -> Bool {
-  position = made.shift.position()
+pub spec fn State.is_recorded(self, unit: Text, round: Round) -> Bool {
+  position = round.shift.position()
   @shift_at(unit, position) is not none
-    and (every pick in made.picks { @event_at((unit, pick.nurse, position, id)) == :assigned })
-    and (every nurse in made.waived_absent { @event_at((unit, nurse, position, id)) == :waived })
-    and every skip in made.skips {
-      event = @event_at((unit, skip.nurse, position, id))
+    and (every nurse in round.going { @event_at((unit, nurse, position, round.id)) == :assigned })
+    and (every nurse in round.waived_absent {
+      @event_at((unit, nurse, position, round.id)) == :waived
+    })
+    and every skip in round.skips {
+      event = @event_at((unit, skip.nurse, position, round.id))
       if skip.reason is :exempt {
         event == :waived and not skip.owes_turn
       } else if skip.owes_turn {
         event == :deferred
       } else {
-        @has_offered(unit, skip.nurse, made.kind, position)
+        @has_offered(unit, skip.nurse, round.kind, position)
       }
     }
 }
@@ -210,12 +212,12 @@ pub spec fn State.marks_are_accounted_for(self) -> Bool {
     if @mark_at(key) is some(mark) and mark.source is :selection {
       @selection_at(key.0, mark.record_id(key.3)) is some(made)
         and if mark.selection is none {
-          made.accounts_for(key.1, mark.event)
+          made.first_round(key.3).accounts_for(key.1, mark.event)
         } else {
           any pick in made.picks {
-            pick.replaces is some(replacement)
-              and replacement.id == key.3
-              and made.decided_by(replacement, pick).accounts_for(key.1, mark.event)
+            made.later_round(mark.record_id(key.3), pick) is some(round)
+              and round.id == key.3
+              and round.accounts_for(key.1, mark.event)
           }
         }
     }

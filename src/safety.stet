@@ -41,14 +41,14 @@ fn State.has_new_record(
   made = @selections.get(key)?.read(unit) else return false
   if made.kind != mark.kind or made.shift != mark.shift { return false }
   if mark.selection is none {
-    return not before.selections.has(key) and made.accounts_for(nurse, mark.event)
+    return not before.selections.has(key) and made.first_round(id).accounts_for(nurse, mark.event)
   }
 
   pick = made.picks.last() else return false
-  replacement = pick.replaces else return false
+  round = made.later_round(key.1, pick) else return false
   before.selections.get(key)?.read(unit)?.has_picked(pick.nurse) == false
-    and replacement.id == id
-    and made.decided_by(replacement, pick).accounts_for(nurse, mark.event)
+    and round.id == id
+    and round.accounts_for(nurse, mark.event)
 }
 
 // Whether all that's new in a selection is one assigned turn, in place of one that this change
@@ -63,6 +63,7 @@ fn State.replaces_one_nurse(
 ) -> Bool {
   pick = now.picks.last() else return false
   replacement = pick.replaces else return false
+  round = was.later_round(id, pick) else return false
   replaced = was.pick_of(replacement.nurse) else return false
   position = was.shift.position()
   now == Selection { ..was, picks: was.picks + [pick] }
@@ -70,7 +71,7 @@ fn State.replaces_one_nurse(
     and not was.has_picked(pick.nurse)
     and before.event_of(unit, replaced.nurse, position, replaced.mark_id(id)) == :assigned
     and @event_of(unit, replaced.nurse, position, replaced.mark_id(id)) == :canceled
-    and @has_marks_of(unit, replacement.id, was.decided_by(replacement, pick))
+    and @has_marks_of(unit, round)
 }
 
 fn State.is_covered(self, unit: Reader, nurse: Str, mark: Mark) -> Bool {
@@ -107,19 +108,20 @@ fn State.covers_assigned_turn(self, unit: Reader, nurse: Str, exemption: Exempti
   })
 }
 
-// Whether everyone whom a new selection names has the mark that it says. An essential nurse has to
+// Whether everyone whom a new round names has the mark that it says. An essential nurse has to
 // owe the turn, unless they had offered to take it.
-fn State.has_marks_of(self, unit: Reader, id: Str, made: Selection) -> Bool {
-  claim result == @is_recorded(unit.owner, id, made)
+fn State.has_marks_of(self, unit: Reader, round: Round) -> Bool {
+  claim result == @is_recorded(unit.owner, round)
 
-  position = made.shift.position()
+  position = round.shift.position()
   shift = @shifts.get((unit.owner, position))?.read(unit) else return false
-  made.picks.all(pick => @event_of(unit, pick.nurse, position, id) == :assigned)
-    and made.waived_absent.all(nurse => @event_of(unit, nurse, position, id) == :waived)
-    and made.skips.all(skip => match skip.reason {
-      :exempt => not skip.owes_turn and @event_of(unit, skip.nurse, position, id) == :waived
-      :essential if skip.owes_turn => @event_of(unit, skip.nurse, position, id) == :deferred
-      :essential => shift.offers.any(offer => offer.nurse == skip.nurse and offer.kind == made.kind)
+  round.going.all(nurse => @event_of(unit, nurse, position, round.id) == :assigned)
+    and round.waived_absent.all(nurse => @event_of(unit, nurse, position, round.id) == :waived)
+    and round.skips.all(skip => match skip.reason {
+      :exempt => not skip.owes_turn and @event_of(unit, skip.nurse, position, round.id) == :waived
+      :essential if skip.owes_turn => @event_of(unit, skip.nurse, position, round.id) == :deferred
+      :essential =>
+        shift.offers.any(offer => offer.nurse == skip.nurse and offer.kind == round.kind)
     })
 }
 

@@ -464,12 +464,20 @@ fn State.add_replacement(edit self, id: Str, from: Str, to: Str, skips: List<Ski
   @mark_for_replacement(id, to, :assigned)
 }
 
-test "only a charge nurse or a manager passes a turn on, to someone new who can go" {
+test "only a charge nurse or a manager replaces a nurse, with someone new who can go" {
   (who, nurse) = (each("mia", "cat", "ann"), each("ann", "bo", "cy", "di", "cat", "mia"))
   expect is_allowed_from(icu_with_di_sent(), who, state => {
     state.mark("new", "di", :canceled)
     state.add_replacement("next", "di", nurse)
   }) == (who != "ann" and nurse == "cat")
+}
+
+test "a new selection has no replacement" {
+  expect not is_allowed("cat", state => {
+    state.select("new", "di", :assigned)
+    state.add_replacement("next", "di", "cat")
+    state.marks.remove(key_of("next", "cat"))
+  })
 }
 
 test "a replacement cancels one turn and assigns one" {

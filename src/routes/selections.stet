@@ -8,7 +8,7 @@ import ../calendar { Period, ShiftId }
 import ../notes { Note }
 import ../rotation { Event, Kind }
 import ../skills { Headcount }
-import ../state { database, PickReason, SkipReason, State }
+import ../state { database, PickReason, Round, Skip, SkipReason, State }
 import ../turns/replacing
 import ../turns/selecting
 import ../turns/settle_selected
@@ -73,7 +73,7 @@ fn view_of(state: State, viewer: Viewer, id: Str) -> SelectionView {
     }
   })
 
-  skipped = made.listed_skips().map(skip => SkipView {
+  skipped = listed_skips(made.rounds(id)).map(skip => SkipView {
     id: skip.nurse,
     name: named(state, viewer, skip.nurse).name,
     reason: skip.reason,
@@ -94,6 +94,20 @@ fn view_of(state: State, viewer: Viewer, id: Str) -> SelectionView {
     exhaustive: made.is_exhaustive,
     canceled: made.is_canceled,
   }
+}
+
+// Each nurse's first skip, which owes the turn if any of theirs does. A volunteer who owed nothing
+// at first has a second one once their own turn has come.
+fn listed_skips(rounds: [Round]) -> List<Skip> {
+  var by_nurse = Map<Text, Skip>()
+  for round in rounds {
+    for skip in round.skips {
+      edit first = by_nurse.get_or_insert(skip.nurse, skip)
+      if skip.owes_turn { first.owes_turn = true }
+    }
+  }
+
+  by_nurse.values()
 }
 
 data Wanted is Json { kind: Kind, count: Headcount }

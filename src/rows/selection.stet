@@ -10,9 +10,9 @@ pub fn Pick.mark_id(self, selection: Str) -> Text { @replaces?.id else selection
 pub type SkipReason = essential | exempt
 pub data Skip { nurse: Text, reason: SkipReason, skills: List<Text> = [], owes_turn: Bool = false }
 
-// How `nurse`'s turn was passed on, and who was skipped on the way. Its marks are filed under its
-// own id, since a debt is paid by a turn that's given later, and its selection may have already
-// waived a turn for the same nurse.
+// How `nurse` was replaced, and who was skipped on the way. Its marks are filed under its own id,
+// since a debt is paid by a turn that's given later, and its selection may have already waived a
+// turn for the same nurse.
 pub data Replacement {
   id: Text,
   nurse: Text,
@@ -43,61 +43,72 @@ pub fn Selection.pick_of(self, nurse: Str) -> read Pick? {
   @picks.first_where(pick => pick.nurse == nurse)
 }
 
-// Its own skips, and then those of each replacement. A volunteer who owed nothing at first has a
-// second one once their own turn has come.
-pub fn Selection.all_skips(self) -> List<Skip> {
-  claim every skip: Skip {
-    result.has(skip)
-      == (@skips.has(skip)
-        or any pick in @picks { pick.replaces is some(one) and one.skips.has(skip) })
-  }
-
-  @skips + @picks.flat_map(pick => pick.replaces?.skips else [])
-}
-
-// Each nurse's first skip, which owes the turn if any of theirs does.
-pub fn Selection.listed_skips(self) -> List<Skip> {
-  var by_nurse = Map<Text, Skip>()
-  for skip in @all_skips() {
-    edit first = by_nurse.get_or_insert(skip.nurse, skip)
-    if skip.owes_turn { first.owes_turn = true }
-  }
-
-  by_nurse.values()
-}
-
-pub fn Selection.all_waived_absent(self) -> List<Text> {
-  @waived_absent + @picks.flat_map(pick => pick.replaces?.waived_absent else [])
-}
-
 // A replacement fills the same place as the nurse whom it replaces.
 pub fn Selection.unfilled(self) -> Int { @wanted - @picks.count(pick => pick.replaces is none) }
-
-// What the replacement that made this pick decided, as if it had been a selection by itself.
-pub fn Selection.decided_by(self, replacement: Replacement, pick: Pick) -> Selection {
-  Selection {
-    ..self,
-    picks: [Pick { ..pick, replaces: none }],
-    skips: replacement.skips,
-    waived_absent: replacement.waived_absent,
-  }
-}
-
-// Whether it says that this nurse has such a mark, apart from those of its replacements.
-pub fn Selection.accounts_for(self, nurse: Str, event: Event) -> Bool {
-  match event {
-    :assigned | :completed | :canceled =>
-      @picks.any(pick => pick.nurse == nurse and pick.replaces is none)
-    :deferred => @skips.any(skip => skip.nurse == nurse and skip.owes_turn)
-    :waived => @skips.any(skip => skip.nurse == nurse and skip.reason is :exempt)
-      or @waived_absent.has(nurse)
-  }
-}
 
 pub data SelectionIndexes { shift: store.Index<(Text, Int)> }
 
 pub SelectionIndexes is store.Indexes<(Text, Text), Private<Selection>> {
   fn add_keys(edit self, key: (Text, Text), stored: Private<Selection>) {
     @shift.add((key.0, stored.read_for_index(@shift).shift.position()))
+  }
+}
+
+// ## Rounds
+
+// One pass down the line, as read from a stored selection. Making the selection is its first round,
+// and each replacement is another.
+pub data Round {
+  id: Str,        // which its marks are filed under
+  part_of: Str?,  // the selection's id, if this is a replacement
+  shift: ShiftId,
+  kind: Kind,
+  going: List<Str>,
+  skips: [Skip],
+  waived_absent: [Text],
+}
+
+pub fn Selection.first_round(self, id: Str) -> Round {
+  Round {
+    id,
+    part_of: none,
+    shift: @shift,
+    kind: @kind,
+    going: @picks.filter_map(pick => if pick.replaces is none {
+      some(pick.nurse[..])
+    } else {
+      none
+    }),
+    skips: @skips,
+    waived_absent: @waived_absent,
+  }
+}
+
+// Returns none unless a replacement made this pick.
+pub fn Selection.later_round(self, id: Str, pick: Pick) -> Round? {
+  replacement = try pick.replaces
+  Round {
+    id: replacement.id,
+    part_of: id,
+    shift: @shift,
+    kind: @kind,
+    going: [pick.nurse],
+    skips: replacement.skips,
+    waived_absent: replacement.waived_absent,
+  }
+}
+
+// In the order that they were made.
+pub fn Selection.rounds(self, id: Str) -> List<Round> {
+  [@first_round(id)] + @picks.filter_map(pick => @later_round(id, pick))
+}
+
+// Whether it says that this nurse has such a mark.
+pub fn Round.accounts_for(self, nurse: Str, event: Event) -> Bool {
+  match event {
+    :assigned | :completed | :canceled => @going.has(nurse)
+    :deferred => @skips.any(skip => skip.nurse == nurse and skip.owes_turn)
+    :waived => @skips.any(skip => skip.nurse == nurse and skip.reason is :exempt)
+      or @waived_absent.has(nurse)
   }
 }

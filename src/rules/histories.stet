@@ -70,7 +70,9 @@ fn selection_rules(before: State, after: State, edit tx: Tx) {
   is_recorded = after.selections.all_changes(before.selections, ((unit, id), old_row, new_row) => {
     reader = private_rows.read_as(unit)
     made = new_row?.read(reader) else return true
-    old_row is not none or made.is_canceled or after.has_marks_of(reader, id, made)
+    if old_row is not none or made.is_canceled { return true }
+    made.picks.all(pick => pick.replaces is none)
+      and after.has_marks_of(reader, made.first_round(id))
   })
 
   kept_is_recorded =

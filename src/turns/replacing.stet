@@ -7,7 +7,7 @@ import ../lines
 import ../notes { Note }
 import ../refusals
 import ../rotation { Mark, Nurse }
-import ../state { MarkKey, Pick, Replacement, Selection, Skip, State }
+import ../state { MarkKey, Pick, Replacement, Round, Selection, Skip, State }
 import ./rounds
 import ./stages
 
@@ -42,15 +42,7 @@ pub fn replace(edit state: State, edit tx: Tx, viewer: Viewer, id: Str, nurse: S
 
   // This comes first, so that the shift has their skills again. A refusal saves nothing.
   stages.settle(edit state, viewer, viewer.pick_key(id, made, replaced), :canceled)
-  send_next(edit state, viewer, id, made, Replacement {
-    id: tx.new_id(),
-    nurse,
-    by: viewer.person_id,
-    at: tx.now,
-    note,
-    skips: [],
-    waived_absent: [],
-  })
+  send_next(edit state, edit tx, viewer, id, made, nurse, note)
 }
 
 // Whether a selection has one more pick, of a nurse whom it had never chosen, and the new marks are
@@ -60,13 +52,13 @@ spec fn adds_replacement(before: State, after: State, unit: Text, id: Text, nurs
   now = after.selection_at(unit, id) else return false
   pick = now.picks.last() else return false
   replacement = pick.replaces else return false
-  decided = was.decided_by(replacement, pick)
+  round = was.later_round(id, pick) else return false
   after.selections.differs_only_at(before.selections, (unit, id))
     and now == Selection { ..was, picks: now.picks }
     and now.picks == was.picks + [pick]
     and replacement.nurse == nurse
     and (every earlier in was.picks { earlier.nurse != pick.nurse })
-    and after.is_recorded(unit, replacement.id, decided)
+    and after.is_recorded(unit, round)
     and every key: MarkKey {
       if before.marks.row(key) is none and after.marks.row(key) is not none {
         key == (unit, key.1, was.shift.position(), replacement.id)
@@ -74,18 +66,26 @@ spec fn adds_replacement(before: State, after: State, unit: Text, id: Text, nurs
           and mark == Mark { shift: was.shift, kind: was.kind, event: mark.event, selection: id }
           and mark.event is :assigned | :deferred | :waived
           and not was.has_picked(key.1)
-          and decided.accounts_for(key.1, mark.event)
+          and round.accounts_for(key.1, mark.event)
           and before.may_be_given(unit, key.1, was.shift, was.kind, mark.event)
       }
     }
 }
 
-// Chooses the new nurse and saves the replacement, which is `blank` with its skips filled in.
-fn send_next(edit state: State, viewer: Viewer, id: Str, made: Selection, blank: Replacement) {
+// Chooses who goes in place of `replaced`, and saves that as a new round.
+fn send_next(
+  edit state: State,
+  edit tx: Tx,
+  viewer: Viewer,
+  id: Str,
+  made: Selection,
+  replaced: Str,
+  note: Note,
+) {
   spec unit_id = viewer.unit_id()
   spec position = made.shift.position()
   proved require state.selection_at(unit_id, id) == made
-  claim if succeeds { adds_replacement(old state, state, unit_id, id, blank.nurse) }
+  claim if succeeds { adds_replacement(old state, state, unit_id, id, replaced) }
   claim every key: MarkKey {
     if (old state).marks.row(key) is some(row) { state.marks.row(key) == row }
   }
@@ -103,11 +103,7 @@ fn send_next(edit state: State, viewer: Viewer, id: Str, made: Selection, blank:
           and if succeeds {
             choosing.choose_next(line, left_out, settings.minimums, settings.turn_rules.order)
                 is some(choice)
-              and any decisions: List<Decision> {
-                drops_repeats(made, choice, decisions)
-                  and records_last(state, unit_id, id, made, decisions)
-              }
-              and gives_one_debt(old state, state, unit_id, blank.id, made, choice)
+              and records_choice(old state, state, unit_id, id, made, choice)
           }
       }
   }
@@ -115,10 +111,14 @@ fn send_next(edit state: State, viewer: Viewer, id: Str, made: Selection, blank:
   unit = viewer.unit(state)
   scheduled = viewer.shift(state, made.shift) else panic("a selection's shift has a roster")
   line = lines.line_to_select(state, viewer, made.shift, scheduled, made.kind)
-  choice = choosing.choose_next(line, left_out_of(made, line), unit.minimums, unit.turn_rules.order)
-    else fail error.conflict("nobody else can take the turn", code: "no_replacement")
+  choice = choosing.choose_next(
+    line,
+    left_out_of(made, id, line),
+    unit.minimums,
+    unit.turn_rules.order,
+  ) else fail error.conflict("nobody else can take the turn", code: "no_replacement")
 
-  decisions = without_repeats(made, choice)
+  decisions = without_repeats(made, id, choice)
   prove choice.size == line.size and every at, one in choice { one.nurse == line[at] }
   prove every one in decisions {
     if rounds.event_for(one) is some(event) {
@@ -127,13 +127,32 @@ fn send_next(edit state: State, viewer: Viewer, id: Str, made: Selection, blank:
     }
   }
 
-  save_replacement(edit state, viewer, id, made, blank, decisions)
+  [next] = rounds.picks_in(decisions) else panic("just one nurse is next")
+  replaces = Replacement {
+    id: tx.new_id(),
+    nurse: replaced,
+    by: viewer.person_id,
+    at: tx.now,
+    note,
+    skips: rounds.skips_in(decisions),
+    waived_absent: rounds.waived_absent_in(decisions),
+  }
+
+  pick = Pick { ..next, replaces }
+  round = made.later_round(id, pick) else panic("this pick is a replacement's")
+  rounds.save(
+    edit state,
+    viewer,
+    Selection { ..made, picks: made.picks + [pick] },
+    round,
+    decisions,
+  )
   prove every one in decisions {
-    key: MarkKey = (unit_id, one.nurse.id, position, blank.id)
+    key: MarkKey = (unit_id, one.nurse.id, position, round.id)
     if rounds.event_for(one) is none { state.marks.row(key) == (old state).marks.row(key) }
   }
 
-  prove gives_one_debt(old state, state, unit_id, blank.id, made, choice)
+  prove gives_one_debt(old state, state, unit_id, round.id, made, choice)
   prove every minimum in unit.minimums {
     scheduled.roster.count(nurse => state.brings_skill(unit_id, nurse, position, minimum.skill))
       >= minimum.count
@@ -163,7 +182,9 @@ spec fn gives_one_debt(
   every one in choice {
     if one.outcome is :essential(why) and why.owes_turn {
       key: MarkKey = (unit, one.nurse.id, made.shift.position(), id)
-      if any skip in made.all_skips() { skip.nurse == one.nurse.id and skip.owes_turn } {
+      if any skip: Skip {
+        has_skip(made, skip) and skip.nurse == one.nurse.id and skip.owes_turn
+      } {
         after.marks.row(key) == before.marks.row(key)
       } else {
         after.event_at(key) == :deferred
@@ -172,133 +193,77 @@ spec fn gives_one_debt(
   }
 }
 
-// Whether the selection's latest replacement names just the nurses that these decisions reach.
-spec fn records_last(
-  state: State,
+// Whether the selection's latest round names just the nurses that this choice reaches, apart from
+// repeats, and gives them their debts.
+spec fn records_choice(
+  before: State,
+  after: State,
   unit: Text,
   id: Text,
   made: Selection,
-  decisions: [Decision],
+  choice: [Decision],
 ) -> Bool {
-  state.selection_at(unit, id)?.picks.last() is some(pick)
-    and pick.replaces is some(replacement)
-    and rounds.records(made.decided_by(replacement, pick), decisions)
+  after.selection_at(unit, id)?.picks.last() is some(pick)
+    and made.later_round(id, pick) is some(round)
+    and rounds.records(round, choice.filter(one => not is_repeat(made, one)))
+    and gives_one_debt(before, after, unit, round.id, made, choice)
 }
 
-fn save_replacement(
-  edit state: State,
-  viewer: Viewer,
-  id: Str,
-  made: Selection,
-  blank: Replacement,
-  decisions: [Decision],
-) {
-  spec unit = viewer.unit_id()
-  proved require state.selection_at(unit, id) == made
-    and state.shift_at(unit, made.shift.position()) is not none
-  proved require every one in decisions {
-    if one.nurse.is_absent { one.outcome is :exempt | :not_reached | :left_out }
-  }
+// These two read the stored row, and not its rounds, so that they'd catch a mistake in those.
+spec fn has_skip(made: Selection, skip: Skip) -> Bool {
+  made.skips.has(skip)
+    or any pick in made.picks { pick.replaces is some(one) and one.skips.has(skip) }
+}
 
-  proved require every one in decisions {
-    if one.outcome is :essential(why) and not why.owes_turn {
-      state.has_offered(unit, one.nurse.id, made.kind, made.shift.position())
-    }
-  }
-
-  proved require every one in decisions {
-    if rounds.event_for(one) is some(event) {
-      not made.has_picked(one.nurse.id)
-        and state.may_be_given(unit, one.nurse.id, made.shift, made.kind, event)
-    }
-  }
-
-  claim adds_replacement(old state, state, unit, id, blank.nurse)
-  claim rounds.adds_marks(old state, state, unit, blank.id, made.shift, made.kind, decisions, id)
-  claim records_last(state, unit, id, made, decisions)
-
-  decided = rounds.with_names(made, decisions)
-  spec named = decided
-  [next] = decided.picks else panic("just one nurse is next")
-  prove any one in decisions {
-    one.nurse.id == next.nurse and rounds.event_for(one) == :assigned
-  }
-
-  prove not made.has_picked(next.nurse)
-  replaces = Replacement { ..blank, skips: decided.skips, waived_absent: decided.waived_absent }
-  prove made.decided_by(replaces, Pick { ..next, replaces }) == named
-  picks = made.picks + [Pick { ..next, replaces }]
-  rounds.add_marks(edit state, viewer, blank.id, made.shift, made.kind, decisions, part_of: id)
-  state.selections.put(viewer.key(id), viewer.seal(Selection { ..made, picks }))
-  prove every one in decisions {
-    event = state.event_at((unit, one.nurse.id, made.shift.position(), blank.id))
-    (if one.outcome is :goes { event == :assigned } else { true })
-      and (if one.outcome is :exempt { event == :waived } else { true })
-      and (if one.outcome is :essential(why) and why.owes_turn { event == :deferred } else { true })
-  }
-
-  prove state.is_recorded(unit, blank.id, named)
-  prove every key: MarkKey {
-    if (old state).marks.row(key) is none and state.marks.row(key) is not none {
-      any one in decisions {
-        key == (unit, one.nurse.id, made.shift.position(), blank.id)
-          and rounds.event_for(one) is some(event)
-          and event is :assigned | :deferred | :waived
-          and state.mark_at(key)
-            == Mark { shift: made.shift, kind: made.kind, event, selection: id }
-          and named.accounts_for(key.1, event)
-      }
-    }
-  }
+spec fn has_waived_absent(made: Selection, nurse: Text) -> Bool {
+  made.waived_absent.has(nurse)
+    or any pick in made.picks { pick.replaces is some(one) and one.waived_absent.has(nurse) }
 }
 
 // Only a turn from this selection or an exemption keeps a nurse out, and never having been
 // essential. Someone whose turn was waived while they were absent isn't in `skipped`, so they can
 // be reached again once they're present.
 spec fn is_left_out(made: Selection, nurse: Nurse) -> Bool {
-  is_excused(nurse, made.skips, made.waived_absent) or any pick in made.picks {
-    pick.nurse == nurse.id
-      or (pick.replaces is some(one) and is_excused(nurse, one.skips, one.waived_absent))
-  }
+  (any pick in made.picks { pick.nurse == nurse.id })
+    or (nurse.is_absent and has_waived_absent(made, nurse.id))
+    or any skip: Skip {
+      has_skip(made, skip)
+        and skip.nurse == nurse.id
+        and (skip.reason is :exempt or nurse.is_exempt)
+    }
 }
 
-spec fn is_excused(nurse: Nurse, skips: [Skip], waived_absent: [Text]) -> Bool {
-  (any skip in skips {
-    skip.nurse == nurse.id and (skip.reason is :exempt or nurse.is_exempt)
-  }) or (nurse.is_absent and waived_absent.has(nurse.id))
-}
-
-fn left_out_of(made: Selection, line: [Nurse]) -> List<Text> {
+fn left_out_of(made: Selection, id: Str, line: [Nurse]) -> List<Text> {
   proved require line.all_distinct(nurse => nurse.id)
   claim every nurse in line { result.has(nurse.id) == is_left_out(made, nurse) }
 
-  (skips, waived) = (made.all_skips(), made.all_waived_absent())
-  found = line.filter(nurse => {
-    made.has_picked(nurse.id)
-      or skips.any(skip => skip.nurse == nurse.id and (nurse.is_exempt or skip.reason is :exempt))
-      or (nurse.is_absent and waived.has(nurse.id))
-  })
+  earlier = made.rounds(id)
+  line.filter(nurse => earlier.any(round => leaves_out(round, nurse))).map(nurse => copy nurse.id)
+}
 
-  found.map(nurse => copy nurse.id)
+fn leaves_out(round: Round, nurse: Nurse) -> Bool {
+  round.going.has(nurse.id)
+    or (nurse.is_absent and round.waived_absent.has(nurse.id))
+    or round.skips.any(skip => {
+      skip.nurse == nurse.id and (nurse.is_exempt or skip.reason is :exempt)
+    })
 }
 
 // Whether a decision skips an essential nurse again, and brings them no first debt.
 spec fn is_repeat(made: Selection, one: Decision) -> Bool {
-  one.outcome is :essential(why) and any skip in made.all_skips() {
-    skip.nurse == one.nurse.id and (skip.owes_turn or not why.owes_turn)
+  one.outcome is :essential(why) and any skip: Skip {
+    has_skip(made, skip) and skip.nurse == one.nurse.id and (skip.owes_turn or not why.owes_turn)
   }
 }
 
-spec fn drops_repeats(made: Selection, choice: [Decision], kept: [Decision]) -> Bool {
-  kept == choice.filter(one => not is_repeat(made, one))
+fn without_repeats(made: Selection, id: Str, choice: [Decision]) -> List<Decision> {
+  claim result == choice.filter(one => not is_repeat(made, one))
+
+  earlier = made.rounds(id)
+  choice.filter(one => not earlier.any(round => repeats(round, one)))
 }
 
-fn without_repeats(made: Selection, choice: [Decision]) -> List<Decision> {
-  claim drops_repeats(made, choice, result)
-
-  skips = made.all_skips()
-  choice.filter(one => {
-    :essential(why) = one.outcome else return true
-    not skips.any(skip => skip.nurse == one.nurse.id and (skip.owes_turn or not why.owes_turn))
-  })
+fn repeats(round: Round, one: Decision) -> Bool {
+  :essential(why) = one.outcome else return false
+  round.skips.any(skip => skip.nurse == one.nurse.id and (skip.owes_turn or not why.owes_turn))
 }

@@ -88,7 +88,7 @@ test "only an assigned turn is replaced, by a charge nurse and with a note" with
   })
 }
 
-test "a nurse whose owed turn is passed on owes it again" with scenarios {
+test "a nurse who is replaced on an owed turn owes it again" with scenarios {
   with_server(() => {
     (mia, cat, _) = ward_of_four()
     cat.schedule(yesterday, four_nurses)

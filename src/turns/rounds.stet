@@ -1,29 +1,27 @@
-// What a selection and a replacement share: turning their decisions into names and marks.
+// Saves one round of a selection, whether that's its first or a replacement.
 import ../access { Viewer }
-import ../calendar { ShiftId }
 import ../choosing { Decision }
-import ../rotation { Event, Kind, Mark, Nurse }
+import ../rotation { Event, Mark, Nurse }
 import ../skills { Skill }
-import ../state { MarkKey, Pick, PickReason, Selection, Skip, State }
+import ../state { MarkKey, Pick, PickReason, Round, Selection, Skip, State }
 
-// Whether a selection names just the nurses that these decisions reach, each in the right list.
-pub spec fn records(made: Selection, decisions: [Decision]) -> Bool {
+// Whether a round names just the nurses that these decisions reach, each in the right list.
+pub spec fn records(round: Round, decisions: [Decision]) -> Bool {
   (every one in decisions {
-    if event_for(one) is some(event) { made.accounts_for(one.nurse.id, event) }
+    if event_for(one) is some(event) { round.accounts_for(one.nurse.id, event) }
   })
     and (every one in decisions {
       if one.outcome is :exempt | :essential(_) and not one.nurse.is_absent {
-        any skip in made.skips { skip.nurse == one.nurse.id }
+        any skip in round.skips { skip.nurse == one.nurse.id }
       }
     })
-    and (every pick in made.picks {
-      pick.replaces is none
-        and any one in decisions { one.nurse.id == pick.nurse and one.outcome is :goes }
+    and (every nurse in round.going {
+      any one in decisions { one.nurse.id == nurse and one.outcome is :goes }
     })
-    and (every nurse in made.waived_absent {
+    and (every nurse in round.waived_absent {
       any one in decisions { one.nurse.id == nurse and one.outcome is :exempt }
     })
-    and every skip in made.skips {
+    and every skip in round.skips {
       any one in decisions {
         one.nurse.id == skip.nurse and not one.nurse.is_absent and match skip.reason {
           :exempt => one.outcome is :exempt and not skip.owes_turn
@@ -35,36 +33,67 @@ pub spec fn records(made: Selection, decisions: [Decision]) -> Bool {
     }
 }
 
-pub fn with_names(blank: Selection, decisions: [Decision]) -> Selection {
+pub fn picks_in(decisions: [Decision]) -> List<Pick> {
+  decisions.filter_map(one => {
+    if one.outcome is not :goes { return none }
+    Pick { nurse: one.nurse.id, reason: reason_to_pick(one.nurse) }
+  })
+}
+
+pub fn skips_in(decisions: [Decision]) -> List<Skip> {
+  decisions.filter_map(one => match one.outcome {
+    :exempt if not one.nurse.is_absent => some(Skip { nurse: one.nurse.id, reason: :exempt })
+    :essential(why) => some(Skip {
+      nurse: one.nurse.id,
+      reason: :essential,
+      skills: why.skills,
+      owes_turn: why.owes_turn,
+    })
+    :exempt | :goes | :not_reached | :left_out => none
+  })
+}
+
+pub fn waived_absent_in(decisions: [Decision]) -> List<Text> {
+  decisions.filter_map(one => {
+    if one.outcome is :exempt and one.nurse.is_absent { some(copy one.nurse.id) } else { none }
+  })
+}
+
+// Stores a selection, and the marks of its latest round, which these decisions made.
+pub fn save(
+  edit state: State,
+  viewer: Viewer,
+  made: Selection,
+  round: Round,
+  decisions: [Decision],
+) {
+  spec unit = viewer.unit_id()
+  spec id = round.part_of else round.id
+  proved require records(round, decisions)
+    and state.shift_at(unit, round.shift.position()) is not none
   proved require every one in decisions {
-    if one.nurse.is_absent { one.outcome is :exempt | :not_reached | :left_out }
-  }
-
-  claim records(result, decisions)
-  claim result.shift == blank.shift
-    and result.kind == blank.kind
-    and result.wanted == blank.wanted
-    and result.is_exhaustive == blank.is_exhaustive
-    and result.is_canceled == blank.is_canceled
-
-  var picks = List<Pick>(), skips = List<Skip>(), waived_absent = List<Text>()
-  for decision in decisions {
-    nurse = decision.nurse
-    match decision.outcome {
-      :goes => picks.push(Pick { nurse: nurse.id, reason: reason_to_pick(nurse) })
-      :exempt if nurse.is_absent => waived_absent.push(nurse.id)
-      :exempt => skips.push(Skip { nurse: nurse.id, reason: :exempt })
-      :essential(why) => skips.push(Skip {
-        nurse: nurse.id,
-        reason: :essential,
-        skills: why.skills,
-        owes_turn: why.owes_turn,
-      })
-      :not_reached | :left_out => {}
+    if one.outcome is :essential(why) and not why.owes_turn {
+      state.has_offered(unit, one.nurse.id, round.kind, round.shift.position())
     }
   }
 
-  Selection { ..blank, picks, skips, waived_absent }
+  claim if round.part_of is none { (old state).selections.row((unit, id)) is none }
+  claim state.selections.differs_only_at((old state).selections, (unit, id))
+  claim state.selection_at(unit, id) == made and state.is_recorded(unit, round)
+  claim adds_marks(old state, state, unit, round, decisions)
+
+  add_marks(edit state, viewer, round, decisions)
+  match round.part_of {
+    none => state.selections.insert(viewer.key(round.id), viewer.seal(made))
+    some(selection) => state.selections.put(viewer.key(selection), viewer.seal(made))
+  }
+
+  prove every one in decisions {
+    event = state.event_at((unit, one.nurse.id, round.shift.position(), round.id))
+    (if one.outcome is :goes { event == :assigned } else { true })
+      and (if one.outcome is :exempt { event == :waived } else { true })
+      and (if one.outcome is :essential(why) and why.owes_turn { event == :deferred } else { true })
+  }
 }
 
 // Whether the only change to the marks is that these decisions have theirs.
@@ -72,53 +101,33 @@ pub spec fn adds_marks(
   before: State,
   after: State,
   unit: Text,
-  id: Text,
-  shift: ShiftId,
-  kind: Kind,
+  round: Round,
   decisions: [Decision],
-  part_of: Text?,
 ) -> Bool {
+  position = round.shift.position()
   (every one in decisions {
     if event_for(one) is some(event) {
-      after.mark_at((unit, one.nurse.id, shift.position(), id))
-        == Mark { shift, kind, event, selection: part_of }
+      after.mark_at((unit, one.nurse.id, position, round.id))
+        == Mark { shift: round.shift, kind: round.kind, event, selection: round.part_of }
     }
   })
     and every key: MarkKey {
       after.marks.row(key) == before.marks.row(key)
         or (before.marks.row(key) is none and any one in decisions {
-          key == (unit, one.nurse.id, shift.position(), id) and event_for(one) is not none
+          key == (unit, one.nurse.id, position, round.id) and event_for(one) is not none
         })
     }
 }
 
-// If `id` is a replacement's, `part_of` is its selection's.
-pub fn add_marks(
-  edit state: State,
-  viewer: Viewer,
-  id: Str,
-  shift: ShiftId,
-  kind: Kind,
-  decisions: [Decision],
-  part_of: Text? = none,
-) {
-  claim adds_marks(old state, state, viewer.unit_id(), id, shift, kind, decisions, part_of)
+fn add_marks(edit state: State, viewer: Viewer, round: Round, decisions: [Decision]) {
+  claim adds_marks(old state, state, viewer.unit_id(), round, decisions)
 
   for at, decision in decisions {
-    invariant adds_marks(
-      old state,
-      state,
-      viewer.unit_id(),
-      id,
-      shift,
-      kind,
-      decisions[..at],
-      part_of,
-    )
+    invariant adds_marks(old state, state, viewer.unit_id(), round, decisions[..at])
 
     event = event_for(decision) else continue
-    mark = Mark { shift, kind, event, selection: part_of }
-    state.marks.insert(viewer.mark_key(decision.nurse.id, shift, id), viewer.seal(mark))
+    mark = Mark { shift: round.shift, kind: round.kind, event, selection: round.part_of }
+    state.marks.insert(viewer.mark_key(decision.nurse.id, round.shift, round.id), viewer.seal(mark))
   }
 }
 

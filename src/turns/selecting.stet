@@ -4,7 +4,7 @@ import time
 import server/saved_state { Tx }
 import ../access { Viewer }
 import ../calendar { ShiftId }
-import ../choosing { Decision }
+import ../choosing
 import ../lines
 import ../rotation { Kind, Nurse }
 import ../skills { Headcount, Skill }
@@ -34,7 +34,8 @@ pub fn select(
           and choosing.choose(
             line, settings.minimums, wanted, settings.turn_rules.order,
           ) returns choice
-          and rounds.records(made, choice.decisions)
+          and rounds.records(made.first_round(result), choice.decisions)
+          and (every pick in made.picks { pick.replaces is none })
           and made.is_exhaustive == choice.is_exhaustive
       }
   }
@@ -55,7 +56,7 @@ pub fn select(
       and made.kind == kind
       and made.wanted == wanted
       and not made.is_canceled
-      and state.is_recorded(viewer.unit_id(), result, made)
+      and state.is_recorded(viewer.unit_id(), made.first_round(result))
   }
 
   claim every key: MarkKey {
@@ -72,7 +73,8 @@ pub fn select(
           and mark.source is :selection
           and mark.voided is none
           and mark.selection is none
-          and state.selection_at(key.0, result)?.accounts_for(key.1, mark.event) == true
+          and state.selection_at(key.0, result) is some(made)
+          and made.first_round(result).accounts_for(key.1, mark.event)
           and (old state).may_be_given(key.0, key.1, shift, kind, mark.event)
       }
     }
@@ -117,18 +119,19 @@ pub fn select(
   }
 
   id = tx.new_id()
-  blank = Selection {
+  made = Selection {
     shift,
     kind,
     wanted,
     made_by: viewer.person_id,
     made_at: tx.now,
-    picks: [],
-    skips: [],
+    picks: rounds.picks_in(choice.decisions),
+    skips: rounds.skips_in(choice.decisions),
+    waived_absent: rounds.waived_absent_in(choice.decisions),
     is_exhaustive: choice.is_exhaustive,
   }
 
-  save(edit state, viewer, id, rounds.with_names(blank, choice.decisions), choice.decisions)
+  rounds.save(edit state, viewer, made, made.first_round(id), choice.decisions)
   prove every minimum in unit.minimums {
     scheduled.roster.count(
       nurse => state.brings_skill(viewer.unit_id(), nurse, shift.position(), minimum.skill)
@@ -146,32 +149,6 @@ pub fn select(
   }
 
   id
-}
-
-fn save(edit state: State, viewer: Viewer, id: Str, made: Selection, decisions: [Decision]) {
-  spec unit = viewer.unit_id()
-  proved require rounds.records(made, decisions)
-    and state.shift_at(unit, made.shift.position()) is not none
-  proved require every one in decisions {
-    if one.outcome is :essential(why) and not why.owes_turn {
-      state.has_offered(unit, one.nurse.id, made.kind, made.shift.position())
-    }
-  }
-
-  claim (old state).selections.row((unit, id)) is none
-  claim state.selections.differs_only_at((old state).selections, (unit, id))
-  claim state.selection_at(unit, id) == made and state.is_recorded(unit, id, made)
-  claim rounds.adds_marks(old state, state, unit, id, made.shift, made.kind, decisions, none)
-
-  rounds.add_marks(edit state, viewer, id, made.shift, made.kind, decisions)
-  state.selections.insert(viewer.key(id), viewer.seal(made))
-  spec position = made.shift.position()
-  prove every one in decisions {
-    event = state.event_at((unit, one.nurse.id, position, id))
-    (if one.outcome is :goes { event == :assigned } else { true })
-      and (if one.outcome is :exempt { event == :waived } else { true })
-      and (if one.outcome is :essential(why) and why.owes_turn { event == :deferred } else { true })
-  }
 }
 
 // Each nurse who brings a skill to the shift brings it to the line.

@@ -1,10 +1,9 @@
 // Completes, cancels and voids the turns that a selection gave, and cancels a whole selection.
 import error
 import ../access { Viewer }
-import ../calendar { ShiftId }
 import ../refusals
 import ../rotation { Mark, Voided }
-import ../state { MarkKey, Selection, Skip, State }
+import ../state { MarkKey, Round, Selection, State }
 import ./stages
 
 // Completing a turn again changes nothing.
@@ -178,7 +177,7 @@ pub fn cancel_selection(edit state: State, viewer: Viewer, id: Str) {
     stages.settle(edit state, viewer, viewer.pick_key(id, made, pick), :canceled)
   }
 
-  skipped = skip_keys(viewer, id, made)
+  skipped = skip_keys(viewer, made.rounds(id))
   for at, key in skipped {
     invariant only_undoes(old state, state, unit, id)
     invariant every pick in made.picks {
@@ -198,46 +197,19 @@ pub fn cancel_selection(edit state: State, viewer: Viewer, id: Str) {
   state.selections.put(viewer.key(id), viewer.seal(Selection { ..made, is_canceled: true }))
 }
 
-spec fn has_keys(
-  keys: [MarkKey],
-  unit: Text,
-  position: Int,
-  id: Text,
-  skips: [Skip],
-  absent: [Text],
-) -> Bool {
-  (every skip in skips { keys.has((unit, skip.nurse, position, id)) })
-    and every nurse in absent { keys.has((unit, nurse, position, id)) }
-}
-
-// Where the marks are of those whom a selection or its replacements passed over.
-fn skip_keys(viewer: Viewer, id: Str, made: Selection) -> List<MarkKey> {
-  spec unit = viewer.unit_id()
-  spec position = made.shift.position()
-  claim every key in result { key.0 == unit }
-  claim has_keys(result, unit, position, id, made.skips, made.waived_absent)
-  claim every pick in made.picks {
-    if pick.replaces is some(one) {
-      has_keys(result, unit, position, one.id, one.skips, one.waived_absent)
+// Where the marks are of those whom these rounds passed over.
+fn skip_keys(viewer: Viewer, rounds: [Round]) -> List<MarkKey> {
+  claim every key in result { key.0 == viewer.unit_id() }
+  claim every round in rounds {
+    every nurse: Text {
+      if round.accounts_for(nurse, :deferred) or round.accounts_for(nurse, :waived) {
+        result.has(viewer.mark_key(nurse, round.shift, round.id))
+      }
     }
   }
 
-  var keys = keys_of(viewer, id, made.shift, made.skips, made.waived_absent)
-  for pick in made.picks {
-    if pick.replaces is some(one) {
-      keys += keys_of(viewer, one.id, made.shift, one.skips, one.waived_absent)
-    }
-  }
-
-  keys
-}
-
-fn keys_of(
-  viewer: Viewer,
-  id: Str,
-  shift: ShiftId,
-  skips: [Skip],
-  absent: [Text],
-) -> List<MarkKey> {
-  (skips.map(skip => copy skip.nurse) + absent).map(nurse => viewer.mark_key(nurse, shift, id))
+  rounds.flat_map(round => {
+    passed = round.skips.map(skip => copy skip.nurse) + round.waived_absent
+    passed.map(nurse => viewer.mark_key(nurse, round.shift, round.id))
+  })
 }
