@@ -93,22 +93,8 @@ pub fn choose(line: [Nurse], minimums: [Minimum], wanted: Headcount, order: Orde
     every minimum in minimums { staying(result.decisions, minimum.skill) >= minimum.count }
   }
 
-  // No more go than were asked for, and fewer only if everyone else was skipped.
+  // No more go than were asked for.
   claim if succeeds { going(result.decisions) <= wanted }
-  claim if succeeds and going(result.decisions) < wanted {
-    every one in result.decisions { one.outcome is not :not_reached }
-  }
-
-  // Nobody goes ahead of someone who was passed over without a reason.
-  claim if succeeds {
-    every behind in 0..result.decisions.size {
-      every ahead in 0..behind {
-        if result.decisions[behind].outcome is :goes {
-          result.decisions[ahead].outcome is not :not_reached
-        }
-      }
-    }
-  }
 
   // An exempt nurse neither goes nor comes to owe a turn, and nobody else is let off as exempt.
   claim if succeeds {
@@ -157,7 +143,7 @@ pub fn choose(line: [Nurse], minimums: [Minimum], wanted: Headcount, order: Orde
     }
   }
 
-  // Nobody is skipped, and so given a debt, unless their turn had come.
+  // Everyone whose turn comes either goes or is skipped for a reason, and nobody else does.
   claim if succeeds {
     every at, one in result.decisions {
       (one.outcome is not :not_reached) == is_reached(result.decisions, at, wanted)

@@ -300,13 +300,6 @@ pub fn line_to_select(
   claim succeeds and is_whole_line(state, unit, id, kind, result)
   claim every nurse in shift.roster { state.person_at(unit, nurse) is not none }
 
-  // Wherever an exempt nurse is, their turn can't go by without being waived.
-  claim succeeds and every nurse: Text {
-    if state.is_on_staff(unit, nurse) and state.is_exempt(unit, nurse, kind, id.date) {
-      state.has_had_turn(unit, nurse, kind, id.position()) or any one in result { one.id == nurse }
-    }
-  }
-
   working = present(state, viewer, id, shift.roster)
   absent = exempt_absent(state, viewer, id, working, kind)
   line = line_for(state, viewer, id, kind, working, absent)

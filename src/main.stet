@@ -1,38 +1,39 @@
 // Whose Turn to Float tells charge nurses who is due to work on another unit or stay home.
 //
+// routes/ has the handlers, and turns/ gives and settles turns. rotation.stet and choosing.stet
+// decide whose turn it is. rows/ has what's stored, and rules/ what every change has to keep.
+//
 // What must never happen, and what stops it:
-// - A selection leaves a shift below its skills, or sends an exempt nurse. See the proved rules in
-//   state.stet, and the claims on `choosing.choose`.
+// - A selection leaves a shift below its skills, or sends an exempt nurse. See rules/sending.stet,
+//   and the claims on `choosing.choose`.
 // - A replacement does either of those, changes how many go, or sends a nurse whom that selection
-//   has already chosen. See the proved rules in state.stet, and the claims in replacing.stet.
+//   has already chosen. See rules/sending.stet, rules/histories.stet and turns/replacing.stet.
 // - A replacement passes a nurse who could be spared, or leaves one whose turn has come with no
-//   debt or with two. See the claims on `send_next` in replacing.stet, and on
-//   `choosing.choose_next`.
+//   debt or with two. See the claims on `replacing.send_next` and `choosing.choose_next`.
 // - A turn by hand takes a skill that its shift can't spare, or a nurse who is absent or exempt.
-//   See the proved rules in state.stet, and the claims on `by_hand.give`.
-// - A nurse has two turns on one shift, however they were recorded. See the proved rules in
-//   state.stet, and the claims on `log.enter`.
+//   See rules/sending.stet, and the claims on `by_hand.give`.
+// - A nurse has two turns on one shift, however they were recorded. See rules/sending.stet, and the
+//   claims on `log.enter`.
 // - A completed turn is undone by anyone but a manager, or still affects a standing afterward. See
-//   the rules in state.stet, and the claims on `settle_selected.void` and `settle_manual.void`.
+//   rules/roles.stet, and the claims on `settle_selected.void` and `settle_manual.void`.
 // - A nurse is sent ahead of someone who is due first, or is called essential without need. See the
 //   claims on `selecting.select`, `lines.line_to_select` and `choosing.choose`.
-// - An essential nurse's debt is lost, or an exempt nurse gains one. See the proved rules in
-//   state.stet, and the claims on `lines.standing`.
-// - A nurse is sent twice for one debt. See the claims on `Rotation.standing`.
+// - An essential nurse's debt is lost, or an exempt nurse gains one. See rules/histories.stet,
+//   rules/sending.stet and the claims on `lines.standing`.
+// - A nurse is sent twice for one debt. See `is_unpaid`, behind the claim on `Rotation.standing`.
 // - An exempt nurse has to make up the turns that they missed, present or not. See the claims on
 //   `lines.line_to_select`, `choosing.choose` and `by_hand.give`, and the drawn cases in
 //   leave.tests.
-// - Someone who isn't present is sent away or comes to owe a turn. See the proved rules in
-//   state.stet.
-// - A nurse changes a roster once its date has come, or while it has a selection or a turn. See the
-//   rules in state.stet, and the claim on `Viewer.permit_swap_on`.
-// - A nurse's swap takes a required skill that a shift can't spare. See the rules in state.stet.
+// - Someone who isn't present is sent away or comes to owe a turn. See rules/sending.stet.
+// - A nurse changes a roster once its date has come, or while it has a selection or a turn. See
+//   rules/nurse_swaps.stet, and the claim on `Viewer.permit_swap_on`.
+// - A nurse's swap takes a required skill that a shift can't spare. See rules/nurse_swaps.stet.
 // - A turn counts twice, or counts once it's canceled. See the claims on `Rotation.standing`,
-//   `settle_selected.complete` and `settle_selected.cancel`, and the proved rules in state.stet.
-// - A canceled selection still affects someone's standing. See the proved rules in state.stet.
+//   `settle_selected.complete` and `settle_selected.cancel`, and rules/histories.stet.
+// - A canceled selection still affects someone's standing. See rules/histories.stet.
 // - Someone reads another unit's rows, or does more than their role allows. See the claim below,
-//   access.stet and the rules in state.stet.
-// - Someone whom the operator didn't name creates a unit. See the proved rules in state.stet.
+//   access.stet and rules/roles.stet.
+// - Someone whom the operator didn't name creates a unit. See rules/roles.stet.
 // - Someone who can log in can't be put on the staff, or their record comes to let in an account
 //   that their manager didn't name. See the drawn cases in links.tests, and the limit on `by_name`
 //   in package.stet.

@@ -52,7 +52,8 @@ pub type Source = selection | by_hand | log
 pub data Voided { by: Text, at: Moment, note: Note }
 
 // What a selection or a manual turn stores for one nurse. Counts and debts are always worked out
-// from these and never stored, so there's nothing to undo when a turn is canceled.
+// from these and never stored. A canceled turn keeps its mark, but the mark of a debt or a waived
+// turn is removed when the selection or the manual turn that made it is canceled.
 pub data Mark {
   shift: ShiftId,
   kind: Kind,
@@ -193,21 +194,6 @@ pub spec fn is_standing(
 // The history may be in any order. The nurse's exemptions include those that have expired.
 pub fn Rotation.standing(self, history: [Entry], exemptions: [Exemption]) -> Standing {
   claim is_standing(self, history, exemptions, result)
-
-  // Nobody is sent twice for one debt: whoever owes has been skipped since they were last sent.
-  claim if result.owes_since is not none {
-    any skip in history {
-      skip.event is :deferred and every turn in history {
-        if applies(self, turn) and turn.event is :assigned | :completed {
-          if turn.source is :log {
-            turn.shift.position() < skip.shift.position()
-          } else {
-            turn.id < skip.id
-          }
-        }
-      }
-    }
-  }
 
   Standing {
     completed: @count_recent(history, :completed),
