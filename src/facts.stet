@@ -133,6 +133,17 @@ pub spec fn State.keeps_turns(self, unit: Text, position: Int, roster: [Text]) -
   }
 }
 
+// These two cover a selection and its replacements. They don't read its rounds, so that they'd
+// catch a mistake in those.
+pub spec fn Selection.has_skip(self, skip: Skip) -> Bool {
+  @skips.has(skip) or any pick in @picks { pick.replaces is some(one) and one.skips.has(skip) }
+}
+
+pub spec fn Selection.has_waived_absent(self, nurse: Text) -> Bool {
+  @waived_absent.has(nurse)
+    or any pick in @picks { pick.replaces is some(one) and one.waived_absent.has(nurse) }
+}
+
 // Whether everyone whom a round names has the mark that it says. An essential nurse owes the
 // turn, unless they offered to take it.
 pub spec fn State.is_recorded(self, unit: Text, round: Round) -> Bool {

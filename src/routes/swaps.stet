@@ -48,8 +48,12 @@ fn record(caller: SignedIn<Text>, request: Request, unit: Str, new: NewSwap) -> 
 // A shift may lose a required skill that it can't spare only if it has sent nobody away, and the
 // swap is recorded by someone who runs shifts.
 fn swap_keeping_skills(edit state: State, viewer: Viewer, halves: [(ShiftId, Swap)]) {
+  claim if succeeds { keeps_all_turns(old state, state) }
+
   var loses_skill = false
   for (id, swap) in halves {
+    invariant keeps_all_turns(old state, state)
+
     before = error.found(viewer.shift(state, id))
     new_roster = hand_over(edit state, viewer, id, before, swap)
     if not loses_required_skill(state, viewer, id, before.roster, new_roster) { continue }
@@ -69,6 +73,15 @@ fn swap_keeping_skills(edit state: State, viewer: Viewer, halves: [(ShiftId, Swa
       "the swap would take a shift below a skill minimum, so ask a charge nurse to record it",
       code: "below_minimum",
     )
+  }
+}
+
+// Whether nobody who had been sent away has been taken off a roster.
+spec fn keeps_all_turns(before: State, after: State) -> Bool {
+  every key: (Text, Int) {
+    after.shifts.row(key) == before.shifts.row(key)
+      or (after.shift_at(key.0, key.1) is some(shift)
+        and before.keeps_turns(key.0, key.1, shift.roster))
   }
 }
 

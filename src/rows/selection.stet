@@ -100,6 +100,24 @@ pub fn Selection.later_round(self, id: Str, pick: Pick) -> Round? {
 
 // In the order that they were made.
 pub fn Selection.rounds(self, id: Str) -> List<Round> {
+  claim result.has(@first_round(id))
+  claim every pick in @picks {
+    if @later_round(id, pick) is some(round) { result.has(round) }
+  }
+
+  // Between them, they name just those whom the selection and its replacements do.
+  claim every nurse: Text {
+    @has_picked(nurse) == any round in result { round.going.has(nurse) }
+  }
+
+  claim every skip: Skip {
+    @has_skip(skip) == any round in result { round.skips.has(skip) }
+  }
+
+  claim every nurse: Text {
+    @has_waived_absent(nurse) == any round in result { round.waived_absent.has(nurse) }
+  }
+
   [@first_round(id)] + @picks.filter_map(pick => @later_round(id, pick))
 }
 

@@ -147,6 +147,28 @@ fn send_next(
     round,
     decisions,
   )
+  prove every key: MarkKey {
+    if (old state).marks.row(key) is none and state.marks.row(key) is not none {
+      any one in decisions {
+        key == (unit_id, one.nurse.id, position, round.id)
+          and rounds.event_for(one) is some(event)
+          and event is :assigned | :deferred | :waived
+          and state.mark_at(key)
+            == Mark { shift: made.shift, kind: made.kind, event, selection: id }
+          and round.accounts_for(key.1, event)
+      }
+    }
+  }
+
+  prove adds_replacement(old state, state, unit_id, id, replaced)
+  prove every nurse: Text {
+    if state.is_sent_away(unit_id, nurse, position)
+        and not (old state).is_sent_away(unit_id, nurse, position) {
+      any one in choice { one.nurse.id == nurse and one.outcome is :goes }
+    }
+  }
+
+  prove choice.all_distinct(one => one.nurse.id)
   prove every one in decisions {
     key: MarkKey = (unit_id, one.nurse.id, position, round.id)
     if rounds.event_for(one) is none { state.marks.row(key) == (old state).marks.row(key) }
@@ -183,7 +205,7 @@ spec fn gives_one_debt(
     if one.outcome is :essential(why) and why.owes_turn {
       key: MarkKey = (unit, one.nurse.id, made.shift.position(), id)
       if any skip: Skip {
-        has_skip(made, skip) and skip.nurse == one.nurse.id and skip.owes_turn
+        made.has_skip(skip) and skip.nurse == one.nurse.id and skip.owes_turn
       } {
         after.marks.row(key) == before.marks.row(key)
       } else {
@@ -209,27 +231,14 @@ spec fn records_choice(
     and gives_one_debt(before, after, unit, round.id, made, choice)
 }
 
-// These two read the stored row, and not its rounds, so that they'd catch a mistake in those.
-spec fn has_skip(made: Selection, skip: Skip) -> Bool {
-  made.skips.has(skip)
-    or any pick in made.picks { pick.replaces is some(one) and one.skips.has(skip) }
-}
-
-spec fn has_waived_absent(made: Selection, nurse: Text) -> Bool {
-  made.waived_absent.has(nurse)
-    or any pick in made.picks { pick.replaces is some(one) and one.waived_absent.has(nurse) }
-}
-
 // Only a turn from this selection or an exemption keeps a nurse out, and never having been
 // essential. Someone whose turn was waived while they were absent isn't in `skipped`, so they can
 // be reached again once they're present.
 spec fn is_left_out(made: Selection, nurse: Nurse) -> Bool {
   (any pick in made.picks { pick.nurse == nurse.id })
-    or (nurse.is_absent and has_waived_absent(made, nurse.id))
+    or (nurse.is_absent and made.has_waived_absent(nurse.id))
     or any skip: Skip {
-      has_skip(made, skip)
-        and skip.nurse == nurse.id
-        and (skip.reason is :exempt or nurse.is_exempt)
+      made.has_skip(skip) and skip.nurse == nurse.id and (skip.reason is :exempt or nurse.is_exempt)
     }
 }
 
@@ -238,6 +247,14 @@ fn left_out_of(made: Selection, id: Str, line: [Nurse]) -> List<Text> {
   claim every nurse in line { result.has(nurse.id) == is_left_out(made, nurse) }
 
   earlier = made.rounds(id)
+  prove every round in earlier {
+    every skip in round.skips { made.has_skip(skip) }
+  }
+
+  prove every nurse in line {
+    earlier.any(round => leaves_out(round, nurse)) == is_left_out(made, nurse)
+  }
+
   line.filter(nurse => earlier.any(round => leaves_out(round, nurse))).map(nurse => copy nurse.id)
 }
 
@@ -252,7 +269,7 @@ fn leaves_out(round: Round, nurse: Nurse) -> Bool {
 // Whether a decision skips an essential nurse again, and brings them no first debt.
 spec fn is_repeat(made: Selection, one: Decision) -> Bool {
   one.outcome is :essential(why) and any skip: Skip {
-    has_skip(made, skip) and skip.nurse == one.nurse.id and (skip.owes_turn or not why.owes_turn)
+    made.has_skip(skip) and skip.nurse == one.nurse.id and (skip.owes_turn or not why.owes_turn)
   }
 }
 
@@ -260,6 +277,14 @@ fn without_repeats(made: Selection, id: Str, choice: [Decision]) -> List<Decisio
   claim result == choice.filter(one => not is_repeat(made, one))
 
   earlier = made.rounds(id)
+  prove every round in earlier {
+    every skip in round.skips { made.has_skip(skip) }
+  }
+
+  prove every one in choice {
+    earlier.any(round => repeats(round, one)) == is_repeat(made, one)
+  }
+
   choice.filter(one => not earlier.any(round => repeats(round, one)))
 }
 

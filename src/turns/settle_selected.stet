@@ -178,6 +178,20 @@ pub fn cancel_selection(edit state: State, viewer: Viewer, id: Str) {
   }
 
   skipped = skip_keys(viewer, made.rounds(id))
+  prove every key: MarkKey {
+    if (old state).is_valid()
+        and key == viewer.mark_key(key.1, made.shift, key.3)
+        and (old state).mark_at(key) is some(mark)
+        and mark.source is :selection
+        and mark.record_id(key.3) == id {
+      if mark.event is :deferred | :waived {
+        skipped.has(key)
+      } else {
+        any pick in made.picks { key == viewer.pick_key(id, made, pick) }
+      }
+    }
+  }
+
   for at, key in skipped {
     invariant only_undoes(old state, state, unit, id)
     invariant every pick in made.picks {
