@@ -247,10 +247,6 @@ fn left_out_of(made: Selection, id: Str, line: [Nurse]) -> List<Text> {
   claim every nurse in line { result.has(nurse.id) == is_left_out(made, nurse) }
 
   earlier = made.rounds(id)
-  prove every round in earlier {
-    every skip in round.skips { made.has_skip(skip) }
-  }
-
   prove every nurse in line {
     earlier.any(round => leaves_out(round, nurse)) == is_left_out(made, nurse)
   }

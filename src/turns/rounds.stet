@@ -185,7 +185,6 @@ pub proof fn those_not_picked_stay(
     >= choosing.staying(decisions, skill)
 
   counted = decisions.filter(one => one.outcome is not :goes and one.nurse.skills.has(skill))
-  prove every one in counted { not after.is_sent_away(unit, one.nurse.id, position) }
   pigeonhole(
     counted,
     one => one.nurse.id,
