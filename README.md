@@ -3,13 +3,28 @@
 An HTTP service that tells charge nurses who is due to work on another unit or stay home, while
 keeping the skills that their own shift needs.
 
+When a hospital unit has spare staff, someone must **float**, which means working on another ward, or stay
+home. Either one is a **turn**. The unit's manager sets a **minimum** number of nurses for each skill that a
+shift needs. The charge nurse, who runs the shift, says how many must go, and the service makes a
+**selection** from those who are present.
+
+A selection skips a nurse for one of two reasons:
+- They're **essential**, because the shift would fall below a minimum without them. They still owe the turn,
+  and that **debt** moves them up the line until they take one.
+- They're **exempt**, because the manager has excused them for those dates. Their turn is **waived**, so they
+  move back as if they had taken it, and owe nothing for it.
+
 ## Running it
 
     stet build
     tmp/main
 
-It listens on 127.0.0.1:8080 and keeps its data in `data/`. `HOST`, `PORT` and `DATA` change those,
-and `HOSTS` lists the names that it answers to. In another shell:
+The server listens on 127.0.0.1:8080 and keeps its data in `data/`. `HOST`, `PORT` and `DATA` change those,
+and `HOSTS` lists the names that it answers to. Before others can reach it, say
+[who may create units](#who-may-create-units).
+
+In another shell, this sets up a unit that needs one nurse who knows ECMO, puts Ann and Bo on today's day
+shift, and asks who should float:
 
 ```sh
 call() { curl -s -X "$1" "127.0.0.1:8080$2" -H "Authorization: Bearer $TOKEN" --json "${3:-}"; }
@@ -17,58 +32,32 @@ field() { python3 -c "import json, sys; print(json.load(sys.stdin)['$1'])"; }
 
 TOKEN=$(curl -s 127.0.0.1:8080/join --json '{"name":"mia","password":"a long password"}' | field token)
 UNIT=/units/$(call POST /units '{"name":"ICU","time_zone":"UTC","manager_name":"Mia"}' | field id)
-call PATCH $UNIT '{"minimums":[{"skill":"ecmo","count":1}]}'
+call PATCH $UNIT '{"minimums":[{"skill":"ecmo","count":1}]}' > /dev/null
 ANN=$(call POST $UNIT/staff '{"name":"Ann","skills":["ecmo"]}' | field id)
 BO=$(call POST $UNIT/staff '{"name":"Bo"}' | field id)
 
 SHIFT=$UNIT/shifts/$(date -u +%F)/day
-call PUT $SHIFT "{\"roster\":[\"$ANN\",\"$BO\"]}"
-MADE=$UNIT/selections/$(call POST $SHIFT/selections '{"kind":"float","count":1}' | field id)
-call POST $MADE/turns/$BO/complete
+call PUT $SHIFT "{\"roster\":[\"$ANN\",\"$BO\"]}" > /dev/null
+MADE=$(call POST $SHIFT/selections '{"kind":"float","count":1}')
+echo "$MADE"
 ```
 
-Ann was due, but is the only one who knows ECMO. So Bo is in `going`, and Ann is in `skipped` with
-`"reason":"essential"` and `"owes_turn":true`.
+Ann was due first, but is the only one who knows ECMO. So Bo goes, and Ann owes a turn. This is the main
+part of the reply, with the ids left out:
 
-## Who may create units
+```json
+{
+  "going": [{"name": "Bo", "reason": "next_in_line", "status": "assigned"}],
+  "skipped": [{"name": "Ann", "reason": "essential", "skills": ["ecmo"], "owes_turn": true}],
+  "unfilled": 0
+}
+```
 
-**Set `UNIT_CREATORS`.** Until you do, anyone who reaches the server can create a unit and fill the
-memory that all units share, which stops their selections.
+The reply also has tomorrow's likely order, with Ann at the front. Once Bo has floated, record that he did:
 
-    UNIT_CREATORS="mia, max" tmp/main
-
-It lists account names, separated by commas, and is read when the server starts. Case is ignored, and so
-are spaces around a name. Any other account gets 403 `not_allowed` from `POST /units`. If it's set but
-empty, nobody may create a unit.
-
-A name with a comma in it can't be listed. `Lee, Kim` would be read as two other accounts, `Lee` and `Kim`.
-
-**List only names that have already joined,** and that you know are your colleagues'. A name goes to
-whoever joins with it first, even if it looks like an email address.
-
-A stranger can still:
-- Join and log in. Each account takes a little memory, and only the rate of joining is limited.
-- Use a unit that they created before you set this, or whose manager adds them. As its manager or a
-  charge nurse, they can still fill the memory with rosters and turns, and no route deletes those or a
-  unit.
-
-## Linking an account
-
-A staff record's `account` is any name that someone can log in with, and it lets in the account that
-login would open. Case is ignored, and so are spaces around the name. A change that leaves out `account`
-keeps the link, and `"account":null` ends it.
-
-**Managers: link an account only once the nurse has told you that she joined with that name.** An email
-address is only a name. Nothing is mailed, and nothing shows that it's really hers, so a stranger may have
-joined with it first.
-
-## When someone leaves
-
-**Removing someone from the staff can't be undone.** Their history then gets 404, and adding them again
-starts them with no turns and no debt.
-
-**Delete their exemptions first.** Otherwise those stay stored, with reasons that may be medical. Nobody can
-list them, and a manager can delete one only by an id that they kept.
+```sh
+call POST $UNIT/selections/$(echo "$MADE" | field id)/turns/$BO/complete
+```
 
 ## Whose turn it is
 
@@ -78,7 +67,8 @@ Those who are present line up in this order:
 2. Those who owe a turn, with the oldest debt first.
 3. Everyone else, by the unit's `turn_rules`. A tie goes to whoever was added to the staff first.
 
-An exempt nurse always lines up with everyone else.
+An exempt nurse always lines up with everyone else. Each nurse's place comes from their **standing**, which
+is worked out from their history: their recent turns, their last one, and any debt.
 
 | Turn rule | Default | Meaning |
 |-|-|-|
@@ -86,10 +76,18 @@ An exempt nurse always lines up with everyone else.
 | `recent_days` | 90 | How many days a turn stays recent, up to 365 |
 | `shared_rotation` | false | Whether floating and staying home are one line, and not two |
 
-A selection fills as many places as it safely can, from as near the front as it can. A nurse who is
-passed over is either `essential`, and owes the turn, or `exempt`, and has it waived. A waived turn
-moves the nurse back like any other. If too few can be spared, `unfilled` says by how many. If the
-shift is already below a minimum, the selection is refused.
+A selection fills as many places as it safely can, from as near the front as it can. If too few can be
+spared, `unfilled` says by how many. If the shift is already below a minimum, the selection is refused.
+
+A turn starts as `assigned`, which holds the nurse's place, and ends as `completed` or `canceled`.
+Only a manager can undo a completed one, by [voiding it](#turns-that-no-selection-gave-and-mistakes).
+Canceling or voiding a selection's last turn cancels the selection, which erases its debts and waived turns.
+
+However often a nurse is skipped as essential, one turn pays the debt. That's any turn on the skip's shift
+or a later one, or one on an earlier shift that's given after the skip and isn't from a log. An essential
+volunteer owes a turn only if their own had come anyway.
+
+### Exemptions
 
 Someone on the staff who is exempt and isn't on the roster, such as a nurse on leave, has a turn
 waived just when they would on it: if their place in line is ahead of the last nurse who goes, or
@@ -100,9 +98,10 @@ Nothing is waived for someone who is absent without an exemption, or has left th
 **Enter an exemption before the selections that it covers.** Selections that were already made stay
 as they are, so an exemption that's entered late waives nothing for them.
 
-It does lift a debt. A skip makes none while one of that nurse's exemptions covers the skip's date and
-kind, even once it has expired, and in a shared rotation too. `owes_since` is then their oldest unpaid
-skip that isn't covered. **Deleting the exemption brings the debt back,** unless a turn has paid it.
+A late exemption does lift a debt. A skip makes none while one of that nurse's exemptions covers the
+skip's date and kind, even once it has expired, and in a shared rotation too. `owes_since` is then their
+oldest unpaid skip that isn't covered. **Deleting the exemption brings the debt back,** unless a turn has
+paid it.
 
 An exemption with no `from` starts on today's date. **After midnight, that misses the night shift that's
 under way,** so give yesterday's date as `from`.
@@ -110,14 +109,12 @@ under way,** so give yesterday's date as `from`.
 Colleagues can't read an exemption's reason, but **they can work out its dates,** even months ahead, from
 `likely_skip` in the order for future shifts.
 
-A turn starts as `assigned`, which holds the nurse's place, and ends as `completed` or `canceled`.
-Only a manager can undo a completed one, by [voiding it](#turns-that-no-selection-gave-and-mistakes).
+### Limits that are by design
 
-These limits are by design:
 - A volunteer's turn waives nothing for an exempt nurse. They come back standing like a colleague who
   didn't volunteer, which isn't a debt, though under `fewest_recent` it can mean several turns running.
-- A sick call is accepted, and cancels no turn. The shift shows the shortfall, and the charge nurse
-  decides whom to call back.
+- A sick call, or a change to skills or minimums, is accepted and cancels no turn. The shift shows the
+  shortfall, and the charge nurse decides whom to call back.
 - Selections are meant to be made in date order. Under `longest_ago`, one that's dated before a nurse's
   last turn doesn't move them back.
 - All of a history is read under today's rules. So turning `shared_rotation` off brings back a debt that a
@@ -132,15 +129,16 @@ These limits are by design:
 A charge nurse can **replace** them while their turn is `assigned`, with a `note` like those below. Their
 turn is canceled, so they're present again and keep their place and any debt. It goes to the next nurse in
 that shift's line as it stands now. That nurse is added to `going` with `replaces: {nurse, by, at, note}`,
-and has a turn like any other. The selection's `count` and `unfilled` stay as they were.
+and has a turn like any other. The selection's `count` and `unfilled` stay as they were. The replaced nurse
+can still be sent by another selection, or by hand.
 
-It leaves out anyone in `going`, and anyone in `skipped` who was exempt then or is now. **A nurse who was
+A replacement leaves out anyone in `going`, and anyone in `skipped` who was exempt then or is now. **A nurse who was
 skipped as essential is considered again.** If they go, the turn pays their debt, and they stay in `skipped`.
 
 Anyone on the way who is essential or exempt is treated as in a selection of one. They owe the turn or
 have it waived, and are added to `skipped` if they're present. Canceling the selection undoes that too.
 One who is already listed stays as they are, except that `owes_turn` can become true, as when a volunteer's
-own turn comes. A selection and its replacements give a nurse one debt at most.
+own turn comes. A selection and its replacements give a nurse one debt at most, even once it's paid.
 
 The refusals, in order, are 404 for a nurse who isn't in `going`, `already_completed` or
 `already_canceled`, and `no_replacement`. They change nothing. **A shift that would be below a minimum even
@@ -195,6 +193,46 @@ shift, or by two swaps replace one colleague with another. The shift shows who r
 Swapping a colleague off a shift ends their offer to go, and swapping them back doesn't restore it. One
 nurse can also use up a shift's 500 swaps, and then even a manager has to set its roster instead.
 
+## Who may create units
+
+**Set `UNIT_CREATORS`.** Until you do, anyone who reaches the server can create a unit and fill the
+memory that all units share, which stops their selections.
+
+    UNIT_CREATORS="mia, max" tmp/main
+
+The setting lists account names, separated by commas, and is read when the server starts. Case is ignored, and so
+are spaces around a name. Any other account gets 403 `not_allowed` from `POST /units`. If it's set but
+empty, nobody may create a unit.
+
+A name with a comma in it can't be listed. `Lee, Kim` would be read as two other accounts, `Lee` and `Kim`.
+
+**List only names that have already joined,** and that you know are your colleagues'. A name goes to
+whoever joins with it first, even if it looks like an email address.
+
+A stranger can still:
+- Join and log in. Each account takes a little memory, and only the rate of joining is limited.
+- Use a unit that they created before you set this, or whose manager adds them. As its manager or a
+  charge nurse, they can still fill the memory with rosters and turns, and no route deletes those or a
+  unit.
+
+## Linking an account
+
+A staff record's `account` is any name that someone can log in with, and it lets in the account that
+login would open. Case is ignored, and so are spaces around the name. A change that leaves out `account`
+keeps the link, and `"account":null` ends it.
+
+**Managers: link an account only once the nurse has told you that she joined with that name.** An email
+address is only a name. Nothing is mailed, and nothing shows that it's really hers, so a stranger may have
+joined with it first.
+
+## When someone leaves
+
+**Removing someone from the staff can't be undone.** Their history then gets 404, and adding them again
+starts them with no turns and no debt.
+
+**Delete their exemptions first.** Otherwise those stay stored, with reasons that may be medical. Nobody can
+list them, and a manager can delete one only by an id that they kept.
+
 ## Routes
 
 Bodies are JSON. `POST /join` and `POST /login` take `{name, password}` and return a bearer `token`,
@@ -235,122 +273,101 @@ is `{error, message}`.
 
 The lists of units and of history have `next` when there's more, to send back as `?from=`.
 
-## What's proved, and what isn't
+## What's proved, and what's only tested
 
-The proofs take the store's word for how its tables work, and say nothing of a call that panics, which
-saves nothing. Working out today's date in the unit's time zone is only tested.
+What's proved holds for every input, and `stet prove --thorough` checks it. What's tested holds for the cases
+that `stet test --thorough --scripts` tries. This is how sure each of the three rules in SPEC.md is:
 
-A rule about skills, or about who may go, is about the moment that the turn is given. A later sick call,
-or a change to the staff or the minimums, can still leave the shift short.
+1. **A selection never leaves the unit below its required skills.** This is proved for every route, and for
+   replacements too. It's about the moment that the turn is given, so a later sick call, or a change to the
+   staff or the minimums, can still leave the shift short.
+2. **An essential nurse still owes the turn, and an exempt nurse builds up no debt.** It's proved for every
+   route that an essential nurse who didn't volunteer gets a debt in their history, and that nobody gets
+   one while exempt. It's also proved that a standing shows the first debt that no turn has paid and no
+   exemption covers (†).
+3. **Each completed float counts once, and a canceled one never counts.** It's proved for every route that a
+   nurse holds at most one turn on a shift, and that a canceled turn stays canceled. It's also proved that a
+   standing counts each recent turn once, and no canceled one (†).
 
-**Proved, for every route.** These are also checked on the stored rows before each change is saved.
-- When the operator names who may create units, no other account creates one. Reading the setting, and
-  matching its names as at login, are only tested.
-- A selection or a replacement leaves its shift with the required skills. A turn by hand leaves it with
-  enough of each required skill that its nurse has.
-- A turn or a debt goes only to someone on the staff who isn't exempt, and who is present unless the turn
-  is logged. A turn is waived only for someone on the staff who is exempt.
-- Nobody holds two assigned or completed turns on a shift at once, however they were recorded.
-- A nurse who has been sent away stays on that roster, and no exemption is put over an assigned turn.
-- A nurse's history gets every turn, debt and waived turn that they're given, whether by a selection, a
-  replacement, a turn by hand or a log. It gets nothing else.
-- A nurse who is skipped as essential, and didn't volunteer, always gets a debt in their history. Their
-  standing says whether it's still owed.
-- A debt or a waived turn stays in the history until the selection or the turn that made it is canceled or
-  voided. A completed turn changes only by being voided, and a canceled or voided one never changes again.
-- Only a replacement changes whom a selection names. It cancels one assigned turn and adds one, for a
-  nurse whom that selection has never chosen. So a selection never sends a nurse again once it has replaced
-  them, though another selection can.
-- A canceled selection leaves nothing but canceled turns. (†)
-
-**Proved, for making a selection:**
-- It's made whenever the shift is no later than tomorrow's and has a roster with the required skills, up
-  to the limit of 200 selections on a shift.
-- The line has everyone who is present, with their stored skills, offers and exemptions. The only others
-  in it are the exempt staff who haven't had this line's turn on that shift. It's in
-  [the order above](#whose-turn-it-is), with a tie going to the lower id.
-- Each standing comes from the nurse's whole history (†). A recent turn counts once, as completed or
-  assigned, and a canceled one never does. At most one waived turn counts for each shift.
-- A debt dates from the first skip that no turn has paid and no exemption covers (†). Any turn on that
-  shift or a later one pays it. So does one on an earlier shift, if it has a later id and wasn't logged.
-- No more go than were asked for. Everyone whose turn comes before the places are filled either goes or
-  is skipped, and nobody else is. An exempt nurse whose turn comes has it waived.
-- A nurse is called essential only if sending them too would leave the shift short, of just the skills
-  that the skip lists. Nor could they go in place of any one nurse behind them.
-- A place is left unfilled only if nobody can be added to those who go. **A different group might still
-  fill more places:** see "Only tested".
-- An essential volunteer gets a debt exactly when places are unfilled, or someone who was due after them
-  goes without having volunteered.
-- Those who are saved as going or skipped are the ones who were chosen, and all are present.
-
-**Proved, for settling a turn:**
-- A turn can be completed exactly when it isn't canceled and its date has come. That changes no other
-  entry in anyone's history, however often it's done.
-- A turn can be canceled exactly when it isn't completed, and voided exactly when it's completed or
-  already voided. Either leaves it canceled, and a second void keeps the first one's record.
-- Canceling or voiding a selection's last turn cancels that selection and no other, and leaves nothing of
-  it but canceled turns (†). For its other turns, they change no other entry.
-- Canceling or voiding a turn by hand or from a log removes the turns that it's recorded as having waived,
-  and changes no other entry.
-
-**Proved, for a replacement:**
-- As many go as before. That nurse's turn is canceled, one other nurse gets an assigned turn, and no other
-  entry that was in a history changes.
-- The new nurse is the first in the stored line who isn't already in `going`, wasn't skipped as exempt,
-  isn't exempt now, and leaves the shift with its required skills. If there's such a nurse, the choice finds them.
-- Everyone ahead of the new nurse is skipped, unless the selection had already chosen or passed them, and
-  nobody behind is. An exempt one who is newly skipped has the turn waived.
-- An essential nurse who is ahead and isn't left out owes the turn if they didn't volunteer, or were due
-  before a new nurse who didn't. They then get a debt, unless the selection has already given them one.
-
-**That a replacement is accepted when it should be is only tested.** So is that the replaced nurse's
-skills count again when the choice is made. So are which refusal is given, the `by`, `at` and `note` that
-are saved, which skills a skip lists, and that `skipped` shows each nurse once, with any debt.
-
-**Proved, for a turn by hand or a log:**
-- A turn by hand is given exactly when the shift is no later than tomorrow's, and the nurse is present,
-  isn't exempt and can be spared, up to the limit of 200 on a shift. It adds that turn to their history,
-  and a waived turn for just those who are exempt and ahead of them in the line that a selection would use.
-  It adds nothing else.
-- A log that's accepted adds one completed turn for each entry, dated 1 to 730 days ago. All else that it
-  adds is waived turns on those shifts, for staff who are exempt. **That it waives the right ones, in the
-  order of its shifts, is only tested.** So is that a good log is accepted.
-
-**Proved, for a swap:**
-- It's too late for a nurse to swap a shift exactly when its date has come, or it has a selection or a
-  turn that isn't canceled. It's never too late for a charge nurse or a manager. That a swap checks both
-  of its shifts is only tested.
+These proofs are about what's chosen and stored. **That a handler passes on what was asked, and that its
+reply shows what's stored, are only tested.** So is working out today's date in the unit's time zone. The
+proofs take the store's word for how its tables work, and say nothing of a call that panics, which saves
+nothing.
 
 (†) These rest on each entry in a history being filed under its own shift, and named by its selection.
 That's proved of a new store and of every change, but rows from an earlier build aren't checked for it.
 
-**Checked by the compiler:** a unit's rows are opened only by the lookup of the caller on its staff,
-and by the rules on each change. A stored exemption's reason is read only by the route that lists
+### What else is proved
+
+**Every route** keeps these rules, which are also checked on the stored rows before each change is saved:
+- When a turn or a debt is given, its nurse is on the staff, isn't exempt, and is present unless the turn is
+  logged. A turn is waived only for someone on the staff who is exempt.
+- A nurse who has been sent away stays on that roster, and no exemption is put over an assigned turn.
+- A history gets every turn, debt and waived turn that its nurse is given, and nothing else. A debt or a waived
+  turn stays until what made it is canceled or voided, and a canceled selection leaves only canceled turns (†).
+- A completed turn changes only by being voided.
+- Only a replacement changes whom a selection names. It cancels one assigned turn and adds one, for a nurse
+  whom that selection has never chosen.
+- When the operator names who may create units, no other account creates one. Reading the setting, and
+  matching its names as at login, are only tested.
+
+**A selection** is made whenever the shift is no later than tomorrow's and has a roster with the required
+skills, up to the limit of 200 on a shift. It goes by the whole stored line, in
+[the order above](#whose-turn-it-is), and sends no more than were asked for. Everyone whose turn comes either
+goes or is skipped, and nobody else is. A nurse is called essential only if the shift would be short without
+them, even if any one nurse behind them stayed instead. A place is left unfilled only if nobody can be added
+to those who go, but **a different group might still fill more places** (see below).
+
+**A replacement** sends the first nurse in line who isn't left out or exempt and can be spared, and gives
+those ahead the debts and waived turns that are described above. **That it's accepted when it should be is
+only tested.** So are that the replaced nurse's skills count again, which refusal is given, the `by`, `at`
+and `note` that are saved, which skills a skip lists, and that `skipped` shows each nurse once, with any debt.
+
+**A turn by hand** is given exactly when the shift is no later than tomorrow's, and the nurse is present, isn't
+exempt and can be spared, up to the limit of 200 on a shift. It waives the turns of just those who are exempt
+and ahead in line.
+
+**A log** that's accepted adds one completed turn for each entry, dated 1 to 730 days ago, and waives turns only
+for exempt staff. **That it waives the right ones, in the order of its shifts, is only tested.** So is that a
+good log is accepted.
+
+**A turn can be completed** exactly when it isn't canceled and its date has come. It can be canceled exactly
+when it isn't completed, and voided exactly when it's completed or already voided. None of those changes
+what another selection or turn put in a history.
+
+**A swap** is too late for a nurse exactly when the shift's date has come, or it has a selection or a turn that
+isn't canceled. It's never too late for a charge nurse or a manager. That a swap checks both of its shifts is
+only tested.
+
+### What's checked, and not proved
+
+The compiler checks that a unit's rows are opened only by the lookup of the caller on its staff, and by the
+rules on each change. It also checks that a stored exemption's reason is read only by the route that lists
 exemptions, through a function that's proved to give it just to that nurse and their managers. That
 doesn't cover code that compares or encodes whole rows, or the reason as it arrives in a request.
 
-**Checked as it runs, and not proved:** that only the right roles change settings, exemptions and turns,
-that only a manager logs a turn or undoes a completed one, that only a unit's staff change its shifts,
-that no route lets a nurse make a late change to a roster or one that takes a skill that it can't spare,
-that no route cancels or voids a turn by hand or from a log and leaves the turns that it waived, that a unit
-keeps a manager, and the limits on how much it stores.
+The server checks these before it saves each change:
+- Only the right roles change settings, exemptions and turns, and only a unit's staff change its shifts. Only
+  a manager logs a turn or undoes a completed one.
+- A nurse makes no late change to a roster, nor one that takes a skill that the shift can't spare.
+- A turn by hand or from a log leaves no waived turns once it's canceled or voided.
+- A unit keeps a manager, and stays within the limits on how much it stores.
 
-**Only tested:**
-- That the group is the largest that could go, and of those the nearest to the front. It's compared
-  with trying every one. That search is bounded. If it gives up with places unfilled, the reply has
-  `"exhaustive":false`. All of the above still holds, but a larger group may have been safe. With tight
+### What else is only tested
+
+- The group that goes is the largest that could, and of those the nearest to the front. The tests compare it
+  with trying every group, but the server's search is bounded. If it gives up with places unfilled, the reply
+  has `"exhaustive":false`. All of the above still holds, but a larger group may have been safe. With tight
   minimums, that's rare when 15 of 40 nurses must go and 10 skills are required, and common with 20 of
   60 and 12 skills.
-- That the largest selections, and the longest log with 20 nurses on leave, finish in the time allowed.
-- That no reply to a colleague depends on an exemption's reason. One scene calls every route under
-  `/units`, with a reason and without.
-- That any name that logs in can be put on the staff, and lets in that account alone, and that a change of
-  name, role or skills keeps the link. Drawn names and changes are compared with what login opens.
-- That only a charge nurse or a manager sets a roster, or offers or swaps for someone else.
-- That a handler passes on what was asked, and what replies show, such as the reason for a pick,
-  `unfilled`, who is in tomorrow's order and each `likely_skip`.
-- Who is in `passed_over`, which refusal a turn by hand or a log gets, volunteering, and swaps, including
-  that one doesn't lose a required skill. These run for weeks beside a plain model, with voids, leavers,
-  replacements, exemptions of one kind, and shifts of every period in any order.
-- That those who are exempt and absent don't change who goes, that ids follow the order of
-  hiring and of giving turns, keeping units apart on each route, and surviving crashes.
+- The largest selections, and the longest log with 20 nurses on leave, finish in the time allowed.
+- No reply to a colleague depends on an exemption's reason. One test calls every route under `/units`, with a
+  reason and without.
+- Any name that logs in can be put on the staff, and lets in that account alone. A change of name, role or
+  skills keeps the link.
+- Only a charge nurse or a manager sets a roster, or offers or swaps for someone else.
+- Replies and refusals agree with a plain model over weeks of random work. That covers the reason for a pick,
+  `unfilled`, tomorrow's order, `likely_skip`, `passed_over`, volunteering, and whether a swap loses a skill.
+- Those who are exempt and absent don't change who goes, and ids follow the order of hiring and of giving
+  turns. The proofs go by those ids for ties, and for whether a turn was given after a skip.
+- Each route keeps units apart, and what's saved survives a crash.
