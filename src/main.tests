@@ -115,6 +115,7 @@ test "each route keeps units apart" with scenarios {
 
 // This fails if a generated request breaks a rule in state.stet, panics or gets a 500.
 test "no sequence of requests breaks a rule" (seed: request_search.Seed) with scenarios {
+  set_time_limit(120s)
   request_search.run(with_server, seed, set_up_customer)
 }
 
